@@ -1,0 +1,3 @@
+# Sentence Splitter for Translators
+
+Splits a tagged paragraph of a Japanese or English manual into segments for translation.

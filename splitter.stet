@@ -1,0 +1,1 @@
+// Splits a tagged paragraph of a Japanese or English manual into segments for translation.
