@@ -1,0 +1,105 @@
+// Finds the XML or HTML tags in a paragraph. A `<` that doesn't begin a whole tag is just text.
+
+pub type Kind =
+  | opening  // <b>
+  | closing  // </b>
+  | empty    // <br/>
+  | comment  // <!-- … --> or <? … ?>
+  | cdata    // <![CDATA[ … ]]>
+
+// The name is in lower case, since HTML closes <B> with </b>. Comments and CDATA have none.
+pub data Tag { kind: Kind, name: Text, start: Size, end: Size }
+
+// Markup that may hold anything but its own closing delimiter.
+table Section | open: Str   | close: Str | kind: Kind {
+  comment     | "<!--"      | "-->"      | :comment
+  instruction | "<?"        | "?>"       | :comment
+  cdata       | "<![CDATA[" | "]]>"      | :cdata
+}
+
+pub const name_bytes =
+  ascii_set_where(c => c is 'a'..='z' | 'A'..='Z' | '0'..='9' | '_' | '-' | '.' | ':')
+
+const white_space = ascii_set(" \t\r\n")
+
+// Returns the paragraph's tags, in order.
+pub fn find_tags(paragraph: Str) -> List<Tag> {
+  var tags = List<Tag>(), at: Size = 0
+
+  // Once a search for a section's end has failed, repeating it would take quadratic time.
+  var unclosed = List<Section>()
+
+  while paragraph.bytes[at..].find('<') is some(distance) {
+    start = at + distance
+    if (section_at(paragraph, start, edit unclosed) else element_tag_at(paragraph, start))
+        is some(tag) {
+      at = tag.end
+      tags.push(tag)
+    } else {
+      at = start + 1
+    }
+  }
+
+  tags
+}
+
+fn section_at(paragraph: Str, start: Size, edit unclosed: List<Section>) -> Tag? {
+  section = try Section.all.first_where(each => paragraph[start..].starts_with(each.open))
+  if unclosed.has(section) { return none }
+
+  inside = start + section.open.size
+  size = paragraph.bytes[inside..].find_bytes(section.close) else {
+    unclosed.push(section)
+    return none
+  }
+
+  Tag { kind: section.kind, name: "", start, end: inside + size + section.close.size }
+}
+
+fn element_tag_at(paragraph: Str, start: Size) -> Tag? {
+  bytes = paragraph.bytes
+  is_closing = bytes.get(start + 1) == '/'
+  name_start = start + if is_closing { 2 } else { 1 }
+  first = try bytes.get(name_start)
+  if not (first.is_letter() or first == '_') { return none }
+
+  name_end = bytes.skip(name_start, name_bytes)
+  name = paragraph[name_start..name_end].lower_ascii()
+
+  // If such a tag were closed at a segment's end, its `-->` could end a stray `<!--` in the text.
+  if name.ends_with("--") { return none }
+
+  after_space = bytes.skip(name_end, white_space)
+  if is_closing {
+    if bytes.get(after_space) != '>' { return none }
+    return Tag { kind: :closing, name, start, end: after_space + 1 }
+  }
+
+  // This rules out <https://example.com> and <help@example.com>.
+  rest = bytes[name_end..]
+  if after_space == name_end and not (rest.starts_with(">") or rest.starts_with("/>")) {
+    return none
+  }
+
+  last = try end_of_attributes(bytes, after_space)
+  Tag { kind: if bytes[last - 1] == '/' { :empty } else { :opening }, name, start, end: last + 1 }
+}
+
+// Returns the position of the `>` that ends a tag. Only a quoted value may hold a `<` or a `>`.
+fn end_of_attributes(bytes: [u8], from: Size) -> Size? {
+  var quote: u8? = none
+  for at in from..bytes.size {
+    byte = bytes[at]
+    if quote is not none {
+      if quote == byte { quote = none }
+    } else if byte is '"' | '\'' {
+      quote = byte
+    } else if byte == '>' {
+      return at
+    } else if byte == '<' {
+      return none
+    }
+  }
+
+  none
+}

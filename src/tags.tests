@@ -1,0 +1,36 @@
+fn found(paragraph: Str) -> List<Text> {
+  find_tags(paragraph).map(tag => "{tag.kind.name} {tag.name} {paragraph[tag.start..tag.end]}")
+}
+
+test "each kind of tag is found" {
+  expect found("あ<B>い</b >う<br/>") == ["opening b <B>", "closing b </b >", "empty br <br/>"]
+  expect found(`<x:g id="1" />`) == [`empty x:g <x:g id="1" />`]
+  expect found("<!-- <b> --><?pi a?>") == ["comment  <!-- <b> -->", "comment  <?pi a?>"]
+  expect found("<![CDATA[a<b>]]>") == ["cdata  <![CDATA[a<b>]]>"]
+}
+
+test "a quoted value may hold angle brackets and the other quote" {
+  tag = `<a title="it's > 5 or <b>" alt='"/'>`
+  expect found("{tag}x") == ["opening a {tag}"]
+}
+
+test "what isn't a whole tag is text" {
+  text =
+    each("a < b > c", "<5 mm>", "<注意>", "<", "</", "<b", `<a t="x>`, "</b c>", "<!-- a", "<a-->")
+  expect found(text) == []
+  expect found("<https://example.com/> <help@example.com>") == []
+}
+
+test "a tag is found after a false start" {
+  expect found("a<b <i>") == ["opening i <i>"]
+  expect found("<!-- <i><?a?>") == ["opening i <i>", "comment  <?a?>"]
+}
+
+test "tags are in order, and run from < to >" (paragraph: Text) {
+  var at = 0
+  for tag in find_tags(paragraph) {
+    expect at <= tag.start < tag.end
+    expect paragraph[tag.start] == '<' and paragraph[tag.end - 1] == '>'
+    at = tag.end
+  }
+}
