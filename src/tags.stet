@@ -1,5 +1,7 @@
 // Finds the XML or HTML tags in a paragraph. A `<` that doesn't begin a whole tag is just text.
 
+import ./nesting { Nesting }
+
 pub type Kind =
   | opening  // <b>
   | closing  // </b>
@@ -102,4 +104,20 @@ fn end_of_attributes(bytes: [u8], from: Size) -> Size? {
   }
 
   none
+}
+
+// Returns the index of the tag that each tag opens or closes, if it has one. An HTML <br> has none,
+// and nor has the <i> or the </i> in <b><i></b></i>.
+pub fn find_partners(tags: [Tag]) -> List<Size?> {
+  var partners = List<Size?>.filled(tags.size, none), nesting = Nesting<Text>.new()
+  for index, tag in tags {
+    if tag.kind is :opening {
+      nesting.open(tag.name, index)
+    } else if tag.kind is :closing and nesting.close(tag.name) is some(opener) {
+      partners[opener] = index
+      partners[index] = opener
+    }
+  }
+
+  partners
 }

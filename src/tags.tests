@@ -34,3 +34,15 @@ test "tags are in order, and run from < to >" (paragraph: Text) {
     at = tag.end
   }
 }
+
+fn partners(paragraph: Str) -> List<Size?> { find_partners(find_tags(paragraph)) }
+
+test "a closing tag pairs with the innermost opening tag of its name" {
+  expect partners("<b><B><x/></b></B>") == [4, 3, none, 1, 0]
+}
+
+test "stray tags don't keep the others from pairing" {
+  expect partners("<b><br></u></b>") == [3, none, none, 0]
+  expect partners("<b><i></b></i>") == [2, none, 0, none]
+  expect partners("</b><b>") == [none, none]
+}
