@@ -1,0 +1,160 @@
+// A paragraph as its reader sees it, which is what the break rules are matched against. Formatting
+// is invisible, an entity is the character that it stands for, and a picture is a placeholder.
+
+import unicode
+import ./tags { Tag }
+
+// Stands for something that the rules can't look into, such as a picture or a piece of code.
+pub const placeholder: Char = '\u{fffc}'
+
+// The names of the elements that aren't just formatting, in lower case.
+pub data Elements { protected: Set<Text>, line_breaks: Set<Text> }
+
+// Where a Char came from, in the paragraph's bytes.
+pub data Origin {
+  start: Size,
+  end: Size,
+  // The end of the closing tags that follow it. Any tags after those belong to the next Char.
+  tags_end: Size,
+}
+
+// The lists have an item for each Char. Positions in a Reading count Chars, and not bytes.
+pub data Reading {
+  chars: List<Char>,
+  origins: List<Origin>,
+  // Whether the Char goes on with the character before it, as an accent does.
+  continues: List<Bool>,
+}
+
+// Whether a position is between two of the characters that a person sees, or at an end.
+pub fn Reading.is_boundary(self, at: Size) -> Bool { at >= @continues.size or not @continues[at] }
+
+// A space that carries an accent doesn't count.
+pub fn Reading.is_space(self, at: Size) -> Bool {
+  @chars[at].is_space() and @is_boundary(at) and @is_boundary(at + 1)
+}
+
+// Returns the first position from `from` on that isn't a space.
+pub fn Reading.skip_space(self, from: Size) -> Size {
+  var at = from
+  while at < @chars.size and @is_space(at) { at += 1 }
+  at
+}
+
+// Returns the byte offset for a cut at this position, which is after the closing tags there and
+// before the opening ones.
+pub fn Reading.offset(self, at: Size) -> Size {
+  if at == 0 { 0 } else { @origins[at - 1].tags_end }
+}
+
+pub fn read(paragraph: Str, all_tags: [Tag], partners: [Size?], elements: Elements) -> Reading {
+  var reading = Reading { chars: [], origins: [], continues: [] }, at: Size = 0
+  for index, tag in all_tags {
+    if tag.start < at { continue }  // It's inside an element that was read as a whole.
+
+    reading.add_text(paragraph, at, tag.start)
+    at = tag.end
+    if end_of_unit(tag, partners[index].map(partner => all_tags[partner]), elements) is some(end) {
+      reading.add(
+        if elements.line_breaks.has(tag.name) { '\n' } else { placeholder },
+        tag.start,
+        end,
+      )
+      at = end
+    } else if tag.kind is :closing {
+      reading.attach_tags(tag.end)
+    }
+  }
+
+  reading.add_text(paragraph, at, paragraph.size)
+  reading.attach_tags(paragraph.size)
+  reading.continues = find_continuations(reading.chars)
+  reading
+}
+
+// If the tag begins something that's read as one Char, returns where that ends. An opening tag
+// with no partner does, so HTML's <img> and <br> need no list of names.
+fn end_of_unit(tag: Tag, partner: Tag?, elements: Elements) -> Size? {
+  match tag.kind {
+    :closing | :comment => none
+    :empty | :cdata => tag.end
+    :opening => {
+      closer = partner else return tag.end
+      if closer.start == tag.end or elements.protected.has(tag.name) { closer.end } else { none }
+    }
+  }
+}
+
+fn Reading.add(edit self, char: Char, start: Size, end: Size) {
+  @chars.push(char)
+  @origins.push(Origin { start, end, tags_end: end })
+}
+
+fn Reading.attach_tags(edit self, end: Size) {
+  if not @origins.is_empty() { @origins[@origins.size - 1].tags_end = end }
+}
+
+fn Reading.add_text(edit self, paragraph: Str, start: Size, end: Size) {
+  var at = start
+  while at < end {
+    (char, size) = first_char(paragraph[at..end])
+
+    // A new line in the source only wraps it, as in HTML.
+    @add(if char is '\r' | '\n' { ' ' } else { char }, at, at + size)
+    at += size
+  }
+}
+
+// Returns the Char that the text starts with, and how many bytes spell it.
+fn first_char(text: Str) -> (Char, Size) {
+  if text.starts_with("\r\n") { return ('\n', 2) }
+  if text[0] == '&' and entity_name(text) is some(name) { return (entity(name), name.size + 2) }
+
+  (char, size) = text.bytes.decode_char(0) else panic("the text isn't empty")
+  (char, size)
+}
+
+// The text starts with an ampersand.
+fn entity_name(text: Str) -> Str? {
+  end = text.bytes.skip(if text.get(1) == '#' { 2 } else { 1 }, tags.name_bytes)
+  if end > 1 and text.get(end) == ';' { text[1..end] } else { none }
+}
+
+// An entity that isn't known here, such as a document's own &product;, is a placeholder.
+fn entity(name: Str) -> Char {
+  number = name.strip_prefix("#") else return named_entity(name)
+  is_hex = number.starts_with("x") or number.starts_with("X")
+  code = if is_hex { number[1..].parse_digits(16) } else { number.parse_digits(10) }
+  char_with_code(code else return placeholder) else placeholder
+}
+
+fn char_with_code(code: Int) -> Char? { Char.of(try u32.of(code)) }
+
+table named_entity(name: Str) -> Char {
+  "amp"    => '&'
+  "lt"     => '<'
+  "gt"     => '>'
+  "quot"   => '"'
+  "apos"   => '\''
+  "nbsp"   => '\u{a0}'
+  "ensp"   => '\u{2002}'
+  "emsp"   => '\u{2003}'
+  "thinsp" => '\u{2009}'
+  "lsquo"  => '‘'
+  "rsquo"  => '’'
+  "ldquo"  => '“'
+  "rdquo"  => '”'
+  "hellip" => '…'
+  else     => placeholder
+}
+
+fn find_continuations(chars: [Char]) -> List<Bool> {
+  var text = "", continues = List<Bool>()
+  for char in chars { text.push_char(char) }
+  for grapheme in unicode.graphemes(text) {
+    continues.push(false)
+    continues.grow_by(grapheme.char_count() - 1, true)
+  }
+
+  continues
+}

@@ -1,0 +1,41 @@
+fn reading_of(paragraph: Str) -> Reading {
+  all_tags = tags.find_tags(paragraph)
+  elements = Elements { protected: Set.of(["code"]), line_breaks: Set.of(["br"]) }
+  read(paragraph, all_tags, tags.find_partners(all_tags), elements)
+}
+
+// Shows a placeholder as *.
+fn seen(paragraph: Str) -> Text {
+  reading_of(paragraph).chars.map(char => "{char}").join("").replace("{placeholder}", "*")
+}
+
+test "formatting and comments are invisible" {
+  expect seen("<b>電<!-- a. b -->源</b></i>!") == "電源!"
+}
+
+test "what the rules can't look into is one placeholder" {
+  expect seen("a<img/>b<img>c<xref></xref>d<![CDATA[x]]>") == "a*b*c*d*"
+  expect seen("a<CODE>x<code>y</code><b>z</b></CODE>b") == "a*b"
+}
+
+test "only a line break's tag is a new line" {
+  expect seen("a<br>b<br/>c\r\nd\ne&#10;") == "a\nb\nc d e "
+}
+
+test "an entity is one character" {
+  expect seen("&lt;b&gt;&quot;&#x3002;&#12290;&nbsp;") == "<b>\"。。\u{a0}"
+  expect seen("&robot.name;&#xD800;&#x110000;&#99999999999999999999999;&#;") == "*****"
+  expect seen("R&D &; &") == "R&D &; &"
+}
+
+test "a cut goes after closing tags and before opening ones" {
+  paragraph = "<u><b>あ</b><!--c--></u><!--d--><i>い</i><!--e-->"
+  reading = reading_of(paragraph)
+  expect reading.offset(0) == 0 and reading.offset(2) == paragraph.size
+  expect paragraph[..reading.offset(1)] == "<u><b>あ</b><!--c--></u>"
+}
+
+test "an accent goes with its character, even past a tag" {
+  expect reading_of("か<b>\u{3099}</b>e&#x301;x").continues == [false, true, false, true, false]
+  expect reading_of("  \u{301}").skip_space(0) == 1
+}
