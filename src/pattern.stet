@@ -1,0 +1,187 @@
+// Compiles a regular expression, and runs it on all of its paths at once. Nothing backtracks, so a
+// search takes time in proportion to the text, however carelessly the pattern is written.
+
+import ./char_set { CharSet }
+import ./pattern_syntax { Anchor, BadPattern, Node }
+
+// A backward pattern reads a text from its end.
+pub type Direction = forward | backward
+
+// Each Size is the index of a step that comes next.
+type Step = read(Frozen<CharSet>, Size) | check(Anchor, Size) | fork(Size, Size) | accept
+
+pub type Pattern { steps: List<Step>, entry: Size, direction: Direction }
+
+// A part of a text, in Chars.
+pub data Match { start: Size, end: Size }
+
+// Counts are written out in full, so without a limit ((a{999}){999}){999} would fill the memory.
+const max_parts = 100_000
+
+pub fn compile(source: Str, direction: Direction) -> Pattern fails BadPattern {
+  var builder = Builder { steps: [:accept], direction }
+  entry = builder.add(pattern_syntax.parse(source), 0)
+  Pattern { steps: builder.steps, entry, direction }
+}
+
+type Builder { steps: List<Step>, direction: Direction, parts: Int = 0 }
+
+// Adds steps that match the node and then go on to `next`, and returns the first of them.
+fn Builder.add(edit self, node: Node, next: Size) -> Size fails BadPattern {
+  @parts += 1
+  if @parts > max_parts {
+    fail BadPattern { message: "it has over {max_parts} parts once its counts are written out" }
+  }
+
+  var entry = next
+  match node {
+    :one_of(set) => entry = @push(:read(set, next))
+    :anchor(anchor) => entry = @push(:check(anchor, next))
+    :sequence(parts) => for i in 0..parts.size {
+      entry = @add(parts[if @direction is :forward { parts.size - 1 - i } else { i }], entry)
+    }
+    :choice(options) => for i, option in options {
+      first = @add(option, next)
+      entry = if i == 0 { first } else { @push(:fork(first, entry)) }
+    }
+    :repeat(body, least, most) => {
+      entry = if most is some(count) {
+        @add_optional(body, count - least, next)
+      } else {
+        @add_loop(body, next)
+      }
+
+      for _ in 0..least { entry = @add(body, entry) }
+    }
+  }
+
+  entry
+}
+
+fn Builder.add_optional(edit self, body: Node, count: Int, next: Size) -> Size fails BadPattern {
+  var entry = next
+  for _ in 0..count {
+    first = @add(body, entry)
+    entry = @push(:fork(first, next))
+  }
+
+  entry
+}
+
+fn Builder.add_loop(edit self, body: Node, next: Size) -> Size fails BadPattern {
+  entry = @push(:fork(next, next))
+  first = @add(body, entry)
+  @steps[entry] = :fork(first, next)
+  entry
+}
+
+fn Builder.push(edit self, take step: Step) -> Size {
+  @steps.push(step)
+  @steps.size - 1
+}
+
+// Whether the text starts with a match of a forward pattern, or ends with one of a backward
+// pattern.
+pub fn Pattern.matches_edge(self, text: [Char]) -> Bool {
+  is_forward = @direction is :forward
+  var search = Search.new(self), at: Size = if is_forward { 0 } else { text.size }
+  search.begin(self, at)
+  while search.settle(self, text, at) is none {
+    if search.waiting.is_empty() or at == (if is_forward { text.size } else { 0 }) { return false }
+
+    search.read(self, text[if is_forward { at } else { at - 1 }])
+    at += if is_forward { 1 } else { -1 }
+  }
+
+  true
+}
+
+// Returns the parts of the text that lie in any match, in order. Matches that overlap are merged.
+pub fn Pattern.cover(self, text: [Char]) -> List<Match> {
+  require @direction is :forward
+
+  var search = Search.new(self), covered = List<Match>()
+  for at in 0..=text.size {
+    search.begin(self, at)
+    if search.settle(self, text, at) is some(found) and found < at {
+      var start = found
+      while covered.last() is some(last) and last.end > start {
+        start = min(start, last.start)
+        _ = covered.pop()
+      }
+
+      covered.push(Match { start, end: at })
+    }
+
+    if at < text.size { search.read(self, text[at]) }
+  }
+
+  covered
+}
+
+// One path through a pattern, which began at position `start`.
+data Thread { step: Size, start: Size }
+
+// Threads stay in the order that they began, so where two reach one step, the longer is kept.
+type Search {
+  // The threads that have just begun or read a Char.
+  moving: List<Thread> = [],
+  // The threads that are at a `read` step.
+  waiting: List<Thread> = [],
+  // For each step, the position at which it was last reached.
+  reached_at: List<Int>,
+  branches: List<Size> = [],
+}
+
+fn Search.new(pattern: Pattern) -> Search {
+  Search { reached_at: List.filled(pattern.steps.size, -1) }
+}
+
+fn Search.begin(edit self, pattern: Pattern, at: Size) {
+  @moving.push(Thread { step: pattern.entry, start: at })
+}
+
+// Takes each moving thread as far as it can go without reading. Returns the start of the longest
+// match that's complete here.
+fn Search.settle(edit self, pattern: Pattern, text: [Char], at: Size) -> Size? {
+  var found: Size? = none
+  for thread in @moving {
+    @branches.push(thread.step)
+    while @branches.pop() is some(step) {
+      if @reached_at[step] == at { continue }
+
+      @reached_at[step] = at
+      match pattern.steps[step] {
+        :read(_, _) => @waiting.push(Thread { step, start: thread.start })
+        :check(anchor, next) => if holds(anchor, text, at) { @branches.push(next) }
+        :fork(first, second) => @branches.extend([first, second])
+        :accept => found = thread.start
+      }
+    }
+  }
+
+  @moving.clear()
+  found
+}
+
+fn Search.read(edit self, pattern: Pattern, char: Char) {
+  for thread in @waiting {
+    if pattern.steps[thread.step] is :read(set, next) and set.has(char) {
+      @moving.push(Thread { step: next, start: thread.start })
+    }
+  }
+
+  @waiting.clear()
+}
+
+fn holds(anchor: Anchor, text: [Char], at: Size) -> Bool {
+  match anchor {
+    :start => at == 0
+    :end => at == text.size
+    :word_boundary => is_word_at(text, at - 1) != is_word_at(text, at)
+  }
+}
+
+pub fn is_word_at(text: [Char], at: Int) -> Bool {
+  text.get(at) is some(char) and char_set.is_word(char)
+}

@@ -1,0 +1,114 @@
+fn covered(source: Str, text: Str) -> List<Text> {
+  chars = text.char_list()
+  compile(source, :forward)
+    .cover(chars)
+    .map(found => chars[found.start..found.end].map(c => "{c}").join(""))
+}
+
+test "a code is found between Japanese words, but not inside an English one" {
+  expect covered(`\bE-\d+(\.\d+)*`, "エラーE-1.２がE-3. TYPE-4") == ["E-1.２", "E-3"]
+}
+
+test "matches that overlap are all covered" {
+  expect covered("ab|bc", "abc ab") == ["abc", "ab"]
+  expect covered("b|abc", "abc") == ["abc"]
+}
+
+test "a backward pattern matches at the end" {
+  pattern = compile(`\bNo\.`, :backward)
+  expect pattern.matches_edge("Part No.".char_list())
+  expect not pattern.matches_edge(each("PiaNo.", "No. 5", "").char_list())
+}
+
+test "a pattern that would make a backtracking search hang is quick" {
+  expect covered("(a*)*b", "a".repeat(20_000)) == []
+}
+
+test "a pattern that would fill the memory is refused" {
+  expect compile(each(`((a{999}){999}){999}`, `(){99999999999}`), :forward) fails BadPattern { .. }
+}
+
+// The model is a pattern as a tree, which is matched by trying every way to divide the text.
+type Letter = a | b | dot
+type Count = Int where 0 <= it <= 2
+
+type Model =
+  | letter(Letter)
+  | not_letter(Letter)
+  | at_start
+  | at_end
+  | at_word_edge
+  | both(Model, Model)
+  | either(Model, Model)
+  | star(Model)
+  | counted(Model, Count, Count)
+
+table Letter.char(self) -> Char {
+  :a   => 'a'
+  :b   => 'b'
+  :dot => '.'
+}
+
+fn Model.source(self) -> Text {
+  match self {
+    :letter(letter) => if letter is :dot { `\.` } else { "{letter.char()}" }
+    :not_letter(letter) => "[^{letter.char()}]"
+    :at_start => "^"
+    :at_end => "$"
+    :at_word_edge => `\b`
+    :both(first, second) => first.source() + second.source()
+    :either(first, second) => "({first.source()}|{second.source()})"
+    :star(body) => "({body.source()})*"
+    :counted(body, least, extra) => "({body.source()})\{{least},{least + extra}}"
+  }
+}
+
+// Returns each position where a match can end, if it starts at one of `starts`.
+fn Model.ends(self, text: [Letter], starts: [Int]) -> List<Int> {
+  var ends = match self {
+    :letter(letter) => starts.filter(at => text.get(at) == letter).map(at => at + 1)
+    :not_letter(letter) =>
+      starts.filter(at => at < text.size and text[at] != letter).map(at => at + 1)
+    :at_start => starts.filter(at => at == 0)
+    :at_end => starts.filter(at => at == text.size)
+    :at_word_edge => starts.filter(at => is_letter_at(text, at - 1) != is_letter_at(text, at))
+    :both(first, second) => second.ends(text, first.ends(text, starts))
+    :either(first, second) => first.ends(text, starts) + second.ends(text, starts)
+    :star(body) => body.repeated_ends(text, starts, 0, text.size)
+    :counted(body, least, extra) => body.repeated_ends(text, starts, least, least + extra)
+  }
+
+  ends.sort()
+  ends.dedup()
+  ends
+}
+
+fn Model.repeated_ends(self, text: [Letter], starts: [Int], least: Int, most: Int) -> List<Int> {
+  var ends = List<Int>(), reached = copy starts
+  for times in 0..=most {
+    if times > 0 { reached = @ends(text, reached) }
+    if times >= least { ends.extend(reached) }
+  }
+
+  ends
+}
+
+fn is_letter_at(text: [Letter], at: Int) -> Bool { text.get(at) is some(:a | :b) }
+
+test "a pattern agrees with the model" (model: Model, letters: [Letter; 6]) {
+  forward = compile(model.source(), :forward)
+  backward = compile(model.source(), :backward)
+  for size in 0..=letters.size {
+    text = letters[..size]
+    chars = text.map(letter => letter.char())
+    ends = List.filled_by(size + 1, start => model.ends(text, [start]))
+    expect forward.matches_edge(chars) == not ends[0].is_empty()
+    expect backward.matches_edge(chars) == ends.any(each => each.has(size))
+
+    cover = forward.cover(chars)
+    for at in 0..size {
+      expect cover.any(found => found.start <= at < found.end)
+        == ends[..at + 1].any(each => each.any(end => at < end))
+    }
+  }
+}
