@@ -1,0 +1,140 @@
+// A language's break rules, as the caller writes them and as they're compiled.
+
+import unicode
+import ./pattern { Direction, Pattern }
+import ./reading { Elements }
+
+// A character that can end a sentence.
+pub data BreakMark {
+  mark: Char,
+  // Whether it only does so before a space, as the English period does.
+  needs_space: Bool,
+}
+
+pub type BracketKind =
+  // A mark just inside its end can end the sentence around it, as in: He said "Stop." It did.
+  | quotation
+  // A mark just inside its end only ends a sentence that began with the bracket.
+  | aside
+
+// Nothing is split between a matched pair. The two may be the same character.
+pub data BracketPair { open: Char, close: Char, kind: BracketKind }
+
+// A place where a break mark doesn't end a sentence. Both patterns have to match, and an empty one
+// always does.
+pub data Exception {
+  name: Text,
+  // Matches the end of the sentence so far, up to its last mark or to the brackets that follow
+  // that. A `^` in it is the start of the sentence.
+  before: Text,
+  // Matches the start of what comes next, after any spaces.
+  after: Text,
+}
+
+// Text that's never split, such as an error code. A break mark inside it doesn't end a sentence.
+pub data ProtectedItem { name: Text, pattern: Text }
+
+// A language's rules. Their order never changes where a paragraph is split.
+pub data Rules {
+  marks: List<BreakMark> = [],
+  // Exceptions that are whole words, with their marks, such as "Fig.". One that starts in lower
+  // case also matches with a capital.
+  abbreviations: List<Text> = [],
+  exceptions: List<Exception> = [],
+  brackets: List<BracketPair> = [],
+  protected_items: List<ProtectedItem> = [],
+  // The names of the elements that are never split, such as "code".
+  protected_elements: List<Text> = [],
+  // The names of the empty elements that count as space, such as "br".
+  line_break_elements: List<Text> = [],
+}
+
+// Why some rules can't be compiled.
+pub type RuleError =
+  | bad_pattern(rule: Text, pattern: Text, problem: Text)
+  // The character is in two different break marks or bracket pairs, or in one of each.
+  | conflict(Char)
+  // A space can't be a break mark or a bracket.
+  | space(Char)
+  // The abbreviation could never apply, which usually means that its period was left off.
+  | abbreviation_without_mark(Text)
+
+RuleError is Shown {
+  fn text(self) -> Text {
+    match self {
+      :bad_pattern(rule, source, problem) =>
+        "the rule \"{rule}\" has a bad pattern, {source}: {problem}"
+      :conflict(char) => "{char} is given two different meanings"
+      :space(char) =>
+        "U+{Int(char).hex(4).upper_ascii()} is a space, so it can't be a mark or a bracket"
+      :abbreviation_without_mark(word) => "the abbreviation \"{word}\" has no break mark in it"
+    }
+  }
+}
+
+pub type Role = mark(BreakMark) | bracket(BracketPair)
+
+pub data CompiledAbbreviation { word: Text, chars: List<Char> }
+pub data CompiledException { name: Text, before: Pattern, after: Pattern }
+pub data CompiledItem { name: Text, pattern: Pattern }
+
+pub data Compiled {
+  roles: Map<Char, Role>,
+  abbreviations: List<CompiledAbbreviation>,
+  exceptions: List<CompiledException>,
+  protected_items: List<CompiledItem>,
+  elements: Elements,
+}
+
+pub fn compile(rules: Rules) -> Compiled fails RuleError {
+  Compiled {
+    roles: compile_roles(rules),
+    abbreviations: rules.abbreviations.flat_map(word => compile_abbreviation(word, rules.marks)),
+    exceptions: rules.exceptions.map(each => CompiledException {
+      name: each.name,
+      before: compile_pattern(each.name, each.before, :backward),
+      after: compile_pattern(each.name, each.after, :forward),
+    }),
+    protected_items: rules.protected_items.map(each => CompiledItem {
+      name: each.name,
+      pattern: compile_pattern(each.name, each.pattern, :forward),
+    }),
+    elements: Elements {
+      protected: Set.of(rules.protected_elements.map(name => name.lower_ascii())),
+      line_breaks: Set.of(rules.line_break_elements.map(name => name.lower_ascii())),
+    },
+  }
+}
+
+fn compile_roles(rules: Rules) -> Map<Char, Role> fails RuleError {
+  var roles = Map<Char, Role>()
+  for mark in rules.marks { assign(edit roles, mark.mark, :mark(mark)) }
+  for pair in rules.brackets {
+    assign(edit roles, pair.open, :bracket(pair))
+    assign(edit roles, pair.close, :bracket(pair))
+  }
+
+  roles
+}
+
+fn assign(edit roles: Map<Char, Role>, char: Char, role: Role) fails RuleError {
+  if char.is_space() { fail :space(char) }
+  if roles.put(char, role) is some(earlier) and earlier != role { fail :conflict(char) }
+}
+
+// Returns each spelling that the word matches.
+fn compile_abbreviation(word: Str, marks: [BreakMark]) -> List<CompiledAbbreviation>
+    fails RuleError {
+  chars = word.char_list()
+  if not marks.any(each => chars.has(each.mark)) { fail :abbreviation_without_mark(word) }
+
+  var capitalized = copy chars
+  capitalized[0] = unicode.upper_char(chars[0])
+  var spellings: List<CompiledAbbreviation> = [CompiledAbbreviation { word, chars }]
+  spellings.push_unique(CompiledAbbreviation { word, chars: capitalized })
+  spellings
+}
+
+fn compile_pattern(rule: Str, source: Str, direction: Direction) -> Pattern fails RuleError {
+  pattern.compile(source, direction) catch e { fail RuleError.bad_pattern(rule, source, e.message) }
+}

@@ -1,0 +1,42 @@
+const period = BreakMark { mark: '.', needs_space: true }
+const parentheses = BracketPair { open: '(', close: ')', kind: :aside }
+
+fn problem(rules: Rules) -> Text {
+  _ = compile(rules) catch e { return "{e}" }
+  "none"
+}
+
+test "a bad pattern is reported with its rule" {
+  expect problem(Rules { protected_items: [ProtectedItem { name: "code", pattern: "E[0-9" }] })
+    == `the rule "code" has a bad pattern, E[0-9: a [ isn't closed`
+  expect problem(Rules { exceptions: [Exception { name: "unit", before: "", after: "m)" }] })
+    == `the rule "unit" has a bad pattern, m): a ) closes nothing`
+}
+
+test "a character can't have two meanings" {
+  expect compile(Rules {
+    marks: [period, BreakMark { ..period, needs_space: false }],
+  }) fails :conflict('.')
+
+  expect compile(Rules {
+    marks: [period],
+    brackets: [BracketPair { ..parentheses, close: '.' }],
+  }) fails :conflict('.')
+
+  expect compile(Rules {
+    brackets: [parentheses, BracketPair { ..parentheses, open: '[' }],
+  }) fails :conflict(')')
+}
+
+test "a rule may be repeated" {
+  expect problem(Rules { marks: [period, period], brackets: [parentheses, parentheses] }) == "none"
+}
+
+test "a rule that could never apply is refused" {
+  expect problem(Rules { marks: [BreakMark { mark: '\n', needs_space: false }] })
+    == "U+000A is a space, so it can't be a mark or a bracket"
+
+  word = each("Fig", "")
+  expect problem(Rules { marks: [period], abbreviations: [word] })
+    == "the abbreviation \"{word}\" has no break mark in it"
+}
