@@ -29,6 +29,13 @@ pub data Reading {
 // Whether a position is between two of the characters that a person sees, or at an end.
 pub fn Reading.is_boundary(self, at: Size) -> Bool { at >= @continues.size or not @continues[at] }
 
+// Returns the end of the character that the Char at this position is in.
+pub fn Reading.next_boundary(self, from: Size) -> Size {
+  var at = from + 1
+  while not @is_boundary(at) { at += 1 }
+  at
+}
+
 // A space that carries an accent doesn't count.
 pub fn Reading.is_space(self, at: Size) -> Bool {
   @chars[at].is_space() and @is_boundary(at) and @is_boundary(at + 1)

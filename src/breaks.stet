@@ -1,0 +1,175 @@
+// Decides which of a paragraph's break marks end a sentence.
+
+import ./brackets { Passage }
+import ./pattern { is_word_at }
+import ./reading { Reading }
+import ./rules { BracketPair, BreakMark, Compiled, CompiledAbbreviation, CompiledException }
+
+// Why a break mark doesn't end a sentence. Each Text is the rule's name.
+pub type Hold =
+  | protected_item(Text)
+  | no_space
+  | inside_brackets(BracketPair)
+  | abbreviation(Text)
+  | exception(Text)
+
+// A place where a sentence might end.
+pub data Candidate {
+  // The last mark of a run such as ?! decides for all of it.
+  rule: BreakMark,
+  mark: Size,
+  // The end of the marks and of the closing brackets after them.
+  end: Size,
+  // Where the text goes on, after any spaces.
+  next: Size,
+}
+
+// The sentence that began at `sentence_start` ends at the candidate, unless there's a hold.
+pub data Decision { candidate: Candidate, sentence_start: Size, hold: Hold? }
+
+// A paragraph's text, and what the rules have found in it.
+pub data Survey {
+  reading: Reading,
+  // For each Char, the index of a protected item that it's in.
+  protected_by: List<Size?>,
+  passages: List<Passage>,
+}
+
+pub fn survey(take text: Reading, compiled: Compiled) -> Survey {
+  var protected_by = List<Size?>.filled(text.chars.size, none)
+  for index, item in reverse compiled.protected_items {
+    for found in item.pattern.cover(text.chars) { protected_by[found.start..found.end].fill(index) }
+  }
+
+  passages = brackets.find_passages(text.chars, compiled.roles, at => protected_by[at] is not none)
+  Survey { reading: text, protected_by, passages }
+}
+
+// Returns the outermost passage that the Char is in, counting its brackets.
+pub fn Survey.passage_at(self, at: Size) -> Passage? {
+  passage = try @passages.get(@passages.partition_point(each => each.close < at))
+  if passage.open <= at { passage } else { none }
+}
+
+// Returns a decision for each candidate that has more text after it, in order.
+pub fn Survey.decide(self, compiled: Compiled) -> List<Decision> {
+  var decisions = List<Decision>(), sentence_start = @reading.skip_space(0)
+  for candidate in @candidates(compiled) {
+    hold = @hold(candidate, sentence_start, compiled)
+    decisions.push(Decision { candidate, sentence_start, hold })
+    if hold is none { sentence_start = candidate.next }
+  }
+
+  decisions
+}
+
+fn Survey.candidates(self, compiled: Compiled) -> List<Candidate> {
+  var candidates = List<Candidate>(), at: Size = 0
+  while at < @reading.chars.size {
+    if compiled.roles.get(@reading.chars[at]) is some(:mark(rule)) {
+      candidate = @candidate_at(at, rule, compiled)
+      if candidate.next < @reading.chars.size { candidates.push(candidate) }
+      at = candidate.next
+    } else {
+      at += 1
+    }
+  }
+
+  candidates
+}
+
+fn Survey.candidate_at(self, first: Size, first_rule: BreakMark, compiled: Compiled) -> Candidate {
+  chars = @reading.chars
+  var rule = first_rule, mark = first, end = @reading.next_boundary(first)
+  while end < chars.size and @protected_by[mark] is none and @protected_by[end] is none {
+    match compiled.roles.get(chars[end]) else break {
+      :mark(later) => {
+        // It starts a word like .NET.
+        if later.needs_space and is_word_at(chars, end + 1) { break }
+        (rule, mark) = (later, end)
+      }
+      :bracket(pair) => if chars[end] != pair.close or @passage_at(end)?.open == end { break }
+    }
+
+    end = @reading.next_boundary(end)
+  }
+
+  if rule.needs_space { end = @end_of_footnotes(end) }
+  Candidate { rule, mark, end, next: @reading.skip_space(end) }
+}
+
+// Placeholders between a mark and its space, such as a footnote's number, belong to the sentence.
+fn Survey.end_of_footnotes(self, start: Size) -> Size {
+  var end = start
+  while @reading.chars.get(end) == reading.placeholder { end = @reading.next_boundary(end) }
+  if end == @reading.chars.size or @reading.is_space(end) { end } else { start }
+}
+
+// Every rule here can only hold a break back, so their order only chooses which reason is given.
+fn Survey.hold(self, candidate: Candidate, sentence_start: Size, compiled: Compiled) -> Hold? {
+  chars = @reading.chars
+  for at in candidate.mark..candidate.next {
+    if @protected_by[at] is some(index) {
+      return :protected_item(compiled.protected_items[index].name)
+    }
+  }
+
+  if lacks_space(chars, candidate) { return :no_space }
+  if @passage_at(candidate.mark) is some(passage) and encloses(passage, candidate, sentence_start) {
+    return :inside_brackets(passage.pair)
+  }
+
+  for abbreviation in compiled.abbreviations {
+    if is_abbreviated(chars, candidate.mark, abbreviation) {
+      return :abbreviation(abbreviation.word)
+    }
+  }
+
+  for exception in compiled.exceptions {
+    if is_excepted(chars, candidate, sentence_start, exception) {
+      return :exception(exception.name)
+    }
+  }
+
+  none
+}
+
+// A no-break space is how an author says that a period doesn't end the sentence.
+fn lacks_space(chars: [Char], candidate: Candidate) -> Bool {
+  candidate.rule.needs_space
+    and chars[candidate.end..candidate.next].all(char => char is '\u{a0}' | '\u{2007}' | '\u{202f}')
+}
+
+// Whether a mark that's in this passage belongs to it alone, and not to the sentence around it.
+fn encloses(passage: Passage, candidate: Candidate, sentence_start: Size) -> Bool {
+  passage.close >= candidate.end or (passage.pair.kind is :aside and passage.open > sentence_start)
+}
+
+// Whether the mark is anywhere in the abbreviation, and that isn't just a part of a longer word.
+fn is_abbreviated(chars: [Char], mark: Size, abbreviation: CompiledAbbreviation) -> Bool {
+  size = abbreviation.chars.size
+  for start in max(mark + 1 - size, 0)..min(mark + 1, chars.size + 1 - size) {
+    if chars[start..start + size] == abbreviation.chars
+        and not is_inside_word(chars, start)
+        and not is_inside_word(chars, start + size) {
+      return true
+    }
+  }
+
+  false
+}
+
+fn is_inside_word(chars: [Char], at: Int) -> Bool {
+  is_word_at(chars, at - 1) and is_word_at(chars, at)
+}
+
+fn is_excepted(
+  chars: [Char],
+  candidate: Candidate,
+  sentence_start: Size,
+  exception: CompiledException,
+) -> Bool {
+  exception.after.matches_edge(chars[candidate.next..])
+    and (exception.before.matches_edge(chars[sentence_start..candidate.mark + 1])
+      or exception.before.matches_edge(chars[sentence_start..candidate.end]))
+}
