@@ -1,1 +1,52 @@
 // Splits a tagged paragraph of a Japanese or English manual into segments for translation.
+
+import ./src/breaks { Candidate }
+import ./src/explanations { Break, HeldMark }
+import ./src/reading
+import ./src/rules { Compiled, RuleError, Rules }
+import ./src/segments { Segment }
+import ./src/spans
+import ./src/tags
+
+// A paragraph's segments, and the reasons for them.
+pub data Split {
+  // There's always at least one, though its text is empty if the paragraph is blank.
+  segments: List<Segment>,
+  // Each of these is between the segment with the same index and the next one.
+  breaks: List<Break>,
+  // The marks that might have ended a segment and didn't, in order.
+  held: List<HeldMark>,
+}
+
+// A language's compiled rules. Make one once, and share it between paragraphs and threads.
+pub type Splitter { compiled: Compiled }
+
+export fn Splitter.new(language: Rules) -> Splitter fails RuleError {
+  Splitter { compiled: rules.compile(language) }
+}
+
+// Splits one paragraph. Any text is accepted, even if its tags or its brackets aren't balanced.
+export fn Splitter.split(self, paragraph: Str) -> Split {
+  all_tags = tags.find_tags(paragraph)
+  partners = tags.find_partners(all_tags)
+  survey = breaks.survey(reading.read(paragraph, all_tags, partners, @compiled.elements), @compiled)
+
+  var endings = List<Candidate>(), held = List<HeldMark>()
+  for decision in survey.decide(@compiled) {
+    if decision.hold is some(reason) {
+      held.push(HeldMark.at(decision.candidate, reason, survey))
+    } else {
+      endings.push(decision.candidate)
+    }
+  }
+
+  Split {
+    segments: segments.cut(
+      paragraph,
+      tags.paired(all_tags, partners),
+      spans.find_spans(paragraph, survey.reading, endings),
+    ),
+    breaks: endings.map(ending => Break.at(ending, survey)),
+    held,
+  }
+}

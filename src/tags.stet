@@ -121,3 +121,13 @@ pub fn find_partners(tags: [Tag]) -> List<Size?> {
 
   partners
 }
+
+// Returns the tags that have a partner.
+pub fn paired(tags: [Tag], partners: [Size?]) -> List<Tag> {
+  var found = List<Tag>()
+  for index, tag in tags {
+    if partners[index] is not none { found.push(tag) }
+  }
+
+  found
+}

@@ -1,0 +1,63 @@
+import ./src/rules { BracketPair, BreakMark, Exception, ProtectedItem }
+
+const sample_rules = Rules {
+  marks: [BreakMark { mark: '.', needs_space: true }, BreakMark { mark: '。', needs_space: false }],
+  abbreviations: ["Fig."],
+  exceptions: [Exception { name: "particle", before: "」", after: "と" }],
+  brackets: [BracketPair { open: '「', close: '」', kind: :quotation }],
+  protected_items: [ProtectedItem { name: "error code", pattern: `E\. \d` }],
+  protected_elements: ["Code"],
+  line_break_elements: ["br"],
+}
+
+fn texts(paragraph: Str) -> List<Text> {
+  split = Splitter.new(sample_rules).split(paragraph)
+  expect segments.join(split.segments) == paragraph
+  split.segments.map(segment => segment.text())
+}
+
+test "formatting that spans sentences is closed and reopened" {
+  expect texts(`<a href="a. b">One. <b>Two。三。</b></a>`) == [
+    `<a href="a. b">One.</a>`,
+    `<a href="a. b"><b>Two。</b></a>`,
+    `<a href="a. b"><b>三。</b></a>`,
+  ]
+}
+
+test "a sentence is the same segment wherever it stands" {
+  expect texts("\u{3000}A.  A.\r\nA.<br/>A. <br>") == ["A.", "A.", "A.", "A."]
+  expect texts("<b>A. A.</b> <b>A.</b>") == ["<b>A.</b>", "<b>A.</b>", "<b>A.</b>"]
+}
+
+test "a space stays in a segment rather than leave empty formatting in another" {
+  expect texts("<b>A. </b> B.<i> C. </i> ") == ["<b>A. </b>", "B.", "<i> C. </i>"]
+}
+
+test "a paragraph with no sentence is one segment" {
+  expect texts(each("", " \n")) == [""]
+  expect texts("<!-- A. B -->") == ["<!-- A. B -->"]
+}
+
+test "a protected element isn't split" {
+  expect texts("Run <code>a. b。c</code>. Done.") == ["Run <code>a. b。c</code>.", "Done."]
+}
+
+test "a tag with no partner is neither closed nor reopened" {
+  expect texts("<b>A<u>. B.</i> C.</b>") == ["<b>A<u>.</b>", "<b>B.</i></b>", "<b>C.</b>"]
+}
+
+test "each break and each held mark is explained" {
+  split = Splitter.new(sample_rules).split("Fig. 1.5 E. 2. 「あ。い。」と「う。」え。お")
+  expect split.breaks.map(each => "{each.offset} {each}") == [
+    `13 break: "." is a break mark, and a space follows`,
+    `42 break: "。" at the end of 「…」 is a break mark`,
+    `51 break: "。" is a break mark`,
+  ]
+  expect split.held.map(each => "{each.offset} {each}") == [
+    `3 no break: "." is in the abbreviation "Fig."`,
+    `6 no break: "." has no ordinary space after it`,
+    `10 no break: "." is in the protected item "error code"`,
+    `21 no break: "。" is inside 「…」`,
+    `27 no break: "。" meets the exception "particle"`,
+  ]
+}

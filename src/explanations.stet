@@ -1,0 +1,59 @@
+// Tells a translator why a paragraph was split where it was, and why not elsewhere.
+
+import ./breaks { Candidate, Hold, Survey }
+import ./rules { BracketPair, BreakMark }
+
+// Why one segment ends and the next begins.
+pub data Break {
+  // Where the mark is in the paragraph, in bytes.
+  offset: Size,
+  rule: BreakMark,
+  // The brackets, if the mark was just inside a pair, and the break was put after it.
+  closes: BracketPair?,
+}
+
+// A break mark that doesn't end a segment.
+pub data HeldMark {
+  // Where the mark is in the paragraph, in bytes.
+  offset: Size,
+  mark: Char,
+  reason: Hold,
+}
+
+pub fn Break.at(candidate: Candidate, survey: Survey) -> Break {
+  Break {
+    offset: survey.reading.origins[candidate.mark].start,
+    rule: candidate.rule,
+    closes: survey.passage_at(candidate.mark)?.pair,
+  }
+}
+
+pub fn HeldMark.at(candidate: Candidate, reason: Hold, survey: Survey) -> HeldMark {
+  HeldMark {
+    offset: survey.reading.origins[candidate.mark].start,
+    mark: candidate.rule.mark,
+    reason,
+  }
+}
+
+Break is Shown {
+  fn text(self) -> Text {
+    place = if @closes is some(pair) { " at the end of {pair.open}…{pair.close}" } else { "" }
+    space = if @rule.needs_space { ", and a space follows" } else { "" }
+    "break: \"{@rule.mark}\"{place} is a break mark{space}"
+  }
+}
+
+HeldMark is Shown {
+  fn text(self) -> Text {
+    why = match @reason {
+      :protected_item(name) => "is in the protected item \"{name}\""
+      :no_space => "has no ordinary space after it"
+      :inside_brackets(pair) => "is inside {pair.open}…{pair.close}"
+      :abbreviation(word) => "is in the abbreviation \"{word}\""
+      :exception(name) => "meets the exception \"{name}\""
+    }
+
+    "no break: \"{@mark}\" {why}"
+  }
+}
