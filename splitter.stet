@@ -2,6 +2,7 @@
 
 import ./src/breaks { Candidate }
 import ./src/explanations { Break, HeldMark }
+import ./src/languages
 import ./src/reading
 import ./src/rules { Compiled, RuleError, Rules }
 import ./src/segments { Segment }

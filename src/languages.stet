@@ -1,0 +1,136 @@
+// The built-in rules for technical manuals. A caller can change them before they're compiled.
+
+import ./rules { BracketPair, BreakMark, Exception, ProtectedItem, Rules }
+
+// Returns the built-in rules for English.
+export fn english_rules() -> Rules {
+  Rules {
+    marks: marks(".!?", needs_space: true),
+    abbreviations: english_abbreviations,
+    exceptions: shared_exceptions,
+    brackets: shared_brackets + [quotation('\'', '\'')],
+    protected_items: shared_protected_items,
+    protected_elements,
+    line_break_elements: ["br"],
+  }
+}
+
+// Returns the built-in rules for Japanese, which also split the English sentences among it.
+export fn japanese_rules() -> Rules {
+  Rules {
+    marks: marks("。｡．！？!?", needs_space: false) + marks(".", needs_space: true),
+    abbreviations: english_abbreviations + japanese_abbreviations,
+    exceptions: shared_exceptions + japanese_exceptions,
+    brackets: shared_brackets,
+    protected_items: shared_protected_items + japanese_protected_items,
+    protected_elements,
+    line_break_elements: ["br"],
+  }
+}
+
+fn marks(chars: Str, needs_space: Bool) -> List<BreakMark> {
+  chars.char_list().map(mark => BreakMark { mark, needs_space })
+}
+
+fn quotation(open: Char, close: Char) -> BracketPair {
+  BracketPair { open, close, kind: :quotation }
+}
+
+fn aside(open: Char, close: Char) -> BracketPair { BracketPair { open, close, kind: :aside } }
+
+// These hardly ever end a sentence. Those that often do, such as "etc." and "min.", are left to
+// the exceptions, which look at what follows.
+const english_abbreviations: List<Text> = [
+  "approx.", "cf.", "e.g.", "excl.", "fig.", "figs.", "FIG.", "i.e.", "incl.", "viz.", "vs.",
+  "Dr.", "Mr.", "Mrs.", "Ms.", "Prof.", "U.S.",
+]
+
+const japanese_abbreviations: List<Text> = [
+  "No.", "No．", "Ｎｏ．", "Ver.", "Ver．", "Ｖｅｒ．", "Fig．", "Ｆｉｇ．",
+]
+
+// English manuals name Japanese screens and buttons, so both languages have all of these.
+const shared_brackets: List<BracketPair> = [
+  quotation('"', '"'),
+  quotation('“', '”'),
+  quotation('‘', '’'),
+  quotation('「', '」'),
+  quotation('『', '』'),
+  quotation('｢', '｣'),
+  quotation('\u{301d}', '\u{301f}'),
+  aside('(', ')'),
+  aside('[', ']'),
+  aside('{', '}'),
+  aside('（', '）'),
+  aside('［', '］'),
+  aside('\u{ff5b}', '\u{ff5d}'),
+  aside('【', '】'),
+  aside('〔', '〕'),
+  aside('〈', '〉'),
+  aside('《', '》'),
+]
+
+// From HTML and DITA. A superscript is here so that a footnote's number doesn't hide a period.
+const protected_elements: List<Text> = ["code", "kbd", "samp", "sup", "codeph", "filepath"]
+
+const shared_exceptions: List<Exception> = [
+  Exception {
+    name: "list number",
+    before: `((^|\n)\s*(\d+([.．]\d+)*|[a-zA-Z]|[ivx]+|[IVX]+)|[:：]\s*[1１])[.．]`,
+    after: "",
+  },
+  Exception {
+    name: "abbreviation before a number",
+    before: `\b([Nn]os?|NO|pp?|[Cc]h|[Cc]hap|Sec|[Vv]ol|[Vv]er|[Rr]ev|[Rr]ef|[Ee]q|[Mm]ax|MAX|[Mm]in|MIN|[Dd]ia|[Tt]yp|[Tt]el|[Ee]xt)\.`,
+    after: `[-+±#φ]?\d`,
+  },
+  Exception {
+    name: "month before a date",
+    before: `\b(Jan|Feb|Mar|Apr|Jun|Jul|Aug|Sept?|Oct|Nov|Dec)\.`,
+    after: `\d`,
+  },
+  Exception { name: "company name", before: `\bCo\.`, after: `(Ltd|Inc)\b` },
+  // This leaves out a name such as iPendant and a list's "a.", which can start a sentence.
+  Exception {
+    name: "lower-case word follows",
+    before: `[.!?]`,
+    after: `[(\["“‘']?\p{Ll}(\p{Ll}+\b|[^\w.)]|\.\w|$)`,
+  },
+  Exception {
+    name: "bracket after an abbreviation",
+    before: `\b(etc|Inc|Ltd|Corp|max|min|sec|in)\.`,
+    after: `\(`,
+  },
+  Exception { name: "punctuation follows", before: "", after: `[,;:、，]|\.(\s|$)` },
+]
+
+const japanese_exceptions: List<Exception> = [
+  // Manuals mostly quote messages, as in 「完了しました。」と表示されます。
+  Exception {
+    name: "sentence goes on after a quotation",
+    before: "[」』｣\u{301f}”’\"］\\]】]",
+    after: `[とがをのにはもでやへ「『｢“（(]|って|など|から|まで|より|または|および|\p{Katakana}|画面|表示|等|又は|及び`,
+  },
+  Exception {
+    name: "sentence goes on after a question or an exclamation",
+    before: `[！？!?]`,
+    after: `[がを]|と(い[うっ]|[思言表聞尋感き、]|な[るっり])|って|など|の(場合|よう|とき|表示)`,
+  },
+]
+
+const shared_protected_items: List<ProtectedItem> = [
+  ProtectedItem {
+    name: "error code",
+    pattern: `\b([A-ZＡ-Ｚ]+[-－.．]?|(ERR|Err|ALM)\.\s)\d+([.．]\d+)*`,
+  },
+  // It can't end with punctuation, which is the sentence's.
+  ProtectedItem { name: "web address", pattern: `https?://[!#-;=?-~]*[A-Za-z0-9/=_#]` },
+]
+
+// English needs none of these, since its marks only count before a space.
+const japanese_protected_items: List<ProtectedItem> = [
+  ProtectedItem { name: "decimal number", pattern: `\d．\d` },
+  ProtectedItem { name: "file name", pattern: `\w．[a-zａ-ｚ]|[Ａ-Ｚ０-９]．[Ａ-Ｚ]` },
+  ProtectedItem { name: "symbol's name", pattern: `[！？!?](マーク|ボタン|アイコン|キー)` },
+  ProtectedItem { name: "operator", pattern: `[!！][=＝]` },
+]

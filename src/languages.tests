@@ -1,0 +1,84 @@
+import /splitter { Splitter }
+
+// Each | in the example is where a segment should end. It isn't part of the paragraph.
+fn expect_breaks(language: Rules, example: Str) {
+  split = Splitter.new(language).split(example.replace("|", ""))
+  expect split.segments.map(each => each.source + each.space_after).join("|") == example
+}
+
+test "English sentences are split" {
+  expect_breaks(
+    english_rules(),
+    each(
+      "Turn off the power. |Is the lamp off? |Good! |Wait 5 min. |Open the cover.",
+      "Move axis X. |Press A. |iPendant shows 3.5 mm. |10 bolts are needed.",
+      "Check bolts, nuts, etc. |The answer is no. |Set it to 5. |Wait... |Done.",
+      `The screen shows "Ready." |Press Start. |(The lamp turns green.) |Stand clear.`,
+      "See https://example.com/a.html?q=1. |Then call us.<sup>1</sup> |We reply.",
+      `1) Use the 12" arm. |2) Don't use the users' key. |It's locked.`,
+      "Run <code>ls. Now</code>. |<code>ls</code> lists the files.",
+    ),
+  )
+}
+
+test "English abbreviations and numbers don't end a sentence" {
+  expect_breaks(
+    english_rules(),
+    each(
+      "See Fig. 3. |It weighs approx. 5 kg, e.g. Model B. |Ask Dr. Sato.",
+      "Part No. 12 takes max. 5 A (see p. 4). |It's from Acme Co. Ltd. in Jan. 2020.",
+      "Bolts, etc. are included. |Use 3 in. (76 mm) bolts. |Wait . . . then go.",
+      "1. Stop the arm. |2. Lock it. |a. Turn the key. |3.1. Leave.",
+      "Do this: 1. Stop.<br/>|Steps<br/>2. Go.",
+      "If ERR. 204 appears, reset it. |If it's SRVO-062.1, call us.",
+    ),
+  )
+}
+
+test "an English quotation stays in its sentence" {
+  expect_breaks(
+    english_rules(),
+    each(
+      `If "Overload. Stop the arm." appears, wait. |“Continue?” is shown next.`,
+      "Use the cable (is it in? Check.) USB port 2 needs. |Press 'Stop. Now' twice.",
+      "It shows &quot;Error. Retry.&quot; |Press OK.",
+    ),
+  )
+}
+
+test "Japanese sentences are split" {
+  expect_breaks(
+    japanese_rules(),
+    each(
+      "電源を切ります。|ランプは消えましたか？\u{3000}|危険！|触れないでください!?|はい｡|mm単位です。",
+      "電源を切る．|カバーを開ける．|LEDを見る．",
+      "電源を切ります。|（ランプが消えます。）|次にカバーを開けます。",
+      "「止まれ。」|作業者は叫んだ。|動きませんか？|ところで、電源は入っていますか。",
+      "英語で表示されます。|Stop the arm. |See Fig. 2. |以上です。",
+      "詳細はhttps://example.jp/?q=1をご覧ください。|<img/> を押します。",
+    ),
+  )
+}
+
+test "a Japanese quotation stays in its sentence" {
+  expect_breaks(
+    japanese_rules(),
+    each(
+      "「異常です。停止します。」と表示されます。|『「はい。」を選ぶ。』が正解です。",
+      "「完了。」メッセージの後、「はい。」「いいえ。」のどちらかを選びます。",
+      "ケーブル（別売です。）接続後、起動します。|［続行しますか？］が出ます。",
+      "動かない？と思ったら、？ボタンを押します。|！マークが消えます。",
+    ),
+  )
+}
+
+test "Japanese numbers and codes don't end a sentence" {
+  expect_breaks(
+    japanese_rules(),
+    each(
+      "１．電源を切ります。|２．３．５秒待ちます。|3. 起動します。",
+      "エラーＥ－１０４２．３とＥＲＲ．２０４を確認します。|エラーNo. を控えます。",
+      "ＲＯＢＯＴ．ＣＦＧとmain．cを開きます。|a != bなら止まります。",
+    ),
+  )
+}
