@@ -7,7 +7,7 @@ import ./src/reading
 import ./src/rules { Compiled, RuleError, Rules }
 import ./src/segments { Segment }
 import ./src/spans
-import ./src/tags
+import ./src/tags { Markup }
 
 // A paragraph's segments, and the reasons for them.
 pub data Split {
@@ -28,9 +28,8 @@ export fn Splitter.new(language: Rules) -> Splitter fails RuleError {
 
 // Splits one paragraph. Any text is accepted, even if its tags or its brackets aren't balanced.
 export fn Splitter.split(self, paragraph: Str) -> Split {
-  all_tags = tags.find_tags(paragraph)
-  partners = tags.find_partners(all_tags)
-  survey = breaks.survey(reading.read(paragraph, all_tags, partners, @compiled.elements), @compiled)
+  markup = Markup.new(paragraph)
+  survey = breaks.survey(reading.read(markup, @compiled.elements), @compiled)
 
   var endings = List<Candidate>(), held = List<HeldMark>()
   for decision in survey.decide(@compiled) {
@@ -42,11 +41,7 @@ export fn Splitter.split(self, paragraph: Str) -> Split {
   }
 
   Split {
-    segments: segments.cut(
-      paragraph,
-      tags.paired(all_tags, partners),
-      spans.find_spans(paragraph, survey.reading, endings),
-    ),
+    segments: segments.cut(markup, spans.find_spans(paragraph, survey.reading, endings)),
     breaks: endings.map(ending => Break.at(ending, survey)),
     held,
   }

@@ -24,8 +24,7 @@ const sample_rules = Rules {
 // Shows the text with a | at each break, and the kind of each hold in square brackets.
 fn decided(paragraph: Str) -> Text {
   compiled = rules.compile(sample_rules)
-  all_tags = tags.find_tags(paragraph)
-  text = reading.read(paragraph, all_tags, tags.find_partners(all_tags), compiled.elements)
+  text = reading.read(tags.Markup.new(paragraph), compiled.elements)
   var shown = copy paragraph
   for decision in reverse survey(text, compiled).decide(compiled) {
     shown.insert(text.offset(decision.candidate.end), match decision.hold {

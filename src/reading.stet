@@ -2,7 +2,7 @@
 // is invisible, an entity is the character that it stands for, and a picture is a placeholder.
 
 import unicode
-import ./tags { Tag }
+import ./tags { Markup, Tag }
 
 // Stands for something that the rules can't look into, such as a picture or a piece of code.
 pub const placeholder: Char = '\u{fffc}'
@@ -54,14 +54,15 @@ pub fn Reading.offset(self, at: Size) -> Size {
   if at == 0 { 0 } else { @origins[at - 1].tags_end }
 }
 
-pub fn read(paragraph: Str, all_tags: [Tag], partners: [Size?], elements: Elements) -> Reading {
+pub fn read(markup: Markup, elements: Elements) -> Reading {
+  paragraph = markup.text
   var reading = Reading { chars: [], origins: [], continues: [] }, at: Size = 0
-  for index, tag in all_tags {
+  for index, tag in markup.tags {
     if tag.start < at { continue }  // It's inside an element that was read as a whole.
 
     reading.add_text(paragraph, at, tag.start)
     at = tag.end
-    if end_of_unit(tag, partners[index].map(partner => all_tags[partner]), elements) is some(end) {
+    if end_of_unit(tag, markup.partner(index), elements) is some(end) {
       reading.add(
         if elements.line_breaks.has(tag.name) { '\n' } else { placeholder },
         tag.start,

@@ -1,7 +1,6 @@
 fn reading_of(paragraph: Str) -> Reading {
-  all_tags = tags.find_tags(paragraph)
   elements = Elements { protected: Set.of(["code"]), line_breaks: Set.of(["br"]) }
-  read(paragraph, all_tags, tags.find_partners(all_tags), elements)
+  read(Markup.new(paragraph), elements)
 }
 
 // Shows a placeholder as *.

@@ -1,6 +1,6 @@
 // Cuts a paragraph into segments, closing and reopening the formatting that spans a cut.
 
-import ./tags { Tag }
+import ./tags { Markup, Tag }
 
 // A part of a paragraph, in bytes.
 pub data Span { start: Size, end: Size }
@@ -37,10 +37,11 @@ export fn join(segments: [Segment]) -> Text {
 }
 
 // Makes a segment of each span. The spans have to be in order, and can't start or end in a tag.
-// `formatting` has the paragraph's tags that have a partner.
-pub fn cut(paragraph: Str, formatting: [Tag], spans: [Span]) -> List<Segment> {
+pub fn cut(markup: Markup, spans: [Span]) -> List<Segment> {
   require not spans.is_empty()
 
+  paragraph = markup.text
+  formatting = markup.formatting()
   var segments = List<Segment>(), open = List<Tag>(), passed: Size = 0
   for index, span in spans {
     passed = follow(formatting, passed, span.start, edit open)

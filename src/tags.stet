@@ -24,8 +24,29 @@ pub const name_bytes =
 
 const white_space = ascii_set(" \t\r\n")
 
+// A paragraph with the tags that were found in it.
+pub type Markup { pub readonly text: Str, pub readonly tags: List<Tag>, partners: List<Size?> }
+
+pub fn Markup.new(paragraph: Str) -> Markup {
+  tags = find_tags(paragraph)
+  Markup { text: paragraph, partners: find_partners(tags), tags }
+}
+
+// Returns the tag that closes or opens the one with this index.
+pub fn Markup.partner(self, index: Size) -> read Tag? { @tags[try @partners[index]] }
+
+// Returns the tags that have a partner.
+pub fn Markup.formatting(self) -> List<Tag> {
+  var found = List<Tag>()
+  for index, tag in @tags {
+    if @partners[index] is not none { found.push(tag) }
+  }
+
+  found
+}
+
 // Returns the paragraph's tags, in order.
-pub fn find_tags(paragraph: Str) -> List<Tag> {
+fn find_tags(paragraph: Str) -> List<Tag> {
   var tags = List<Tag>(), at: Size = 0
 
   // Once a search for a section's end has failed, repeating it would take quadratic time.
@@ -108,7 +129,7 @@ fn end_of_attributes(bytes: [u8], from: Size) -> Size? {
 
 // Returns the index of the tag that each tag opens or closes, if it has one. An HTML <br> has none,
 // and nor has the <i> or the </i> in <b><i></b></i>.
-pub fn find_partners(tags: [Tag]) -> List<Size?> {
+fn find_partners(tags: [Tag]) -> List<Size?> {
   var partners = List<Size?>.filled(tags.size, none), nesting = Nesting<Text>.new()
   for index, tag in tags {
     if tag.kind is :opening {
@@ -120,14 +141,4 @@ pub fn find_partners(tags: [Tag]) -> List<Size?> {
   }
 
   partners
-}
-
-// Returns the tags that have a partner.
-pub fn paired(tags: [Tag], partners: [Size?]) -> List<Tag> {
-  var found = List<Tag>()
-  for index, tag in tags {
-    if partners[index] is not none { found.push(tag) }
-  }
-
-  found
 }

@@ -1,0 +1,199 @@
+// Tries the rules in NOTES.md on generated paragraphs. What should hold is noted as each paragraph
+// is written, so the checks use none of the library's own parsers.
+
+import /splitter { Split, Splitter }
+import /src/languages
+import /src/rules { Rules }
+import /src/segments
+
+// No cut may fall inside a piece that's whole.
+table Piece       | spelling: Str          | is_whole: Bool {
+  english         | "Stop it. "            | false
+  japanese        | "止める。"             | false
+  word            | "Arm"                  | true
+  period          | "."                    | true
+  full_stop       | "。"                   | true
+  question        | "？"                   | true
+  space           | " "                    | true
+  line_end        | "\r\n"                 | true
+  line_break      | "<br/>"                | true
+  picture         | `<img alt="A. B。C"/>` | true
+  comment         | "<!-- A. B。C -->"     | true
+  entity          | "&#x3002;"             | true
+  accented_mark   | "。\u{3099}"           | true
+  accented_space  | " \u{301}"             | true
+  emoji           | "！\u{fe0f}"           | true
+  code            | "<code>A. B。C</code>" | true
+  error_code      | "をERR. 204"           | true
+  wide_error_code | "をＥ－１０．２"       | true
+  web_address     | "https://a.jp/?q"      | true
+  abbreviation    | "をFig. A"             | true
+  exception       | "をNo. 5"              | true
+}
+
+table Format | opening: Str      | closing: Str {
+  bold       | "<b>"             | "</b>"
+  italic     | "<I>"             | "</I>"
+  link       | `<a href="A. B">` | "</a>"
+}
+
+type Step = write(Piece) | sentence | start(Format) | stop | quote | unquote
+type Language = english | japanese
+
+// A paragraph with balanced tags, and the byte ranges that can't be cut.
+type Draft { text: Text = "", whole: List<(Int, Int)> = [] }
+
+fn draft(steps: [Step]) -> Draft {
+  var written = Draft {}, formats = List<Format>(), quotes = List<Int>()
+  for step in steps {
+    at = written.text.size
+    match step {
+      :write(piece) => {
+        written.text.add(piece.spelling)
+        if piece.is_whole { written.whole.push((at, written.text.size)) }
+      }
+      :sentence => written.text.add("Go. Wait。")
+      :start(format) => {
+        written.text.add(format.opening)
+        formats.push(format)
+      }
+      :stop => if formats.pop() is some(format) { written.text.add(format.closing) }
+      :quote => {
+        written.text.add("「")
+        quotes.push(at)
+      }
+      :unquote => if quotes.pop() is some(start) {
+        written.text.add("」")
+        written.whole.push((start, written.text.size))
+      }
+    }
+  }
+
+  for format in reverse formats { written.text.add(format.closing) }
+  written
+}
+
+fn split(language: Language, paragraph: Str) -> Split {
+  rules = if language is :english { languages.english_rules() } else { languages.japanese_rules() }
+  Splitter.new(rules).split(paragraph)
+}
+
+// Returns each Char that isn't in a Format's tag, with the formats that it's in. Returns none if
+// the tags aren't balanced.
+fn formatted(text: Str) -> List<(Char, List<Format>)>? {
+  var rest = text, open = List<Format>(), chars = List<(Char, List<Format>)>()
+  while not rest.is_empty() {
+    if Format.all.first_where(each => rest.starts_with(each.opening)) is some(format) {
+      open.push(format)
+      rest = rest[format.opening.size..]
+    } else if Format.all.first_where(each => rest.starts_with(each.closing)) is some(format) {
+      if open.pop() != format { return none }
+      rest = rest[format.closing.size..]
+    } else {
+      chars.push((try rest.next_char(), open))
+    }
+  }
+
+  if open.is_empty() { chars } else { none }
+}
+
+test "each segment is balanced, and all its text keeps its formatting" (
+  language: Language,
+  steps: List<Step>,
+) {
+  paragraph = draft(steps).text
+  parts = split(language, paragraph).segments
+  expect parts.all(each => formatted(each.text()) is not none)
+
+  // The space between segments is outside their added tags, so it's left out of the comparison.
+  whole = formatted(paragraph) else panic("a draft is balanced")
+  var at = 0
+  for part in parts {
+    chars = formatted(part.text()) else panic("that was tested above")
+    at += part.space_before.char_count()
+    expect chars == whole[at..at + chars.size]
+    at += chars.size + part.space_after.char_count()
+  }
+
+  expect at == whole.size
+}
+
+test "no character, protected item, exception or quotation is cut" (
+  language: Language,
+  steps: List<Step>,
+) {
+  written = draft(steps)
+  for part in split(language, written.text).segments {
+    for cut in [part.start, part.start + part.source.size] {
+      expect not written.whole.any(((start, end)) => start < cut < end)
+    }
+  }
+}
+
+test "the order of the rules doesn't change the segments" (steps: List<Step>) {
+  usual = languages.japanese_rules()
+  reversed = Splitter.new(Rules {
+    ..usual,
+    marks: usual.marks.reversed(),
+    abbreviations: usual.abbreviations.reversed(),
+    exceptions: usual.exceptions.reversed(),
+    brackets: usual.brackets.reversed(),
+    protected_items: usual.protected_items.reversed(),
+  })
+
+  paragraph = draft(steps).text
+  expect reversed.split(paragraph).segments == split(:japanese, paragraph).segments
+}
+
+test "each break is explained by a mark in the segment that it ends" (
+  language: Language,
+  steps: List<Step>,
+) {
+  paragraph = draft(steps).text
+  found = split(language, paragraph)
+  expect found.breaks.size == found.segments.size - 1
+  for index, reason in found.breaks {
+    part = found.segments[index]
+    expect part.start <= reason.offset < part.start + part.source.size
+    expect ["{reason.rule.mark}", "&#x3002;"].any(
+      mark => paragraph[reason.offset..].starts_with(mark)
+    )
+  }
+}
+
+test "sentences come back one by one, wherever formatting starts and stops" (
+  sentences: List<(Piece, Bool)>,
+) {
+  var paragraph = "<b>", is_bold = true
+  for (piece, is_switched) in sentences {
+    paragraph.add("ここ")
+    if is_switched {
+      paragraph.add(if is_bold { "</b>" } else { "<b>" })
+      is_bold = not is_bold
+    }
+
+    paragraph.add("「{piece.spelling}」です。")
+  }
+
+  if is_bold { paragraph.add("</b>") }
+  parts = split(:japanese, paragraph).segments
+  expect parts.size == max(sentences.size, 1)
+  for index, (piece, _) in sentences {
+    expect parts[index].source.contains("「{piece.spelling}」です。")
+  }
+}
+
+test "a damaged paragraph still loses nothing" (
+  language: Language,
+  steps: List<Step>,
+  damage: List<(u16, Text)>,
+) {
+  var chars = draft(steps).text.char_list()
+  for (place, text) in damage {
+    at = place % (chars.size + 1)
+    chars = chars[..at] + text.char_list() + chars[min(at + 1, chars.size)..]
+  }
+
+  paragraph = chars.map(char => "{char}").join("")
+  expect segments.join(split(language, paragraph).segments) == paragraph
+}
