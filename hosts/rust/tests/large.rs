@@ -1,0 +1,80 @@
+//! Splits paragraphs of a megabyte or more. Any search that took quadratic time would hang here.
+use std::time::Instant;
+use stet_splitter::{japanese_rules, join, stet, Splitter};
+
+const COUNT: usize = 200_000;
+
+fn splitter() -> Splitter {
+    Splitter::new(&japanese_rules().unwrap()).unwrap()
+}
+
+fn assert_segments(name: &str, paragraph: String, count: usize) {
+    let start = Instant::now();
+    let segments = splitter().split(&paragraph).unwrap().segments;
+    println!("{name}: {} bytes in {:?}", paragraph.len(), start.elapsed());
+    assert_eq!(segments.len(), count, "{name}");
+    assert!(join(&segments).unwrap() == paragraph, "{name}");
+}
+
+#[test]
+fn a_whole_manual_can_be_one_paragraph() {
+    let sentences = "<b>エラーE-10.2が出たら、電源を切ります。「完了。」と出ます。</b>See Fig. 3. ";
+    assert_segments("manual", sentences.repeat(50_000), 150_000);
+}
+
+#[test]
+fn long_runs_take_linear_time() {
+    for run in [
+        "<a t=\"",
+        "<b>",
+        "&a",
+        "&#1",
+        "。",
+        "！\u{301}",
+        "1．",
+        "A",
+        " ",
+        "\u{1f1ef}",
+        "(",
+        "\" ",
+        "http://",
+        "a.<x/>",
+        "Fig. ",
+        "e.g. ",
+        ". and",
+    ] {
+        assert_segments(run, run.repeat(COUNT), 1);
+    }
+
+    // Each segment is a list's letter and a sentence, apart from the first.
+    assert_segments("letters", ". a".repeat(COUNT), COUNT / 2 + 1);
+
+    // These are never closed, so they're text, and the ! or ? in each one is a break mark.
+    for run in ["<!--", "<?あ", "<![CDATA["] {
+        assert_segments(run, run.repeat(COUNT), COUNT + 1);
+    }
+}
+
+#[test]
+fn deep_nesting_takes_linear_time_and_no_stack() {
+    let nested = |open: &str, close: &str| open.repeat(COUNT) + "あ。い。" + &close.repeat(COUNT);
+    assert_segments("tags", nested("<b>", "</b>"), 2);
+    assert_segments("stray tags", nested("<b>", "</i>"), 2);
+    assert_segments("brackets", nested("「", "」"), 1);
+    assert_segments("stray brackets", nested("「", "）"), 2);
+}
+
+/// Each segment has a copy of every open tag, so this paragraph would need 280 GB.
+#[test]
+fn a_memory_limit_stops_a_paragraph_whose_segments_are_too_large() {
+    let paragraph = "<b>".repeat(COUNT) + &"あ。".repeat(COUNT) + &"</b>".repeat(COUNT);
+    let splitter = splitter();
+    let outcome = stet::Limits::new()
+        .memory(256 << 20)
+        .run(|| splitter.split(&paragraph));
+    assert_eq!(
+        outcome.err().map(|error| error.kind),
+        Some(stet::ErrorKind::TooLarge)
+    );
+    assert_eq!(splitter.split("あ。い。").unwrap().segments.len(), 2);
+}
