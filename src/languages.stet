@@ -76,7 +76,7 @@ const protected_elements: List<Text> = ["code", "kbd", "samp", "sup", "codeph", 
 const shared_exceptions: List<Exception> = [
   Exception {
     name: "list number",
-    before: `((^|\n)\s*(\d+([.．]\d+)*|[a-zA-Z]|[ivx]+|[IVX]+)|[:：]\s*[1１])[.．]`,
+    before: `((^|\n)\s*(\d+([.．]\d+)*|[a-zA-Zａ-ｚＡ-Ｚ]|[ivx]+|[IVX]+)|[:：]\s*[1１])[.．]`,
     after: "",
   },
   Exception {
@@ -132,5 +132,5 @@ const japanese_protected_items: List<ProtectedItem> = [
   ProtectedItem { name: "decimal number", pattern: `\d．\d` },
   ProtectedItem { name: "file name", pattern: `\w．[a-zａ-ｚ]|[Ａ-Ｚ０-９]．[Ａ-Ｚ]` },
   ProtectedItem { name: "symbol's name", pattern: `[！？!?](マーク|ボタン|アイコン|キー)` },
-  ProtectedItem { name: "operator", pattern: `[!！][=＝]` },
+  ProtectedItem { name: "operator", pattern: `[!！][=＝]|[!?][A-Za-z]` },
 ]

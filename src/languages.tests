@@ -79,6 +79,7 @@ test "Japanese numbers and codes don't end a sentence" {
       "１．電源を切ります。|２．３．５秒待ちます。|3. 起動します。",
       "エラーＥ－１０４２．３とＥＲＲ．２０４を確認します。|エラーNo. を控えます。",
       "ＲＯＢＯＴ．ＣＦＧとmain．cを開きます。|a != bなら止まります。",
+      "Ｑ．動きません。|Ａ．!READYが真か確認します。",
     ),
   )
 }
