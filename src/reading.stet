@@ -124,7 +124,7 @@ fn first_char(text: Str) -> (Char, Size) {
 
 // The text starts with an ampersand.
 fn entity_name(text: Str) -> Str? {
-  end = text.bytes.skip(if text.get(1) == '#' { 2 } else { 1 }, tags.name_bytes)
+  end = tags.end_of_name(text, if text.get(1) == '#' { 2 } else { 1 })
   if end > 1 and text.get(end) == ';' { text[1..end] } else { none }
 }
 

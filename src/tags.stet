@@ -1,5 +1,6 @@
 // Finds the XML or HTML tags in a paragraph. A `<` that doesn't begin a whole tag is just text.
 
+import unicode
 import ./nesting { Nesting }
 
 pub type Kind =
@@ -9,7 +10,8 @@ pub type Kind =
   | comment  // <!-- … --> or <? … ?>
   | cdata    // <![CDATA[ … ]]>
 
-// The name is in lower case, since HTML closes <B> with </b>. Comments and CDATA have none.
+// The name's ASCII letters are in lower case, since HTML closes <B> with </b>. Comments and CDATA
+// have none.
 pub data Tag { kind: Kind, name: Text, start: Size, end: Size }
 
 // Markup that may hold anything but its own closing delimiter.
@@ -18,9 +20,6 @@ table Section | open: Str   | close: Str | kind: Kind {
   instruction | "<?"        | "?>"       | :comment
   cdata       | "<![CDATA[" | "]]>"      | :cdata
 }
-
-pub const name_bytes =
-  ascii_set_where(c => c is 'a'..='z' | 'A'..='Z' | '0'..='9' | '_' | '-' | '.' | ':')
 
 const white_space = ascii_set(" \t\r\n")
 
@@ -83,10 +82,10 @@ fn element_tag_at(paragraph: Str, start: Size) -> Tag? {
   bytes = paragraph.bytes
   is_closing = bytes.get(start + 1) == '/'
   name_start = start + if is_closing { 2 } else { 1 }
-  first = try bytes.get(name_start)
-  if not (first.is_letter() or first == '_') { return none }
+  (first, _) = try bytes.decode_char(name_start)
+  if not (unicode.is_letter(first) or first == '_') { return none }
 
-  name_end = bytes.skip(name_start, name_bytes)
+  name_end = end_of_name(bytes, name_start)
   name = paragraph[name_start..name_end].lower_ascii()
 
   // If such a tag were closed at a segment's end, its `-->` could end a stray `<!--` in the text.
@@ -106,6 +105,20 @@ fn element_tag_at(paragraph: Str, start: Size) -> Tag? {
 
   last = try end_of_attributes(bytes, after_space)
   Tag { kind: if bytes[last - 1] == '/' { :empty } else { :opening }, name, start, end: last + 1 }
+}
+
+// XML's names may be in any script, as in <強調>.
+pub fn end_of_name(bytes: [u8], from: Size) -> Size {
+  var at = from
+  while bytes.decode_char(at) is some((char, size)) and is_name_char(char) { at += size }
+  at
+}
+
+fn is_name_char(char: Char) -> Bool {
+  unicode.is_letter(char)
+    or unicode.is_digit(char)
+    or char is '_' | '-' | '.' | ':' | '・'
+    or unicode.category(char) is :nonspacing_mark | :spacing_mark
 }
 
 // Returns the position of the `>` that ends a tag. Only a quoted value may hold a `<` or a `>`.

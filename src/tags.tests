@@ -9,14 +9,29 @@ test "each kind of tag is found" {
   expect found("<![CDATA[a<b>]]>") == ["cdata  <![CDATA[a<b>]]>"]
 }
 
+test "a name may be Japanese" {
+  expect found("<強調 種類='太字'>あ</強調>")
+    == ["opening 強調 <強調 種類='太字'>", "closing 強調 </強調>"]
+}
+
 test "a quoted value may hold angle brackets and the other quote" {
   tag = `<a title="it's > 5 or <b>" alt='"/'>`
   expect found("{tag}x") == ["opening a {tag}"]
 }
 
 test "what isn't a whole tag is text" {
-  text =
-    each("a < b > c", "<5 mm>", "<注意>", "<", "</", "<b", `<a t="x>`, "</b c>", "<!-- a", "<a-->")
+  text = each(
+    "a < b > c",
+    "<5 mm>",
+    "a<bなら。c>d",
+    "<",
+    "</",
+    "<b",
+    `<a t="x>`,
+    "</b c>",
+    "<!-- a",
+    "<a-->",
+  )
   expect found(text) == []
   expect found("<https://example.com/> <help@example.com>") == []
 }

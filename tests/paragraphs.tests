@@ -34,6 +34,7 @@ table Piece       | spelling: Str          | is_whole: Bool {
 table Format | opening: Str      | closing: Str {
   bold       | "<b>"             | "</b>"
   italic     | "<I>"             | "</I>"
+  emphasis   | "<強調>"          | "</強調>"
   link       | `<a href="A. B">` | "</a>"
 }
 
