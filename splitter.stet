@@ -28,6 +28,9 @@ export fn Splitter.new(language: Rules) -> Splitter fails RuleError {
 
 // Splits one paragraph. Any text is accepted, even if its tags or its brackets aren't balanced.
 export fn Splitter.split(self, paragraph: Str) -> Split {
+  // Nothing is lost: joining the segments without their added tags gives back the paragraph.
+  claim segments.join(result.segments) == paragraph
+
   markup = Markup.new(paragraph)
   survey = breaks.survey(reading.read(markup, @compiled.elements), @compiled)
 

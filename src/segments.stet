@@ -22,12 +22,25 @@ pub data Segment {
 }
 
 // Returns what the translator works on, which is the source with the added tags around it.
-export fn Segment.text(self) -> Text { @reopened + @source + @closed }
+export fn Segment.text(self) -> Text {
+  claim result.bytes == @reopened.bytes + @source.bytes + @closed.bytes
+
+  @reopened + @source + @closed
+}
+
+// The segments' bytes, one after another, without the added tags.
+pub spec fn restored(segments: [Segment]) -> [u8] {
+  segments.flat_map(each => each.space_before.bytes + each.source.bytes + each.space_after.bytes)
+}
 
 // Joins a paragraph's segments without their added tags, which gives back the paragraph.
 export fn join(segments: [Segment]) -> Text {
+  claim result.bytes == restored(segments)
+
   var paragraph = ""
-  for segment in segments {
+  for index, segment in segments {
+    invariant paragraph.bytes == restored(segments[..index])
+
     paragraph.add(segment.space_before)
     paragraph.add(segment.source)
     paragraph.add(segment.space_after)
@@ -39,11 +52,23 @@ export fn join(segments: [Segment]) -> Text {
 // Makes a segment of each span. The spans have to be in order, and can't start or end in a tag.
 pub fn cut(markup: Markup, spans: [Span]) -> List<Segment> {
   require not spans.is_empty()
+  claim restored(result) == markup.text.bytes
 
   paragraph = markup.text
   formatting = markup.formatting()
   var segments = List<Segment>(), open = List<Tag>(), passed: Size = 0
   for index, span in spans {
+    invariant restored(segments)
+      == paragraph.bytes[
+        ..if index == 0 {
+          0
+        } else if index < spans.size {
+          spans[index].start
+        } else {
+          paragraph.size
+        }
+      ]
+
     passed = follow(formatting, passed, span.start, edit open)
     reopened = opening_tags(paragraph, open)
     passed = follow(formatting, passed, span.end, edit open)

@@ -27,6 +27,8 @@ const white_space = ascii_set(" \t\r\n")
 pub type Markup { pub readonly text: Str, pub readonly tags: List<Tag>, partners: List<Size?> }
 
 pub fn Markup.new(paragraph: Str) -> Markup {
+  claim result.text == paragraph
+
   tags = find_tags(paragraph)
   Markup { text: paragraph, partners: find_partners(tags), tags }
 }
