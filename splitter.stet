@@ -31,6 +31,12 @@ export fn Splitter.split(self, paragraph: Str) -> Split {
   // Nothing is lost: joining the segments without their added tags gives back the paragraph.
   claim segments.join(result.segments) == paragraph
 
+  // If the paragraph's tags are balanced, so are each segment's.
+  spec found = Markup.new(paragraph).tags
+  claim if tags.is_balanced(found) {
+    every segment in result.segments { segments.is_balanced_segment(segment, paragraph, found) }
+  }
+
   markup = Markup.new(paragraph)
   survey = breaks.survey(reading.read(markup, @compiled.elements), @compiled)
 

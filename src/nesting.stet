@@ -1,16 +1,21 @@
 // Matches closers to openers, for tags and for brackets. The pairs that it makes never cross.
 
-data Opener<K: Key + Copy + Owned> { key: K, at: Size }
+pub data Opener<K: Key + Copy + Owned> { key: K, at: Size }
 
 pub type Nesting<K: Key + Copy + Owned> {
-  openers: List<Opener<K>>,
+  pub readonly openers: List<Opener<K>>,
   // How many openers have each key, so that a stray closer doesn't cost a search of them all.
   counts: Map<K, Int>,
 }
+  claim every key: K {
+    (@counts.get(key) else 0) == @openers.count(opener => opener.key == key)
+  }
 
 pub fn Nesting.new() -> Nesting<K> { Nesting { openers: [], counts: Map() } }
 
 pub fn Nesting.open(edit self, key: K, at: Size) {
+  claim @openers == old @openers + [Opener { key, at }]
+
   @openers.push(Opener { key, at })
   @counts.increment(key)
 }
@@ -20,9 +25,21 @@ pub fn Nesting.is_open(self, key: K) -> Bool { @counts.get(key) is some(count) a
 // Closes the innermost opener with this key, and returns its position. Any that were opened after
 // it are left without a partner. If there's no such opener, nothing changes.
 pub fn Nesting.close(edit self, key: K) -> Size? {
+  claim if (old @openers).last() is some(last) and last.key == key {
+    result == last.at and old @openers == @openers + [last]
+  }
+
   if not @is_open(key) { return none }
 
   loop {
+    invariant every other: K {
+      (@counts.get(other) else 0) == @openers.count(each => each.key == other)
+    }
+
+    invariant if (old @openers).last() is some(last) and last.key == key {
+      @openers == old @openers
+    }
+
     opener = @openers.pop() else panic("a key that's counted has an opener")
     @counts.get_or_insert(opener.key, 0) -= 1
     if opener.key == key { return opener.at }

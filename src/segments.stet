@@ -1,6 +1,8 @@
 // Cuts a paragraph into segments, closing and reopening the formatting that spans a cut.
 
-import ./tags { Markup, Tag }
+import ./tags { Markup, Tag, is_balanced, open_after }
+
+part proofs/segments
 
 // A part of a paragraph, in bytes.
 pub data Span { start: Size, end: Size }
@@ -49,13 +51,50 @@ export fn join(segments: [Segment]) -> Text {
   paragraph
 }
 
+// How many of the tags come before a byte offset.
+pub spec fn count_before(tags: [Tag], offset: Int) -> Int {
+  claim 0 <= result <= tags.size
+
+  tags.find_where(tag => tag.start >= offset) else tags.size
+}
+
+spec fn spelled(paragraph: [u8], start: Int, end: Int) -> [u8] {
+  if 0 <= start <= end <= paragraph.size { paragraph[start..end] } else { [] }
+}
+
+// The tags just as the paragraph has them.
+pub spec fn as_written(paragraph: [u8], tags: [Tag]) -> [u8] {
+  tags.flat_map(tag => spelled(paragraph, tag.start, tag.end))
+}
+
+// A closing tag for each of the opening tags, from the last to the first.
+pub spec fn as_closed(paragraph: [u8], tags: [Tag]) -> [u8] {
+  tag = tags.first() else return []
+  name = spelled(paragraph, tag.start + 1, tag.start + 1 + tag.name.size)
+  as_closed(paragraph, tags[1..]) + "</".bytes + name + ">".bytes
+}
+
+// The segment reopens just the tags that are open where it starts. Its own closing tags each match
+// one of those or of its own, and it closes just what's left open, innermost first.
+pub spec fn is_balanced_segment(segment: Segment, paragraph: [u8], tags: [Tag]) -> Bool {
+  first = count_before(tags, segment.start)
+  last = count_before(tags, segment.start + segment.source.size)
+  first <= last
+    and open_after(tags[..first]) is some(reopened)
+    and segment.reopened.bytes == as_written(paragraph, reopened)
+    and open_after(reopened + tags[first..last]) is some(left_open)
+    and segment.closed.bytes == as_closed(paragraph, left_open)
+}
+
 // Makes a segment of each span. The spans have to be in order, and can't start or end in a tag.
 pub fn cut(markup: Markup, spans: [Span]) -> List<Segment> {
   require not spans.is_empty()
   claim restored(result) == markup.text.bytes
+  claim if is_balanced(markup.tags) {
+    every segment in result { is_balanced_segment(segment, markup.text, markup.tags) }
+  }
 
   paragraph = markup.text
-  formatting = markup.formatting()
   var segments = List<Segment>(), open = List<Tag>(), passed: Size = 0
   for index, span in spans {
     invariant restored(segments)
@@ -69,9 +108,19 @@ pub fn cut(markup: Markup, spans: [Span]) -> List<Segment> {
         }
       ]
 
-    passed = follow(formatting, passed, span.start, edit open)
+    invariant if is_balanced(markup.tags) {
+      every segment in segments { is_balanced_segment(segment, markup.text, markup.tags) }
+    }
+
+    invariant passed <= markup.tags.size
+    invariant if is_balanced(markup.tags) { open_after(markup.tags[..passed]) == open }
+    invariant index == spans.size or passed <= count_before(markup.tags, spans[index].start)
+
+    passed = follow(markup, passed, span.start, edit open)
     reopened = opening_tags(paragraph, open)
-    passed = follow(formatting, passed, span.end, edit open)
+    spec first = passed
+    passed = follow(markup, passed, span.end, edit open)
+    proof reopening_keeps_nesting(markup.tags, first, passed)
     next_start = if index + 1 < spans.size { spans[index + 1].start } else { paragraph.size }
     segments.push(Segment {
       start: span.start,
@@ -88,10 +137,32 @@ pub fn cut(markup: Markup, spans: [Span]) -> List<Segment> {
 
 // Applies the tags from index `first` up to a byte offset to the stack of open tags, and returns
 // the index of the next one.
-fn follow(formatting: [Tag], first: Size, offset: Size, edit open: List<Tag>) -> Size {
+fn follow(markup: Markup, first: Size, offset: Size, edit open: List<Tag>) -> Size {
+  claim if first <= count_before(markup.tags, offset) {
+    result == count_before(markup.tags, offset)
+  }
+
+  claim if first <= markup.tags.size { first <= result <= markup.tags.size }
+  claim if is_balanced(markup.tags)
+      and first <= markup.tags.size
+      and open_after(markup.tags[..first]) == old open {
+    open_after(markup.tags[..result]) == open
+  }
+
   var index = first
-  while index < formatting.size and formatting[index].start < offset {
-    if formatting[index].kind is :opening { open.push(formatting[index]) } else { _ = open.pop() }
+  while markup.tags.get(index) is some(tag) and tag.start < offset {
+    invariant if is_balanced(markup.tags)
+        and first <= markup.tags.size
+        and open_after(markup.tags[..first]) == old open {
+      open_after(markup.tags[..index]) == open
+    }
+
+    proof starts_of_nested_tags_nest(markup.tags, index + 1)
+    if markup.partner(index) is not none {
+      if tag.kind is :opening { open.push(tag) }
+      if tag.kind is :closing { _ = open.pop() }
+    }
+
     index += 1
   }
 
@@ -99,6 +170,8 @@ fn follow(formatting: [Tag], first: Size, offset: Size, edit open: List<Tag>) ->
 }
 
 fn opening_tags(paragraph: Str, open: [Tag]) -> Text {
+  claim result.bytes == as_written(paragraph, open)
+
   var text = ""
   for tag in open { text.add(paragraph[tag.start..tag.end]) }
   text
@@ -106,7 +179,14 @@ fn opening_tags(paragraph: Str, open: [Tag]) -> Text {
 
 // Each name is spelled as its opening tag spells it, since case matters in XML.
 fn closing_tags(paragraph: Str, open: [Tag]) -> Text {
+  claim result.bytes == as_closed(paragraph, open)
+
   var text = ""
-  for tag in reverse open { text.add("</{paragraph[tag.start + 1..][..tag.name.size]}>") }
+  for index, tag in reverse open {
+    invariant text.bytes == as_closed(paragraph, open[index..])
+
+    text.add("</{paragraph[tag.start + 1..tag.start + 1 + tag.name.size]}>")
+  }
+
   text
 }

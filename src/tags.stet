@@ -23,8 +23,33 @@ table Section | open: Str   | close: Str | kind: Kind {
 
 const white_space = ascii_set(" \t\r\n")
 
+// The opening tags that are still open after these tags, outermost first. It's none if a closing
+// tag doesn't match the innermost one that's open.
+pub spec fn open_after(tags: [Tag]) -> List<Tag>? {
+  tag = tags.last() else return []
+  open = try open_after(tags[..tags.size - 1])
+  match tag.kind {
+    :opening => open + [tag]
+    :closing => if open.last() is some(inner) and inner.name == tag.name {
+      open[..open.size - 1]
+    } else {
+      none
+    }
+    :empty | :comment | :cdata => open
+  }
+}
+
+pub spec fn is_balanced(tags: [Tag]) -> Bool { open_after(tags) is some(open) and open.size == 0 }
+
+spec fn are_all_paired(tags: [Tag], partners: [Size?]) -> Bool {
+  partners.size == tags.size and every i in 0..tags.size {
+    if tags[i].kind is :opening | :closing { partners[i] is not none }
+  }
+}
+
 // A paragraph with the tags that were found in it.
 pub type Markup { pub readonly text: Str, pub readonly tags: List<Tag>, partners: List<Size?> }
+  claim if is_balanced(@tags) { are_all_paired(@tags, @partners) }
 
 pub fn Markup.new(paragraph: Str) -> Markup {
   claim result.text == paragraph
@@ -35,16 +60,6 @@ pub fn Markup.new(paragraph: Str) -> Markup {
 
 // Returns the tag that closes or opens the one with this index.
 pub fn Markup.partner(self, index: Size) -> read Tag? { @tags[try @partners[index]] }
-
-// Returns the tags that have a partner.
-pub fn Markup.formatting(self) -> List<Tag> {
-  var found = List<Tag>()
-  for index, tag in @tags {
-    if @partners[index] is not none { found.push(tag) }
-  }
-
-  found
-}
 
 // Returns the paragraph's tags, in order.
 fn find_tags(paragraph: Str) -> List<Tag> {
@@ -145,8 +160,23 @@ fn end_of_attributes(bytes: [u8], from: Size) -> Size? {
 // Returns the index of the tag that each tag opens or closes, if it has one. An HTML <br> has none,
 // and nor has the <i> or the </i> in <b><i></b></i>.
 fn find_partners(tags: [Tag]) -> List<Size?> {
+  claim if is_balanced(tags) { are_all_paired(tags, result) }
+
   var partners = List<Size?>.filled(tags.size, none), nesting = Nesting<Text>.new()
   for index, tag in tags {
+    invariant partners.size == tags.size
+    invariant if open_after(tags[..index]) is some(open) {
+      nesting.openers.map(each => each.key) == open.map(each => each.name)
+    }
+
+    invariant if open_after(tags[..index]) is not none {
+      every i in 0..index {
+        if tags[i].kind is :opening | :closing {
+          partners[i] is not none or nesting.openers.any(each => each.at == i)
+        }
+      }
+    }
+
     if tag.kind is :opening {
       nesting.open(tag.name, index)
     } else if tag.kind is :closing and nesting.close(tag.name) is some(opener) {
