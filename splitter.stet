@@ -1,9 +1,9 @@
 // Splits a tagged paragraph of a Japanese or English manual into segments for translation.
 
-import ./src/breaks { Candidate }
+import ./src/breaks { Decision, Survey }
 import ./src/explanations { Break, HeldMark }
 import ./src/languages
-import ./src/reading
+import ./src/reading { Reading }
 import ./src/rules { Compiled, RuleError, Rules }
 import ./src/segments { Segment }
 import ./src/spans
@@ -37,21 +37,57 @@ export fn Splitter.split(self, paragraph: Str) -> Split {
     every segment in result.segments { segments.is_balanced_segment(segment, paragraph, found) }
   }
 
+  // It's cut where the rules decide, and each decision is explained.
+  spec seen = @survey(Markup.new(paragraph))
+  claim follows_decisions(result, seen.decide(@compiled), seen.reading)
+
   markup = Markup.new(paragraph)
-  survey = breaks.survey(reading.read(markup, @compiled.elements), @compiled)
+  survey = @survey(markup)
+  carry_out(survey.decide(@compiled), markup, survey)
+}
 
-  var endings = List<Candidate>(), held = List<HeldMark>()
-  for decision in survey.decide(@compiled) {
-    if decision.hold is some(reason) {
-      held.push(HeldMark.at(decision.candidate, reason, survey))
-    } else {
-      endings.push(decision.candidate)
+fn Splitter.survey(self, markup: Markup) -> Survey {
+  breaks.survey(reading.read(markup, @compiled.elements), @compiled)
+}
+
+// There's a cut at each candidate that nothing holds and nowhere else, and it's between two
+// characters. Each candidate is explained, as a break or as a held mark.
+spec fn follows_decisions(split: Split, decisions: [Decision], text: Reading) -> Bool {
+  endings = decisions.filter(decision => decision.hold is none).map(decision => decision.candidate)
+  split.segments.size == endings.size + 1
+    and split.breaks.size == endings.size
+    and split.breaks.size + split.held.size == decisions.size
+    and every i, ending in endings {
+      before = split.segments[i]
+      spans.is_cut_after(ending, text, before.start + before.source.size)
+        and spans.is_cut_after(ending, text, split.segments[i + 1].start)
     }
+}
+
+fn carry_out(decisions: [Decision], markup: Markup, survey: Survey) -> Split {
+  proved require every decision in decisions {
+    breaks.is_well_placed(decision.candidate, survey.reading)
   }
 
+  claim follows_decisions(result, decisions, survey.reading)
+
+  endings = decisions.filter(decision => decision.hold is none).map(decision => decision.candidate)
   Split {
-    segments: segments.cut(markup, spans.find_spans(paragraph, survey.reading, endings)),
+    segments: segments.cut(markup, spans.find_spans(markup.text, survey.reading, endings)),
     breaks: endings.map(ending => Break.at(ending, survey)),
-    held,
+    held: held_marks(decisions, survey),
   }
+}
+
+fn held_marks(decisions: [Decision], survey: Survey) -> List<HeldMark> {
+  claim result.size + decisions.count(decision => decision.hold is none) == decisions.size
+
+  var held = List<HeldMark>()
+  for index, decision in decisions {
+    invariant held.size + decisions[..index].count(each => each.hold is none) == index
+
+    if decision.hold is some(reason) { held.push(HeldMark.at(decision.candidate, reason, survey)) }
+  }
+
+  held
 }

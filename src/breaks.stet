@@ -51,10 +51,49 @@ pub fn Survey.passage_at(self, at: Size) -> Passage? {
   if passage.open <= at { passage } else { none }
 }
 
+// The candidate ends between two characters, and has only spaces up to the text
+// that follows it.
+pub spec fn is_well_placed(candidate: Candidate, text: Reading) -> Bool {
+  candidate.mark < candidate.end <= candidate.next < text.chars.size
+    and text.is_boundary(candidate.end)
+    and not text.is_space(candidate.next)
+    and every at in candidate.end..candidate.next { text.is_space(at) }
+}
+
+// Nothing from the mark up to the next sentence is in a protected item, the general rules allow a
+// break, and no abbreviation or exception matches.
+pub spec fn Survey.is_free(
+  self,
+  candidate: Candidate,
+  sentence_start: Size,
+  compiled: Compiled,
+) -> Bool {
+  chars = @reading.chars
+  (every at in candidate.mark..candidate.next { @protected_by.get(at) is some(none) })
+    and not lacks_space(chars, candidate)
+    and not (@passage_at(candidate.mark) is some(passage)
+      and encloses(passage, candidate, sentence_start))
+    and (every each in compiled.abbreviations { not is_abbreviated(chars, candidate.mark, each) })
+    and (every each in compiled.exceptions {
+      not is_excepted(chars, candidate, sentence_start, each)
+    })
+}
+
 // Returns a decision for each candidate that has more text after it, in order.
 pub fn Survey.decide(self, compiled: Compiled) -> List<Decision> {
+  claim every decision in result { is_well_placed(decision.candidate, @reading) }
+
+  // There's a break if and only if no rule holds it back. So an exception always wins.
+  claim every decision in result {
+    (decision.hold is none) == @is_free(decision.candidate, decision.sentence_start, compiled)
+  }
+
   var decisions = List<Decision>(), sentence_start = @reading.skip_space(0)
   for candidate in @candidates(compiled) {
+    invariant every decision in decisions {
+      (decision.hold is none) == @is_free(decision.candidate, decision.sentence_start, compiled)
+    }
+
     hold = @hold(candidate, sentence_start, compiled)
     decisions.push(Decision { candidate, sentence_start, hold })
     if hold is none { sentence_start = candidate.next }
@@ -64,6 +103,8 @@ pub fn Survey.decide(self, compiled: Compiled) -> List<Decision> {
 }
 
 fn Survey.candidates(self, compiled: Compiled) -> List<Candidate> {
+  claim every candidate in result { is_well_placed(candidate, @reading) }
+
   var candidates = List<Candidate>(), at: Size = 0
   while at < @reading.chars.size {
     if compiled.roles.get(@reading.chars[at]) is some(:mark(rule)) {
@@ -79,9 +120,13 @@ fn Survey.candidates(self, compiled: Compiled) -> List<Candidate> {
 }
 
 fn Survey.candidate_at(self, first: Size, first_rule: BreakMark, compiled: Compiled) -> Candidate {
+  claim if result.next < @reading.chars.size { is_well_placed(result, @reading) }
+
   chars = @reading.chars
   var rule = first_rule, mark = first, end = @reading.next_boundary(first)
   while end < chars.size and @protected_by[mark] is none and @protected_by[end] is none {
+    invariant mark < end and @reading.is_boundary(end)
+
     match compiled.roles.get(chars[end]) else break {
       :mark(later) => {
         // It starts a word like .NET.
@@ -100,6 +145,8 @@ fn Survey.candidate_at(self, first: Size, first_rule: BreakMark, compiled: Compi
 
 // Placeholders between a mark and its space, such as a footnote's number, belong to the sentence.
 fn Survey.end_of_footnotes(self, start: Size) -> Size {
+  claim result >= start and (result == start or @reading.is_boundary(result))
+
   var end = start
   while @reading.chars.get(end) == reading.placeholder { end = @reading.next_boundary(end) }
   if end == @reading.chars.size or @reading.is_space(end) { end } else { start }
@@ -107,6 +154,8 @@ fn Survey.end_of_footnotes(self, start: Size) -> Size {
 
 // Every rule here can only hold a break back, so their order only chooses which reason is given.
 fn Survey.hold(self, candidate: Candidate, sentence_start: Size, compiled: Compiled) -> Hold? {
+  claim (result is none) == @is_free(candidate, sentence_start, compiled)
+
   chars = @reading.chars
   for at in candidate.mark..candidate.next {
     if @protected_by[at] is some(index) {

@@ -31,6 +31,8 @@ pub fn Reading.is_boundary(self, at: Size) -> Bool { at >= @continues.size or no
 
 // Returns the end of the character that the Char at this position is in.
 pub fn Reading.next_boundary(self, from: Size) -> Size {
+  claim result > from and @is_boundary(result)
+
   var at = from + 1
   while not @is_boundary(at) { at += 1 }
   at
@@ -43,6 +45,9 @@ pub fn Reading.is_space(self, at: Size) -> Bool {
 
 // Returns the first position from `from` on that isn't a space.
 pub fn Reading.skip_space(self, from: Size) -> Size {
+  claim result >= from and (result >= @chars.size or not @is_space(result))
+  claim every at in from..result { at < @chars.size and @is_space(at) }
+
   var at = from
   while at < @chars.size and @is_space(at) { at += 1 }
   at

@@ -90,6 +90,11 @@ pub spec fn is_balanced_segment(segment: Segment, paragraph: [u8], tags: [Tag]) 
 pub fn cut(markup: Markup, spans: [Span]) -> List<Segment> {
   require not spans.is_empty()
   claim restored(result) == markup.text.bytes
+  claim result.size == spans.size
+  claim every i, span in spans {
+    result[i].start == span.start and result[i].source.size == span.end - span.start
+  }
+
   claim if is_balanced(markup.tags) {
     every segment in result { is_balanced_segment(segment, markup.text, markup.tags) }
   }

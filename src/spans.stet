@@ -6,12 +6,31 @@ import ./breaks { Candidate }
 import ./reading { Reading }
 import ./segments { Span }
 
+// The byte offset is between two characters, in the spaces after the ending or at an edge of them.
+pub spec fn is_cut_after(ending: Candidate, text: Reading, offset: Int) -> Bool {
+  any at in ending.end..ending.next + 1 {
+    at <= text.origins.size and text.is_boundary(at) and text.offset(at) == offset
+  }
+}
+
 // Returns the bytes of each segment, of which there's one more than there are breaks.
 pub fn find_spans(paragraph: Str, text: Reading, endings: [Candidate]) -> List<Span> {
+  proved require every ending in endings { breaks.is_well_placed(ending, text) }
+  claim result.size == endings.size + 1
+  claim every i, ending in endings {
+    is_cut_after(ending, text, result[i].end) and is_cut_after(ending, text, result[i + 1].start)
+  }
+
   if text.chars.is_empty() { return [Span { start: 0, end: paragraph.size }] }
 
   var spans = List<Span>(), start = skip_bare_space(text, 0)
-  for ending in endings {
+  for index, ending in endings {
+    invariant spans.size == index
+    invariant every i in 0..index { is_cut_after(endings[i], text, spans[i].end) }
+    invariant every i in 1..index { is_cut_after(endings[i - 1], text, spans[i].start) }
+    invariant index == 0
+      or (endings[index - 1].end <= start <= endings[index - 1].next and text.is_boundary(start))
+
     end = end_of_closing_tags(text, ending)
     spans.push(Span { start: text.offset(start), end: text.offset(end) })
     start = skip_bare_space(text, end)
