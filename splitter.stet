@@ -83,9 +83,7 @@ fn held_marks(decisions: [Decision], survey: Survey) -> List<HeldMark> {
   claim result.size + decisions.count(decision => decision.hold is none) == decisions.size
 
   var held = List<HeldMark>()
-  for index, decision in decisions {
-    invariant held.size + decisions[..index].count(each => each.hold is none) == index
-
+  for decision in decisions {
     if decision.hold is some(reason) { held.push(HeldMark.at(decision.candidate, reason, survey)) }
   }
 

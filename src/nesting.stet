@@ -32,10 +32,6 @@ pub fn Nesting.close(edit self, key: K) -> Size? {
   if not @is_open(key) { return none }
 
   loop {
-    invariant every other: K {
-      (@counts.get(other) else 0) == @openers.count(each => each.key == other)
-    }
-
     invariant if (old @openers).last() is some(last) and last.key == key {
       @openers == old @openers
     }

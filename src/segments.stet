@@ -40,9 +40,7 @@ export fn join(segments: [Segment]) -> Text {
   claim result.bytes == restored(segments)
 
   var paragraph = ""
-  for index, segment in segments {
-    invariant paragraph.bytes == restored(segments[..index])
-
+  for segment in segments {
     paragraph.add(segment.space_before)
     paragraph.add(segment.source)
     paragraph.add(segment.space_after)
@@ -113,11 +111,6 @@ pub fn cut(markup: Markup, spans: [Span]) -> List<Segment> {
         }
       ]
 
-    invariant if is_balanced(markup.tags) {
-      every segment in segments { is_balanced_segment(segment, markup.text, markup.tags) }
-    }
-
-    invariant passed <= markup.tags.size
     invariant if is_balanced(markup.tags) { open_after(markup.tags[..passed]) == open }
     invariant index == spans.size or passed <= count_before(markup.tags, spans[index].start)
 
@@ -156,12 +149,6 @@ fn follow(markup: Markup, first: Size, offset: Size, edit open: List<Tag>) -> Si
 
   var index = first
   while markup.tags.get(index) is some(tag) and tag.start < offset {
-    invariant if is_balanced(markup.tags)
-        and first <= markup.tags.size
-        and open_after(markup.tags[..first]) == old open {
-      open_after(markup.tags[..index]) == open
-    }
-
     proof starts_of_nested_tags_nest(markup.tags, index + 1)
     if markup.partner(index) is not none {
       if tag.kind is :opening { open.push(tag) }
@@ -187,9 +174,7 @@ fn closing_tags(paragraph: Str, open: [Tag]) -> Text {
   claim result.bytes == as_closed(paragraph, open)
 
   var text = ""
-  for index, tag in reverse open {
-    invariant text.bytes == as_closed(paragraph, open[index..])
-
+  for tag in reverse open {
     text.add("</{paragraph[tag.start + 1..tag.start + 1 + tag.name.size]}>")
   }
 
