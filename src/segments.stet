@@ -100,17 +100,9 @@ pub fn cut(markup: Markup, spans: [Span]) -> List<Segment> {
   paragraph = markup.text
   var segments = List<Segment>(), open = List<Tag>(), passed: Size = 0
   for index, span in spans {
-    invariant restored(segments)
-      == paragraph.bytes[
-        ..if index == 0 {
-          0
-        } else if index < spans.size {
-          spans[index].start
-        } else {
-          paragraph.size
-        }
-      ]
-
+    invariant index > 0 or segments.is_empty()
+    invariant index == 0
+      or restored(segments) == paragraph.bytes[..start_of(spans, index, paragraph)]
     invariant if is_balanced(markup.tags) { open_after(markup.tags[..passed]) == open }
     invariant index == spans.size or passed <= count_before(markup.tags, spans[index].start)
 
@@ -119,18 +111,22 @@ pub fn cut(markup: Markup, spans: [Span]) -> List<Segment> {
     spec first = passed
     passed = follow(markup, passed, span.end, edit open)
     proof reopening_keeps_nesting(markup.tags, first, passed)
-    next_start = if index + 1 < spans.size { spans[index + 1].start } else { paragraph.size }
     segments.push(Segment {
       start: span.start,
       space_before: if index == 0 { paragraph[..span.start] } else { "" },
       reopened,
       source: paragraph[span.start..span.end],
       closed: closing_tags(paragraph, open),
-      space_after: paragraph[span.end..next_start],
+      space_after: paragraph[span.end..start_of(spans, index + 1, paragraph)],
     })
   }
 
   segments
+}
+
+// Past the last span, this is the paragraph's end.
+fn start_of(spans: [Span], index: Size, paragraph: Str) -> Size {
+  if index < spans.size { spans[index].start } else { paragraph.size }
 }
 
 // Applies the tags from index `first` up to a byte offset to the stack of open tags, and returns

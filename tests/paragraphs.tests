@@ -5,6 +5,7 @@ import /splitter { Split, Splitter }
 import /src/languages
 import /src/rules { Rules }
 import /src/segments
+import /src/tags
 
 // No cut may fall inside a piece that's whole.
 table Piece       | spelling: Str          | is_whole: Bool {
@@ -197,4 +198,31 @@ test "a damaged paragraph still loses nothing" (
 
   paragraph = chars.map(char => "{char}").join("")
   expect segments.join(split(language, paragraph).segments) == paragraph
+}
+
+table Scrap              | spelling: Str {
+  less_than              | "<"
+  greater_than           | ">"
+  unfinished_tag         | "<a t="
+  unfinished_closing_tag | "</b"
+  quote                  | "\""
+  comment_start          | "<!--"
+  comment_end            | "-->"
+  instruction_start      | "<?"
+  sentence_end           | "。あ"
+}
+
+// The scraps' own tags are whatever the library finds, so this one does use its parser.
+fn is_paired(text: Str) -> Bool {
+  markup = tags.Markup.new(text)
+  every index, tag in markup.tags {
+    tag.kind is not :opening | :closing or markup.partner(index) is not none
+  }
+}
+
+test "an added tag never merges with a scrap of markup beside it" (scraps: List<Scrap>) {
+  paragraph = `<b><i t="-->">` + scraps.map(scrap => scrap.spelling).join("") + "</i></b>"
+  if is_paired(paragraph) {
+    expect split(:japanese, paragraph).segments.all(part => is_paired(part.text()))
+  }
 }
