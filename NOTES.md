@@ -19,3 +19,41 @@ The spec is a brief, so these were decided here. The owner may want them otherwi
 5. **An exception always beats a general rule,** in whatever order the rules are listed.
 6. **No quotation or bracketed passage is cut in two.**
 7. **Every break is explained,** and so is every sentence end that was passed over.
+
+## Other rules that a user would notice
+**Segments**
+- A blank paragraph gives one segment, whose text is empty.
+- A formatting tag is always in a segment, so the first segment of `<b>Stop. </b>Wait.` keeps its
+  space.
+- A reopened tag is an exact copy, so its `id` is in several segments.
+
+**Tags**
+- Names are matched whatever their ASCII case. A `<` that doesn't begin a whole tag is text, but
+  `x<y and y>z` has a tag in it, so a literal `<` should be written `&lt;`.
+- A tag with no partner stays where it is, and isn't closed or reopened. Where two elements cross,
+  the one that closes first is paired.
+- An opening tag with no partner, an empty element, CDATA and an unknown entity each count as a
+  picture does. Comments are invisible.
+- Block elements such as `<p>` are just formatting, so the tool has to pass one paragraph at a time.
+
+**Break marks**
+- A run such as `?!` or `。」` is one sentence end. Its last mark decides, and is the one explained.
+  The mark that ends the paragraph isn't explained.
+- A no-break space alone isn't the space that a period needs.
+- A picture or a footnote between a period and its space stays with that sentence. After `。`, it
+  starts the next one.
+- A mark at the very end of a protected item doesn't end a sentence either.
+- An abbreviation such as `e.g.` never ends a sentence, even where its author meant it to.
+- `1.` or `a.` at the start of a sentence stays with it. A single letter elsewhere ends one, as in
+  "Move axis X.", so a person's middle initial does too.
+
+**Brackets**
+- A bracket with no partner encloses nothing, and nor does one in a protected item.
+- A mark just inside a closing quote can end the sentence around it. One just inside a closing
+  parenthesis only ends a sentence that began with that parenthesis.
+- In Japanese, a sentence goes on after a quotation if a particle, katakana or another quotation
+  follows.
+
+**Compiling**
+- Rules are refused if a character has two meanings, a space is a mark or a bracket, or an
+  abbreviation has no break mark in it.
