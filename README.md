@@ -88,8 +88,8 @@ These hold for any rules and any paragraph, whenever `split` returns.
 - **No cut falls inside a character that was found.** Finding the characters, with their entities,
   accents and byte offsets, is only tested. That a cut is valid UTF-8 is checked on every call.
 - **A protected item, an abbreviation or an exception that's found at a mark stops the break.** A
-  sentence end that no rule holds back is always a break. Finding the sentence ends and matching
-  the rules are only tested.
+  sentence end that was found, and that no rule holds back, is always a break. Finding the sentence
+  ends and matching the rules, including the brackets, are only tested.
 - **There's one explanation for each sentence end that was found,** whether it's a break or not.
   What it says is only tested.
 
