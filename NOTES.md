@@ -15,10 +15,12 @@ The spec is a brief, so these were decided here. The owner may want them otherwi
    byte for byte.
 2. **No segment has broken formatting.** If the paragraph's tags are balanced, so are each segment's.
 3. **No character is cut in two,** whether it's several bytes, an entity or a letter with an accent.
-4. **No protected item is cut in two.**
+4. **No protected item is cut in two,** however the source is wrapped.
 5. **An exception always beats a general rule,** in whatever order the rules are listed.
 6. **No quotation or bracketed passage is cut in two.**
 7. **Every break is explained,** and so is every sentence end that was passed over.
+8. **Wrapping doesn't matter.** Wrapping a line at a single space between two words, with any
+   indent, never changes which marks end a sentence.
 
 ## Other rules that a user would notice
 **Segments**

@@ -2,7 +2,7 @@
 
 import /splitter { Split, Splitter }
 import /src/languages { english_rules, japanese_rules }
-import /src/rules { ProtectedItem, Rules }
+import /src/rules { Exception, ProtectedItem, Rules }
 import /src/segments
 
 fn split(language: Rules, paragraph: Str) -> Split {
@@ -49,4 +49,116 @@ test "a wrapped abbreviation doesn't end a sentence" {
 test "a line break's tag, a no-break space and spaces on one line aren't a wrap" {
   space = each("<br/>", "\n<br/>\n", "&nbsp;\n", "\n\u{a0}", "\n\u{3000}", "  ", "\t")
   expect texts(split(alarm_rules(), "Clear AL.{space}7 is next.")) == ["Clear AL.", "7 is next."]
+}
+
+// What may stand on either side of a new line, in a paragraph that's inside <u> and </u>.
+table Blank      | spelling: Str {
+  space          | " "
+  tab            | "\t"
+  blank_line     | "\n"
+  spelled_space  | "&#32;"
+  comment        | "<!--c-->"
+  formatting     | "<b> </b>"
+  new_formatting | " </u>\t<u>"
+  stray_tag      | "</i>"
+}
+
+table NewLine | spelling: Str {
+  unix        | "\n"
+  windows     | "\r\n"
+  old_mac     | "\r"
+  spelled     | "&#10;"
+}
+
+data Wrap { before: List<Blank>, new_line: NewLine, indent: List<Blank> }
+
+fn Wrap.spelling(self) -> Text {
+  @before.map(blank => blank.spelling).join("")
+    + @new_line.spelling
+    + @indent.map(blank => blank.spelling).join("")
+}
+
+// Gives the line's spaces each of the wraps in turn. Where that's none, the space stays.
+fn wrapped(line: Str, wraps: [Wrap?]) -> Text {
+  var paragraph = "<u>"
+  for index, word in line.split(' ').list() {
+    if index > 0 {
+      wrap = if wraps.is_empty() { none } else { wraps[(index - 1) % wraps.size] }
+      paragraph.add(wrap?.spelling() else " ")
+    }
+
+    paragraph.add(word)
+  }
+
+  paragraph + "</u>"
+}
+
+// Between them, these meet each kind of rule with a space before, in and after its match.
+table Phrase    | spelling: Str {
+  sentence      | "Stop it."
+  japanese      | "止める。"
+  word          | "Arm"
+  number        | "7"
+  list_number   | "Do: 1."
+  lower_case    | "Go. and"
+  ellipsis      | "Wait . . ."
+  quotation     | `"Go. Now." Then`
+  aside         | "(Go. Now.)"
+  footnote      | "Go.<sup>1</sup>"
+  line_break    | "Go. <br/> 2."
+  no_break      | "Go.&nbsp; Arm"
+  error_code    | "ERR. 204"
+  alarm         | "AL. 7"
+  abbreviation  | "Sato et al. Tokyo"
+  own_exception | "5 ms. RMS value"
+}
+
+type Language = english | japanese
+
+// The built-in rules, and one of each kind that a caller can add.
+fn extended_rules(language: Language) -> Rules {
+  var extended = if language is :english { english_rules() } else { japanese_rules() }
+  extended.protected_items.push(ProtectedItem { name: "alarm", pattern: `\bAL\. \d+` })
+  extended.abbreviations.push("et al.")
+  extended.exceptions.push(Exception { name: "unit", before: `\d ms\.`, after: "RMS value" })
+  extended
+}
+
+// Returns the explanations. Wrapping moves a mark's offset, so each has the mark's number instead.
+fn verdicts(language: Language, paragraph: Str) -> List<(Int, Text)> {
+  found = split(extended_rules(language), paragraph)
+  explained = found.breaks.map(each => (each.offset, "{each}"))
+    + found.held.map(each => (each.offset, "{each}"))
+  explained.map(((offset, why)) => {
+    before = paragraph[..offset]
+    (before.count(".") + before.count("。"), why)
+  })
+}
+
+test "wrapping never changes which marks end a sentence, or why" (
+  language: Language,
+  phrases: List<Phrase>,
+  wraps: List<Wrap?>,
+) {
+  line = phrases.map(phrase => phrase.spelling).join(" ")
+  expect verdicts(language, wrapped(line, wraps)) == verdicts(language, line)
+}
+
+table Word  | spelling: Str {
+  plain     | "A"
+  period    | "B."
+  number    | "7."
+  full_stop | "あ。"
+}
+
+test "no protected item or abbreviation is cut, however it's wrapped" (
+  words: List<Word>,
+  wraps: List<Wrap?>,
+) {
+  item = (["X."] + words.map(word => word.spelling) + ["Z"]).join(" ")
+  marks = japanese_rules().marks
+  protected_items = [ProtectedItem { name: "item", pattern: item.replace(".", `\.`) }]
+  for language in [Rules { marks, protected_items }, Rules { marks, abbreviations: [item] }] {
+    expect split(language, wrapped(item, wraps)).segments.size == 1
+  }
 }
