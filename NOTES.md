@@ -38,6 +38,11 @@ The spec is a brief, so these were decided here. The owner may want them otherwi
   picture does. Comments are invisible.
 - Block elements such as `<p>` are just formatting, so the tool has to pass one paragraph at a time.
 
+**Wrapped lines**
+- A new line is LF, CR or both. An entity such as `&#10;` or `&#32;` counts as what it stands for.
+- A full-width space, or a space that carries an accent, isn't an ordinary one, so it stays beside
+  the wrap's one space. Spaces with no new line among them each count.
+
 **Break marks**
 - A run such as `?!` or `。」` is one sentence end. Its last mark decides, and is the one explained.
   The mark that ends the paragraph isn't explained.

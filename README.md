@@ -66,8 +66,10 @@ back, so the order of the rules never changes the segments.
 | `protected_elements` | Elements that are never split, such as `code` |
 | `line_break_elements` | Elements that count as space, such as `br` |
 
-Rules see the text as a reader does. Formatting is invisible, `&quot;` is `"`, a new line in the
-source is a space and `<br/>` is `\n`. A picture or a protected element is one character, U+FFFC.
+Rules see the text as a reader does. Formatting is invisible, `&quot;` is `"` and `<br/>` is `\n`. A
+picture or a protected element is one character, U+FFFC. A run of ordinary spaces, tabs and new
+lines that has a new line in it is one space, even with formatting tags among them, so it doesn't
+matter how the source is wrapped. Segments and offsets still have the source's own bytes.
 
 Patterns are regular expressions with `. [a-z] [^a] ( ) | ? * + {2,4} ^ $ \b \d \s \w \D \S \W \n \t`
 and `\p{Hiragana}`. `\d` includes full-width digits. `\w` and `\b` leave out kana and kanji, so
@@ -85,8 +87,9 @@ These hold for any rules and any paragraph, whenever `split` returns.
 - **If the paragraph's tags are balanced, so are each segment's.** It reopens just the tags that are
   open where it starts, and closes just those left open. Finding the tags, and that no cut falls
   inside one, are only tested.
-- **No cut falls inside a character that was found.** Finding the characters, with their entities,
-  accents and byte offsets, is only tested. That a cut is valid UTF-8 is checked on every call.
+- **No cut falls inside a character that was found.** A cut may fall among the spaces of a
+  wrapped line. Finding the characters, with their entities, accents, wraps and byte offsets, is
+  only tested. That a cut is valid UTF-8 is checked on every call.
 - **A protected item, an abbreviation or an exception that's found at a mark stops the break.** A
   sentence end that was found, and that no rule holds back, is always a break. Finding the sentence
   ends and matching the rules, including the brackets, are only tested.
@@ -97,6 +100,8 @@ These hold for any rules and any paragraph, whenever `split` returns.
 - Patterns are compared with a slow model, on generated patterns and texts.
 - Generated paragraphs check that no character, protected item, exception or quotation is cut, that
   all text keeps its formatting, and that the rules' order doesn't matter.
+- Generated wraps, with indents and tags, check that wrapping changes no break or explanation, and
+  cuts no protected item or abbreviation.
 - The built-in rules are tried on sentences written for the tests, and not on real manuals.
 - test/hosts.sh runs the Rust tests, which include threads and paragraphs of several megabytes.
 

@@ -22,18 +22,14 @@ pub data HeldMark {
 
 pub fn Break.at(candidate: Candidate, survey: Survey) -> Break {
   Break {
-    offset: survey.reading.origins[candidate.mark].start,
+    offset: survey.reading.start_of(candidate.mark),
     rule: candidate.rule,
     closes: survey.passage_at(candidate.mark)?.pair,
   }
 }
 
 pub fn HeldMark.at(candidate: Candidate, reason: Hold, survey: Survey) -> HeldMark {
-  HeldMark {
-    offset: survey.reading.origins[candidate.mark].start,
-    mark: candidate.rule.mark,
-    reason,
-  }
+  HeldMark { offset: survey.reading.start_of(candidate.mark), mark: candidate.rule.mark, reason }
 }
 
 Break is Shown {

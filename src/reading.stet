@@ -1,5 +1,6 @@
 // A paragraph as its reader sees it, which is what the break rules are matched against. Formatting
 // is invisible, an entity is the character that it stands for, and a picture is a placeholder.
+// A wrap, which is a run of ordinary spaces and tabs with a new line in it, is one space.
 
 import unicode
 import ./tags { Markup, Tag }
@@ -10,7 +11,7 @@ pub const placeholder: Char = '\u{fffc}'
 // The names of the elements that aren't just formatting, in lower case.
 pub data Elements { protected: Set<Text>, line_breaks: Set<Text> }
 
-// Where a Char came from, in the paragraph's bytes.
+// Where a Char of the source is, in the paragraph's bytes.
 pub data Origin {
   start: Size,
   end: Size,
@@ -18,12 +19,15 @@ pub data Origin {
   tags_end: Size,
 }
 
-// The lists have an item for each Char. Positions in a Reading count Chars, and not bytes.
+// Positions in a Reading count its Chars, and not bytes.
 pub data Reading {
   chars: List<Char>,
-  origins: List<Origin>,
-  // Whether the Char goes on with the character before it, as an accent does.
+  // Whether each Char goes on with the character before it, as an accent does.
   continues: List<Bool>,
+  // Each Char has one, except that a wrap has one for each of its parts. A cut can go among those.
+  origins: List<Origin>,
+  // For each position, including the end, the index of the first origin from there on.
+  first_origins: List<Size>,
 }
 
 // Whether a position is between two of the characters that a person sees, or at an end.
@@ -53,15 +57,25 @@ pub fn Reading.skip_space(self, from: Size) -> Size {
   at
 }
 
-// Returns the byte offset for a cut at this position, which is after the closing tags there and
-// before the opening ones.
-pub fn Reading.offset(self, at: Size) -> Size {
-  if at == 0 { 0 } else { @origins[at - 1].tags_end }
+// Returns the first position that has only spaces from there on.
+pub fn Reading.start_of_last_spaces(self) -> Size {
+  var at = @chars.size
+  while at > 0 and @is_space(at - 1) { at -= 1 }
+  at
+}
+
+// Returns where the Char at this position starts in the paragraph, in bytes.
+pub fn Reading.start_of(self, at: Size) -> Size { @origins[@first_origins[at]].start }
+
+// Returns the byte offset for a cut before the origin with this index, which is after the closing
+// tags there and before the opening ones.
+pub fn Reading.offset(self, origin: Size) -> Size {
+  if origin == 0 { 0 } else { @origins[origin - 1].tags_end }
 }
 
 pub fn read(markup: Markup, elements: Elements) -> Reading {
   paragraph = markup.text
-  var reading = Reading { chars: [], origins: [], continues: [] }, at: Size = 0
+  var reading = Reading { chars: [], continues: [], origins: [], first_origins: [] }, at: Size = 0
   for index, tag in markup.tags {
     if tag.start < at { continue }  // It's inside an element that was read as a whole.
 
@@ -82,7 +96,39 @@ pub fn read(markup: Markup, elements: Elements) -> Reading {
   reading.add_text(paragraph, at, paragraph.size)
   reading.attach_tags(paragraph.size)
   reading.continues = find_continuations(reading.chars)
+  reading.merge_wraps(paragraph)
   reading
+}
+
+// Makes each wrap one space, and fills in `first_origins`. Until then, each Char has one origin.
+fn Reading.merge_wraps(edit self, paragraph: Str) {
+  var chars = List<Char>(), at: Size = 0
+  while at < @chars.size {
+    end = max(@skip_ordinary_space(at), at + 1)
+    if end > at + 1 and @origins[at..end].any(origin => is_new_line(paragraph, origin)) {
+      chars.push(' ')
+      @first_origins.push(at)
+    } else {
+      chars.extend(@chars[at..end])
+      for origin in at..end { @first_origins.push(origin) }
+    }
+
+    at = end
+  }
+
+  @chars = chars
+  @continues = @first_origins.map(origin => @continues[origin])
+  @first_origins.push(@origins.size)
+}
+
+fn Reading.skip_ordinary_space(self, from: Size) -> Size {
+  var at = from
+  while @chars.get(at) is some(' ' | '\t') and @is_space(at) { at += 1 }
+  at
+}
+
+fn is_new_line(paragraph: Str, origin: Origin) -> Bool {
+  first_char(paragraph[origin.start..origin.end]).0 is '\r' | '\n'
 }
 
 // If the tag begins something that's read as one Char, returns where that ends. An opening tag

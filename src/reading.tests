@@ -21,6 +21,16 @@ test "only a line break's tag is a new line" {
   expect seen("a<br>b<br/>c\r\nd\ne&#10;") == "a\nb\nc d e "
 }
 
+test "a run of ordinary spaces is one space if it has a new line in it" {
+  expect seen("\n a\t\r\n\n <b>\t</b>b &#10;&#9;c  d\t e \n") == " a b c  d\t e "
+  expect seen("a \n<br/>\n b\n &nbsp;\n c\n <img/> \n") == "a \n b \u{a0} c * "
+}
+
+test "a space that carries an accent isn't part of a wrap" {
+  expect seen("a\n   \u{301}") == "a  \u{301}"
+  expect reading_of("a\n   \u{301}").continues == [false, false, false, true]
+}
+
 test "an entity is one character" {
   expect seen("&lt;b&gt;&quot;&#x3002;&#12290;&nbsp;") == "<b>\"。。\u{a0}"
   expect seen("&robot.name;&#xD800;&#x110000;&#99999999999999999999999;&#;") == "*****"

@@ -51,6 +51,12 @@ test "a line break's tag, a no-break space and spaces on one line aren't a wrap"
   expect texts(split(alarm_rules(), "Clear AL.{space}7 is next.")) == ["Clear AL.", "7 is next."]
 }
 
+test "the cuts in a wrap go around its tags" {
+  found = split(english_rules(), "\n <b>\n Stop.\n </b>\n <i>\n Go.\n </i>\n ")
+  expect found.segments.map(each => [each.space_before, each.text(), each.space_after])
+    == [["\n ", "<b>\n Stop.\n </b>", "\n "], ["", "<i>\n Go.\n </i>", "\n "]]
+}
+
 // What may stand on either side of a new line, in a paragraph that's inside <u> and </u>.
 table Blank      | spelling: Str {
   space          | " "
@@ -142,6 +148,18 @@ test "wrapping never changes which marks end a sentence, or why" (
 ) {
   line = phrases.map(phrase => phrase.spelling).join(" ")
   expect verdicts(language, wrapped(line, wraps)) == verdicts(language, line)
+}
+
+fn cuts(paragraph: Str) -> List<(Int, Int)> {
+  split(english_rules(), paragraph).segments.map(each => (each.start, each.source.size))
+}
+
+test "the cuts around a wrap are where they'd be if its new lines were spaces" (
+  wraps: List<Wrap?>,
+) {
+  paragraph = wrapped(" Stop. Wait. Go. ", wraps)
+  unwrapped = paragraph.replace("\r", " ").replace("\n", " ").replace("&#10;", "&#32;")
+  expect cuts(paragraph) == cuts(unwrapped)
 }
 
 table Word  | spelling: Str {

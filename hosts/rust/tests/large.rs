@@ -34,6 +34,9 @@ fn long_runs_take_linear_time() {
         "1．",
         "A",
         " ",
+        "\n\t",
+        " \n<b>",
+        "ERR.\n  204 ",
         "\u{1f1ef}",
         "(",
         "\" ",
