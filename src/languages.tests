@@ -35,6 +35,23 @@ test "English abbreviations and numbers don't end a sentence" {
   )
 }
 
+test "a part number stays with its No." {
+  split = Splitter.new(english_rules()).split("Order Part No. A05B-1234 from us. It ships in May.")
+  expect split.segments.map(each => each.text())
+    == ["Order Part No. A05B-1234 from us.", "It ships in May."]
+  expect split.held.map(each => (each.offset, each.reason))
+    == [(13, :exception("part or serial number"))]
+
+  expect_breaks(
+    each(english_rules(), japanese_rules()),
+    each("Check serial no. R12345. |Use cable Nos. CN-A1 and CN-A2.", "No. J1 is locked."),
+  )
+}
+
+test "No. ends an English sentence if the next word has no digit" {
+  expect_breaks(english_rules(), "Is the lamp on? |No. |Check the fuse F1.")
+}
+
 test "an English quotation stays in its sentence" {
   expect_breaks(
     english_rules(),
