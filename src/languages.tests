@@ -52,6 +52,45 @@ test "No. ends an English sentence if the next word has no digit" {
   expect_breaks(english_rules(), "Is the lamp on? |No. |Check the fuse F1.")
 }
 
+table Glyph  | spelling: Str | is_in_word: Bool {
+  capital    | "R"           | true
+  small      | "x"           | true
+  zero       | "0"           | true
+  nine       | "9"           | true
+  hyphen     | "-"           | true
+  space      | " "           | false
+  underscore | "_"           | false
+  slash      | "/"           | false
+  accented   | "É"           | false
+  wide_digit | "１"          | false
+}
+
+const number_labels: List<Text> = ["No.", "no.", "NO.", "Nos.", "nos."]
+
+test "a sentence goes on after No. just if the next word has a digit" (
+  is_japanese: Bool,
+  glyphs: List<Glyph>,
+) {
+  splitter = Splitter.new(if is_japanese { japanese_rules() } else { english_rules() })
+  rest = glyphs.map(glyph => glyph.spelling).join("")
+  word = glyphs[..glyphs.find_where(glyph => not glyph.is_in_word) else glyphs.size]
+  has_digit = word.any(glyph => glyph is :zero | :nine)
+  for label in number_labels + ["NOS.", "nO.", "Casino.", "Nose."] {
+    for space in [" ", "  ", "\n\t", " <b>"] {
+      // After a capital, no other exception applies.
+      reasons = splitter.split("Use {label}{space}A{rest}").held.map(each => each.reason)
+      if is_japanese and label == "No." {
+        expect reasons == [:abbreviation("No.")]
+      } else if has_digit and number_labels.has(label) {
+        expect reasons == [:exception("part or serial number")]
+        expect splitter.split("Use {label}{space}{rest}").breaks.is_empty()
+      } else {
+        expect reasons.is_empty()
+      }
+    }
+  }
+}
+
 test "an English quotation stays in its sentence" {
   expect_breaks(
     english_rules(),
