@@ -9,6 +9,9 @@ The spec is a brief, so these were decided here. The owner may want them otherwi
 - **Should a quotation of several sentences be split?** Here it's kept whole, however long it is.
 - **What do the company's error codes look like?** The built-in rules guess at `E-1042.3` and
   `ERR. 204`. The tool should add the real forms as protected items.
+- **Should the Japanese rules keep `No.` as an abbreviation?** Here they do, for `エラーNo. を控えます`.
+  So with them `No.` never ends a sentence, and before a part number it's explained as that
+  abbreviation. `no.`, `NO.`, `Nos.` and `nos.` are explained as the exception, as in English.
 
 ## Rules that must always hold
 1. **Nothing is lost.** Joining the segments and removing the added tags gives back the paragraph,
@@ -53,6 +56,8 @@ The spec is a brief, so these were decided here. The owner may want them otherwi
 - An abbreviation such as `e.g.` never ends a sentence, even where its author meant it to.
 - `1.` or `a.` at the start of a sentence stays with it. A single letter elsewhere ends one, as in
   "Move axis X.", so a person's middle initial does too.
+- An exception looks past a closing bracket or a footnote, so `He said "No." J1 is locked.` is one
+  segment.
 
 **Brackets**
 - A bracket with no partner encloses nothing, and nor does one in a protected item.

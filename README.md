@@ -76,6 +76,11 @@ and `\p{Hiragana}`. `\d` includes full-width digits. `\w` and `\b` leave out kan
 `\bE\d+` is found in `エラーE12が`. Lookaround, flags and back references are refused, and so is a
 pattern with groups over 32 deep, or over 100,000 parts once its counts are written out.
 
+In both languages, a sentence goes on after the whole word `No.`, `no.`, `NO.`, `Nos.` or `nos.` if
+the next word has a digit in it, as in `Part No. A05B-1234`. That word is the run of ASCII letters,
+digits and hyphens after the spaces. The text can't always tell a number from an answer, so
+`No. J1 is locked.` stays in one piece even where "No." is an answer.
+
 With the built-in rules, time is in proportion to the paragraph and its segments, and 5 MB takes
 about a second. An exception of your own with `.*` may reread the paragraph at each mark. Each
 segment has a copy of every open tag, so split untrusted text inside `stet::Limits::new().memory(…)`.
@@ -102,6 +107,7 @@ These hold for any rules and any paragraph, whenever `split` returns.
   all text keeps its formatting, and that the rules' order doesn't matter.
 - Generated wraps, with indents and tags, check that wrapping changes no break or explanation, and
   cuts no protected item or abbreviation.
+- Generated words check when a sentence goes on after `No.`.
 - The built-in rules are tried on sentences written for the tests, and not on real manuals.
 - test/hosts.sh runs the Rust tests, which include threads and paragraphs of several megabytes.
 

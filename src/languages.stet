@@ -102,6 +102,8 @@ const shared_exceptions: List<Exception> = [
     after: `\(`,
   },
   Exception { name: "punctuation follows", before: "", after: `[,;:、，]|\.(\s|$)` },
+  // The next word has a digit in it, as in "No. A05B-1234". That also holds an answer's "No.".
+  Exception { name: "part or serial number", before: `\b([Nn]os?|NO)\.`, after: `[-A-Za-z]*[0-9]` },
 ]
 
 const japanese_exceptions: List<Exception> = [

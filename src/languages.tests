@@ -76,7 +76,7 @@ test "a sentence goes on after No. just if the next word has a digit" (
   word = glyphs[..glyphs.find_where(glyph => not glyph.is_in_word) else glyphs.size]
   has_digit = word.any(glyph => glyph is :zero | :nine)
   for label in number_labels + ["NOS.", "nO.", "Casino.", "Nose."] {
-    for space in [" ", "  ", "\n\t", " <b>"] {
+    for space in [" ", "  ", "\n\t", "<b> </b>"] {
       // After a capital, no other exception applies.
       reasons = splitter.split("Use {label}{space}A{rest}").held.map(each => each.reason)
       if is_japanese and label == "No." {

@@ -44,6 +44,7 @@ fn long_runs_take_linear_time() {
         "a.<x/>",
         "Fig. ",
         "e.g. ",
+        "no. A-1 ",
         ". and",
     ] {
         assert_segments(run, run.repeat(COUNT), 1);
