@@ -102,21 +102,21 @@ pub fn read(markup: Markup, elements: Elements) -> Reading {
 
 // Makes each wrap one space, and fills in `first_origins`. Until then, each Char has one origin.
 fn Reading.merge_wraps(edit self, paragraph: Str) {
-  var chars = List<Char>(), at: Size = 0
+  @first_origins.reserve(@origins.size + 1)
+  var at: Size = 0
   while at < @chars.size {
     end = max(@skip_ordinary_space(at), at + 1)
     if end > at + 1 and @origins[at..end].any(origin => is_new_line(paragraph, origin)) {
-      chars.push(' ')
+      @chars[at] = ' '
       @first_origins.push(at)
     } else {
-      chars.extend(@chars[at..end])
       for origin in at..end { @first_origins.push(origin) }
     }
 
     at = end
   }
 
-  @chars = chars
+  @chars = @first_origins.map(origin => @chars[origin])
   @continues = @first_origins.map(origin => @continues[origin])
   @first_origins.push(@origins.size)
 }
