@@ -25,16 +25,20 @@ pub fn Nesting.is_open(self, key: K) -> Bool { @counts.get(key) is some(count) a
 // Closes the innermost opener with this key, and returns its position. Any that were opened after
 // it are left without a partner. If there's no such opener, nothing changes.
 pub fn Nesting.close(edit self, key: K) -> Size? {
-  claim if (old @openers).last() is some(last) and last.key == key {
-    result == last.at and old @openers == @openers + [last]
+  spec before = old @openers
+  claim @openers.size <= before.size and @openers == before[..@openers.size]
+  claim if result is some(at) {
+    before.get(@openers.size) == Opener { key, at }
+      and every i in @openers.size + 1..before.size { before[i].key != key }
+  } else {
+    @openers.size == before.size and every opener in before { opener.key != key }
   }
 
   if not @is_open(key) { return none }
 
   loop {
-    invariant if (old @openers).last() is some(last) and last.key == key {
-      @openers == old @openers
-    }
+    invariant @openers.size <= before.size and @openers == before[..@openers.size]
+    invariant every i in @openers.size..before.size { before[i].key != key }
 
     opener = @openers.pop() else panic("a key that's counted has an opener")
     @counts.get_or_insert(opener.key, 0) -= 1

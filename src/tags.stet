@@ -47,8 +47,40 @@ spec fn are_all_paired(tags: [Tag], partners: [Size?]) -> Bool {
   }
 }
 
+// Each tag runs from a < to a > in the paragraph, and starts after those before it have ended.
+spec fn are_in_order(tags: [Tag], paragraph: [u8]) -> Bool {
+  every j, tag in tags {
+    tag.start < tag.end <= paragraph.size
+      and paragraph[tag.start] == '<'
+      and paragraph[tag.end - 1] == '>'
+      and every i in 0..j { tags[i].end <= tag.start }
+  }
+}
+
+// Each < that isn't in one of these tags is just text, since no tag begins there.
+spec fn leave_none_out(tags: [Tag], paragraph: Str, end: Int) -> Bool {
+  every at in 0..min(end, paragraph.size) {
+    if paragraph[at] == '<' and every tag in tags { not (tag.start <= at < tag.end) } {
+      element_tag_at(paragraph, at) is none
+    }
+  }
+}
+
+// An element is closed after it's opened, and one that opens inside it is also closed inside it.
+spec fn are_nested(tags: [Tag], partners: [Size?]) -> Bool {
+  partners.size == tags.size and every i in 0..tags.size {
+    if tags[i].kind is :opening and partners[i] is some(closer) {
+      i < closer < tags.size and every j in i + 1..closer + 1 {
+        if tags[j].kind is :opening and partners[j] is some(inner) { inner < closer }
+      }
+    }
+  }
+}
+
 // A paragraph with the tags that were found in it.
 pub type Markup { pub readonly text: Str, pub readonly tags: List<Tag>, partners: List<Size?> }
+  claim are_in_order(@tags, @text)
+  claim are_nested(@tags, @partners)
   claim if is_balanced(@tags) { are_all_paired(@tags, @partners) }
 
 pub fn Markup.new(paragraph: Str) -> Markup {
@@ -63,12 +95,18 @@ pub fn Markup.partner(self, index: Size) -> read Tag? { @tags[try @partners[inde
 
 // Returns the paragraph's tags, in order.
 fn find_tags(paragraph: Str) -> List<Tag> {
+  claim are_in_order(result, paragraph)
+  claim leave_none_out(result, paragraph, paragraph.size)
+
   var tags = List<Tag>(), at: Size = 0
 
   // Once a search for a section's end has failed, repeating it would take quadratic time.
   var unclosed = List<Section>()
 
   while paragraph.bytes[at..].find('<') is some(distance) {
+    invariant are_in_order(tags, paragraph) and every tag in tags { tag.end <= at }
+    invariant leave_none_out(tags, paragraph, at)
+
     start = at + distance
     if (section_at(paragraph, start, edit unclosed) else element_tag_at(paragraph, start))
         is some(tag) {
@@ -82,7 +120,13 @@ fn find_tags(paragraph: Str) -> List<Tag> {
   tags
 }
 
+spec fn is_tag_from(tag: Tag, start: Int, paragraph: [u8]) -> Bool {
+  tag.start == start < tag.end <= paragraph.size and paragraph[tag.end - 1] == '>'
+}
+
 fn section_at(paragraph: Str, start: Size, edit unclosed: List<Section>) -> Tag? {
+  claim if result is some(tag) { is_tag_from(tag, start, paragraph) }
+
   section = try Section.all.first_where(each => paragraph[start..].starts_with(each.open))
   if unclosed.has(section) { return none }
 
@@ -96,6 +140,8 @@ fn section_at(paragraph: Str, start: Size, edit unclosed: List<Section>) -> Tag?
 }
 
 fn element_tag_at(paragraph: Str, start: Size) -> Tag? {
+  claim if result is some(tag) { is_tag_from(tag, start, paragraph) }
+
   bytes = paragraph.bytes
   is_closing = bytes.get(start + 1) == '/'
   name_start = start + if is_closing { 2 } else { 1 }
@@ -160,11 +206,26 @@ fn end_of_attributes(bytes: [u8], from: Size) -> Size? {
 // Returns the index of the tag that each tag opens or closes, if it has one. An HTML <br> has none,
 // and nor has the <i> or the </i> in <b><i></b></i>.
 fn find_partners(tags: [Tag]) -> List<Size?> {
+  claim are_nested(tags, result)
   claim if is_balanced(tags) { are_all_paired(tags, result) }
 
   var partners = List<Size?>.filled(tags.size, none), nesting = Nesting<Text>.new()
   for index, tag in tags {
-    invariant partners.size == tags.size
+    invariant are_nested(tags, partners)
+    invariant every i, partner in partners {
+      if partner is some(other) { i < index and other < index }
+    }
+
+    invariant every k, opener in nesting.openers {
+      opener.at < index
+        and tags[opener.at].kind is :opening
+        and partners[opener.at] is none
+        and (every earlier in 0..k { nesting.openers[earlier].at < opener.at })
+        and every i in 0..opener.at {
+          if tags[i].kind is :opening and partners[i] is some(closer) { closer < opener.at }
+        }
+    }
+
     invariant if open_after(tags[..index]) is some(open) {
       nesting.openers.map(each => each.key) == open.map(each => each.name)
     }
