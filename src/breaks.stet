@@ -4,6 +4,7 @@ import ./brackets { Passage }
 import ./pattern { is_word_at }
 import ./reading { Reading }
 import ./rules { BracketPair, BreakMark, Compiled, CompiledAbbreviation, CompiledException }
+import ./source { placeholder }
 
 // Why a break mark doesn't end a sentence. Each Text is the rule's name.
 pub type Hold =
@@ -148,7 +149,7 @@ fn Survey.end_of_footnotes(self, start: Size) -> Size {
   claim result >= start and (result == start or @reading.is_boundary(result))
 
   var end = start
-  while @reading.chars.get(end) == reading.placeholder { end = @reading.next_boundary(end) }
+  while @reading.chars.get(end) == placeholder { end = @reading.next_boundary(end) }
   if end == @reading.chars.size or @reading.is_space(end) { end } else { start }
 }
 

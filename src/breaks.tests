@@ -27,12 +27,15 @@ fn decided(paragraph: Str) -> Text {
   text = reading.read(tags.Markup.new(paragraph), compiled.elements)
   var shown = copy paragraph
   for decision in reverse survey(text, compiled).decide(compiled) {
-    shown.insert(text.offset(text.first_origins[decision.candidate.end]), match decision.hold {
-      none => "|"
-      some(:protected_item(name) | :abbreviation(name) | :exception(name)) => "[{name}]"
-      some(:no_space) => "[no space]"
-      some(:inside_brackets(pair)) => "[in {pair.open}]"
-    })
+    shown.insert(
+      text.source.offset(text.first_origins[decision.candidate.end]),
+      match decision.hold {
+        none => "|"
+        some(:protected_item(name) | :abbreviation(name) | :exception(name)) => "[{name}]"
+        some(:no_space) => "[no space]"
+        some(:inside_brackets(pair)) => "[in {pair.open}]"
+      },
+    )
   }
 
   shown

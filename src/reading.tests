@@ -1,3 +1,5 @@
+import ./source { placeholder }
+
 fn reading_of(paragraph: Str) -> Reading {
   elements = Elements { protected: Set.of(["code"]), line_breaks: Set.of(["br"]) }
   read(Markup.new(paragraph), elements)
@@ -6,6 +8,11 @@ fn reading_of(paragraph: Str) -> Reading {
 // Shows a placeholder as *.
 fn seen(paragraph: Str) -> Text {
   reading_of(paragraph).chars.map(char => "{char}").join("").replace("{placeholder}", "*")
+}
+
+fn continues(paragraph: Str) -> List<Bool> {
+  reading = reading_of(paragraph)
+  List.filled_by(reading.chars.size, at => not reading.is_boundary(at))
 }
 
 test "formatting and comments are invisible" {
@@ -28,7 +35,7 @@ test "a run of ordinary spaces is one space if it has a new line in it" {
 
 test "a space that carries an accent isn't part of a wrap" {
   expect seen("a\n   \u{301}") == "a  \u{301}"
-  expect reading_of("a\n   \u{301}").continues == [false, false, false, true]
+  expect continues("a\n   \u{301}") == [false, false, false, true]
 }
 
 test "an entity is one character" {
@@ -39,12 +46,12 @@ test "an entity is one character" {
 
 test "a cut goes after closing tags and before opening ones" {
   paragraph = "<u><b>あ</b><!--c--></u><!--d--><i>い</i><!--e-->"
-  reading = reading_of(paragraph)
-  expect reading.offset(0) == 0 and reading.offset(2) == paragraph.size
-  expect paragraph[..reading.offset(1)] == "<u><b>あ</b><!--c--></u>"
+  found = reading_of(paragraph).source
+  expect found.offset(0) == 0 and found.offset(2) == paragraph.size
+  expect paragraph[..found.offset(1)] == "<u><b>あ</b><!--c--></u>"
 }
 
 test "an accent goes with its character, even past a tag" {
-  expect reading_of("か<b>\u{3099}</b>e&#x301;x").continues == [false, true, false, true, false]
+  expect continues("か<b>\u{3099}</b>e&#x301;x") == [false, true, false, true, false]
   expect reading_of("  \u{301}").skip_space(0) == 1
 }

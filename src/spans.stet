@@ -1,11 +1,12 @@
 // Places the cuts around each break. Spaces go between segments, so that a sentence is the same
 // segment wherever it stands in its paragraph. Formatting tags never do, so a space stays in a
 // segment if it has one on its far side. A wrap may have tags in it, so the cuts are placed by the
-// indexes of a Reading's origins, and not by its positions.
+// indexes of the source, and not by the positions of its Reading.
 
 import ./breaks { Candidate }
 import ./reading { Reading }
 import ./segments { Span }
+import ./source { Source }
 
 // The byte offset is between two of the source's characters, in the spaces after the ending or at
 // an edge of them.
@@ -13,7 +14,7 @@ pub spec fn is_cut_after(ending: Candidate, text: Reading, offset: Int) -> Bool 
   breaks.is_well_placed(ending, text)
     and ending.next < text.first_origins.size
     and any at in text.first_origins[ending.end]..text.first_origins[ending.next] + 1 {
-      at <= text.origins.size and text.offset(at) == offset
+      at <= text.source.origins.size and text.source.offset(at) == offset
     }
 }
 
@@ -27,7 +28,8 @@ pub fn find_spans(paragraph: Str, text: Reading, endings: [Candidate]) -> List<S
 
   if text.chars.is_empty() { return [Span { start: 0, end: paragraph.size }] }
 
-  var spans = List<Span>(), start = skip_bare(text, 0, text.first_origins[text.skip_space(0)])
+  var spans = List<Span>()
+  var start = skip_bare(text.source, 0, text.first_origins[text.skip_space(0)])
   for index, ending in endings {
     invariant spans.size == index
     invariant every i in 0..index { is_cut_after(endings[i], text, spans[i].end) }
@@ -38,37 +40,37 @@ pub fn find_spans(paragraph: Str, text: Reading, endings: [Candidate]) -> List<S
         <= text.first_origins[endings[index - 1].next]
 
     next = text.first_origins[ending.next]
-    end = end_of_closing_tags(text, text.first_origins[ending.end], next)
-    spans.push(Span { start: text.offset(start), end: text.offset(end) })
-    start = skip_bare(text, end, next)
+    end = end_of_closing_tags(text.source, text.first_origins[ending.end], next)
+    spans.push(Span { start: text.source.offset(start), end: text.source.offset(end) })
+    start = skip_bare(text.source, end, next)
   }
 
   last_spaces = max(start, text.first_origins[text.start_of_last_spaces()])
-  var last_end = text.origins.size
-  while last_end > last_spaces and is_bare(text, last_end - 1) { last_end -= 1 }
-  spans.push(Span { start: text.offset(start), end: text.offset(last_end) })
+  var last_end = text.source.origins.size
+  while last_end > last_spaces and is_bare(text.source, last_end - 1) { last_end -= 1 }
+  spans.push(Span { start: text.source.offset(start), end: text.source.offset(last_end) })
   spans
 }
 
 // In "<b>Stop. </b>Wait.", a cut before the space would leave <b></b> in the second segment.
-fn end_of_closing_tags(text: Reading, spaces_start: Size, spaces_end: Size) -> Size {
+fn end_of_closing_tags(source: Source, spaces_start: Size, spaces_end: Size) -> Size {
   require spaces_start <= spaces_end
 
   var end = spaces_end
-  while end > spaces_start and not has_tags_after(text, end - 1) { end -= 1 }
+  while end > spaces_start and not has_tags_after(source, end - 1) { end -= 1 }
   end
 }
 
-fn skip_bare(text: Reading, spaces_start: Size, spaces_end: Size) -> Size {
+fn skip_bare(source: Source, spaces_start: Size, spaces_end: Size) -> Size {
   var at = spaces_start
-  while at < spaces_end and is_bare(text, at) { at += 1 }
+  while at < spaces_end and is_bare(source, at) { at += 1 }
   at
 }
 
-fn is_bare(text: Reading, at: Size) -> Bool {
-  text.offset(at) == text.origins[at].start and not has_tags_after(text, at)
+fn is_bare(source: Source, at: Size) -> Bool {
+  source.offset(at) == source.origins[at].start and not has_tags_after(source, at)
 }
 
-fn has_tags_after(text: Reading, at: Size) -> Bool {
-  text.origins[at].tags_end > text.origins[at].end
+fn has_tags_after(source: Source, at: Size) -> Bool {
+  source.origins[at].tags_end > source.origins[at].end
 }

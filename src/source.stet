@@ -1,0 +1,157 @@
+// Reads a paragraph's source as Chars, and notes which bytes each came from. Formatting is
+// invisible, an entity is the character that it stands for, and a picture is a placeholder.
+
+import unicode
+import ./tags { Markup, Tag }
+
+// Stands for something that the rules can't look into, such as a picture or a piece of code.
+pub const placeholder: Char = '\u{fffc}'
+
+// The names of the elements that aren't just formatting, in lower case.
+pub data Elements { protected: Set<Text>, line_breaks: Set<Text> }
+
+// Where a Char of the source is, in the paragraph's bytes.
+pub data Origin {
+  start: Size,
+  end: Size,
+  // The end of the closing tags that follow it. Any tags after those belong to the next Char.
+  tags_end: Size,
+}
+
+// An index in a Source counts its Chars, and not bytes.
+pub type Source {
+  pub readonly chars: List<Char>,
+  // Whether each Char goes on with the character before it, as an accent does.
+  pub readonly continues: List<Bool>,
+  pub readonly origins: List<Origin>,
+} where continues.size == chars.size and origins.size == chars.size
+
+// Whether an index is between two of the characters that a person sees, or at an end.
+pub fn Source.is_boundary(self, at: Size) -> Bool { at >= @continues.size or not @continues[at] }
+
+// Whether the Char is a space or a tab, and carries no accent.
+pub fn Source.is_ordinary_space(self, at: Size) -> Bool {
+  @chars.get(at) is some(' ' | '\t') and @is_boundary(at) and @is_boundary(at + 1)
+}
+
+// Returns the byte offset for a cut before the Char with this index, which is after the closing
+// tags there and before the opening ones.
+pub fn Source.offset(self, at: Size) -> Size {
+  if at == 0 { 0 } else { @origins[at - 1].tags_end }
+}
+
+// The Chars that have been read so far.
+type Scan { chars: List<Char> = [], origins: List<Origin> = [] }
+
+pub fn Source.read(markup: Markup, elements: Elements) -> Source {
+  paragraph = markup.text
+  var scan = Scan {}, at: Size = 0
+  for index, tag in markup.tags {
+    if tag.start < at { continue }  // It's inside an element that was read as a whole.
+
+    scan.add_text(paragraph, at, tag.start)
+    at = tag.end
+    if end_of_unit(tag, markup.partner(index), elements) is some(end) {
+      scan.add(if elements.line_breaks.has(tag.name) { '\n' } else { placeholder }, tag.start, end)
+      at = end
+    } else if tag.kind is :closing {
+      scan.attach_tags(tag.end)
+    }
+  }
+
+  scan.add_text(paragraph, at, paragraph.size)
+  scan.attach_tags(paragraph.size)
+  Scan { chars, origins } = take scan
+  Source { continues: find_continuations(chars), chars, origins }
+}
+
+pub fn is_new_line(paragraph: Str, origin: Origin) -> Bool {
+  first_char(paragraph[origin.start..origin.end]).0 is '\r' | '\n'
+}
+
+// If the tag begins something that's read as one Char, returns where that ends. An opening tag
+// with no partner does, so HTML's <img> and <br> need no list of names.
+fn end_of_unit(tag: Tag, partner: Tag?, elements: Elements) -> Size? {
+  match tag.kind {
+    :closing | :comment => none
+    :empty | :cdata => tag.end
+    :opening => {
+      closer = partner else return tag.end
+      if closer.start == tag.end or elements.protected.has(tag.name) { closer.end } else { none }
+    }
+  }
+}
+
+fn Scan.add(edit self, char: Char, start: Size, end: Size) {
+  @chars.push(char)
+  @origins.push(Origin { start, end, tags_end: end })
+}
+
+fn Scan.attach_tags(edit self, end: Size) {
+  if not @origins.is_empty() { @origins[@origins.size - 1].tags_end = end }
+}
+
+fn Scan.add_text(edit self, paragraph: Str, start: Size, end: Size) {
+  var at = start
+  while at < end {
+    (char, size) = first_char(paragraph[at..end])
+
+    // A new line in the source only wraps it, as in HTML.
+    @add(if char is '\r' | '\n' { ' ' } else { char }, at, at + size)
+    at += size
+  }
+}
+
+// Returns the Char that the text starts with, and how many bytes spell it.
+fn first_char(text: Str) -> (Char, Size) {
+  if text.starts_with("\r\n") { return ('\n', 2) }
+  if text[0] == '&' and entity_name(text) is some(name) { return (entity(name), name.size + 2) }
+
+  (char, size) = text.bytes.decode_char(0) else panic("the text isn't empty")
+  (char, size)
+}
+
+// The text starts with an ampersand.
+fn entity_name(text: Str) -> Str? {
+  end = tags.end_of_name(text, if text.get(1) == '#' { 2 } else { 1 })
+  if end > 1 and text.get(end) == ';' { text[1..end] } else { none }
+}
+
+// An entity that isn't known here, such as a document's own &product;, is a placeholder.
+fn entity(name: Str) -> Char {
+  number = name.strip_prefix("#") else return named_entity(name)
+  is_hex = number.starts_with("x") or number.starts_with("X")
+  code = if is_hex { number[1..].parse_digits(16) } else { number.parse_digits(10) }
+  char_with_code(code else return placeholder) else placeholder
+}
+
+fn char_with_code(code: Int) -> Char? { Char.of(try u32.of(code)) }
+
+table named_entity(name: Str) -> Char {
+  "amp"    => '&'
+  "lt"     => '<'
+  "gt"     => '>'
+  "quot"   => '"'
+  "apos"   => '\''
+  "nbsp"   => '\u{a0}'
+  "ensp"   => '\u{2002}'
+  "emsp"   => '\u{2003}'
+  "thinsp" => '\u{2009}'
+  "lsquo"  => '‘'
+  "rsquo"  => '’'
+  "ldquo"  => '“'
+  "rdquo"  => '”'
+  "hellip" => '…'
+  else     => placeholder
+}
+
+fn find_continuations(chars: [Char]) -> List<Bool> {
+  var text = "", continues = List<Bool>()
+  for char in chars { text.push_char(char) }
+  for grapheme in unicode.graphemes(text) {
+    continues.push(false)
+    continues.grow_by(grapheme.char_count() - 1, true)
+  }
+
+  continues
+}
