@@ -6,6 +6,7 @@ import ./src/languages
 import ./src/reading { Reading }
 import ./src/rules { Compiled, RuleError, Rules }
 import ./src/segments { Segment }
+import ./src/source { is_outside_markup }
 import ./src/spans
 import ./src/tags { Markup }
 
@@ -37,6 +38,12 @@ export fn Splitter.split(self, paragraph: Str) -> Split {
     every segment in result.segments { segments.is_balanced_segment(segment, paragraph, found) }
   }
 
+  // No segment starts or ends inside a tag or a protected element.
+  claim every segment in result.segments {
+    is_outside_markup(segment.start, Markup.new(paragraph), @compiled.elements)
+      and is_outside_markup(segment.end(), Markup.new(paragraph), @compiled.elements)
+  }
+
   // It's cut where the rules decide, and each decision is explained.
   spec seen = @survey(Markup.new(paragraph))
   claim follows_decisions(result, seen.decide(@compiled), seen.reading)
@@ -59,7 +66,7 @@ spec fn follows_decisions(split: Split, decisions: [Decision], text: Reading) ->
     and split.breaks.size + split.held.size == decisions.size
     and every i, ending in endings {
       before = split.segments[i]
-      spans.is_cut_after(ending, text, before.start + before.source.size)
+      spans.is_cut_after(ending, text, before.end())
         and spans.is_cut_after(ending, text, split.segments[i + 1].start)
     }
 }
@@ -70,6 +77,10 @@ fn carry_out(decisions: [Decision], markup: Markup, survey: Survey) -> Split {
   }
 
   claim follows_decisions(result, decisions, survey.reading)
+  claim every segment in result.segments {
+    survey.reading.source.is_cut(segment.start)
+      and (survey.reading.source.is_cut(segment.end()) or segment.end() == markup.text.size)
+  }
 
   endings = decisions.filter(decision => decision.hold is none).map(decision => decision.candidate)
   Split {

@@ -13,6 +13,15 @@ pub type Reading {
   // several Chars there, and a cut can go among those.
   pub readonly first_origins: List<Size>,
 }
+  claim @first_origins.size == @chars.size + 1
+  claim @first_origins[0] == 0 and @first_origins[@chars.size] == @source.chars.size
+  claim is_rising(@first_origins)
+
+spec fn is_rising(indexes: [Size]) -> Bool {
+  every j in 0..indexes.size {
+    every i in 0..j { indexes[i] < indexes[j] }
+  }
+}
 
 // Whether a position is between two of the characters that a person sees, or at an end.
 pub fn Reading.is_boundary(self, at: Size) -> Bool {
@@ -54,20 +63,30 @@ pub fn Reading.start_of_last_spaces(self) -> Size {
 pub fn Reading.start_of(self, at: Size) -> Size { @source.origins[@first_origins[at]].start }
 
 pub fn read(markup: Markup, elements: Elements) -> Reading {
+  claim identical(result.source, Source.read(markup, elements))
+
   merge_wraps(Source.read(markup, elements), markup.text)
 }
 
 fn merge_wraps(take source: Source, paragraph: Str) -> Reading {
+  claim identical(result.source, old source)
+
   var chars = List<Char>(), first_origins = List<Size>(), at: Size = 0
   chars.reserve(source.chars.size)
   first_origins.reserve(source.chars.size + 1)
   while at < source.chars.size {
+    invariant at <= source.chars.size and first_origins.size == chars.size
+    invariant is_rising(first_origins + [at]) and (first_origins + [at])[0] == 0
+
     end = max(skip_ordinary_space(source, at), at + 1)
     if end > at + 1 and source.origins[at..end].any(origin => is_new_line(paragraph, origin)) {
       chars.push(' ')
       first_origins.push(at)
     } else {
       for index in at..end {
+        invariant first_origins.size == chars.size
+        invariant is_rising(first_origins + [index]) and (first_origins + [index])[0] == 0
+
         chars.push(source.chars[index])
         first_origins.push(index)
       }
@@ -81,6 +100,9 @@ fn merge_wraps(take source: Source, paragraph: Str) -> Reading {
 }
 
 fn skip_ordinary_space(source: Source, from: Size) -> Size {
+  claim result >= from and not source.is_ordinary_space(result)
+  claim every at in from..result { source.is_ordinary_space(at) }
+
   var at = from
   while source.is_ordinary_space(at) { at += 1 }
   at

@@ -23,6 +23,9 @@ pub data Segment {
   space_after: Text,
 }
 
+// Where `source` ends in the paragraph, in bytes.
+pub spec fn Segment.end(self) -> Int { @start + @source.size }
+
 // Returns what the translator works on, which is the source with the added tags around it.
 export fn Segment.text(self) -> Text {
   claim result.bytes == @reopened.bytes + @source.bytes + @closed.bytes
@@ -76,7 +79,7 @@ pub spec fn as_closed(paragraph: [u8], tags: [Tag]) -> [u8] {
 // one of those or of its own, and it closes just what's left open, innermost first.
 pub spec fn is_balanced_segment(segment: Segment, paragraph: [u8], tags: [Tag]) -> Bool {
   first = count_before(tags, segment.start)
-  last = count_before(tags, segment.start + segment.source.size)
+  last = count_before(tags, segment.end())
   first <= last
     and open_after(tags[..first]) is some(reopened)
     and segment.reopened.bytes == as_written(paragraph, reopened)

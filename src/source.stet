@@ -25,6 +25,26 @@ pub type Source {
   pub readonly continues: List<Bool>,
   pub readonly origins: List<Origin>,
 } where continues.size == chars.size and origins.size == chars.size
+  claim are_in_order(@origins)
+
+spec fn are_in_order(origins: [Origin]) -> Bool {
+  every j, origin in origins {
+    origin.start < origin.end <= origin.tags_end
+      and every i in 0..j { origins[i].tags_end <= origin.start }
+  }
+}
+
+// The byte offset isn't inside a tag, or inside an element that's protected.
+pub spec fn is_outside_markup(offset: Int, markup: Markup, elements: Elements) -> Bool {
+  every index, tag in markup.tags {
+    not (tag.start < offset < tag.end)
+      and if tag.kind is :opening
+          and elements.protected.has(tag.name)
+          and markup.partner(index) is some(closer) {
+            not (tag.start < offset < closer.end)
+          }
+  }
+}
 
 // Whether an index is between two of the characters that a person sees, or at an end.
 pub fn Source.is_boundary(self, at: Size) -> Bool { at >= @continues.size or not @continues[at] }
@@ -40,13 +60,29 @@ pub fn Source.offset(self, at: Size) -> Size {
   if at == 0 { 0 } else { @origins[at - 1].tags_end }
 }
 
+// The byte offset is where a cut goes before one of the Chars, or after the last.
+pub spec fn Source.is_cut(self, offset: Int) -> Bool {
+  any at in 0..@chars.size + 1 { @offset(at) == offset }
+}
+
 // The Chars that have been read so far.
 type Scan { chars: List<Char> = [], origins: List<Origin> = [] }
 
 pub fn Source.read(markup: Markup, elements: Elements) -> Source {
+  claim every offset: Size {
+    if result.is_cut(offset) { is_outside_markup(offset, markup, elements) }
+  }
+
   paragraph = markup.text
   var scan = Scan {}, at: Size = 0
   for index, tag in markup.tags {
+    invariant at <= paragraph.size and is_outside_markup(at, markup, elements)
+    invariant every i in 0..index { markup.tags[i].end <= at }
+    invariant are_in_order(scan.origins)
+    invariant every origin in scan.origins {
+      origin.tags_end <= at and is_outside_markup(origin.tags_end, markup, elements)
+    }
+
     if tag.start < at { continue }  // It's inside an element that was read as a whole.
 
     scan.add_text(paragraph, at, tag.start)
@@ -92,8 +128,22 @@ fn Scan.attach_tags(edit self, end: Size) {
 }
 
 fn Scan.add_text(edit self, paragraph: Str, start: Size, end: Size) {
+  spec before = old @origins
+  claim @origins.size >= before.size and @origins[..before.size] == before
+  claim are_in_order(@origins[before.size..])
+  claim every i in before.size..@origins.size {
+    start <= @origins[i].start and @origins[i].tags_end <= end
+  }
+
   var at = start
   while at < end {
+    invariant start <= at
+    invariant @origins.size >= before.size and @origins[..before.size] == before
+    invariant are_in_order(@origins[before.size..])
+    invariant every i in before.size..@origins.size {
+      start <= @origins[i].start and @origins[i].tags_end <= min(at, end)
+    }
+
     (char, size) = first_char(paragraph[at..end])
 
     // A new line in the source only wraps it, as in HTML.
@@ -104,6 +154,8 @@ fn Scan.add_text(edit self, paragraph: Str, start: Size, end: Size) {
 
 // Returns the Char that the text starts with, and how many bytes spell it.
 fn first_char(text: Str) -> (Char, Size) {
+  claim 0 < result.1 <= text.size
+
   if text.starts_with("\r\n") { return ('\n', 2) }
   if text[0] == '&' and entity_name(text) is some(name) { return (entity(name), name.size + 2) }
 

@@ -22,6 +22,10 @@ pub spec fn is_cut_after(ending: Candidate, text: Reading, offset: Int) -> Bool 
 pub fn find_spans(paragraph: Str, text: Reading, endings: [Candidate]) -> List<Span> {
   proved require every ending in endings { breaks.is_well_placed(ending, text) }
   claim result.size == endings.size + 1
+  claim every span in result {
+    text.source.is_cut(span.start) and (text.source.is_cut(span.end) or span.end == paragraph.size)
+  }
+
   claim every i, ending in endings {
     is_cut_after(ending, text, result[i].end) and is_cut_after(ending, text, result[i + 1].start)
   }
@@ -31,7 +35,11 @@ pub fn find_spans(paragraph: Str, text: Reading, endings: [Candidate]) -> List<S
   var spans = List<Span>()
   var start = skip_bare(text.source, 0, text.first_origins[text.skip_space(0)])
   for index, ending in endings {
-    invariant spans.size == index
+    invariant spans.size == index and start <= text.source.chars.size
+    invariant every span in spans {
+      text.source.is_cut(span.start) and text.source.is_cut(span.end)
+    }
+
     invariant every i in 0..index { is_cut_after(endings[i], text, spans[i].end) }
     invariant every i in 1..index { is_cut_after(endings[i - 1], text, spans[i].start) }
     invariant index == 0

@@ -69,11 +69,12 @@ spec fn leave_none_out(tags: [Tag], paragraph: Str, end: Int) -> Bool {
 // An element is closed after it's opened, and one that opens inside it is also closed inside it.
 spec fn are_nested(tags: [Tag], partners: [Size?]) -> Bool {
   partners.size == tags.size and every i in 0..tags.size {
-    if tags[i].kind is :opening and partners[i] is some(closer) {
-      i < closer < tags.size and every j in i + 1..closer + 1 {
-        if tags[j].kind is :opening and partners[j] is some(inner) { inner < closer }
+    (partners[i] else i) < tags.size
+      and if tags[i].kind is :opening and partners[i] is some(closer) {
+        i < closer and every j in i + 1..closer + 1 {
+          if tags[j].kind is :opening and partners[j] is some(inner) { inner < closer }
+        }
       }
-    }
   }
 }
 

@@ -8,28 +8,32 @@ import /src/segments
 import /src/tags
 
 // No cut may fall inside a piece that's whole.
-table Piece       | spelling: Str          | is_whole: Bool {
-  english         | "Stop it. "            | false
-  japanese        | "止める。"             | false
-  word            | "Arm"                  | true
-  period          | "."                    | true
-  full_stop       | "。"                   | true
-  question        | "？"                   | true
-  space           | " "                    | true
-  line_end        | "\r\n"                 | true
-  line_break      | "<br/>"                | true
-  picture         | `<img alt="A. B。C"/>` | true
-  comment         | "<!-- A. B。C -->"     | true
-  entity          | "&#x3002;"             | true
-  accented_mark   | "。\u{3099}"           | true
-  accented_space  | " \u{301}"             | true
-  emoji           | "！\u{fe0f}"           | true
-  code            | "<code>A. B。C</code>" | true
-  error_code      | "をERR. 204"           | true
-  wide_error_code | "をＥ－１０．２"       | true
-  web_address     | "https://a.jp/?q"      | true
-  abbreviation    | "をFig. A"             | true
-  exception       | "をNo. 5"              | true
+table Piece       | spelling: Str                | is_whole: Bool {
+  english         | "Stop it. "                  | false
+  japanese        | "止める。"                   | false
+  word            | "Arm"                        | true
+  period          | "."                          | true
+  full_stop       | "。"                         | true
+  question        | "？"                         | true
+  space           | " "                          | true
+  line_end        | "\r\n"                       | true
+  line_break      | "<br/>"                      | true
+  picture         | `<img alt="A. B。C"/>`       | true
+  comment         | "<!-- A. B。C -->"           | true
+  instruction     | "<?page A. B。C?>"           | true
+  cdata           | "<![CDATA[A. B。C]]>"        | true
+  quoted_angle    | `<x a='>' b="。C"/>`         | true
+  nested_code     | "<kbd><kbd>A</kbd>。B</kbd>" | true
+  entity          | "&#x3002;"                   | true
+  accented_mark   | "。\u{3099}"                 | true
+  accented_space  | " \u{301}"                   | true
+  emoji           | "！\u{fe0f}"                 | true
+  code            | "<code>A. B。C</code>"       | true
+  error_code      | "をERR. 204"                 | true
+  wide_error_code | "をＥ－１０．２"             | true
+  web_address     | "https://a.jp/?q"            | true
+  abbreviation    | "をFig. A"                   | true
+  exception       | "をNo. 5"                    | true
 }
 
 table Format | opening: Str      | closing: Str {
@@ -45,21 +49,27 @@ type Language = english | japanese
 // A paragraph with balanced tags, and the byte ranges that can't be cut.
 type Draft { text: Text = "", whole: List<(Int, Int)> = [] }
 
+fn Draft.add_whole(edit self, spelling: Str) {
+  @whole.push((@text.size, @text.size + spelling.size))
+  @text.add(spelling)
+}
+
 fn draft(steps: [Step]) -> Draft {
   var written = Draft {}, formats = List<Format>(), quotes = List<Int>()
   for step in steps {
     at = written.text.size
     match step {
-      :write(piece) => {
+      :write(piece) => if piece.is_whole {
+        written.add_whole(piece.spelling)
+      } else {
         written.text.add(piece.spelling)
-        if piece.is_whole { written.whole.push((at, written.text.size)) }
       }
       :sentence => written.text.add("Go. Wait。")
       :start(format) => {
-        written.text.add(format.opening)
+        written.add_whole(format.opening)
         formats.push(format)
       }
-      :stop => if formats.pop() is some(format) { written.text.add(format.closing) }
+      :stop => if formats.pop() is some(format) { written.add_whole(format.closing) }
       :quote => {
         written.text.add("「")
         quotes.push(at)
@@ -71,7 +81,7 @@ fn draft(steps: [Step]) -> Draft {
     }
   }
 
-  for format in reverse formats { written.text.add(format.closing) }
+  for format in reverse formats { written.add_whole(format.closing) }
   written
 }
 
@@ -120,7 +130,7 @@ test "each segment is balanced, and all its text keeps its formatting" (
   expect at == whole.size
 }
 
-test "no character, protected item, exception or quotation is cut" (
+test "no character, tag, protected item, exception or quotation is cut" (
   language: Language,
   steps: List<Step>,
 ) {
