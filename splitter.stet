@@ -6,7 +6,7 @@ import ./src/languages
 import ./src/reading { Reading }
 import ./src/rules { Compiled, RuleError, Rules }
 import ./src/segments { Segment }
-import ./src/source { is_outside_markup }
+import ./src/source { Source, is_outside_markup }
 import ./src/spans
 import ./src/tags { Markup }
 
@@ -36,6 +36,13 @@ export fn Splitter.split(self, paragraph: Str) -> Split {
   spec found = Markup.new(paragraph).tags
   claim if tags.is_balanced(found) {
     every segment in result.segments { segments.is_balanced_segment(segment, paragraph, found) }
+  }
+
+  // No segment starts or ends inside a character.
+  spec written = Source.read(Markup.new(paragraph), @compiled.elements)
+  claim every segment in result.segments {
+    not written.is_inside_character(segment.start)
+      and not written.is_inside_character(segment.end())
   }
 
   // No segment starts or ends inside a tag or a protected element.

@@ -16,6 +16,15 @@ pub type Reading {
   claim @first_origins.size == @chars.size + 1
   claim @first_origins[0] == 0 and @first_origins[@chars.size] == @source.chars.size
   claim is_rising(@first_origins)
+  claim every at, char in @chars {
+    stands_for(char, @source, @first_origins[at], @first_origins[at + 1])
+  }
+
+// The Char is the source's own, or is a space in place of several ordinary ones.
+spec fn stands_for(char: Char, source: Source, start: Size, end: Size) -> Bool {
+  (end == start + 1 and source.chars.get(start) == char)
+    or (char == ' ' and every at in start..end { source.is_ordinary_space(at) })
+}
 
 spec fn is_rising(indexes: [Size]) -> Bool {
   every j in 0..indexes.size {
@@ -54,9 +63,22 @@ pub fn Reading.skip_space(self, from: Size) -> Size {
 
 // Returns the first position that has only spaces from there on.
 pub fn Reading.start_of_last_spaces(self) -> Size {
+  claim result <= @chars.size and every at in result..@chars.size { @is_space(at) }
+
   var at = @chars.size
   while at > 0 and @is_space(at - 1) { at -= 1 }
   at
+}
+
+// What's read as spaces is nothing but spaces in the source, so a cut can go anywhere among them.
+pub proof fn spaces_are_the_sources(text: Reading, start: Size, end: Size) {
+  require start <= end <= text.chars.size
+  require every at in start..end { text.is_space(at) }
+  claim every at in text.first_origins[start]..text.first_origins[end] { text.source.is_space(at) }
+
+  decreases end - start
+
+  if start < end { spaces_are_the_sources(text, start, end - 1) }
 }
 
 // Returns where the Char at this position starts in the paragraph, in bytes.
@@ -77,6 +99,9 @@ fn merge_wraps(take source: Source, paragraph: Str) -> Reading {
   while at < source.chars.size {
     invariant at <= source.chars.size and first_origins.size == chars.size
     invariant is_rising(first_origins + [at]) and (first_origins + [at])[0] == 0
+    invariant every i, char in chars {
+      stands_for(char, source, first_origins[i], first_origins.get(i + 1) else at)
+    }
 
     end = max(skip_ordinary_space(source, at), at + 1)
     if end > at + 1 and source.origins[at..end].any(origin => is_new_line(paragraph, origin)) {
@@ -86,6 +111,9 @@ fn merge_wraps(take source: Source, paragraph: Str) -> Reading {
       for index in at..end {
         invariant first_origins.size == chars.size
         invariant is_rising(first_origins + [index]) and (first_origins + [index])[0] == 0
+        invariant every i, char in chars {
+          stands_for(char, source, first_origins[i], first_origins.get(i + 1) else index)
+        }
 
         chars.push(source.chars[index])
         first_origins.push(index)

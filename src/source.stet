@@ -49,6 +49,11 @@ pub spec fn is_outside_markup(offset: Int, markup: Markup, elements: Elements) -
 // Whether an index is between two of the characters that a person sees, or at an end.
 pub fn Source.is_boundary(self, at: Size) -> Bool { at >= @continues.size or not @continues[at] }
 
+// The Char is a space of any kind, and a character by itself.
+pub spec fn Source.is_space(self, at: Size) -> Bool {
+  at < @chars.size and @chars[at].is_space() and @is_boundary(at) and @is_boundary(at + 1)
+}
+
 // Whether the Char is a space or a tab, and carries no accent.
 pub fn Source.is_ordinary_space(self, at: Size) -> Bool {
   @chars.get(at) is some(' ' | '\t') and @is_boundary(at) and @is_boundary(at + 1)
@@ -60,18 +65,28 @@ pub fn Source.offset(self, at: Size) -> Size {
   if at == 0 { 0 } else { @origins[at - 1].tags_end }
 }
 
-// The byte offset is where a cut goes before one of the Chars, or after the last.
+// The byte offset is where a cut goes between two characters, or at an end.
 pub spec fn Source.is_cut(self, offset: Int) -> Bool {
-  any at in 0..@chars.size + 1 { @offset(at) == offset }
+  offset == 0 or any at in 1..@chars.size + 1 { @is_boundary(at) and @offset(at) == offset }
+}
+
+// The byte offset is among the bytes that spell one Char, or is between a Char and its accent.
+pub spec fn Source.is_inside_character(self, offset: Int) -> Bool {
+  any at, origin in @origins {
+    first = if at > 0 and @continues[at] { @origins[at - 1] } else { origin }
+    first.start < offset < origin.end
+  }
 }
 
 // The Chars that have been read so far.
 type Scan { chars: List<Char> = [], origins: List<Origin> = [] }
 
 pub fn Source.read(markup: Markup, elements: Elements) -> Source {
-  claim every offset: Size {
-    if result.is_cut(offset) { is_outside_markup(offset, markup, elements) }
+  claim every origin in result.origins {
+    origin.tags_end <= markup.text.size and is_outside_markup(origin.tags_end, markup, elements)
   }
+
+  claim result.continues == find_continuations(result.chars)
 
   paragraph = markup.text
   var scan = Scan {}, at: Size = 0

@@ -12,9 +12,8 @@ import ./source { Source }
 // an edge of them.
 pub spec fn is_cut_after(ending: Candidate, text: Reading, offset: Int) -> Bool {
   breaks.is_well_placed(ending, text)
-    and ending.next < text.first_origins.size
     and any at in text.first_origins[ending.end]..text.first_origins[ending.next] + 1 {
-      at <= text.source.origins.size and text.source.offset(at) == offset
+      text.source.is_boundary(at) and text.source.offset(at) == offset
     }
 }
 
@@ -32,10 +31,12 @@ pub fn find_spans(paragraph: Str, text: Reading, endings: [Candidate]) -> List<S
 
   if text.chars.is_empty() { return [Span { start: 0, end: paragraph.size }] }
 
+  proof reading.spaces_are_the_sources(text, 0, text.skip_space(0))
   var spans = List<Span>()
   var start = skip_bare(text.source, 0, text.first_origins[text.skip_space(0)])
   for index, ending in endings {
     invariant spans.size == index and start <= text.source.chars.size
+    invariant start == 0 or text.source.is_boundary(start)
     invariant every span in spans {
       text.source.is_cut(span.start) and text.source.is_cut(span.end)
     }
@@ -47,12 +48,14 @@ pub fn find_spans(paragraph: Str, text: Reading, endings: [Candidate]) -> List<S
         <= start
         <= text.first_origins[endings[index - 1].next]
 
+    proof reading.spaces_are_the_sources(text, ending.end, ending.next)
     next = text.first_origins[ending.next]
     end = end_of_closing_tags(text.source, text.first_origins[ending.end], next)
     spans.push(Span { start: text.source.offset(start), end: text.source.offset(end) })
     start = skip_bare(text.source, end, next)
   }
 
+  proof reading.spaces_are_the_sources(text, text.start_of_last_spaces(), text.chars.size)
   last_spaces = max(start, text.first_origins[text.start_of_last_spaces()])
   var last_end = text.source.origins.size
   while last_end > last_spaces and is_bare(text.source, last_end - 1) { last_end -= 1 }
