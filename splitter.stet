@@ -51,6 +51,9 @@ export fn Splitter.split(self, paragraph: Str) -> Split {
       and is_outside_markup(segment.end(), Markup.new(paragraph), @compiled.elements)
   }
 
+  // Only spaces are left out of the segments, so the translator sees all the text.
+  claim has_all_text(result.segments, written)
+
   // It's cut where the rules decide, and each decision is explained.
   spec seen = @survey(Markup.new(paragraph))
   claim follows_decisions(result, seen.decide(@compiled), seen.reading)
@@ -62,6 +65,13 @@ export fn Splitter.split(self, paragraph: Str) -> Split {
 
 fn Splitter.survey(self, markup: Markup) -> Survey {
   breaks.survey(reading.read(markup, @compiled.elements), @compiled)
+}
+
+spec fn has_all_text(parts: [Segment], written: Source) -> Bool {
+  every at, origin in written.origins {
+    written.is_space(at)
+      or any part in parts { part.start <= origin.start and origin.end <= part.end() }
+  }
 }
 
 // There's a cut at each candidate that nothing holds and nowhere else, and it's between two
@@ -84,6 +94,7 @@ fn carry_out(decisions: [Decision], markup: Markup, survey: Survey) -> Split {
   }
 
   claim follows_decisions(result, decisions, survey.reading)
+  claim has_all_text(result.segments, survey.reading.source)
   claim every segment in result.segments {
     survey.reading.source.is_cut(segment.start)
       and (survey.reading.source.is_cut(segment.end()) or segment.end() == markup.text.size)

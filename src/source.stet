@@ -46,6 +46,27 @@ pub spec fn is_outside_markup(offset: Int, markup: Markup, elements: Elements) -
   }
 }
 
+// Each byte up to `end` is in a tag, or is where one of the Chars came from.
+spec fn skip_only_tags(origins: [Origin], markup: Markup, end: Int) -> Bool {
+  every at in 0..end {
+    (any origin in origins { origin.start <= at < origin.end })
+      or any tag in markup.tags { tag.start <= at < tag.end }
+  }
+}
+
+// The paragraph has this Char there, unless it has a tag, an entity or a new line.
+pub spec fn is_spelled(char: Char, origin: Origin, paragraph: [u8]) -> Bool {
+  paragraph.get(origin.start) is some('<' | '&' | '\r' | '\n')
+    or (paragraph.decode_char(origin.start) is some((found, size))
+      and found == char
+      and origin.end == origin.start + size)
+}
+
+spec fn are_spelled(chars: [Char], origins: [Origin], paragraph: [u8]) -> Bool {
+  chars.size == origins.size
+    and every at, char in chars { is_spelled(char, origins[at], paragraph) }
+}
+
 // Whether an index is between two of the characters that a person sees, or at an end.
 pub fn Source.is_boundary(self, at: Size) -> Bool { at >= @continues.size or not @continues[at] }
 
@@ -86,6 +107,8 @@ pub fn Source.read(markup: Markup, elements: Elements) -> Source {
     origin.tags_end <= markup.text.size and is_outside_markup(origin.tags_end, markup, elements)
   }
 
+  claim skip_only_tags(result.origins, markup, markup.text.size)
+  claim are_spelled(result.chars, result.origins, markup.text)
   claim result.continues == find_continuations(result.chars)
 
   paragraph = markup.text
@@ -93,7 +116,8 @@ pub fn Source.read(markup: Markup, elements: Elements) -> Source {
   for index, tag in markup.tags {
     invariant at <= paragraph.size and is_outside_markup(at, markup, elements)
     invariant every i in 0..index { markup.tags[i].end <= at }
-    invariant are_in_order(scan.origins)
+    invariant are_in_order(scan.origins) and skip_only_tags(scan.origins, markup, at)
+    invariant are_spelled(scan.chars, scan.origins, paragraph)
     invariant every origin in scan.origins {
       origin.tags_end <= at and is_outside_markup(origin.tags_end, markup, elements)
     }
@@ -146,6 +170,11 @@ fn Scan.add_text(edit self, paragraph: Str, start: Size, end: Size) {
   spec before = old @origins
   claim @origins.size >= before.size and @origins[..before.size] == before
   claim are_in_order(@origins[before.size..])
+  claim if are_spelled(old @chars, before, paragraph) { are_spelled(@chars, @origins, paragraph) }
+  claim every byte in start..end {
+    any origin in @origins { origin.start <= byte < origin.end }
+  }
+
   claim every i in before.size..@origins.size {
     start <= @origins[i].start and @origins[i].tags_end <= end
   }
@@ -155,6 +184,14 @@ fn Scan.add_text(edit self, paragraph: Str, start: Size, end: Size) {
     invariant start <= at
     invariant @origins.size >= before.size and @origins[..before.size] == before
     invariant are_in_order(@origins[before.size..])
+    invariant if are_spelled(old @chars, before, paragraph) {
+      are_spelled(@chars, @origins, paragraph)
+    }
+
+    invariant every byte in start..at {
+      any origin in @origins { origin.start <= byte < origin.end }
+    }
+
     invariant every i in before.size..@origins.size {
       start <= @origins[i].start and @origins[i].tags_end <= min(at, end)
     }
@@ -170,6 +207,7 @@ fn Scan.add_text(edit self, paragraph: Str, start: Size, end: Size) {
 // Returns the Char that the text starts with, and how many bytes spell it.
 fn first_char(text: Str) -> (Char, Size) {
   claim 0 < result.1 <= text.size
+  claim if text[0] is not '&' | '\r' { text.bytes.decode_char(0) == result }
 
   if text.starts_with("\r\n") { return ('\n', 2) }
   if text[0] == '&' and entity_name(text) is some(name) { return (entity(name), name.size + 2) }

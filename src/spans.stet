@@ -17,6 +17,13 @@ pub spec fn is_cut_after(ending: Candidate, text: Reading, offset: Int) -> Bool 
     }
 }
 
+// The source's Char is a space, or is all in one of the spans.
+pub spec fn is_space_or_kept(source: Source, at: Size, spans: [Span]) -> Bool {
+  source.is_space(at)
+    or (source.origins.get(at) is some(origin)
+      and any span in spans { span.start <= origin.start and origin.end <= span.end })
+}
+
 // Returns the bytes of each segment, of which there's one more than there are breaks.
 pub fn find_spans(paragraph: Str, text: Reading, endings: [Candidate]) -> List<Span> {
   proved require every ending in endings { breaks.is_well_placed(ending, text) }
@@ -25,6 +32,7 @@ pub fn find_spans(paragraph: Str, text: Reading, endings: [Candidate]) -> List<S
     text.source.is_cut(span.start) and (text.source.is_cut(span.end) or span.end == paragraph.size)
   }
 
+  claim every at in 0..text.source.chars.size { is_space_or_kept(text.source, at, result) }
   claim every i, ending in endings {
     is_cut_after(ending, text, result[i].end) and is_cut_after(ending, text, result[i + 1].start)
   }
@@ -36,6 +44,7 @@ pub fn find_spans(paragraph: Str, text: Reading, endings: [Candidate]) -> List<S
   var start = skip_bare(text.source, 0, text.first_origins[text.skip_space(0)])
   for index, ending in endings {
     invariant spans.size == index and start <= text.source.chars.size
+    invariant every at in 0..start { is_space_or_kept(text.source, at, spans) }
     invariant start == 0 or text.source.is_boundary(start)
     invariant every span in spans {
       text.source.is_cut(span.start) and text.source.is_cut(span.end)
