@@ -2,7 +2,7 @@
 // source's Chars, except that a wrap, which is a run of ordinary spaces and tabs with a new line in
 // it, is one space.
 
-import ./source { Elements, Source, is_new_line }
+import ./source { Elements, Source }
 import ./tags { Markup }
 
 // Positions in a Reading count its Chars, and not bytes.
@@ -13,12 +13,25 @@ pub type Reading {
   // several Chars there, and a cut can go among those.
   pub readonly first_origins: List<Size>,
 }
-  claim @first_origins.size == @chars.size + 1
-  claim @first_origins[0] == 0 and @first_origins[@chars.size] == @source.chars.size
-  claim is_rising(@first_origins)
-  claim every at, char in @chars {
-    stands_for(char, @source, @first_origins[at], @first_origins[at + 1])
+  claim are_merged(@chars, @first_origins, @source)
+  claim @first_origins[@chars.size] == @source.chars.size
+
+// Between them, the Chars stand for all of the source up to the last of `starts`, in order.
+spec fn are_merged(chars: [Char], starts: [Size], source: Source) -> Bool {
+  starts.size == chars.size + 1
+    and starts[0] == 0
+    and is_rising(starts)
+    and every at, char in chars {
+      stands_for(char, source, starts[at], starts[at + 1])
+        and is_merged_fully(source, starts[at], starts[at + 1])
+    }
+}
+
+spec fn is_rising(indexes: [Size]) -> Bool {
+  every j in 0..indexes.size {
+    every i in 0..j { indexes[i] < indexes[j] }
   }
+}
 
 // The Char is the source's own, or is a space in place of several ordinary ones.
 spec fn stands_for(char: Char, source: Source, start: Size, end: Size) -> Bool {
@@ -26,9 +39,15 @@ spec fn stands_for(char: Char, source: Source, start: Size, end: Size) -> Bool {
     or (char == ' ' and every at in start..end { source.is_ordinary_space(at) })
 }
 
-spec fn is_rising(indexes: [Size]) -> Bool {
-  every j in 0..indexes.size {
-    every i in 0..j { indexes[i] < indexes[j] }
+// Chars are only merged if there's a new line among them. A new line is merged with all the
+// ordinary spaces around it, so no rule can see how far the next line is indented.
+spec fn is_merged_fully(source: Source, start: Size, end: Size) -> Bool {
+  has_new_line = any at in start..end { source.is_ordinary_space(at) and source.new_lines[at] }
+
+  if has_new_line {
+    (start == 0 or not source.is_ordinary_space(start - 1)) and not source.is_ordinary_space(end)
+  } else {
+    end == start + 1
   }
 }
 
@@ -87,33 +106,26 @@ pub fn Reading.start_of(self, at: Size) -> Size { @source.origins[@first_origins
 pub fn read(markup: Markup, elements: Elements) -> Reading {
   claim identical(result.source, Source.read(markup, elements))
 
-  merge_wraps(Source.read(markup, elements), markup.text)
+  merge_wraps(Source.read(markup, elements))
 }
 
-fn merge_wraps(take source: Source, paragraph: Str) -> Reading {
+fn merge_wraps(take source: Source) -> Reading {
   claim identical(result.source, old source)
 
   var chars = List<Char>(), first_origins = List<Size>(), at: Size = 0
   chars.reserve(source.chars.size)
   first_origins.reserve(source.chars.size + 1)
   while at < source.chars.size {
-    invariant at <= source.chars.size and first_origins.size == chars.size
-    invariant is_rising(first_origins + [at]) and (first_origins + [at])[0] == 0
-    invariant every i, char in chars {
-      stands_for(char, source, first_origins[i], first_origins.get(i + 1) else at)
-    }
+    invariant at == 0 or not source.is_ordinary_space(at - 1) or not source.is_ordinary_space(at)
+    invariant at <= source.chars.size and are_merged(chars, first_origins + [at], source)
 
     end = max(skip_ordinary_space(source, at), at + 1)
-    if end > at + 1 and source.origins[at..end].any(origin => is_new_line(paragraph, origin)) {
+    if end > at + 1 and source.new_lines[at..end].has(true) {
       chars.push(' ')
       first_origins.push(at)
     } else {
       for index in at..end {
-        invariant first_origins.size == chars.size
-        invariant is_rising(first_origins + [index]) and (first_origins + [index])[0] == 0
-        invariant every i, char in chars {
-          stands_for(char, source, first_origins[i], first_origins.get(i + 1) else index)
-        }
+        invariant are_merged(chars, first_origins + [index], source)
 
         chars.push(source.chars[index])
         first_origins.push(index)

@@ -23,8 +23,10 @@ pub type Source {
   pub readonly chars: List<Char>,
   // Whether each Char goes on with the character before it, as an accent does.
   pub readonly continues: List<Bool>,
+  // Whether each Char is a space that stands for a new line in the source.
+  pub readonly new_lines: List<Bool>,
   pub readonly origins: List<Origin>,
-} where continues.size == chars.size and origins.size == chars.size
+} where continues.size == chars.size, new_lines.size == chars.size, origins.size == chars.size
   claim are_in_order(@origins)
 
 spec fn are_in_order(origins: [Origin]) -> Bool {
@@ -100,7 +102,7 @@ pub spec fn Source.is_inside_character(self, offset: Int) -> Bool {
 }
 
 // The Chars that have been read so far.
-type Scan { chars: List<Char> = [], origins: List<Origin> = [] }
+type Scan { chars: List<Char> = [], new_lines: List<Bool> = [], origins: List<Origin> = [] }
 
 pub fn Source.read(markup: Markup, elements: Elements) -> Source {
   claim every origin in result.origins {
@@ -136,12 +138,8 @@ pub fn Source.read(markup: Markup, elements: Elements) -> Source {
 
   scan.add_text(paragraph, at, paragraph.size)
   scan.attach_tags(paragraph.size)
-  Scan { chars, origins } = take scan
-  Source { continues: find_continuations(chars), chars, origins }
-}
-
-pub fn is_new_line(paragraph: Str, origin: Origin) -> Bool {
-  first_char(paragraph[origin.start..origin.end]).0 is '\r' | '\n'
+  Scan { chars, new_lines, origins } = take scan
+  Source { continues: find_continuations(chars), chars, new_lines, origins }
 }
 
 // If the tag begins something that's read as one Char, returns where that ends. An opening tag
@@ -157,8 +155,9 @@ fn end_of_unit(tag: Tag, partner: Tag?, elements: Elements) -> Size? {
   }
 }
 
-fn Scan.add(edit self, char: Char, start: Size, end: Size) {
+fn Scan.add(edit self, char: Char, start: Size, end: Size, is_new_line: Bool = false) {
   @chars.push(char)
+  @new_lines.push(is_new_line)
   @origins.push(Origin { start, end, tags_end: end })
 }
 
@@ -199,7 +198,8 @@ fn Scan.add_text(edit self, paragraph: Str, start: Size, end: Size) {
     (char, size) = first_char(paragraph[at..end])
 
     // A new line in the source only wraps it, as in HTML.
-    @add(if char is '\r' | '\n' { ' ' } else { char }, at, at + size)
+    is_new_line = char is '\r' | '\n'
+    @add(if is_new_line { ' ' } else { char }, at, at + size, is_new_line)
     at += size
   }
 }
