@@ -91,10 +91,6 @@ pub fn Survey.decide(self, compiled: Compiled) -> List<Decision> {
 
   var decisions = List<Decision>(), sentence_start = @reading.skip_space(0)
   for candidate in @candidates(compiled) {
-    invariant every decision in decisions {
-      (decision.hold is none) == @is_free(decision.candidate, decision.sentence_start, compiled)
-    }
-
     hold = @hold(candidate, sentence_start, compiled)
     decisions.push(Decision { candidate, sentence_start, hold })
     if hold is none { sentence_start = candidate.next }

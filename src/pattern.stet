@@ -4,6 +4,8 @@
 import ./char_set { CharSet }
 import ./pattern_syntax { Anchor, BadPattern, Node }
 
+part pattern_paths, proofs/search
+
 // A backward pattern reads a text from its end.
 pub type Direction = forward | backward
 
@@ -14,6 +16,10 @@ pub type Pattern { steps: List<Step>, entry: Size, direction: Direction }
 
 // A part of a text, in Chars.
 pub data Match { start: Size, end: Size }
+
+pub spec fn is_in(parts: [Match], at: Int) -> Bool {
+  any part in parts { part.start <= at < part.end }
+}
 
 // Counts are written out in full, so without a limit ((a{999}){999}){999} would fill the memory.
 const max_parts = 100_000
@@ -83,29 +89,68 @@ fn Builder.push(edit self, take step: Step) -> Size {
 // Whether the text starts with a match of a forward pattern, or ends with one of a backward
 // pattern.
 pub fn Pattern.matches_edge(self, text: [Char]) -> Bool {
+  spec edge = @edge(text)
+  claim result == @matches_at_edge(text)
+
   is_forward = @direction is :forward
   var search = Search.new(self), at: Size = if is_forward { 0 } else { text.size }
   search.begin(self, at)
-  while search.settle(self, text, at) is none {
+  loop {
+    invariant at <= text.size and search.is_fresh(self, at)
+    invariant Place { pattern: self, text, at }.has_moving(search.moving, edge, edge)
+    invariant every end in 0..text.size + 1 {
+      if @direction.is_before(end, at) { not @matches(text, edge, end) }
+    }
+
+    found = search.settle(self, text, at)
+    if found is not none { return true }
+    proof if search.waiting.is_empty() { paths_end(Place { pattern: self, text, at }, edge) }
     if search.waiting.is_empty() or at == (if is_forward { text.size } else { 0 }) { return false }
 
+    spec waited = search.waiting
     search.read(self, text[if is_forward { at } else { at - 1 }])
+    proof reading_keeps_paths(Place { pattern: self, text, at }, waited, search.moving, edge, edge)
     at += if is_forward { 1 } else { -1 }
   }
-
-  true
 }
 
 // Returns the parts of the text that lie in any match, in order. Matches that overlap are merged.
 pub fn Pattern.cover(self, text: [Char]) -> List<Match> {
   require @direction is :forward
+  claim every at in 0..text.size { is_in(result, at) == @covers(text, at) }
 
   var search = Search.new(self), covered = List<Match>()
-  for at in 0..=text.size {
+  for at in 0..text.size + 1 {
+    invariant at > text.size
+      or (search.is_fresh(self, at)
+        and Place { pattern: self, text, at }.has_moving(search.moving, 0, at - 1))
+    invariant every char in 0..text.size {
+      if is_in(covered, char) { @covers(text, char) }
+    }
+
+    invariant every end in 0..at {
+      every start in 0..end {
+        if @matches(text, start, end) {
+          every char in start..end { is_in(covered, char) }
+        }
+      }
+    }
+
     search.begin(self, at)
-    if search.settle(self, text, at) is some(found) and found < at {
+    spec here = Place { pattern: self, text, at }
+    spec moved = search.moving
+    longest = search.settle(self, text, at)
+    proof settling_keeps_paths(here, moved, search.waiting, longest)
+    if longest is some(found) and found < at {
       var start = found
+      spec before = covered
       while covered.last() is some(last) and last.end > start {
+        invariant start <= found and every each in covered { each.end <= at }
+        invariant every char in 0..text.size {
+          (is_in(covered, char) or start <= char < at)
+            == (is_in(before, char) or found <= char < at)
+        }
+
         start = min(start, last.start)
         _ = covered.pop()
       }
@@ -113,7 +158,11 @@ pub fn Pattern.cover(self, text: [Char]) -> List<Match> {
       covered.push(Match { start, end: at })
     }
 
-    if at < text.size { search.read(self, text[at]) }
+    if at < text.size {
+      spec waited = search.waiting
+      search.read(self, text[at])
+      proof reading_keeps_paths(here, waited, search.moving, 0, at)
+    }
   }
 
   covered
@@ -144,10 +193,32 @@ fn Search.begin(edit self, pattern: Pattern, at: Size) {
 // Takes each moving thread as far as it can go without reading. Returns the start of the longest
 // match that's complete here.
 fn Search.settle(edit self, pattern: Pattern, text: [Char], at: Size) -> Size? {
+  proved require @reached_at.size == pattern.steps.size and not @reached_at.has(at)
+  proved require @waiting.is_empty() and @branches.is_empty() and are_oldest_first(@moving)
+  spec moved = old @moving
+  spec here = Place { pattern, text, at }
+  claim @moving.is_empty() and @branches.is_empty() and are_oldest_first(@waiting)
+  claim @reached_at.size == pattern.steps.size
+  claim every step, last in @reached_at { last == at or last == (old @reached_at)[step] }
+  claim here.has_settled(moved, @waiting, result)
+
   var found: Size? = none
-  for thread in @moving {
+  for done, thread in @moving {
+    invariant here.has_settled(moved[..done], @waiting, found) and here.is_closed(@reached_at, [])
+
     @branches.push(thread.step)
     while @branches.pop() is some(step) {
+      invariant are_oldest_first(@waiting) and @reached_at.size == pattern.steps.size
+      invariant here.invents_no_path(moved[..done + 1], @waiting, found)
+      invariant here.loses_no_path(moved[..done], @waiting, found)
+      invariant here.is_closed(@reached_at, @branches)
+      invariant @reached_at.get(thread.step) == at or @branches.has(thread.step)
+      invariant every branch in @branches { here.glides(thread.step, branch) }
+      invariant every each, last in @reached_at {
+        last != at or pattern.is_taken(each, thread.start, @waiting, found)
+      }
+
+      proof skips_extend_glides(here, thread.step, step)
       if @reached_at[step] == at { continue }
 
       @reached_at[step] = at
@@ -155,9 +226,11 @@ fn Search.settle(edit self, pattern: Pattern, text: [Char], at: Size) -> Size? {
         :read(_, _) => @waiting.push(Thread { step, start: thread.start })
         :check(anchor, next) => if holds(anchor, text, at) { @branches.push(next) }
         :fork(first, second) => @branches.extend([first, second])
-        :accept => found = thread.start
+        :accept => found = found else thread.start
       }
     }
+
+    proof closed_steps_keep_glides(here, @reached_at, thread.step)
   }
 
   @moving.clear()
@@ -165,6 +238,10 @@ fn Search.settle(edit self, pattern: Pattern, text: [Char], at: Size) -> Size? {
 }
 
 fn Search.read(edit self, pattern: Pattern, char: Char) {
+  proved require @moving.is_empty() and are_oldest_first(@waiting)
+  claim @waiting.is_empty() and are_oldest_first(@moving)
+  claim pattern.has_read(char, old @waiting, @moving)
+
   for thread in @waiting {
     if pattern.steps[thread.step] is :read(set, next) and set.has(char) {
       @moving.push(Thread { step: next, start: thread.start })

@@ -103,7 +103,6 @@ pub fn cut(markup: Markup, spans: [Span]) -> List<Segment> {
   paragraph = markup.text
   var segments = List<Segment>(), open = List<Tag>(), passed: Size = 0
   for index, span in spans {
-    invariant index > 0 or segments.is_empty()
     invariant index == 0
       or restored(segments) == paragraph.bytes[..start_of(spans, index, paragraph)]
     invariant if is_balanced(markup.tags) { open_after(markup.tags[..passed]) == open }

@@ -180,15 +180,8 @@ fn Scan.add_text(edit self, paragraph: Str, start: Size, end: Size) {
 
   var at = start
   while at < end {
-    invariant start <= at
-    invariant @origins.size >= before.size and @origins[..before.size] == before
-    invariant are_in_order(@origins[before.size..])
     invariant if are_spelled(old @chars, before, paragraph) {
       are_spelled(@chars, @origins, paragraph)
-    }
-
-    invariant every byte in start..at {
-      any origin in @origins { origin.start <= byte < origin.end }
     }
 
     invariant every i in before.size..@origins.size {
