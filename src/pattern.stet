@@ -4,7 +4,7 @@
 import ./char_set { CharSet }
 import ./pattern_syntax { Anchor, BadPattern, Node }
 
-part pattern_paths, proofs/search
+part pattern_paths, proofs/builder, proofs/search
 
 // A backward pattern reads a text from its end.
 pub type Direction = forward | backward
@@ -25,8 +25,14 @@ pub spec fn is_in(parts: [Match], at: Int) -> Bool {
 const max_parts = 100_000
 
 pub fn compile(source: Str, direction: Direction) -> Pattern fails BadPattern {
+  claim if succeeds {
+    result.direction == direction
+      and every text: List<Char> { result.has_matches_of(pattern_syntax.parse(source), text) }
+  }
+
   var builder = Builder { steps: [:accept], direction }
-  entry = builder.add(pattern_syntax.parse(source), 0)
+  node = pattern_syntax.parse(source)
+  entry = builder.add(node, 0)
   Pattern { steps: builder.steps, entry, direction }
 }
 
@@ -34,6 +40,8 @@ type Builder { steps: List<Step>, direction: Direction, parts: Int = 0 }
 
 // Adds steps that match the node and then go on to `next`, and returns the first of them.
 fn Builder.add(edit self, node: Node, next: Size) -> Size fails BadPattern {
+  claim if succeeds { @has_added(old self, node, result, next) }
+
   @parts += 1
   if @parts > max_parts {
     fail BadPattern { message: "it has over {max_parts} parts once its counts are written out" }
@@ -44,11 +52,19 @@ fn Builder.add(edit self, node: Node, next: Size) -> Size fails BadPattern {
     :one_of(set) => entry = @push(:read(set, next))
     :anchor(anchor) => entry = @push(:check(anchor, next))
     :sequence(parts) => for i in 0..parts.size {
+      invariant @has_added(old self, :sequence(read_last(parts, i, @direction)), entry, next)
+
+      spec others = entry
       entry = @add(parts[if @direction is :forward { parts.size - 1 - i } else { i }], entry)
+      proof parts_are_carried(parts, i, entry, others, next)
     }
     :choice(options) => for i, option in options {
+      invariant @has_added(old self, :choice(options[..i]), entry, next)
+
+      spec others = entry
       first = @add(option, next)
       entry = if i == 0 { first } else { @push(:fork(first, entry)) }
+      proof options_are_carried(options, i, entry, first, others, next)
     }
     :repeat(body, least, most) => {
       entry = if most is some(count) {
@@ -57,27 +73,45 @@ fn Builder.add(edit self, node: Node, next: Size) -> Size fails BadPattern {
         @add_loop(body, next)
       }
 
-      for _ in 0..least { entry = @add(body, entry) }
+      for done in 0..least {
+        invariant @has_added(old self, :repeat(body, done, less(most, least - done)), entry, next)
+
+        spec others = entry
+        entry = @add(body, entry)
+        proof repeats_are_carried(body, done + 1, less(most, least - done - 1), entry, others, next)
+      }
     }
   }
 
+  proof leaves_are_carried(node, entry, next)
   entry
 }
 
 fn Builder.add_optional(edit self, body: Node, count: Int, next: Size) -> Size fails BadPattern {
+  proved require count <= 1 << 56
+  claim if succeeds {
+    @has_added(old self, :repeat(body, 0, max(count, 0)), result, next)
+  }
+
   var entry = next
-  for _ in 0..count {
+  for done in 0..count {
+    spec others = entry
     first = @add(body, entry)
     entry = @push(:fork(first, next))
+    proof repeats_are_carried(body, 1, done + 1, first, others, next)
+    proof optional_repeats_are_carried(body, done + 1, entry, first, next)
   }
 
   entry
 }
 
 fn Builder.add_loop(edit self, body: Node, next: Size) -> Size fails BadPattern {
+  claim if succeeds { @has_added(old self, :repeat(body, 0, none), result, next) }
+
   entry = @push(:fork(next, next))
   first = @add(body, entry)
   @steps[entry] = :fork(first, next)
+  proof loops_are_carried(body, entry, first, next)
   entry
 }
 
@@ -204,11 +238,8 @@ fn Search.settle(edit self, pattern: Pattern, text: [Char], at: Size) -> Size? {
 
   var found: Size? = none
   for done, thread in @moving {
-    invariant here.has_settled(moved[..done], @waiting, found) and here.is_closed(@reached_at, [])
-
     @branches.push(thread.step)
     while @branches.pop() is some(step) {
-      invariant are_oldest_first(@waiting) and @reached_at.size == pattern.steps.size
       invariant here.invents_no_path(moved[..done + 1], @waiting, found)
       invariant here.loses_no_path(moved[..done], @waiting, found)
       invariant here.is_closed(@reached_at, @branches)

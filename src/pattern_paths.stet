@@ -1,6 +1,46 @@
-// Says what a compiled pattern matches, by the paths through its steps. Only claims use this.
+// Says what a pattern matches, as it's written and by the paths through its compiled steps. Only
+// claims use this.
 
 part of pattern
+
+// The usual meaning of a regular expression: it matches the text from `start` to `end`.
+pub spec fn is_match(node: Node, text: [Char], start: Size, end: Size) -> Bool {
+  start <= end <= text.size and match node {
+    :one_of(set) => end == start + 1 and set.has(text[start])
+    :anchor(anchor) => end == start and holds(anchor, text, start)
+    :sequence(parts) => match_in_turn(parts, text, start, end)
+    :choice(options) => any option in options { is_match(option, text, start, end) }
+    // A count that's beyond `least` by more than the text's size would only add empty matches.
+    :repeat(body, least, most) => any count in least..(most else least + text.size) + 1 {
+      repeats(body, count, text, start, end)
+    }
+  }
+}
+
+spec fn match_in_turn(parts: [Node], text: [Char], start: Size, end: Size) -> Bool {
+  if parts.is_empty() { return start == end }
+  any middle in start..end + 1 {
+    is_match(parts[0], text, start, middle) and match_in_turn(parts[1..], text, middle, end)
+  }
+}
+
+spec fn repeats(body: Node, count: Int, text: [Char], start: Size, end: Size) -> Bool {
+  if count <= 0 { return start == end }
+  any middle in start..end + 1 {
+    is_match(body, text, start, middle) and repeats(body, count - 1, text, middle, end)
+  }
+}
+
+// The pattern has each match that the node has. A backward one reads it from its end.
+pub spec fn Pattern.has_matches_of(self, node: Node, text: [Char]) -> Bool {
+  every start in 0..text.size + 1 {
+    every end in start..text.size + 1 {
+      if is_match(node, text, start, end) {
+        if @direction is :forward { @matches(text, start, end) } else { @matches(text, end, start) }
+      }
+    }
+  }
+}
 
 // Some path reads from position `start` to position `end`, and is then accepted.
 pub spec fn Pattern.matches(self, text: [Char], start: Size, end: Size) -> Bool {
