@@ -4,11 +4,13 @@ import ./src/breaks { Decision, Survey }
 import ./src/explanations { Break, HeldMark }
 import ./src/languages
 import ./src/reading { Reading }
-import ./src/rules { Compiled, RuleError, Rules }
+import ./src/rules { Compiled, CompiledItem, RuleError, Rules }
 import ./src/segments { Segment }
 import ./src/source { Source, is_outside_markup }
 import ./src/spans
 import ./src/tags { Markup }
+
+part src/promises, src/proofs/splitter
 
 // A paragraph's segments, and the reasons for them.
 pub data Split {
@@ -58,34 +60,21 @@ export fn Splitter.split(self, paragraph: Str) -> Split {
   spec seen = @survey(Markup.new(paragraph))
   claim follows_decisions(result, seen.decide(@compiled), seen.reading)
 
+  // No break falls inside any match of a protected item.
+  claim every item in @compiled.protected_items {
+    keeps_matches_whole(result.segments, seen.reading, item)
+  }
+
   markup = Markup.new(paragraph)
   survey = @survey(markup)
-  carry_out(survey.decide(@compiled), markup, survey)
+  decisions = survey.decide(@compiled)
+  split = carry_out(decisions, markup, survey)
+  proof matches_stay_whole(split, decisions, survey, @compiled)
+  split
 }
 
 fn Splitter.survey(self, markup: Markup) -> Survey {
   breaks.survey(reading.read(markup, @compiled.elements), @compiled)
-}
-
-spec fn has_all_text(parts: [Segment], written: Source) -> Bool {
-  every at, origin in written.origins {
-    written.is_space(at)
-      or any part in parts { part.start <= origin.start and origin.end <= part.end() }
-  }
-}
-
-// There's a cut at each candidate that nothing holds and nowhere else, and it's between two
-// characters. Each candidate is explained, as a break or as a held mark.
-spec fn follows_decisions(split: Split, decisions: [Decision], text: Reading) -> Bool {
-  endings = decisions.filter(decision => decision.hold is none).map(decision => decision.candidate)
-  split.segments.size == endings.size + 1
-    and split.breaks.size == endings.size
-    and split.breaks.size + split.held.size == decisions.size
-    and every i, ending in endings {
-      before = split.segments[i]
-      spans.is_cut_after(ending, text, before.end())
-        and spans.is_cut_after(ending, text, split.segments[i + 1].start)
-    }
 }
 
 fn carry_out(decisions: [Decision], markup: Markup, survey: Survey) -> Split {

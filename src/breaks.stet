@@ -3,7 +3,9 @@
 import ./brackets { Passage }
 import ./pattern { is_word_at }
 import ./reading { Reading }
-import ./rules { BracketPair, BreakMark, Compiled, CompiledAbbreviation, CompiledException }
+import ./rules {
+  BracketPair, BreakMark, Compiled, CompiledAbbreviation, CompiledException, CompiledItem,
+}
 import ./source { placeholder }
 
 // Why a break mark doesn't end a sentence. Each Text is the rule's name.
@@ -36,12 +38,60 @@ pub data Survey {
   passages: List<Passage>,
 }
 
-pub fn survey(take text: Reading, compiled: Compiled) -> Survey {
-  var protected_by = List<Size?>.filled(text.chars.size, none)
-  for index, item in reverse compiled.protected_items {
-    for found in item.pattern.cover(text.chars) { protected_by[found.start..found.end].fill(index) }
+// `found` is the first of the items that has the Char in one of its matches, or none if none has.
+pub spec fn is_first_to_cover(
+  found: Size?,
+  items: [CompiledItem],
+  chars: [Char],
+  at: Size,
+) -> Bool {
+  (if found is some(index) {
+    index < items.size and items[index].pattern.covers(chars, at)
+  }) and every index in 0..(found else items.size) { not items[index].pattern.covers(chars, at) }
+}
+
+fn find_protected(chars: [Char], items: [CompiledItem]) -> List<Size?> {
+  claim result.size == chars.size
+  claim every at, found in result { is_first_to_cover(found, items, chars, at) }
+
+  var protected_by = List<Size?>.filled(chars.size, none)
+  for index, item in reverse items {
+    invariant protected_by.size == chars.size
+    invariant every at, found in protected_by {
+      (if found is some(first) {
+        index <= first < items.size and items[first].pattern.covers(chars, at)
+      })
+        and every other in index..(found else items.size) {
+          not items[other].pattern.covers(chars, at)
+        }
+    }
+
+    spec before = protected_by
+    parts = item.pattern.cover(chars)
+    for done, found in parts {
+      invariant protected_by.size == chars.size
+      invariant every at, now in protected_by {
+        now == if pattern.is_in(parts[..done], at) { index } else { before[at] }
+      }
+
+      protected_by[found.start..found.end].fill(index)
+    }
   }
 
+  protected_by
+}
+
+// It has just what these rules find.
+pub spec fn Survey.is_by(self, compiled: Compiled) -> Bool {
+  @protected_by.size == @reading.chars.size and every at, found in @protected_by {
+    is_first_to_cover(found, compiled.protected_items, @reading.chars, at)
+  }
+}
+
+pub fn survey(take text: Reading, compiled: Compiled) -> Survey {
+  claim identical(result.reading, old text) and result.is_by(compiled)
+
+  protected_by = find_protected(text.chars, compiled.protected_items)
   passages = brackets.find_passages(text.chars, compiled.roles, at => protected_by[at] is not none)
   Survey { reading: text, protected_by, passages }
 }

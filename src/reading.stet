@@ -103,6 +103,13 @@ pub proof fn spaces_are_the_sources(text: Reading, start: Size, end: Size) {
 // Returns where the Char at this position starts in the paragraph, in bytes.
 pub fn Reading.start_of(self, at: Size) -> Size { @source.origins[@first_origins[at]].start }
 
+// Where the Char at this position ends in the paragraph, in bytes.
+pub spec fn Reading.end_of(self, at: Size) -> Size {
+  require at < @chars.size
+
+  @source.origins[@first_origins[at + 1] - 1].end
+}
+
 pub fn read(markup: Markup, elements: Elements) -> Reading {
   claim identical(result.source, Source.read(markup, elements))
 

@@ -1,0 +1,58 @@
+// Lemmas that lead from the decisions to what's claimed of the segments.
+
+part of splitter
+
+// Text that no ending reaches into isn't broken.
+proof fn text_stays_whole(
+  split: Split,
+  decisions: [Decision],
+  text: Reading,
+  start: Size,
+  end: Size,
+) {
+  require follows_decisions(split, decisions, text) and start < end <= text.chars.size
+  require every each in decisions {
+    if each.hold is none { each.candidate.next <= start or end <= each.candidate.end }
+  }
+
+  claim is_unbroken(split.segments, text, start, end)
+}
+
+proof fn matches_stay_whole(
+  split: Split,
+  decisions: [Decision],
+  survey: Survey,
+  compiled: Compiled,
+) {
+  require follows_decisions(split, decisions, survey.reading) and survey.is_by(compiled)
+  require every each in decisions {
+    each.candidate.mark < each.candidate.end <= each.candidate.next
+      and if each.hold is none {
+        every at in each.candidate.mark..each.candidate.next {
+          survey.protected_by.get(at) is some(none)
+        }
+      }
+  }
+
+  claim every item in compiled.protected_items {
+    keeps_matches_whole(split.segments, survey.reading, item)
+  } by {
+    text = survey.reading
+    prove every end in 0..text.chars.size + 1 {
+      every start in 0..end {
+        if item.pattern.matches(text.chars, start, end) {
+          is_unbroken(split.segments, text, start, end)
+        }
+      }
+    } by {
+      prove every each in decisions {
+        if each.hold is none { each.candidate.next <= start or end <= each.candidate.end }
+      } by {
+        at = max(start, each.candidate.mark)
+        prove item.pattern.covers(text.chars, at) and survey.protected_by[at] is not none
+      }
+
+      text_stays_whole(split, decisions, text, start, end)
+    }
+  }
+}
