@@ -26,6 +26,8 @@ pub data Split {
 pub type Splitter { compiled: Compiled }
 
 export fn Splitter.new(language: Rules) -> Splitter fails RuleError {
+  claim if succeeds { result.compiled.is_from(language) }
+
   Splitter { compiled: rules.compile(language) }
 }
 

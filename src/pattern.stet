@@ -24,11 +24,16 @@ pub spec fn is_in(parts: [Match], at: Int) -> Bool {
 // Counts are written out in full, so without a limit ((a{999}){999}){999} would fill the memory.
 const max_parts = 100_000
 
+// The pattern reads in this direction, and has each match of the expression.
+pub spec fn Pattern.is_compiled_from(self, source: Str, direction: Direction) -> Bool {
+  opaque
+  @direction == direction
+    and pattern_syntax.parse(source) returns node
+    and every text: List<Char> { @has_matches_of(node, text) }
+}
+
 pub fn compile(source: Str, direction: Direction) -> Pattern fails BadPattern {
-  claim if succeeds {
-    result.direction == direction
-      and every text: List<Char> { result.has_matches_of(pattern_syntax.parse(source), text) }
-  }
+  claim if succeeds { result.is_compiled_from(source, direction) }
 
   var builder = Builder { steps: [:accept], direction }
   node = pattern_syntax.parse(source)

@@ -78,23 +78,73 @@ pub data CompiledAbbreviation { word: Text, chars: List<Char> }
 pub data CompiledException { name: Text, before: Pattern, after: Pattern }
 pub data CompiledItem { name: Text, pattern: Pattern }
 
-pub data Compiled {
-  roles: Map<Char, Role>,
-  abbreviations: List<CompiledAbbreviation>,
-  exceptions: List<CompiledException>,
-  protected_items: List<CompiledItem>,
-  elements: Elements,
+pub type Compiled {
+  pub readonly roles: Map<Char, Role>,
+  pub readonly abbreviations: List<CompiledAbbreviation>,
+  pub readonly exceptions: List<CompiledException>,
+  pub readonly protected_items: List<CompiledItem>,
+  pub readonly elements: Elements,
+}
+  claim every char: Char {
+    if @roles.get(char) is some(role) { not char.is_space() and role.is_for(char) }
+  }
+
+spec fn Role.is_for(self, char: Char) -> Bool {
+  match self {
+    :mark(rule) => char == rule.mark
+    :bracket(pair) => char == pair.open or char == pair.close
+  }
+}
+
+// The roles are just those that the rules give.
+spec fn are_roles_of(roles: Map<Char, Role>, marks: [BreakMark], brackets: [BracketPair]) -> Bool {
+  (every rule in marks { roles.get(rule.mark) == :mark(rule) })
+    and (every pair in brackets {
+      roles.get(pair.open) == :bracket(pair) and roles.get(pair.close) == :bracket(pair)
+    })
+    and every char: Char {
+      if roles.get(char) is some(role) {
+        not char.is_space() and role.is_for(char) and match role {
+          :mark(rule) => marks.has(rule)
+          :bracket(pair) => brackets.has(pair)
+        }
+      }
+    }
+}
+
+spec fn CompiledAbbreviation.spells(self, word: Str) -> Bool {
+  @word == word and @chars == word.chars.remaining()
+}
+
+pub spec fn CompiledException.is_from(self, exception: Exception) -> Bool {
+  @name == exception.name
+    and @before.is_compiled_from(exception.before, :backward)
+    and @after.is_compiled_from(exception.after, :forward)
+}
+
+// No rule is left out, and each pattern keeps its name.
+pub spec fn Compiled.is_from(self, rules: Rules) -> Bool {
+  are_roles_of(@roles, rules.marks, rules.brackets)
+    and (every word in rules.abbreviations {
+      any each in @abbreviations { each.spells(word) }
+    })
+    and @exceptions.size == rules.exceptions.size
+    and (every i, each in rules.exceptions { @exceptions[i].is_from(each) })
+    and @protected_items.size == rules.protected_items.size
+    and (every i, each in rules.protected_items {
+      @protected_items[i].name == each.name
+        and @protected_items[i].pattern.is_compiled_from(each.pattern, :forward)
+    })
+    and every name in rules.protected_elements { @elements.protected.has(name.lower_ascii()) }
 }
 
 pub fn compile(rules: Rules) -> Compiled fails RuleError {
+  claim if succeeds { result.is_from(rules) }
+
   Compiled {
     roles: compile_roles(rules),
-    abbreviations: rules.abbreviations.flat_map(word => compile_abbreviation(word, rules.marks)),
-    exceptions: rules.exceptions.map(each => CompiledException {
-      name: each.name,
-      before: compile_pattern(each.name, each.before, :backward),
-      after: compile_pattern(each.name, each.after, :forward),
-    }),
+    abbreviations: compile_abbreviations(rules),
+    exceptions: rules.exceptions.map(each => compile_exception(each)),
     protected_items: rules.protected_items.map(each => CompiledItem {
       name: each.name,
       pattern: compile_pattern(each.name, each.pattern, :forward),
@@ -107,9 +157,18 @@ pub fn compile(rules: Rules) -> Compiled fails RuleError {
 }
 
 fn compile_roles(rules: Rules) -> Map<Char, Role> fails RuleError {
+  claim if succeeds { are_roles_of(result, rules.marks, rules.brackets) }
+
   var roles = Map<Char, Role>()
-  for mark in rules.marks { assign(edit roles, mark.mark, :mark(mark)) }
-  for pair in rules.brackets {
+  for done, mark in rules.marks {
+    invariant are_roles_of(roles, rules.marks[..done], [])
+
+    assign(edit roles, mark.mark, :mark(mark))
+  }
+
+  for done, pair in rules.brackets {
+    invariant are_roles_of(roles, rules.marks, rules.brackets[..done])
+
     assign(edit roles, pair.open, :bracket(pair))
     assign(edit roles, pair.close, :bracket(pair))
   }
@@ -122,9 +181,32 @@ fn assign(edit roles: Map<Char, Role>, char: Char, role: Role) fails RuleError {
   if roles.put(char, role) is some(earlier) and earlier != role { fail :conflict(char) }
 }
 
+fn compile_abbreviations(rules: Rules) -> List<CompiledAbbreviation> fails RuleError {
+  claim if succeeds {
+    every word in rules.abbreviations {
+      any each in result { each.spells(word) }
+    }
+  }
+
+  var compiled = List<CompiledAbbreviation>()
+  for done, word in rules.abbreviations {
+    invariant every earlier in rules.abbreviations[..done] {
+      any each in compiled { each.spells(earlier) }
+    }
+
+    spellings = compile_abbreviation(word, rules.marks)
+    prove (compiled + spellings)[compiled.size].spells(word)
+    compiled.append(spellings)
+  }
+
+  compiled
+}
+
 // Returns each spelling that the word matches.
 fn compile_abbreviation(word: Str, marks: [BreakMark]) -> List<CompiledAbbreviation>
     fails RuleError {
+  claim if succeeds { result.first() is some(first) and first.spells(word) }
+
   chars = word.char_list()
   if not marks.any(each => chars.has(each.mark)) { fail :abbreviation_without_mark(word) }
 
@@ -135,6 +217,18 @@ fn compile_abbreviation(word: Str, marks: [BreakMark]) -> List<CompiledAbbreviat
   spellings
 }
 
+fn compile_exception(exception: Exception) -> CompiledException fails RuleError {
+  claim if succeeds { result.is_from(exception) }
+
+  CompiledException {
+    name: exception.name,
+    before: compile_pattern(exception.name, exception.before, :backward),
+    after: compile_pattern(exception.name, exception.after, :forward),
+  }
+}
+
 fn compile_pattern(rule: Str, source: Str, direction: Direction) -> Pattern fails RuleError {
+  claim if succeeds { result.is_compiled_from(source, direction) }
+
   pattern.compile(source, direction) catch e { fail RuleError.bad_pattern(rule, source, e.message) }
 }
