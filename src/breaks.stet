@@ -122,8 +122,7 @@ pub spec fn Survey.is_free(
   chars = @reading.chars
   (every at in candidate.mark..candidate.next { @protected_by.get(at) is some(none) })
     and not lacks_space(chars, candidate)
-    and not (@passage_at(candidate.mark) is some(passage)
-      and encloses(passage, candidate, sentence_start))
+    and @enclosing(candidate, sentence_start) is none
     and (every each in compiled.abbreviations { not is_abbreviated(chars, candidate.mark, each) })
     and (every each in compiled.exceptions {
       not is_excepted(chars, candidate, sentence_start, each)
@@ -211,7 +210,7 @@ fn Survey.hold(self, candidate: Candidate, sentence_start: Size, compiled: Compi
   }
 
   if lacks_space(chars, candidate) { return :no_space }
-  if @passage_at(candidate.mark) is some(passage) and encloses(passage, candidate, sentence_start) {
+  if @enclosing(candidate, sentence_start) is some(passage) {
     return :inside_brackets(passage.pair)
   }
 
@@ -234,6 +233,17 @@ fn Survey.hold(self, candidate: Candidate, sentence_start: Size, compiled: Compi
 fn lacks_space(chars: [Char], candidate: Candidate) -> Bool {
   candidate.rule.needs_space
     and chars[candidate.end..candidate.next].all(char => char is '\u{a0}' | '\u{2007}' | '\u{202f}')
+}
+
+// Returns the passage that keeps the candidate from ending its sentence, if there's one.
+fn Survey.enclosing(self, candidate: Candidate, sentence_start: Size) -> Passage? {
+  if @passage_at(candidate.mark) is some(passage) and encloses(passage, candidate, sentence_start) {
+    return passage
+  }
+
+  // One can open after the mark, if a caller's bracket is also an accent or the placeholder.
+  later = try @passage_at(candidate.end)
+  if later.open < candidate.end { later } else { none }
 }
 
 // Whether a mark that's in this passage belongs to it alone, and not to the sentence around it.

@@ -22,8 +22,8 @@ const sample_rules = Rules {
 }
 
 // Shows the text with a | at each break, and the kind of each hold in square brackets.
-fn decided(paragraph: Str) -> Text {
-  compiled = rules.compile(sample_rules)
+fn decided(paragraph: Str, language: Rules = sample_rules) -> Text {
+  compiled = rules.compile(language)
   text = reading.read(tags.Markup.new(paragraph), compiled.elements)
   var shown = copy paragraph
   for decision in reverse survey(text, compiled).decide(compiled) {
@@ -84,4 +84,11 @@ test "a protected item holds its own marks, and any break that would cut it" {
 
 test "a protected bracket isn't part of the ending before it" {
   expect decided("A.) X") == "A.[no space]) X"
+}
+
+test "a bracket that's an accent or a picture encloses what follows it" {
+  (open, spelling) = each(('\u{ff9e}', "\u{ff9e}"), (placeholder, "<img/>"))
+  pair = BracketPair { open, close: ')', kind: :aside }
+  expect decided("A.{spelling} B) C", Rules { ..sample_rules, brackets: [pair] })
+    == "A.{spelling}[in {open}] B) C"
 }
