@@ -1,27 +1,59 @@
 // Finds a paragraph's quotations and bracketed passages. A bracket with no partner, such as the one
 // in "1)" or the inch sign in 12", encloses nothing.
 
-import ./nesting { Nesting }
+import ./nesting { Nesting, Opener }
 import ./pattern { is_word_at }
 import ./rules { BracketPair, Role }
 
+part bracket_pairs
+
 // `open` and `close` are the positions of the two brackets.
 pub data Passage { pair: BracketPair, open: Size, close: Size }
+
+// The Char is in the passage, counting its brackets.
+pub spec fn Passage.has(self, at: Int) -> Bool { @open <= at <= @close }
+
+// Each passage starts after those before it have ended.
+pub spec fn are_apart(passages: [Passage]) -> Bool {
+  every j, passage in passages {
+    passage.open < passage.close and every i in 0..j { passages[i].close < passage.open }
+  }
+}
 
 // Returns the passages that aren't inside another, in order. Brackets in a protected item are part
 // of that item, and don't count.
 pub fn find_passages(
   chars: [Char],
   roles: Map<Char, Role>,
-  is_protected: fn(Size) -> Bool,
+  protected_by: [Size?],
 ) -> List<Passage> {
+  require protected_by.size == chars.size
+  spec text = Bracketed { chars, roles, protected_by }
+  claim are_apart(result) and text.has_passages(result, chars.size)
+
   var passages = List<Passage>(), nesting = Nesting<Char>.new()
   for at, char in chars {
+    invariant are_apart(passages) and text.has_passages(passages, at)
+    invariant nesting.openers == text.openers_before(at)
+    invariant every k, opener in nesting.openers {
+      opener.at < at
+        and (every earlier in 0..k { nesting.openers[earlier].at < opener.at })
+        and every passage in passages { not passage.has(opener.at) }
+    }
+
     :bracket(pair) = roles.get(char) else continue
-    if is_protected(at) { continue }
+    if protected_by[at] is not none { continue }
 
     if can_close(chars, at, pair, roles) and nesting.close(pair.open) is some(open) {
-      while passages.last() is some(inner) and inner.open > open { _ = passages.pop() }
+      prove text.opener_of(at) == open and text.openers_before(at + 1) == nesting.openers
+      spec before = passages
+      while passages.last() is some(inner) and inner.open > open {
+        invariant passages.size <= before.size and passages == before[..passages.size]
+        invariant every i in passages.size..before.size { before[i].open > open }
+
+        _ = passages.pop()
+      }
+
       passages.push(Passage { pair, open, close: at })
     } else if can_open(chars, at, pair) {
       nesting.open(pair.open, at)

@@ -4,7 +4,9 @@ fn passages(text: Str) -> List<Text> {
   brackets = pairs.map(pair => BracketPair { open: pair[0], close: pair[1], kind: :quotation })
   roles = rules.compile(rules.Rules { brackets }).roles
   chars = text.char_list()
-  find_passages(chars, roles, at => chars.get(at - 1) == ':')
+  protected_by =
+    List<Size?>.filled_by(chars.size, at => if chars.get(at - 1) == ':' { 0 } else { none })
+  find_passages(chars, roles, protected_by)
     .map(found => chars[found.open..found.close + 1].map(char => "{char}").join(""))
 }
 

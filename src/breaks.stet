@@ -92,7 +92,7 @@ pub fn survey(take text: Reading, compiled: Compiled) -> Survey {
   claim identical(result.reading, old text) and result.is_by(compiled)
 
   protected_by = find_protected(text.chars, compiled.protected_items)
-  passages = brackets.find_passages(text.chars, compiled.roles, at => protected_by[at] is not none)
+  passages = brackets.find_passages(text.chars, compiled.roles, protected_by)
   Survey { reading: text, protected_by, passages }
 }
 

@@ -1,0 +1,105 @@
+// Says which brackets are partners. Only claims use this.
+
+part of brackets
+
+// A text, with all that decides which of its Chars are brackets.
+pub data Bracketed { chars: List<Char>, roles: Map<Char, Role>, protected_by: List<Size?> }
+
+pub spec fn Bracketed.pair_at(self, at: Size) -> BracketPair? {
+  :bracket(pair) = @roles.get(try @chars.get(at)) else return none
+  if @protected_by.get(at) is some(none) { pair } else { none }
+}
+
+// These are the two brackets of one pair, and any brackets between them are in pairs too. This
+// leaves out a straight quote that might be closing something instead, as one after a kana might.
+pub spec fn Bracketed.is_pair(self, open: Size, close: Size) -> Bool {
+  decreases (close - open, 0)
+
+  open < close
+    and @pair_at(open) is some(pair)
+    and @pair_at(close) == pair
+    and can_open(@chars, open, pair)
+    and not can_close(@chars, open, pair, @roles)
+    and can_close(@chars, close, pair, @roles)
+    and @is_nested(open + 1, close)
+}
+
+spec fn Bracketed.is_nested(self, start: Size, end: Size) -> Bool {
+  decreases (end - start, 1)
+
+  if start >= end { return true }
+  if @pair_at(start) is none { return @is_nested(start + 1, end) }
+  any close in start + 1..end { @is_pair(start, close) and @is_nested(close + 1, end) }
+}
+
+// Where the partner of a closing bracket is, even among stray brackets. It's the innermost one of
+// its pair that's still open.
+pub spec fn Bracketed.opener_of(self, close: Size) -> Size? {
+  openers = @openers_before(close)
+  openers[try @closed_by(close, openers)].at
+}
+
+// The brackets that are still open here, outermost first.
+spec fn Bracketed.openers_before(self, end: Size) -> List<Opener<Char>> {
+  claim result.size <= end
+
+  if end == 0 { return [] }
+
+  at = end - 1
+  openers = @openers_before(at)
+  pair = @pair_at(at) else return openers
+  if @closed_by(at, openers) is some(index) { return openers[..index] }
+  if can_open(@chars, at, pair) { openers + [Opener { key: pair.open, at }] } else { openers }
+}
+
+spec fn Bracketed.closed_by(self, at: Size, openers: [Opener<Char>]) -> Int? {
+  pair = try @pair_at(at)
+  if not can_close(@chars, at, pair, @roles) { return none }
+  openers.find_last_where(opener => opener.key == pair.open)
+}
+
+// Each passage runs from a bracket to its partner, and each two partners before `end` are in one.
+pub spec fn Bracketed.has_passages(self, passages: [Passage], end: Size) -> Bool {
+  (every passage in passages {
+    passage.close < end
+      and @pair_at(passage.close) == passage.pair
+      and @opener_of(passage.close) == passage.open
+  })
+    and every close in 0..end {
+      if @opener_of(close) is some(open) {
+        open < close and any passage in passages { passage.has(open) and passage.has(close) }
+      }
+    }
+}
+
+// Brackets that are properly nested are always partners, whatever stray ones are around them.
+pub proof fn pairs_are_partners(text: Bracketed, open: Size, close: Size) {
+  require text.is_pair(open, close)
+  claim text.opener_of(close) == open
+    and text.openers_before(close + 1) == text.openers_before(open)
+
+  decreases (close - open, 0)
+
+  nested_brackets_leave_none_open(text, open + 1, close)
+}
+
+proof fn nested_brackets_leave_none_open(text: Bracketed, start: Size, end: Size) {
+  require start <= end and text.is_nested(start, end)
+  claim text.openers_before(end) == text.openers_before(start)
+
+  decreases (end - start, 1)
+
+  if start < end and text.pair_at(start) is none {
+    nested_brackets_leave_none_open(text, start + 1, end)
+  } else if start < end {
+    unfold text.is_nested(start, end)
+    prove every close in start + 1..end {
+      if text.is_pair(start, close) and text.is_nested(close + 1, end) {
+        text.openers_before(end) == text.openers_before(start)
+      }
+    } by {
+      pairs_are_partners(text, start, close)
+      nested_brackets_leave_none_open(text, close + 1, end)
+    }
+  }
+}
