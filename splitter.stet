@@ -1,5 +1,6 @@
 // Splits a tagged paragraph of a Japanese or English manual into segments for translation.
 
+import ./src/brackets { Bracketed }
 import ./src/breaks { Decision, Survey }
 import ./src/explanations { Break, HeldMark }
 import ./src/languages
@@ -67,11 +68,15 @@ export fn Splitter.split(self, paragraph: Str) -> Split {
     keeps_matches_whole(result.segments, seen.reading, item)
   }
 
+  // No break falls inside a quotation or a bracketed passage.
+  claim keeps_passages_whole(result.segments, seen.reading, seen.bracketed(@compiled))
+
   markup = Markup.new(paragraph)
   survey = @survey(markup)
   decisions = survey.decide(@compiled)
   split = carry_out(decisions, markup, survey)
   proof matches_stay_whole(split, decisions, survey, @compiled)
+  proof passages_stay_whole(split, decisions, survey, @compiled)
   split
 }
 

@@ -41,7 +41,7 @@ pub spec fn Bracketed.opener_of(self, close: Size) -> Size? {
 
 // The brackets that are still open here, outermost first.
 spec fn Bracketed.openers_before(self, end: Size) -> List<Opener<Char>> {
-  claim result.size <= end
+  claim result.size <= end and every opener in result { @pair_at(opener.at) is not none }
 
   if end == 0 { return [] }
 

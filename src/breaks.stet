@@ -1,6 +1,6 @@
 // Decides which of a paragraph's break marks end a sentence.
 
-import ./brackets { Passage }
+import ./brackets { Bracketed, Passage }
 import ./pattern { is_word_at }
 import ./reading { Reading }
 import ./rules {
@@ -31,12 +31,13 @@ pub data Candidate {
 pub data Decision { candidate: Candidate, sentence_start: Size, hold: Hold? }
 
 // A paragraph's text, and what the rules have found in it.
-pub data Survey {
-  reading: Reading,
+pub type Survey {
+  pub readonly reading: Reading,
   // For each Char, the index of a protected item that it's in.
-  protected_by: List<Size?>,
-  passages: List<Passage>,
+  pub readonly protected_by: List<Size?>,
+  pub readonly passages: List<Passage>,
 }
+  claim @protected_by.size == @reading.chars.size and brackets.are_apart(@passages)
 
 // `found` is the first of the items that has the Char in one of its matches, or none if none has.
 pub spec fn is_first_to_cover(
@@ -83,9 +84,14 @@ fn find_protected(chars: [Char], items: [CompiledItem]) -> List<Size?> {
 
 // It has just what these rules find.
 pub spec fn Survey.is_by(self, compiled: Compiled) -> Bool {
-  @protected_by.size == @reading.chars.size and every at, found in @protected_by {
-    is_first_to_cover(found, compiled.protected_items, @reading.chars, at)
-  }
+  @bracketed(compiled).has_passages(@passages, @reading.chars.size)
+    and every at, found in @protected_by {
+      is_first_to_cover(found, compiled.protected_items, @reading.chars, at)
+    }
+}
+
+pub spec fn Survey.bracketed(self, compiled: Compiled) -> Bracketed {
+  Bracketed { chars: @reading.chars, roles: compiled.roles, protected_by: @protected_by }
 }
 
 pub fn survey(take text: Reading, compiled: Compiled) -> Survey {
@@ -98,6 +104,11 @@ pub fn survey(take text: Reading, compiled: Compiled) -> Survey {
 
 // Returns the outermost passage that the Char is in, counting its brackets.
 pub fn Survey.passage_at(self, at: Size) -> Passage? {
+  claim if result is some(found) { @passages.has(found) and found.has(at) }
+  claim every passage in @passages {
+    if passage.has(at) { result == passage }
+  }
+
   passage = try @passages.get(@passages.partition_point(each => each.close < at))
   if passage.open <= at { passage } else { none }
 }

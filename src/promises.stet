@@ -37,3 +37,14 @@ spec fn keeps_matches_whole(parts: [Segment], text: Reading, item: CompiledItem)
     }
   }
 }
+
+// No break falls between two brackets that are properly nested, or are partners among stray ones.
+spec fn keeps_passages_whole(parts: [Segment], text: Reading, marked: Bracketed) -> Bool {
+  every close in 0..text.chars.size {
+    every open in 0..close {
+      if marked.is_pair(open, close) or marked.opener_of(close) == open {
+        is_unbroken(parts, text, open, close + 1)
+      }
+    }
+  }
+}

@@ -43,7 +43,30 @@ table Format | opening: Str      | closing: Str {
   link       | `<a href="A. B">` | "</a>"
 }
 
-type Step = write(Piece) | sentence | start(Format) | stop | quote | unquote
+// Every built-in pair that both languages have. A straight quote depends on what's beside it, and a
+// web address can take in an ASCII bracket, so those come with a space outside them.
+table Bracket    | opening: Str | closing: Str {
+  corner         | "「"         | "」"
+  white_corner   | "『"         | "』"
+  narrow_corner  | "｢"          | "｣"
+  double_prime   | "\u{301d}"   | "\u{301f}"
+  straight       | ` "A`        | `." `
+  curly          | "“"          | "”"
+  single_curly   | "‘"          | "’ "
+  spelled_curly  | "&ldquo;"    | "&rdquo;"
+  round          | " ("         | ") "
+  square         | " ["         | "] "
+  brace          | " \{"        | "} "
+  wide_round     | "（"         | "）"
+  wide_square    | "［"         | "］"
+  wide_brace     | "\u{ff5b}"   | "\u{ff5d}"
+  lenticular     | "【"         | "】"
+  tortoise_shell | "〔"         | "〕"
+  angle          | "〈"         | "〉"
+  double_angle   | "《"         | "》"
+}
+
+type Step = write(Piece) | sentence | start(Format) | stop | quote(Bracket) | unquote
 type Language = english | japanese
 
 // A paragraph with balanced tags, and the byte ranges that can't be cut.
@@ -55,9 +78,8 @@ fn Draft.add_whole(edit self, spelling: Str) {
 }
 
 fn draft(steps: [Step]) -> Draft {
-  var written = Draft {}, formats = List<Format>(), quotes = List<Int>()
+  var written = Draft {}, formats = List<Format>(), quotes = List<(Int, Bracket)>()
   for step in steps {
-    at = written.text.size
     match step {
       :write(piece) => if piece.is_whole {
         written.add_whole(piece.spelling)
@@ -70,13 +92,15 @@ fn draft(steps: [Step]) -> Draft {
         formats.push(format)
       }
       :stop => if formats.pop() is some(format) { written.add_whole(format.closing) }
-      :quote => {
-        written.text.add("「")
-        quotes.push(at)
+      :quote(bracket) => {
+        quotes.push(
+          (written.text.size + if bracket.opening.starts_with(" ") { 1 } else { 0 }, bracket)
+        )
+        written.text.add(bracket.opening)
       }
-      :unquote => if quotes.pop() is some(start) {
-        written.text.add("」")
-        written.whole.push((start, written.text.size))
+      :unquote => if quotes.pop() is some((start, bracket)) {
+        written.whole.push((start, written.text.size + bracket.closing.trim_end().size))
+        written.text.add(bracket.closing)
       }
     }
   }
@@ -85,10 +109,12 @@ fn draft(steps: [Step]) -> Draft {
   written
 }
 
-fn split(language: Language, paragraph: Str) -> Split {
+fn splitter_for(language: Language) -> Splitter {
   rules = if language is :english { languages.english_rules() } else { languages.japanese_rules() }
-  Splitter.new(rules).split(paragraph)
+  Splitter.new(rules)
 }
+
+fn split(language: Language, paragraph: Str) -> Split { splitter_for(language).split(paragraph) }
 
 // Returns each Char that isn't in a Format's tag, with the formats that it's in. Returns none if
 // the tags aren't balanced.
@@ -138,6 +164,18 @@ test "no character, tag, protected item, exception or quotation is cut" (
   for part in split(language, written.text).segments {
     for cut in [part.start, part.start + part.source.size] {
       expect not written.whole.any(((start, end)) => start < cut < end)
+    }
+  }
+}
+
+test "each kind of bracket keeps its sentences together, inside any other kind" {
+  language = each(Language.all)
+  splitter = splitter_for(language)
+  for outer in Bracket.all {
+    for inner in Bracket.all {
+      passage = "{outer.opening}A. B{inner.opening}C. D{inner.closing}E. F{outer.closing}"
+      texts = splitter.split("Go. See{passage}now. End.").segments.map(part => part.text())
+      expect texts == ["Go.", "See{passage}now.", "End."]
     }
   }
 }

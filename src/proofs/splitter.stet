@@ -56,3 +56,41 @@ proof fn matches_stay_whole(
     }
   }
 }
+
+proof fn passages_stay_whole(
+  split: Split,
+  decisions: [Decision],
+  survey: Survey,
+  compiled: Compiled,
+) {
+  spec text = survey.reading
+  spec marked = survey.bracketed(compiled)
+
+  require follows_decisions(split, decisions, text) and survey.is_by(compiled)
+  require every each in decisions {
+    breaks.is_well_placed(each.candidate, text)
+      and if each.hold is none {
+        every passage in survey.passages {
+          not (passage.open < each.candidate.end <= passage.close)
+        }
+      }
+  }
+
+  claim keeps_passages_whole(split.segments, text, marked)
+
+  prove every close in 0..text.chars.size {
+    every open in 0..close {
+      if marked.is_pair(open, close) or marked.opener_of(close) == open {
+        is_unbroken(split.segments, text, open, close + 1)
+      }
+    }
+  } by {
+    if marked.is_pair(open, close) { brackets.pairs_are_partners(marked, open, close) }
+    prove marked.pair_at(open) is not none and not text.is_space(open)
+    prove every each in decisions {
+      if each.hold is none { each.candidate.next <= open or close < each.candidate.end }
+    }
+
+    text_stays_whole(split, decisions, text, open, close + 1)
+  }
+}
