@@ -8,6 +8,8 @@ import ./rules {
 }
 import ./source { placeholder }
 
+part break_endings
+
 // Why a break mark doesn't end a sentence. Each Text is the rule's name.
 pub type Hold =
   | protected_item(Text)
@@ -113,15 +115,6 @@ pub fn Survey.passage_at(self, at: Size) -> Passage? {
   if passage.open <= at { passage } else { none }
 }
 
-// The candidate ends between two characters, and has only spaces up to the text
-// that follows it.
-pub spec fn is_well_placed(candidate: Candidate, text: Reading) -> Bool {
-  candidate.mark < candidate.end <= candidate.next < text.chars.size
-    and text.is_boundary(candidate.end)
-    and not text.is_space(candidate.next)
-    and every at in candidate.end..candidate.next { text.is_space(at) }
-}
-
 // Nothing from the mark up to the next sentence is in a protected item, the general rules allow a
 // break, and no abbreviation or exception matches.
 pub spec fn Survey.is_free(
@@ -143,6 +136,12 @@ pub spec fn Survey.is_free(
 // Returns a decision for each candidate that has more text after it, in order.
 pub fn Survey.decide(self, compiled: Compiled) -> List<Decision> {
   claim every decision in result { is_well_placed(decision.candidate, @reading) }
+  claim are_all_endings(
+    result.map(decision => decision.candidate),
+    @reading,
+    @reading.chars.size,
+    compiled,
+  )
 
   // There's a break if and only if no rule holds it back. So an exception always wins.
   claim every decision in result {
@@ -150,7 +149,10 @@ pub fn Survey.decide(self, compiled: Compiled) -> List<Decision> {
   }
 
   var decisions = List<Decision>(), sentence_start = @reading.skip_space(0)
-  for candidate in @candidates(compiled) {
+  candidates = @candidates(compiled)
+  for done, candidate in candidates {
+    invariant decisions.map(decision => decision.candidate) == candidates[..done]
+
     hold = @hold(candidate, sentence_start, compiled)
     decisions.push(Decision { candidate, sentence_start, hold })
     if hold is none { sentence_start = candidate.next }
@@ -160,10 +162,13 @@ pub fn Survey.decide(self, compiled: Compiled) -> List<Decision> {
 }
 
 fn Survey.candidates(self, compiled: Compiled) -> List<Candidate> {
-  claim every candidate in result { is_well_placed(candidate, @reading) }
+  claim are_all_endings(result, @reading, @reading.chars.size, compiled)
 
   var candidates = List<Candidate>(), at: Size = 0
   while at < @reading.chars.size {
+    invariant are_all_endings(candidates, @reading, at, compiled)
+    invariant every each in candidates { each.next <= at }
+
     if compiled.roles.get(@reading.chars[at]) is some(:mark(rule)) {
       candidate = @candidate_at(at, rule, compiled)
       if candidate.next < @reading.chars.size { candidates.push(candidate) }
@@ -177,12 +182,22 @@ fn Survey.candidates(self, compiled: Compiled) -> List<Candidate> {
 }
 
 fn Survey.candidate_at(self, first: Size, first_rule: BreakMark, compiled: Compiled) -> Candidate {
+  proved require @reading.chars.get(first) is some(char)
+    and compiled.roles.get(char) == :mark(first_rule)
   claim if result.next < @reading.chars.size { is_well_placed(result, @reading) }
+  claim result.mark < result.end <= result.next <= @reading.chars.size
+  claim every at in result.end..result.next { @reading.is_space(at) }
+  claim decides_for(result, first, @reading, compiled)
+  claim compiled.roles.get(@reading.chars[result.mark]) == :mark(result.rule)
+  claim every at in result.mark + 1..result.next { not is_mark(@reading, at, compiled) }
 
   chars = @reading.chars
   var rule = first_rule, mark = first, end = @reading.next_boundary(first)
   while end < chars.size and @protected_by[mark] is none and @protected_by[end] is none {
-    invariant mark < end and @reading.is_boundary(end)
+    invariant first <= mark < end <= chars.size and @reading.is_boundary(end)
+    invariant compiled.roles.get(chars[mark]) == :mark(rule)
+    invariant every at in first + 1..end { can_trail(@reading, at, compiled) }
+    invariant every at in mark + 1..end { not is_mark(@reading, at, compiled) }
 
     match compiled.roles.get(chars[end]) else break {
       :mark(later) => {
@@ -202,7 +217,10 @@ fn Survey.candidate_at(self, first: Size, first_rule: BreakMark, compiled: Compi
 
 // Placeholders between a mark and its space, such as a footnote's number, belong to the sentence.
 fn Survey.end_of_footnotes(self, start: Size) -> Size {
-  claim result >= start and (result == start or @reading.is_boundary(result))
+  claim result == start or (start < result <= @reading.chars.size and @reading.is_boundary(result))
+  claim every at in start..result {
+    @reading.chars[at] == placeholder or not @reading.is_boundary(at)
+  }
 
   var end = start
   while @reading.chars.get(end) == placeholder { end = @reading.next_boundary(end) }

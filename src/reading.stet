@@ -59,6 +59,7 @@ pub fn Reading.is_boundary(self, at: Size) -> Bool {
 // Returns the end of the character that the Char at this position is in.
 pub fn Reading.next_boundary(self, from: Size) -> Size {
   claim result > from and @is_boundary(result)
+  claim every at in from + 1..result { not @is_boundary(at) }
 
   var at = from + 1
   while not @is_boundary(at) { at += 1 }

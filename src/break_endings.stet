@@ -1,0 +1,67 @@
+// Says where a sentence might end. Only claims use this.
+
+part of breaks
+
+// The candidate ends between two characters, and has only spaces up to the text
+// that follows it.
+pub spec fn is_well_placed(candidate: Candidate, text: Reading) -> Bool {
+  candidate.mark < candidate.end <= candidate.next < text.chars.size
+    and text.is_boundary(candidate.end)
+    and not text.is_space(candidate.next)
+    and every at in candidate.end..candidate.next { text.is_space(at) }
+}
+
+// The Char can be part of an ending after its first mark. It's another mark, a closing bracket, an
+// accent or a footnote.
+pub spec fn can_trail(text: Reading, at: Size, compiled: Compiled) -> Bool {
+  char = text.chars.get(at) else return false
+  not text.is_boundary(at) or char == placeholder or match compiled.roles.get(char) {
+    some(:mark(_)) => true
+    some(:bracket(pair)) => char == pair.close
+    none => false
+  }
+}
+
+// The Char is a break mark that's a character of its own, and isn't a picture.
+pub spec fn is_mark(text: Reading, at: Size, compiled: Compiled) -> Bool {
+  text.chars.get(at) is some(char)
+    and compiled.roles.get(char) is some(:mark(_))
+    and text.is_boundary(at)
+    and char != placeholder
+}
+
+// The candidate decides for the Char at this position, which is its mark or is in the run before
+// it.
+pub spec fn decides_for(candidate: Candidate, at: Size, text: Reading, compiled: Compiled) -> Bool {
+  at <= candidate.mark and every later in at + 1..candidate.end { can_trail(text, later, compiled) }
+}
+
+// No sentence comes after the Char, since all that's left is the rest of its ending, and spaces.
+pub spec fn is_at_end(text: Reading, at: Size, compiled: Compiled) -> Bool {
+  any end in at + 1..text.chars.size + 1 {
+    (every later in at + 1..end { can_trail(text, later, compiled) })
+      and every later in end..text.chars.size { text.is_space(later) }
+  }
+}
+
+// Each candidate is at a break mark, and they're in order. Every break mark before `end` has one,
+// unless it ends the paragraph.
+pub spec fn are_all_endings(
+  candidates: [Candidate],
+  text: Reading,
+  end: Int,
+  compiled: Compiled,
+) -> Bool {
+  (every j, each in candidates {
+    is_well_placed(each, text)
+      and compiled.roles.get(text.chars[each.mark]) == :mark(each.rule)
+      and decides_for(each, each.mark, text, compiled)
+      and every i in 0..j { candidates[i].next <= each.mark }
+  })
+    and every at in 0..min(end, text.chars.size) {
+      if is_mark(text, at, compiled) {
+        is_at_end(text, at, compiled)
+          or any each in candidates { decides_for(each, at, text, compiled) }
+      }
+    }
+}
