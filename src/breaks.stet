@@ -8,7 +8,7 @@ import ./rules {
 }
 import ./source { placeholder }
 
-part break_endings
+part break_endings, break_reasons
 
 // Why a break mark doesn't end a sentence. Each Text is the rule's name.
 pub type Hold =
@@ -115,43 +115,20 @@ pub fn Survey.passage_at(self, at: Size) -> Passage? {
   if passage.open <= at { passage } else { none }
 }
 
-// Nothing from the mark up to the next sentence is in a protected item, the general rules allow a
-// break, and no abbreviation or exception matches.
-pub spec fn Survey.is_free(
-  self,
-  candidate: Candidate,
-  sentence_start: Size,
-  compiled: Compiled,
-) -> Bool {
-  chars = @reading.chars
-  (every at in candidate.mark..candidate.next { @protected_by.get(at) is some(none) })
-    and not lacks_space(chars, candidate)
-    and @enclosing(candidate, sentence_start) is none
-    and (every each in compiled.abbreviations { not is_abbreviated(chars, candidate.mark, each) })
-    and (every each in compiled.exceptions {
-      not is_excepted(chars, candidate, sentence_start, each)
-    })
-}
-
 // Returns a decision for each candidate that has more text after it, in order.
 pub fn Survey.decide(self, compiled: Compiled) -> List<Decision> {
-  claim every decision in result { is_well_placed(decision.candidate, @reading) }
-  claim are_all_endings(
-    result.map(decision => decision.candidate),
-    @reading,
-    @reading.chars.size,
-    compiled,
-  )
+  proved require @is_by(compiled)
 
   // There's a break if and only if no rule holds it back. So an exception always wins.
-  claim every decision in result {
-    (decision.hold is none) == @is_free(decision.candidate, decision.sentence_start, compiled)
-  }
+  claim @are_right(result, compiled)
 
   var decisions = List<Decision>(), sentence_start = @reading.skip_space(0)
   candidates = @candidates(compiled)
   for done, candidate in candidates {
     invariant decisions.map(decision => decision.candidate) == candidates[..done]
+    invariant every decision in decisions { @is_right(decision, compiled) }
+    invariant follow_on(decisions, @reading) and sentence_start == next_start(decisions, @reading)
+    invariant every later in candidates[done..] { sentence_start <= later.mark }
 
     hold = @hold(candidate, sentence_start, compiled)
     decisions.push(Decision { candidate, sentence_start, hold })
@@ -172,6 +149,13 @@ fn Survey.candidates(self, compiled: Compiled) -> List<Candidate> {
     if compiled.roles.get(@reading.chars[at]) is some(:mark(rule)) {
       candidate = @candidate_at(at, rule, compiled)
       if candidate.next < @reading.chars.size { candidates.push(candidate) }
+      prove every mark in at..candidate.next {
+        if is_mark(@reading, mark, compiled) {
+          decides_for(candidate, mark, @reading, compiled)
+            and (candidate.next < @reading.chars.size or is_at_end(@reading, mark, compiled))
+        }
+      }
+
       at = candidate.next
     } else {
       at += 1
@@ -229,7 +213,9 @@ fn Survey.end_of_footnotes(self, start: Size) -> Size {
 
 // Every rule here can only hold a break back, so their order only chooses which reason is given.
 fn Survey.hold(self, candidate: Candidate, sentence_start: Size, compiled: Compiled) -> Hold? {
-  claim (result is none) == @is_free(candidate, sentence_start, compiled)
+  proved require @is_by(compiled) and is_well_placed(candidate, @reading)
+  proved require sentence_start <= candidate.mark
+  claim @is_right(Decision { candidate, sentence_start, hold: result }, compiled)
 
   chars = @reading.chars
   for at in candidate.mark..candidate.next {
@@ -266,6 +252,13 @@ fn lacks_space(chars: [Char], candidate: Candidate) -> Bool {
 
 // Returns the passage that keeps the candidate from ending its sentence, if there's one.
 fn Survey.enclosing(self, candidate: Candidate, sentence_start: Size) -> Passage? {
+  proved require candidate.mark < candidate.end
+  claim if result is some(found) {
+    @passages.has(found) and holds_inside(found, candidate, sentence_start)
+  } else {
+    every passage in @passages { not holds_inside(passage, candidate, sentence_start) }
+  }
+
   if @passage_at(candidate.mark) is some(passage) and encloses(passage, candidate, sentence_start) {
     return passage
   }
@@ -282,6 +275,8 @@ fn encloses(passage: Passage, candidate: Candidate, sentence_start: Size) -> Boo
 
 // Whether the mark is anywhere in the abbreviation, and that isn't just a part of a longer word.
 fn is_abbreviated(chars: [Char], mark: Size, abbreviation: CompiledAbbreviation) -> Bool {
+  claim result == is_in_word(abbreviation.chars, chars, mark)
+
   size = abbreviation.chars.size
   for start in max(mark + 1 - size, 0)..min(mark + 1, chars.size + 1 - size) {
     if chars[start..start + size] == abbreviation.chars
@@ -304,6 +299,9 @@ fn is_excepted(
   sentence_start: Size,
   exception: CompiledException,
 ) -> Bool {
+  proved require sentence_start <= candidate.mark < candidate.end <= candidate.next <= chars.size
+  claim result == applies(exception, chars, candidate, sentence_start)
+
   exception.after.matches_edge(chars[candidate.next..])
     and (exception.before.matches_edge(chars[sentence_start..candidate.mark + 1])
       or exception.before.matches_edge(chars[sentence_start..candidate.end]))

@@ -25,14 +25,7 @@ proof fn matches_stay_whole(
   compiled: Compiled,
 ) {
   require follows_decisions(split, decisions, survey.reading) and survey.is_by(compiled)
-  require every each in decisions {
-    each.candidate.mark < each.candidate.end <= each.candidate.next
-      and if each.hold is none {
-        every at in each.candidate.mark..each.candidate.next {
-          survey.protected_by.get(at) is some(none)
-        }
-      }
-  }
+  require survey.are_right(decisions, compiled)
 
   claim every item in compiled.protected_items {
     keeps_matches_whole(split.segments, survey.reading, item)
@@ -49,7 +42,7 @@ proof fn matches_stay_whole(
         if each.hold is none { each.candidate.next <= start or end <= each.candidate.end }
       } by {
         at = max(start, each.candidate.mark)
-        prove item.pattern.covers(text.chars, at) and survey.protected_by[at] is not none
+        prove item.pattern.covers(text.chars, at)
       }
 
       text_stays_whole(split, decisions, text, start, end)
@@ -67,14 +60,7 @@ proof fn passages_stay_whole(
   spec marked = survey.bracketed(compiled)
 
   require follows_decisions(split, decisions, text) and survey.is_by(compiled)
-  require every each in decisions {
-    breaks.is_well_placed(each.candidate, text)
-      and if each.hold is none {
-        every passage in survey.passages {
-          not (passage.open < each.candidate.end <= passage.close)
-        }
-      }
-  }
+  require survey.are_right(decisions, compiled)
 
   claim keeps_passages_whole(split.segments, text, marked)
 

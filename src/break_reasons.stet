@@ -1,0 +1,100 @@
+// Says when a rule holds a break back. Only claims use this, and it calls none of the code that
+// looks for a reason.
+
+part of breaks
+
+// There's a decision for every sentence end, and each is right for the sentence that it's in.
+pub spec fn Survey.are_right(self, decisions: [Decision], compiled: Compiled) -> Bool {
+  are_all_endings(decisions.map(each => each.candidate), @reading, @reading.chars.size, compiled)
+    and follow_on(decisions, @reading)
+    and every each in decisions {
+      is_well_placed(each.candidate, @reading) and @is_right(each, compiled)
+    }
+}
+
+// There's a break if and only if no rule holds it back, and any reason that's given is true.
+pub spec fn Survey.is_right(self, decision: Decision, compiled: Compiled) -> Bool {
+  (candidate, sentence_start) = (decision.candidate, decision.sentence_start)
+  chars = @reading.chars
+  items = compiled.protected_items
+  match decision.hold {
+    none => (every item in items { not touches(item, chars, candidate) })
+      and not needs_more_space(chars, candidate)
+      and (every passage in @passages { not holds_inside(passage, candidate, sentence_start) })
+      and (every each in compiled.abbreviations {
+        not is_in_word(each.chars, chars, candidate.mark)
+      })
+      and every each in compiled.exceptions { not applies(each, chars, candidate, sentence_start) }
+    some(:protected_item(name)) => any item in items {
+      item.name == name and touches(item, chars, candidate)
+    }
+    some(:no_space) => needs_more_space(chars, candidate)
+    some(:inside_brackets(pair)) => any passage in @passages {
+      passage.pair == pair and holds_inside(passage, candidate, sentence_start)
+    }
+    some(:abbreviation(word)) => any each in compiled.abbreviations {
+      each.word == word and is_in_word(each.chars, chars, candidate.mark)
+    }
+    some(:exception(name)) => any each in compiled.exceptions {
+      each.name == name and applies(each, chars, candidate, sentence_start)
+    }
+  }
+}
+
+// Something from the mark up to the next sentence is in a match of the item.
+spec fn touches(item: CompiledItem, chars: [Char], candidate: Candidate) -> Bool {
+  any at in candidate.mark..candidate.next { item.pattern.covers(chars, at) }
+}
+
+// The mark needs a space, and has none, or only no-break spaces.
+spec fn needs_more_space(chars: [Char], candidate: Candidate) -> Bool {
+  candidate.rule.needs_space and every at in candidate.end..candidate.next {
+    chars.get(at) is some('\u{a0}' | '\u{2007}' | '\u{202f}')
+  }
+}
+
+// A break would cut the passage, or the mark is in an aside that began in mid-sentence.
+spec fn holds_inside(passage: Passage, candidate: Candidate, sentence_start: Size) -> Bool {
+  passage.open < candidate.end <= passage.close
+    or (passage.has(candidate.mark)
+      and passage.pair.kind is :aside
+      and passage.open > sentence_start)
+}
+
+// The text has the whole word somewhere around this position.
+spec fn is_in_word(word: [Char], chars: [Char], at: Size) -> Bool {
+  any start in 0..at + 1 {
+    end = start + word.size
+    at < end <= chars.size
+      and chars[start..end] == word
+      and not (is_word_at(chars, start - 1) and is_word_at(chars, start))
+      and not (is_word_at(chars, end - 1) and is_word_at(chars, end))
+  }
+}
+
+// The exception matches the sentence up to its mark or its end, and also what comes next.
+pub spec fn applies(
+  exception: CompiledException,
+  chars: [Char],
+  candidate: Candidate,
+  sentence_start: Size,
+) -> Bool {
+  sentence_start <= candidate.mark < candidate.end <= candidate.next <= chars.size
+    and exception.after.matches_at_edge(chars[candidate.next..])
+    and any end in [candidate.mark + 1, candidate.end] {
+      exception.before.matches_at_edge(chars[sentence_start..end])
+    }
+}
+
+// The first sentence starts after any spaces, and each other one after the break before it.
+spec fn follow_on(decisions: [Decision], text: Reading) -> Bool {
+  every i, decision in decisions {
+    decision.sentence_start <= decision.candidate.mark
+      and decision.sentence_start == next_start(decisions[..i], text)
+  }
+}
+
+spec fn next_start(decisions: [Decision], text: Reading) -> Size {
+  last = decisions.last() else return text.skip_space(0)
+  if last.hold is none { last.candidate.next } else { last.sentence_start }
+}
