@@ -59,9 +59,16 @@ export fn Splitter.split(self, paragraph: Str) -> Split {
   // Only spaces are left out of the segments, so the translator sees all the text.
   claim has_all_text(result.segments, written)
 
-  // It's cut where the rules decide, and each decision is explained.
+  // It's cut where the rules decide, and nowhere else. `decide` claims that its decisions are
+  // right.
   spec seen = @survey(Markup.new(paragraph))
-  claim follows_decisions(result, seen.decide(@compiled), seen.reading)
+  spec decided = seen.decide(@compiled)
+  claim identical(seen.reading.source, written) and seen.is_by(@compiled)
+  claim follows_decisions(result, decided, seen.reading)
+
+  // Each decision is explained, at the right offset and with a true reason. No mark is overlooked.
+  claim explains_decisions(result, decided, seen) and has_marks_in_segments(result)
+  claim explains_every_mark(result, seen.reading, @compiled)
 
   // No break falls inside any match of a protected item.
   claim every item in @compiled.protected_items {
@@ -77,20 +84,36 @@ export fn Splitter.split(self, paragraph: Str) -> Split {
   split = carry_out(decisions, markup, survey)
   proof matches_stay_whole(split, decisions, survey, @compiled)
   proof passages_stay_whole(split, decisions, survey, @compiled)
+  proof marks_are_explained(split, decisions, survey, @compiled)
+  proof marks_are_in_segments(split, decisions, survey, @compiled)
   split
 }
 
 fn Splitter.survey(self, markup: Markup) -> Survey {
+  claim result.is_by(@compiled)
+  claim identical(result.reading.source, Source.read(markup, @compiled.elements))
+
   breaks.survey(reading.read(markup, @compiled.elements), @compiled)
 }
 
 fn carry_out(decisions: [Decision], markup: Markup, survey: Survey) -> Split {
   proved require every decision in decisions {
     breaks.is_well_placed(decision.candidate, survey.reading)
+      and survey.reading.chars[decision.candidate.mark] == decision.candidate.rule.mark
+      and not decision.candidate.rule.mark.is_space()
+  }
+
+  claim segments.restored(result.segments) == markup.text.bytes
+  claim if tags.is_balanced(markup.tags) {
+    every segment in result.segments {
+      segments.is_balanced_segment(segment, markup.text, markup.tags)
+    }
   }
 
   claim follows_decisions(result, decisions, survey.reading)
+  claim explains_decisions(result, decisions, survey)
   claim has_all_text(result.segments, survey.reading.source)
+  claim result.segments[0].start <= spans.latest_start(survey.reading)
   claim every segment in result.segments {
     survey.reading.source.is_cut(segment.start)
       and (survey.reading.source.is_cut(segment.end()) or segment.end() == markup.text.size)
@@ -105,7 +128,13 @@ fn carry_out(decisions: [Decision], markup: Markup, survey: Survey) -> Split {
 }
 
 fn held_marks(decisions: [Decision], survey: Survey) -> List<HeldMark> {
-  claim result.size + decisions.count(decision => decision.hold is none) == decisions.size
+  spec kept = decisions.filter(decision => decision.hold is not none)
+  claim result.size == kept.size
+  claim every i, each in result {
+    kept[i].hold == each.reason
+      and each.mark == kept[i].candidate.rule.mark
+      and each.offset == survey.reading.start_of(kept[i].candidate.mark)
+  }
 
   var held = List<HeldMark>()
   for decision in decisions {

@@ -52,6 +52,7 @@ pub spec fn are_all_endings(
   end: Int,
   compiled: Compiled,
 ) -> Bool {
+  opaque
   (every j, each in candidates {
     is_well_placed(each, text)
       and compiled.roles.get(text.chars[each.mark]) == :mark(each.rule)

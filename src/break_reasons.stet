@@ -5,6 +5,7 @@ part of breaks
 
 // There's a decision for every sentence end, and each is right for the sentence that it's in.
 pub spec fn Survey.are_right(self, decisions: [Decision], compiled: Compiled) -> Bool {
+  opaque
   are_all_endings(decisions.map(each => each.candidate), @reading, @reading.chars.size, compiled)
     and follow_on(decisions, @reading)
     and every each in decisions {

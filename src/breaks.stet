@@ -86,6 +86,7 @@ fn find_protected(chars: [Char], items: [CompiledItem]) -> List<Size?> {
 
 // It has just what these rules find.
 pub spec fn Survey.is_by(self, compiled: Compiled) -> Bool {
+  opaque
   @bracketed(compiled).has_passages(@passages, @reading.chars.size)
     and every at, found in @protected_by {
       is_first_to_cover(found, compiled.protected_items, @reading.chars, at)

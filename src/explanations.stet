@@ -1,6 +1,7 @@
 // Tells a translator why a paragraph was split where it was, and why not elsewhere.
 
-import ./breaks { Candidate, Hold, Survey }
+import ./breaks { Candidate, Decision, Hold, Survey }
+import ./reading { Reading }
 import ./rules { BracketPair, BreakMark }
 
 // Why one segment ends and the next begins.
@@ -18,6 +19,24 @@ pub data HeldMark {
   offset: Size,
   mark: Char,
   reason: Hold,
+}
+
+// The source's Char at the mark's position is the mark, and its bytes start at this offset.
+spec fn is_offset_of(offset: Size, mark: Char, at: Size, text: Reading) -> Bool {
+  at < text.chars.size
+    and text.source.chars[text.first_origins[at]] == mark
+    and text.source.origins[text.first_origins[at]].start == offset
+}
+
+pub spec fn Break.explains(self, decision: Decision, survey: Survey) -> Bool {
+  at = decision.candidate.mark
+  @rule == decision.candidate.rule
+    and is_offset_of(@offset, @rule.mark, at, survey.reading)
+    and @closes == survey.passages.first_where(passage => passage.has(at))?.pair
+}
+
+pub spec fn HeldMark.explains(self, decision: Decision, survey: Survey) -> Bool {
+  decision.hold == @reason and is_offset_of(@offset, @mark, decision.candidate.mark, survey.reading)
 }
 
 pub fn Break.at(candidate: Candidate, survey: Survey) -> Break {

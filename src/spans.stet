@@ -24,10 +24,15 @@ pub spec fn is_space_or_kept(source: Source, at: Size, spans: [Span]) -> Bool {
       and any span in spans { span.start <= origin.start and origin.end <= span.end })
 }
 
+// The first segment starts no later than the first thing that isn't a space.
+pub spec fn latest_start(text: Reading) -> Int {
+  text.source.offset(text.first_origins[text.skip_space(0)])
+}
+
 // Returns the bytes of each segment, of which there's one more than there are breaks.
 pub fn find_spans(paragraph: Str, text: Reading, endings: [Candidate]) -> List<Span> {
   proved require every ending in endings { breaks.is_well_placed(ending, text) }
-  claim result.size == endings.size + 1
+  claim result.size == endings.size + 1 and result[0].start <= latest_start(text)
   claim every span in result {
     text.source.is_cut(span.start) and (text.source.is_cut(span.end) or span.end == paragraph.size)
   }
@@ -46,6 +51,7 @@ pub fn find_spans(paragraph: Str, text: Reading, endings: [Candidate]) -> List<S
     invariant spans.size == index and start <= text.source.chars.size
     invariant every at in 0..start { is_space_or_kept(text.source, at, spans) }
     invariant start == 0 or text.source.is_boundary(start)
+    invariant (spans.first()?.start else text.source.offset(start)) <= latest_start(text)
     invariant every span in spans {
       text.source.is_cut(span.start) and text.source.is_cut(span.end)
     }

@@ -80,3 +80,46 @@ proof fn passages_stay_whole(
     text_stays_whole(split, decisions, text, open, close + 1)
   }
 }
+
+proof fn marks_are_explained(
+  split: Split,
+  decisions: [Decision],
+  survey: Survey,
+  compiled: Compiled,
+) {
+  require survey.are_right(decisions, compiled) and explains_decisions(split, decisions, survey)
+  claim explains_every_mark(split, survey.reading, compiled)
+
+  prove every each in decisions {
+    split.explains(survey.reading.start_of(each.candidate.mark))
+  } by {
+    prove each.hold is not none or decisions.filter(decision => decision.hold is none).has(each)
+    prove each.hold is none or decisions.filter(decision => decision.hold is not none).has(each)
+  }
+}
+
+proof fn marks_are_in_segments(
+  split: Split,
+  decisions: [Decision],
+  survey: Survey,
+  compiled: Compiled,
+) {
+  spec text = survey.reading
+
+  require survey.are_right(decisions, compiled) and explains_decisions(split, decisions, survey)
+  require follows_decisions(split, decisions, text)
+    and split.segments[0].start <= spans.latest_start(text)
+
+  claim has_marks_in_segments(split)
+
+  ended = decisions.filter(decision => decision.hold is none)
+  prove every j in 0..decisions.size {
+    every i in 0..j { decisions[i].candidate.next <= decisions[j].candidate.mark }
+  }
+
+  prove every j in 0..ended.size {
+    every i in 0..j { ended[i].candidate.next <= ended[j].candidate.mark }
+  }
+
+  prove every each in ended { text.skip_space(0) <= each.candidate.mark }
+}
