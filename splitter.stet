@@ -4,6 +4,8 @@ import ./src/brackets { Bracketed }
 import ./src/breaks { Decision, Survey }
 import ./src/explanations { Break, HeldMark }
 import ./src/languages
+import ./src/pattern { is_match }
+import ./src/pattern_syntax { Node }
 import ./src/reading { Reading }
 import ./src/rules { Compiled, CompiledItem, RuleError, Rules }
 import ./src/segments { Segment }
@@ -11,7 +13,7 @@ import ./src/source { Source, is_outside_markup }
 import ./src/spans
 import ./src/tags { Markup }
 
-part src/promises, src/proofs/splitter
+part src/promises, src/laws, src/proofs/splitter
 
 // A paragraph's segments, and the reasons for them.
 pub data Split {

@@ -31,6 +31,16 @@ spec fn repeats(body: Node, count: Int, text: [Char], start: Size, end: Size) ->
   }
 }
 
+pub spec fn starts_with_match(text: [Char], source: Str) -> Bool {
+  pattern_syntax.parse(source) returns node
+    and any end in 0..text.size + 1 { is_match(node, text, 0, end) }
+}
+
+pub spec fn ends_with_match(text: [Char], source: Str) -> Bool {
+  pattern_syntax.parse(source) returns node
+    and any start in 0..text.size + 1 { is_match(node, text, start, text.size) }
+}
+
 // The pattern has each match that the node has. A backward one reads it from its end.
 pub spec fn Pattern.has_matches_of(self, node: Node, text: [Char]) -> Bool {
   every start in 0..text.size + 1 {

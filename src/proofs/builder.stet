@@ -298,3 +298,16 @@ proof fn loops_are_carried(body: Node, entry: Size, first: Size, next: Size) {
     }
   }
 }
+
+pub proof fn edges_are_matched(compiled: Pattern, source: Str, text: [Char]) {
+  claim if compiled.is_compiled_from(source, :forward) and starts_with_match(text, source) {
+    compiled.matches_at_edge(text)
+  }
+
+  claim if compiled.is_compiled_from(source, :backward) and ends_with_match(text, source) {
+    compiled.matches_at_edge(text)
+  }
+
+  unfold compiled.is_compiled_from(source, :forward)
+  unfold compiled.is_compiled_from(source, :backward)
+}

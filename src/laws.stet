@@ -1,0 +1,70 @@
+// The rules about patterns, in terms of what the caller wrote. Each starts from what
+// `Splitter.new` and `split` claim, so that nothing can slip between the two.
+
+part of splitter
+
+// No break falls inside any match of a protected item's pattern.
+pub proof fn protected_items_are_never_cut(
+  language: Rules,
+  compiled: Compiled,
+  parts: [Segment],
+  text: Reading,
+) {
+  require compiled.is_from(language)
+  require every item in compiled.protected_items { keeps_matches_whole(parts, text, item) }
+  claim every i, item in language.protected_items {
+    if pattern_syntax.parse(item.pattern) returns node { keeps_whole(parts, text, node) }
+  } by {
+    written_matches_stay_whole(parts, text, compiled.protected_items[i], item.pattern)
+  }
+}
+
+spec fn keeps_whole(parts: [Segment], text: Reading, node: Node) -> Bool {
+  every end in 0..text.chars.size + 1 {
+    every start in 0..end {
+      if is_match(node, text.chars, start, end) { is_unbroken(parts, text, start, end) }
+    }
+  }
+}
+
+proof fn written_matches_stay_whole(
+  parts: [Segment],
+  text: Reading,
+  item: CompiledItem,
+  written: Str,
+) {
+  require item.pattern.is_compiled_from(written, :forward)
+    and keeps_matches_whole(parts, text, item)
+  claim if pattern_syntax.parse(written) returns node { keeps_whole(parts, text, node) }
+
+  unfold item.pattern.is_compiled_from(written, :forward)
+  unfold keeps_matches_whole(parts, text, item)
+}
+
+// There's never a break where both of an exception's patterns match.
+pub proof fn exceptions_always_win(
+  language: Rules,
+  compiled: Compiled,
+  seen: Survey,
+  decision: Decision,
+) {
+  spec ending = decision.candidate
+  spec chars = seen.reading.chars
+
+  require compiled.is_from(language) and seen.is_right(decision, compiled) and decision.hold is none
+  require decision.sentence_start <= ending.mark and breaks.is_well_placed(ending, seen.reading)
+
+  claim every i, exception in language.exceptions {
+    every end in [ending.mark + 1, ending.end] {
+      not (pattern.ends_with_match(chars[decision.sentence_start..end], exception.before)
+        and pattern.starts_with_match(chars[ending.next..], exception.after))
+    }
+  } by {
+    pattern.edges_are_matched(
+      compiled.exceptions[i].before,
+      exception.before,
+      chars[decision.sentence_start..end],
+    )
+    pattern.edges_are_matched(compiled.exceptions[i].after, exception.after, chars[ending.next..])
+  }
+}
