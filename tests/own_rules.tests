@@ -2,20 +2,30 @@
 // of its paragraph, so that it usually matches. The checks use none of the library's own parsers.
 
 import /splitter { Split, Splitter }
-import /src/rules { BreakMark, ProtectedItem, Rules }
+import /src/breaks { Hold }
+import /src/rules { BracketPair, BreakMark, Exception, ProtectedItem, Rules }
 
-table Letter | char: Char {
-  a          | 'a'
-  b          | 'b'
-  space      | ' '
-  period     | '.'
-  full_stop  | '。'
+table Letter  | char: Char {
+  a           | 'a'
+  capital_a   | 'A'
+  space       | ' '
+  period      | '.'
+  full_stop   | '。'
+  no_break    | '\u{a0}'
+  open_aside  | '('
+  close_aside | ')'
+  open_quote  | '«'
+  close_quote | '»'
+  picture     | '\u{fffc}'
 }
 
 const marks = [
   BreakMark { mark: '.', needs_space: true },
   BreakMark { mark: '。', needs_space: false },
 ]
+
+const aside = BracketPair { open: '(', close: ')', kind: :aside }
+const quotation = BracketPair { open: '«', close: '»', kind: :quotation }
 
 type Spelling = plain | entity | bold
 
@@ -27,7 +37,8 @@ fn Line.of(written: [(Letter, Spelling)]) -> Line {
   for (letter, spelling) in written {
     if spelling is :bold { line.text.add("<b>") }
     start = line.text.size
-    line.text.add(if spelling is :entity { "&#{Int(letter.char)};" } else { "{letter.char}" })
+    plain = if letter is :picture { "<img/>" } else { "{letter.char}" }
+    line.text.add(if spelling is :entity { "&#{Int(letter.char)};" } else { plain })
     line.letters.push(letter)
     line.bytes.push((start, line.text.size))
     if spelling is :bold { line.text.add("</b>") }
@@ -52,11 +63,11 @@ data Excerpt { start: u8, shapes: Shapes }
 data Atom { letter: Letter, shape: Shape }
 
 fn Line.atoms(self, excerpt: Excerpt) -> List<Atom> {
-  rest = @letters[excerpt.start % (@letters.size + 1)..]
-  List.filled_by(min(rest.size, excerpt.shapes.size), i => Atom {
-    letter: rest[i],
-    shape: excerpt.shapes[i],
-  })
+  atoms_of(@letters[excerpt.start % (@letters.size + 1)..], excerpt.shapes)
+}
+
+fn atoms_of(letters: [Letter], shapes: [Shape]) -> List<Atom> {
+  List.filled_by(min(letters.size, shapes.size), i => Atom { letter: letters[i], shape: shapes[i] })
 }
 
 fn source_of(atoms: [Atom]) -> Text {
@@ -111,4 +122,198 @@ test "no break falls in any match of a caller's protected item" (
   for (start, end) in items.flat_map(item => line.matches(item)) {
     expect line.is_unbroken(found, start, end)
   }
+}
+
+// The rest is a plain splitter, which does what README.md and NOTES.md say in the slowest way.
+
+// An exception or an abbreviation, which is copied from around one of the paragraph's marks.
+data Around { mark: u8, before: Shapes, after: Shapes }
+type Arounds = List<Around> where it.size <= 2
+
+data PlainException { before: List<Atom>, after: List<Atom> }
+data Passage { pair: BracketPair, open: Int, close: Int }
+
+type Plain {
+  letters: List<Letter>,
+  // The matches of each protected item.
+  matches: List<List<(Int, Int)>>,
+  words: List<List<Letter>> = [],
+  exceptions: List<PlainException> = [],
+}
+
+fn Plain.new(line: Line, items: [Excerpt], words: [Around], exceptions: [Around]) -> Plain {
+  letters = line.letters
+  var plain = Plain { letters, matches: items.map(item => line.matches(item)) }
+  ends = List.filled_by(letters.size, at => at + 1).filter(end => plain.is_mark(end - 1))
+  if ends.is_empty() { return plain }
+
+  for word in words {
+    end = ends[word.mark % ends.size]
+    plain.words.push(
+      letters[..end].last_items(word.before.size + 1) + letters[end..].first_items(word.after.size)
+    )
+  }
+
+  for exception in exceptions {
+    end = ends[exception.mark % ends.size]
+    plain.exceptions.push(PlainException {
+      before: atoms_of(letters[..end].last_items(exception.before.size), exception.before),
+      after: atoms_of(letters[plain.skip_space(end)..], exception.after),
+    })
+  }
+
+  plain
+}
+
+fn spelled(letters: [Letter]) -> Text { letters.map(letter => "{letter.char}").join("") }
+
+fn Plain.is_mark(self, at: Int) -> Bool { @letters.get(at) is some(:period | :full_stop) }
+fn Plain.is_word(self, at: Int) -> Bool { @letters.get(at) is some(:a | :capital_a) }
+
+fn Plain.skip_space(self, at: Int) -> Int {
+  if @letters.get(at) is some(:space | :no_break) { @skip_space(at + 1) } else { at }
+}
+
+fn Plain.item_at(self, at: Int) -> Int? {
+  @matches.find_where(found => found.any(((start, end)) => start <= at < end))
+}
+
+// Returns each two brackets that are partners.
+fn Plain.passages(self) -> List<Passage> {
+  var open = List<Int>(), passages = List<Passage>()
+  for at, letter in @letters {
+    pair = [aside, quotation].first_where(
+      each => letter.char == each.open or letter.char == each.close
+    ) else continue
+    if @item_at(at) is not none { continue }
+
+    if letter.char == pair.open {
+      open.push(at)
+    } else if open.find_last_where(each => @letters[each].char == pair.open) is some(depth) {
+      passages.push(Passage { pair, open: open[depth], close: at })
+      open.truncate(depth)
+    }
+  }
+
+  passages
+}
+
+fn Plain.outermost(self, at: Int) -> Passage? {
+  @passages().filter(each => each.open <= at <= each.close).min_by(each => each.open)
+}
+
+// Returns the last mark of the run that starts here, and the end of all that goes with it.
+fn Plain.run(self, first: Int) -> (Int, Int) {
+  var mark = first, end = first + 1
+  while @item_at(mark) is none and @item_at(end) is none {
+    if @letters.get(end) == :period and @is_word(end + 1) { break }
+    if @is_mark(end) {
+      mark = end
+    } else if @letters.get(end) is not some(:close_aside | :close_quote) {
+      break
+    }
+
+    end += 1
+  }
+
+  last =
+    end + (@letters[end..].find_where(letter => letter is not :picture) else @letters.size - end)
+  has_footnote = @letters[mark] is :period and (last == @letters.size or @skip_space(last) > last)
+  (mark, if has_footnote { last } else { end })
+}
+
+fn Plain.is_in_word(self, word: [Letter], mark: Int) -> Bool {
+  capitalized = [if word[0] is :a { Letter.capital_a } else { word[0] }] + word[1..]
+  any start in max(mark + 1 - word.size, 0)..mark + 1 {
+    end = start + word.size
+    found = @letters[start..].first_items(word.size)
+    (found == word or found == capitalized)
+      and not (@is_word(start - 1) and @is_word(start))
+      and not (@is_word(end - 1) and @is_word(end))
+  }
+}
+
+fn Plain.hold(self, start: Int, mark: Int, end: Int) -> Hold? {
+  next = @skip_space(end)
+  for at in mark..next {
+    if @item_at(at) is some(index) { return :protected_item("item {index}") }
+  }
+
+  if @letters[mark] is :period and not @letters[end..next].has(:space) { return :no_space }
+  if @outermost(mark) is some(passage)
+      and (passage.close >= end or (passage.pair == aside and passage.open != start)) {
+    return :inside_brackets(passage.pair)
+  }
+
+  if @words.first_where(word => @is_in_word(word, mark)) is some(word) {
+    return :abbreviation(spelled(word))
+  }
+
+  for index, exception in @exceptions {
+    fits_before = any from in start..end + 1 {
+      fits(exception.before, @letters[from..end])
+        or (from <= mark + 1 and fits(exception.before, @letters[from..mark + 1]))
+    }
+
+    fits_after = any to in next..@letters.size + 1 { fits(exception.after, @letters[next..to]) }
+    if fits_before and fits_after { return :exception("exception {index}") }
+  }
+
+  none
+}
+
+// Returns the position of each mark that's explained, and why it isn't a break.
+fn Plain.verdicts(self) -> List<(Int, Hold?)> {
+  var verdicts = List<(Int, Hold?)>(), start = @skip_space(0), at = 0
+  while at < @letters.size {
+    if not @is_mark(at) {
+      at += 1
+      continue
+    }
+
+    (mark, end) = @run(at)
+    at = @skip_space(end)
+    if at == @letters.size { break }
+
+    hold = @hold(start, mark, end)
+    verdicts.push((mark, hold))
+    if hold is none { start = at }
+  }
+
+  verdicts
+}
+
+test "the breaks and their explanations are a plain splitter's, with any rules" (
+  written: List<(Letter, Spelling)>,
+  items: Excerpts,
+  words: Arounds,
+  exceptions: Arounds,
+) {
+  line = Line.of(written)
+  plain = Plain(line, items, words, exceptions)
+  found = Splitter.new(Rules {
+    marks,
+    brackets: [aside, quotation],
+    protected_items: line.protected_items(items),
+    abbreviations: plain.words.map(word => spelled(word)),
+    exceptions: List.filled_by(plain.exceptions.size, i => Exception {
+      name: "exception {i}",
+      before: source_of(plain.exceptions[i].before),
+      after: source_of(plain.exceptions[i].after),
+    }),
+  }).split(line.text)
+
+  var ended = List<(Int, Char, BracketPair?)>(), held = List<(Int, Char, Hold)>()
+  for (mark, hold) in plain.verdicts() {
+    (offset, char) = (line.bytes[mark].0, line.letters[mark].char)
+    if hold is some(reason) {
+      held.push((offset, char, reason))
+    } else {
+      ended.push((offset, char, plain.outermost(mark)?.pair))
+    }
+  }
+
+  expect found.breaks.map(each => (Int(each.offset), each.rule.mark, each.closes)) == ended
+  expect found.held.map(each => (Int(each.offset), each.mark, each.reason)) == held
+  expect plain.passages().all(each => line.is_unbroken(found, each.open, each.close + 1))
 }
