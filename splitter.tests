@@ -61,3 +61,47 @@ test "each break and each held mark is explained" {
     `27 no break: "。" meets the exception "particle"`,
   ]
 }
+
+test "a character stays whole, whichever of its parts a caller makes a break mark" {
+  parts = each(
+    "か\u{3099}",
+    "ｶﾞ",
+    "e\u{301}\u{323}",
+    "\u{1112}\u{1161}\u{11ab}",
+    "\u{1f1ef}\u{1f1f5}",
+    "\u{1f469}\u{1f3fd}\u{200d}\u{1f527}",
+    "葛\u{e0100}",
+    "1\u{fe0f}\u{20e3}",
+    "\u{600}1",
+  ).char_list()
+  spellings = [
+    parts.map(char => "{char}").join(""),
+    parts.map(char => "&#{Int(char)};").join(""),
+    parts.map(char => "<b>{char}</b>").join("<!--c-->"),
+  ]
+
+  for mark in parts {
+    splitter = Splitter.new(Rules { marks: [BreakMark { mark, needs_space: false }] })
+    for spelling in spellings {
+      expect splitter.split("x{spelling}y").segments.map(part => part.text())
+        == ["x{spelling}", "y"]
+    }
+  }
+}
+
+test "the bytes of an entity or a tag are never break marks" {
+  spelling = each("&amp;", "&#59a;", "&#x3002;", "&my.name;", `<a b=";"/>`, "<!--;-->", "<?a.b?>")
+  marks = "#;./>-?".char_list().map(mark => BreakMark { mark, needs_space: false })
+  expect Splitter.new(Rules { marks }).split("x{spelling}y").segments.size == 1
+}
+
+test "the spaces around a paragraph are set aside, even if a protected item matches them" {
+  language = Rules {
+    ..sample_rules,
+    protected_items: [ProtectedItem { name: "gap", pattern: ` A\. ` }],
+  }
+
+  parts = Splitter.new(language).split(" A. A. ").segments
+  expect parts.map(part => [part.space_before, part.source, part.space_after])
+    == [[" ", "A. A.", " "]]
+}

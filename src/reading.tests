@@ -55,3 +55,8 @@ test "an accent goes with its character, even past a tag" {
   expect continues("か<b>\u{3099}</b>e&#x301;x") == [false, true, false, true, false]
   expect reading_of("  \u{301}").skip_space(0) == 1
 }
+
+test "each named entity is the character that HTML gives it" {
+  expect seen("&amp;&lt;&gt;&quot;&apos;&lsquo;&rsquo;&ldquo;&rdquo;&hellip;") == "&<>\"'‘’“”…"
+  expect seen("&nbsp;&ensp;&emsp;&thinsp;") == "\u{a0}\u{2002}\u{2003}\u{2009}"
+}
