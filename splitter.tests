@@ -105,3 +105,8 @@ test "the spaces around a paragraph are set aside, even if a protected item matc
   expect parts.map(part => [part.space_before, part.source, part.space_after])
     == [[" ", "A. A.", " "]]
 }
+
+test "a line break's name is matched whatever its case" {
+  splitter = Splitter.new(Rules { ..sample_rules, line_break_elements: ["Lb"] })
+  expect splitter.split("A.<lB/>B.").segments.map(part => part.text()) == ["A.", "B."]
+}

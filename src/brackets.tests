@@ -21,6 +21,8 @@ test "a bracket with no partner encloses nothing" {
 
 test "a straight quote opens or closes by what's beside it" {
   expect passages(`A 12" arm, a 14" base, "one" and "two"`) == [`"one"`, `"two"`]
+  expect passages(`a " b "c"`) == [`"c"`]
+  expect passages(`a " b" c`) == []
   expect passages(`"never closed ("one")`) == [`("one")`]
   expect passages(`画面に"停止。"と出る`) == [`"停止。"`]
   expect passages(`"a 'b.'" c`) == [`"a 'b.'"`]

@@ -28,6 +28,30 @@ test "a pattern that would fill the memory is refused" {
   expect compile(each(`((a{999}){999}){999}`, `(){99999999999}`), :forward) fails BadPattern { .. }
 }
 
+// Returns those of a few Chars that the pattern matches.
+fn members(source: Str) -> Text { covered(source, "ab_é1２あ-. \t\n\u{3000}").join("") }
+
+test members {
+  `.`            => "ab_é1２あ-. \t\n\u{3000}"
+  `\d`           => "1２"
+  `\D`           => "ab_éあ-. \t\n\u{3000}"
+  `\s`           => " \t\n\u{3000}"
+  `\S`           => "ab_é1２あ-."
+  `\w`           => "ab_é1２"
+  `\W`           => "あ-. \t\n\u{3000}"
+  `\t`           => "\t"
+  `\n`           => "\n"
+  `\p{Hiragana}` => "あ"
+  `[_-a]`        => "a_"
+  `[b-]`         => "b-"
+  `[.\d]`        => "1２."
+  `[^\w\s]`      => "あ-."
+}
+
+test "a count with no upper limit matches a long run" {
+  expect covered(`-a{2,}-`, "-a- -aa- -aaaaaaaa-") == ["-aa-", "-aaaaaaaa-"]
+}
+
 // The model is a pattern as a tree, which is matched by trying every way to divide the text.
 type Letter = a | b | dot
 type Count = Int where 0 <= it <= 2
@@ -42,6 +66,11 @@ type Model =
   | either(Model, Model)
   | star(Model)
   | counted(Model, Count, Count)
+  | anything
+  | optional(Model)
+  | plus(Model)
+  | exactly(Model, Count)
+  | at_least(Model, Count)
 
 table Letter.char(self) -> Char {
   :a   => 'a'
@@ -59,6 +88,11 @@ fn Model.source(self) -> Text {
     :both(first, second) => first.source() + second.source()
     :either(first, second) => "({first.source()}|{second.source()})"
     :star(body) => "({body.source()})*"
+    :anything => "."
+    :optional(body) => "(?:{body.source()})?"
+    :plus(body) => "({body.source()})+"
+    :exactly(body, count) => "({body.source()})\{{count}}"
+    :at_least(body, least) => "({body.source()})\{{least},}"
     :counted(body, least, extra) => "({body.source()})\{{least},{least + extra}}"
   }
 }
@@ -75,6 +109,11 @@ fn Model.ends(self, text: [Letter], starts: [Int]) -> List<Int> {
     :both(first, second) => second.ends(text, first.ends(text, starts))
     :either(first, second) => first.ends(text, starts) + second.ends(text, starts)
     :star(body) => body.repeated_ends(text, starts, 0, text.size)
+    :anything => starts.filter(at => at < text.size).map(at => at + 1)
+    :optional(body) => starts + body.ends(text, starts)
+    :plus(body) => body.repeated_ends(text, starts, 1, 1 + text.size)
+    :exactly(body, count) => body.repeated_ends(text, starts, count, count)
+    :at_least(body, least) => body.repeated_ends(text, starts, least, least + text.size)
     :counted(body, least, extra) => body.repeated_ends(text, starts, least, least + extra)
   }
 

@@ -33,6 +33,10 @@ test "a run of ordinary spaces is one space if it has a new line in it" {
   expect seen("a \n<br/>\n b\n &nbsp;\n c\n <img/> \n") == "a \n b \u{a0} c * "
 }
 
+test "CR and LF together are one Char, so no cut can go between them" {
+  expect reading_of("a\r\nb").source.origins.map(each => each.start) == [0, 1, 3]
+}
+
 test "a space that carries an accent isn't part of a wrap" {
   expect seen("a\n   \u{301}") == "a  \u{301}"
   expect continues("a\n   \u{301}") == [false, false, false, true]
@@ -40,6 +44,7 @@ test "a space that carries an accent isn't part of a wrap" {
 
 test "an entity is one character" {
   expect seen("&lt;b&gt;&quot;&#x3002;&#12290;&nbsp;") == "<b>\"。。\u{a0}"
+  expect seen("&#X3002;") == "。"
   expect seen("&robot.name;&#xD800;&#x110000;&#99999999999999999999999;&#;") == "*****"
   expect seen("R&D &; &") == "R&D &; &"
 }
