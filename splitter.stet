@@ -1,7 +1,7 @@
 // Splits a tagged paragraph of a Japanese or English manual into segments for translation.
 
 import ./src/brackets { Bracketed }
-import ./src/breaks { Decision, Survey }
+import ./src/breaks { Candidate, Decision, Survey }
 import ./src/explanations { Break, HeldMark }
 import ./src/languages
 import ./src/pattern { is_match }

@@ -16,6 +16,16 @@ proof fn text_stays_whole(
   }
 
   claim is_unbroken(split.segments, text, start, end)
+
+  unfold follows_decisions(split, decisions, text)
+  endings = decisions.filter(decision => decision.hold is none).map(decision => decision.candidate)
+  prove every i in 1..split.segments.size {
+    split.segments[i].start <= text.start_of(start)
+      or text.end_of(end - 1) <= split.segments[i - 1].end()
+  } by {
+    cuts_are_in_order(endings[i - 1], text, split.segments[i].start)
+    cuts_are_in_order(endings[i - 1], text, split.segments[i - 1].end())
+  }
 }
 
 proof fn matches_stay_whole(
@@ -87,15 +97,44 @@ proof fn marks_are_explained(
   survey: Survey,
   compiled: Compiled,
 ) {
-  require survey.are_right(decisions, compiled) and explains_decisions(split, decisions, survey)
-  claim explains_every_mark(split, survey.reading, compiled)
+  spec text = survey.reading
 
-  prove every each in decisions {
-    split.explains(survey.reading.start_of(each.candidate.mark))
+  require survey.are_right(decisions, compiled) and explains_decisions(split, decisions, survey)
+
+  claim explains_every_mark(split, text, compiled)
+
+  unfold survey.are_right(decisions, compiled)
+  decisions_are_explained(split, decisions, survey)
+  explained_endings_cover_marks(split, decisions.map(each => each.candidate), text, compiled)
+}
+
+proof fn decisions_are_explained(split: Split, decisions: [Decision], survey: Survey) {
+  require explains_decisions(split, decisions, survey)
+  claim every each in decisions {
+    each.candidate.mark < survey.reading.chars.size
+      and split.explains(survey.reading.start_of(each.candidate.mark))
   } by {
+    unfold explains_decisions(split, decisions, survey)
     prove each.hold is not none or decisions.filter(decision => decision.hold is none).has(each)
     prove each.hold is none or decisions.filter(decision => decision.hold is not none).has(each)
   }
+}
+
+proof fn explained_endings_cover_marks(
+  split: Split,
+  endings: [Candidate],
+  text: Reading,
+  compiled: Compiled,
+) {
+  require breaks.are_all_endings(endings, text, text.chars.size, compiled)
+  require every each in endings {
+    each.mark < text.chars.size and split.explains(text.start_of(each.mark))
+  }
+
+  claim explains_every_mark(split, text, compiled)
+
+  unfold breaks.are_all_endings(endings, text, text.chars.size, compiled)
+  unfold explains_every_mark(split, text, compiled)
 }
 
 proof fn marks_are_in_segments(
@@ -108,18 +147,46 @@ proof fn marks_are_in_segments(
 
   require survey.are_right(decisions, compiled) and explains_decisions(split, decisions, survey)
   require follows_decisions(split, decisions, text)
-    and split.segments[0].start <= spans.latest_start(text)
+  require split.segments[0].start <= spans.latest_start(text)
 
   claim has_marks_in_segments(split)
 
   ended = decisions.filter(decision => decision.hold is none)
+  decisions_are_in_order(decisions, survey, compiled)
+  unfold explains_decisions(split, decisions, survey)
+  unfold follows_decisions(split, decisions, text)
+  unfold has_marks_in_segments(split)
+  prove every i, each in split.breaks {
+    split.segments[i].start <= each.offset < split.segments[i].end()
+  } by {
+    ending = ended[i].candidate
+    prove each.offset == text.start_of(ending.mark)
+    cuts_are_in_order(ending, text, split.segments[i].end())
+    if i > 0 {
+      cuts_are_in_order(ended[i - 1].candidate, text, split.segments[i].start)
+    }
+  }
+}
+
+proof fn decisions_are_in_order(decisions: [Decision], survey: Survey, compiled: Compiled) {
+  spec ended = decisions.filter(decision => decision.hold is none)
+
+  require survey.are_right(decisions, compiled)
+
+  claim every j, each in ended {
+    survey.reading.skip_space(0) <= each.candidate.mark
+      and every i in 0..j { ended[i].candidate.next <= each.candidate.mark }
+  }
+
+  unfold survey.are_right(decisions, compiled)
   prove every j in 0..decisions.size {
     every i in 0..j { decisions[i].candidate.next <= decisions[j].candidate.mark }
   }
+}
 
-  prove every j in 0..ended.size {
-    every i in 0..j { ended[i].candidate.next <= ended[j].candidate.mark }
-  }
-
-  prove every each in ended { text.skip_space(0) <= each.candidate.mark }
+// A cut is after all that comes before the spaces of its ending, and before all that follows them.
+proof fn cuts_are_in_order(ending: Candidate, text: Reading, offset: Int) {
+  require spans.is_cut_after(ending, text, offset)
+  claim every at in 0..ending.end { text.start_of(at) < text.end_of(at) <= offset }
+  claim every at in ending.next..text.chars.size { offset <= text.start_of(at) }
 }
