@@ -92,7 +92,6 @@ proof fn nested_brackets_leave_none_open(text: Bracketed, start: Size, end: Size
   if start < end and text.pair_at(start) is none {
     nested_brackets_leave_none_open(text, start + 1, end)
   } else if start < end {
-    unfold text.is_nested(start, end)
     prove every close in start + 1..end {
       if text.is_pair(start, close) and text.is_nested(close + 1, end) {
         text.openers_before(end) == text.openers_before(start)

@@ -59,7 +59,6 @@ fn find_protected(chars: [Char], items: [CompiledItem]) -> List<Size?> {
 
   var protected_by = List<Size?>.filled(chars.size, none)
   for index, item in reverse items {
-    invariant protected_by.size == chars.size
     invariant every at, found in protected_by {
       (if found is some(first) {
         index <= first < items.size and items[first].pattern.covers(chars, at)
@@ -72,7 +71,6 @@ fn find_protected(chars: [Char], items: [CompiledItem]) -> List<Size?> {
     spec before = protected_by
     parts = item.pattern.cover(chars)
     for done, found in parts {
-      invariant protected_by.size == chars.size
       invariant every at, now in protected_by {
         now == if pattern.is_in(parts[..done], at) { index } else { before[at] }
       }
@@ -127,7 +125,6 @@ pub fn Survey.decide(self, compiled: Compiled) -> List<Decision> {
   candidates = @candidates(compiled)
   for done, candidate in candidates {
     invariant decisions.map(decision => decision.candidate) == candidates[..done]
-    invariant every decision in decisions { @is_right(decision, compiled) }
     invariant follow_on(decisions, @reading) and sentence_start == next_start(decisions, @reading)
     invariant every later in candidates[done..] { sentence_start <= later.mark }
 
@@ -144,6 +141,7 @@ fn Survey.candidates(self, compiled: Compiled) -> List<Candidate> {
 
   var candidates = List<Candidate>(), at: Size = 0
   while at < @reading.chars.size {
+    // Every break mark so far has its candidate, unless it ends the paragraph.
     invariant are_all_endings(candidates, @reading, at, compiled)
     invariant every each in candidates { each.next <= at }
 

@@ -36,9 +36,6 @@ proof fn written_matches_stay_whole(
   require item.pattern.is_compiled_from(written, :forward)
     and keeps_matches_whole(parts, text, item)
   claim if pattern_syntax.parse(written) returns node { keeps_whole(parts, text, node) }
-
-  unfold item.pattern.is_compiled_from(written, :forward)
-  unfold keeps_matches_whole(parts, text, item)
 }
 
 // There's never a break where both of an exception's patterns match.

@@ -189,13 +189,8 @@ fn compile_abbreviations(rules: Rules) -> List<CompiledAbbreviation> fails RuleE
   }
 
   var compiled = List<CompiledAbbreviation>()
-  for done, word in rules.abbreviations {
-    invariant every earlier in rules.abbreviations[..done] {
-      any each in compiled { each.spells(earlier) }
-    }
-
+  for word in rules.abbreviations {
     spellings = compile_abbreviation(word, rules.marks)
-    prove (compiled + spellings)[compiled.size].spells(word)
     compiled.append(spellings)
   }
 

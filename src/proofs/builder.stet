@@ -307,7 +307,4 @@ pub proof fn edges_are_matched(compiled: Pattern, source: Str, text: [Char]) {
   claim if compiled.is_compiled_from(source, :backward) and ends_with_match(text, source) {
     compiled.matches_at_edge(text)
   }
-
-  unfold compiled.is_compiled_from(source, :forward)
-  unfold compiled.is_compiled_from(source, :backward)
 }

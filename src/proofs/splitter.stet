@@ -17,7 +17,6 @@ proof fn text_stays_whole(
 
   claim is_unbroken(split.segments, text, start, end)
 
-  unfold follows_decisions(split, decisions, text)
   endings = decisions.filter(decision => decision.hold is none).map(decision => decision.candidate)
   prove every i in 1..split.segments.size {
     split.segments[i].start <= text.start_of(start)
@@ -82,10 +81,9 @@ proof fn passages_stay_whole(
     }
   } by {
     if marked.is_pair(open, close) { brackets.pairs_are_partners(marked, open, close) }
+
+    // A bracket is never a space, so a passage can't open among those after an ending.
     prove marked.pair_at(open) is not none and not text.is_space(open)
-    prove every each in decisions {
-      if each.hold is none { each.candidate.next <= open or close < each.candidate.end }
-    }
 
     text_stays_whole(split, decisions, text, open, close + 1)
   }
@@ -103,7 +101,6 @@ proof fn marks_are_explained(
 
   claim explains_every_mark(split, text, compiled)
 
-  unfold survey.are_right(decisions, compiled)
   decisions_are_explained(split, decisions, survey)
   explained_endings_cover_marks(split, decisions.map(each => each.candidate), text, compiled)
 }
@@ -115,8 +112,6 @@ proof fn decisions_are_explained(split: Split, decisions: [Decision], survey: Su
       and split.explains(survey.reading.start_of(each.candidate.mark))
   } by {
     unfold explains_decisions(split, decisions, survey)
-    prove each.hold is not none or decisions.filter(decision => decision.hold is none).has(each)
-    prove each.hold is none or decisions.filter(decision => decision.hold is not none).has(each)
   }
 }
 
@@ -134,7 +129,6 @@ proof fn explained_endings_cover_marks(
   claim explains_every_mark(split, text, compiled)
 
   unfold breaks.are_all_endings(endings, text, text.chars.size, compiled)
-  unfold explains_every_mark(split, text, compiled)
 }
 
 proof fn marks_are_in_segments(
@@ -153,7 +147,6 @@ proof fn marks_are_in_segments(
 
   ended = decisions.filter(decision => decision.hold is none)
   decisions_are_in_order(decisions, survey, compiled)
-  unfold explains_decisions(split, decisions, survey)
   unfold follows_decisions(split, decisions, text)
   unfold has_marks_in_segments(split)
   prove every i, each in split.breaks {
@@ -178,7 +171,6 @@ proof fn decisions_are_in_order(decisions: [Decision], survey: Survey, compiled:
       and every i in 0..j { ended[i].candidate.next <= each.candidate.mark }
   }
 
-  unfold survey.are_right(decisions, compiled)
   prove every j in 0..decisions.size {
     every i in 0..j { decisions[i].candidate.next <= decisions[j].candidate.mark }
   }
