@@ -17,17 +17,21 @@ The spec is a brief, so these were decided here. The owner may want them otherwi
 1. **Nothing is lost.** Joining the segments and removing the added tags gives back the paragraph,
    byte for byte.
 2. **No segment has broken formatting.** If the paragraph's tags are balanced, so are each segment's.
+   No tag or protected element is cut in two.
 3. **No character is cut in two,** whether it's several bytes, an entity or a letter with an accent.
 4. **No protected item is cut in two,** however the source is wrapped.
 5. **An exception always beats a general rule,** in whatever order the rules are listed.
 6. **No quotation or bracketed passage is cut in two.**
-7. **Every break is explained,** and so is every sentence end that was passed over.
+7. **Every sentence end is a break unless a rule holds it back,** and is explained either way, with
+   its mark's offset and a true reason.
 8. **Wrapping doesn't matter.** Wrapping a line at a single space between two words, with any
    indent, never changes which marks end a sentence.
 
 ## Other rules that a user would notice
 **Segments**
 - A blank paragraph gives one segment, whose text is empty.
+- The spaces at a paragraph's start and end are left outside its segments, even if a protected item
+  matches them, since that isn't a break.
 - A formatting tag is always in a segment, so the first segment of `<b>Stop. </b>Wait.` keeps its
   space.
 - A reopened tag is an exact copy, so its `id` is in several segments.

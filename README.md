@@ -86,30 +86,57 @@ about a second. An exception of your own with `.*` may reread the paragraph at e
 segment has a copy of every open tag, so split untrusted text inside `stet::Limits::new().memory(…)`.
 
 ## What's proved
-These hold for any rules and any paragraph, whenever `split` returns.
+These hold for any rules and any paragraph, whenever `split` returns. The claims are at the top of
+`split` in splitter.stet, on `Survey.decide` in src/breaks.stet, and in src/laws.stet.
 - **Nothing is lost.** Joining the segments without their added tags gives back the paragraph, byte
-  for byte.
+  for byte. Every character that isn't a space is in a segment.
 - **If the paragraph's tags are balanced, so are each segment's.** It reopens just the tags that are
-  open where it starts, and closes just those left open. Finding the tags, and that no cut falls
-  inside one, are only tested.
-- **No cut falls inside a character that was found.** A cut may fall among the spaces of a
-  wrapped line. Finding the characters, with their entities, accents, wraps and byte offsets, is
-  only tested. That a cut is valid UTF-8 is checked on every call.
-- **A protected item, an abbreviation or an exception that's found at a mark stops the break.** A
-  sentence end that was found, and that no rule holds back, is always a break. Finding the sentence
-  ends and matching the rules, including the brackets, are only tested.
-- **There's one explanation for each sentence end that was found,** whether it's a break or not.
-  What it says is only tested.
+  open where it starts, and closes just those left open.
+- **No segment starts or ends inside a tag or a protected element.** Recognizing a tag, and which
+  closing tag is an element's, are only tested.
+- **No segment starts or ends inside a character,** or between it and its accent, however the source
+  is wrapped. Recognizing an entity, and which code points make up one character, are only tested.
+- **No break falls inside any match of a protected item,** whether it's built in or your own.
+- **An exception or an abbreviation always stops the break** at a sentence end where it matches. The
+  capitalized form of an abbreviation is only tested.
+- **No break falls between two brackets that are properly nested,** whatever stray ones are around
+  them, nor between any others that were paired. Telling whether a straight quote opens or closes,
+  and telling an apostrophe from a quote, are only tested.
+- **No break mark is overlooked.** Each one that has a sentence after it is explained, at itself or
+  at a later mark in its run. There's a break there if no rule holds it back, and there's none
+  anywhere else. A run has only marks, closing brackets, accents and pictures in it. Just where it
+  stops is only tested.
+- **Each explanation is true.** Its offset is where its mark starts, and a break's mark is in the
+  segment that it ends. The rule that a held mark names does apply there. The wording, and which
+  rule is named if several apply, are only tested.
+- **A wrap is read as one space,** with all the ordinary spaces around it, and nothing else is
+  merged. Recognizing a new line, and that wrapping therefore changes no break, are only tested.
+
+The proofs stop in three more places.
+- **They start from a parsed pattern.** Parsing it, and which characters `\w`, `\b` or a set stand
+  for, are only tested.
+- **A compiled pattern is proved to have every match, but not to have no others.** So it's only
+  tested that a protected item or an exception never holds a break that it shouldn't.
+- **Rules are matched against the text as it was read.** Ordinary text is proved to be read as it's
+  written. Which entities and tags are read as what, such as a picture or a line break, is only
+  tested.
+
+## What's checked as it runs
+That each cut is valid UTF-8, that the segments are in order and that indexes are in range are
+checked on every call. A bug there would reach Rust as an error. That `split` always returns isn't
+proved.
 
 ## What's only tested
 - Patterns are compared with a slow model, on generated patterns and texts.
-- Generated paragraphs check that no character, protected item, exception or quotation is cut, that
-  all text keeps its formatting, and that the rules' order doesn't matter.
+- Breaks and explanations are compared with a plain splitter, on generated paragraphs with generated
+  protected items, abbreviations and exceptions.
+- Generated paragraphs check, with the built-in rules and each kind of bracket, that no character,
+  tag, protected item, exception or quotation is cut, that all text keeps its formatting, and that
+  the rules' order doesn't matter.
+- Generated scraps of markup check that an added tag doesn't merge with a stray `<` beside it.
 - Generated wraps, with indents and tags, check that wrapping changes no break or explanation, and
   cuts no protected item or abbreviation.
 - Generated words check when a sentence goes on after `No.`.
 - The built-in rules are tried on sentences written for the tests, and not on real manuals.
+- Rules that can't work are refused, and others accepted, in examples.
 - test/hosts.sh runs the Rust tests, which include threads and paragraphs of several megabytes.
-
-That `split` always returns isn't proved. Indexes are checked as it runs, and a bug there would
-reach Rust as an error.
