@@ -105,7 +105,7 @@ These hold for any rules and any paragraph, whenever `split` returns. The claims
 - **No break mark is overlooked.** Each one that has a sentence after it is explained, at itself or
   at a later mark in its run. There's a break there if no rule holds it back, and there's none
   anywhere else. A run has only marks, closing brackets, accents and pictures in it. Just where it
-  stops is only tested.
+  stops is only tested, and so is a mark that's only a later part of another character.
 - **Each explanation is true.** Its offset is where its mark starts, and a break's mark is in the
   segment that it ends. The rule that a held mark names does apply there. The wording, and which
   rule is named if several apply, are only tested.
@@ -116,7 +116,8 @@ The proofs stop in three more places.
 - **They start from a parsed pattern.** Parsing it, and which characters `\w`, `\b` or a set stand
   for, are only tested.
 - **A compiled pattern is proved to have every match, but not to have no others.** So it's only
-  tested that a protected item or an exception never holds a break that it shouldn't.
+  tested that a protected item or an exception never holds a break that it shouldn't. The same goes
+  for an abbreviation's spellings.
 - **Rules are matched against the text as it was read.** Ordinary text is proved to be read as it's
   written. Which entities and tags are read as what, such as a picture or a line break, is only
   tested.
