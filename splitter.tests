@@ -110,3 +110,13 @@ test "a line break's name is matched whatever its case" {
   splitter = Splitter.new(Rules { ..sample_rules, line_break_elements: ["Lb"] })
   expect splitter.split("A.<lB/>B.").segments.map(part => part.text()) == ["A.", "B."]
 }
+
+test "a link whose unquoted address ends in a slash is closed and reopened" {
+  expect texts("<a href=/docs/>One. Two.</a>")
+    == ["<a href=/docs/>One.</a>", "<a href=/docs/>Two.</a>"]
+}
+
+test "an element with a full-width underscore in its name is closed and reopened" {
+  expect texts("<注意＿１>一。二。</注意＿１>")
+    == ["<注意＿１>一。</注意＿１>", "<注意＿１>二。</注意＿１>"]
+}
