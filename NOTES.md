@@ -39,6 +39,10 @@ The spec is a brief, so these were decided here. The owner may want them otherwi
 **Tags**
 - Names are matched whatever their ASCII case. A `<` that doesn't begin a whole tag is text, but
   `x<y and y>z` has a tag in it, so a literal `<` should be written `&lt;`.
+- A name has letters, numerals, underscores, hyphens, middle dots, `.` and `:`. With other
+  punctuation in it, such as `。`, it's text.
+- As in HTML, an attribute's value needs no quotes, and then a `/` at its end is part of it. A quote
+  with no partner, as in `<a title=it's>`, makes the tag text.
 - A tag with no partner stays where it is, and isn't closed or reopened. Where two elements cross,
   the one that closes first is paired.
 - An opening tag with no partner, an empty element, CDATA and an unknown entity each count as a

@@ -147,7 +147,7 @@ fn element_tag_at(paragraph: Str, start: Size) -> Tag? {
   is_closing = bytes.get(start + 1) == '/'
   name_start = start + if is_closing { 2 } else { 1 }
   (first, _) = try bytes.decode_char(name_start)
-  if not (unicode.is_letter(first) or first == '_') { return none }
+  if not is_name_start(first) { return none }
 
   name_end = end_of_name(bytes, name_start)
   name = paragraph[name_start..name_end].lower_ascii()
@@ -168,7 +168,17 @@ fn element_tag_at(paragraph: Str, start: Size) -> Tag? {
   }
 
   last = try end_of_attributes(bytes, after_space)
-  Tag { kind: if bytes[last - 1] == '/' { :empty } else { :opening }, name, start, end: last + 1 }
+  kind: Kind = if is_self_closing(bytes[after_space..last]) { :empty } else { :opening }
+  Tag { kind, name, start, end: last + 1 }
+}
+
+// In HTML's <a href=/docs/>, the last slash is part of a value that has no quotes.
+fn is_self_closing(attributes: [u8]) -> Bool {
+  if not attributes.ends_with("/") { return false }
+
+  gap = attributes.find_last_where(byte => white_space.has(byte) or byte is '"' | '\'')
+  last_word = (gap else -1) + 1
+  not attributes[last_word..].has('=') and not attributes[..last_word].trim_end().ends_with("=")
 }
 
 // XML's names may be in any script, as in <強調>.
@@ -178,10 +188,16 @@ pub fn end_of_name(bytes: [u8], from: Size) -> Size {
   at
 }
 
+// Besides letters, there are numerals such as Ⅱ, and each width of underscore.
+fn is_name_start(char: Char) -> Bool {
+  unicode.is_letter(char) or unicode.category(char) is :letter_number | :connector_punctuation
+}
+
+// XML also allows the likes of 。 and 、, but with those, a<bなら。c>d would have a tag in it.
 fn is_name_char(char: Char) -> Bool {
-  unicode.is_letter(char)
+  is_name_start(char)
     or unicode.is_digit(char)
-    or char is '_' | '-' | '.' | ':' | '・'
+    or char is '-' | '－' | '.' | ':' | '·' | '・' | '･'
     or unicode.category(char) is :nonspacing_mark | :spacing_mark
 }
 
