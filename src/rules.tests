@@ -40,3 +40,8 @@ test "a rule that could never apply is refused" {
   expect problem(Rules { marks: [period], abbreviations: [word] })
     == "the abbreviation \"{word}\" has no break mark in it"
 }
+
+test "a protected item with a POSIX class is refused, and not left to protect nothing" {
+  alarm = ProtectedItem { name: "alarm", pattern: `[[:upper:]]+\. \d+` }
+  expect compile(Rules { protected_items: [alarm] }) fails :bad_pattern(_, _, _)
+}
