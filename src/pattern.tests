@@ -151,3 +151,58 @@ test "a pattern agrees with the model" (model: Model, letters: [Letter; 6]) {
     }
   }
 }
+
+// A set as Rust's regex crate lets it be written, which is more than this library supports.
+type WideSet =
+  | one(Letter)
+  | range_of_letters
+  | posix_letters
+  | nested(WideSet)
+  | union(WideSet, WideSet)
+  | intersection(WideSet, WideSet)
+  | difference(WideSet, WideSet)
+  | symmetric_difference(WideSet, WideSet)
+
+fn WideSet.source(self) -> Text {
+  match self {
+    :one(letter) => "{letter.char()}"
+    :range_of_letters => "a-b"
+    :posix_letters => "[:alpha:]"
+    :nested(inner) => "[{inner.source()}]"
+    :union(first, second) => first.source() + second.source()
+    :intersection(first, second) => "{first.source()}&&{second.source()}"
+    :difference(first, second) => "{first.source()}--{second.source()}"
+    :symmetric_difference(first, second) => "{first.source()}~~{second.source()}"
+  }
+}
+
+// Returns its letters, if it only uses what README.md lists.
+fn WideSet.plain_letters(self) -> List<Letter>? {
+  match self {
+    :one(letter) => [letter]
+    :range_of_letters => [:a, :b]
+    :union(first, second) => (try first.plain_letters()) + (try second.plain_letters())
+    else => none
+  }
+}
+
+test "a set means what it does in Rust, or else is refused" (set: WideSet) {
+  source = "[{set.source()}]"
+  if set.plain_letters() is some(letters) {
+    expect covered(source, "ab.[]:&-~")
+      == Letter.all.filter(letter => letters.has(letter)).map(letter => "{letter.char()}")
+  } else {
+    expect compile(source, :forward) fails BadPattern { .. }
+  }
+}
+
+test "escaped punctuation is itself, unless Rust reads it as the edge of a word" {
+  char = each(`!"#$%&'()*+,-./:;<=>?@[\]^{|}~`.char_list())
+  for source in ["\\{char}", "[\\{char}\\{char}]"] {
+    if char is '<' | '>' {
+      expect compile(source, :forward) fails BadPattern { .. }
+    } else {
+      expect covered(source, "a{char}b") == ["{char}"]
+    }
+  }
+}
