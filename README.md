@@ -73,7 +73,8 @@ matter how the source is wrapped. Segments and offsets still have the source's o
 
 Patterns are regular expressions with `. [a-z] [^a] ( ) | ? * + {2,4} ^ $ \b \d \s \w \D \S \W \n \t`
 and `\p{Hiragana}`. `\d` includes full-width digits. `\w` and `\b` leave out kana and kanji, so
-`\bE\d+` is found in `エラーE12が`. Lookaround, flags and back references are refused, and so is a
+`\bE\d+` is found in `エラーE12が`. `.` matches `\n` too. Lookaround, flags, back references, `\<` and
+`\>` are refused, and so are `[`, `&&`, `--` and `~~` in a set, unless they're escaped. So is a
 pattern with groups over 32 deep, or over 100,000 parts once its counts are written out.
 
 In both languages, a sentence goes on after the whole word `No.`, `no.`, `NO.`, `Nos.` or `nos.` if

@@ -17,6 +17,9 @@ pub data BadPattern { message: Text }
 // The parser and the compiler recurse on the caller's stack, which may be small.
 const max_nesting = 32
 
+// Other engines nest and combine sets with these, as in [[:upper:]] and [\w&&[^_]].
+const set_operators: List<Text> = ["[", "&&", "--", "~~"]
+
 pub fn parse(pattern: Str) -> Node fails BadPattern {
   var rest = pattern
   node = parse_choice(edit rest, 0)
@@ -87,6 +90,10 @@ fn parse_set(edit rest: Str) -> Node fails BadPattern {
   var members = List<Member>()
   while not eat(edit rest, "]") {
     if rest.is_empty() { fail bad("a [ isn't closed") }
+    if set_operators.first_where(each => rest.starts_with(each)) is some(operator) {
+      fail bad("{operator} isn't supported in a set, so put a \\ before it to match it")
+    }
+
     members.push(parse_class(edit rest) else parse_range(edit rest))
   }
 
@@ -96,7 +103,7 @@ fn parse_set(edit rest: Str) -> Node fails BadPattern {
 
 fn parse_range(edit rest: Str) -> Member fails BadPattern {
   first = parse_char(edit rest)
-  last = if not rest.starts_with("-]") and eat(edit rest, "-") {
+  last = if not rest.starts_with("-]") and not rest.starts_with("--") and eat(edit rest, "-") {
     parse_char(edit rest)
   } else {
     first
@@ -126,7 +133,7 @@ fn parse_char(edit rest: Str) -> Char fails BadPattern {
   if char == 't' { return '\t' }
 
   // Other engines give many of these a meaning, so taking one literally would hide a mistake.
-  if char_set.is_word(char) { fail bad("\\{char} isn't supported here") }
+  if char_set.is_word(char) or char is '<' | '>' { fail bad("\\{char} isn't supported here") }
   char
 }
 

@@ -15,6 +15,8 @@ test "a mistake is named" {
   expect problem("[a") == "a [ isn't closed"
   expect problem("[]") == "a set is empty"
   expect problem("[z-a]") == "the range z-a is backward"
+  expect problem(each("[!--a]", "[a-z--b]"))
+    == `-- isn't supported in a set, so put a \ before it to match it`
   expect problem("*a") == "a * has nothing to repeat"
   expect problem(`a{2`) == `a { isn't closed`
   expect problem(`a{3,2}`) == "the count 3,2 is backward"
