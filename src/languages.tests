@@ -139,3 +139,18 @@ test "Japanese numbers and codes don't end a sentence" {
     ),
   )
 }
+
+test "a Japanese sentence ends at its 。 even if the next one starts with a mark" {
+  expect_breaks(
+    japanese_rules(),
+    each(
+      "設定します。|./run.shを実行します。",
+      "確認します。|！が点灯したら停止します。",
+      "入力します。|？は任意の1文字です。",
+    ),
+  )
+}
+
+test "a run of question and exclamation marks isn't cut in two" {
+  expect_breaks(japanese_rules(), each("動きますか!?LEDを見ます。", "危険！！ボタンを離します。"))
+}
