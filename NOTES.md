@@ -57,6 +57,8 @@ The spec is a brief, so these were decided here. The owner may want them otherwi
 **Break marks**
 - A run such as `?!` or `。」` is one sentence end. Its last mark decides, and is the one explained.
   The mark that ends the paragraph isn't explained.
+- A run stops before a protected item. Another kind of mark straight after a single `。` starts the
+  next sentence, as in `押します。？は任意の文字です。`, unless the paragraph has only marks left.
 - A no-break space alone isn't the space that a period needs.
 - A picture or a footnote between a period and its space stays with that sentence. After `。`, it
   starts the next one.

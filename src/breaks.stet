@@ -186,6 +186,9 @@ fn Survey.candidate_at(self, first: Size, first_rule: BreakMark, compiled: Compi
       :mark(later) => {
         // It starts a word like .NET.
         if later.needs_space and is_word_at(chars, end + 1) { break }
+
+        // It starts the next sentence, as in 押します。？は任意の文字です。
+        if end == first + 1 and is_full_stop(rule.mark) and not is_full_stop(later.mark) { break }
         (rule, mark) = (later, end)
       }
       :bracket(pair) => if chars[end] != pair.close or @passage_at(end)?.open == end { break }
@@ -197,6 +200,9 @@ fn Survey.candidate_at(self, first: Size, first_rule: BreakMark, compiled: Compi
   if rule.needs_space { end = @end_of_footnotes(end) }
   Candidate { rule, mark, end, next: @reading.skip_space(end) }
 }
+
+// Unlike a period, it never ends an abbreviation, so no other mark is needed after it.
+fn is_full_stop(char: Char) -> Bool { char is '。' | '｡' }
 
 // Placeholders between a mark and its space, such as a footnote's number, belong to the sentence.
 fn Survey.end_of_footnotes(self, start: Size) -> Size {

@@ -118,6 +118,8 @@ const japanese_exceptions: List<Exception> = [
     before: `[！？!?]`,
     after: `[がを]|と(い[うっ]|[思言表聞尋感き、]|な[るっり])|って|など|の(場合|よう|とき|表示)`,
   },
+  Exception { name: "symbol starts the sentence", before: `^[！？!?]+`, after: "" },
+  Exception { name: "only marks follow", before: "", after: `[.！？!?]+\s*$` },
 ]
 
 const shared_protected_items: List<ProtectedItem> = [
@@ -133,6 +135,8 @@ const shared_protected_items: List<ProtectedItem> = [
 const japanese_protected_items: List<ProtectedItem> = [
   ProtectedItem { name: "decimal number", pattern: `\d．\d` },
   ProtectedItem { name: "file name", pattern: `\w．[a-zａ-ｚ]|[Ａ-Ｚ０-９]．[Ａ-Ｚ]` },
-  ProtectedItem { name: "symbol's name", pattern: `[！？!?](マーク|ボタン|アイコン|キー)` },
-  ProtectedItem { name: "operator", pattern: `[!！][=＝]|[!?][A-Za-z]` },
+  ProtectedItem { name: "path", pattern: `\.\.?[/\\]` },
+  // These two take in the whole run, since a break could otherwise fall before its last mark.
+  ProtectedItem { name: "symbol's name", pattern: `[！？!?]+(マーク|ボタン|アイコン|キー)` },
+  ProtectedItem { name: "operator", pattern: `[！？!?]*([!！][=＝]|[!?][A-Za-z])` },
 ]

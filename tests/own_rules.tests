@@ -207,6 +207,7 @@ fn Plain.run(self, first: Int) -> (Int, Int) {
   var mark = first, end = first + 1
   while @item_at(mark) is none and @item_at(end) is none {
     if @letters.get(end) == :period and @is_word(end + 1) { break }
+    if @letters[first..].first_items(2) == [Letter.full_stop, :period] { break }
     if @is_mark(end) {
       mark = end
     } else if @letters.get(end) is not some(:close_aside | :close_quote) {
