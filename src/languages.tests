@@ -154,3 +154,14 @@ test "a Japanese sentence ends at its 。 even if the next one starts with a mar
 test "a run of question and exclamation marks isn't cut in two" {
   expect_breaks(japanese_rules(), each("動きますか!?LEDを見ます。", "危険！！ボタンを離します。"))
 }
+
+test "a Japanese sentence goes on after any particle, bracket or quoted symbol" {
+  expect_breaks(
+    japanese_rules(),
+    each(
+      "「はい。」か「いいえ。」を選びます。",
+      "《完了しました。》と表示されます。",
+      "画面の「？」印を押します。",
+    ),
+  )
+}
