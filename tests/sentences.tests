@@ -1,8 +1,8 @@
 // Joins sentences into a paragraph, and expects the built-in rules to give the same ones back.
 
 import /splitter { Splitter }
-import /src/languages { japanese_rules }
-import /src/rules { Rules }
+import /src/languages { english_rules, japanese_rules }
+import /src/rules { BracketPair, Rules }
 
 fn texts(language: Rules, paragraph: Str) -> List<Text> {
   Splitter.new(language).split(paragraph).segments.map(segment => segment.text())
@@ -65,4 +65,87 @@ test "no run of question and exclamation marks is cut, whatever follows it" (
 test "marks at the end of a paragraph aren't a segment of their own" {
   paragraph = "見ます。" + each("。", "！", "!?", "...", ".")
   expect texts(japanese_rules(), paragraph) == [paragraph]
+}
+
+fn is_parenthesis(pair: BracketPair) -> Bool { pair.open is '(' | '（' | '{' | '\u{ff5b}' }
+
+// What a Japanese sentence may go on with, after something that it quotes.
+const sequels: List<Text> = [
+  "と",
+  "が",
+  "を",
+  "の",
+  "に",
+  "は",
+  "も",
+  "で",
+  "や",
+  "へ",
+  "か",
+  "から",
+  "まで",
+  "より",
+  "って",
+  "など",
+  "だけ",
+  "しか",
+  "なら",
+  "ほど",
+  "こそ",
+  "さえ",
+  "くらい",
+  "ぐらい",
+  "ばかり",
+  "または",
+  "および",
+  "あるいは",
+  "もしくは",
+  "・",
+  "\u{ff0f}",
+  "/",
+  "ボタン",
+]
+
+test "a Japanese sentence goes on after every kind of quotation and bracket" {
+  language = japanese_rules()
+  splitter = Splitter.new(language)
+  quotations = language.brackets.filter(pair => pair.kind is :quotation)
+  others = quotations.map(pair => "{pair.open}中止{pair.close}を")
+  for pair in language.brackets {
+    quoted = "{pair.open}完了。{pair.close}"
+
+    // What's in parentheses is often a whole sentence, so fewer words go on from it.
+    following: List<Text> = if is_parenthesis(pair) {
+      ["が", "を", "と表示"]
+    } else {
+      sequels + others
+    }
+
+    for sequel in following {
+      expect splitter.split("{quoted}{sequel}見ます。").breaks.is_empty()
+    }
+
+    for opening in ["次に", "しかし", "【注意】"] {
+      expect splitter.split("{quoted}{opening}見ます。").breaks.size == 1
+    }
+  }
+}
+
+test "a mark that's quoted by itself ends no sentence" {
+  language = each(english_rules(), japanese_rules())
+  splitter = Splitter.new(language)
+  for pair in language.brackets {
+    for rule in language.marks {
+      for start in ["", "The "] {
+        paragraph = "{start}{pair.open}{rule.mark}{pair.close} LED is on. Stop."
+        expect splitter.split(paragraph).segments.map(each => each.text())
+          == [paragraph.trim_suffix(" Stop."), "Stop."]
+      }
+    }
+  }
+}
+
+test "a mark between two closing brackets still ends its sentence" {
+  first = each(`(Select "A".)`, `"Select 'A'."`, `"Select "A"."`, "(Stop (now).)")
+  expect_sentences(english_rules(), [first, "Go."], " ")
 }
