@@ -74,7 +74,8 @@ The spec is a brief, so these were decided here. The owner may want them otherwi
 - A mark just inside a closing quote can end the sentence around it. One just inside a closing
   parenthesis only ends a sentence that began with that parenthesis.
 - In Japanese, a sentence goes on after a quotation if a particle, katakana or another quotation
-  follows.
+  follows. After a parenthesis, it only goes on before words that hardly ever start one, such as `を`.
+- A mark that's alone in a pair of brackets, as in `「？」印`, is a symbol and ends no sentence.
 
 **Compiling**
 - Rules are refused if a character has two meanings, a space is a mark or a bracket, or an

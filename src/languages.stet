@@ -8,7 +8,7 @@ export fn english_rules() -> Rules {
     marks: marks(".!?", needs_space: true),
     abbreviations: english_abbreviations,
     exceptions: shared_exceptions,
-    brackets: shared_brackets + [quotation('\'', '\'')],
+    brackets: english_brackets,
     protected_items: shared_protected_items,
     protected_elements,
     line_break_elements: ["br"],
@@ -37,6 +37,15 @@ fn quotation(open: Char, close: Char) -> BracketPair {
 }
 
 fn aside(open: Char, close: Char) -> BracketPair { BracketPair { open, close, kind: :aside } }
+
+// Returns a pattern for any one of these punctuation marks.
+fn set_of(chars: [Char]) -> Text { "[" + chars.map(char => "\\{char}").join("") + "]" }
+
+// Returns a pattern for the pair with only marks in it. A straight quote after a word is closing.
+fn quoted_marks(pair: BracketPair) -> Text {
+  start = if pair.open == pair.close { `(^|\W)` } else { "" }
+  "{start}\\{pair.open}[.!?。｡．！？]+\\{pair.close}"
+}
 
 // These hardly ever end a sentence. Those that often do, such as "etc." and "min.", are left to
 // the exceptions, which look at what follows.
@@ -69,6 +78,8 @@ const shared_brackets: List<BracketPair> = [
   aside('〈', '〉'),
   aside('《', '》'),
 ]
+
+const english_brackets: List<BracketPair> = shared_brackets + [quotation('\'', '\'')]
 
 // From HTML and DITA. A superscript is here so that a footnote's number doesn't hide a period.
 const protected_elements: List<Text> = ["code", "kbd", "samp", "sup", "codeph", "filepath"]
@@ -104,19 +115,42 @@ const shared_exceptions: List<Exception> = [
   Exception { name: "punctuation follows", before: "", after: `[,;:、，]|\.(\s|$)` },
   // The next word has a digit in it, as in "No. A05B-1234". That also holds an answer's "No.".
   Exception { name: "part or serial number", before: `\b([Nn]os?|NO)\.`, after: `[-A-Za-z]*[0-9]` },
+  // As in: The "!" LED is on.
+  Exception {
+    name: "quoted symbol",
+    before: english_brackets.map(pair => quoted_marks(pair)).join("|"),
+    after: "",
+  },
 ]
+
+// What these close is often a whole sentence, while the other brackets mostly quote something.
+const parentheses: List<Char> = [')', '）', '}', '\u{ff5d}']
+
+// A Japanese sentence hardly ever begins like this.
+const sure_sequels =
+  `[がを]|と(い[うっ]|[思言表聞尋感き、]|な[るっり])|って|など|の(場合|よう|とき|表示)`
 
 const japanese_exceptions: List<Exception> = [
   // Manuals mostly quote messages, as in 「完了しました。」と表示されます。
   Exception {
     name: "sentence goes on after a quotation",
-    before: "[」』｣\u{301f}”’\"］\\]】]",
-    after: `[とがをのにはもでやへ「『｢“（(]|って|など|から|まで|より|または|および|\p{Katakana}|画面|表示|等|又は|及び`,
+    before: set_of(
+      shared_brackets.map(pair => pair.close).filter(char => not parentheses.has(char))
+    ),
+    after: `[とがをのにはもでやへか]|って|など|まで|より|だけ|しか[^しも]|なら|ほど|こそ|さえ|`
+      + `[くぐ]らい|ばかり|または|および|あるいは|又は|及び|\p{Katakana}|画面|表示|等|`
+      + "[・･/\u{ff0f}（(]|"
+      + set_of(shared_brackets.filter(pair => pair.kind is :quotation).map(pair => pair.open)),
+  },
+  Exception {
+    name: "sentence goes on after a parenthesis",
+    before: set_of(parentheses),
+    after: sure_sequels,
   },
   Exception {
     name: "sentence goes on after a question or an exclamation",
     before: `[！？!?]`,
-    after: `[がを]|と(い[うっ]|[思言表聞尋感き、]|な[るっり])|って|など|の(場合|よう|とき|表示)`,
+    after: sure_sequels,
   },
   Exception { name: "symbol starts the sentence", before: `^[！？!?]+`, after: "" },
   Exception { name: "only marks follow", before: "", after: `[.！？!?]+\s*$` },
