@@ -165,3 +165,14 @@ test "a Japanese sentence goes on after any particle, bracket or quoted symbol" 
     ),
   )
 }
+
+test "an apostrophe after a variable or an inch sign after a fraction isn't a quote" {
+  expect_breaks(
+    english_rules(),
+    each(
+      "<code>a</code>'s value is 1. |Stop it. |<code>b</code>'s value is 2.",
+      "‘&product;’s arm is hot. Stop it.’ is shown.",
+      `The bolt is ½". |Stop it. |The nut is ¾".`,
+    ),
+  )
+}
