@@ -149,3 +149,34 @@ test "a mark between two closing brackets still ends its sentence" {
   first = each(`(Select "A".)`, `"Select 'A'."`, `"Select "A"."`, "(Stop (now).)")
   expect_sentences(english_rules(), [first, "Go."], " ")
 }
+
+// None of these is a quotation, though each has a character that can begin or end one.
+table Lookalike | spelling: Str {
+  word          | "the arm's"
+  entity        | "&product;'s"
+  curly         | "&product;’s"
+  variable      | `<ph keyref="a"/>'s`
+  code          | "<code>a</code>&apos;s"
+  trademark     | "Acme®'s"
+  company       | "Acme Inc.'s"
+  aside         | "Acme (Japan)'s"
+  capitals      | "ACME™'S"
+}
+
+table Length | spelling: Str {
+  inches     | `12"`
+  half       | `½"`
+  eighths    | `1⅜"-16`
+  feet       | "2¼'"
+}
+
+test "an apostrophe or a unit's sign never joins sentences" (drawn: List<(Lookalike, Length)>) {
+  sentences = drawn.map(((owner, length)) => "Cut {owner.spelling} bolt to {length.spelling}.")
+  expect_sentences(english_rules(), sentences, " ")
+}
+
+test "an apostrophe never ends a quotation, and a quote still opens after a picture" {
+  (open, close) = each(("'", "'"), ("‘", "’"), ("<x/>'s", "'"))
+  sentence = "If {open}top. {each(Lookalike.all).spelling} Arm. Go.{close} appears, wait."
+  expect_sentences(english_rules(), [sentence, "Press 's'.", "Go."], " ")
+}
