@@ -66,7 +66,9 @@ pub fn find_passages(
 // A straight quote opens if it's at the start of a word.
 fn can_open(chars: [Char], at: Size, pair: BracketPair) -> Bool {
   if pair.open != pair.close { return chars[at] == pair.open }
-  not is_word_at(chars, at - 1) and chars.get(at + 1) is some(next) and not next.is_space()
+  if is_word_at(chars, at - 1) or is_apostrophe(chars, at) { return false }
+  if chars.get(at - 1) is some('¼'..='¾' | '⅐'..='⅞') { return false }  // It's a unit, as in ½".
+  chars.get(at + 1) is some(next) and not next.is_space()
 }
 
 fn can_close(chars: [Char], at: Size, pair: BracketPair, roles: Map<Char, Role>) -> Bool {
@@ -80,5 +82,13 @@ fn can_close(chars: [Char], at: Size, pair: BracketPair, roles: Map<Char, Role>)
 }
 
 fn is_apostrophe(chars: [Char], at: Size) -> Bool {
-  chars[at] is '\'' | '’' and is_word_at(chars, at - 1) and is_word_at(chars, at + 1)
+  if chars[at] is not '\'' | '’' { return false }
+  if is_word_at(chars, at - 1) { return is_word_at(chars, at + 1) }
+
+  // A possessive can also follow a variable or a symbol, as in &product;'s and Acme®'s.
+  chars.get(at - 1) is some(previous)
+    and not previous.is_space()
+    and chars.get(at + 1) is some('s' | 'S')
+    and not is_word_at(chars, at + 2)
+    and chars.get(at + 2) != chars[at]
 }

@@ -30,6 +30,7 @@ test "a straight quote opens or closes by what's beside it" {
 
 test "an apostrophe isn't a quote" {
   expect passages("‘Don’t go’ isn't the users' 'own'") == ["‘Don’t go’", "'own'"]
+  expect passages("キー's'と 's b' と®'s c'") == ["'s'", "'s b'"]
 }
 
 test "a protected bracket doesn't count" { expect passages("(a :) b)") == ["(a :) b)"] }
