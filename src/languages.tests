@@ -176,3 +176,10 @@ test "an apostrophe after a variable or an inch sign after a fraction isn't a qu
     ),
   )
 }
+
+test "a ratio isn't a list number, and a number after an anchor is" {
+  expect_breaks(
+    english_rules(),
+    each("The gear ratio is 100:1. |Tighten the bolts.", `<a id="s1"></a>1. Turn off the power.`),
+  )
+}
