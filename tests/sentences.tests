@@ -180,3 +180,43 @@ test "an apostrophe never ends a quotation, and a quote still opens after a pict
   sentence = "If {open}top. {each(Lookalike.all).spelling} Arm. Go.{close} appears, wait."
   expect_sentences(english_rules(), [sentence, "Press 's'.", "Go."], " ")
 }
+
+// What may come before a step's number, and isn't text.
+table Lead         | spelling: Str {
+  anchor           | `<a id="s1"></a>`
+  icon             | "<img/> "
+  xliff_tag        | `<bx id="1"/>`
+  comment          | "<!--c-->"
+  byte_order_mark  | "\u{feff}"
+  zero_width_space | "\u{200b}"
+}
+
+table Label   | spelling: Str {
+  number      | "1."
+  section     | "2.10."
+  letter      | "B."
+  roman       | "IV."
+  after_colon | "Do this: 1."
+  after_step  | "Step 2: 1."
+}
+
+table Colon | spelling: Str {
+  tight     | ":"
+  spaced    | " : "
+  wide      | "："
+}
+
+data Instruction { leads: List<Lead>, label: Label?, ratio: (u8, Colon, Bool) }
+
+fn Instruction.spelling(self) -> Text {
+  (turns, colon, is_to_one) = @ratio
+  start = if @label is some(label) { "{label.spelling} " } else { "" }
+  @leads.map(lead => lead.spelling).join("")
+    + "{start}Gear it {turns}{colon.spelling}{if is_to_one { 1 } else { 2 }}."
+}
+
+test "a step keeps its number, and ends at the number that ends it" (steps: List<Instruction>) {
+  for language in [english_rules(), japanese_rules()] {
+    expect_sentences(language, steps.map(step => step.spelling()), " ")
+  }
+}
