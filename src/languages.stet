@@ -1,6 +1,7 @@
 // The built-in rules for technical manuals. A caller can change them before they're compiled.
 
 import ./rules { BracketPair, BreakMark, Exception, ProtectedItem, Rules }
+import ./source { placeholder }
 
 // Returns the built-in rules for English.
 export fn english_rules() -> Rules {
@@ -84,10 +85,19 @@ const english_brackets: List<BracketPair> = shared_brackets + [quotation('\'', '
 // From HTML and DITA. A superscript is here so that a footnote's number doesn't hide a period.
 const protected_elements: List<Text> = ["code", "kbd", "samp", "sup", "codeph", "filepath"]
 
+// The start of a sentence or a line, with any spaces, anchors, pictures or invisible Chars there.
+const line_start = `(^|\n)[\s` + "{placeholder}\u{200b}\u{feff}]*"
+
 const shared_exceptions: List<Exception> = [
   Exception {
     name: "list number",
-    before: `((^|\n)\s*(\d+([.．]\d+)*|[a-zA-Zａ-ｚＡ-Ｚ]|[ivx]+|[IVX]+)|[:：]\s*[1１])[.．]`,
+    before: line_start + `(\d+([.．]\d+)*|[a-zA-Zａ-ｚＡ-Ｚ]|[ivx]+|[IVX]+)[.．]`,
+    after: "",
+  },
+  // A list can begin after a colon. This leaves out a ratio, such as "100:1." or "100 : 1.".
+  Exception {
+    name: "list number",
+    before: `((^|[^\d\s])\s*[:：]|\d[:：]\s)\s*[1１]\.|[:：]\s*[1１]．`,
     after: "",
   },
   Exception {
