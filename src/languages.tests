@@ -183,3 +183,11 @@ test "a ratio isn't a list number, and a number after an anchor is" {
     each("The gear ratio is 100:1. |Tighten the bolts.", `<a id="s1"></a>1. Turn off the power.`),
   )
 }
+
+test "an abbreviation stays with a number that's a reference or is in full width" {
+  expect_breaks(
+    english_rules(),
+    `See p. <xref href="a"/> for details. |Use Ver. &version; or later.`,
+  )
+  expect_breaks(japanese_rules(), "詳細はｐ．１２を参照します。|ＥＲＲ．\u{3000}２０４が出ます。")
+}
