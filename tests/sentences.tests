@@ -220,3 +220,52 @@ test "a step keeps its number, and ends at the number that ends it" (steps: List
     expect_sentences(language, steps.map(step => step.spelling()), " ")
   }
 }
+
+// Most of these hardly ever end a sentence, so whatever comes next is their value.
+table Short    | spelling: Str | can_end_sentence: Bool {
+  page         | "p."          | false
+  pages        | "pp."         | false
+  chapter      | "Ch."         | false
+  long_chapter | "chap."       | false
+  section      | "Sec."        | false
+  volume       | "Vol."        | false
+  version      | "ver."        | false
+  revision     | "Rev."        | false
+  reference    | "Ref."        | false
+  equation     | "Eq."         | false
+  telephone    | "Tel."        | false
+  extension    | "ext."        | false
+  error        | "ERR."        | false
+  alarm        | "ALM."        | false
+  revolution   | "rev."        | true
+  maximum      | "max."        | true
+  minimum      | "MIN."        | true
+  diameter     | "dia."        | true
+  typical      | "typ."        | true
+  number       | "no."         | true
+}
+
+fn in_full_width(ascii: Str) -> Text {
+  ascii.bytes.map(byte => "{Char.of(u32(byte) + 0xfee0) else panic("it's printable")}").join("")
+}
+
+test "an abbreviation stays with its number, in either width and with any spaces" {
+  splitter = Splitter.new(japanese_rules())
+  for short in Short.all {
+    for word in [in_full_width(short.spelling), short.spelling.replace(".", "．"), short.spelling] {
+      for value in ["12", "１２", " 12", "  12", "\u{3000}１２"] {
+        expect splitter.split("値は{word}{value}です。").breaks.is_empty()
+      }
+    }
+  }
+}
+
+test "an abbreviation stays with a value that's markup, unless it can end a sentence" {
+  splitter = Splitter.new(each(english_rules(), japanese_rules()))
+  for short in Short.all {
+    for value in [`<xref href="a"/>`, "<xref></xref>", "&version;", "<code>12</code>"] {
+      breaks = splitter.split("See {short.spelling} {value} for more.").breaks
+      expect breaks.size == if short.can_end_sentence { 1 } else { 0 }
+    }
+  }
+}
