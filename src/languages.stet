@@ -48,6 +48,18 @@ fn quoted_marks(pair: BracketPair) -> Text {
   "{start}\\{pair.open}[.!?。｡．！？]+\\{pair.close}"
 }
 
+// Returns a pattern for any of the words and its period, in ASCII or in full width.
+fn abbreviated(words: Str) -> Text {
+  wide = words.char_list().map(char => "{in_full_width(char)}").join("")
+  "\\b({words}|{wide})[.．]"
+}
+
+// Only letters are changed, so a pattern keeps its meaning.
+fn in_full_width(char: Char) -> Char {
+  if char is not 'a'..='z' | 'A'..='Z' { return char }
+  Char.of(u32(Int(char) + Int('ａ') - Int('a'))) else panic("each letter has a full-width form")
+}
+
 // These hardly ever end a sentence. Those that often do, such as "etc." and "min.", are left to
 // the exceptions, which look at what follows.
 const english_abbreviations: List<Text> = [
@@ -85,6 +97,10 @@ const english_brackets: List<BracketPair> = shared_brackets + [quotation('\'', '
 // From HTML and DITA. A superscript is here so that a footnote's number doesn't hide a period.
 const protected_elements: List<Text> = ["code", "kbd", "samp", "sup", "codeph", "filepath"]
 
+// Unlike "min." and "no.", these hardly ever end a sentence.
+const reference_words =
+  `pp?|[Cc]h|[Cc]hap|Sec|[Vv]ol|[Vv]er|Rev|[Rr]ef|[Ee]q|[Tt]el|[Ee]xt|ERR|Err|ALM`
+
 // The start of a sentence or a line, with any spaces, anchors, pictures or invisible Chars there.
 const line_start = `(^|\n)[\s` + "{placeholder}\u{200b}\u{feff}]*"
 
@@ -102,8 +118,14 @@ const shared_exceptions: List<Exception> = [
   },
   Exception {
     name: "abbreviation before a number",
-    before: `\b([Nn]os?|NO|pp?|[Cc]h|[Cc]hap|Sec|[Vv]ol|[Vv]er|[Rr]ev|[Rr]ef|[Ee]q|[Mm]ax|MAX|[Mm]in|MIN|[Dd]ia|[Tt]yp|[Tt]el|[Ee]xt)\.`,
+    before: abbreviated(reference_words + `|[Nn]os?|NO|rev|[Mm]ax|MAX|[Mm]in|MIN|[Dd]ia|[Tt]yp`),
     after: `[-+±#φ]?\d`,
+  },
+  // Its number is a cross reference, a variable or a piece of code.
+  Exception {
+    name: "abbreviation before a reference",
+    before: abbreviated(reference_words),
+    after: "{placeholder}",
   },
   Exception {
     name: "month before a date",
