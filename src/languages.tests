@@ -191,3 +191,8 @@ test "an abbreviation stays with a number that's a reference or is in full width
   )
   expect_breaks(japanese_rules(), "詳細はｐ．１２を参照します。|ＥＲＲ．\u{3000}２０４が出ます。")
 }
+
+test "a web address doesn't disturb the brackets around it" {
+  expect_breaks(english_rules(), "Go (see https://x.org/Arm_(robot). It helps) now. |Stop.")
+  expect_breaks(japanese_rules(), "詳細(https://a.jp/)PDF版を見ます。|次に手順1)を行います。")
+}
