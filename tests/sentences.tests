@@ -269,3 +269,26 @@ test "an abbreviation stays with a value that's markup, unless it can end a sent
     }
   }
 }
+
+table AddressPart | spelling: Str {
+  folder          | "/a"
+  query           | "?1=2"
+  round           | "_(b)"
+  square          | "[0]"
+  braces          | `/{id}`
+  marks_inside    | "(!?1)"
+}
+
+test "a web address stays whole, and so do the brackets around it" (parts: List<AddressPart>) {
+  address = "https://a.jp" + parts.map(part => part.spelling).join("")
+  for (open, close) in [('(', ')'), ('[', ']'), ('{', '}')] {
+    for ending in ["", ". It helps"] {
+      sentences: List<Text> = [
+        "See{open}{address}{ending}{close}PDF.",
+        "Open {address}.",
+        "Do 1{close} now.",
+      ]
+      expect_sentences(japanese_rules(), sentences, " ")
+    }
+  }
+}
