@@ -74,6 +74,7 @@ The spec is a brief, so these were decided here. The owner may want them otherwi
 
 **Brackets**
 - A bracket with no partner encloses nothing, and nor does one in a protected item.
+- A web address takes in brackets only in pairs, one deep, and ends before any other bracket.
 - A mark just inside a closing quote can end the sentence around it. One just inside a closing
   parenthesis only ends a sentence that began with that parenthesis.
 - In Japanese, a sentence goes on after a quotation if a particle, katakana or another quotation

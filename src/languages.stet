@@ -188,13 +188,20 @@ const japanese_exceptions: List<Exception> = [
   Exception { name: "only marks follow", before: "", after: `[.！？!?]+\s*$` },
 ]
 
+// An address has brackets only in pairs, so it never takes the partner of one outside it. It can't
+// end with other punctuation, which is the sentence's.
+fn web_address() -> Text {
+  plain = `[!#-'*-;=?-Z\\^-z|~]`
+  paired = ["()", "[]", "\{}"].map(pair => "\\{pair[..1]}{plain}*\\{pair[1..]}").join("|")
+  "https?://({plain}|{paired})*([A-Za-z0-9/=_#]|{paired})"
+}
+
 const shared_protected_items: List<ProtectedItem> = [
   ProtectedItem {
     name: "error code",
     pattern: `\b([A-ZＡ-Ｚ]+[-－.．]?|(ERR|Err|ALM)\.\s)\d+([.．]\d+)*`,
   },
-  // It can't end with punctuation, which is the sentence's.
-  ProtectedItem { name: "web address", pattern: `https?://[!#-;=?-~]*[A-Za-z0-9/=_#]` },
+  ProtectedItem { name: "web address", pattern: web_address() },
 ]
 
 // English needs none of these, since its marks only count before a space.
