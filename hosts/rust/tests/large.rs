@@ -46,6 +46,11 @@ fn long_runs_take_linear_time() {
         "e.g. ",
         "no. A-1 ",
         ". and",
+        "！？",
+        "./",
+        "<x/> ",
+        "http://(a",
+        "<a b=/",
     ] {
         assert_segments(run, run.repeat(COUNT), 1);
     }
