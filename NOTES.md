@@ -13,6 +13,30 @@ The spec is a brief, so these were decided here. The owner may want them otherwi
   So with them `No.` never ends a sentence, and before a part number it's explained as that
   abbreviation. `no.`, `NO.`, `Nos.` and `nos.` are explained as the exception, as in English.
 
+An independent review tried the cases below. Each gives a poor split, shown by `|`, and was left
+because the cure depends on what the manuals are like.
+
+- **Is Japanese wrapped in the middle of a word?** A wrap is always a space, so `時間は3．` and `5秒` on
+  two lines are cut apart. Reading a wrap between Japanese characters as nothing would keep them
+  whole.
+- **Do the files use XLIFF 1.2's `<bpt>`, `<ept>` and `<ph>`, or DITA's `<fn>`?** Their content is
+  read as text, so `Stop.<ept>&lt;/b&gt;</ept> Go.` has no break, and a footnote is cut into the
+  sentences around it. The tool can add them as protected elements, and `pre` too. They aren't built
+  in, since DITA's `<ph>` holds ordinary text, and a footnote has to be translated.
+- **Should a footnote after `。` stay with its sentence?** Here it's `切ります。|<sup>※1</sup>次に`, and at
+  a paragraph's end it's a segment of its own. The rules can't tell it from code that starts a
+  sentence. In English, `Stop.[1] Go.` and `"Stop.<sup>1</sup>" Go.` have no break.
+- **Should `No.` stay with a number that's markup?** The owner's rule looks for a digit in the text,
+  so English gives `Part No. |<code>A05B-1234</code>`.
+- **Should `（` pair with `)`?** Here it doesn't, so `（別売です。|後述)` is cut, and two such slips can
+  pair with each other and join the sentences between them. `＜…＞` and `”…”` aren't pairs either.
+- **Is a straight quote after a letter or a digit an opening one?** Here it never is, for the sake
+  of `12"モニタ`, so `E101"過負荷です。|停止します。|"` is cut. Inside a quotation, `12"` or `users'` closes it.
+- **Is `？` before `ボタン`, `キー` or a Latin letter a symbol?** Here it always is, so
+  `よろしいですか？キーを押します。` has no break. Before `は` it's only one at the start of a sentence.
+- **Should a label stay with its title?** Here it's `Figure 1. |Layout`, `図１．|構成` and `• 1. |Stop.`
+  But `Quantity: 1. Fit it.` is read as a list, and has no break.
+
 ## Rules that must always hold
 1. **Nothing is lost.** Joining the segments and removing the added tags gives back the paragraph,
    byte for byte.
@@ -66,9 +90,9 @@ The spec is a brief, so these were decided here. The owner may want them otherwi
 - An abbreviation such as `e.g.` never ends a sentence, even where its author meant it to.
 - One such as `p.`, `max.` or `ERR.` doesn't end a sentence before a number, in ASCII or full width.
   Before a cross reference, a variable or code, `p.` and `ERR.` still don't, but `max.` does.
-- `1.` or `a.` at the start of a sentence or a line stays with it, even after an anchor or a picture.
-  So does `1.` after a colon, except in a ratio such as `100:1.` A single letter elsewhere ends a
-  sentence, as in "Move axis X.", so a person's middle initial does too.
+- `1.` or `a.` at the start of a sentence or a line stays with it, even after an anchor or a
+  picture. So does `1.` after a colon, except in a ratio such as `100:1.` A single letter elsewhere
+  ends a sentence, as in "Move axis X.", so a person's middle initial does too.
 - An exception looks past a closing bracket or a footnote, so `He said "No." J1 is locked.` is one
   segment.
 
@@ -78,7 +102,8 @@ The spec is a brief, so these were decided here. The owner may want them otherwi
 - A mark just inside a closing quote can end the sentence around it. One just inside a closing
   parenthesis only ends a sentence that began with that parenthesis.
 - In Japanese, a sentence goes on after a quotation if a particle, katakana or another quotation
-  follows. After a parenthesis, it only goes on before words that hardly ever start one, such as `を`.
+  follows. After a parenthesis, it only goes on before words that hardly ever start one, such as
+  `を`.
 - A mark that's alone in a pair of brackets, as in `「？」印`, is a symbol and ends no sentence.
 
 **Compiling**
