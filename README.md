@@ -92,21 +92,27 @@ These hold for any rules and any paragraph, whenever `split` returns. The claims
 - **Nothing is lost.** Joining the segments without their added tags gives back the paragraph, byte
   for byte. Every character that isn't a space is in a segment.
 - **If the paragraph's tags are balanced, so are each segment's.** It reopens just the tags that are
-  open where it starts, and closes just those left open.
+  open where it starts, and closes just those left open. This is proved of the tags that were
+  recognized, and only if each has a partner, so a paragraph with HTML's `<br>` or `<img>` is only
+  tested.
 - **No segment starts or ends inside a tag or a protected element.** Recognizing a tag, and which
   closing tag is an element's, are only tested.
 - **No segment starts or ends inside a character,** or between it and its accent, however the source
   is wrapped. Recognizing an entity, and which code points make up one character, are only tested.
 - **No break falls inside any match of a protected item,** whether it's built in or your own.
-- **An exception or an abbreviation always stops the break** at a sentence end where it matches. The
-  capitalized form of an abbreviation is only tested.
+- **An exception or an abbreviation always stops the break** at a sentence end where it matches. In
+  a run such as `?!`, it has to match at the last mark. The capitalized form of an abbreviation is
+  only tested.
 - **No break falls between two brackets that are properly nested,** whatever stray ones are around
-  them, nor between any others that were paired. Telling whether a straight quote opens or closes,
-  and telling an apostrophe from a quote, are only tested.
+  them, nor between any others that were paired. A bracket in a protected item doesn't count.
+  Whether a straight quote opens or closes, or is an apostrophe or an inch sign, is a guess that's
+  only tested.
 - **No break mark is overlooked.** Each one that has a sentence after it is explained, at itself or
   at a later mark in its run. There's a break there if no rule holds it back, and there's none
   anywhere else. A run has only marks, closing brackets, accents and pictures in it. Just where it
-  stops is only tested, and so is a mark that's only a later part of another character.
+  stops is only tested, so it isn't proved that `?!` stays together, or that `。` doesn't take in a
+  mark that starts the next sentence. Nor is a mark that's only a later part of another character
+  covered.
 - **Each explanation is true.** Its offset is where its mark starts, and a break's mark is in the
   segment that it ends. The rule that a held mark names does apply there. The wording, and which
   rule is named if several apply, are only tested.
@@ -139,6 +145,9 @@ proved.
 - Generated wraps, with indents and tags, check that wrapping changes no break or explanation, and
   cuts no protected item or abbreviation.
 - Generated words check when a sentence goes on after `No.`.
-- The built-in rules are tried on sentences written for the tests, and not on real manuals.
+- Generated names and attributes, in XML and HTML, check that a tag is closed and reopened.
+- Generated sets check that syntax from other regex engines is refused, and not misread.
+- Nothing proves that the built-in rules find the right sentences. They're tried on sentences
+  written or generated for the tests, and not on real manuals. NOTES.md lists the known poor splits.
 - Rules that can't work are refused, and others accepted, in examples.
 - test/hosts.sh runs the Rust tests, which include threads and paragraphs of several megabytes.
