@@ -196,3 +196,14 @@ test "a web address doesn't disturb the brackets around it" {
   expect_breaks(english_rules(), "Go (see https://x.org/Arm_(robot). It helps) now. |Stop.")
   expect_breaks(japanese_rules(), "詳細(https://a.jp/)PDF版を見ます。|次に手順1)を行います。")
 }
+
+test "a bracket pairs with its partner in the other width" {
+  expect_breaks(
+    japanese_rules(),
+    each(
+      "ケーブル（別売)を使います。|電源を切ります。|カバー(図3）を外します。",
+      "ケーブル（別売です。後述)を使います。|［設定。保存]を押します。",
+    ),
+  )
+  expect_breaks(english_rules(), "Fit it (not now. Later） here. |Go.")
+}
