@@ -1,0 +1,48 @@
+// Japanese authors type a bracket in whichever width or shape their keyboard gives them.
+
+import /splitter { Splitter }
+import /src/languages { english_rules, japanese_rules }
+import /src/rules { Rules }
+
+// Returns the position of each break's mark, in Chars, so that widths don't move it.
+fn break_positions(splitter: Splitter, paragraph: Str) -> List<Int> {
+  splitter.split(paragraph).breaks.map(each => paragraph[..each.offset].char_count())
+}
+
+table Glyph    | narrow: Str | wide: Str {
+  open_round   | "("         | "（"
+  close_round  | ")"         | "）"
+  open_square  | "["         | "［"
+  close_square | "]"         | "］"
+  open_curly   | "\{"        | "\u{ff5b}"
+  close_curly  | "}"         | "\u{ff5d}"
+  open_corner  | "｢"         | "「"
+  close_corner | "｣"         | "」"
+}
+
+test "a bracket's width changes no break, even among stray and crossed ones" (
+  is_japanese: Bool,
+  drawn: List<(Glyph, Bool)>,
+) {
+  splitter = Splitter.new(if is_japanese { japanese_rules() } else { english_rules() })
+  narrow = drawn.map(((glyph, _)) => glyph.narrow)
+  mixed = drawn.map(((glyph, is_wide)) => if is_wide { glyph.wide } else { glyph.narrow })
+  for gap in ["Stop. Go", " Stop."] {
+    expect break_positions(splitter, mixed.join(gap)) == break_positions(splitter, narrow.join(gap))
+  }
+}
+
+test "brackets pair just if they have one shape, whatever their widths" {
+  splitter = Splitter.new(each(english_rules(), japanese_rules()))
+  for first in Glyph.all {
+    for second in Glyph.all {
+      is_pair =
+        first.name.starts_with("open") and second.name == first.name.replace("open", "close")
+      for open in [first.narrow, first.wide] {
+        for close in [second.narrow, second.wide] {
+          expect splitter.split("See{open}A. B{close}now.").breaks.is_empty() == is_pair
+        }
+      }
+    }
+  }
+}
