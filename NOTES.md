@@ -12,6 +12,8 @@ The spec is a brief, so these were decided here. The owner may want them otherwi
 - **Should the Japanese rules keep `No.` as an abbreviation?** Here they do, for `エラーNo. を控えます`.
   So with them `No.` never ends a sentence, and before a part number it's explained as that
   abbreviation. `no.`, `NO.`, `Nos.` and `nos.` are explained as the exception, as in English.
+- **Should `「` pair with the half-width `｣`?** Here it does. The owner named only round, square and
+  curly brackets, but also said that a bracket's width never changes what it pairs with.
 
 An independent review tried the cases below. Each gives a poor split, shown by `|`, and was left
 because the cure depends on what the manuals are like.
@@ -28,8 +30,7 @@ because the cure depends on what the manuals are like.
   sentence. In English, `Stop.[1] Go.` and `"Stop.<sup>1</sup>" Go.` have no break.
 - **Should `No.` stay with a number that's markup?** The owner's rule looks for a digit in the text,
   so English gives `Part No. |<code>A05B-1234</code>`.
-- **Should `（` pair with `)`?** Here it doesn't, so `（別売です。|後述)` is cut, and two such slips can
-  pair with each other and join the sentences between them. `＜…＞` and `”…”` aren't pairs either.
+- **Should `”…”` be a pair?** Here it isn't, and nor is `＜…＞`.
 - **Is a straight quote after a letter or a digit an opening one?** Here it never is, for the sake
   of `12"モニタ`, so `E101"過負荷です。|停止します。|"` is cut. Inside a quotation, `12"` or `users'` closes it.
 - **Is `？` before `ボタン`, `キー` or a Latin letter a symbol?** Here it always is, so
@@ -45,7 +46,8 @@ because the cure depends on what the manuals are like.
 3. **No character is cut in two,** whether it's several bytes, an entity or a letter with an accent.
 4. **No protected item is cut in two,** however the source is wrapped.
 5. **An exception always beats a general rule,** in whatever order the rules are listed.
-6. **No quotation or bracketed passage is cut in two.**
+6. **No quotation or bracketed passage is cut in two.** Outside a protected item, a bracket's width
+   never changes what it pairs with under the built-in rules.
 7. **Every sentence end is a break unless a rule holds it back,** and is explained either way, with
    its mark's offset and a true reason.
 8. **Wrapping doesn't matter.** Wrapping a line at a single space between two words, with any

@@ -3,24 +3,31 @@
 part of brackets
 
 // A text, with all that decides which of its Chars are brackets.
-pub data Bracketed { chars: List<Char>, roles: Map<Char, Role>, protected_by: List<Size?> }
+pub data Bracketed {
+  chars: List<Char>,
+  roles: Map<Char, Role>,
+  protected_by: List<Size?>,
+  is_loose: Bool,
+}
 
 pub spec fn Bracketed.pair_at(self, at: Size) -> BracketPair? {
   :bracket(pair) = @roles.get(try @chars.get(at)) else return none
   if @protected_by.get(at) is some(none) { pair } else { none }
 }
 
-// These are the two brackets of one pair, and any brackets between them are in pairs too. This
-// leaves out a straight quote that might be closing something instead, as one after a kana might.
+// These are the two brackets of one pair, in any widths that the rules allow, and any brackets
+// between them are in pairs too. This leaves out a straight quote that might be closing something
+// instead, as one after a kana might.
 pub spec fn Bracketed.is_pair(self, open: Size, close: Size) -> Bool {
   decreases (close - open, 0)
 
   open < close
     and @pair_at(open) is some(pair)
-    and @pair_at(close) == pair
+    and @pair_at(close) is some(other)
+    and key_of(other, @is_loose) == key_of(pair, @is_loose)
     and can_open(@chars, open, pair)
     and not can_close(@chars, open, pair, @roles)
-    and can_close(@chars, close, pair, @roles)
+    and can_close(@chars, close, other, @roles)
     and @is_nested(open + 1, close)
 }
 
@@ -49,20 +56,26 @@ spec fn Bracketed.openers_before(self, end: Size) -> List<Opener<Char>> {
   openers = @openers_before(at)
   pair = @pair_at(at) else return openers
   if @closed_by(at, openers) is some(index) { return openers[..index] }
-  if can_open(@chars, at, pair) { openers + [Opener { key: pair.open, at }] } else { openers }
+  if can_open(@chars, at, pair) {
+    openers + [Opener { key: key_of(pair, @is_loose), at }]
+  } else {
+    openers
+  }
 }
 
 spec fn Bracketed.closed_by(self, at: Size, openers: [Opener<Char>]) -> Int? {
   pair = try @pair_at(at)
   if not can_close(@chars, at, pair, @roles) { return none }
-  openers.find_last_where(opener => opener.key == pair.open)
+  openers.find_last_where(opener => opener.key == key_of(pair, @is_loose))
 }
 
 // Each passage runs from a bracket to its partner, and each two partners before `end` are in one.
 pub spec fn Bracketed.has_passages(self, passages: [Passage], end: Size) -> Bool {
   (every passage in passages {
     passage.close < end
-      and @pair_at(passage.close) == passage.pair
+      and @chars.get(passage.open) == passage.pair.open
+      and @chars.get(passage.close) == passage.pair.close
+      and @pair_at(passage.close)?.kind == passage.pair.kind
       and @opener_of(passage.close) == passage.open
   })
     and every close in 0..end {

@@ -7,7 +7,7 @@ import ./rules { BracketPair, Role }
 
 part bracket_pairs
 
-// `open` and `close` are the positions of the two brackets.
+// `open` and `close` are the positions of the two brackets, and `pair` has them as they're written.
 pub data Passage { pair: BracketPair, open: Size, close: Size }
 
 // The Char is in the passage, counting its brackets.
@@ -26,9 +26,10 @@ pub fn find_passages(
   chars: [Char],
   roles: Map<Char, Role>,
   protected_by: [Size?],
+  is_loose: Bool,
 ) -> List<Passage> {
   require protected_by.size == chars.size
-  spec text = Bracketed { chars, roles, protected_by }
+  spec text = Bracketed { chars, roles, protected_by, is_loose }
   claim are_apart(result) and text.has_passages(result, chars.size)
 
   var passages = List<Passage>(), nesting = Nesting<Char>.new()
@@ -44,7 +45,8 @@ pub fn find_passages(
     :bracket(pair) = roles.get(char) else continue
     if protected_by[at] is not none { continue }
 
-    if can_close(chars, at, pair, roles) and nesting.close(pair.open) is some(open) {
+    key = key_of(pair, is_loose)
+    if can_close(chars, at, pair, roles) and nesting.close(key) is some(open) {
       prove text.opener_of(at) == open and text.openers_before(at + 1) == nesting.openers
       spec before = passages
       while passages.last() is some(inner) and inner.open > open {
@@ -54,13 +56,26 @@ pub fn find_passages(
         _ = passages.pop()
       }
 
-      passages.push(Passage { pair, open, close: at })
+      passages.push(Passage { pair: BracketPair { ..pair, open: chars[open] }, open, close: at })
     } else if can_open(chars, at, pair) {
-      nesting.open(pair.open, at)
+      nesting.open(key, at)
     }
   }
 
   passages
+}
+
+// Two brackets can be partners if their pairs have the same key.
+fn key_of(pair: BracketPair, is_loose: Bool) -> Char {
+  if is_loose { narrow(pair.open) } else { pair.open }
+}
+
+table narrow(open: Char) -> Char {
+  '（'       => '('
+  '［'       => '['
+  '\u{ff5b}' => '{'
+  '「'       => '｢'
+  else       => open
 }
 
 // A straight quote opens if it's at the start of a word.

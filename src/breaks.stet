@@ -92,14 +92,20 @@ pub spec fn Survey.is_by(self, compiled: Compiled) -> Bool {
 }
 
 pub spec fn Survey.bracketed(self, compiled: Compiled) -> Bracketed {
-  Bracketed { chars: @reading.chars, roles: compiled.roles, protected_by: @protected_by }
+  Bracketed {
+    chars: @reading.chars,
+    roles: compiled.roles,
+    protected_by: @protected_by,
+    is_loose: compiled.pairs_loosely,
+  }
 }
 
 pub fn survey(take text: Reading, compiled: Compiled) -> Survey {
   claim identical(result.reading, old text) and result.is_by(compiled)
 
   protected_by = find_protected(text.chars, compiled.protected_items)
-  passages = brackets.find_passages(text.chars, compiled.roles, protected_by)
+  passages =
+    brackets.find_passages(text.chars, compiled.roles, protected_by, compiled.pairs_loosely)
   Survey { reading: text, protected_by, passages }
 }
 

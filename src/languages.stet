@@ -13,6 +13,7 @@ export fn english_rules() -> Rules {
     protected_items: shared_protected_items,
     protected_elements,
     line_break_elements: ["br"],
+    pairs_loosely: true,
   }
 }
 
@@ -26,6 +27,7 @@ export fn japanese_rules() -> Rules {
     protected_items: shared_protected_items + japanese_protected_items,
     protected_elements,
     line_break_elements: ["br"],
+    pairs_loosely: true,
   }
 }
 
@@ -92,6 +94,18 @@ const shared_brackets: List<BracketPair> = [
   aside('《', '》'),
 ]
 
+// The other pairs that those make, since they pair loosely.
+const loose_brackets: List<BracketPair> = [
+  quotation('「', '｣'),
+  quotation('｢', '」'),
+  aside('(', '）'),
+  aside('（', ')'),
+  aside('[', '］'),
+  aside('［', ']'),
+  aside('{', '\u{ff5d}'),
+  aside('\u{ff5b}', '}'),
+]
+
 const english_brackets: List<BracketPair> = shared_brackets + [quotation('\'', '\'')]
 
 // From HTML and DITA. A superscript is here so that a footnote's number doesn't hide a period.
@@ -150,7 +164,7 @@ const shared_exceptions: List<Exception> = [
   // As in: The "!" LED is on.
   Exception {
     name: "quoted symbol",
-    before: english_brackets.map(pair => quoted_marks(pair)).join("|"),
+    before: (english_brackets + loose_brackets).map(pair => quoted_marks(pair)).join("|"),
     after: "",
   },
 ]

@@ -47,6 +47,8 @@ pub data Rules {
   protected_elements: List<Text> = [],
   // The names of the empty elements that count as space, such as "br".
   line_break_elements: List<Text> = [],
+  // Whether one of the `brackets` also pairs with its partner's other width, if that's listed too.
+  pairs_loosely: Bool = false,
 }
 
 // Why some rules can't be compiled.
@@ -84,6 +86,7 @@ pub type Compiled {
   pub readonly exceptions: List<CompiledException>,
   pub readonly protected_items: List<CompiledItem>,
   pub readonly elements: Elements,
+  pub readonly pairs_loosely: Bool,
 }
   claim every char: Char {
     if @roles.get(char) is some(role) { not char.is_space() and role.is_for(char) }
@@ -125,6 +128,7 @@ pub spec fn CompiledException.is_from(self, exception: Exception) -> Bool {
 // No rule is left out, and each pattern keeps its name.
 pub spec fn Compiled.is_from(self, rules: Rules) -> Bool {
   are_roles_of(@roles, rules.marks, rules.brackets)
+    and @pairs_loosely == rules.pairs_loosely
     and (every word in rules.abbreviations {
       any each in @abbreviations { each.spells(word) }
     })
@@ -153,6 +157,7 @@ pub fn compile(rules: Rules) -> Compiled fails RuleError {
       protected: Set.of(rules.protected_elements.map(name => name.lower_ascii())),
       line_breaks: Set.of(rules.line_break_elements.map(name => name.lower_ascii())),
     },
+    pairs_loosely: rules.pairs_loosely,
   }
 }
 

@@ -46,3 +46,29 @@ test "brackets pair just if they have one shape, whatever their widths" {
     }
   }
 }
+
+test "a mark that's alone in brackets of mixed width is a symbol" {
+  splitter = Splitter.new(each(english_rules(), japanese_rules()))
+  for shape in Glyph.all.chunks(2) {
+    for quoted in ["{shape[0].narrow}?{shape[1].wide}", "{shape[0].wide}?{shape[1].narrow}"] {
+      expect splitter.split("{quoted} LED is on.").breaks.is_empty()
+    }
+  }
+}
+
+test "an explanation shows the brackets as they're written" {
+  split = Splitter.new(japanese_rules()).split("（別売です。後述です。)次へ。")
+  expect split.held.map(each => "{each}") == [`no break: "。" is inside （…)`]
+  expect split.breaks.map(each => "{each}") == [`break: "。" at the end of （…) is a break mark`]
+}
+
+test "a stray 1) closes a bracket of either width" {
+  paragraph = each("(", "（") + "手順1)です。次です。）を見ます。"
+  expect break_positions(Splitter.new(japanese_rules()), paragraph) == [7]
+}
+
+test "a caller's own rules pair only what they list" {
+  usual = japanese_rules()
+  splitter = Splitter.new(Rules { marks: usual.marks, brackets: usual.brackets })
+  expect break_positions(splitter, "（あ。い)う") == [2]
+}
