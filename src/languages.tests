@@ -207,3 +207,11 @@ test "a bracket pairs with its partner in the other width" {
   )
   expect_breaks(english_rules(), "Fit it (not now. Later） here. |Go.")
 }
+
+test "a quotation may open with a closing curly quote, but an inch sign opens none" {
+  expect_breaks(
+    japanese_rules(),
+    "メッセージ”完了。停止します。”が出ます。|12”モニタを見ます。|8”も使えます。",
+  )
+  expect_breaks(english_rules(), "If ”Done. Stop.” appears, wait. |Use a 12” arm. |Or an 8” one.")
+}
