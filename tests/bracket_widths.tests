@@ -72,3 +72,32 @@ test "a caller's own rules pair only what they list" {
   splitter = Splitter.new(Rules { marks: usual.marks, brackets: usual.brackets })
   expect break_positions(splitter, "（あ。い)う") == [2]
 }
+
+// What may stand beside a quote, and so decide whether it opens or closes.
+table Neighbor | spelling: Str {
+  quote        | "\""
+  kana         | "あ"
+  word         | "Arm"
+  number       | "12"
+  fraction     | "½"
+  space        | " "
+  period       | "."
+  full_stop    | "。"
+  question     | "？"
+  particle     | "と"
+  open_aside   | "（"
+  close_aside  | ")"
+  quotation    | "「はい。」"
+  curly        | "“Go. Now”"
+  message      | `"完了。停止。"`
+}
+
+test "a ” with no “ to close splits just as a straight quote does" (
+  is_japanese: Bool,
+  drawn: List<Neighbor>,
+) {
+  splitter = Splitter.new(if is_japanese { japanese_rules() } else { english_rules() })
+  straight = drawn.map(each => each.spelling).join("")
+  expect break_positions(splitter, straight.replace("\"", "”"))
+    == break_positions(splitter, straight)
+}
