@@ -30,7 +30,7 @@ because the cure depends on what the manuals are like.
   sentence. In English, `Stop.[1] Go.` and `"Stop.<sup>1</sup>" Go.` have no break.
 - **Should `No.` stay with a number that's markup?** The owner's rule looks for a digit in the text,
   so English gives `Part No. |<code>A05B-1234</code>`.
-- **Should `”…”` be a pair?** Here it isn't, and nor is `＜…＞`.
+- **Should `＜…＞` be a pair?** Here it isn't.
 - **Is a straight quote after a letter or a digit an opening one?** Here it never is, for the sake
   of `12"モニタ`, so `E101"過負荷です。|停止します。|"` is cut. Inside a quotation, `12"` or `users'` closes it.
 - **Is `？` before `ボタン`, `キー` or a Latin letter a symbol?** Here it always is, so

@@ -17,7 +17,7 @@ pub spec fn Bracketed.pair_at(self, at: Size) -> BracketPair? {
 
 // These are the two brackets of one pair, in any widths that the rules allow, and any brackets
 // between them are in pairs too. This leaves out a straight quote that might be closing something
-// instead, as one after a kana might.
+// instead, as one after a kana might, and for the same reason a ” that opens.
 pub spec fn Bracketed.is_pair(self, open: Size, close: Size) -> Bool {
   decreases (close - open, 0)
 
@@ -54,7 +54,7 @@ spec fn Bracketed.openers_before(self, end: Size) -> List<Opener<Char>> {
 
   at = end - 1
   openers = @openers_before(at)
-  pair = @pair_at(at) else return openers
+  pair = @pair_among(at, openers) else return openers
   if @closed_by(at, openers) is some(index) { return openers[..index] }
   if can_open(@chars, at, pair) {
     openers + [Opener { key: key_of(pair, @is_loose), at }]
@@ -63,8 +63,14 @@ spec fn Bracketed.openers_before(self, end: Size) -> List<Opener<Char>> {
   }
 }
 
+// Which pair a ” is in depends on whether there's a “ for it to close.
+spec fn Bracketed.pair_among(self, at: Size, openers: [Opener<Char>]) -> BracketPair? {
+  listed = try @pair_at(at)
+  pair_for(@chars[at], listed, @is_loose and every opener in openers { opener.key != '“' })
+}
+
 spec fn Bracketed.closed_by(self, at: Size, openers: [Opener<Char>]) -> Int? {
-  pair = try @pair_at(at)
+  pair = try @pair_among(at, openers)
   if not can_close(@chars, at, pair, @roles) { return none }
   openers.find_last_where(opener => opener.key == key_of(pair, @is_loose))
 }

@@ -42,9 +42,10 @@ pub fn find_passages(
         and every passage in passages { not passage.has(opener.at) }
     }
 
-    :bracket(pair) = roles.get(char) else continue
+    :bracket(listed) = roles.get(char) else continue
     if protected_by[at] is not none { continue }
 
+    pair = pair_for(char, listed, is_loose and not nesting.is_open('“'))
     key = key_of(pair, is_loose)
     if can_close(chars, at, pair, roles) and nesting.close(key) is some(open) {
       prove text.opener_of(at) == open and text.openers_before(at + 1) == nesting.openers
@@ -63,6 +64,12 @@ pub fn find_passages(
   }
 
   passages
+}
+
+// A ” that can open is its own partner, so it's read as a straight quote is.
+fn pair_for(char: Char, listed: BracketPair, can_curly_open: Bool) -> BracketPair {
+  is_curly = listed.open == '“' and listed.close == '”' and char == '”'
+  if is_curly and can_curly_open { BracketPair { ..listed, open: char } } else { listed }
 }
 
 // Two brackets can be partners if their pairs have the same key.

@@ -96,6 +96,7 @@ const shared_brackets: List<BracketPair> = [
 
 // The other pairs that those make, since they pair loosely.
 const loose_brackets: List<BracketPair> = [
+  quotation('”', '”'),
   quotation('「', '｣'),
   quotation('｢', '」'),
   aside('(', '）'),
@@ -186,7 +187,11 @@ const japanese_exceptions: List<Exception> = [
     after: `[とがをのにはもでやへか]|って|など|まで|より|だけ|しか[^しも]|なら|ほど|こそ|さえ|`
       + `[くぐ]らい|ばかり|または|および|あるいは|又は|及び|\p{Katakana}|画面|表示|等|`
       + "[・･/\u{ff0f}（(]|"
-      + set_of(shared_brackets.filter(pair => pair.kind is :quotation).map(pair => pair.open)),
+      + set_of(
+        (shared_brackets + loose_brackets)
+          .filter(pair => pair.kind is :quotation)
+          .map(pair => pair.open)
+      ),
   },
   Exception {
     name: "sentence goes on after a parenthesis",

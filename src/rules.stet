@@ -47,7 +47,8 @@ pub data Rules {
   protected_elements: List<Text> = [],
   // The names of the empty elements that count as space, such as "br".
   line_break_elements: List<Text> = [],
-  // Whether one of the `brackets` also pairs with its partner's other width, if that's listed too.
+  // Whether one of the `brackets` also pairs with its partner's other width, if that's listed too,
+  // and a ” that has no “ to close pairs with another ”.
   pairs_loosely: Bool = false,
 }
 

@@ -70,7 +70,7 @@ test "a stray 1) closes a bracket of either width" {
 test "a caller's own rules pair only what they list" {
   usual = japanese_rules()
   splitter = Splitter.new(Rules { marks: usual.marks, brackets: usual.brackets })
-  expect break_positions(splitter, "（あ。い)う") == [2]
+  expect break_positions(splitter, each("（あ。い)う", "”あ。い”う")) == [2]
 }
 
 // What may stand beside a quote, and so decide whether it opens or closes.
@@ -100,4 +100,19 @@ test "a ” with no “ to close splits just as a straight quote does" (
   straight = drawn.map(each => each.spelling).join("")
   expect break_positions(splitter, straight.replace("\"", "”"))
     == break_positions(splitter, straight)
+}
+
+test "a ” closes a “ if there's one, wherever it stands" {
+  splitter = Splitter.new(japanese_rules())
+  expect break_positions(splitter, "“あ。 ”い。う”え") == [6]
+  expect break_positions(splitter, "”あ“い”う。え”お。か") == [10]
+}
+
+test "a ” doesn't pair with a straight quote" {
+  expect break_positions(Splitter.new(japanese_rules()), each(`”あ。い"う`, `"あ。い”う`)) == [2]
+}
+
+test "a sentence goes on around ”…” as it does around another quotation" {
+  paragraph = each("「はい。」”いいえ。”のどちらかです。", "画面の”？”印を押します。")
+  expect break_positions(Splitter.new(japanese_rules()), paragraph) == []
 }
