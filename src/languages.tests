@@ -215,3 +215,15 @@ test "a quotation may open with a closing curly quote, but an inch sign opens no
   )
   expect_breaks(english_rules(), "If ”Done. Stop.” appears, wait. |Use a 12” arm. |Or an 8” one.")
 }
+
+test "a footnote mark stays with its Japanese sentence" {
+  example = "<b>切ります。</b><sup>※1</sup>|「完了。」<sup>※2</sup>と出ます。|<code>run</code>を実行します。※3"
+  expect_breaks(japanese_rules(), each(example, "切ります。|※1 カバーは別売です。"))
+  expect Splitter.new(japanese_rules()).split(example.replace("|", "")).breaks[0].offset == 15
+}
+
+test "a footnote mark hides no English break" {
+  example = `Stop.[1][2] |Wait 5 min.*3 before opening. |"Go.<sup>4</sup>" |Lock it.`
+  expect_breaks(english_rules(), example)
+  expect Splitter.new(english_rules()).split(example.replace("|", "")).breaks[0].offset == 4
+}
