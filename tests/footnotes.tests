@@ -1,0 +1,101 @@
+// A footnote mark after a break mark goes with that sentence, and changes nothing else.
+
+import /splitter { Split, Splitter }
+import /src/languages { english_rules, japanese_rules }
+
+table Note     | spelling: Str                  | is_sup: Bool {
+  sup          | "<sup>※1</sup>"                | true
+  linked_sup   | `<a href="n"><SUP>2</SUP></a>` | true
+  busy_sup     | "<sup>a. b。(</sup>"           | true
+  square       | "[1]"                          | false
+  wide_square  | "［１２］"                     | false
+  mixed_square | "[１0］"                       | false
+  star         | "*34"                          | false
+  wide_star    | "＊５"                         | false
+  reference    | "※6"                           | false
+  formatted    | "<i>&#42;</i><b>7</b>8"        | false
+}
+
+type Notes = List<Note> where it.size <= 3
+
+fn spelled(notes: [Note]) -> Text { notes.map(note => note.spelling).join("") }
+
+// Each ^ is a place for footnote marks, and each | is a break.
+table Sentence  | example: Str                         | is_japanese: Bool {
+  plain         | "Stop.^ |"                           | false
+  quoted        | `"Go.^"^ |`                          | false
+  nested        | `("Go.^"^)^ |`                       | false
+  no_space      | "Go.^Arm it.^ |"                     | false
+  no_break      | "Go.^&nbsp;Arm it. |"                | false
+  picture       | "Go.^<img/> |"                       | false
+  run           | "Wait.^.^.^ |"                       | false
+  ellipsis      | "Wait .^ .^ .^ then go. |"           | false
+  abbreviation  | "See Fig.^ A.^ |"                    | false
+  lower_case    | "Wait 5 min.^ before opening.^ |"    | false
+  part_number   | "Use no.^ A05B. |"                   | false
+  list_number   | "1.^ Stop. |"                        | false
+  in_quotation  | `If "Stop.^ Go.^"^ appears, wait. |` | false
+  in_aside      | "Use it (see A.^)^ Now. |"           | false
+  quoted_symbol | `The ".^"^ Key is on. |`             | false
+  full_stop     | "切ります。^|"                       | true
+  question      | "動く？^！^|"                        | true
+  corner        | "「止まれ。^」^|次です。|"           | true
+  particle      | "『「完了。^」^』^と出ます。^|"      | true
+  parenthesis   | "線（別売。^）^を使います。|"        | true
+  sequel        | "動かない？^と思います。|"           | true
+  symbol        | "画面の「？^」^印です。|"            | true
+  symbols       | "見ます。^|？^？^は任意です。|"      | true
+  code          | "切ります。^|<code>a</code>です。^|" | true
+  icon          | "切ります。^|<img/>を押します。|"    | true
+}
+
+// Fills the example's places with each list of notes in turn.
+fn Sentence.with_notes(self, notes: [Notes]) -> Text {
+  var example = ""
+  for index, part in @example.split('^').list() {
+    if index > 0 and not notes.is_empty() {
+      chosen = notes[(index - 1) % notes.size]
+      example.add(spelled(chosen.filter(note => note.is_sup or not @is_japanese)))
+    }
+
+    example.add(part)
+  }
+
+  example
+}
+
+fn shown(found: Split) -> Text {
+  found.segments.map(each => each.source + each.space_after).join("|")
+}
+
+fn explanations(found: Split) -> List<Text> {
+  found.breaks.map(each => "{each}") + found.held.map(each => "{each}")
+}
+
+test "footnote marks stay whole and with their sentence, and change no break or reason" (
+  is_japanese: Bool,
+  drawn: List<(Sentence, List<Notes>)>,
+) {
+  splitter = Splitter.new(if is_japanese { japanese_rules() } else { english_rules() })
+  sentences = drawn.filter(((sentence, _)) => is_japanese or not sentence.is_japanese)
+  noted = sentences.map(((sentence, notes)) => sentence.with_notes(notes) + "End. |").join("")
+  bare = sentences.map(((sentence, _)) => sentence.with_notes([]) + "End. |").join("")
+  found = splitter.split(noted.replace("|", ""))
+  expect shown(found) == noted.trim_suffix("|")
+  expect explanations(found) == explanations(splitter.split(bare.replace("|", "")))
+}
+
+test "after 。 only a sup stays, unless the paragraph has nothing else left" (notes: Notes) {
+  splitter = Splitter.new(japanese_rules())
+  sups = notes.find_where(note => not note.is_sup) else notes.size
+  for sentence in ["切ります。", "「切りますか？」"] {
+    for rest in ["次です。", " 次です。"] {
+      found = splitter.split(sentence + spelled(notes) + rest)
+      expect found.segments[0].source == sentence + spelled(notes[..sups])
+    }
+
+    for spaces in ["", " ", "\u{3000}<br/>\n"] {
+      expect splitter.split(sentence + spelled(notes) + spaces).segments.size == 1
+    }
+  }
+}
