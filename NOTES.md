@@ -25,9 +25,6 @@ because the cure depends on what the manuals are like.
   read as text, so `Stop.<ept>&lt;/b&gt;</ept> Go.` has no break, and a footnote is cut into the
   sentences around it. The tool can add them as protected elements, and `pre` too. They aren't built
   in, since DITA's `<ph>` holds ordinary text, and a footnote has to be translated.
-- **Should a footnote after `。` stay with its sentence?** Here it's `切ります。|<sup>※1</sup>次に`, and at
-  a paragraph's end it's a segment of its own. The rules can't tell it from code that starts a
-  sentence. In English, `Stop.[1] Go.` and `"Stop.<sup>1</sup>" Go.` have no break.
 - **Should `No.` stay with a number that's markup?** The owner's rule looks for a digit in the text,
   so English gives `Part No. |<code>A05B-1234</code>`.
 - **Should `＜…＞` be a pair?** Here it isn't.
@@ -45,13 +42,15 @@ because the cure depends on what the manuals are like.
    No tag or protected element is cut in two.
 3. **No character is cut in two,** whether it's several bytes, an entity or a letter with an accent.
 4. **No protected item is cut in two,** however the source is wrapped.
-5. **An exception always beats a general rule,** in whatever order the rules are listed.
+5. **An exception always beats a general rule,** in whatever order the rules are listed, and whatever
+   footnote marks stay with the sentence there.
 6. **No quotation or bracketed passage is cut in two.** Outside a protected item, a bracket's width
    never changes what it pairs with under the built-in rules.
 7. **Every sentence end is a break unless a rule holds it back,** and is explained either way, with
    its mark's offset and a true reason.
 8. **Wrapping doesn't matter.** Wrapping a line at a single space between two words, with any
    indent, never changes which marks end a sentence.
+9. **No footnote mark that stays with its sentence is cut in two.**
 
 ## Other rules that a user would notice
 **Segments**
@@ -86,8 +85,11 @@ because the cure depends on what the manuals are like.
 - A run stops before a protected item. Another kind of mark straight after a single `。` starts the
   next sentence, as in `押します。？は任意の文字です。`, unless the paragraph has only marks left.
 - A no-break space alone isn't the space that a period needs.
-- A picture or a footnote between a period and its space stays with that sentence. After `。`, it
-  starts the next one.
+- A picture or code between a period and its space stays with that sentence. After `。`, it starts
+  the next one.
+- A run goes on past a footnote mark that stays, so `「完了。」<sup>1</sup>。` is one sentence end.
+- Straight after a mark that needs no space, a `sup` can also be what an exception looks for next,
+  so `Ｒｅｆ．<sup>3</sup>に示す` has no break.
 - A mark at the very end of a protected item doesn't end a sentence either.
 - An abbreviation such as `e.g.` never ends a sentence, even where its author meant it to.
 - One such as `p.`, `max.` or `ERR.` doesn't end a sentence before a number, in ASCII or full width.
@@ -95,8 +97,7 @@ because the cure depends on what the manuals are like.
 - `1.` or `a.` at the start of a sentence or a line stays with it, even after an anchor or a
   picture. So does `1.` after a colon, except in a ratio such as `100:1.` A single letter elsewhere
   ends a sentence, as in "Move axis X.", so a person's middle initial does too.
-- An exception looks past a closing bracket or a footnote, so `He said "No." J1 is locked.` is one
-  segment.
+- An exception looks past a closing bracket, so `He said "No." J1 is locked.` is one segment.
 
 **Brackets**
 - A bracket with no partner encloses nothing, and nor does one in a protected item.

@@ -80,12 +80,16 @@ export fn Splitter.split(self, paragraph: Str) -> Split {
   // No break falls inside a quotation or a bracketed passage.
   claim keeps_passages_whole(result.segments, seen.reading, seen.bracketed(@compiled))
 
+  // No break falls in a footnote mark that stays, or between it and its sentence.
+  claim keeps_footnotes_whole(result.segments, seen)
+
   markup = Markup.new(paragraph)
   survey = @survey(markup)
   decisions = survey.decide(@compiled)
   split = carry_out(decisions, markup, survey)
   proof matches_stay_whole(split, decisions, survey, @compiled)
   proof passages_stay_whole(split, decisions, survey, @compiled)
+  proof footnotes_stay_whole(split, decisions, survey, @compiled)
   proof marks_are_explained(split, decisions, survey, @compiled)
   proof marks_are_in_segments(split, decisions, survey, @compiled)
   split

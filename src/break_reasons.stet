@@ -25,7 +25,7 @@ pub spec fn Survey.is_right(self, decision: Decision, compiled: Compiled) -> Boo
       and (every each in compiled.abbreviations {
         not is_in_word(each.chars, chars, candidate.mark)
       })
-      and every each in compiled.exceptions { not applies(each, chars, candidate, sentence_start) }
+      and every each in compiled.exceptions { not @applies(each, candidate, sentence_start) }
     some(:protected_item(name)) => any item in items {
       item.name == name and touches(item, chars, candidate)
     }
@@ -37,7 +37,7 @@ pub spec fn Survey.is_right(self, decision: Decision, compiled: Compiled) -> Boo
       each.word == word and is_in_word(each.chars, chars, candidate.mark)
     }
     some(:exception(name)) => any each in compiled.exceptions {
-      each.name == name and applies(each, chars, candidate, sentence_start)
+      each.name == name and @applies(each, candidate, sentence_start)
     }
   }
 }
@@ -73,17 +73,23 @@ spec fn is_in_word(word: [Char], chars: [Char], at: Size) -> Bool {
   }
 }
 
-// The exception matches the sentence up to its mark or its end, and also what comes next.
-pub spec fn applies(
+// The exception matches the sentence up to its mark or its end, and also what comes next, without
+// their footnote marks. One that's straight after a mark that needs no space also counts as coming
+// next.
+pub spec fn Survey.applies(
+  self,
   exception: CompiledException,
-  chars: [Char],
   candidate: Candidate,
   sentence_start: Size,
 ) -> Bool {
+  chars = @reading.chars
   sentence_start <= candidate.mark < candidate.end <= candidate.next <= chars.size
-    and exception.after.matches_at_edge(chars[candidate.next..])
+    and (exception.after.matches_at_edge(@prose.between(candidate.next, chars.size))
+      or (not candidate.rule.needs_space
+        and @prose.is_footnote(candidate.mark + 1)
+        and exception.after.matches_at_edge(chars[candidate.mark + 1..])))
     and any end in [candidate.mark + 1, candidate.end] {
-      exception.before.matches_at_edge(chars[sentence_start..end])
+      exception.before.matches_at_edge(@prose.between(sentence_start, end))
     }
 }
 

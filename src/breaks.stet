@@ -1,6 +1,7 @@
 // Decides which of a paragraph's break marks end a sentence.
 
 import ./brackets { Bracketed, Passage }
+import ./footnotes { Prose }
 import ./pattern { is_word_at }
 import ./reading { Reading }
 import ./rules {
@@ -23,7 +24,7 @@ pub data Candidate {
   // The last mark of a run such as ?! decides for all of it.
   rule: BreakMark,
   mark: Size,
-  // The end of the marks and of the closing brackets after them.
+  // The end of the marks, and of the closing brackets and footnote marks after them.
   end: Size,
   // Where the text goes on, after any spaces.
   next: Size,
@@ -38,7 +39,9 @@ pub type Survey {
   // For each Char, the index of a protected item that it's in.
   pub readonly protected_by: List<Size?>,
   pub readonly passages: List<Passage>,
+  pub readonly prose: Prose,
 }
+  claim @prose.positions.size == @reading.chars.size + 1
   claim @protected_by.size == @reading.chars.size and brackets.are_apart(@passages)
 
 // `found` is the first of the items that has the Char in one of its matches, or none if none has.
@@ -86,6 +89,7 @@ fn find_protected(chars: [Char], items: [CompiledItem]) -> List<Size?> {
 pub spec fn Survey.is_by(self, compiled: Compiled) -> Bool {
   opaque
   @bracketed(compiled).has_passages(@passages, @reading.chars.size)
+    and @prose.is_of(@reading, compiled)
     and every at, found in @protected_by {
       is_first_to_cover(found, compiled.protected_items, @reading.chars, at)
     }
@@ -106,7 +110,8 @@ pub fn survey(take text: Reading, compiled: Compiled) -> Survey {
   protected_by = find_protected(text.chars, compiled.protected_items)
   passages =
     brackets.find_passages(text.chars, compiled.roles, protected_by, compiled.pairs_loosely)
-  Survey { reading: text, protected_by, passages }
+  prose = footnotes.leave_out(text, compiled)
+  Survey { reading: text, protected_by, passages, prose }
 }
 
 // Returns the outermost passage that the Char is in, counting its brackets.
@@ -126,6 +131,7 @@ pub fn Survey.decide(self, compiled: Compiled) -> List<Decision> {
 
   // There's a break if and only if no rule holds it back. So an exception always wins.
   claim @are_right(result, compiled)
+  claim every each in result { not @prose.is_footnote(each.candidate.end) }
 
   var decisions = List<Decision>(), sentence_start = @reading.skip_space(0)
   candidates = @candidates(compiled)
@@ -143,7 +149,9 @@ pub fn Survey.decide(self, compiled: Compiled) -> List<Decision> {
 }
 
 fn Survey.candidates(self, compiled: Compiled) -> List<Candidate> {
+  proved require @prose.is_of(@reading, compiled)
   claim are_all_endings(result, @reading, @reading.chars.size, compiled)
+  claim every each in result { not @prose.is_footnote(each.end) }
 
   var candidates = List<Candidate>(), at: Size = 0
   while at < @reading.chars.size {
@@ -171,17 +179,18 @@ fn Survey.candidates(self, compiled: Compiled) -> List<Candidate> {
 }
 
 fn Survey.candidate_at(self, first: Size, first_rule: BreakMark, compiled: Compiled) -> Candidate {
+  proved require @prose.is_of(@reading, compiled)
   proved require @reading.chars.get(first) is some(char)
     and compiled.roles.get(char) == :mark(first_rule)
   claim if result.next < @reading.chars.size { is_well_placed(result, @reading) }
   claim result.mark < result.end <= result.next <= @reading.chars.size
   claim every at in result.end..result.next { @reading.is_space(at) }
-  claim decides_for(result, first, @reading, compiled)
+  claim decides_for(result, first, @reading, compiled) and not @prose.is_footnote(result.end)
   claim compiled.roles.get(@reading.chars[result.mark]) == :mark(result.rule)
   claim every at in result.mark + 1..result.next { not is_mark(@reading, at, compiled) }
 
   chars = @reading.chars
-  var rule = first_rule, mark = first, end = @reading.next_boundary(first)
+  var rule = first_rule, mark = first, end = @end_with_footnotes(first)
   while end < chars.size and @protected_by[mark] is none and @protected_by[end] is none {
     invariant first <= mark < end <= chars.size and @reading.is_boundary(end)
     invariant compiled.roles.get(chars[mark]) == :mark(rule)
@@ -194,24 +203,39 @@ fn Survey.candidate_at(self, first: Size, first_rule: BreakMark, compiled: Compi
         if later.needs_space and is_word_at(chars, end + 1) { break }
 
         // It starts the next sentence, as in 押します。？は任意の文字です。
-        if end == first + 1 and is_full_stop(rule.mark) and not is_full_stop(later.mark) { break }
+        if @prose.between(first, end).size == 1
+            and is_full_stop(rule.mark)
+            and not is_full_stop(later.mark) {
+          break
+        }
+
         (rule, mark) = (later, end)
       }
       :bracket(pair) => if chars[end] != pair.close or @passage_at(end)?.open == end { break }
     }
 
-    end = @reading.next_boundary(end)
+    end = @end_with_footnotes(end)
   }
 
-  if rule.needs_space { end = @end_of_footnotes(end) }
+  if rule.needs_space { end = @end_of_placeholders(end) }
   Candidate { rule, mark, end, next: @reading.skip_space(end) }
 }
 
 // Unlike a period, it never ends an abbreviation, so no other mark is needed after it.
 fn is_full_stop(char: Char) -> Bool { char is '。' | '｡' }
 
-// Placeholders between a mark and its space, such as a footnote's number, belong to the sentence.
-fn Survey.end_of_footnotes(self, start: Size) -> Size {
+// Returns the end of the character at this position, and of the footnote marks that stay after it.
+fn Survey.end_with_footnotes(self, from: Size) -> Size {
+  claim result > from and @reading.is_boundary(result) and not @prose.is_footnote(result)
+  claim every at in from + 1..result { @prose.is_footnote(at) or not @reading.is_boundary(at) }
+
+  var end = @reading.next_boundary(from)
+  while @prose.is_footnote(end) { end = @reading.next_boundary(end) }
+  end
+}
+
+// Placeholders between a mark and its space, such as an icon, belong to the sentence.
+fn Survey.end_of_placeholders(self, start: Size) -> Size {
   claim result == start or (start < result <= @reading.chars.size and @reading.is_boundary(result))
   claim every at in start..result {
     @reading.chars[at] == placeholder or not @reading.is_boundary(at)
@@ -247,9 +271,7 @@ fn Survey.hold(self, candidate: Candidate, sentence_start: Size, compiled: Compi
   }
 
   for exception in compiled.exceptions {
-    if is_excepted(chars, candidate, sentence_start, exception) {
-      return :exception(exception.name)
-    }
+    if @is_excepted(candidate, sentence_start, exception) { return :exception(exception.name) }
   }
 
   none
@@ -304,16 +326,24 @@ fn is_inside_word(chars: [Char], at: Int) -> Bool {
   is_word_at(chars, at - 1) and is_word_at(chars, at)
 }
 
-fn is_excepted(
-  chars: [Char],
+fn Survey.is_excepted(
+  self,
   candidate: Candidate,
   sentence_start: Size,
   exception: CompiledException,
 ) -> Bool {
-  proved require sentence_start <= candidate.mark < candidate.end <= candidate.next <= chars.size
-  claim result == applies(exception, chars, candidate, sentence_start)
+  proved require sentence_start
+    <= candidate.mark
+    < candidate.end
+    <= candidate.next
+    <= @reading.chars.size
+  claim result == @applies(exception, candidate, sentence_start)
 
-  exception.after.matches_edge(chars[candidate.next..])
-    and (exception.before.matches_edge(chars[sentence_start..candidate.mark + 1])
-      or exception.before.matches_edge(chars[sentence_start..candidate.end]))
+  // What looks like a footnote mark may be just what the exception looks for, as in
+  // Ｒｅｆ．<sup>3</sup>.
+  may_be_sequel = not candidate.rule.needs_space and @prose.is_footnote(candidate.mark + 1)
+  (exception.after.matches_edge(@prose.between(candidate.next, @reading.chars.size))
+      or (may_be_sequel and exception.after.matches_edge(@reading.chars[candidate.mark + 1..])))
+    and (exception.before.matches_edge(@prose.between(sentence_start, candidate.mark + 1))
+      or exception.before.matches_edge(@prose.between(sentence_start, candidate.end)))
 }

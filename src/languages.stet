@@ -14,6 +14,7 @@ export fn english_rules() -> Rules {
     protected_elements,
     line_break_elements: ["br"],
     pairs_loosely: true,
+    keeps_footnote_marks: true,
   }
 }
 
@@ -28,6 +29,7 @@ export fn japanese_rules() -> Rules {
     protected_elements,
     line_break_elements: ["br"],
     pairs_loosely: true,
+    keeps_footnote_marks: true,
   }
 }
 
@@ -109,7 +111,7 @@ const loose_brackets: List<BracketPair> = [
 
 const english_brackets: List<BracketPair> = shared_brackets + [quotation('\'', '\'')]
 
-// From HTML and DITA. A superscript is here so that a footnote's number doesn't hide a period.
+// From HTML and DITA. A superscript is here so that it's read as one footnote mark.
 const protected_elements: List<Text> = ["code", "kbd", "samp", "sup", "codeph", "filepath"]
 
 // Unlike "min." and "no.", these hardly ever end a sentence.

@@ -38,7 +38,8 @@ proof fn written_matches_stay_whole(
   claim if pattern_syntax.parse(written) returns node { keeps_whole(parts, text, node) }
 }
 
-// There's never a break where both of an exception's patterns match.
+// There's never a break where both of an exception's patterns match, whatever footnote marks stay
+// there.
 pub proof fn exceptions_always_win(
   language: Rules,
   compiled: Compiled,
@@ -46,22 +47,28 @@ pub proof fn exceptions_always_win(
   decision: Decision,
 ) {
   spec ending = decision.candidate
-  spec chars = seen.reading.chars
+  spec size = seen.reading.chars.size
 
   require compiled.is_from(language) and seen.is_right(decision, compiled) and decision.hold is none
   require decision.sentence_start <= ending.mark and breaks.is_well_placed(ending, seen.reading)
 
   claim every i, exception in language.exceptions {
     every end in [ending.mark + 1, ending.end] {
-      not (pattern.ends_with_match(chars[decision.sentence_start..end], exception.before)
-        and pattern.starts_with_match(chars[ending.next..], exception.after))
+      not (pattern.ends_with_match(
+        seen.prose.between(decision.sentence_start, end),
+        exception.before,
+      ) and pattern.starts_with_match(seen.prose.between(ending.next, size), exception.after))
     }
   } by {
     pattern.edges_are_matched(
       compiled.exceptions[i].before,
       exception.before,
-      chars[decision.sentence_start..end],
+      seen.prose.between(decision.sentence_start, end),
     )
-    pattern.edges_are_matched(compiled.exceptions[i].after, exception.after, chars[ending.next..])
+    pattern.edges_are_matched(
+      compiled.exceptions[i].after,
+      exception.after,
+      seen.prose.between(ending.next, size),
+    )
   }
 }

@@ -49,6 +49,14 @@ spec fn keeps_passages_whole(parts: [Segment], text: Reading, marked: Bracketed)
   }
 }
 
+// No break falls between any Char of a footnote mark that stays and the Char before it.
+spec fn keeps_footnotes_whole(parts: [Segment], survey: Survey) -> Bool {
+  opaque
+  every at in 1..survey.reading.chars.size {
+    if survey.prose.is_footnote(at) { is_unbroken(parts, survey.reading, at - 1, at + 1) }
+  }
+}
+
 // Each explanation is at its decision's mark, in order, and gives that decision's rule or reason.
 spec fn explains_decisions(split: Split, decisions: [Decision], survey: Survey) -> Bool {
   opaque

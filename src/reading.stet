@@ -2,7 +2,7 @@
 // source's Chars, except that a wrap, which is a run of ordinary spaces and tabs with a new line in
 // it, is one space.
 
-import ./source { Elements, Source }
+import ./source { Elements, Source, placeholder }
 import ./tags { Markup }
 
 // Positions in a Reading count its Chars, and not bytes.
@@ -69,6 +69,10 @@ pub fn Reading.next_boundary(self, from: Size) -> Size {
 // A space that carries an accent doesn't count.
 pub fn Reading.is_space(self, at: Size) -> Bool {
   @chars[at].is_space() and @is_boundary(at) and @is_boundary(at + 1)
+}
+
+pub fn Reading.is_superscript(self, at: Size) -> Bool {
+  @chars[at] == placeholder and @source.superscripts[@first_origins[at]]
 }
 
 // Returns the first position from `from` on that isn't a space.

@@ -21,7 +21,7 @@ pub type BracketKind =
 pub data BracketPair { open: Char, close: Char, kind: BracketKind }
 
 // A place where a break mark doesn't end a sentence. Both patterns have to match, and an empty one
-// always does.
+// always does. They don't see the footnote marks that stay with a sentence.
 pub data Exception {
   name: Text,
   // Matches the end of the sentence so far, up to its last mark or to the brackets that follow
@@ -50,6 +50,9 @@ pub data Rules {
   // Whether one of the `brackets` also pairs with its partner's other width, if that's listed too,
   // and a ” that has no “ to close pairs with another ”.
   pairs_loosely: Bool = false,
+  // Whether a footnote mark such as [1] stays with the break mark before it. For a <sup> to be one,
+  // it has to be a protected element.
+  keeps_footnote_marks: Bool = false,
 }
 
 // Why some rules can't be compiled.
@@ -88,6 +91,7 @@ pub type Compiled {
   pub readonly protected_items: List<CompiledItem>,
   pub readonly elements: Elements,
   pub readonly pairs_loosely: Bool,
+  pub readonly keeps_footnote_marks: Bool,
 }
   claim every char: Char {
     if @roles.get(char) is some(role) { not char.is_space() and role.is_for(char) }
@@ -130,6 +134,7 @@ pub spec fn CompiledException.is_from(self, exception: Exception) -> Bool {
 pub spec fn Compiled.is_from(self, rules: Rules) -> Bool {
   are_roles_of(@roles, rules.marks, rules.brackets)
     and @pairs_loosely == rules.pairs_loosely
+    and @keeps_footnote_marks == rules.keeps_footnote_marks
     and (every word in rules.abbreviations {
       any each in @abbreviations { each.spells(word) }
     })
@@ -159,6 +164,7 @@ pub fn compile(rules: Rules) -> Compiled fails RuleError {
       line_breaks: Set.of(rules.line_break_elements.map(name => name.lower_ascii())),
     },
     pairs_loosely: rules.pairs_loosely,
+    keeps_footnote_marks: rules.keeps_footnote_marks,
   }
 }
 

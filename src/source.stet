@@ -25,8 +25,14 @@ pub type Source {
   pub readonly continues: List<Bool>,
   // Whether each Char is a space that stands for a new line in the source.
   pub readonly new_lines: List<Bool>,
+  // Whether each Char stands for a <sup> element.
+  pub readonly superscripts: List<Bool>,
   pub readonly origins: List<Origin>,
-} where continues.size == chars.size, new_lines.size == chars.size, origins.size == chars.size
+}
+  where continues.size == chars.size,
+    new_lines.size == chars.size,
+    superscripts.size == chars.size,
+    origins.size == chars.size
   claim are_in_order(@origins)
 
 spec fn are_in_order(origins: [Origin]) -> Bool {
@@ -102,7 +108,12 @@ pub spec fn Source.is_inside_character(self, offset: Int) -> Bool {
 }
 
 // The Chars that have been read so far.
-type Scan { chars: List<Char> = [], new_lines: List<Bool> = [], origins: List<Origin> = [] }
+type Scan {
+  chars: List<Char> = [],
+  new_lines: List<Bool> = [],
+  superscripts: List<Bool> = [],
+  origins: List<Origin> = [],
+}
 
 pub fn Source.read(markup: Markup, elements: Elements) -> Source {
   claim every origin in result.origins {
@@ -129,7 +140,9 @@ pub fn Source.read(markup: Markup, elements: Elements) -> Source {
     scan.add_text(paragraph, at, tag.start)
     at = tag.end
     if end_of_unit(tag, markup.partner(index), elements) is some(end) {
-      scan.add(if elements.line_breaks.has(tag.name) { '\n' } else { placeholder }, tag.start, end)
+      char = if elements.line_breaks.has(tag.name) { '\n' } else { placeholder }
+      is_element = tag.kind is :empty or markup.partner(index) is not none
+      scan.add(char, tag.start, end, is_superscript: is_element and tag.name == "sup")
       at = end
     } else if tag.kind is :closing {
       scan.attach_tags(tag.end)
@@ -138,8 +151,8 @@ pub fn Source.read(markup: Markup, elements: Elements) -> Source {
 
   scan.add_text(paragraph, at, paragraph.size)
   scan.attach_tags(paragraph.size)
-  Scan { chars, new_lines, origins } = take scan
-  Source { continues: find_continuations(chars), chars, new_lines, origins }
+  Scan { chars, new_lines, superscripts, origins } = take scan
+  Source { continues: find_continuations(chars), chars, new_lines, superscripts, origins }
 }
 
 // If the tag begins something that's read as one Char, returns where that ends. An opening tag
@@ -155,9 +168,17 @@ fn end_of_unit(tag: Tag, partner: Tag?, elements: Elements) -> Size? {
   }
 }
 
-fn Scan.add(edit self, char: Char, start: Size, end: Size, is_new_line: Bool = false) {
+fn Scan.add(
+  edit self,
+  char: Char,
+  start: Size,
+  end: Size,
+  is_new_line: Bool = false,
+  is_superscript: Bool = false,
+) {
   @chars.push(char)
   @new_lines.push(is_new_line)
+  @superscripts.push(is_superscript)
   @origins.push(Origin { start, end, tags_end: end })
 }
 

@@ -2,6 +2,7 @@
 
 import /splitter { Split, Splitter }
 import /src/languages { english_rules, japanese_rules }
+import /src/rules { BreakMark, Rules }
 
 table Note     | spelling: Str                  | is_sup: Bool {
   sup          | "<sup>※1</sup>"                | true
@@ -98,4 +99,50 @@ test "after 。 only a sup stays, unless the paragraph has nothing else left" (n
       expect splitter.split(sentence + spelled(notes) + spaces).segments.size == 1
     }
   }
+}
+
+// Each | in the example is where a segment should end.
+fn expect_breaks(language: Rules, example: Str) {
+  expect shown(Splitter.new(language).split(example.replace("|", ""))) == example
+}
+
+test "nothing else is a footnote mark" {
+  other = each("[]", "[a]", "[1a]", "[1,2]", "[1", "(1)", "*", "※", "*a", "#1", "¹", "1")
+  expect_breaks(english_rules(), "Stop.{other} Go.")
+  expect_breaks(japanese_rules(), "切ります。|{other}")
+}
+
+test "other markup after 。 starts the next sentence" {
+  markup = each("<code>1</code>", "<img/>", "&note;", "<sub>1</sub>", "<sup>1", "\u{fffc}")
+  expect_breaks(japanese_rules(), "切ります。|{markup}次です。")
+}
+
+test "a footnote mark after a space doesn't stay" {
+  expect_breaks(
+    japanese_rules(),
+    each("Stop. |[1] Go.", "Stop.[1] |[2]", "切ります。 |<sup>1</sup>次です。", "切ります。※1 |※2"),
+  )
+}
+
+test "a footnote mark's bracket isn't taken for the end of a quotation" {
+  expect_breaks(japanese_rules(), each(`Stop.[1] |"Go" now.`, "Stop.[1] |ボタンを押します。"))
+}
+
+test "a footnote mark keeps its accent" {
+  expect_breaks(english_rules(), "Stop.*1\u{fe0f}\u{20e3}[2] |Go.")
+}
+
+test "a sup is still the reference that a full-width abbreviation looks for" {
+  expect_breaks(japanese_rules(), "Ｒｅｆ．<sup>3</sup>に示します。|See Ref.<sup>3</sup> |Go.")
+}
+
+test "a caller's own rules have no footnote marks" {
+  own = Rules { marks: japanese_rules().marks, protected_elements: ["sup"] }
+  expect_breaks(own, "Stop.[1] Go.<sup>2</sup> |切ります。|<sup>3</sup>")
+}
+
+test "a break mark of the caller's is never part of a footnote mark" {
+  var language = english_rules()
+  language.marks.push(BreakMark { mark: '※', needs_space: false })
+  expect_breaks(language, "Stop.※|1 Go.")
 }

@@ -89,6 +89,27 @@ proof fn passages_stay_whole(
   }
 }
 
+proof fn footnotes_stay_whole(
+  split: Split,
+  decisions: [Decision],
+  survey: Survey,
+  compiled: Compiled,
+) {
+  spec text = survey.reading
+
+  require follows_decisions(split, decisions, text) and survey.is_by(compiled)
+  require survey.are_right(decisions, compiled)
+  require every each in decisions { not survey.prose.is_footnote(each.candidate.end) }
+
+  claim keeps_footnotes_whole(split.segments, survey)
+
+  prove every at in 1..text.chars.size {
+    if survey.prose.is_footnote(at) { is_unbroken(split.segments, text, at - 1, at + 1) }
+  } by {
+    text_stays_whole(split, decisions, text, at - 1, at + 1)
+  }
+}
+
 proof fn marks_are_explained(
   split: Split,
   decisions: [Decision],
