@@ -227,3 +227,11 @@ test "a footnote mark hides no English break" {
   expect_breaks(english_rules(), example)
   expect Splitter.new(english_rules()).split(example.replace("|", "")).breaks[0].offset == 4
 }
+
+test "No. stays with a number that's markup" {
+  expect_breaks(
+    english_rules(),
+    `Use Part No. <codeph>A05B-1234</codeph> or serial no. <ph keyref="sn"/> here. |`
+      + "Is it on? |No. |Check it.",
+  )
+}
