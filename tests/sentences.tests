@@ -221,7 +221,7 @@ test "a step keeps its number, and ends at the number that ends it" (steps: List
   }
 }
 
-// Most of these hardly ever end a sentence, so whatever comes next is their value.
+// Most of these hardly ever end a sentence before markup, so that's their value.
 table Short    | spelling: Str | can_end_sentence: Bool {
   page         | "p."          | false
   pages        | "pp."         | false
@@ -237,12 +237,16 @@ table Short    | spelling: Str | can_end_sentence: Bool {
   extension    | "ext."        | false
   error        | "ERR."        | false
   alarm        | "ALM."        | false
+  number       | "no."         | false
+  title_number | "No."         | false
+  upper_number | "NO."         | false
+  numbers      | "nos."        | false
+  many_numbers | "Nos."        | false
   revolution   | "rev."        | true
   maximum      | "max."        | true
   minimum      | "MIN."        | true
   diameter     | "dia."        | true
   typical      | "typ."        | true
-  number       | "no."         | true
 }
 
 fn in_full_width(ascii: Str) -> Text {
@@ -263,7 +267,7 @@ test "an abbreviation stays with its number, in either width and with any spaces
 test "an abbreviation stays with a value that's markup, unless it can end a sentence" {
   splitter = Splitter.new(each(english_rules(), japanese_rules()))
   for short in Short.all {
-    for value in [`<xref href="a"/>`, "<xref></xref>", "&version;", "<code>12</code>"] {
+    for value in [`<xref href="a"/>`, "<xref></xref>", "&version;", "<code>12</code>", "<img>"] {
       breaks = splitter.split("See {short.spelling} {value} for more.").breaks
       expect breaks.size == if short.can_end_sentence { 1 } else { 0 }
     }
