@@ -25,8 +25,6 @@ because the cure depends on what the manuals are like.
   read as text, so `Stop.<ept>&lt;/b&gt;</ept> Go.` has no break, and a footnote is cut into the
   sentences around it. The tool can add them as protected elements, and `pre` too. They aren't built
   in, since DITA's `<ph>` holds ordinary text, and a footnote has to be translated.
-- **Should `No.` stay with a number that's markup?** The owner's rule looks for a digit in the text,
-  so English gives `Part No. |<code>A05B-1234</code>`.
 - **Should `＜…＞` be a pair?** Here it isn't.
 - **Is a straight quote after a letter or a digit an opening one?** Here it never is, for the sake
   of `12"モニタ`, so `E101"過負荷です。|停止します。|"` is cut. Inside a quotation, `12"` or `users'` closes it.
@@ -93,7 +91,7 @@ because the cure depends on what the manuals are like.
 - A mark at the very end of a protected item doesn't end a sentence either.
 - An abbreviation such as `e.g.` never ends a sentence, even where its author meant it to.
 - One such as `p.`, `max.` or `ERR.` doesn't end a sentence before a number, in ASCII or full width.
-  Before a cross reference, a variable or code, `p.` and `ERR.` still don't, but `max.` does.
+  Before a cross reference, a variable or code, `p.`, `No.` and `ERR.` still don't, but `max.` does.
 - `1.` or `a.` at the start of a sentence or a line stays with it, even after an anchor or a
   picture. So does `1.` after a colon, except in a ratio such as `100:1.` A single letter elsewhere
   ends a sentence, as in "Move axis X.", so a person's middle initial does too.

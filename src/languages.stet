@@ -114,9 +114,9 @@ const english_brackets: List<BracketPair> = shared_brackets + [quotation('\'', '
 // From HTML and DITA. A superscript is here so that it's read as one footnote mark.
 const protected_elements: List<Text> = ["code", "kbd", "samp", "sup", "codeph", "filepath"]
 
-// Unlike "min." and "no.", these hardly ever end a sentence.
+// Unlike "min.", these hardly ever end a sentence before markup.
 const reference_words =
-  `pp?|[Cc]h|[Cc]hap|Sec|[Vv]ol|[Vv]er|Rev|[Rr]ef|[Ee]q|[Tt]el|[Ee]xt|ERR|Err|ALM`
+  `pp?|[Cc]h|[Cc]hap|Sec|[Vv]ol|[Vv]er|Rev|[Rr]ef|[Ee]q|[Tt]el|[Ee]xt|ERR|Err|ALM|[Nn]os?|NO`
 
 // The start of a sentence or a line, with any spaces, anchors, pictures or invisible Chars there.
 const line_start = `(^|\n)[\s` + "{placeholder}\u{200b}\u{feff}]*"
@@ -135,7 +135,7 @@ const shared_exceptions: List<Exception> = [
   },
   Exception {
     name: "abbreviation before a number",
-    before: abbreviated(reference_words + `|[Nn]os?|NO|rev|[Mm]ax|MAX|[Mm]in|MIN|[Dd]ia|[Tt]yp`),
+    before: abbreviated(reference_words + `|rev|[Mm]ax|MAX|[Mm]in|MIN|[Dd]ia|[Tt]yp`),
     after: `[-+±#φ]?\d`,
   },
   // Its number is a cross reference, a variable or a piece of code.
