@@ -235,3 +235,10 @@ test "No. stays with a number that's markup" {
       + "Is it on? |No. |Check it.",
   )
 }
+
+test "a Japanese question ends before its answer" {
+  expect_breaks(
+    japanese_rules(),
+    "止めますか?|OKを押します。|動きますか？|ボタンを押します。|ヘルプは？キーで開きます。",
+  )
+}
