@@ -62,6 +62,40 @@ test "no run of question and exclamation marks is cut, whatever follows it" (
   }
 }
 
+// What may come before a run of marks, in mid-sentence.
+table Stem  | spelling: Str      | is_ka: Bool {
+  ka        | "動くか"           | true
+  formatted | "<b>動くか</b>"    | true
+  spelled   | "動く&#x304b;"     | true
+  particle  | "ヘルプは"         | false
+  voiced    | "ヘルプか\u{3099}" | false
+  spaced    | "動くか "          | false
+  bracket   | "動くか（"         | false
+  letter    | "動くかA"          | false
+}
+
+test "a run is a symbol or an operator, unless it starts with a question mark after か" (
+  stem: Stem,
+  first: Tone,
+  rest: List<Tone>,
+) {
+  splitter = Splitter.new(japanese_rules())
+  run = [first] + rest
+  last = run[run.size - 1]
+  start = stem.spelling + run.map(tone => "{tone.char}").join("")
+  is_question = stem.is_ka and first is :question | :wide_question
+  for next in ["マーク", "ボタン", "アイコン", "キー", "OK", "=", "＝", "電源"] {
+    is_guessed = match next {
+      "OK" => last is :question | :exclamation
+      "=" | "＝" => last is :exclamation | :wide_exclamation
+      else => next != "電源"
+    }
+
+    found = splitter.split("{start}{next}です。").segments[0].source
+    expect found == if is_guessed and not is_question { "{start}{next}です。" } else { start }
+  }
+}
+
 test "marks at the end of a paragraph aren't a segment of their own" {
   paragraph = "見ます。" + each("。", "！", "!?", "...", ".")
   expect texts(japanese_rules(), paragraph) == [paragraph]
