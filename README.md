@@ -73,9 +73,10 @@ matter how the source is wrapped. Segments and offsets still have the source's o
 
 Patterns are regular expressions with `. [a-z] [^a] ( ) | ? * + {2,4} ^ $ \b \d \s \w \D \S \W \n \t`
 and `\p{Hiragana}`. `\d` includes full-width digits. `\w` and `\b` leave out kana and kanji, so
-`\bE\d+` is found in `エラーE12が`. `.` matches `\n` too. Lookaround, flags, back references, `\<` and
-`\>` are refused, and so are `[`, `&&`, `--` and `~~` in a set, unless they're escaped. So is a
-pattern with groups over 32 deep, or over 100,000 parts once its counts are written out.
+`\bE\d+` is found in `エラーE12が`. `.` matches `\n` too. `(?<![a-z])` matches where the character
+before isn't in that one set. Other lookaround, flags, back references, `\<` and `\>` are refused,
+and so are `[`, `&&`, `--` and `~~` in a set, unless they're escaped. So is a pattern with groups
+over 32 deep, or over 100,000 parts once its counts are written out.
 
 In both languages, a sentence goes on after the whole word `No.`, `no.`, `NO.`, `Nos.` or `nos.` if
 the next word has a digit in it, as in `Part No. A05B-1234`. That word is the run of ASCII letters,

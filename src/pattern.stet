@@ -292,6 +292,7 @@ fn holds(anchor: Anchor, text: [Char], at: Size) -> Bool {
     :start => at == 0
     :end => at == text.size
     :word_boundary => is_word_at(text, at - 1) != is_word_at(text, at)
+    :not_after(set) => not (text.get(at - 1) is some(char) and set.has(char))
   }
 }
 

@@ -62,6 +62,7 @@ type Model =
   | at_start
   | at_end
   | at_word_edge
+  | not_after(Letter)
   | both(Model, Model)
   | either(Model, Model)
   | star(Model)
@@ -85,6 +86,7 @@ fn Model.source(self) -> Text {
     :at_start => "^"
     :at_end => "$"
     :at_word_edge => `\b`
+    :not_after(letter) => "(?<![{letter.char()}])"
     :both(first, second) => first.source() + second.source()
     :either(first, second) => "({first.source()}|{second.source()})"
     :star(body) => "({body.source()})*"
@@ -106,6 +108,7 @@ fn Model.ends(self, text: [Letter], starts: [Int]) -> List<Int> {
     :at_start => starts.filter(at => at == 0)
     :at_end => starts.filter(at => at == text.size)
     :at_word_edge => starts.filter(at => is_letter_at(text, at - 1) != is_letter_at(text, at))
+    :not_after(letter) => starts.filter(at => text.get(at - 1) != letter)
     :both(first, second) => second.ends(text, first.ends(text, starts))
     :either(first, second) => first.ends(text, starts) + second.ends(text, starts)
     :star(body) => body.repeated_ends(text, starts, 0, text.size)

@@ -2,7 +2,7 @@
 
 import ./char_set { CharSet, Member }
 
-pub type Anchor = start | end | word_boundary
+pub type Anchor = start | end | word_boundary | not_after(Frozen<CharSet>)
 
 pub type Node =
   | one_of(Frozen<CharSet>)
@@ -68,6 +68,7 @@ fn parse_atom(edit rest: Str, depth: Int) -> Node fails BadPattern {
   if eat(edit rest, "$") { return :anchor(:end) }
   if eat(edit rest, ".") { return one_of([], true) }
   if eat(edit rest, "[") { return parse_set(edit rest) }
+  if eat(edit rest, "(?<![") { return parse_lookbehind(edit rest) }
   if eat(edit rest, "(?:") or eat(edit rest, "(") {
     group = parse_choice(edit rest, depth + 1)
     if not eat(edit rest, ")") { fail bad("a ( isn't closed") }
@@ -82,6 +83,15 @@ fn parse_atom(edit rest: Str, depth: Int) -> Node fails BadPattern {
 
 fn one_of(take members: List<Member>, is_negated: Bool) -> Node {
   :one_of(Frozen.of(CharSet { members, is_negated }))
+}
+
+// Parses what follows a (?<![.
+fn parse_lookbehind(edit rest: Str) -> Node fails BadPattern {
+  if parse_set(edit rest) is :one_of(set) and eat(edit rest, ")") {
+    return :anchor(:not_after(set))
+  }
+
+  fail bad("a (?<! can only have one set in it")
 }
 
 // Parses what follows a [.

@@ -21,12 +21,14 @@ test "a mistake is named" {
   expect problem(`a{2`) == `a { isn't closed`
   expect problem(`a{3,2}`) == "the count 3,2 is backward"
   expect problem(`a{-1}`) == `"-1" isn't a count`
+  expect problem(each("(?<![a]b)", "(?<![a]+)", "(?<![a]")) == "a (?<! can only have one set in it"
   expect problem(`a\`) == "it ends too soon"
   expect problem(`\p{Klingon}`) == "Unicode has no property named Klingon"
 }
 
 test "syntax that other engines have is refused, and not misread" {
-  expect problem(each(`(a)\1`, "(?=a)", "(?i)a", "a+?", `\x41`, `[\S]`)) != "none"
+  expect problem(each(`(a)\1`, "(?=a)", "(?<=[a])", "(?<!a)", "(?i)a", "a+?", `\x41`, `[\S]`))
+    != "none"
 }
 
 test "deep nesting is refused before it can overflow the stack" {
