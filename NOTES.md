@@ -28,8 +28,6 @@ because the cure depends on what the manuals are like.
 - **Should `＜…＞` be a pair?** Here it isn't.
 - **Is a straight quote after a letter or a digit an opening one?** Here it never is, for the sake
   of `12"モニタ`, so `E101"過負荷です。|停止します。|"` is cut. Inside a quotation, `12"` or `users'` closes it.
-- **Is `？` before `ボタン`, `キー` or a Latin letter a symbol?** Here it always is, so
-  `よろしいですか？キーを押します。` has no break. Before `は` it's only one at the start of a sentence.
 - **Should a label stay with its title?** Here it's `Figure 1. |Layout`, `図１．|構成` and `• 1. |Stop.`
   But `Quantity: 1. Fit it.` is read as a list, and has no break.
 

@@ -225,12 +225,16 @@ const shared_protected_items: List<ProtectedItem> = [
   ProtectedItem { name: "web address", pattern: web_address() },
 ]
 
+// A whole run of marks, since a break could otherwise fall before its last one. A run that starts
+// with a question mark after か ends a question, so that's left out.
+const symbol_run = `(?<![！？!?])((?<![か])[？?]|[！!])[！？!?]*`
+
 // English needs none of these, since its marks only count before a space.
 const japanese_protected_items: List<ProtectedItem> = [
   ProtectedItem { name: "decimal number", pattern: `\d．\d` },
   ProtectedItem { name: "file name", pattern: `\w．[a-zａ-ｚ]|[Ａ-Ｚ０-９]．[Ａ-Ｚ]` },
   ProtectedItem { name: "path", pattern: `\.\.?[/\\]` },
-  // These two take in the whole run, since a break could otherwise fall before its last mark.
-  ProtectedItem { name: "symbol's name", pattern: `[！？!?]+(マーク|ボタン|アイコン|キー)` },
-  ProtectedItem { name: "operator", pattern: `[！？!?]*([!！][=＝]|[!?][A-Za-z])` },
+  ProtectedItem { name: "symbol's name", pattern: symbol_run + "(マーク|ボタン|アイコン|キー)" },
+  // It's = after an exclamation mark, or a letter after a mark in ASCII.
+  ProtectedItem { name: "operator", pattern: symbol_run + `((?<![？?])[=＝]|(?<![！？])[A-Za-z])` },
 ]

@@ -242,3 +242,7 @@ test "a Japanese question ends before its answer" {
     "止めますか?|OKを押します。|動きますか？|ボタンを押します。|ヘルプは？キーで開きます。",
   )
 }
+
+test "a question after か still meets the exceptions" {
+  expect_breaks(japanese_rules(), each("動くか？と思います。", "「止めますか?OK」を押します。"))
+}
