@@ -51,6 +51,14 @@ fn long_runs_take_linear_time() {
         "<x/> ",
         "http://(a",
         "<a b=/",
+        "”あ",
+        "”？”",
+        "（]",
+        ".[1]",
+        "Fig.[1] ",
+        "※1 ",
+        "[1",
+        "no. <x/> ",
     ] {
         assert_segments(run, run.repeat(COUNT), 1);
     }
@@ -62,6 +70,16 @@ fn long_runs_take_linear_time() {
     for run in ["<!--", "<?あ", "<![CDATA["] {
         assert_segments(run, run.repeat(COUNT), COUNT + 1);
     }
+}
+
+#[test]
+fn long_sentence_ends_take_linear_time() {
+    let ending = |mark: &str, run: &str, rest: &str| mark.to_owned() + &run.repeat(COUNT) + rest;
+    assert_segments("last footnotes", ending("あ。", "※1", ""), 1);
+    assert_segments("notes", ending("あ。", "※1", "い。"), 2);
+    assert_segments("sups", ending("あ。", "<sup>1</sup>」", "い。"), 2);
+    assert_segments("digits", ending("Go.[", "1", "] Go."), 2);
+    assert_segments("question", ending("か", "？", "ボタン"), 2);
 }
 
 #[test]
