@@ -1,35 +1,12 @@
 # Notes
 
 ## Open questions
-The spec is a brief, so these were decided here. The owner may want them otherwise.
+These were decided here. The owner may want them otherwise.
 
-- **Which tags do the documents use?** They're taken to be XML or HTML, as in DITA and XLIFF.
-- **Should a line break end a segment?** Here it doesn't, since `<br/>` is also used to wrap one
-  sentence in a table's cell. So a heading with no break mark stays with the line after it.
-- **Should a quotation of several sentences be split?** Here it's kept whole, however long it is.
-- **What do the company's error codes look like?** The built-in rules guess at `E-1042.3` and
-  `ERR. 204`. The tool should add the real forms as protected items.
-- **Should the Japanese rules keep `No.` as an abbreviation?** Here they do, for `エラーNo. を控えます`.
-  So with them `No.` never ends a sentence, and before a part number it's explained as that
-  abbreviation. `no.`, `NO.`, `Nos.` and `nos.` are explained as the exception, as in English.
 - **Should `「` pair with the half-width `｣`?** Here it does. The owner named only round, square and
   curly brackets, but also said that a bracket's width never changes what it pairs with.
-
-An independent review tried the cases below. Each gives a poor split, shown by `|`, and was left
-because the cure depends on what the manuals are like.
-
-- **Is Japanese wrapped in the middle of a word?** A wrap is always a space, so `時間は3．` and `5秒` on
-  two lines are cut apart. Reading a wrap between Japanese characters as nothing would keep them
-  whole.
-- **Do the files use XLIFF 1.2's `<bpt>`, `<ept>` and `<ph>`, or DITA's `<fn>`?** Their content is
-  read as text, so `Stop.<ept>&lt;/b&gt;</ept> Go.` has no break, and a footnote is cut into the
-  sentences around it. The tool can add them as protected elements, and `pre` too. They aren't built
-  in, since DITA's `<ph>` holds ordinary text, and a footnote has to be translated.
-- **Should `＜…＞` be a pair?** Here it isn't.
-- **Is a straight quote after a letter or a digit an opening one?** Here it never is, for the sake
-  of `12"モニタ`, so `E101"過負荷です。|停止します。|"` is cut. Inside a quotation, `12"` or `users'` closes it.
-- **Should a label stay with its title?** Here it's `Figure 1. |Layout`, `図１．|構成` and `• 1. |Stop.`
-  But `Quantity: 1. Fit it.` is read as a list, and has no break.
+- **Should a footnote mark after a space stay with the last sentence?** Here it doesn't, since the
+  owner's rule says "with no space between". So `切ります。※1 ※2` gives `切ります。※1` and `※2`.
 
 ## Rules that must always hold
 1. **Nothing is lost.** Joining the segments and removing the added tags gives back the paragraph,
@@ -38,8 +15,8 @@ because the cure depends on what the manuals are like.
    No tag or protected element is cut in two.
 3. **No character is cut in two,** whether it's several bytes, an entity or a letter with an accent.
 4. **No protected item is cut in two,** however the source is wrapped.
-5. **An exception always beats a general rule,** in whatever order the rules are listed, and whatever
-   footnote marks stay with the sentence there.
+5. **An exception always beats a general rule,** in whatever order the rules are listed, and
+   whatever footnote marks stay with the sentence there.
 6. **No quotation or bracketed passage is cut in two.** Outside a protected item, a bracket's width
    never changes what it pairs with under the built-in rules.
 7. **Every sentence end is a break unless a rule holds it back,** and is explained either way, with
@@ -62,8 +39,7 @@ because the cure depends on what the manuals are like.
   `x<y and y>z` has a tag in it, so a literal `<` should be written `&lt;`.
 - A name has letters, numerals, underscores, hyphens, middle dots, `.` and `:`. With other
   punctuation in it, such as `。`, it's text.
-- As in HTML, an attribute's value needs no quotes, and then a `/` at its end is part of it. A quote
-  with no partner, as in `<a title=it's>`, makes the tag text.
+- As in HTML, an attribute's value needs no quotes, and then a `/` at its end is part of it.
 - A tag with no partner stays where it is, and isn't closed or reopened. Where two elements cross,
   the one that closes first is paired.
 - An opening tag with no partner, an empty element, CDATA and an unknown entity each count as a
@@ -86,6 +62,7 @@ because the cure depends on what the manuals are like.
 - A run goes on past a footnote mark that stays, so `「完了。」<sup>1</sup>。` is one sentence end.
 - Straight after a mark that needs no space, a `sup` can also be what an exception looks for next,
   so `Ｒｅｆ．<sup>3</sup>に示す` has no break.
+- A question or exclamation mark before `は` is only a symbol at the start of a sentence.
 - A mark at the very end of a protected item doesn't end a sentence either.
 - An abbreviation such as `e.g.` never ends a sentence, even where its author meant it to.
 - One such as `p.`, `max.` or `ERR.` doesn't end a sentence before a number, in ASCII or full width.
@@ -97,6 +74,7 @@ because the cure depends on what the manuals are like.
 
 **Brackets**
 - A bracket with no partner encloses nothing, and nor does one in a protected item.
+- An explanation shows two brackets as they're written, as in `（…)`.
 - A web address takes in brackets only in pairs, one deep, and ends before any other bracket.
 - A mark just inside a closing quote can end the sentence around it. One just inside a closing
   parenthesis only ends a sentence that began with that parenthesis.

@@ -65,6 +65,11 @@ back, so the order of the rules never changes the segments.
 | `protected_items` | Patterns for text that's never split, such as error codes |
 | `protected_elements` | Elements that are never split, such as `code` |
 | `line_break_elements` | Elements that count as space, such as `br` |
+| `pairs_loosely` | Whether brackets pair across widths, and `”` with `”`, as below |
+| `keeps_footnote_marks` | Whether a footnote mark stays with its sentence, as below |
+
+The last two are on in the built-in rules, and off in `Rules::default()`. Write rules of your own as
+`Rules { marks, ..Default::default() }`.
 
 Rules see the text as a reader does. Formatting is invisible, `&quot;` is `"` and `<br/>` is `\n`. A
 picture or a protected element is one character, U+FFFC. A run of ordinary spaces, tabs and new
@@ -78,14 +83,60 @@ before isn't in that one set. Other lookaround, flags, back references, `\<` and
 and so are `[`, `&&`, `--` and `~~` in a set, unless they're escaped. So is a pattern with groups
 over 32 deep, or over 100,000 parts once its counts are written out.
 
-In both languages, a sentence goes on after the whole word `No.`, `no.`, `NO.`, `Nos.` or `nos.` if
-the next word has a digit in it, as in `Part No. A05B-1234`. That word is the run of ASCII letters,
-digits and hyphens after the spaces. The text can't always tell a number from an answer, so
-`No. J1 is locked.` stays in one piece even where "No." is an answer.
-
 With the built-in rules, time is in proportion to the paragraph and its segments, and 5 MB takes
 about a second. An exception of your own with `.*` may reread the paragraph at each mark. Each
 segment has a copy of every open tag, so split untrusted text inside `stet::Limits::new().memory(…)`.
+
+## The built-in rules and their limits
+The text can't always settle a break, so these rules are simple. A `|` shows where they split.
+
+**Brackets.** A round, square, curly or corner bracket pairs with its partner in either width, as in
+`（別売)`. A `”` with no `“` to close pairs with another `”`, and opens or closes where a straight `"`
+would. A quotation stays whole however long it is.
+- A stray `1)` closes the parenthesis around it, in either width: `（手順1)です。|次です。）`.
+- `"` and `”` open nothing after a letter or a digit, for the sake of `12”モニタ`, so
+  `E101"過負荷です。|停止します。"` is cut. Inside a quotation, `12"` or `users'` closes it.
+- `”。”` is read as a quoted symbol even where both quotes close, so `“画面の“はい”。”次です。` has no
+  break.
+- `＜…＞` is no pair.
+
+**Footnote marks.** One is a `sup` element, or digits that are in square brackets or follow `*` or
+`※`, in either width. Those straight after a break mark stay with its sentence, before or after its
+closing brackets, and exceptions look past them. The break is explained at its break mark. After a
+mark that needs no space, such as `。`, only `sup` counts, unless the paragraph has only footnote marks
+and spaces left.
+- A period still needs its space, so `Stop.[1]Go.` has no break.
+- `※1` after `。` is taken to begin a note, even in `切ります。|※1次に開けます。`
+- Any `sup` counts, even in `測ります。<sup>14</sup>|Cを使います。`
+- `[1,2]`, `[a]`, `¹` and a bare `*` don't count, so `Stop.[1,2] Go.` has no break. Nor has
+  `See https://a.jp.[1] Go.`, where the address takes in the `.[1]`.
+
+**Numbers.** A sentence goes on after the whole word `No.`, `no.`, `NO.`, `Nos.` or `nos.` before code,
+a variable, a cross reference or a picture. It also does if the next word has a digit in it, as in
+`Part No. A05B-1234`. That word is the run of ASCII letters, digits and hyphens after the spaces.
+- `No. J1 is locked.` and `No. <code>ls</code> shows it.` stay whole even where "No." is an answer.
+- As after `p.`, markup with no space before it is part of the ending: `Use No.<ph/> |USB cables.`
+- The Japanese rules also have `No.` as an abbreviation, so there it never ends a sentence, and is
+  explained as that.
+- A label is its own segment, as in `Figure 1. |Layout` and `図１．|構成`, so that renumbering doesn't
+  spoil its title's match. So is `• 1.`, but `Quantity: 1. Fit it.` is read as a list, and has no
+  break.
+- The error codes are a guess at `E-1042.3` and `ERR. 204`. Add your own as protected items.
+
+**Questions.** In Japanese, `？` or `！` is a symbol before `マーク`, `ボタン`, `アイコン` or `キー`, and
+`!=`, `!READY` and `?A` are operators. A run of marks that starts with a question mark straight after
+`か` is neither.
+- A question without `か` still runs into such an answer, as in `止める?OKを押します。`
+- `か` may also mean "or", so `ヘルプか？|キーを押します。` is cut.
+- The exceptions still apply, so `止めますか?okを押します。` goes on at its lower-case word.
+
+**Markup and wraps.** Tags are XML or HTML.
+- `<br/>` is a space and ends no segment, so a heading with no mark stays with the line after it.
+- The content of DITA's `<fn>` and of XLIFF 1.2's `<bpt>`, `<ept>` and `<ph>` is read as text, so
+  `Stop.<ept>&lt;/b&gt;</ept> Go.` has no break. You can add them as protected elements.
+- A tag with a quote that has no partner, such as `<a title=it's>`, is text.
+- A wrap is a space even inside a Japanese word or number, so `時間は3．` and `5秒` on two lines are cut
+  apart.
 
 ## What's proved
 These hold for any rules and any paragraph, whenever `split` returns. The claims are at the top of
@@ -102,18 +153,20 @@ These hold for any rules and any paragraph, whenever `split` returns. The claims
   is wrapped. Recognizing an entity, and which code points make up one character, are only tested.
 - **No break falls inside any match of a protected item,** whether it's built in or your own.
 - **An exception or an abbreviation always stops the break** at a sentence end where it matches. In
-  a run such as `?!`, it has to match at the last mark. The capitalized form of an abbreviation is
-  only tested.
+  a run such as `?!`, it has to match at the last mark. An exception is matched without the footnote
+  marks that were found to stay. The capitalized form of an abbreviation is only tested.
+- **No break falls in a footnote mark that was found to stay, or just before it.** Finding those
+  marks, and all of each one, is only tested.
 - **No break falls between two brackets that are properly nested,** whatever stray ones are around
   them, nor between any others that were paired. A bracket in a protected item doesn't count.
   Whether a straight quote opens or closes, or is an apostrophe or an inch sign, is a guess that's
-  only tested.
+  only tested. So are which brackets are one another's other width, and when a `”` opens.
 - **No break mark is overlooked.** Each one that has a sentence after it is explained, at itself or
   at a later mark in its run. There's a break there if no rule holds it back, and there's none
-  anywhere else. A run has only marks, closing brackets, accents and pictures in it. Just where it
-  stops is only tested, so it isn't proved that `?!` stays together, or that `。` doesn't take in a
-  mark that starts the next sentence. Nor is a mark that's only a later part of another character
-  covered.
+  anywhere else. A run has only marks, closing brackets, footnote marks, accents and pictures in it.
+  Just where it stops is only tested, so it isn't proved that `?!` stays together, or that `。`
+  doesn't take in a mark that starts the next sentence. Nor is a mark that's only a later part of
+  another character covered.
 - **Each explanation is true.** Its offset is where its mark starts, and a break's mark is in the
   segment that it ends. The rule that a held mark names does apply there. The wording, and which
   rule is named if several apply, are only tested.
@@ -145,10 +198,13 @@ proved.
 - Generated scraps of markup check that an added tag doesn't merge with a stray `<` beside it.
 - Generated wraps, with indents and tags, check that wrapping changes no break or explanation, and
   cuts no protected item or abbreviation.
-- Generated words check when a sentence goes on after `No.`.
+- Generated words check when a sentence goes on after `No.`, and generated runs of marks when a
+  question ends.
+- Generated brackets check that their widths change no break, and that a lone `”` pairs as `"` does.
+- Generated footnote marks check that they stay whole, and change no break or explanation.
 - Generated names and attributes, in XML and HTML, check that a tag is closed and reopened.
 - Generated sets check that syntax from other regex engines is refused, and not misread.
 - Nothing proves that the built-in rules find the right sentences. They're tried on sentences
-  written or generated for the tests, and not on real manuals. NOTES.md lists the known poor splits.
+  written or generated for the tests, and not on real manuals. The known poor splits are above.
 - Rules that can't work are refused, and others accepted, in examples.
 - test/hosts.sh runs the Rust tests, which include threads and paragraphs of several megabytes.

@@ -246,3 +246,36 @@ test "a Japanese question ends before its answer" {
 test "a question after か still meets the exceptions" {
   expect_breaks(japanese_rules(), each("動くか？と思います。", "「止めますか?OK」を押します。"))
 }
+
+test "the simple rules have the limits that README.md gives" {
+  expect_breaks(
+    japanese_rules(),
+    each(
+      "（手順1)です。|次です。）",
+      `E101"過負荷です。|停止します。"が出ます。`,
+      "E101”過負荷です。|停止します。”が出ます。",
+      "“画面の“はい”。”次です。",
+      "＜停止。|確認＞",
+      "測ります。<sup>14</sup>|Cを使います。",
+      "切ります。|※1次に開けます。",
+      "止める?OKを押します。",
+      "ヘルプか？|キーを押します。",
+      "止めますか?okを押します。",
+      "時間は3．\n|5秒です。",
+      "図１．|構成",
+    ),
+  )
+  expect_breaks(
+    english_rules(),
+    each(
+      "Stop.[1,2] Go.",
+      "Stop.[1]Go.",
+      "See https://a.jp.[1] Go.",
+      "Is it on? |No. <code>ls</code> shows it.",
+      "Use No.<ph/> |USB cables.",
+      "Stop.<ept>&lt;/b&gt;</ept> Go.",
+      "Figure 1. |Layout",
+      "Quantity: 1. Fit it.",
+    ),
+  )
+}
