@@ -84,7 +84,7 @@ and so are `[`, `&&`, `--` and `~~` in a set, unless they're escaped. So is a pa
 over 32 deep, or over 100,000 parts once its counts are written out.
 
 With the built-in rules, time is in proportion to the paragraph and its segments, and 5 MB takes
-about a second. An exception of your own with `.*` may reread the paragraph at each mark. Each
+a second or two. An exception of your own with `.*` may reread the paragraph at each mark. Each
 segment has a copy of every open tag, so split untrusted text inside `stet::Limits::new().memory(…)`.
 
 ## The built-in rules and their limits

@@ -345,5 +345,6 @@ fn Survey.is_excepted(
   (exception.after.matches_edge(@prose.between(candidate.next, @reading.chars.size))
       or (may_be_sequel and exception.after.matches_edge(@reading.chars[candidate.mark + 1..])))
     and (exception.before.matches_edge(@prose.between(sentence_start, candidate.mark + 1))
-      or exception.before.matches_edge(@prose.between(sentence_start, candidate.end)))
+      or (candidate.end > candidate.mark + 1
+        and exception.before.matches_edge(@prose.between(sentence_start, candidate.end))))
 }
