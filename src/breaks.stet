@@ -193,6 +193,8 @@ fn Survey.candidate_at(self, first: Size, first_rule: BreakMark, compiled: Compi
   var rule = first_rule, mark = first, end = @end_with_footnotes(first)
   while end < chars.size and @protected_by[mark] is none and @protected_by[end] is none {
     invariant first <= mark < end <= chars.size and @reading.is_boundary(end)
+
+    // `mark` is the run's last mark so far, and the run has only what can trail its first.
     invariant compiled.roles.get(chars[mark]) == :mark(rule)
     invariant every at in first + 1..end { can_trail(@reading, at, compiled) }
     invariant every at in mark + 1..end { not is_mark(@reading, at, compiled) }
