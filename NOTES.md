@@ -3,16 +3,22 @@
 ## Open questions
 These were decided here. The owner may want them otherwise.
 
-- **Should `「` pair with the half-width `｣`?** Here it does. The owner named only round, square and
-  curly brackets, but also said that a bracket's width never changes what it pairs with.
-- **Should a footnote mark after a space stay with the last sentence?** Here it doesn't, since the
-  owner's rule says "with no space between". So `切ります。※1 ※2` gives `切ります。※1` and `※2`.
+- **Should formatting that only wraps a block be left out of the sentence beside it?** Here it
+  isn't, since the owner puts formatting between segments only in a stretch that has no text. So
+  `Go.<b><p>Stop.</p></b>` gives `Go.<b></b>` and `<b>Stop.</b>`.
+- **Does an accent at the start of a stretch belong to the letter before the block's tag?** Here it
+  doesn't, since each stretch is a paragraph of its own. So `<td>ｶ</td><td>ﾞ</td>` is two characters
+  and two segments.
 
 ## Rules that must always hold
+A block's tags divide a paragraph into stretches. Rules 3 to 9 are about each stretch, and each
+note's content, as a paragraph of its own.
+
 1. **Nothing is lost.** Joining the segments and removing the added tags gives back the paragraph,
-   byte for byte.
+   byte for byte, with its notes. The translator sees each character of its text, other than spaces,
+   in exactly one segment.
 2. **No segment has broken formatting.** If the paragraph's tags are balanced, so are each segment's.
-   No tag or protected element is cut in two.
+   No tag, protected element or note is cut in two.
 3. **No character is cut in two,** whether it's several bytes, an entity or a letter with an accent.
 4. **No protected item is cut in two,** however the source is wrapped.
 5. **An exception always beats a general rule,** in whatever order the rules are listed, and
@@ -24,14 +30,19 @@ These were decided here. The owner may want them otherwise.
 8. **Wrapping doesn't matter.** Wrapping a line at a single space between two words, with any
    indent, never changes which marks end a sentence.
 9. **No footnote mark that stays with its sentence is cut in two.**
+10. **Text splits alike wherever it stands.** If it has balanced tags and isn't blank, it gives the
+    same segments and reasons in a block or a note as it does alone, apart from offsets, the
+    formatting around it, and notes inside notes.
+11. **A note never moves a break.** Putting one between two characters never changes which marks end
+    the sentences around it.
 
 ## Other rules that a user would notice
 **Segments**
 - A blank paragraph gives one segment, whose text is empty.
 - The spaces at a paragraph's start and end are left outside its segments, even if a protected item
   matches them, since that isn't a break.
-- A formatting tag is always in a segment, so the first segment of `<b>Stop. </b>Wait.` keeps its
-  space.
+- A formatting tag is always in a segment, unless it's in a blank stretch beside a block's tag. So
+  the first segment of `<b>Stop. </b>Wait.` keeps its space.
 - A reopened tag is an exact copy, so its `id` is in several segments.
 
 **Tags**
@@ -44,7 +55,16 @@ These were decided here. The owner may want them otherwise.
   the one that closes first is paired.
 - An opening tag with no partner, an empty element, CDATA and an unknown entity each count as a
   picture does. Comments are invisible.
-- Block elements such as `<p>` are just formatting, so the tool has to pass one paragraph at a time.
+
+**Blocks and notes**
+- Their tags pair as any others do, so in `<p>a<fn>b</p>c</fn>` the `fn` has no partner.
+- A note's tag with no partner is like any other stray tag, even inside a note.
+- A stretch with a picture or a note in it isn't blank. `<b></b>` is a picture, and `<br/>` a space.
+- If blocks leave no segment, the empty one is at the paragraph's end, and reopens nothing.
+- A note after a stretch's last sentence stays with it, even after a space.
+- Formatting that holds only a note, as in `<b><fn>a</fn></b>`, isn't a picture.
+- An empty note has one empty segment, as a blank paragraph does.
+- An explanation or a refusal gives an element's name in lower case.
 
 **Wrapped lines**
 - A new line is LF, CR or both. An entity such as `&#10;` or `&#32;` counts as what it stands for.
@@ -53,12 +73,13 @@ These were decided here. The owner may want them otherwise.
 
 **Break marks**
 - A run such as `?!` or `。」` is one sentence end. Its last mark decides, and is the one explained.
-  The mark that ends the paragraph isn't explained.
+  The mark that ends a paragraph, a stretch or a note isn't explained.
 - A run stops before a protected item. Another kind of mark straight after a single `。` starts the
   next sentence, as in `押します。？は任意の文字です。`, unless the paragraph has only marks left.
 - A no-break space alone isn't the space that a period needs.
 - A picture or code between a period and its space stays with that sentence. After `。`, it starts
   the next one.
+- A footnote mark after a space doesn't stay, so `切ります。※1 ※2` gives `切ります。※1` and `※2`.
 - A run goes on past a footnote mark that stays, so `「完了。」<sup>1</sup>。` is one sentence end.
 - Straight after a mark that needs no space, a `sup` can also be what an exception looks for next,
   so `Ｒｅｆ．<sup>3</sup>に示す` has no break.
@@ -86,3 +107,5 @@ These were decided here. The owner may want them otherwise.
 **Compiling**
 - Rules are refused if a character has two meanings, a space is a mark or a bracket, or an
   abbreviation has no break mark in it.
+- They're also refused if an element is more than one of a line break, a block and a note, unless
+  it's protected too. A name may be repeated in one list.
