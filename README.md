@@ -130,6 +130,10 @@ a variable, a cross reference or a picture. It also does if the next word has a 
 - `か` may also mean "or", so `ヘルプか？|キーを押します。` is cut.
 - The exceptions still apply, so `止めますか?okを押します。` goes on at its lower-case word.
 
+**Screen text.** `uicontrol`, `wintitle` and `msgph` are protected elements, as `code` is.
+- A mark at the very end of one ends no sentence, so `<msgph>異常です。</msgph>次に止めます。` has no
+  break.
+
 **Markup and wraps.** Tags are XML or HTML.
 - `<br/>` is a space and ends no segment, so a heading with no mark stays with the line after it.
 - The content of DITA's `<fn>` and of XLIFF 1.2's `<bpt>`, `<ept>` and `<ph>` is read as text, so

@@ -111,8 +111,11 @@ const loose_brackets: List<BracketPair> = [
 
 const english_brackets: List<BracketPair> = shared_brackets + [quotation('\'', '\'')]
 
-// From HTML and DITA. A superscript is here so that it's read as one footnote mark.
-const protected_elements: List<Text> = ["code", "kbd", "samp", "sup", "codeph", "filepath"]
+// From HTML and DITA. A superscript is here so that it's read as one footnote mark. The last three
+// quote a screen, whose marks aren't the sentence's.
+const protected_elements: List<Text> = [
+  "code", "kbd", "samp", "sup", "codeph", "filepath", "uicontrol", "wintitle", "msgph",
+]
 
 // Unlike "min.", these hardly ever end a sentence before markup.
 const reference_words =

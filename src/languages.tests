@@ -279,3 +279,13 @@ test "the simple rules have the limits that README.md gives" {
     ),
   )
 }
+
+test "screen text is never split, and a mark at its end ends no sentence" {
+  language = each(english_rules(), japanese_rules())
+  name = each("uicontrol", "wintitle", "msgph")
+  expect_breaks(
+    language,
+    "Press <{name}>Save? Yes. No.</{name}> Twice. |<{name}>OK</{name}> shows.",
+  )
+  expect_breaks(japanese_rules(), "<{name}>保存しますか？</{name}>で止めます。|次です。")
+}
