@@ -9,8 +9,9 @@ import ./src/pattern_syntax { Node }
 import ./src/reading { Reading }
 import ./src/rules { Compiled, CompiledItem, RuleError, Rules }
 import ./src/segments { Segment }
-import ./src/source { Source, is_outside_markup }
+import ./src/source { Source }
 import ./src/spans
+import ./src/structure { Stretch, is_outside_markup }
 import ./src/tags { Markup }
 
 part src/promises, src/laws, src/proofs/splitter
@@ -46,7 +47,8 @@ export fn Splitter.split(self, paragraph: Str) -> Split {
   }
 
   // No segment starts or ends inside a character.
-  spec written = Source.read(Markup.new(paragraph), @compiled.elements)
+  spec written =
+    Source.read(Markup.new(paragraph), @compiled.elements, Stretch.whole(Markup.new(paragraph)))
   claim every segment in result.segments {
     not written.is_inside_character(segment.start)
       and not written.is_inside_character(segment.end())
@@ -97,9 +99,12 @@ export fn Splitter.split(self, paragraph: Str) -> Split {
 
 fn Splitter.survey(self, markup: Markup) -> Survey {
   claim result.is_by(@compiled)
-  claim identical(result.reading.source, Source.read(markup, @compiled.elements))
+  claim identical(
+    result.reading.source,
+    Source.read(markup, @compiled.elements, Stretch.whole(markup)),
+  )
 
-  breaks.survey(reading.read(markup, @compiled.elements), @compiled)
+  breaks.survey(reading.read(markup, @compiled.elements, Stretch.whole(markup)), @compiled)
 }
 
 fn carry_out(decisions: [Decision], markup: Markup, survey: Survey) -> Split {
@@ -127,7 +132,7 @@ fn carry_out(decisions: [Decision], markup: Markup, survey: Survey) -> Split {
 
   endings = decisions.filter(decision => decision.hold is none).map(decision => decision.candidate)
   Split {
-    segments: segments.cut(markup, spans.find_spans(markup.text, survey.reading, endings)),
+    segments: segments.cut(markup, spans.find_spans(survey.reading, endings)),
     breaks: endings.map(ending => Break.at(ending, survey)),
     held: held_marks(decisions, survey),
   }

@@ -1,4 +1,5 @@
 import ./rules { Exception, ProtectedItem, Rules }
+import ./structure { Stretch }
 import ./tags
 
 const sample_rules = Rules {
@@ -24,7 +25,8 @@ const sample_rules = Rules {
 // Shows the text with a | at each break, and the kind of each hold in square brackets.
 fn decided(paragraph: Str, language: Rules = sample_rules) -> Text {
   compiled = rules.compile(language)
-  text = reading.read(tags.Markup.new(paragraph), compiled.elements)
+  markup = tags.Markup.new(paragraph)
+  text = reading.read(markup, compiled.elements, Stretch.whole(markup))
   var shown = copy paragraph
   for decision in reverse survey(text, compiled).decide(compiled) {
     shown.insert(

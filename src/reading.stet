@@ -2,7 +2,8 @@
 // source's Chars, except that a wrap, which is a run of ordinary spaces and tabs with a new line in
 // it, is one space.
 
-import ./source { Elements, Source, placeholder }
+import ./source { Source, placeholder }
+import ./structure { Elements, Stretch }
 import ./tags { Markup }
 
 // Positions in a Reading count its Chars, and not bytes.
@@ -115,10 +116,11 @@ pub spec fn Reading.end_of(self, at: Size) -> Size {
   @source.origins[@first_origins[at + 1] - 1].end
 }
 
-pub fn read(markup: Markup, elements: Elements) -> Reading {
-  claim identical(result.source, Source.read(markup, elements))
+pub fn read(markup: Markup, elements: Elements, stretch: Stretch) -> Reading {
+  proved require stretch.fits(markup, elements)
+  claim identical(result.source, Source.read(markup, elements, stretch))
 
-  merge_wraps(Source.read(markup, elements))
+  merge_wraps(Source.read(markup, elements, stretch))
 }
 
 fn merge_wraps(take source: Source) -> Reading {

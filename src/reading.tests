@@ -1,8 +1,12 @@
 import ./source { placeholder }
 
+fn sample_elements() -> Elements {
+  Elements { protected: Set.of(["code"]), line_breaks: Set.of(["br"]) }
+}
+
 fn reading_of(paragraph: Str) -> Reading {
-  elements = Elements { protected: Set.of(["code"]), line_breaks: Set.of(["br"]) }
-  read(Markup.new(paragraph), elements)
+  markup = Markup.new(paragraph)
+  read(markup, sample_elements(), Stretch.whole(markup))
 }
 
 // Shows a placeholder as *.
@@ -64,4 +68,11 @@ test "an accent goes with its character, even past a tag" {
 test "each named entity is the character that HTML gives it" {
   expect seen("&amp;&lt;&gt;&quot;&apos;&lsquo;&rsquo;&ldquo;&rdquo;&hellip;") == "&<>\"'‘’“”…"
   expect seen("&nbsp;&ensp;&emsp;&thinsp;") == "\u{a0}\u{2002}\u{2003}\u{2009}"
+}
+
+test "a stretch is read without what's around it, and its offsets are the paragraph's" {
+  stretch = Stretch { start: 4, end: 13, first_tag: 1, end_tag: 3 }
+  found = read(Markup.new("a<p>b<b>c</b></p>d"), sample_elements(), stretch)
+  expect found.chars == ['b', 'c']
+  expect [0, 1, 2].map(at => found.source.offset(at)) == [4, 5, 13]
 }

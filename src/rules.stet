@@ -2,7 +2,7 @@
 
 import unicode
 import ./pattern { Direction, Pattern }
-import ./source { Elements }
+import ./structure { Elements }
 
 // A character that can end a sentence.
 pub data BreakMark {

@@ -1,14 +1,12 @@
-// Reads a paragraph's source as Chars, and notes which bytes each came from. Formatting is
+// Reads a stretch of a paragraph as Chars, and notes which bytes each came from. Formatting is
 // invisible, an entity is the character that it stands for, and a picture is a placeholder.
 
 import unicode
+import ./structure { Elements, Stretch, is_outside_markup }
 import ./tags { Markup, Tag }
 
 // Stands for something that the rules can't look into, such as a picture or a piece of code.
 pub const placeholder: Char = '\u{fffc}'
-
-// The names of the elements that aren't just formatting, in lower case.
-pub data Elements { protected: Set<Text>, line_breaks: Set<Text> }
 
 // Where a Char of the source is, in the paragraph's bytes.
 pub data Origin {
@@ -20,6 +18,7 @@ pub data Origin {
 
 // An index in a Source counts its Chars, and not bytes.
 pub type Source {
+  pub readonly stretch: Stretch,
   pub readonly chars: List<Char>,
   // Whether each Char goes on with the character before it, as an accent does.
   pub readonly continues: List<Bool>,
@@ -34,6 +33,9 @@ pub type Source {
     superscripts.size == chars.size,
     origins.size == chars.size
   claim are_in_order(@origins)
+  claim every origin in @origins {
+    @stretch.start <= origin.start and origin.tags_end <= @stretch.end
+  }
 
 spec fn are_in_order(origins: [Origin]) -> Bool {
   every j, origin in origins {
@@ -42,21 +44,9 @@ spec fn are_in_order(origins: [Origin]) -> Bool {
   }
 }
 
-// The byte offset isn't inside a tag, or inside an element that's protected.
-pub spec fn is_outside_markup(offset: Int, markup: Markup, elements: Elements) -> Bool {
-  every index, tag in markup.tags {
-    not (tag.start < offset < tag.end)
-      and if tag.kind is :opening
-          and elements.protected.has(tag.name)
-          and markup.partner(index) is some(closer) {
-            not (tag.start < offset < closer.end)
-          }
-  }
-}
-
-// Each byte up to `end` is in a tag, or is where one of the Chars came from.
-spec fn skip_only_tags(origins: [Origin], markup: Markup, end: Int) -> Bool {
-  every at in 0..end {
+// Each byte from `start` to `end` is in a tag, or is where one of the Chars came from.
+spec fn skip_only_tags(origins: [Origin], markup: Markup, start: Int, end: Int) -> Bool {
+  every at in start..end {
     (any origin in origins { origin.start <= at < origin.end })
       or any tag in markup.tags { tag.start <= at < tag.end }
   }
@@ -91,12 +81,13 @@ pub fn Source.is_ordinary_space(self, at: Size) -> Bool {
 // Returns the byte offset for a cut before the Char with this index, which is after the closing
 // tags there and before the opening ones.
 pub fn Source.offset(self, at: Size) -> Size {
-  if at == 0 { 0 } else { @origins[at - 1].tags_end }
+  if at == 0 { @stretch.start } else { @origins[at - 1].tags_end }
 }
 
 // The byte offset is where a cut goes between two characters, or at an end.
 pub spec fn Source.is_cut(self, offset: Int) -> Bool {
-  offset == 0 or any at in 1..@chars.size + 1 { @is_boundary(at) and @offset(at) == offset }
+  offset == @stretch.start
+    or any at in 1..@chars.size + 1 { @is_boundary(at) and @offset(at) == offset }
 }
 
 // The byte offset is among the bytes that spell one Char, or is between a Char and its accent.
@@ -115,26 +106,28 @@ type Scan {
   origins: List<Origin> = [],
 }
 
-pub fn Source.read(markup: Markup, elements: Elements) -> Source {
-  claim every origin in result.origins {
-    origin.tags_end <= markup.text.size and is_outside_markup(origin.tags_end, markup, elements)
-  }
-
-  claim skip_only_tags(result.origins, markup, markup.text.size)
+pub fn Source.read(markup: Markup, elements: Elements, stretch: Stretch) -> Source {
+  proved require stretch.fits(markup, elements)
+  claim result.stretch == stretch
+  claim every origin in result.origins { is_outside_markup(origin.tags_end, markup, elements) }
+  claim skip_only_tags(result.origins, markup, stretch.start, stretch.end)
   claim are_spelled(result.chars, result.origins, markup.text)
   claim result.continues == find_continuations(result.chars)
 
   paragraph = markup.text
-  var scan = Scan {}, at: Size = 0
-  for index, tag in markup.tags {
-    invariant at <= paragraph.size and is_outside_markup(at, markup, elements)
+  var scan = Scan {}, at = stretch.start
+  for index in stretch.first_tag..stretch.end_tag {
+    invariant stretch.start <= at <= stretch.end and is_outside_markup(at, markup, elements)
     invariant every i in 0..index { markup.tags[i].end <= at }
-    invariant are_in_order(scan.origins) and skip_only_tags(scan.origins, markup, at)
+    invariant are_in_order(scan.origins) and skip_only_tags(scan.origins, markup, stretch.start, at)
     invariant are_spelled(scan.chars, scan.origins, paragraph)
     invariant every origin in scan.origins {
-      origin.tags_end <= at and is_outside_markup(origin.tags_end, markup, elements)
+      stretch.start <= origin.start
+        and origin.tags_end <= at
+        and is_outside_markup(origin.tags_end, markup, elements)
     }
 
+    tag = markup.tags[index]
     if tag.start < at { continue }  // It's inside an element that was read as a whole.
 
     scan.add_text(paragraph, at, tag.start)
@@ -149,10 +142,10 @@ pub fn Source.read(markup: Markup, elements: Elements) -> Source {
     }
   }
 
-  scan.add_text(paragraph, at, paragraph.size)
-  scan.attach_tags(paragraph.size)
+  scan.add_text(paragraph, at, stretch.end)
+  scan.attach_tags(stretch.end)
   Scan { chars, new_lines, superscripts, origins } = take scan
-  Source { continues: find_continuations(chars), chars, new_lines, superscripts, origins }
+  Source { stretch, continues: find_continuations(chars), chars, new_lines, superscripts, origins }
 }
 
 // If the tag begins something that's read as one Char, returns where that ends. An opening tag

@@ -30,11 +30,12 @@ pub spec fn latest_start(text: Reading) -> Int {
 }
 
 // Returns the bytes of each segment, of which there's one more than there are breaks.
-pub fn find_spans(paragraph: Str, text: Reading, endings: [Candidate]) -> List<Span> {
+pub fn find_spans(text: Reading, endings: [Candidate]) -> List<Span> {
   proved require every ending in endings { breaks.is_well_placed(ending, text) }
   claim result.size == endings.size + 1 and result[0].start <= latest_start(text)
   claim every span in result {
-    text.source.is_cut(span.start) and (text.source.is_cut(span.end) or span.end == paragraph.size)
+    text.source.is_cut(span.start)
+      and (text.source.is_cut(span.end) or span.end == text.source.stretch.end)
   }
 
   claim every at in 0..text.source.chars.size { is_space_or_kept(text.source, at, result) }
@@ -42,7 +43,8 @@ pub fn find_spans(paragraph: Str, text: Reading, endings: [Candidate]) -> List<S
     is_cut_after(ending, text, result[i].end) and is_cut_after(ending, text, result[i + 1].start)
   }
 
-  if text.chars.is_empty() { return [Span { start: 0, end: paragraph.size }] }
+  stretch = text.source.stretch
+  if text.chars.is_empty() { return [Span { start: stretch.start, end: stretch.end }] }
 
   proof reading.spaces_are_the_sources(text, 0, text.skip_space(0))
   var spans = List<Span>()

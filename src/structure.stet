@@ -1,0 +1,38 @@
+// Says which parts of a paragraph are split on their own.
+
+import ./tags { Markup }
+
+// The names of the elements that aren't just formatting, in lower case.
+pub data Elements { protected: Set<Text>, line_breaks: Set<Text> }
+
+// A part of a paragraph that's split as a paragraph of its own. `start` and `end` count bytes, and
+// its tags are those from index `first_tag` up to `end_tag`.
+pub data Stretch { start: Size, end: Size, first_tag: Size, end_tag: Size }
+
+pub fn Stretch.whole(markup: Markup) -> Stretch {
+  Stretch { start: 0, end: markup.text.size, first_tag: 0, end_tag: markup.tags.size }
+}
+
+// It has just the tags among its bytes, and cuts nothing that has to stay whole.
+pub spec fn Stretch.fits(self, markup: Markup, elements: Elements) -> Bool {
+  @start <= @end <= markup.text.size
+    and @first_tag <= @end_tag <= markup.tags.size
+    and is_outside_markup(@start, markup, elements)
+    and is_outside_markup(@end, markup, elements)
+    and every index, tag in markup.tags {
+      (if index < @first_tag { tag.end <= @start } else { @start <= tag.start })
+        and if index < @end_tag { tag.end <= @end } else { @end <= tag.start }
+    }
+}
+
+// The byte offset isn't inside a tag, or inside an element that's protected.
+pub spec fn is_outside_markup(offset: Int, markup: Markup, elements: Elements) -> Bool {
+  every index, tag in markup.tags {
+    not (tag.start < offset < tag.end)
+      and if tag.kind is :opening
+          and elements.protected.has(tag.name)
+          and markup.partner(index) is some(closer) {
+            not (tag.start < offset < closer.end)
+          }
+  }
+}
