@@ -13,6 +13,7 @@ export fn english_rules() -> Rules {
     protected_items: shared_protected_items,
     protected_elements,
     line_break_elements: ["br"],
+    block_elements,
     pairs_loosely: true,
     keeps_footnote_marks: true,
   }
@@ -28,6 +29,7 @@ export fn japanese_rules() -> Rules {
     protected_items: shared_protected_items + japanese_protected_items,
     protected_elements,
     line_break_elements: ["br"],
+    block_elements,
     pairs_loosely: true,
     keeps_footnote_marks: true,
   }
@@ -115,6 +117,13 @@ const english_brackets: List<BracketPair> = shared_brackets + [quotation('\'', '
 // quote a screen, whose marks aren't the sentence's.
 const protected_elements: List<Text> = [
   "code", "kbd", "samp", "sup", "codeph", "filepath", "uicontrol", "wintitle", "msgph",
+]
+
+const block_elements: List<Text> = [
+  "p", "div", "section", "title", "h1", "h2", "h3", "h4", "h5", "h6", "note",
+  "ul", "ol", "li", "dl", "dlentry", "dt", "dd", "steps", "step", "cmd", "info",
+  "table", "tgroup", "colspec", "thead", "tbody", "tr", "row", "td", "th", "entry",
+  "index-sort-as",
 ]
 
 // Unlike "min.", these hardly ever end a sentence before markup.

@@ -1,7 +1,7 @@
 import ./source { placeholder }
 
 fn sample_elements() -> Elements {
-  Elements { protected: Set.of(["code"]), line_breaks: Set.of(["br"]) }
+  Elements { protected: Set.of(["code"]), line_breaks: Set.of(["br"]), blocks: Set.of(["p"]) }
 }
 
 fn reading_of(paragraph: Str) -> Reading {

@@ -47,6 +47,9 @@ pub data Rules {
   protected_elements: List<Text> = [],
   // The names of the empty elements that count as space, such as "br".
   line_break_elements: List<Text> = [],
+  // The names of the elements whose tags divide a paragraph and lie between its segments, such as
+  // "li".
+  block_elements: List<Text> = [],
   // Whether one of the `brackets` also pairs with its partner's other width, if that's listed too,
   // and a ” that has no “ to close pairs with another ”.
   pairs_loosely: Bool = false,
@@ -64,6 +67,8 @@ pub type RuleError =
   | space(Char)
   // The abbreviation could never apply, which usually means that its period was left off.
   | abbreviation_without_mark(Text)
+  // The name, here in lower case, is in two lists of elements, and isn't protected.
+  | element_conflict(Text)
 
 RuleError is Shown {
   fn text(self) -> Text {
@@ -74,6 +79,7 @@ RuleError is Shown {
       :space(char) =>
         "U+{Int(char).hex(4).upper_ascii()} is a space, so it can't be a mark or a bracket"
       :abbreviation_without_mark(word) => "the abbreviation \"{word}\" has no break mark in it"
+      :element_conflict(name) => "the element \"{name}\" is in two lists of elements"
     }
   }
 }
@@ -159,14 +165,24 @@ pub fn compile(rules: Rules) -> Compiled fails RuleError {
       name: each.name,
       pattern: compile_pattern(each.name, each.pattern, :forward),
     }),
-    elements: Elements {
-      protected: Set.of(rules.protected_elements.map(name => name.lower_ascii())),
-      line_breaks: Set.of(rules.line_break_elements.map(name => name.lower_ascii())),
-    },
+    elements: compile_elements(rules),
     pairs_loosely: rules.pairs_loosely,
     keeps_footnote_marks: rules.keeps_footnote_marks,
   }
 }
+
+fn compile_elements(rules: Rules) -> Elements fails RuleError {
+  protected = in_lower_case(rules.protected_elements)
+  line_breaks = in_lower_case(rules.line_break_elements)
+  blocks = in_lower_case(rules.block_elements).difference(protected)
+  for name in blocks {
+    if line_breaks.has(name) { fail :element_conflict(name) }
+  }
+
+  Elements { protected, line_breaks, blocks }
+}
+
+fn in_lower_case(names: [Text]) -> Set<Text> { Set.of(names.map(name => name.lower_ascii())) }
 
 fn compile_roles(rules: Rules) -> Map<Char, Role> fails RuleError {
   claim if succeeds { are_roles_of(result, rules.marks, rules.brackets) }

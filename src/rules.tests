@@ -45,3 +45,17 @@ test "a protected item with a POSIX class is refused, and not left to protect no
   alarm = ProtectedItem { name: "alarm", pattern: `[[:upper:]]+\. \d+` }
   expect compile(Rules { protected_items: [alarm] }) fails :bad_pattern(_, _, _)
 }
+
+test "an element can't be in two lists, whatever its case" {
+  expect problem(Rules { line_break_elements: ["Br"], block_elements: ["p", "bR"] })
+    == `the element "br" is in two lists of elements`
+}
+
+test "an element may be repeated in one list" {
+  expect problem(Rules { line_break_elements: ["br", "BR"], block_elements: ["p", "P"] }) == "none"
+}
+
+test "a protected element may be in any other list, and is never a block" {
+  listed = Rules { protected_elements: ["X"], line_break_elements: ["x"], block_elements: ["x"] }
+  expect compile(listed).elements.blocks.is_empty()
+}

@@ -1,9 +1,15 @@
 // Says which parts of a paragraph are split on their own.
 
-import ./tags { Markup }
+import ./tags { Markup, Tag }
 
-// The names of the elements that aren't just formatting, in lower case.
-pub data Elements { protected: Set<Text>, line_breaks: Set<Text> }
+// The names of the elements that aren't just formatting, in lower case. None that's protected is a
+// block.
+pub data Elements { protected: Set<Text>, line_breaks: Set<Text>, blocks: Set<Text> }
+
+// A comment has no name, so it's no block even if a caller lists an empty one.
+pub fn Elements.is_block(self, tag: Tag) -> Bool {
+  tag.kind is not :comment | :cdata and @blocks.has(tag.name)
+}
 
 // A part of a paragraph that's split as a paragraph of its own. `start` and `end` count bytes, and
 // its tags are those from index `first_tag` up to `end_tag`.
@@ -34,5 +40,34 @@ pub spec fn is_outside_markup(offset: Int, markup: Markup, elements: Elements) -
           and markup.partner(index) is some(closer) {
             not (tag.start < offset < closer.end)
           }
+  }
+}
+
+// Divides the paragraph at each tag of a block. There's one such tag between each two stretches.
+pub fn find_stretches(markup: Markup, elements: Elements) -> List<Stretch> {
+  var stretches = List<Stretch>(), start: Size = 0, first_tag: Size = 0, at: Size = 0
+  for index, tag in markup.tags {
+    if tag.start < at { continue }  // It's inside an element that stays whole.
+
+    at = end_of_whole(markup, elements, index)
+    if elements.is_block(tag) {
+      stretches.push(Stretch { start, end: tag.start, first_tag, end_tag: index })
+      (start, first_tag) = (tag.end, index + 1)
+    }
+  }
+
+  stretches.push(Stretch { start, end: markup.text.size, first_tag, end_tag: markup.tags.size })
+  stretches
+}
+
+// Returns the end of the tag with this index, or of its element if that's protected.
+fn end_of_whole(markup: Markup, elements: Elements, index: Size) -> Size {
+  tag = markup.tags[index]
+  if tag.kind is :opening
+      and elements.protected.has(tag.name)
+      and markup.partner(index) is some(closer) {
+    closer.end
+  } else {
+    tag.end
   }
 }
