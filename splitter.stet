@@ -8,10 +8,10 @@ import ./src/pattern { is_match }
 import ./src/pattern_syntax { Node }
 import ./src/reading { Reading }
 import ./src/rules { Compiled, CompiledItem, RuleError, Rules }
-import ./src/segments { Segment }
+import ./src/segments { Segment, Span }
 import ./src/source { Source }
 import ./src/spans
-import ./src/structure { Stretch, is_outside_markup }
+import ./src/structure { Elements, Stretch, is_outside_markup }
 import ./src/tags { Markup }
 
 part src/promises, src/laws, src/proofs/splitter
@@ -25,6 +25,9 @@ pub data Split {
   // The marks that might have ended a segment and didn't, in order.
   held: List<HeldMark>,
 }
+
+// How one stretch is split. It has the bytes of each segment, and one break fewer.
+data Division { stretch: Stretch, spans: List<Span>, breaks: List<Break>, held: List<HeldMark> }
 
 // A language's compiled rules. Make one once, and share it between paragraphs and threads.
 pub type Splitter { compiled: Compiled }
@@ -43,15 +46,9 @@ export fn Splitter.split(self, paragraph: Str) -> Split {
   // If the paragraph's tags are balanced, so are each segment's.
   spec found = Markup.new(paragraph).tags
   claim if tags.is_balanced(found) {
-    every segment in result.segments { segments.is_balanced_segment(segment, paragraph, found) }
-  }
-
-  // No segment starts or ends inside a character.
-  spec written =
-    Source.read(Markup.new(paragraph), @compiled.elements, Stretch.whole(Markup.new(paragraph)))
-  claim every segment in result.segments {
-    not written.is_inside_character(segment.start)
-      and not written.is_inside_character(segment.end())
+    every segment in result.segments {
+      segments.is_balanced_segment(segment, paragraph, found, @compiled.elements)
+    }
   }
 
   // No segment starts or ends inside a tag or a protected element.
@@ -60,12 +57,41 @@ export fn Splitter.split(self, paragraph: Str) -> Split {
       and is_outside_markup(segment.end(), Markup.new(paragraph), @compiled.elements)
   }
 
+  markup = Markup.new(paragraph)
+  elements = @compiled.elements
+  divisions = structure.find_stretches(markup, elements)
+    .filter_map(stretch => @divide_unless_blank(markup, elements, stretch))
+
+  assemble(markup, elements, divisions)
+}
+
+// Beside a block's tag, a blank stretch lies between segments.
+fn Splitter.divide_unless_blank(
+  self,
+  markup: Markup,
+  elements: Elements,
+  stretch: Stretch,
+) -> Division? {
+  text = reading.read(markup, elements, stretch)
+  if stretch != Stretch.whole(markup) and text.is_blank() { none } else { @divide(text) }
+}
+
+// Splits one stretch as a paragraph of its own.
+fn Splitter.divide(self, take text: Reading) -> Division {
+  spec seen = breaks.survey(old text, @compiled)
+  spec written = (old text).source
+  claim result.stretch == written.stretch
+
+  // No segment starts or ends inside a character.
+  claim every span in result.spans {
+    not written.is_inside_character(span.start) and not written.is_inside_character(span.end)
+  }
+
   // Only spaces are left out of the segments, so the translator sees all the text.
-  claim has_all_text(result.segments, written)
+  claim has_all_text(result.spans, written)
 
   // It's cut where the rules decide, and nowhere else. `decide` claims that its decisions are
   // right.
-  spec seen = @survey(Markup.new(paragraph))
   spec decided = seen.decide(@compiled)
   claim identical(seen.reading.source, written) and seen.is_by(@compiled)
   claim follows_decisions(result, decided, seen.reading)
@@ -76,63 +102,47 @@ export fn Splitter.split(self, paragraph: Str) -> Split {
 
   // No break falls inside any match of a protected item.
   claim every item in @compiled.protected_items {
-    keeps_matches_whole(result.segments, seen.reading, item)
+    keeps_matches_whole(result.spans, seen.reading, item)
   }
 
   // No break falls inside a quotation or a bracketed passage.
-  claim keeps_passages_whole(result.segments, seen.reading, seen.bracketed(@compiled))
+  claim keeps_passages_whole(result.spans, seen.reading, seen.bracketed(@compiled))
 
   // No break falls in a footnote mark that stays, or between it and its sentence.
-  claim keeps_footnotes_whole(result.segments, seen)
+  claim keeps_footnotes_whole(result.spans, seen)
 
-  markup = Markup.new(paragraph)
-  survey = @survey(markup)
+  survey = breaks.survey(text, @compiled)
   decisions = survey.decide(@compiled)
-  split = carry_out(decisions, markup, survey)
-  proof matches_stay_whole(split, decisions, survey, @compiled)
-  proof passages_stay_whole(split, decisions, survey, @compiled)
-  proof footnotes_stay_whole(split, decisions, survey, @compiled)
-  proof marks_are_explained(split, decisions, survey, @compiled)
-  proof marks_are_in_segments(split, decisions, survey, @compiled)
-  split
+  division = carry_out(decisions, survey)
+  proof matches_stay_whole(division, decisions, survey, @compiled)
+  proof passages_stay_whole(division, decisions, survey, @compiled)
+  proof footnotes_stay_whole(division, decisions, survey, @compiled)
+  proof marks_are_explained(division, decisions, survey, @compiled)
+  proof marks_are_in_segments(division, decisions, survey, @compiled)
+  division
 }
 
-fn Splitter.survey(self, markup: Markup) -> Survey {
-  claim result.is_by(@compiled)
-  claim identical(
-    result.reading.source,
-    Source.read(markup, @compiled.elements, Stretch.whole(markup)),
-  )
-
-  breaks.survey(reading.read(markup, @compiled.elements, Stretch.whole(markup)), @compiled)
-}
-
-fn carry_out(decisions: [Decision], markup: Markup, survey: Survey) -> Split {
+fn carry_out(decisions: [Decision], survey: Survey) -> Division {
   proved require every decision in decisions {
     breaks.is_well_placed(decision.candidate, survey.reading)
       and survey.reading.chars[decision.candidate.mark] == decision.candidate.rule.mark
       and not decision.candidate.rule.mark.is_space()
   }
 
-  claim segments.restored(result.segments) == markup.text.bytes
-  claim if tags.is_balanced(markup.tags) {
-    every segment in result.segments {
-      segments.is_balanced_segment(segment, markup.text, markup.tags)
-    }
-  }
-
+  spec written = survey.reading.source
+  claim result.stretch == written.stretch
   claim follows_decisions(result, decisions, survey.reading)
   claim explains_decisions(result, decisions, survey)
-  claim has_all_text(result.segments, survey.reading.source)
-  claim result.segments[0].start <= spans.latest_start(survey.reading)
-  claim every segment in result.segments {
-    survey.reading.source.is_cut(segment.start)
-      and (survey.reading.source.is_cut(segment.end()) or segment.end() == markup.text.size)
+  claim has_all_text(result.spans, written)
+  claim result.spans[0].start <= spans.latest_start(survey.reading)
+  claim every span in result.spans {
+    written.is_cut(span.start) and (written.is_cut(span.end) or span.end == written.stretch.end)
   }
 
   endings = decisions.filter(decision => decision.hold is none).map(decision => decision.candidate)
-  Split {
-    segments: segments.cut(markup, spans.find_spans(survey.reading, endings)),
+  Division {
+    stretch: survey.reading.source.stretch,
+    spans: spans.find_spans(survey.reading, endings),
     breaks: endings.map(ending => Break.at(ending, survey)),
     held: held_marks(decisions, survey),
   }
@@ -153,4 +163,25 @@ fn held_marks(decisions: [Decision], survey: Survey) -> List<HeldMark> {
   }
 
   held
+}
+
+// Puts the stretches' segments one after another, with a break between each two stretches.
+fn assemble(markup: Markup, elements: Elements, divisions: [Division]) -> Split {
+  var all_spans = List<Span>(), all_breaks = List<Break>(), held = List<HeldMark>()
+  for index, division in divisions {
+    if index > 0 {
+      all_breaks.push(Break.at_block(markup.tags[divisions[index - 1].stretch.end_tag]))
+    }
+
+    all_spans.extend(division.spans)
+    all_breaks.extend(division.breaks)
+    held.extend(division.held)
+  }
+
+  // No formatting is open at the paragraph's end, so a segment there is empty.
+  if divisions.is_empty() {
+    all_spans.push(Span { start: markup.text.size, end: markup.text.size })
+  }
+
+  Split { segments: segments.cut(markup, elements, all_spans), breaks: all_breaks, held }
 }

@@ -3,15 +3,20 @@
 import ./breaks { Candidate, Decision, Hold, Survey }
 import ./reading { Reading }
 import ./rules { BracketPair, BreakMark }
+import ./tags { Tag }
 
 // Why one segment ends and the next begins.
 pub data Break {
-  // Where the mark is in the paragraph, in bytes.
+  // Where the mark or the block's tag is in the paragraph, in bytes.
   offset: Size,
-  rule: BreakMark,
-  // The brackets, if the mark was just inside a pair, and the break was put after it.
-  closes: BracketPair?,
+  cause: Cause,
 }
+
+pub type Cause =
+  // `closes` has the brackets, if the mark was just inside a pair, and the break was put after it.
+  | mark(rule: BreakMark, closes: BracketPair?)
+  // The name of the first block tag between two stretches, in lower case.
+  | block(Text)
 
 // A break mark that doesn't end a segment.
 pub data HeldMark {
@@ -30,9 +35,10 @@ spec fn is_offset_of(offset: Size, mark: Char, at: Size, text: Reading) -> Bool 
 
 pub spec fn Break.explains(self, decision: Decision, survey: Survey) -> Bool {
   at = decision.candidate.mark
-  @rule == decision.candidate.rule
-    and is_offset_of(@offset, @rule.mark, at, survey.reading)
-    and @closes == survey.passages.first_where(passage => passage.has(at))?.pair
+  @cause is :mark(rule, closes)
+    and rule == decision.candidate.rule
+    and is_offset_of(@offset, rule.mark, at, survey.reading)
+    and closes == survey.passages.first_where(passage => passage.has(at))?.pair
 }
 
 pub spec fn HeldMark.explains(self, decision: Decision, survey: Survey) -> Bool {
@@ -42,10 +48,11 @@ pub spec fn HeldMark.explains(self, decision: Decision, survey: Survey) -> Bool 
 pub fn Break.at(candidate: Candidate, survey: Survey) -> Break {
   Break {
     offset: survey.reading.start_of(candidate.mark),
-    rule: candidate.rule,
-    closes: survey.passage_at(candidate.mark)?.pair,
+    cause: :mark(candidate.rule, survey.passage_at(candidate.mark)?.pair),
   }
 }
+
+pub fn Break.at_block(tag: Tag) -> Break { Break { offset: tag.start, cause: :block(tag.name) } }
 
 pub fn HeldMark.at(candidate: Candidate, reason: Hold, survey: Survey) -> HeldMark {
   HeldMark { offset: survey.reading.start_of(candidate.mark), mark: candidate.rule.mark, reason }
@@ -53,9 +60,14 @@ pub fn HeldMark.at(candidate: Candidate, reason: Hold, survey: Survey) -> HeldMa
 
 Break is Shown {
   fn text(self) -> Text {
-    place = if @closes is some(pair) { " at the end of {pair.open}…{pair.close}" } else { "" }
-    space = if @rule.needs_space { ", and a space follows" } else { "" }
-    "break: \"{@rule.mark}\"{place} is a break mark{space}"
+    match @cause {
+      :mark(rule, closes) => {
+        place = if closes is some(pair) { " at the end of {pair.open}…{pair.close}" } else { "" }
+        space = if rule.needs_space { ", and a space follows" } else { "" }
+        "break: \"{rule.mark}\"{place} is a break mark{space}"
+      }
+      :block(name) => "break: \"{name}\" is a block"
+    }
   }
 }
 

@@ -1,5 +1,5 @@
 // The rules about patterns, in terms of what the caller wrote. Each starts from what
-// `Splitter.new` and `split` claim, so that nothing can slip between the two.
+// `Splitter.new` and `divide` claim, so that nothing can slip between the two.
 
 part of splitter
 
@@ -7,7 +7,7 @@ part of splitter
 pub proof fn protected_items_are_never_cut(
   language: Rules,
   compiled: Compiled,
-  parts: [Segment],
+  parts: [Span],
   text: Reading,
 ) {
   require compiled.is_from(language)
@@ -19,7 +19,7 @@ pub proof fn protected_items_are_never_cut(
   }
 }
 
-spec fn keeps_whole(parts: [Segment], text: Reading, node: Node) -> Bool {
+spec fn keeps_whole(parts: [Span], text: Reading, node: Node) -> Bool {
   every end in 0..text.chars.size + 1 {
     every start in 0..end {
       if is_match(node, text.chars, start, end) { is_unbroken(parts, text, start, end) }
@@ -28,7 +28,7 @@ spec fn keeps_whole(parts: [Segment], text: Reading, node: Node) -> Bool {
 }
 
 proof fn written_matches_stay_whole(
-  parts: [Segment],
+  parts: [Span],
   text: Reading,
   item: CompiledItem,
   written: Str,

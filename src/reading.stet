@@ -86,6 +86,8 @@ pub fn Reading.skip_space(self, from: Size) -> Size {
   at
 }
 
+pub fn Reading.is_blank(self) -> Bool { @skip_space(0) == @chars.size }
+
 // Returns the first position that has only spaces from there on.
 pub fn Reading.start_of_last_spaces(self) -> Size {
   claim result <= @chars.size and every at in result..@chars.size { @is_space(at) }

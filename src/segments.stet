@@ -1,5 +1,6 @@
 // Cuts a paragraph into segments, closing and reopening the formatting that spans a cut.
 
+import ./structure { Elements }
 import ./tags { Markup, Tag, is_balanced, open_after }
 
 part proofs/segments
@@ -11,7 +12,7 @@ pub data Span { start: Size, end: Size }
 pub data Segment {
   // Where `source` starts in the paragraph, in bytes.
   start: Size,
-  // The paragraph's indent. Only the first segment has one.
+  // The paragraph's indent, with any blocks' tags there. Only the first segment has one.
   space_before: Text,
   // Added copies of the opening tags that are still in force where this segment starts.
   reopened: Text,
@@ -19,7 +20,8 @@ pub data Segment {
   source: Text,
   // Added closing tags for the formatting that goes on past this segment.
   closed: Text,
-  // The spaces and line breaks up to the next segment, or to the paragraph's end.
+  // The spaces, line breaks, blocks' tags and blank stretches up to the next segment, or to the
+  // paragraph's end.
   space_after: Text,
 }
 
@@ -75,20 +77,29 @@ pub spec fn as_closed(paragraph: [u8], tags: [Tag]) -> [u8] {
   as_closed(paragraph, tags[1..]) + "</".bytes + name + ">".bytes
 }
 
-// The segment reopens just the tags that are open where it starts. Its own closing tags each match
-// one of those or of its own, and it closes just what's left open, innermost first.
-pub spec fn is_balanced_segment(segment: Segment, paragraph: [u8], tags: [Tag]) -> Bool {
+spec fn without_blocks(tags: [Tag], elements: Elements) -> [Tag] {
+  tags.filter(tag => not elements.is_block(tag))
+}
+
+// Blocks aside, the segment reopens just the tags that are open where it starts. Its own closing
+// tags each match one of those or of its own, and it closes just what's left open, innermost first.
+pub spec fn is_balanced_segment(
+  segment: Segment,
+  paragraph: [u8],
+  tags: [Tag],
+  elements: Elements,
+) -> Bool {
   first = count_before(tags, segment.start)
   last = count_before(tags, segment.end())
   first <= last
-    and open_after(tags[..first]) is some(reopened)
+    and open_after(without_blocks(tags[..first], elements)) is some(reopened)
     and segment.reopened.bytes == as_written(paragraph, reopened)
-    and open_after(reopened + tags[first..last]) is some(left_open)
+    and open_after(reopened + without_blocks(tags[first..last], elements)) is some(left_open)
     and segment.closed.bytes == as_closed(paragraph, left_open)
 }
 
 // Makes a segment of each span. The spans have to be in order, and can't start or end in a tag.
-pub fn cut(markup: Markup, spans: [Span]) -> List<Segment> {
+pub fn cut(markup: Markup, elements: Elements, spans: [Span]) -> List<Segment> {
   require not spans.is_empty()
   claim restored(result) == markup.text.bytes
   claim result.size == spans.size
@@ -97,7 +108,9 @@ pub fn cut(markup: Markup, spans: [Span]) -> List<Segment> {
   }
 
   claim if is_balanced(markup.tags) {
-    every segment in result { is_balanced_segment(segment, markup.text, markup.tags) }
+    every segment in result {
+      is_balanced_segment(segment, markup.text, markup.tags, elements)
+    }
   }
 
   paragraph = markup.text
@@ -105,13 +118,16 @@ pub fn cut(markup: Markup, spans: [Span]) -> List<Segment> {
   for index, span in spans {
     invariant index == 0
       or restored(segments) == paragraph.bytes[..start_of(spans, index, paragraph)]
-    invariant if is_balanced(markup.tags) { open_after(markup.tags[..passed]) == open }
+    invariant if is_balanced(markup.tags) {
+      open_after(without_blocks(markup.tags[..passed], elements)) == open
+    }
+
     invariant index == spans.size or passed <= count_before(markup.tags, spans[index].start)
 
-    passed = follow(markup, passed, span.start, edit open)
+    passed = follow(markup, elements, passed, span.start, edit open)
     reopened = opening_tags(paragraph, open)
     spec first = passed
-    passed = follow(markup, passed, span.end, edit open)
+    passed = follow(markup, elements, passed, span.end, edit open)
     proof reopening_keeps_nesting(markup.tags, first, passed)
     segments.push(Segment {
       start: span.start,
@@ -132,8 +148,14 @@ fn start_of(spans: [Span], index: Size, paragraph: Str) -> Size {
 }
 
 // Applies the tags from index `first` up to a byte offset to the stack of open tags, and returns
-// the index of the next one.
-fn follow(markup: Markup, first: Size, offset: Size, edit open: List<Tag>) -> Size {
+// the index of the next one. A block is never reopened or closed, so it's left off the stack.
+fn follow(
+  markup: Markup,
+  elements: Elements,
+  first: Size,
+  offset: Size,
+  edit open: List<Tag>,
+) -> Size {
   claim if first <= count_before(markup.tags, offset) {
     result == count_before(markup.tags, offset)
   }
@@ -141,14 +163,14 @@ fn follow(markup: Markup, first: Size, offset: Size, edit open: List<Tag>) -> Si
   claim if first <= markup.tags.size { first <= result <= markup.tags.size }
   claim if is_balanced(markup.tags)
       and first <= markup.tags.size
-      and open_after(markup.tags[..first]) == old open {
-    open_after(markup.tags[..result]) == open
+      and open_after(without_blocks(markup.tags[..first], elements)) == old open {
+    open_after(without_blocks(markup.tags[..result], elements)) == open
   }
 
   var index = first
   while markup.tags.get(index) is some(tag) and tag.start < offset {
     proof starts_of_nested_tags_nest(markup.tags, index + 1)
-    if markup.partner(index) is not none {
+    if markup.partner(index) is not none and not elements.is_block(tag) {
       if tag.kind is :opening { open.push(tag) }
       if tag.kind is :closing { _ = open.pop() }
     }

@@ -4,7 +4,11 @@ import ./tags { Markup, Tag }
 
 // The names of the elements that aren't just formatting, in lower case. None that's protected is a
 // block.
-pub data Elements { protected: Set<Text>, line_breaks: Set<Text>, blocks: Set<Text> }
+pub data Elements {
+  protected: Set<Text> = Set(),
+  line_breaks: Set<Text> = Set(),
+  blocks: Set<Text> = Set(),
+}
 
 // A comment has no name, so it's no block even if a caller lists an empty one.
 pub fn Elements.is_block(self, tag: Tag) -> Bool {

@@ -1,5 +1,5 @@
 fn sample_elements() -> Elements {
-  Elements { protected: Set.of(["code"]), line_breaks: Set(), blocks: Set.of(["p", "li", ""]) }
+  Elements { protected: Set.of(["code"]), blocks: Set.of(["p", "li", ""]) }
 }
 
 // Shows the stretches with a | between each two.

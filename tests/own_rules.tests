@@ -3,6 +3,7 @@
 
 import /splitter { Split, Splitter }
 import /src/breaks { Hold }
+import /src/explanations { Cause }
 import /src/rules { BracketPair, BreakMark, Exception, ProtectedItem, Rules }
 
 table Letter  | char: Char {
@@ -304,17 +305,18 @@ test "the breaks and their explanations are a plain splitter's, with any rules" 
     }),
   }).split(line.text)
 
-  var ended = List<(Int, Char, BracketPair?)>(), held = List<(Int, Char, Hold)>()
+  var ended = List<(Int, Cause)>(), held = List<(Int, Char, Hold)>()
   for (mark, hold) in plain.verdicts() {
     (offset, char) = (line.bytes[mark].0, line.letters[mark].char)
     if hold is some(reason) {
       held.push((offset, char, reason))
     } else {
-      ended.push((offset, char, plain.outermost(mark)?.pair))
+      rule = marks.first_where(each => each.mark == char) else panic("only marks have verdicts")
+      ended.push((offset, :mark(rule, plain.outermost(mark)?.pair)))
     }
   }
 
-  expect found.breaks.map(each => (Int(each.offset), each.rule.mark, each.closes)) == ended
+  expect found.breaks.map(each => (Int(each.offset), each.cause)) == ended
   expect found.held.map(each => (Int(each.offset), each.mark, each.reason)) == held
   expect plain.passages().all(each => line.is_unbroken(found, each.open, each.close + 1))
 }

@@ -205,9 +205,8 @@ test "each break is explained by a mark in the segment that it ends" (
   for index, reason in found.breaks {
     part = found.segments[index]
     expect part.start <= reason.offset < part.start + part.source.size
-    expect ["{reason.rule.mark}", "&#x3002;"].any(
-      mark => paragraph[reason.offset..].starts_with(mark)
-    )
+    expect reason.cause is :mark(rule, _)
+      and ["{rule.mark}", "&#x3002;"].any(mark => paragraph[reason.offset..].starts_with(mark))
   }
 }
 

@@ -4,46 +4,46 @@ part of splitter
 
 // Text that no ending reaches into isn't broken.
 proof fn text_stays_whole(
-  split: Split,
+  division: Division,
   decisions: [Decision],
   text: Reading,
   start: Size,
   end: Size,
 ) {
-  require follows_decisions(split, decisions, text) and start < end <= text.chars.size
+  require follows_decisions(division, decisions, text) and start < end <= text.chars.size
   require every each in decisions {
     if each.hold is none { each.candidate.next <= start or end <= each.candidate.end }
   }
 
-  claim is_unbroken(split.segments, text, start, end)
+  claim is_unbroken(division.spans, text, start, end)
 
   endings = decisions.filter(decision => decision.hold is none).map(decision => decision.candidate)
-  prove every i in 1..split.segments.size {
-    split.segments[i].start <= text.start_of(start)
-      or text.end_of(end - 1) <= split.segments[i - 1].end()
+  prove every i in 1..division.spans.size {
+    division.spans[i].start <= text.start_of(start)
+      or text.end_of(end - 1) <= division.spans[i - 1].end
   } by {
-    cuts_are_in_order(endings[i - 1], text, split.segments[i].start)
-    cuts_are_in_order(endings[i - 1], text, split.segments[i - 1].end())
+    cuts_are_in_order(endings[i - 1], text, division.spans[i].start)
+    cuts_are_in_order(endings[i - 1], text, division.spans[i - 1].end)
   }
 }
 
 proof fn matches_stay_whole(
-  split: Split,
+  division: Division,
   decisions: [Decision],
   survey: Survey,
   compiled: Compiled,
 ) {
-  require follows_decisions(split, decisions, survey.reading) and survey.is_by(compiled)
+  require follows_decisions(division, decisions, survey.reading) and survey.is_by(compiled)
   require survey.are_right(decisions, compiled)
 
   claim every item in compiled.protected_items {
-    keeps_matches_whole(split.segments, survey.reading, item)
+    keeps_matches_whole(division.spans, survey.reading, item)
   } by {
     text = survey.reading
     prove every end in 0..text.chars.size + 1 {
       every start in 0..end {
         if item.pattern.matches(text.chars, start, end) {
-          is_unbroken(split.segments, text, start, end)
+          is_unbroken(division.spans, text, start, end)
         }
       }
     } by {
@@ -54,13 +54,13 @@ proof fn matches_stay_whole(
         prove item.pattern.covers(text.chars, at)
       }
 
-      text_stays_whole(split, decisions, text, start, end)
+      text_stays_whole(division, decisions, text, start, end)
     }
   }
 }
 
 proof fn passages_stay_whole(
-  split: Split,
+  division: Division,
   decisions: [Decision],
   survey: Survey,
   compiled: Compiled,
@@ -68,15 +68,15 @@ proof fn passages_stay_whole(
   spec text = survey.reading
   spec marked = survey.bracketed(compiled)
 
-  require follows_decisions(split, decisions, text) and survey.is_by(compiled)
+  require follows_decisions(division, decisions, text) and survey.is_by(compiled)
   require survey.are_right(decisions, compiled)
 
-  claim keeps_passages_whole(split.segments, text, marked)
+  claim keeps_passages_whole(division.spans, text, marked)
 
   prove every close in 0..text.chars.size {
     every open in 0..close {
       if marked.is_pair(open, close) or marked.opener_of(close) == open {
-        is_unbroken(split.segments, text, open, close + 1)
+        is_unbroken(division.spans, text, open, close + 1)
       }
     }
   } by {
@@ -85,99 +85,99 @@ proof fn passages_stay_whole(
     // A bracket is never a space, so a passage can't open among those after an ending.
     prove marked.pair_at(open) is not none and not text.is_space(open)
 
-    text_stays_whole(split, decisions, text, open, close + 1)
+    text_stays_whole(division, decisions, text, open, close + 1)
   }
 }
 
 proof fn footnotes_stay_whole(
-  split: Split,
+  division: Division,
   decisions: [Decision],
   survey: Survey,
   compiled: Compiled,
 ) {
   spec text = survey.reading
 
-  require follows_decisions(split, decisions, text) and survey.is_by(compiled)
+  require follows_decisions(division, decisions, text) and survey.is_by(compiled)
   require survey.are_right(decisions, compiled)
   require every each in decisions { not survey.prose.is_footnote(each.candidate.end) }
 
-  claim keeps_footnotes_whole(split.segments, survey)
+  claim keeps_footnotes_whole(division.spans, survey)
 
   prove every at in 1..text.chars.size {
-    if survey.prose.is_footnote(at) { is_unbroken(split.segments, text, at - 1, at + 1) }
+    if survey.prose.is_footnote(at) { is_unbroken(division.spans, text, at - 1, at + 1) }
   } by {
-    text_stays_whole(split, decisions, text, at - 1, at + 1)
+    text_stays_whole(division, decisions, text, at - 1, at + 1)
   }
 }
 
 proof fn marks_are_explained(
-  split: Split,
+  division: Division,
   decisions: [Decision],
   survey: Survey,
   compiled: Compiled,
 ) {
   spec text = survey.reading
 
-  require survey.are_right(decisions, compiled) and explains_decisions(split, decisions, survey)
+  require survey.are_right(decisions, compiled) and explains_decisions(division, decisions, survey)
 
-  claim explains_every_mark(split, text, compiled)
+  claim explains_every_mark(division, text, compiled)
 
-  decisions_are_explained(split, decisions, survey)
-  explained_endings_cover_marks(split, decisions.map(each => each.candidate), text, compiled)
+  decisions_are_explained(division, decisions, survey)
+  explained_endings_cover_marks(division, decisions.map(each => each.candidate), text, compiled)
 }
 
-proof fn decisions_are_explained(split: Split, decisions: [Decision], survey: Survey) {
-  require explains_decisions(split, decisions, survey)
+proof fn decisions_are_explained(division: Division, decisions: [Decision], survey: Survey) {
+  require explains_decisions(division, decisions, survey)
   claim every each in decisions {
     each.candidate.mark < survey.reading.chars.size
-      and split.explains(survey.reading.start_of(each.candidate.mark))
+      and division.explains(survey.reading.start_of(each.candidate.mark))
   } by {
-    unfold explains_decisions(split, decisions, survey)
+    unfold explains_decisions(division, decisions, survey)
   }
 }
 
 proof fn explained_endings_cover_marks(
-  split: Split,
+  division: Division,
   endings: [Candidate],
   text: Reading,
   compiled: Compiled,
 ) {
   require breaks.are_all_endings(endings, text, text.chars.size, compiled)
   require every each in endings {
-    each.mark < text.chars.size and split.explains(text.start_of(each.mark))
+    each.mark < text.chars.size and division.explains(text.start_of(each.mark))
   }
 
-  claim explains_every_mark(split, text, compiled)
+  claim explains_every_mark(division, text, compiled)
 
   unfold breaks.are_all_endings(endings, text, text.chars.size, compiled)
 }
 
 proof fn marks_are_in_segments(
-  split: Split,
+  division: Division,
   decisions: [Decision],
   survey: Survey,
   compiled: Compiled,
 ) {
   spec text = survey.reading
 
-  require survey.are_right(decisions, compiled) and explains_decisions(split, decisions, survey)
-  require follows_decisions(split, decisions, text)
-  require split.segments[0].start <= spans.latest_start(text)
+  require survey.are_right(decisions, compiled) and explains_decisions(division, decisions, survey)
+  require follows_decisions(division, decisions, text)
+  require division.spans[0].start <= spans.latest_start(text)
 
-  claim has_marks_in_segments(split)
+  claim has_marks_in_segments(division)
 
   ended = decisions.filter(decision => decision.hold is none)
   decisions_are_in_order(decisions, survey, compiled)
-  unfold follows_decisions(split, decisions, text)
-  unfold has_marks_in_segments(split)
-  prove every i, each in split.breaks {
-    split.segments[i].start <= each.offset < split.segments[i].end()
+  unfold follows_decisions(division, decisions, text)
+  unfold has_marks_in_segments(division)
+  prove every i, each in division.breaks {
+    division.spans[i].start <= each.offset < division.spans[i].end
   } by {
     ending = ended[i].candidate
     prove each.offset == text.start_of(ending.mark)
-    cuts_are_in_order(ending, text, split.segments[i].end())
+    cuts_are_in_order(ending, text, division.spans[i].end)
     if i > 0 {
-      cuts_are_in_order(ended[i - 1].candidate, text, split.segments[i].start)
+      cuts_are_in_order(ended[i - 1].candidate, text, division.spans[i].start)
     }
   }
 }
