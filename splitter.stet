@@ -51,7 +51,7 @@ export fn Splitter.split(self, paragraph: Str) -> Split {
     }
   }
 
-  // No segment starts or ends inside a tag or a protected element.
+  // No segment starts or ends inside a tag, a protected element or a note.
   claim every segment in result.segments {
     is_outside_markup(segment.start, Markup.new(paragraph), @compiled.elements)
       and is_outside_markup(segment.end(), Markup.new(paragraph), @compiled.elements)

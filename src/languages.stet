@@ -14,6 +14,7 @@ export fn english_rules() -> Rules {
     protected_elements,
     line_break_elements: ["br"],
     block_elements,
+    note_elements,
     pairs_loosely: true,
     keeps_footnote_marks: true,
   }
@@ -30,6 +31,7 @@ export fn japanese_rules() -> Rules {
     protected_elements,
     line_break_elements: ["br"],
     block_elements,
+    note_elements,
     pairs_loosely: true,
     keeps_footnote_marks: true,
   }
@@ -125,6 +127,8 @@ const block_elements: List<Text> = [
   "table", "tgroup", "colspec", "thead", "tbody", "tr", "row", "td", "th", "entry",
   "index-sort-as",
 ]
+
+const note_elements: List<Text> = ["fn", "indexterm"]
 
 // Unlike "min.", these hardly ever end a sentence before markup.
 const reference_words =

@@ -86,7 +86,10 @@ pub fn Reading.skip_space(self, from: Size) -> Size {
   at
 }
 
-pub fn Reading.is_blank(self) -> Bool { @skip_space(0) == @chars.size }
+// Whether it has only spaces, and no note. Any note among those would be a loose one.
+pub fn Reading.is_blank(self) -> Bool {
+  @skip_space(0) == @chars.size and @source.loose_notes.is_empty()
+}
 
 // Returns the first position that has only spaces from there on.
 pub fn Reading.start_of_last_spaces(self) -> Size {

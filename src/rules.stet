@@ -50,6 +50,8 @@ pub data Rules {
   // The names of the elements whose tags divide a paragraph and lie between its segments, such as
   // "li".
   block_elements: List<Text> = [],
+  // The names of the elements whose content is split apart from the text around it, such as "fn".
+  note_elements: List<Text> = [],
   // Whether one of the `brackets` also pairs with its partner's other width, if that's listed too,
   // and a ” that has no “ to close pairs with another ”.
   pairs_loosely: Bool = false,
@@ -175,11 +177,14 @@ fn compile_elements(rules: Rules) -> Elements fails RuleError {
   protected = in_lower_case(rules.protected_elements)
   line_breaks = in_lower_case(rules.line_break_elements)
   blocks = in_lower_case(rules.block_elements).difference(protected)
-  for name in blocks {
-    if line_breaks.has(name) { fail :element_conflict(name) }
+  notes = in_lower_case(rules.note_elements).difference(protected)
+  for name in blocks.union(notes) {
+    if line_breaks.has(name) or (blocks.has(name) and notes.has(name)) {
+      fail :element_conflict(name)
+    }
   }
 
-  Elements { protected, line_breaks, blocks }
+  Elements { protected, line_breaks, blocks, notes }
 }
 
 fn in_lower_case(names: [Text]) -> Set<Text> { Set.of(names.map(name => name.lower_ascii())) }

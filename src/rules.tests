@@ -49,13 +49,20 @@ test "a protected item with a POSIX class is refused, and not left to protect no
 test "an element can't be in two lists, whatever its case" {
   expect problem(Rules { line_break_elements: ["Br"], block_elements: ["p", "bR"] })
     == `the element "br" is in two lists of elements`
+  expect compile(Rules {
+    line_break_elements: ["x"],
+    note_elements: ["X"],
+  }) fails :element_conflict("x")
+
+  expect compile(Rules { block_elements: ["X"], note_elements: ["x"] }) fails :element_conflict("x")
 }
 
 test "an element may be repeated in one list" {
   expect problem(Rules { line_break_elements: ["br", "BR"], block_elements: ["p", "P"] }) == "none"
 }
 
-test "a protected element may be in any other list, and is never a block" {
+test "a protected element may be in any other list, and is never a block or a note" {
   listed = Rules { protected_elements: ["X"], line_break_elements: ["x"], block_elements: ["x"] }
-  expect compile(listed).elements.blocks.is_empty()
+  elements = compile(Rules { ..listed, note_elements: ["X"] }).elements
+  expect elements.blocks.is_empty() and elements.notes.is_empty()
 }

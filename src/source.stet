@@ -1,5 +1,6 @@
-// Reads a stretch of a paragraph as Chars, and notes which bytes each came from. Formatting is
-// invisible, an entity is the character that it stands for, and a picture is a placeholder.
+// Reads a stretch of a paragraph as Chars, and notes which bytes each came from. Formatting and
+// notes are invisible, an entity is the character that it stands for, and a picture is a
+// placeholder.
 
 import unicode
 import ./structure { Elements, Stretch, is_outside_markup }
@@ -12,7 +13,8 @@ pub const placeholder: Char = '\u{fffc}'
 pub data Origin {
   start: Size,
   end: Size,
-  // The end of the closing tags that follow it. Any tags after those belong to the next Char.
+  // The end of the closing tags and notes that follow it. Any tags after those belong to the next
+  // Char, and so does a note after a space.
   tags_end: Size,
 }
 
@@ -27,6 +29,9 @@ pub type Source {
   // Whether each Char stands for a <sup> element.
   pub readonly superscripts: List<Bool>,
   pub readonly origins: List<Origin>,
+  // The indexes, which may include the end, that have a note before them that no Char has taken,
+  // since it follows a space or starts the stretch.
+  pub readonly loose_notes: Set<Size>,
 }
   where continues.size == chars.size,
     new_lines.size == chars.size,
@@ -44,11 +49,18 @@ spec fn are_in_order(origins: [Origin]) -> Bool {
   }
 }
 
-// Each byte from `start` to `end` is in a tag, or is where one of the Chars came from.
-spec fn skip_only_tags(origins: [Origin], markup: Markup, start: Int, end: Int) -> Bool {
+// Each byte from `start` to `end` is in a tag or a note, or is where one of the Chars came from.
+spec fn skip_only_tags(
+  origins: [Origin],
+  markup: Markup,
+  elements: Elements,
+  start: Int,
+  end: Int,
+) -> Bool {
   every at in start..end {
-    (any origin in origins { origin.start <= at < origin.end })
-      or any tag in markup.tags { tag.start <= at < tag.end }
+    (any origin in origins { origin.start <= at < origin.end }) or any index, tag in markup.tags {
+      tag.start <= at < (elements.end_of_note(markup, index) else tag.end)
+    }
   }
 }
 
@@ -104,13 +116,14 @@ type Scan {
   new_lines: List<Bool> = [],
   superscripts: List<Bool> = [],
   origins: List<Origin> = [],
+  loose_notes: Set<Size> = Set(),
 }
 
 pub fn Source.read(markup: Markup, elements: Elements, stretch: Stretch) -> Source {
   proved require stretch.fits(markup, elements)
   claim result.stretch == stretch
   claim every origin in result.origins { is_outside_markup(origin.tags_end, markup, elements) }
-  claim skip_only_tags(result.origins, markup, stretch.start, stretch.end)
+  claim skip_only_tags(result.origins, markup, elements, stretch.start, stretch.end)
   claim are_spelled(result.chars, result.origins, markup.text)
   claim result.continues == find_continuations(result.chars)
 
@@ -119,7 +132,8 @@ pub fn Source.read(markup: Markup, elements: Elements, stretch: Stretch) -> Sour
   for index in stretch.first_tag..stretch.end_tag {
     invariant stretch.start <= at <= stretch.end and is_outside_markup(at, markup, elements)
     invariant every i in 0..index { markup.tags[i].end <= at }
-    invariant are_in_order(scan.origins) and skip_only_tags(scan.origins, markup, stretch.start, at)
+    invariant are_in_order(scan.origins)
+      and skip_only_tags(scan.origins, markup, elements, stretch.start, at)
     invariant are_spelled(scan.chars, scan.origins, paragraph)
     invariant every origin in scan.origins {
       stretch.start <= origin.start
@@ -132,7 +146,10 @@ pub fn Source.read(markup: Markup, elements: Elements, stretch: Stretch) -> Sour
 
     scan.add_text(paragraph, at, tag.start)
     at = tag.end
-    if end_of_unit(tag, markup.partner(index), elements) is some(end) {
+    if elements.end_of_note(markup, index) is some(end) {
+      scan.add_note(end)
+      at = end
+    } else if end_of_unit(tag, markup.partner(index), elements) is some(end) {
       char = if elements.line_breaks.has(tag.name) { '\n' } else { placeholder }
       is_element = tag.kind is :empty or markup.partner(index) is not none
       scan.add(char, tag.start, end, is_superscript: is_element and tag.name == "sup")
@@ -144,8 +161,16 @@ pub fn Source.read(markup: Markup, elements: Elements, stretch: Stretch) -> Sour
 
   scan.add_text(paragraph, at, stretch.end)
   scan.attach_tags(stretch.end)
-  Scan { chars, new_lines, superscripts, origins } = take scan
-  Source { stretch, continues: find_continuations(chars), chars, new_lines, superscripts, origins }
+  Scan { chars, new_lines, superscripts, origins, loose_notes } = take scan
+  Source {
+    stretch,
+    continues: find_continuations(chars),
+    chars,
+    new_lines,
+    superscripts,
+    origins,
+    loose_notes,
+  }
 }
 
 // If the tag begins something that's read as one Char, returns where that ends. An opening tag
@@ -175,8 +200,19 @@ fn Scan.add(
   @origins.push(Origin { start, end, tags_end: end })
 }
 
+fn Scan.add_note(edit self, end: Size) {
+  if @chars.last() is some(char) and not char.is_space() {
+    @attach_tags(end)
+  } else {
+    @loose_notes.add(@origins.size)
+  }
+}
+
+// A cut has to come before a loose note, so a tag after one is left for the next Char.
 fn Scan.attach_tags(edit self, end: Size) {
-  if not @origins.is_empty() { @origins[@origins.size - 1].tags_end = end }
+  if not @origins.is_empty() and not @loose_notes.has(@origins.size) {
+    @origins[@origins.size - 1].tags_end = end
+  }
 }
 
 fn Scan.add_text(edit self, paragraph: Str, start: Size, end: Size) {

@@ -67,17 +67,38 @@ pub fn find_spans(text: Reading, endings: [Candidate]) -> List<Span> {
 
     proof reading.spaces_are_the_sources(text, ending.end, ending.next)
     next = text.first_origins[ending.next]
-    end = end_of_closing_tags(text.source, text.first_origins[ending.end], next)
+    spaces = text.first_origins[ending.end]
+    end = end_of_closing_tags(text.source, spaces, first_loose_note(text.source, spaces, next))
     spans.push(Span { start: text.source.offset(start), end: text.source.offset(end) })
     start = skip_bare(text.source, end, next)
   }
 
   proof reading.spaces_are_the_sources(text, text.start_of_last_spaces(), text.chars.size)
   last_spaces = max(start, text.first_origins[text.start_of_last_spaces()])
-  var last_end = text.source.origins.size
-  while last_end > last_spaces and is_bare(text.source, last_end - 1) { last_end -= 1 }
-  spans.push(Span { start: text.source.offset(start), end: text.source.offset(last_end) })
+  spans.push(Span { start: text.source.offset(start), end: last_cut(text.source, last_spaces) })
   spans
+}
+
+// Returns the byte offset where the last segment ends, which is after every tag and note.
+fn last_cut(source: Source, spaces_start: Size) -> Size {
+  var end = source.origins.size
+  if source.loose_notes.has(end) { return source.stretch.end }
+
+  while end > spaces_start and not has_tags_after(source, end - 1) {
+    if source.loose_notes.has(end - 1) { return source.origins[end - 1].start }
+    if not is_bare(source, end - 1) { break }
+
+    end -= 1
+  }
+
+  source.offset(end)
+}
+
+// A note after a space goes with the later sentence, so the earlier one can't reach past it.
+fn first_loose_note(source: Source, spaces_start: Size, spaces_end: Size) -> Size {
+  var at = spaces_start
+  while at < spaces_end and not source.loose_notes.has(at) { at += 1 }
+  at
 }
 
 // In "<b>Stop. </b>Wait.", a cut before the space would leave <b></b> in the second segment.

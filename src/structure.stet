@@ -3,16 +3,30 @@
 import ./tags { Markup, Tag }
 
 // The names of the elements that aren't just formatting, in lower case. None that's protected is a
-// block.
+// block or a note.
 pub data Elements {
   protected: Set<Text> = Set(),
   line_breaks: Set<Text> = Set(),
   blocks: Set<Text> = Set(),
+  notes: Set<Text> = Set(),
 }
 
 // A comment has no name, so it's no block even if a caller lists an empty one.
 pub fn Elements.is_block(self, tag: Tag) -> Bool {
   tag.kind is not :comment | :cdata and @blocks.has(tag.name)
+}
+
+// A note is an element with both of its tags, or an empty one.
+fn Elements.is_note(self, markup: Markup, index: Size) -> Bool {
+  tag = markup.tags[index]
+  (tag.kind is :empty or markup.partner(index) is not none) and @notes.has(tag.name)
+}
+
+// If the tag with this index begins a note, returns where that ends.
+pub fn Elements.end_of_note(self, markup: Markup, index: Size) -> Size? {
+  tag = markup.tags[index]
+  if tag.kind is :closing or not @is_note(markup, index) { return none }
+  if tag.kind is :empty { tag.end } else { markup.partner(index)?.end }
 }
 
 // A part of a paragraph that's split as a paragraph of its own. `start` and `end` count bytes, and
@@ -35,12 +49,12 @@ pub spec fn Stretch.fits(self, markup: Markup, elements: Elements) -> Bool {
     }
 }
 
-// The byte offset isn't inside a tag, or inside an element that's protected.
+// The byte offset isn't inside a tag, a protected element or a note.
 pub spec fn is_outside_markup(offset: Int, markup: Markup, elements: Elements) -> Bool {
   every index, tag in markup.tags {
     not (tag.start < offset < tag.end)
       and if tag.kind is :opening
-          and elements.protected.has(tag.name)
+          and (elements.protected.has(tag.name) or elements.notes.has(tag.name))
           and markup.partner(index) is some(closer) {
             not (tag.start < offset < closer.end)
           }
@@ -64,7 +78,7 @@ pub fn find_stretches(markup: Markup, elements: Elements) -> List<Stretch> {
   stretches
 }
 
-// Returns the end of the tag with this index, or of its element if that's protected.
+// Returns the end of the tag with this index, or of its element if that's protected or a note.
 fn end_of_whole(markup: Markup, elements: Elements, index: Size) -> Size {
   tag = markup.tags[index]
   if tag.kind is :opening
@@ -72,6 +86,6 @@ fn end_of_whole(markup: Markup, elements: Elements, index: Size) -> Size {
       and markup.partner(index) is some(closer) {
     closer.end
   } else {
-    tag.end
+    elements.end_of_note(markup, index) else tag.end
   }
 }

@@ -1,5 +1,5 @@
 fn sample_elements() -> Elements {
-  Elements { protected: Set.of(["code"]), blocks: Set.of(["p", "li", ""]) }
+  Elements { protected: Set.of(["code"]), blocks: Set.of(["p", "li", ""]), notes: Set.of(["fn"]) }
 }
 
 // Shows the stretches with a | between each two.
@@ -21,4 +21,8 @@ test "a paragraph with no block is one stretch" {
 test "nothing in a protected element is a block" {
   expect divided("a<code><p>b</p><li></code><p>c") == "a<code><p>b</p><li></code>|c"
   expect divided("a<code>b<p>c") == "a<code>b|c"
+}
+
+test "a block in a note doesn't divide the text around the note" {
+  expect divided("a<fn>b<p>c</p><fn/></fn>d<p>e<fn>f<p>g") == "a<fn>b<p>c</p><fn/></fn>d|e<fn>f|g"
 }
