@@ -8,7 +8,7 @@ import ./src/pattern { is_match }
 import ./src/pattern_syntax { Node }
 import ./src/reading { Reading }
 import ./src/rules { Compiled, CompiledItem, RuleError, Rules }
-import ./src/segments { Segment, Span }
+import ./src/segments { Note, Segment, Span }
 import ./src/source { Source }
 import ./src/spans
 import ./src/structure { Elements, Stretch, is_outside_markup }
@@ -16,15 +16,7 @@ import ./src/tags { Markup }
 
 part src/promises, src/laws, src/proofs/splitter
 
-// A paragraph's segments, and the reasons for them.
-pub data Split {
-  // There's always at least one, though its text is empty if the paragraph is blank.
-  segments: List<Segment>,
-  // Each of these is between the segment with the same index and the next one.
-  breaks: List<Break>,
-  // The marks that might have ended a segment and didn't, in order.
-  held: List<HeldMark>,
-}
+pub type Split = segments.Split
 
 // How one stretch is split. It has the bytes of each segment, and one break fewer.
 data Division { stretch: Stretch, spans: List<Span>, breaks: List<Break>, held: List<HeldMark> }
@@ -58,11 +50,30 @@ export fn Splitter.split(self, paragraph: Str) -> Split {
   }
 
   markup = Markup.new(paragraph)
-  elements = @compiled.elements
+  notes = structure.find_notes(markup, @compiled.elements).map(span => @split_note(paragraph, span))
+  @split_text(markup, @compiled.elements, notes)
+}
+
+// A note inside this one counts as a block, so this never goes deeper.
+fn Splitter.split_note(self, paragraph: Str, span: Span) -> Note {
+  content = @split_text(Markup.new(paragraph[span.start..span.end]), @compiled.elements_in_note, [])
+  Note { start: span.start, end: span.end, content: moved(content, span.start) }
+}
+
+fn moved(split: Split, distance: Size) -> Split {
+  Split {
+    segments: split.segments.map(each => Segment { ..each, start: each.start + distance }),
+    breaks: split.breaks.map(each => Break { ..each, offset: each.offset + distance }),
+    held: split.held.map(each => HeldMark { ..each, offset: each.offset + distance }),
+  }
+}
+
+// Splits a paragraph, or a note's content.
+fn Splitter.split_text(self, markup: Markup, elements: Elements, notes: [Note]) -> Split {
   divisions = structure.find_stretches(markup, elements)
     .filter_map(stretch => @divide_unless_blank(markup, elements, stretch))
 
-  assemble(markup, elements, divisions)
+  assemble(markup, elements, divisions, notes)
 }
 
 // Beside a block's tag, a blank stretch lies between segments.
@@ -166,7 +177,7 @@ fn held_marks(decisions: [Decision], survey: Survey) -> List<HeldMark> {
 }
 
 // Puts the stretches' segments one after another, with a break between each two stretches.
-fn assemble(markup: Markup, elements: Elements, divisions: [Division]) -> Split {
+fn assemble(markup: Markup, elements: Elements, divisions: [Division], notes: [Note]) -> Split {
   var all_spans = List<Span>(), all_breaks = List<Break>(), held = List<HeldMark>()
   for index, division in divisions {
     if index > 0 {
@@ -183,5 +194,5 @@ fn assemble(markup: Markup, elements: Elements, divisions: [Division]) -> Split 
     all_spans.push(Span { start: markup.text.size, end: markup.text.size })
   }
 
-  Split { segments: segments.cut(markup, elements, all_spans), breaks: all_breaks, held }
+  Split { segments: segments.cut(markup, elements, all_spans, notes), breaks: all_breaks, held }
 }

@@ -98,6 +98,7 @@ pub type Compiled {
   pub readonly exceptions: List<CompiledException>,
   pub readonly protected_items: List<CompiledItem>,
   pub readonly elements: Elements,
+  pub readonly elements_in_note: Elements,
   pub readonly pairs_loosely: Bool,
   pub readonly keeps_footnote_marks: Bool,
 }
@@ -159,6 +160,7 @@ pub spec fn Compiled.is_from(self, rules: Rules) -> Bool {
 pub fn compile(rules: Rules) -> Compiled fails RuleError {
   claim if succeeds { result.is_from(rules) }
 
+  elements = compile_elements(rules)
   Compiled {
     roles: compile_roles(rules),
     abbreviations: compile_abbreviations(rules),
@@ -167,7 +169,8 @@ pub fn compile(rules: Rules) -> Compiled fails RuleError {
       name: each.name,
       pattern: compile_pattern(each.name, each.pattern, :forward),
     }),
-    elements: compile_elements(rules),
+    elements_in_note: elements.inside_note(),
+    elements,
     pairs_loosely: rules.pairs_loosely,
     keeps_footnote_marks: rules.keeps_footnote_marks,
   }

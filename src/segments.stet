@@ -1,5 +1,6 @@
 // Cuts a paragraph into segments, closing and reopening the formatting that spans a cut.
 
+import ./explanations { Break, HeldMark }
 import ./structure { Elements }
 import ./tags { Markup, Tag, is_balanced, open_after }
 
@@ -7,6 +8,16 @@ part proofs/segments
 
 // A part of a paragraph, in bytes.
 pub data Span { start: Size, end: Size }
+
+// A paragraph's segments, and the reasons for them.
+pub data Split {
+  // There's always at least one, though its text is empty if the paragraph is blank.
+  segments: List<Segment>,
+  // Each of these is between the segment with the same index and the next one.
+  breaks: List<Break>,
+  // The marks that might have ended a segment and didn't, in order.
+  held: List<HeldMark>,
+}
 
 // One unit of translation.
 pub data Segment {
@@ -16,23 +27,49 @@ pub data Segment {
   space_before: Text,
   // Added copies of the opening tags that are still in force where this segment starts.
   reopened: Text,
-  // The segment's own part of the paragraph.
+  // The segment's own part of the paragraph, with all of its notes.
   source: Text,
   // Added closing tags for the formatting that goes on past this segment.
   closed: Text,
   // The spaces, line breaks, blocks' tags and blank stretches up to the next segment, or to the
   // paragraph's end.
   space_after: Text,
+  // The notes in `source`, in order. A note's own segments have none.
+  notes: List<Note>,
+}
+
+// A footnote or an index term, which is translated apart from its sentence.
+pub data Note {
+  // Where its content is in the paragraph, in bytes.
+  start: Size,
+  end: Size,
+  // Its content, split as a paragraph of its own. The offsets are those of the whole paragraph.
+  content: Split,
 }
 
 // Where `source` ends in the paragraph, in bytes.
 pub spec fn Segment.end(self) -> Int { @start + @source.size }
 
-// Returns what the translator works on, which is the source with the added tags around it.
-export fn Segment.text(self) -> Text {
-  claim result.bytes == @reopened.bytes + @source.bytes + @closed.bytes
+// The source up to a byte offset in the paragraph, without the content of these notes.
+spec fn Segment.shown(self, notes: [Note], end: Int) -> [u8] {
+  note = notes.last() else return spelled(@source, 0, end - @start)
+  @shown(notes[..notes.size - 1], note.start) + spelled(@source, note.end - @start, end - @start)
+}
 
-  @reopened + @source + @closed
+// Returns what the translator works on, which is the source with the added tags around it. It has
+// nothing between a note's tags.
+export fn Segment.text(self) -> Text {
+  claim result.bytes == @reopened.bytes + @shown(@notes, @end()) + @closed.bytes
+
+  var text = copy @reopened, at = 0
+  for note in @notes {
+    text.add(@source[at..note.start - @start])
+    at = note.end - @start
+  }
+
+  text.add(@source[at..])
+  text.add(@closed)
+  text
 }
 
 // The segments' bytes, one after another, without the added tags.
@@ -78,7 +115,7 @@ pub spec fn as_closed(paragraph: [u8], tags: [Tag]) -> [u8] {
 }
 
 spec fn without_blocks(tags: [Tag], elements: Elements) -> [Tag] {
-  tags.filter(tag => not elements.is_block(tag))
+  tags.filter(tag => not elements.names_block(tag))
 }
 
 // Blocks aside, the segment reopens just the tags that are open where it starts. Its own closing
@@ -99,7 +136,8 @@ pub spec fn is_balanced_segment(
 }
 
 // Makes a segment of each span. The spans have to be in order, and can't start or end in a tag.
-pub fn cut(markup: Markup, elements: Elements, spans: [Span]) -> List<Segment> {
+// Each note has to be in one of them, and those have to be in order too.
+pub fn cut(markup: Markup, elements: Elements, spans: [Span], notes: [Note]) -> List<Segment> {
   require not spans.is_empty()
   claim restored(result) == markup.text.bytes
   claim result.size == spans.size
@@ -114,7 +152,7 @@ pub fn cut(markup: Markup, elements: Elements, spans: [Span]) -> List<Segment> {
   }
 
   paragraph = markup.text
-  var segments = List<Segment>(), open = List<Tag>(), passed: Size = 0
+  var segments = List<Segment>(), open = List<Tag>(), passed: Size = 0, given: Size = 0
   for index, span in spans {
     invariant index == 0
       or restored(segments) == paragraph.bytes[..start_of(spans, index, paragraph)]
@@ -129,6 +167,8 @@ pub fn cut(markup: Markup, elements: Elements, spans: [Span]) -> List<Segment> {
     spec first = passed
     passed = follow(markup, elements, passed, span.end, edit open)
     proof reopening_keeps_nesting(markup.tags, first, passed)
+    first_note = given
+    while notes.get(given) is some(note) and note.end <= span.end { given += 1 }
     segments.push(Segment {
       start: span.start,
       space_before: if index == 0 { paragraph[..span.start] } else { "" },
@@ -136,6 +176,7 @@ pub fn cut(markup: Markup, elements: Elements, spans: [Span]) -> List<Segment> {
       source: paragraph[span.start..span.end],
       closed: closing_tags(paragraph, open),
       space_after: paragraph[span.end..start_of(spans, index + 1, paragraph)],
+      notes: notes[first_note..given],
     })
   }
 
@@ -170,7 +211,7 @@ fn follow(
   var index = first
   while markup.tags.get(index) is some(tag) and tag.start < offset {
     proof starts_of_nested_tags_nest(markup.tags, index + 1)
-    if markup.partner(index) is not none and not elements.is_block(tag) {
+    if markup.partner(index) is not none and not elements.names_block(tag) {
       if tag.kind is :opening { open.push(tag) }
       if tag.kind is :closing { _ = open.pop() }
     }

@@ -6,7 +6,7 @@ fn cut_at_bars(paragraph: Str) -> List<Segment> {
     start += part.size + 1
   }
 
-  cut(Markup.new(paragraph), Elements {}, spans)
+  cut(Markup.new(paragraph), Elements {}, spans, [])
 }
 
 fn texts(paragraph: Str) -> List<Text> { cut_at_bars(paragraph).map(segment => segment.text()) }
@@ -30,7 +30,7 @@ test "joining leaves out the added tags and keeps the space between segments" {
 }
 
 test "the space around the only segment is kept beside it" {
-  segments = cut(Markup.new("\u{3000}a\n"), Elements {}, [Span { start: 3, end: 4 }])
+  segments = cut(Markup.new("\u{3000}a\n"), Elements {}, [Span { start: 3, end: 4 }], [])
   expect segments.map(each => [each.space_before, each.source, each.space_after].join("|"))
     == ["\u{3000}|a|\n"]
 }
