@@ -1,4 +1,5 @@
 //! Splits each line of standard input as a paragraph, and prints its numbered segments.
+//! Each note's segments are under their sentence.
 use std::io::{self, BufRead, BufWriter, Write};
 use std::{env, error::Error, process::ExitCode};
 use stet_splitter::{english_rules, japanese_rules, Rules, Split, Splitter};
@@ -36,25 +37,22 @@ fn run(rules: &Rules, explain: bool) -> Result<()> {
     let mut out = BufWriter::new(io::stdout().lock());
     for (line_number, line) in (1..).zip(io::stdin().lock().lines()) {
         let paragraph = line.map_err(|error| format!("line {line_number}: {error}"))?;
-        print_segments(&mut out, line_number, &splitter.split(&paragraph)?, explain)?;
+        let split = splitter.split(&paragraph)?;
+        print_segments(&mut out, &line_number.to_string(), &split, explain)?;
     }
 
     Ok(out.flush()?)
 }
 
-fn print_segments(
-    out: &mut impl Write,
-    line_number: u64,
-    split: &Split,
-    explain: bool,
-) -> Result<()> {
+/// `label` numbers the line or the note, so 1.2.1.3 is the third segment of the first note in 1.2.
+fn print_segments(out: &mut impl Write, label: &str, split: &Split, explain: bool) -> Result<()> {
     let mut held = split.held.iter().peekable();
     for (index, segment) in split.segments.iter().enumerate() {
         if segment.source.is_empty() {
-            continue; // The line is blank.
+            continue; // The line or the note is blank.
         }
 
-        writeln!(out, "{line_number}.{}\t{}", index + 1, segment.text()?)?;
+        writeln!(out, "{label}.{}\t{}", index + 1, segment.text()?)?;
         if explain {
             let end = segment.start + segment.source.len();
             while let Some(mark) = held.next_if(|mark| mark.offset < end) {
@@ -63,6 +61,11 @@ fn print_segments(
             if let Some(reason) = split.breaks.get(index) {
                 writeln!(out, "\tbyte {}, {reason}", reason.offset)?;
             }
+        }
+
+        for (number, note) in (1..).zip(&segment.notes) {
+            let note_label = format!("{label}.{}.{number}", index + 1);
+            print_segments(out, &note_label, &note.content, explain)?;
         }
     }
 

@@ -45,6 +45,31 @@ fn each_explanation_is_under_its_segment() {
 }
 
 #[test]
+fn each_notes_segments_are_under_their_sentence() {
+    let input = b"<p>Stop.<fn/><fn>Wait. See Fig. 3.</fn></p>Go.<indexterm>arm</indexterm>\n<p/>\n";
+    let explained = "\
+1.1\tStop.<fn/><fn></fn>
+\tbyte 39, break: \"p\" is a block
+1.1.2.1\tWait.
+\tbyte 21, break: \".\" is a break mark, and a space follows
+1.1.2.2\tSee Fig. 3.
+\tbyte 30, no break: \".\" is in the abbreviation \"fig.\"
+1.2\tGo.<indexterm></indexterm>
+1.2.1.1\tarm
+";
+    assert_eq!(
+        run(&["en", "--explain"], input),
+        (0, explained.into(), "".into())
+    );
+
+    let plain: String = explained
+        .split_inclusive('\n')
+        .filter(|line| !line.starts_with('\t'))
+        .collect();
+    assert_eq!(run(&["en"], input), (0, plain, "".into()));
+}
+
+#[test]
 fn text_in_another_encoding_is_refused() {
     let (code, output, error) = run(&["ja"], b"OK\n\x8e\x7e\x82\xdf\x82\xe9\n");
     assert_eq!((code, output.as_str()), (1, "1.1\tOK\n"));

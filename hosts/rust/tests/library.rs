@@ -1,7 +1,7 @@
 //! Calls the library as a translation tool would.
 use std::{collections::HashMap, error::Error, thread};
 use stet_splitter::{english_rules, japanese_rules, join, stet};
-use stet_splitter::{Exception, Hold, ProtectedItem, RuleError, Splitter};
+use stet_splitter::{Cause, Exception, Hold, ProtectedItem, RuleError, Splitter};
 
 type Outcome = Result<(), Box<dyn Error>>;
 
@@ -80,6 +80,33 @@ fn the_tool_adds_its_own_rules() -> Outcome {
         Hold::Exception("unit".into()),
     ];
     assert_eq!(reasons, expected);
+    Ok(())
+}
+
+#[test]
+fn the_tool_adds_its_own_blocks_and_notes() -> Outcome {
+    let mut rules = english_rules()?;
+    rules.block_elements.push("Caption".into());
+    rules.note_elements.push("remark".into());
+
+    let paragraph = "<caption>Arm<remark>Old. Check it.</remark></caption>Cable";
+    let split = Splitter::new(&rules)?.split(paragraph)?;
+    assert_eq!(split.segments[0].text()?, "Arm<remark></remark>");
+    assert_eq!(split.breaks[0].cause, Cause::Block("caption".into()));
+    assert_eq!(join(&split.segments)?, paragraph);
+
+    let note = &split.segments[0].notes[0];
+    assert_eq!(note.content.segments[1].text()?, "Check it.");
+    assert_eq!(
+        join(&note.content.segments)?,
+        paragraph[note.start..note.end]
+    );
+
+    rules.block_elements.push("FN".into());
+    let Err(stet::Error::Failed(error)) = Splitter::new(&rules) else {
+        panic!("it was accepted")
+    };
+    assert_eq!(error, RuleError::ElementConflict("fn".into()));
     Ok(())
 }
 
