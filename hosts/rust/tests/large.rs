@@ -91,6 +91,38 @@ fn deep_nesting_takes_linear_time_and_no_stack() {
     assert_segments("stray brackets", nested("「", "）"), 2);
 }
 
+#[test]
+fn many_blocks_and_notes_take_linear_time() {
+    for (run, count) in [
+        ("<li>あ</li>", COUNT),
+        ("<li>「", COUNT),
+        ("<p> <b> </b></p>", 1),
+        ("<p><fn/>", COUNT),
+        ("あ。<fn>い。</fn>", COUNT),
+        ("あ<fn/>", 1),
+        (" <fn/>", 1),
+        ("<fn>", 1),
+    ] {
+        assert_segments(run, run.repeat(COUNT), count);
+    }
+
+    let between = "Go.".to_owned() + &" <fn/>".repeat(COUNT) + "Go.";
+    assert_segments("notes between sentences", between, 2);
+}
+
+#[test]
+fn deep_blocks_and_notes_take_linear_time_and_no_stack() {
+    let nested = |open: &str, close: &str| open.repeat(COUNT) + "あ" + &close.repeat(COUNT);
+    assert_segments("blocks", nested("<div>あ", "</div>い"), 2 * COUNT);
+    assert_segments("formatted blocks", nested("<b><div>", "</div></b>"), 1);
+    assert_segments("protected", nested("<code><p><fn>", "</fn></p></code>"), 1);
+
+    let paragraph = nested("<indexterm>あ", "</indexterm>");
+    let segments = splitter().split(&paragraph).unwrap().segments;
+    assert_eq!(segments[0].text().unwrap(), "<indexterm></indexterm>");
+    assert_eq!(segments[0].notes[0].content.segments.len(), COUNT);
+}
+
 /// Each segment has a copy of every open tag, so this paragraph would need 280 GB.
 #[test]
 fn a_memory_limit_stops_a_paragraph_whose_segments_are_too_large() {
