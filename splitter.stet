@@ -49,6 +49,15 @@ export fn Splitter.split(self, paragraph: Str) -> Split {
       and is_outside_markup(segment.end(), Markup.new(paragraph), @compiled.elements)
   }
 
+  // Each note is given once, by the segment that it's in, and `split_note` claims the rest of it.
+  spec contents = structure.outer_notes(Markup.new(paragraph), @compiled.elements, found.size)
+  spec given = result.segments.flat_map(segment => segment.notes)
+  claim segments.have_notes(result.segments, given) and given.size == contents.size
+  claim every i, span in contents { identical(given[i], @split_note(paragraph, span)) }
+
+  // All that `split_text` claims also holds of the paragraph.
+  claim identical(result, @split_text(Markup.new(paragraph), @compiled.elements, given))
+
   markup = Markup.new(paragraph)
   notes = structure.find_notes(markup, @compiled.elements).map(span => @split_note(paragraph, span))
   @split_text(markup, @compiled.elements, notes)
@@ -56,11 +65,22 @@ export fn Splitter.split(self, paragraph: Str) -> Split {
 
 // A note inside this one counts as a block, so this never goes deeper.
 fn Splitter.split_note(self, paragraph: Str, span: Span) -> Note {
+  claim result.start == span.start and result.end == span.end
+
+  // The content is split just as it would be alone, apart from its offsets and the notes in it.
+  spec alone =
+    @split_text(Markup.new(paragraph[span.start..span.end]), @compiled.elements_in_note, [])
+  claim is_moved(result.content, alone, span.start)
+  claim segments.join(result.content.segments) == paragraph[span.start..span.end]
+
   content = @split_text(Markup.new(paragraph[span.start..span.end]), @compiled.elements_in_note, [])
   Note { start: span.start, end: span.end, content: moved(content, span.start) }
 }
 
 fn moved(split: Split, distance: Size) -> Split {
+  claim is_moved(result, split, distance)
+  claim segments.restored(result.segments) == segments.restored(split.segments)
+
   Split {
     segments: split.segments.map(each => Segment { ..each, start: each.start + distance }),
     breaks: split.breaks.map(each => Break { ..each, offset: each.offset + distance }),
@@ -70,10 +90,77 @@ fn moved(split: Split, distance: Size) -> Split {
 
 // Splits a paragraph, or a note's content.
 fn Splitter.split_text(self, markup: Markup, elements: Elements, notes: [Note]) -> Split {
-  divisions = structure.find_stretches(markup, elements)
-    .filter_map(stretch => @divide_unless_blank(markup, elements, stretch))
+  proved require elements.are_apart()
+  claim segments.restored(result.segments) == markup.text.bytes
+  claim segments.have_notes(result.segments, notes)
+  claim if tags.is_balanced(markup.tags) {
+    every segment in result.segments {
+      segments.is_balanced_segment(segment, markup.text, markup.tags, elements)
+    }
+  }
 
-  assemble(markup, elements, divisions, notes)
+  claim every segment in result.segments {
+    is_outside_markup(segment.start, markup, elements)
+      and is_outside_markup(segment.end(), markup, elements)
+  }
+
+  // Each segment is in one stretch, so it has no block's tag, unless it's the empty one at the end.
+  spec all = structure.find_stretches(markup, elements)
+  claim every segment in result.segments {
+    segment.source.is_empty() or any stretch in all {
+      stretch.start <= segment.start and segment.end() <= stretch.end
+    }
+  }
+
+  // It has each stretch's own segments and reasons, and `divide` claims that those are right.
+  claim is_made_of(result, @divide_all(markup, elements), markup)
+  claim result.breaks.size == result.segments.size - 1
+
+  assemble(markup, elements, @divide_all(markup, elements), notes)
+}
+
+// Splits each stretch that doesn't lie between segments.
+fn Splitter.divide_all(self, markup: Markup, elements: Elements) -> List<Division> {
+  proved require elements.are_apart()
+  spec all = structure.find_stretches(markup, elements)
+  claim every division in result {
+    all.has(division.stretch)
+      and division.is_placed(markup, elements)
+      and identical(@divide_unless_blank(markup, elements, division.stretch), some(division))
+  }
+
+  // None is left out, and none is given twice.
+  claim every stretch in all {
+    @divide_unless_blank(markup, elements, stretch) is none
+      or result.any(each => each.stretch == stretch)
+  }
+
+  claim every i in 1..result.size { result[i - 1].stretch.end < result[i].stretch.start }
+
+  stretches = structure.find_stretches(markup, elements)
+  var divisions = List<Division>()
+  for done, stretch in stretches {
+    invariant every division in divisions {
+      stretches[..done].has(division.stretch)
+        and division.is_placed(markup, elements)
+        and identical(@divide_unless_blank(markup, elements, division.stretch), some(division))
+    }
+
+    invariant every earlier in stretches[..done] {
+      @divide_unless_blank(markup, elements, earlier) is none
+        or divisions.any(each => each.stretch == earlier)
+    }
+
+    invariant every i in 1..divisions.size {
+      divisions[i - 1].stretch.end < divisions[i].stretch.start
+    }
+
+    if @divide_unless_blank(markup, elements, stretch) is some(division) {
+      divisions.push(division)
+    }
+  }
+
+  divisions
 }
 
 // Beside a block's tag, a blank stretch lies between segments.
@@ -83,7 +170,19 @@ fn Splitter.divide_unless_blank(
   elements: Elements,
   stretch: Stretch,
 ) -> Division? {
+  proved require stretch.fits(markup, elements)
+  spec seen = reading.read(markup, elements, stretch)
+  claim (result is none) == (stretch != Stretch.whole(markup) and seen.is_blank())
+  claim if result is some(division) {
+    identical(division, @divide(seen))
+      and division.stretch == stretch
+      and division.is_placed(markup, elements)
+  } else {
+    every at in 0..seen.source.chars.size { seen.source.is_space(at) }
+  }
+
   text = reading.read(markup, elements, stretch)
+  proof reading.spaces_are_the_sources(text, 0, text.skip_space(0))
   if stretch != Stretch.whole(markup) and text.is_blank() { none } else { @divide(text) }
 }
 
@@ -91,7 +190,8 @@ fn Splitter.divide_unless_blank(
 fn Splitter.divide(self, take text: Reading) -> Division {
   spec seen = breaks.survey(old text, @compiled)
   spec written = (old text).source
-  claim result.stretch == written.stretch
+  claim result.stretch == written.stretch and result.breaks.size == result.spans.size - 1
+  claim every span in result.spans { written.is_cut(span.start) and written.is_end(span.end) }
 
   // No segment starts or ends inside a character.
   claim every span in result.spans {
@@ -146,9 +246,7 @@ fn carry_out(decisions: [Decision], survey: Survey) -> Division {
   claim explains_decisions(result, decisions, survey)
   claim has_all_text(result.spans, written)
   claim result.spans[0].start <= spans.latest_start(survey.reading)
-  claim every span in result.spans {
-    written.is_cut(span.start) and (written.is_cut(span.end) or span.end == written.stretch.end)
-  }
+  claim every span in result.spans { written.is_cut(span.start) and written.is_end(span.end) }
 
   endings = decisions.filter(decision => decision.hold is none).map(decision => decision.candidate)
   Division {
@@ -178,8 +276,31 @@ fn held_marks(decisions: [Decision], survey: Survey) -> List<HeldMark> {
 
 // Puts the stretches' segments one after another, with a break between each two stretches.
 fn assemble(markup: Markup, elements: Elements, divisions: [Division], notes: [Note]) -> Split {
+  proved require every division in divisions { division.is_placed(markup, elements) }
+  claim is_made_of(result, divisions, markup) and result.breaks.size == result.segments.size - 1
+  claim segments.restored(result.segments) == markup.text.bytes
+  claim segments.have_notes(result.segments, notes)
+  claim if tags.is_balanced(markup.tags) {
+    every segment in result.segments {
+      segments.is_balanced_segment(segment, markup.text, markup.tags, elements)
+    }
+  }
+
+  claim every segment in result.segments {
+    is_outside_markup(segment.start, markup, elements)
+      and is_outside_markup(segment.end(), markup, elements)
+      and (segment.source.is_empty() or any division in divisions {
+        division.stretch.start <= segment.start and segment.end() <= division.stretch.end
+      })
+  }
+
   var all_spans = List<Span>(), all_breaks = List<Break>(), held = List<HeldMark>()
   for index, division in divisions {
+    invariant all_spans == divisions[..index].flat_map(each => each.spans)
+    invariant held == divisions[..index].flat_map(each => each.held)
+    invariant all_breaks == breaks_of(divisions[..index], markup)
+    invariant index == 0 or all_breaks.size == all_spans.size - 1
+
     if index > 0 {
       all_breaks.push(Break.at_block(markup.tags[divisions[index - 1].stretch.end_tag]))
     }

@@ -1,6 +1,59 @@
-// The words that `divide`'s claims are written in.
+// The words that the claims of `split` and its steps are written in.
 
 part of splitter
+
+// It has the same segments and reasons, with each offset this much later.
+spec fn is_moved(split: Split, original: Split, distance: Int) -> Bool {
+  split.segments.size == original.segments.size
+    and split.breaks.size == original.breaks.size
+    and split.held.size == original.held.size
+    and (every i, each in original.segments {
+      split.segments[i].start == each.start + distance
+        and identical(Segment { ..split.segments[i], start: each.start }, each)
+    })
+    and (every i, each in original.breaks {
+      split.breaks[i].offset == each.offset + distance and split.breaks[i].cause == each.cause
+    })
+    and every i, each in original.held {
+      split.held[i].offset == each.offset + distance
+        and HeldMark { ..split.held[i], offset: each.offset } == each
+    }
+}
+
+// It has just the divisions' segments and reasons, in order. If there are none, it has one empty
+// segment.
+spec fn is_made_of(split: Split, divisions: [Division], markup: Markup) -> Bool {
+  opaque
+  parts = divisions.flat_map(each => each.spans)
+  split.breaks == breaks_of(divisions, markup)
+    and split.held == divisions.flat_map(each => each.held)
+    and if divisions.is_empty() {
+      split.segments.size == 1 and split.segments[0].source.is_empty()
+    } else {
+      split.segments.size == parts.size and every i, part in parts {
+        split.segments[i].start == part.start and split.segments[i].end() == part.end
+      }
+    }
+}
+
+// Between each two divisions' own breaks, there's one at the block's tag that ends the earlier.
+spec fn breaks_of(divisions: [Division], markup: Markup) -> [Break] {
+  last = divisions.last() else return []
+  earlier = divisions[..divisions.size - 1]
+  previous = earlier.last() else return last.breaks
+  tag = markup.tags.get(previous.stretch.end_tag) else return []
+  breaks_of(earlier, markup) + [Break { offset: tag.start, cause: :block(tag.name) }] + last.breaks
+}
+
+// Its segments are in its stretch, and cut no markup.
+spec fn Division.is_placed(self, markup: Markup, elements: Elements) -> Bool {
+  @breaks.size == @spans.size - 1 and every span in @spans {
+    @stretch.start <= span.start
+      and span.end <= @stretch.end
+      and is_outside_markup(span.start, markup, elements)
+      and is_outside_markup(span.end, markup, elements)
+  }
+}
 
 spec fn has_all_text(parts: [Span], written: Source) -> Bool {
   every at, origin in written.origins {

@@ -105,6 +105,7 @@ pub type Compiled {
   claim every char: Char {
     if @roles.get(char) is some(role) { not char.is_space() and role.is_for(char) }
   }
+  claim @elements.are_apart() and @elements_in_note.are_apart()
 
 spec fn Role.is_for(self, char: Char) -> Bool {
   match self {
@@ -154,7 +155,19 @@ pub spec fn Compiled.is_from(self, rules: Rules) -> Bool {
       @protected_items[i].name == each.name
         and @protected_items[i].pattern.is_compiled_from(each.pattern, :forward)
     })
-    and every name in rules.protected_elements { @elements.protected.has(name.lower_ascii()) }
+    and are_elements_of(@elements, rules)
+    and identical(@elements_in_note, @elements.inside_note())
+}
+
+// Each name does what its list says, unless it's protected.
+spec fn are_elements_of(elements: Elements, rules: Rules) -> Bool {
+  (every name in rules.protected_elements { elements.protected.has(name.lower_ascii()) })
+    and (every name in rules.block_elements {
+      elements.blocks.has(name.lower_ascii()) != elements.protected.has(name.lower_ascii())
+    })
+    and every name in rules.note_elements {
+      elements.notes.has(name.lower_ascii()) != elements.protected.has(name.lower_ascii())
+    }
 }
 
 pub fn compile(rules: Rules) -> Compiled fails RuleError {
@@ -177,6 +190,10 @@ pub fn compile(rules: Rules) -> Compiled fails RuleError {
 }
 
 fn compile_elements(rules: Rules) -> Elements fails RuleError {
+  claim if succeeds {
+    are_elements_of(result, rules) and result.are_apart() and result.inner_notes.is_empty()
+  }
+
   protected = in_lower_case(rules.protected_elements)
   line_breaks = in_lower_case(rules.line_break_elements)
   blocks = in_lower_case(rules.block_elements).difference(protected)

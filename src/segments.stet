@@ -62,7 +62,12 @@ export fn Segment.text(self) -> Text {
   claim result.bytes == @reopened.bytes + @shown(@notes, @end()) + @closed.bytes
 
   var text = copy @reopened, at = 0
-  for note in @notes {
+  for done, note in @notes {
+    invariant every end: Int {
+      @reopened.bytes + @shown(@notes[..done], end)
+        == text.bytes + spelled(@source, at, end - @start)
+    }
+
     text.add(@source[at..note.start - @start])
     at = note.end - @start
   }
@@ -135,6 +140,13 @@ pub spec fn is_balanced_segment(
     and segment.closed.bytes == as_closed(paragraph, left_open)
 }
 
+// Each of the notes is given once, in order, by the segment that it's in.
+pub spec fn have_notes(segments: [Segment], notes: [Note]) -> Bool {
+  identical(segments.flat_map(each => each.notes), notes) and every segment in segments {
+    every note in segment.notes { segment.start < note.start and note.end <= segment.end() }
+  }
+}
+
 // Makes a segment of each span. The spans have to be in order, and can't start or end in a tag.
 // Each note has to be in one of them, and those have to be in order too.
 pub fn cut(markup: Markup, elements: Elements, spans: [Span], notes: [Note]) -> List<Segment> {
@@ -151,6 +163,8 @@ pub fn cut(markup: Markup, elements: Elements, spans: [Span], notes: [Note]) -> 
     }
   }
 
+  claim have_notes(result, notes)
+
   paragraph = markup.text
   var segments = List<Segment>(), open = List<Tag>(), passed: Size = 0, given: Size = 0
   for index, span in spans {
@@ -160,15 +174,21 @@ pub fn cut(markup: Markup, elements: Elements, spans: [Span], notes: [Note]) -> 
       open_after(without_blocks(markup.tags[..passed], elements)) == open
     }
 
+    invariant given <= notes.size and have_notes(segments, notes[..given])
     invariant index == spans.size or passed <= count_before(markup.tags, spans[index].start)
 
     passed = follow(markup, elements, passed, span.start, edit open)
     reopened = opening_tags(paragraph, open)
     spec first = passed
     passed = follow(markup, elements, passed, span.end, edit open)
-    proof reopening_keeps_nesting(markup.tags, first, passed)
+    proof reopening_keeps_formatting(markup.tags, elements, first, passed)
     first_note = given
-    while notes.get(given) is some(note) and note.end <= span.end { given += 1 }
+    while notes.get(given) is some(note) and note.end <= span.end {
+      if note.start <= span.start { panic("no note is between two segments") }
+
+      given += 1
+    }
+
     segments.push(Segment {
       start: span.start,
       space_before: if index == 0 { paragraph[..span.start] } else { "" },
@@ -179,6 +199,8 @@ pub fn cut(markup: Markup, elements: Elements, spans: [Span], notes: [Note]) -> 
       notes: notes[first_note..given],
     })
   }
+
+  if given < notes.size { panic("no note is after the last segment") }
 
   segments
 }
@@ -211,6 +233,8 @@ fn follow(
   var index = first
   while markup.tags.get(index) is some(tag) and tag.start < offset {
     proof starts_of_nested_tags_nest(markup.tags, index + 1)
+    proof formatting_nests(markup.tags[..index + 1], elements)
+    proof formatting_is_joined(markup.tags, elements, index, index + 1)
     if markup.partner(index) is not none and not elements.names_block(tag) {
       if tag.kind is :opening { open.push(tag) }
       if tag.kind is :closing { _ = open.pop() }

@@ -102,6 +102,14 @@ pub spec fn Source.is_cut(self, offset: Int) -> Bool {
     or any at in 1..@chars.size + 1 { @is_boundary(at) and @offset(at) == offset }
 }
 
+// A segment can also end at its stretch's end, or between a note and the spaces that end the
+// stretch.
+pub spec fn Source.is_end(self, offset: Int) -> Bool {
+  @is_cut(offset)
+    or offset == @stretch.end
+    or any at, origin in @origins { @is_boundary(at) and origin.start == offset }
+}
+
 // The byte offset is among the bytes that spell one Char, or is between a Char and its accent.
 pub spec fn Source.is_inside_character(self, offset: Int) -> Bool {
   any at, origin in @origins {
@@ -122,7 +130,11 @@ type Scan {
 pub fn Source.read(markup: Markup, elements: Elements, stretch: Stretch) -> Source {
   proved require stretch.fits(markup, elements)
   claim result.stretch == stretch
-  claim every origin in result.origins { is_outside_markup(origin.tags_end, markup, elements) }
+  claim every origin in result.origins {
+    is_outside_markup(origin.start, markup, elements)
+      and is_outside_markup(origin.tags_end, markup, elements)
+  }
+
   claim skip_only_tags(result.origins, markup, elements, stretch.start, stretch.end)
   claim are_spelled(result.chars, result.origins, markup.text)
   claim result.continues == find_continuations(result.chars)
@@ -138,12 +150,14 @@ pub fn Source.read(markup: Markup, elements: Elements, stretch: Stretch) -> Sour
     invariant every origin in scan.origins {
       stretch.start <= origin.start
         and origin.tags_end <= at
+        and is_outside_markup(origin.start, markup, elements)
         and is_outside_markup(origin.tags_end, markup, elements)
     }
 
     tag = markup.tags[index]
     if tag.start < at { continue }  // It's inside an element that was read as a whole.
 
+    proof units_are_in_stretch(markup, elements, stretch, index)
     scan.add_text(paragraph, at, tag.start)
     at = tag.end
     if elements.end_of_note(markup, index) is some(end) {
@@ -184,6 +198,20 @@ fn end_of_unit(tag: Tag, partner: Tag?, elements: Elements) -> Size? {
       if closer.start == tag.end or elements.protected.has(tag.name) { closer.end } else { none }
     }
   }
+}
+
+// A note or a unit that begins in a stretch also ends in it, and cuts no other markup.
+proof fn units_are_in_stretch(markup: Markup, elements: Elements, stretch: Stretch, index: Size) {
+  require stretch.fits(markup, elements) and stretch.first_tag <= index < stretch.end_tag
+
+  spec tag = markup.tags[index]
+
+  require is_outside_markup(tag.start, markup, elements)
+
+  spec end = elements.end_of_note(markup, index)
+    else end_of_unit(tag, markup.partner(index), elements)
+    else tag.end
+  claim tag.end <= end <= stretch.end and is_outside_markup(end, markup, elements)
 }
 
 fn Scan.add(

@@ -34,8 +34,7 @@ pub fn find_spans(text: Reading, endings: [Candidate]) -> List<Span> {
   proved require every ending in endings { breaks.is_well_placed(ending, text) }
   claim result.size == endings.size + 1 and result[0].start <= latest_start(text)
   claim every span in result {
-    text.source.is_cut(span.start)
-      and (text.source.is_cut(span.end) or span.end == text.source.stretch.end)
+    text.source.is_cut(span.start) and text.source.is_end(span.end)
   }
 
   claim every at in 0..text.source.chars.size { is_space_or_kept(text.source, at, result) }
@@ -81,6 +80,10 @@ pub fn find_spans(text: Reading, endings: [Candidate]) -> List<Span> {
 
 // Returns the byte offset where the last segment ends, which is after every tag and note.
 fn last_cut(source: Source, spaces_start: Size) -> Size {
+  proved require every at in spaces_start..source.chars.size { source.is_space(at) }
+  claim source.is_end(result)
+  claim every at in 0..min(spaces_start, source.origins.size) { source.origins[at].end <= result }
+
   var end = source.origins.size
   if source.loose_notes.has(end) { return source.stretch.end }
 

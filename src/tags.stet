@@ -66,12 +66,14 @@ spec fn leave_none_out(tags: [Tag], paragraph: Str, end: Int) -> Bool {
   }
 }
 
-// An element is closed after it's opened, and one that opens inside it is also closed inside it.
+// An element is closed by its own name after it's opened, and one that opens inside it is also
+// closed inside it.
 spec fn are_nested(tags: [Tag], partners: [Size?]) -> Bool {
   partners.size == tags.size and every i in 0..tags.size {
     (partners[i] else i) < tags.size
+      and (tags[i].kind is :opening | :closing or partners[i] is none)
       and if tags[i].kind is :opening and partners[i] is some(closer) {
-        i < closer and every j in i + 1..closer + 1 {
+        i < closer and tags[closer].name == tags[i].name and every j in i + 1..closer + 1 {
           if tags[j].kind is :opening and partners[j] is some(inner) { inner < closer }
         }
       }
@@ -236,6 +238,7 @@ fn find_partners(tags: [Tag]) -> List<Size?> {
     invariant every k, opener in nesting.openers {
       opener.at < index
         and tags[opener.at].kind is :opening
+        and tags[opener.at].name == opener.key
         and partners[opener.at] is none
         and (every earlier in 0..k { nesting.openers[earlier].at < opener.at })
         and every i in 0..opener.at {

@@ -34,3 +34,41 @@ proof fn reopening_keeps_nesting(tags: [Tag], first: Int, last: Int) {
     opening_tags_all_stay_open(open)
   }
 }
+
+// An element's two tags have the same name, so leaving out the blocks leaves the others nested.
+proof fn formatting_nests(tags: [Tag], elements: Elements) {
+  claim if open_after(tags) is some(open) {
+    open_after(without_blocks(tags, elements)) == without_blocks(open, elements)
+  }
+
+  decreases tags.size
+
+  if not tags.is_empty() {
+    formatting_nests(tags[..tags.size - 1], elements)
+    formatting_is_joined(tags, elements, tags.size - 1, tags.size)
+    if open_after(tags[..tags.size - 1]) is some(open) and open.size > 0 {
+      formatting_is_joined(open, elements, open.size - 1, open.size)
+    }
+  }
+}
+
+proof fn formatting_is_joined(tags: [Tag], elements: Elements, first: Int, last: Int) {
+  require 0 <= first <= last <= tags.size
+  claim without_blocks(tags[..last], elements)
+    == without_blocks(tags[..first], elements) + without_blocks(tags[first..last], elements)
+
+  filter_join(tags[..first], tags[first..last], tag => not elements.names_block(tag))
+}
+
+proof fn reopening_keeps_formatting(tags: [Tag], elements: Elements, first: Int, last: Int) {
+  require 0 <= first <= last <= tags.size
+
+  spec before = without_blocks(tags[..first], elements)
+  spec all = without_blocks(tags[..last], elements)
+  claim if open_after(before) is some(open) {
+    open_after(open + without_blocks(tags[first..last], elements)) == open_after(all)
+  }
+
+  formatting_is_joined(tags, elements, first, last)
+  reopening_keeps_nesting(all, before.size, all.size)
+}
