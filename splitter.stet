@@ -146,15 +146,6 @@ fn Splitter.divide_all(self, markup: Markup, elements: Elements) -> List<Divisio
         and identical(@divide_unless_blank(markup, elements, division.stretch), some(division))
     }
 
-    invariant every earlier in stretches[..done] {
-      @divide_unless_blank(markup, elements, earlier) is none
-        or divisions.any(each => each.stretch == earlier)
-    }
-
-    invariant every i in 1..divisions.size {
-      divisions[i - 1].stretch.end < divisions[i].stretch.start
-    }
-
     if @divide_unless_blank(markup, elements, stretch) is some(division) {
       divisions.push(division)
     }

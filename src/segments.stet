@@ -234,7 +234,6 @@ fn follow(
   while markup.tags.get(index) is some(tag) and tag.start < offset {
     proof starts_of_nested_tags_nest(markup.tags, index + 1)
     proof formatting_nests(markup.tags[..index + 1], elements)
-    proof formatting_is_joined(markup.tags, elements, index, index + 1)
     if markup.partner(index) is not none and not elements.names_block(tag) {
       if tag.kind is :opening { open.push(tag) }
       if tag.kind is :closing { _ = open.pop() }

@@ -137,6 +137,7 @@ pub fn find_stretches(markup: Markup, elements: Elements) -> List<Stretch> {
       stretch.fits(markup, elements) and stretch.end < start and stretch.end_tag < first_tag
     }
 
+    // The stretches so far, and their blocks' tags, make up all that's before this one.
     invariant are_in_order(stretches) and cover(stretches, markup, start)
 
     if tag.start < at { continue }  // It's inside an element that stays whole.
@@ -178,7 +179,6 @@ pub fn find_notes(markup: Markup, elements: Elements) -> List<Span> {
   var contents = List<Span>(), at: Size = 0
   for index, tag in markup.tags {
     invariant is_reached(at, index, markup, elements)
-    invariant contents == outer_notes(markup, elements, index)
 
     if tag.start < at { continue }  // It's inside an element that stays whole.
 

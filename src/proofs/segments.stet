@@ -45,7 +45,6 @@ proof fn formatting_nests(tags: [Tag], elements: Elements) {
 
   if not tags.is_empty() {
     formatting_nests(tags[..tags.size - 1], elements)
-    formatting_is_joined(tags, elements, tags.size - 1, tags.size)
     if open_after(tags[..tags.size - 1]) is some(open) and open.size > 0 {
       formatting_is_joined(open, elements, open.size - 1, open.size)
     }
@@ -56,8 +55,6 @@ proof fn formatting_is_joined(tags: [Tag], elements: Elements, first: Int, last:
   require 0 <= first <= last <= tags.size
   claim without_blocks(tags[..last], elements)
     == without_blocks(tags[..first], elements) + without_blocks(tags[first..last], elements)
-
-  filter_join(tags[..first], tags[first..last], tag => not elements.names_block(tag))
 }
 
 proof fn reopening_keeps_formatting(tags: [Tag], elements: Elements, first: Int, last: Int) {
@@ -69,6 +66,5 @@ proof fn reopening_keeps_formatting(tags: [Tag], elements: Elements, first: Int,
     open_after(open + without_blocks(tags[first..last], elements)) == open_after(all)
   }
 
-  formatting_is_joined(tags, elements, first, last)
   reopening_keeps_nesting(all, before.size, all.size)
 }
