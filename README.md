@@ -2,8 +2,9 @@
 
 A library that a Rust program calls to split a tagged paragraph of a Japanese or English manual into
 segments for translation. It respects quotations, abbreviations and error codes, closes and reopens
-the formatting that spans sentences, and explains each break. It keeps no documents, and uses no
-files or network.
+the formatting that spans sentences, and explains each break. It also splits at lists, tables and
+other blocks, and splits footnotes and index terms apart from their sentences. It keeps no
+documents, and uses no files or network.
 
 ## Try it
     stet release --lib rust splitter.stet -o dist/rust
@@ -17,6 +18,9 @@ and prints:
     	byte 24, break: "。" is a break mark
     1.2	<b>「完了。」と出ます。</b>
     	byte 36, no break: "。" meets the exception "sentence goes on after a quotation"
+
+A note's segments are printed under their sentence, so 1.2.1.3 is the third segment of the first
+note in 1.2.
 
 ## Call it from Rust
 Add `stet_splitter = { path = "dist/rust" }` to your dependencies.
@@ -50,7 +54,12 @@ fn main() -> Result<(), Box<dyn std::error::Error>> {
 
 A segment's `text()` is `reopened + source + closed`, of which the first and last are the added
 tags. The spaces around it are in `space_before` and `space_after`, so that a sentence is the same
-segment wherever it stands. Offsets count UTF-8 bytes.
+segment wherever it stands. So are blocks' tags. Offsets count UTF-8 bytes. A break's `cause` is a
+mark or a block.
+
+`source` has each of its notes in full, so `join` puts them back, but `text()` has nothing between a
+note's tags. Each of the segment's `notes` has a `content`, which is a `Split` of its own. Its
+offsets count from the start of the whole paragraph.
 
 ## Rules
 src/languages.stet has the built-in ones. A break mark ends a sentence unless another rule holds it
@@ -65,16 +74,21 @@ back, so the order of the rules never changes the segments.
 | `protected_items` | Patterns for text that's never split, such as error codes |
 | `protected_elements` | Elements that are never split, such as `code` |
 | `line_break_elements` | Elements that count as space, such as `br` |
+| `block_elements` | Elements whose tags divide a paragraph, such as `li` |
+| `note_elements` | Elements that are split apart from the text around them, such as `fn` |
 | `pairs_loosely` | Whether brackets pair across widths, and `”` with `”`, as below |
 | `keeps_footnote_marks` | Whether a footnote mark stays with its sentence, as below |
 
 The last two are on in the built-in rules, and off in `Rules::default()`. Write rules of your own as
-`Rules { marks, ..Default::default() }`.
+`Rules { marks, ..Default::default() }`, which has no blocks or notes.
 
-Rules see the text as a reader does. Formatting is invisible, `&quot;` is `"` and `<br/>` is `\n`. A
-picture or a protected element is one character, U+FFFC. A run of ordinary spaces, tabs and new
-lines that has a new line in it is one space, even with formatting tags among them, so it doesn't
-matter how the source is wrapped. Segments and offsets still have the source's own bytes.
+Elements' names match whatever their ASCII case. A protected element, and anything in it, is never a
+block or a note. Rules that have any other name in two lists of elements are refused.
+
+Rules see the text as a reader does. Formatting and notes are invisible, `&quot;` is `"` and `<br/>`
+is `\n`. A picture or a protected element is one character, U+FFFC. A run of ordinary spaces, tabs
+and new lines that has a new line in it is one space, even with formatting tags among them, so it
+doesn't matter how the source is wrapped. Segments and offsets still have the source's own bytes.
 
 Patterns are regular expressions with `. [a-z] [^a] ( ) | ? * + {2,4} ^ $ \b \d \s \w \D \S \W \n \t`
 and `\p{Hiragana}`. `\d` includes full-width digits. `\w` and `\b` leave out kana and kanji, so
@@ -83,8 +97,9 @@ before isn't in that one set. Other lookaround, flags, back references, `\<` and
 and so are `[`, `&&`, `--` and `~~` in a set, unless they're escaped. So is a pattern with groups
 over 32 deep, or over 100,000 parts once its counts are written out.
 
-With the built-in rules, time is in proportion to the paragraph and its segments, and 5 MB takes
-a second or two. An exception of your own with `.*` may reread the paragraph at each mark. Each
+With the built-in rules, time is in proportion to the paragraph and its segments, however many
+blocks and notes it has, and however deep they go. 5 MB takes a second or two, or a few if it's all
+short notes. An exception of your own with `.*` may reread the paragraph at each mark. Each
 segment has a copy of every open tag, so split untrusted text inside `stet::Limits::new().memory(…)`.
 
 ## The built-in rules and their limits
@@ -103,17 +118,18 @@ would. A quotation stays whole however long it is.
 **Footnote marks.** One is a `sup` element, or digits that are in square brackets or follow `*` or
 `※`, in either width. Those straight after a break mark stay with its sentence, before or after its
 closing brackets, and exceptions look past them. The break is explained at its break mark. After a
-mark that needs no space, such as `。`, only `sup` counts, unless the paragraph has only footnote marks
-and spaces left.
+mark that needs no space, such as `。`, only `sup` counts, unless the paragraph has only footnote
+marks and spaces left.
 - A period still needs its space, so `Stop.[1]Go.` has no break.
 - `※1` after `。` is taken to begin a note, even in `切ります。|※1次に開けます。`
 - Any `sup` counts, even in `測ります。<sup>14</sup>|Cを使います。`
 - `[1,2]`, `[a]`, `¹` and a bare `*` don't count, so `Stop.[1,2] Go.` has no break. Nor has
   `See https://a.jp.[1] Go.`, where the address takes in the `.[1]`.
 
-**Numbers.** A sentence goes on after the whole word `No.`, `no.`, `NO.`, `Nos.` or `nos.` before code,
-a variable, a cross reference or a picture. It also does if the next word has a digit in it, as in
-`Part No. A05B-1234`. That word is the run of ASCII letters, digits and hyphens after the spaces.
+**Numbers.** A sentence goes on after the whole word `No.`, `no.`, `NO.`, `Nos.` or `nos.` before
+code, a variable, a cross reference or a picture. It also does if the next word has a digit in it,
+as in `Part No. A05B-1234`. That word is the run of ASCII letters, digits and hyphens after the
+spaces.
 - `No. J1 is locked.` and `No. <code>ls</code> shows it.` stay whole even where "No." is an answer.
 - As after `p.`, markup with no space before it is part of the ending: `Use No.<ph/> |USB cables.`
 - The Japanese rules also have `No.` as an abbreviation, so there it never ends a sentence, and is
@@ -130,29 +146,60 @@ a variable, a cross reference or a picture. It also does if the next word has a 
 - `か` may also mean "or", so `ヘルプか？|キーを押します。` is cut.
 - The exceptions still apply, so `止めますか?okを押します。` goes on at its lower-case word.
 
+**Blocks.** These are `p`, `div`, `section`, `title`, `h1` to `h6`, `note`, `ul`, `ol`, `li`, `dl`,
+`dlentry`, `dt`, `dd`, `steps`, `step`, `cmd`, `info`, `table`, `tgroup`, `colspec`, `thead`,
+`tbody`, `tr`, `row`, `td`, `th`, `entry` and `index-sort-as`. Each of their tags, even one with no
+partner, divides the paragraph into stretches, and each stretch is split as a paragraph of its own.
+A break between two is explained at the first block tag there. Blocks' tags lie between segments,
+and so does a stretch with only spaces, comments and formatting. Formatting around a block is
+reopened and closed in each of its segments.
+- Any other element, such as `caption` or `tfoot`, is formatting until you list it.
+- A sentence that goes on after a list is cut there, and so is a quotation.
+- Formatting that only wraps a block is left empty in the text beside it, so `Go.<b><p>Stop.</p></b>`
+  starts with `Go.<b></b>`.
+
+**Notes.** These are `fn` and `indexterm`, with both tags or empty. The rules for the text around one
+see nothing there. One between two sentences goes with the earlier, unless a space comes before it.
+Its content is split as a paragraph of its own, without the formatting around it. A note inside it
+counts as a block, so each level of an index term is a segment.
+- A note isn't a picture or a reference, so `See p.<fn>3</fn> |Go.` has its break.
+- A note that's alone in a block is a segment, whose text is just the note's tags.
+
 **Screen text.** `uicontrol`, `wintitle` and `msgph` are protected elements, as `code` is.
 - A mark at the very end of one ends no sentence, so `<msgph>異常です。</msgph>次に止めます。` has no
   break.
 
 **Markup and wraps.** Tags are XML or HTML.
 - `<br/>` is a space and ends no segment, so a heading with no mark stays with the line after it.
-- The content of DITA's `<fn>` and of XLIFF 1.2's `<bpt>`, `<ept>` and `<ph>` is read as text, so
+- The content of XLIFF 1.2's `<bpt>`, `<ept>` and `<ph>` is read as text, so
   `Stop.<ept>&lt;/b&gt;</ept> Go.` has no break. You can add them as protected elements.
 - A tag with a quote that has no partner, such as `<a title=it's>`, is text.
 - A wrap is a space even inside a Japanese word or number, so `時間は3．` and `5秒` on two lines are cut
   apart.
 
 ## What's proved
-These hold for any rules and any paragraph, whenever `split` returns. The claims are at the top of
-`split` in splitter.stet, on `Survey.decide` in src/breaks.stet, and in src/laws.stet.
+These hold for any rules and any paragraph, whenever `split` returns. The claims are on `split` and
+its steps in splitter.stet, on `find_stretches` in src/structure.stet, on `Survey.decide` in
+src/breaks.stet, and in src/laws.stet. Those on characters, marks and rules are about each stretch
+between blocks' tags, and each note's content, as a paragraph of its own.
 - **Nothing is lost.** Joining the segments without their added tags gives back the paragraph, byte
-  for byte. Every character that isn't a space is in a segment.
-- **If the paragraph's tags are balanced, so are each segment's.** It reopens just the tags that are
-  open where it starts, and closes just those left open. This is proved of the tags that were
+  for byte. Every character that isn't a space is in a segment. A segment's text leaves out just its
+  notes' content, and joining a note's segments gives that back.
+- **Blocks divide a paragraph, and nothing reaches across their tags.** No segment has such a tag in
+  it, outside a protected element or a note. The segments and reasons are just those of the
+  stretches, in order, with a break at the block tag that ends each stretch before another. A stretch
+  is only left out if it has no character but spaces. That text gives the same segments in a block
+  as it does alone is only tested, and so is that no unlisted element is a block or a note.
+- **Each note is given once, in order,** and its content is split just as it would be alone with its
+  own notes as blocks, apart from the offsets. Which of two sentences a note goes with, and that it
+  changes no break around it, are only tested.
+- **If the paragraph's tags are balanced, so are each segment's.** It reopens just the formatting
+  that's open where it starts, and closes just what's left open. This is proved of the tags that were
   recognized, and only if each has a partner, so a paragraph with HTML's `<br>` or `<img>` is only
-  tested.
-- **No segment starts or ends inside a tag or a protected element.** Recognizing a tag, and which
-  closing tag is an element's, are only tested.
+  tested. So are the block tags that a segment has in a protected element, and its text once its
+  notes are emptied.
+- **No segment starts or ends inside a tag, a protected element or one of its notes.** Recognizing a
+  tag, and which closing tag is an element's, are only tested.
 - **No segment starts or ends inside a character,** or between it and its accent, however the source
   is wrapped. Recognizing an entity, and which code points make up one character, are only tested.
 - **No break falls inside any match of a protected item,** whether it's built in or your own.
@@ -167,13 +214,13 @@ These hold for any rules and any paragraph, whenever `split` returns. The claims
   only tested. So are which brackets are one another's other width, and when a `”` opens.
 - **No break mark is overlooked.** Each one that has a sentence after it is explained, at itself or
   at a later mark in its run. There's a break there if no rule holds it back, and there's none
-  anywhere else. A run has only marks, closing brackets, footnote marks, accents and pictures in it.
-  Just where it stops is only tested, so it isn't proved that `?!` stays together, or that `。`
-  doesn't take in a mark that starts the next sentence. Nor is a mark that's only a later part of
-  another character covered.
+  anywhere else in its stretch. A run has only marks, closing brackets, footnote marks, accents and
+  pictures in it. Just where it stops is only tested, so it isn't proved that `?!` stays together,
+  or that `。` doesn't take in a mark that starts the next sentence. Nor is a mark that's only a
+  later part of another character covered.
 - **Each explanation is true.** Its offset is where its mark starts, and a break's mark is in the
-  segment that it ends. The rule that a held mark names does apply there. The wording, and which
-  rule is named if several apply, are only tested.
+  segment that it ends. A block's break has that tag's offset and name. The rule that a held mark
+  names does apply there. The wording, and which rule is named if several apply, are only tested.
 - **A wrap is read as one space,** with all the ordinary spaces around it, and nothing else is
   merged. Recognizing a new line, and that wrapping therefore changes no break, are only tested.
 
@@ -188,9 +235,9 @@ The proofs stop in three more places.
   tested.
 
 ## What's checked as it runs
-That each cut is valid UTF-8, that the segments are in order and that indexes are in range are
-checked on every call. A bug there would reach Rust as an error. That `split` always returns isn't
-proved.
+That each cut is valid UTF-8, that the segments are in order, that each note is in a segment and
+that indexes are in range are checked on every call. A bug there would reach Rust as an error. That
+`split` always returns isn't proved.
 
 ## What's only tested
 - Patterns are compared with a slow model, on generated patterns and texts.
@@ -206,6 +253,9 @@ proved.
   question ends.
 - Generated brackets check that their widths change no break, and that a lone `”` pairs as `"` does.
 - Generated footnote marks check that they stay whole, and change no break or explanation.
+- Generated blocks and notes check that text splits in one as it does alone, that a note changes no
+  break or explanation and goes with the right sentence, that segments are balanced, and that each
+  character is seen once however the tags are paired.
 - Generated names and attributes, in XML and HTML, check that a tag is closed and reopened.
 - Generated sets check that syntax from other regex engines is refused, and not misread.
 - Nothing proves that the built-in rules find the right sentences. They're tried on sentences
