@@ -3,12 +3,11 @@
 ## Open questions
 These were decided here. The owner may want them otherwise.
 
-- **Should formatting that only wraps a block be left out of the sentence beside it?** Here it
-  isn't, since the owner puts formatting between segments only in a stretch that has no text. So
-  `Go.<b><p>Stop.</p></b>` gives `Go.<b></b>` and `<b>Stop.</b>`.
-- **Does an accent at the start of a stretch belong to the letter before the block's tag?** Here it
-  doesn't, since each stretch is a paragraph of its own. So `<td>ｶ</td><td>ﾞ</td>` is two characters
-  and two segments.
+- **Should a line break end a sentence straight after an abbreviation, or where an exception
+  matches?** Here it doesn't, since an exception always beats a general rule. So `See Fig.<br/>3` is
+  one segment, but so are `Made in the U.S.<br/>Parts` and `「自動」<br/>「手動」`.
+- **Should a line break end a sentence inside brackets?** Here it doesn't, since no quotation or
+  bracketed passage is cut. So `「注意<br/>高温です。」` is one segment.
 
 ## Rules that must always hold
 A block's tags divide a paragraph into stretches. Rules 3 to 9 are about each stretch, and each
@@ -26,15 +25,18 @@ note's content, as a paragraph of its own.
 6. **No quotation or bracketed passage is cut in two.** Outside a protected item, a bracket's width
    never changes what it pairs with under the built-in rules.
 7. **Every sentence end is a break unless a rule holds it back,** and is explained either way, with
-   its mark's offset and a true reason.
+   the offset of its mark or its line break, and a true reason.
 8. **Wrapping doesn't matter.** Wrapping a line at a single space between two words, with any
-   indent, never changes which marks end a sentence.
+   indent, never changes which marks or line breaks end a sentence.
 9. **No footnote mark that stays with its sentence is cut in two.**
 10. **Text splits alike wherever it stands.** If it has balanced tags and isn't blank, it gives the
     same segments and reasons in a block or a note as it does alone, apart from offsets, the
     formatting around it, and notes inside notes.
-11. **A note never moves a break.** Putting one between two characters never changes which marks end
-    the sentences around it.
+11. **A note never moves a break.** Putting one between two characters never changes which marks or
+    line breaks end the sentences around it.
+12. **A line break never adds a blank segment.**
+13. **The switch for line breaks changes nothing else.** A paragraph with no line break splits alike
+    whether it's on or off. With it off, a line break is only a space.
 
 ## Other rules that a user would notice
 **Segments**
@@ -65,6 +67,19 @@ note's content, as a paragraph of its own.
 - Formatting that holds only a note, as in `<b><fn>a</fn></b>`, isn't a picture.
 - An empty note has one empty segment, as a blank paragraph does.
 - An explanation or a refusal gives an element's name in lower case.
+
+**Line breaks**
+- What holds a mark back holds a line break too: a protected item that has it or a space beside it,
+  brackets around it, an abbreviation just before it, or an exception.
+- A mark and the line breaks after it are one sentence end. An abbreviation or an exception that
+  matches at the mark holds both, even past a closing bracket, a footnote mark or a picture.
+- A mark that's only held by its own parenthesis or protected item leaves the line break free, so
+  `Fit it (see above.)<br/>Parts` is two segments.
+- A held line break is explained at its tag, unless the mark before it is held for the same reason.
+- Notes, comments and formatting don't count as text beside a line break, but a picture does. So
+  `<fn>a</fn><br/>Go` is one segment, and `<img/><br/>Go` is two.
+- A line break is an empty element, one with nothing between its tags, or an opening tag with no
+  partner. `<br>a</br>` is formatting.
 
 **Wrapped lines**
 - A new line is LF, CR or both. An entity such as `&#10;` or `&#32;` counts as what it stands for.
