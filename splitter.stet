@@ -165,7 +165,7 @@ fn Splitter.divide_unless_blank(
   spec seen = reading.read(markup, elements, stretch)
   claim (result is none) == (stretch != Stretch.whole(markup) and seen.is_blank())
   claim if result is some(division) {
-    identical(division, @divide(seen))
+    identical(division, @divide(seen, markup))
       and division.stretch == stretch
       and division.is_placed(markup, elements)
   } else {
@@ -174,11 +174,11 @@ fn Splitter.divide_unless_blank(
 
   text = reading.read(markup, elements, stretch)
   proof reading.spaces_are_the_sources(text, 0, text.skip_space(0))
-  if stretch != Stretch.whole(markup) and text.is_blank() { none } else { @divide(text) }
+  if stretch != Stretch.whole(markup) and text.is_blank() { none } else { @divide(text, markup) }
 }
 
 // Splits one stretch as a paragraph of its own.
-fn Splitter.divide(self, take text: Reading) -> Division {
+fn Splitter.divide(self, take text: Reading, markup: Markup) -> Division {
   spec seen = breaks.survey(old text, @compiled)
   spec written = (old text).source
   claim result.stretch == written.stretch and result.breaks.size == result.spans.size - 1
@@ -199,7 +199,7 @@ fn Splitter.divide(self, take text: Reading) -> Division {
   claim follows_decisions(result, decided, seen.reading)
 
   // Each decision is explained, at the right offset and with a true reason. No mark is overlooked.
-  claim explains_decisions(result, decided, seen) and has_marks_in_segments(result)
+  claim explains_decisions(result, decided, seen, markup) and has_marks_in_segments(result)
   claim explains_every_mark(result, seen.reading, @compiled)
 
   // No break falls inside any match of a protected item.
@@ -215,26 +215,27 @@ fn Splitter.divide(self, take text: Reading) -> Division {
 
   survey = breaks.survey(text, @compiled)
   decisions = survey.decide(@compiled)
-  division = carry_out(decisions, survey)
+  division = carry_out(decisions, survey, markup)
   proof matches_stay_whole(division, decisions, survey, @compiled)
   proof passages_stay_whole(division, decisions, survey, @compiled)
   proof footnotes_stay_whole(division, decisions, survey, @compiled)
-  proof marks_are_explained(division, decisions, survey, @compiled)
-  proof marks_are_in_segments(division, decisions, survey, @compiled)
+  proof marks_are_explained(division, decisions, survey, markup, @compiled)
+  proof marks_are_in_segments(division, decisions, survey, markup, @compiled)
   division
 }
 
-fn carry_out(decisions: [Decision], survey: Survey) -> Division {
+fn carry_out(decisions: [Decision], survey: Survey, markup: Markup) -> Division {
   proved require every decision in decisions {
+    (at, char) = decision.candidate.explained()
     breaks.is_well_placed(decision.candidate, survey.reading)
-      and survey.reading.chars[decision.candidate.mark] == decision.candidate.rule.mark
-      and not decision.candidate.rule.mark.is_space()
+      and survey.reading.chars.get(at) == char
+      and char != ' '
   }
 
   spec written = survey.reading.source
   claim result.stretch == written.stretch
   claim follows_decisions(result, decisions, survey.reading)
-  claim explains_decisions(result, decisions, survey)
+  claim explains_decisions(result, decisions, survey, markup)
   claim has_all_text(result.spans, written)
   claim result.spans[0].start <= spans.latest_start(survey.reading)
   claim every span in result.spans { written.is_cut(span.start) and written.is_end(span.end) }
@@ -243,7 +244,7 @@ fn carry_out(decisions: [Decision], survey: Survey) -> Division {
   Division {
     stretch: survey.reading.source.stretch,
     spans: spans.find_spans(survey.reading, endings),
-    breaks: endings.map(ending => Break.at(ending, survey)),
+    breaks: endings.map(ending => Break.at(ending, survey, markup)),
     held: held_marks(decisions, survey),
   }
 }
@@ -253,8 +254,8 @@ fn held_marks(decisions: [Decision], survey: Survey) -> List<HeldMark> {
   claim result.size == kept.size
   claim every i, each in result {
     kept[i].hold == each.reason
-      and each.mark == kept[i].candidate.rule.mark
-      and each.offset == survey.reading.start_of(kept[i].candidate.mark)
+      and each.mark == kept[i].candidate.explained().1
+      and each.offset == survey.reading.start_of(kept[i].candidate.explained().0)
   }
 
   var held = List<HeldMark>()

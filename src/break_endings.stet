@@ -45,8 +45,20 @@ pub spec fn is_at_end(text: Reading, at: Size, compiled: Compiled) -> Bool {
   }
 }
 
-// Each candidate is at a break mark, and they're in order. Every break mark before `end` has one,
-// unless it ends the paragraph.
+// The candidate is at a break mark. Or else it's at the first line break among its spaces, and the
+// rules split at those.
+pub spec fn has_ender(candidate: Candidate, text: Reading, compiled: Compiled) -> Bool {
+  is_well_placed(candidate, text) and not text.is_space(candidate.mark) and match candidate.ender {
+    :mark(rule) => compiled.roles.get(text.chars[candidate.mark]) == :mark(rule)
+    :line_break(at) => compiled.splits_at_line_breaks
+      and candidate.end <= at < candidate.next
+      and text.is_line_break(at)
+      and every earlier in candidate.end..at { not text.is_line_break(earlier) }
+  }
+}
+
+// Each candidate is at a break mark or a line break, and they're in order. Every break mark before
+// `end` has one, unless it ends the paragraph.
 pub spec fn are_all_endings(
   candidates: [Candidate],
   text: Reading,
@@ -55,8 +67,7 @@ pub spec fn are_all_endings(
 ) -> Bool {
   opaque
   (every j, each in candidates {
-    is_well_placed(each, text)
-      and compiled.roles.get(text.chars[each.mark]) == :mark(each.rule)
+    has_ender(each, text, compiled)
       and decides_for(each, each.mark, text, compiled)
       and every i in 0..j { candidates[i].next <= each.mark }
   })

@@ -42,22 +42,28 @@ pub spec fn Survey.is_right(self, decision: Decision, compiled: Compiled) -> Boo
   }
 }
 
-// Something from the mark up to the next sentence is in a match of the item.
+// One of the spaces up to the next sentence is in a match of the item. For a mark, so may anything
+// from there on be.
 spec fn touches(item: CompiledItem, chars: [Char], candidate: Candidate) -> Bool {
-  any at in candidate.mark..candidate.next { item.pattern.covers(chars, at) }
+  any at in candidate.mark..candidate.next {
+    item.pattern.covers(chars, at) and (at >= candidate.end or candidate.ender is :mark(_))
+  }
 }
 
 // The mark needs a space, and has none, or only no-break spaces.
 spec fn needs_more_space(chars: [Char], candidate: Candidate) -> Bool {
-  candidate.rule.needs_space and every at in candidate.end..candidate.next {
-    chars.get(at) is some('\u{a0}' | '\u{2007}' | '\u{202f}')
-  }
+  candidate.ender is :mark(rule)
+    and rule.needs_space
+    and every at in candidate.end..candidate.next {
+      chars.get(at) is some('\u{a0}' | '\u{2007}' | '\u{202f}')
+    }
 }
 
 // A break would cut the passage, or the mark is in an aside that began in mid-sentence.
 spec fn holds_inside(passage: Passage, candidate: Candidate, sentence_start: Size) -> Bool {
   passage.open < candidate.end <= passage.close
-    or (passage.has(candidate.mark)
+    or (candidate.ender is :mark(_)
+      and passage.has(candidate.mark)
       and passage.pair.kind is :aside
       and passage.open > sentence_start)
 }
@@ -73,9 +79,9 @@ spec fn is_in_word(word: [Char], chars: [Char], at: Size) -> Bool {
   }
 }
 
-// The exception matches the sentence up to its mark or its end, and also what comes next, without
-// their footnote marks. One that's straight after a mark that needs no space also counts as coming
-// next.
+// The exception matches the sentence up to its mark, its end or its line break, and also what comes
+// next, without their footnote marks. One that's straight after a mark that needs no space also
+// counts as coming next.
 pub spec fn Survey.applies(
   self,
   exception: CompiledException,
@@ -85,12 +91,16 @@ pub spec fn Survey.applies(
   chars = @reading.chars
   sentence_start <= candidate.mark < candidate.end <= candidate.next <= chars.size
     and (exception.after.matches_at_edge(@prose.between(candidate.next, chars.size))
-      or (not candidate.rule.needs_space
+      or (candidate.ender is :mark(rule)
+        and not rule.needs_space
         and @prose.is_footnote(candidate.mark + 1)
         and exception.after.matches_at_edge(chars[candidate.mark + 1..])))
-    and any end in [candidate.mark + 1, candidate.end] {
+    and ((any end in [candidate.mark + 1, candidate.end] {
       exception.before.matches_at_edge(@prose.between(sentence_start, end))
-    }
+    })
+      or (candidate.ender is :line_break(at)
+        and candidate.end <= at < candidate.next
+        and exception.before.matches_at_edge(@prose.between(sentence_start, at + 1))))
 }
 
 // The first sentence starts after any spaces, and each other one after the break before it.

@@ -1,4 +1,4 @@
-// Decides which of a paragraph's break marks end a sentence.
+// Decides which of a paragraph's break marks and line breaks end a sentence.
 
 import ./brackets { Bracketed, Passage }
 import ./footnotes { Prose }
@@ -7,11 +7,11 @@ import ./reading { Reading }
 import ./rules {
   BracketPair, BreakMark, Compiled, CompiledAbbreviation, CompiledException, CompiledItem,
 }
-import ./source { placeholder }
+import ./source { line_break, placeholder }
 
 part break_endings, break_reasons
 
-// Why a break mark doesn't end a sentence. Each Text is the rule's name.
+// Why a break mark or a line break doesn't end a sentence. Each Text is the rule's name.
 pub type Hold =
   | protected_item(Text)
   | no_space
@@ -19,15 +19,30 @@ pub type Hold =
   | abbreviation(Text)
   | exception(Text)
 
+// What might end a sentence.
+pub type Ender =
+  // The last mark of a run such as ?! decides for all of it.
+  | mark(BreakMark)
+  // The position of the first line break among the spaces.
+  | line_break(Size)
+
 // A place where a sentence might end.
 pub data Candidate {
-  // The last mark of a run such as ?! decides for all of it.
-  rule: BreakMark,
+  ender: Ender,
+  // The position of the run's last mark. If a line has none, its last Char stands in.
   mark: Size,
   // The end of the marks, and of the closing brackets and footnote marks after them.
   end: Size,
   // Where the text goes on, after any spaces.
   next: Size,
+}
+
+// Returns the position and the Char of what ends it, which is where it's explained.
+pub fn Candidate.explained(self) -> (Size, Char) {
+  match @ender {
+    :mark(rule) => (@mark, rule.mark)
+    :line_break(at) => (at, line_break)
+  }
 }
 
 // The sentence that began at `sentence_start` ends at the candidate, unless there's a hold.
@@ -170,6 +185,13 @@ fn Survey.candidates(self, compiled: Compiled) -> List<Candidate> {
       }
 
       at = candidate.next
+    } else if compiled.splits_at_line_breaks and @reading.is_line_break(at) {
+      (end, next) = (@reading.start_of_spaces(at), @reading.skip_space(at))
+      if end > 0 and next < @reading.chars.size {
+        candidates.push(Candidate { ender: :line_break(at), mark: end - 1, end, next })
+      }
+
+      at = next
     } else {
       at += 1
     }
@@ -186,7 +208,8 @@ fn Survey.candidate_at(self, first: Size, first_rule: BreakMark, compiled: Compi
   claim result.mark < result.end <= result.next <= @reading.chars.size
   claim every at in result.end..result.next { @reading.is_space(at) }
   claim decides_for(result, first, @reading, compiled) and not @prose.is_footnote(result.end)
-  claim compiled.roles.get(@reading.chars[result.mark]) == :mark(result.rule)
+  claim result.ender is :mark(rule)
+    and compiled.roles.get(@reading.chars[result.mark]) == :mark(rule)
   claim every at in result.mark + 1..result.next { not is_mark(@reading, at, compiled) }
 
   chars = @reading.chars
@@ -220,7 +243,7 @@ fn Survey.candidate_at(self, first: Size, first_rule: BreakMark, compiled: Compi
   }
 
   if rule.needs_space { end = @end_of_placeholders(end) }
-  Candidate { rule, mark, end, next: @reading.skip_space(end) }
+  Candidate { ender: :mark(rule), mark, end, next: @reading.skip_space(end) }
 }
 
 // Unlike a period, it never ends an abbreviation, so no other mark is needed after it.
@@ -255,7 +278,8 @@ fn Survey.hold(self, candidate: Candidate, sentence_start: Size, compiled: Compi
   claim @is_right(Decision { candidate, sentence_start, hold: result }, compiled)
 
   chars = @reading.chars
-  for at in candidate.mark..candidate.next {
+  first = if candidate.ender is :mark(_) { candidate.mark } else { candidate.end }
+  for at in first..candidate.next {
     if @protected_by[at] is some(index) {
       return :protected_item(compiled.protected_items[index].name)
     }
@@ -281,7 +305,8 @@ fn Survey.hold(self, candidate: Candidate, sentence_start: Size, compiled: Compi
 
 // A no-break space is how an author says that a period doesn't end the sentence.
 fn lacks_space(chars: [Char], candidate: Candidate) -> Bool {
-  candidate.rule.needs_space
+  candidate.ender is :mark(rule)
+    and rule.needs_space
     and chars[candidate.end..candidate.next].all(char => char is '\u{a0}' | '\u{2007}' | '\u{202f}')
 }
 
@@ -294,11 +319,14 @@ fn Survey.enclosing(self, candidate: Candidate, sentence_start: Size) -> Passage
     every passage in @passages { not holds_inside(passage, candidate, sentence_start) }
   }
 
-  if @passage_at(candidate.mark) is some(passage) and encloses(passage, candidate, sentence_start) {
+  if candidate.ender is :mark(_)
+      and @passage_at(candidate.mark) is some(passage)
+      and encloses(passage, candidate, sentence_start) {
     return passage
   }
 
-  // One can open after the mark, if a caller's bracket is also an accent or the placeholder.
+  // That leaves one around a line break, or one that opens after the mark, as it can if a caller's
+  // bracket is also an accent or the placeholder.
   later = try @passage_at(candidate.end)
   if later.open < candidate.end { later } else { none }
 }
@@ -343,10 +371,14 @@ fn Survey.is_excepted(
 
   // What looks like a footnote mark may be just what the exception looks for, as in
   // Ｒｅｆ．<sup>3</sup>.
-  may_be_sequel = not candidate.rule.needs_space and @prose.is_footnote(candidate.mark + 1)
+  may_be_sequel = candidate.ender is :mark(rule)
+    and not rule.needs_space
+    and @prose.is_footnote(candidate.mark + 1)
   (exception.after.matches_edge(@prose.between(candidate.next, @reading.chars.size))
       or (may_be_sequel and exception.after.matches_edge(@reading.chars[candidate.mark + 1..])))
     and (exception.before.matches_edge(@prose.between(sentence_start, candidate.mark + 1))
       or (candidate.end > candidate.mark + 1
-        and exception.before.matches_edge(@prose.between(sentence_start, candidate.end))))
+        and exception.before.matches_edge(@prose.between(sentence_start, candidate.end)))
+      or (candidate.ender is :line_break(at)
+        and exception.before.matches_edge(@prose.between(sentence_start, at + 1))))
 }

@@ -3,11 +3,12 @@
 import ./breaks { Candidate, Decision, Hold, Survey }
 import ./reading { Reading }
 import ./rules { BracketPair, BreakMark }
-import ./tags { Tag }
+import ./source { line_break }
+import ./tags { Markup, Tag }
 
 // Why one segment ends and the next begins.
 pub data Break {
-  // Where the mark or the block's tag is in the paragraph, in bytes.
+  // Where the mark, the block's tag or the line break's is in the paragraph, in bytes.
   offset: Size,
   cause: Cause,
 }
@@ -17,11 +18,14 @@ pub type Cause =
   | mark(rule: BreakMark, closes: BracketPair?)
   // The name of the first block tag between two stretches, in lower case.
   | block(Text)
+  // The name of the first line break between two sentences, in lower case.
+  | line_break(Text)
 
-// A break mark that doesn't end a segment.
+// A break mark or a line break that doesn't end a segment.
 pub data HeldMark {
-  // Where the mark is in the paragraph, in bytes.
+  // Where the mark or the line break's tag is in the paragraph, in bytes.
   offset: Size,
+  // For a line break, it's '\n', which is never a break mark.
   mark: Char,
   reason: Hold,
 }
@@ -33,29 +37,38 @@ spec fn is_offset_of(offset: Size, mark: Char, at: Size, text: Reading) -> Bool 
     and text.source.origins[text.first_origins[at]].start == offset
 }
 
-pub spec fn Break.explains(self, decision: Decision, survey: Survey) -> Bool {
-  at = decision.candidate.mark
-  @cause is :mark(rule, closes)
-    and rule == decision.candidate.rule
-    and is_offset_of(@offset, rule.mark, at, survey.reading)
-    and closes == survey.passages.first_where(passage => passage.has(at))?.pair
+pub spec fn Break.explains(self, decision: Decision, survey: Survey, markup: Markup) -> Bool {
+  mark = decision.candidate.mark
+  match decision.candidate.ender {
+    :mark(rule) => is_offset_of(@offset, rule.mark, mark, survey.reading)
+      and @cause == :mark(rule, survey.passages.first_where(passage => passage.has(mark))?.pair)
+    :line_break(at) => is_offset_of(@offset, line_break, at, survey.reading)
+      and any tag in markup.tags { tag.start == @offset and @cause == :line_break(tag.name) }
+  }
 }
 
 pub spec fn HeldMark.explains(self, decision: Decision, survey: Survey) -> Bool {
-  decision.hold == @reason and is_offset_of(@offset, @mark, decision.candidate.mark, survey.reading)
+  decision.hold == @reason and match decision.candidate.ender {
+    :mark(_) => is_offset_of(@offset, @mark, decision.candidate.mark, survey.reading)
+    :line_break(at) => is_offset_of(@offset, @mark, at, survey.reading)
+  }
 }
 
-pub fn Break.at(candidate: Candidate, survey: Survey) -> Break {
-  Break {
-    offset: survey.reading.start_of(candidate.mark),
-    cause: :mark(candidate.rule, survey.passage_at(candidate.mark)?.pair),
+pub fn Break.at(candidate: Candidate, survey: Survey, markup: Markup) -> Break {
+  offset = survey.reading.start_of(candidate.explained().0)
+  cause: Cause = match candidate.ender {
+    :mark(rule) => :mark(rule, survey.passage_at(candidate.mark)?.pair)
+    :line_break(_) => :line_break(markup.tag_at(offset).name)
   }
+
+  Break { offset, cause }
 }
 
 pub fn Break.at_block(tag: Tag) -> Break { Break { offset: tag.start, cause: :block(tag.name) } }
 
 pub fn HeldMark.at(candidate: Candidate, reason: Hold, survey: Survey) -> HeldMark {
-  HeldMark { offset: survey.reading.start_of(candidate.mark), mark: candidate.rule.mark, reason }
+  (at, mark) = candidate.explained()
+  HeldMark { offset: survey.reading.start_of(at), mark, reason }
 }
 
 Break is Shown {
@@ -67,20 +80,27 @@ Break is Shown {
         "break: \"{rule.mark}\"{place} is a break mark{space}"
       }
       :block(name) => "break: \"{name}\" is a block"
+      :line_break(name) => "break: \"{name}\" is a line break"
     }
   }
 }
 
 HeldMark is Shown {
   fn text(self) -> Text {
+    (what, place) = if @mark == line_break {
+      ("the line break", "is after")
+    } else {
+      ("\"{@mark}\"", "is in")
+    }
+
     why = match @reason {
       :protected_item(name) => "is in the protected item \"{name}\""
       :no_space => "has no ordinary space after it"
       :inside_brackets(pair) => "is inside {pair.open}…{pair.close}"
-      :abbreviation(word) => "is in the abbreviation \"{word}\""
+      :abbreviation(word) => "{place} the abbreviation \"{word}\""
       :exception(name) => "meets the exception \"{name}\""
     }
 
-    "no break: \"{@mark}\" {why}"
+    "no break: {what} {why}"
   }
 }

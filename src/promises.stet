@@ -110,14 +110,20 @@ spec fn keeps_footnotes_whole(parts: [Span], survey: Survey) -> Bool {
   }
 }
 
-// Each explanation is at its decision's mark, in order, and gives that decision's rule or reason.
-spec fn explains_decisions(division: Division, decisions: [Decision], survey: Survey) -> Bool {
+// Each explanation is at its decision's mark or line break, in order, and gives that decision's
+// rule or reason.
+spec fn explains_decisions(
+  division: Division,
+  decisions: [Decision],
+  survey: Survey,
+  markup: Markup,
+) -> Bool {
   opaque
   ended = decisions.filter(decision => decision.hold is none)
   held = decisions.filter(decision => decision.hold is not none)
   division.breaks.size == ended.size
     and division.held.size == held.size
-    and (every i, each in division.breaks { each.explains(ended[i], survey) })
+    and (every i, each in division.breaks { each.explains(ended[i], survey, markup) })
     and every i, each in division.held { each.explains(held[i], survey) }
 }
 

@@ -2,7 +2,7 @@
 // source's Chars, except that a wrap, which is a run of ordinary spaces and tabs with a new line in
 // it, is one space.
 
-import ./source { Source, placeholder }
+import ./source { Source, line_break, placeholder }
 import ./structure { Elements, Stretch }
 import ./tags { Markup }
 
@@ -72,6 +72,8 @@ pub fn Reading.is_space(self, at: Size) -> Bool {
   @chars[at].is_space() and @is_boundary(at) and @is_boundary(at + 1)
 }
 
+pub fn Reading.is_line_break(self, at: Size) -> Bool { @chars[at] == line_break and @is_space(at) }
+
 pub fn Reading.is_superscript(self, at: Size) -> Bool {
   @chars[at] == placeholder and @source.superscripts[@first_origins[at]]
 }
@@ -91,11 +93,12 @@ pub fn Reading.is_blank(self) -> Bool {
   @skip_space(0) == @chars.size and @source.loose_notes.is_empty()
 }
 
-// Returns the first position that has only spaces from there on.
-pub fn Reading.start_of_last_spaces(self) -> Size {
-  claim result <= @chars.size and every at in result..@chars.size { @is_space(at) }
+// Returns the first position that has only spaces from there up to `end`.
+pub fn Reading.start_of_spaces(self, end: Size) -> Size {
+  claim result <= end and (result == 0 or not @is_space(result - 1))
+  claim every at in result..end { at < @chars.size and @is_space(at) }
 
-  var at = @chars.size
+  var at = end
   while at > 0 and @is_space(at - 1) { at -= 1 }
   at
 }

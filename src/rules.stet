@@ -20,12 +20,13 @@ pub type BracketKind =
 // Nothing is split between a matched pair. The two may be the same character.
 pub data BracketPair { open: Char, close: Char, kind: BracketKind }
 
-// A place where a break mark doesn't end a sentence. Both patterns have to match, and an empty one
-// always does. They don't see the footnote marks that stay with a sentence.
+// A place where a break mark or a line break doesn't end a sentence. Both patterns have to match,
+// and an empty one always does. They don't see the footnote marks that stay with a sentence.
 pub data Exception {
   name: Text,
   // Matches the end of the sentence so far, up to its last mark or to the brackets that follow
-  // that. A `^` in it is the start of the sentence.
+  // that. At a line break, it matches up to the spaces there or up to the `\n`. A `^` in it is the
+  // start of the sentence.
   before: Text,
   // Matches the start of what comes next, after any spaces.
   after: Text,
@@ -58,6 +59,8 @@ pub data Rules {
   // Whether a footnote mark such as [1] stays with the break mark before it. For a <sup> to be one,
   // it has to be a protected element.
   keeps_footnote_marks: Bool = false,
+  // Whether one of the `line_break_elements` ends a sentence, as a break mark does.
+  splits_at_line_breaks: Bool = false,
 }
 
 // Why some rules can't be compiled.
@@ -101,6 +104,7 @@ pub type Compiled {
   pub readonly elements_in_note: Elements,
   pub readonly pairs_loosely: Bool,
   pub readonly keeps_footnote_marks: Bool,
+  pub readonly splits_at_line_breaks: Bool,
 }
   claim every char: Char {
     if @roles.get(char) is some(role) { not char.is_space() and role.is_for(char) }
@@ -145,6 +149,7 @@ pub spec fn Compiled.is_from(self, rules: Rules) -> Bool {
   are_roles_of(@roles, rules.marks, rules.brackets)
     and @pairs_loosely == rules.pairs_loosely
     and @keeps_footnote_marks == rules.keeps_footnote_marks
+    and @splits_at_line_breaks == rules.splits_at_line_breaks
     and (every word in rules.abbreviations {
       any each in @abbreviations { each.spells(word) }
     })
@@ -186,6 +191,7 @@ pub fn compile(rules: Rules) -> Compiled fails RuleError {
     elements,
     pairs_loosely: rules.pairs_loosely,
     keeps_footnote_marks: rules.keeps_footnote_marks,
+    splits_at_line_breaks: rules.splits_at_line_breaks,
   }
 }
 

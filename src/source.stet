@@ -9,6 +9,9 @@ import ./tags { Markup, Tag }
 // Stands for something that the rules can't look into, such as a picture or a piece of code.
 pub const placeholder: Char = '\u{fffc}'
 
+// Stands for an element such as <br/>. A new line in the source is only read as a space.
+pub const line_break: Char = '\n'
+
 // Where a Char of the source is, in the paragraph's bytes.
 pub data Origin {
   start: Size,
@@ -164,7 +167,7 @@ pub fn Source.read(markup: Markup, elements: Elements, stretch: Stretch) -> Sour
       scan.add_note(end)
       at = end
     } else if end_of_unit(tag, markup.partner(index), elements) is some(end) {
-      char = if elements.line_breaks.has(tag.name) { '\n' } else { placeholder }
+      char = if elements.line_breaks.has(tag.name) { line_break } else { placeholder }
       is_element = tag.kind is :empty or markup.partner(index) is not none
       scan.add(char, tag.start, end, is_superscript: is_element and tag.name == "sup")
       at = end

@@ -72,8 +72,8 @@ pub fn find_spans(text: Reading, endings: [Candidate]) -> List<Span> {
     start = skip_bare(text.source, end, next)
   }
 
-  proof reading.spaces_are_the_sources(text, text.start_of_last_spaces(), text.chars.size)
-  last_spaces = max(start, text.first_origins[text.start_of_last_spaces()])
+  proof reading.spaces_are_the_sources(text, text.start_of_spaces(text.chars.size), text.chars.size)
+  last_spaces = max(start, text.first_origins[text.start_of_spaces(text.chars.size)])
   spans.push(Span { start: text.source.offset(start), end: last_cut(text.source, last_spaces) })
   spans
 }

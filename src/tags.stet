@@ -96,6 +96,16 @@ pub fn Markup.new(paragraph: Str) -> Markup {
 // Returns the tag that closes or opens the one with this index.
 pub fn Markup.partner(self, index: Size) -> read Tag? { @tags[try @partners[index]] }
 
+// Returns the tag that starts at this byte offset.
+pub fn Markup.tag_at(self, offset: Size) -> read Tag {
+  claim result.start == offset and @tags.has(result)
+
+  tag = @tags[@tags.partition_point(each => each.start < offset)]
+  if tag.start != offset { panic("a tag starts there") }
+
+  tag
+}
+
 // Returns the paragraph's tags, in order.
 fn find_tags(paragraph: Str) -> List<Tag> {
   claim are_in_order(result, paragraph)

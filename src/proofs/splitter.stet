@@ -114,25 +114,32 @@ proof fn marks_are_explained(
   division: Division,
   decisions: [Decision],
   survey: Survey,
+  markup: Markup,
   compiled: Compiled,
 ) {
   spec text = survey.reading
 
-  require survey.are_right(decisions, compiled) and explains_decisions(division, decisions, survey)
+  require survey.are_right(decisions, compiled)
+    and explains_decisions(division, decisions, survey, markup)
 
   claim explains_every_mark(division, text, compiled)
 
-  decisions_are_explained(division, decisions, survey)
+  decisions_are_explained(division, decisions, survey, markup)
   explained_endings_cover_marks(division, decisions.map(each => each.candidate), text, compiled)
 }
 
-proof fn decisions_are_explained(division: Division, decisions: [Decision], survey: Survey) {
-  require explains_decisions(division, decisions, survey)
+proof fn decisions_are_explained(
+  division: Division,
+  decisions: [Decision],
+  survey: Survey,
+  markup: Markup,
+) {
+  require explains_decisions(division, decisions, survey, markup)
   claim every each in decisions {
     each.candidate.mark < survey.reading.chars.size
       and division.explains(survey.reading.start_of(each.candidate.mark))
   } by {
-    unfold explains_decisions(division, decisions, survey)
+    unfold explains_decisions(division, decisions, survey, markup)
   }
 }
 
@@ -156,11 +163,13 @@ proof fn marks_are_in_segments(
   division: Division,
   decisions: [Decision],
   survey: Survey,
+  markup: Markup,
   compiled: Compiled,
 ) {
   spec text = survey.reading
 
-  require survey.are_right(decisions, compiled) and explains_decisions(division, decisions, survey)
+  require survey.are_right(decisions, compiled)
+    and explains_decisions(division, decisions, survey, markup)
   require follows_decisions(division, decisions, text)
   require division.spans[0].start <= spans.latest_start(text)
 
