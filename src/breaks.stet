@@ -140,7 +140,8 @@ pub fn Survey.passage_at(self, at: Size) -> Passage? {
   if passage.open <= at { passage } else { none }
 }
 
-// Returns a decision for each candidate that has more text after it, in order.
+// Returns a decision for each sentence end that has more text after it, in order. A line break
+// after a mark only has its own if the mark is held, and it isn't held for the same reason.
 pub fn Survey.decide(self, compiled: Compiled) -> List<Decision> {
   proved require @is_by(compiled)
 
@@ -155,7 +156,16 @@ pub fn Survey.decide(self, compiled: Compiled) -> List<Decision> {
     invariant follow_on(decisions, @reading) and sentence_start == next_start(decisions, @reading)
     invariant every later in candidates[done..] { sentence_start <= later.mark }
 
+    if candidate.mark < sentence_start { continue }  // The mark before this line break ended it.
+
+    // A mark and its line break are explained once, if they're held for the same reason.
     hold = @hold(candidate, sentence_start, compiled)
+    if decisions.last() is some(last)
+        and last.candidate.end == candidate.end
+        and last.hold == hold {
+      continue
+    }
+
     decisions.push(Decision { candidate, sentence_start, hold })
     if hold is none { sentence_start = candidate.next }
   }
@@ -176,7 +186,14 @@ fn Survey.candidates(self, compiled: Compiled) -> List<Candidate> {
 
     if compiled.roles.get(@reading.chars[at]) is some(:mark(rule)) {
       candidate = @candidate_at(at, rule, compiled)
-      if candidate.next < @reading.chars.size { candidates.push(candidate) }
+      if candidate.next < @reading.chars.size {
+        candidates.push(candidate)
+        if compiled.splits_at_line_breaks
+            and @reading.find_line_break(candidate.end, candidate.next) is some(line) {
+          candidates.push(Candidate { ..candidate, ender: :line_break(line) })
+        }
+      }
+
       prove every mark in at..candidate.next {
         if is_mark(@reading, mark, compiled) {
           decides_for(candidate, mark, @reading, compiled)

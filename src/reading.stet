@@ -74,6 +74,18 @@ pub fn Reading.is_space(self, at: Size) -> Bool {
 
 pub fn Reading.is_line_break(self, at: Size) -> Bool { @chars[at] == line_break and @is_space(at) }
 
+// Returns the position of the first line break from `start` up to `end`.
+pub fn Reading.find_line_break(self, start: Size, end: Size) -> Size? {
+  claim if result is some(at) { start <= at < end and @is_line_break(at) }
+  claim every at in start..(result else end) { not @is_line_break(at) }
+
+  for at in start..end {
+    if @is_line_break(at) { return at }
+  }
+
+  none
+}
+
 pub fn Reading.is_superscript(self, at: Size) -> Bool {
   @chars[at] == placeholder and @source.superscripts[@first_origins[at]]
 }

@@ -69,3 +69,33 @@ test "what holds a mark back holds a line break, and is explained" {
 test "a protected item or a pair of brackets holds no line break that's only beside it" {
   expect_breaks(own_rules, `A<br/>|RX 7<br/>|(b)<br/>|"c"<br/>|d (e)<br/>|1) f (g<br/>|h`)
 }
+
+test "a mark that ends the sentence there explains the one break" {
+  found = split("Stop." + each("<br/>", " <br/> <br/>", "<img/><br/>") + "Go", own_rules)
+  expect explained(found) == [`4 break: "." is a break mark, and a space follows`]
+}
+
+test "a line break ends the sentence after a mark that belongs to an aside or a protected item" {
+  expect explained(split("Fit it (see above.) <br/>Go?<br/>Parts", own_rules)) == [
+    `20 break: "br" is a line break`,
+    `28 break: "br" is a line break`,
+    `17 no break: "." is inside (…)`,
+    `27 no break: "?" is in the protected item "model"`,
+  ]
+}
+
+test "a line break after a held mark is only explained if it has another reason" {
+  expect explained(split("(A.<br/>B) c (no 5.)<br/>d (at 9 a.m.)<br/>E", Rules {
+    ..own_rules,
+    abbreviations: ["a.m."],
+    exceptions: [Exception { name: "digit", before: `\d\.`, after: "d" }],
+  }))
+    == [
+      `2 no break: "." is inside (…)`,
+      `18 no break: "." is inside (…)`,
+      `20 no break: the line break meets the exception "digit"`,
+      `34 no break: "." has no ordinary space after it`,
+      `36 no break: "." is inside (…)`,
+      `38 no break: the line break is after the abbreviation "a.m."`,
+    ]
+}
