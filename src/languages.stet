@@ -17,6 +17,7 @@ export fn english_rules() -> Rules {
     note_elements,
     pairs_loosely: true,
     keeps_footnote_marks: true,
+    splits_at_line_breaks: true,
   }
 }
 
@@ -34,6 +35,7 @@ export fn japanese_rules() -> Rules {
     note_elements,
     pairs_loosely: true,
     keeps_footnote_marks: true,
+    splits_at_line_breaks: true,
   }
 }
 

@@ -29,7 +29,7 @@ test "English abbreviations and numbers don't end a sentence" {
       "Part No. 12 takes max. 5 A (see p. 4). |It's from Acme Co. Ltd. in Jan. 2020.",
       "Bolts, etc. are included. |Use 3 in. (76 mm) bolts. |Wait . . . then go.",
       "1. Stop the arm. |2. Lock it. |a. Turn the key. |3.1. Leave.",
-      "Do this: 1. Stop.<br/>|Steps<br/>2. Go.",
+      "Do this: 1. Stop.<br/>|Steps<br/>|2. Go.",
       "If ERR. 204 appears, reset it. |If it's SRVO-062.1, call us.",
     ),
   )

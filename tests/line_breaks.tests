@@ -99,3 +99,92 @@ test "a line break after a held mark is only explained if it has another reason"
       `38 no break: the line break is after the abbreviation "a.m."`,
     ]
 }
+
+test "a heading with no mark is a segment of its own" {
+  found = split("注意<br/>モータに触れないでください。", japanese_rules())
+  expect texts(found) == ["注意", "モータに触れないでください。"]
+  expect found.breaks.map(each => (each.offset, each.cause)) == [(6, :line_break("br"))]
+}
+
+test "formatting is closed and reopened on each line" {
+  found = split("<b>Check these:<br/>• Cable<BR>• Fuse</b>")
+  expect texts(found) == ["<b>Check these:</b>", "<b>• Cable</b>", "<b>• Fuse</b>"]
+  expect explained(found) == [`15 break: "br" is a line break`, `29 break: "br" is a line break`]
+}
+
+test "a list's numbers stay with their lines" {
+  found = split("Stop the arm.<br/>Parts<br/>1. Cable<br/>2. Fuse")
+  expect texts(found) == ["Stop the arm.", "Parts", "1. Cable", "2. Fuse"]
+  expect found.breaks.map(each => "{each.offset} {each}") == [
+    `12 break: "." is a break mark, and a space follows`,
+    `23 break: "br" is a line break`,
+    `36 break: "br" is a line break`,
+  ]
+}
+
+test "several line breaks make one break, and those at an end make none" {
+  found = split("<br/>Caution <br/> <br/>Hot surface<br/>")
+  expect found.segments.map(part => [part.space_before, part.text(), part.space_after])
+    == [["<br/>", "Caution", " <br/> <br/>"], ["", "Hot surface", "<br/>"]]
+  expect explained(found) == [`13 break: "br" is a line break`]
+}
+
+test "a table's cell and its note are each split at their own line breaks" {
+  paragraph = "<td>過熱<fn>80度以上<br/>10秒間</fn><br/>ファン停止<br/></td><td>清掃</td>"
+  found = split(paragraph, japanese_rules())
+  expect texts(found) == ["過熱<fn></fn>", "ファン停止", "清掃"]
+  expect explained(found) == [`43 break: "br" is a line break`, `68 break: "td" is a block`]
+
+  note = found.segments[0].notes[0].content
+  expect texts(note) == ["80度以上", "10秒間"]
+  expect explained(note) == [`25 break: "br" is a line break`]
+}
+
+test "a line break that only shortens a line ends it too, but a wrap doesn't" {
+  expect texts(split("Turn off the power before<br/>opening the cover."))
+    == ["Turn off the power before", "opening the cover."]
+  expect_breaks(english_rules(), "Turn off the power before\n    opening the cover.")
+}
+
+test "a caller can list another line break, or turn the switch off" {
+  var language = english_rules()
+  language.line_break_elements.push("lb")
+  found = split("Caution<lb/>Hot surface", language)
+  expect texts(found) == ["Caution", "Hot surface"]
+  expect explained(found) == [`7 break: "lb" is a line break`]
+  expect split("A<LB/><br/>B", language).breaks.map(each => each.cause) == [:line_break("lb")]
+
+  language.splits_at_line_breaks = false
+  expect texts(split("Caution<lb/>Hot surface", language)) == ["Caution<lb/>Hot surface"]
+}
+
+test "only a picture counts as text beside a line break, and no other markup" {
+  expect_breaks(
+    english_rules(),
+    each(
+      "<b><br/></b>A<i><br/></i>",
+      "<fn>a</fn><br/>A<br/><fn>b</fn>",
+      "<!--c--><br/>A<br/>|<!--c--><br/>B<br/>&nbsp;",
+      "A<br/><b> </b><br/>|B",
+      "A<br/>|<fn>a</fn><br/>B",
+      "<img/><br/>|A<br/>|<code>b</code>",
+      "<code>A<br/>B</code>",
+    ),
+  )
+}
+
+test "a line break cuts no built-in protected item, quotation or exception" {
+  expect_breaks(
+    each(english_rules(), japanese_rules()),
+    each(
+      "If ERR.<br/>204 appears<br/>|Stop",
+      "「注意<br/>高温です。」<br/>|Stop",
+      "See Fig.<br/>3",
+      "See p.<sup>1</sup><br/>3",
+      "1.<br/>Cable",
+      "Stop.<br/>then go",
+      "Bolts<br/>, nuts",
+    ),
+  )
+  expect_breaks(japanese_rules(), each("「完了。」<br/>と出ます。", "「完了」<br/>と出ます。"))
+}

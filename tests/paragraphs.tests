@@ -195,7 +195,21 @@ test "the order of the rules doesn't change the segments" (steps: List<Step>) {
   expect reversed.split(paragraph).segments == split(:japanese, paragraph).segments
 }
 
-test "each break is explained by a mark in the segment that it ends" (
+// Whether it has only spaces, line breaks, comments and formatting.
+fn is_blank(text: Str) -> Bool {
+  var rest = copy text
+  for format in Format.all {
+    rest = rest.replace(format.opening, "").replace(format.closing, "")
+  }
+
+  for piece in [Piece.line_break, :comment, :instruction] {
+    rest = rest.replace(piece.spelling, "")
+  }
+
+  rest.is_blank()
+}
+
+test "each break is explained by a mark in the segment that it ends, or by the line break there" (
   language: Language,
   steps: List<Step>,
 ) {
@@ -203,10 +217,15 @@ test "each break is explained by a mark in the segment that it ends" (
   found = split(language, paragraph)
   expect found.breaks.size == found.segments.size - 1
   for index, reason in found.breaks {
-    part = found.segments[index]
-    expect part.start <= reason.offset < part.start + part.source.size
-    expect reason.cause is :mark(rule, _)
-      and ["{rule.mark}", "&#x3002;"].any(mark => paragraph[reason.offset..].starts_with(mark))
+    (part, next) = (found.segments[index], found.segments[index + 1])
+    end = part.start + part.source.size
+    if reason.cause is :mark(rule, _) {
+      expect part.start <= reason.offset < end
+      expect ["{rule.mark}", "&#x3002;"].any(mark => paragraph[reason.offset..].starts_with(mark))
+    } else {
+      expect reason.cause == :line_break("br") and paragraph[reason.offset..].starts_with("<br/>")
+      expect is_blank(paragraph[min(reason.offset, end)..max(reason.offset, next.start)])
+    }
   }
 }
 
