@@ -1,6 +1,6 @@
 // The built-in rules for technical manuals. A caller can change them before they're compiled.
 
-import ./rules { BracketPair, BreakMark, Exception, ProtectedItem, Rules }
+import ./rules { BracketKind, BracketPair, BreakMark, Exception, ProtectedItem, Rules }
 import ./source { placeholder }
 
 // Returns the built-in rules for English.
@@ -197,21 +197,36 @@ const parentheses: List<Char> = [')', '）', '}', '\u{ff5d}']
 const sure_sequels =
   `[がを]|と(い[うっ]|[思言表聞尋感き、]|な[るっり])|って|など|の(場合|よう|とき|表示)`
 
+// Returns a pattern for a closing bracket of this kind, other than a parenthesis.
+fn closing(kind: BracketKind) -> Text {
+  pairs = shared_brackets.filter(pair => pair.kind == kind and not parentheses.has(pair.close))
+  set_of(pairs.map(pair => pair.close))
+}
+
+// A bracket that closes straight after a letter or a digit has no mark inside it, so only a line
+// break could end a sentence there.
+const not_after_letter = `(?<![0-9A-Za-z０-９Ａ-Ｚａ-ｚぁ-ゖァ-ヺー一-鿿])`
+
 const japanese_exceptions: List<Exception> = [
-  // Manuals mostly quote messages, as in 「完了しました。」と表示されます。
+  // Manuals mostly quote messages, as in 「完了しました。」と表示されます。 This leaves out a
+  // heading such as 【注意】 before a line break.
   Exception {
     name: "sentence goes on after a quotation",
-    before: set_of(
-      shared_brackets.map(pair => pair.close).filter(char => not parentheses.has(char))
-    ),
+    before: "{closing(:quotation)}|{not_after_letter}{closing(:aside)}",
     after: `[とがをのにはもでやへか]|って|など|まで|より|だけ|しか[^しも]|なら|ほど|こそ|さえ|`
       + `[くぐ]らい|ばかり|または|および|あるいは|又は|及び|\p{Katakana}|画面|表示|等|`
-      + "[・･/\u{ff0f}（(]|"
+      + "[/\u{ff0f}（(]|"
       + set_of(
         (shared_brackets + loose_brackets)
           .filter(pair => pair.kind is :quotation)
           .map(pair => pair.open)
       ),
+  },
+  // A middle dot joins two messages, but after a line such as 「開始」 it's a bullet.
+  Exception {
+    name: "sentence goes on after a quotation",
+    before: "{not_after_letter}({closing(:quotation)}|{closing(:aside)})",
+    after: "[・･]",
   },
   Exception {
     name: "sentence goes on after a parenthesis",

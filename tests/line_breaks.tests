@@ -188,3 +188,22 @@ test "a line break cuts no built-in protected item, quotation or exception" {
   )
   expect_breaks(japanese_rules(), each("「完了。」<br/>と出ます。", "「完了」<br/>と出ます。"))
 }
+
+test "a heading in brackets, and a bullet that ends in a quotation, end at their line breaks" {
+  expect_breaks(
+    japanese_rules(),
+    each(
+      "【注意】<br/>|モータに触れないでください。",
+      "［メモ］<br/>|はじめに切ります。",
+      "速度[mm/s]<br/>|トルク[Nm]",
+      "・「開始」<br/>|・「停止」<br/>|･【ＯＫ】<br/>|･【1】",
+    ),
+  )
+}
+
+test "a sentence still goes on after a mark inside those brackets, whatever stays with the mark" {
+  (open, close) = each(("【", "】"), ("「", "」"), ("［", "］"), ("〔（", "）〕"))
+  ending = each("。", "？！", "。ﾞ", "。<sup>1</sup>", "?<b>!</b>")
+  sequel = each("モータ", "と", "・")
+  expect_breaks(japanese_rules(), "{open}完了{ending}{close}{each("", "<br/>")}{sequel}")
+}
