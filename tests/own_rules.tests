@@ -18,12 +18,15 @@ table Letter  | char: Char {
   open_quote  | '«'
   close_quote | '»'
   picture     | '\u{fffc}'
+  line_break  | '\n'
 }
 
 const marks = [
   BreakMark { mark: '.', needs_space: true },
   BreakMark { mark: '。', needs_space: false },
 ]
+
+const line_break_elements: List<Text> = ["br"]
 
 const aside = BracketPair { open: '(', close: ')', kind: :aside }
 const quotation = BracketPair { open: '«', close: '»', kind: :quotation }
@@ -39,7 +42,8 @@ fn Line.of(written: [(Letter, Spelling)]) -> Line {
     if spelling is :bold { line.text.add("<b>") }
     start = line.text.size
     plain = if letter is :picture { "<img/>" } else { "{letter.char}" }
-    line.text.add(if spelling is :entity { "&#{Int(letter.char)};" } else { plain })
+    written_as = if spelling is :entity { "&#{Int(letter.char)};" } else { plain }
+    line.text.add(if letter is :line_break { "<br/>" } else { written_as })
     line.letters.push(letter)
     line.bytes.push((start, line.text.size))
     if spelling is :bold { line.text.add("</b>") }
@@ -116,10 +120,16 @@ type Excerpts = List<Excerpt> where it.size <= 3
 test "no break falls in any match of a caller's protected item" (
   written: List<(Letter, Spelling)>,
   items: Excerpts,
+  splits_at_line_breaks: Bool,
 ) {
   line = Line.of(written)
-  found =
-    Splitter.new(Rules { marks, protected_items: line.protected_items(items) }).split(line.text)
+  found = Splitter.new(Rules {
+    marks,
+    protected_items: line.protected_items(items),
+    line_break_elements,
+    splits_at_line_breaks,
+  }).split(line.text)
+
   for (start, end) in items.flat_map(item => line.matches(item)) {
     expect line.is_unbroken(found, start, end)
   }
@@ -127,7 +137,8 @@ test "no break falls in any match of a caller's protected item" (
 
 // The rest is a plain splitter, which does what README.md and NOTES.md say in the slowest way.
 
-// An exception or an abbreviation, which is copied from around one of the paragraph's marks.
+// An exception or an abbreviation, which is copied from around one of the paragraph's marks. An
+// exception may also be from around a line break, or the letter before one.
 data Around { mark: u8, before: Shapes, after: Shapes }
 type Arounds = List<Around> where it.size <= 2
 
@@ -146,17 +157,17 @@ fn Plain.new(line: Line, items: [Excerpt], words: [Around], exceptions: [Around]
   letters = line.letters
   var plain = Plain { letters, matches: items.map(item => line.matches(item)) }
   ends = List.filled_by(letters.size, at => at + 1).filter(end => plain.is_mark(end - 1))
-  if ends.is_empty() { return plain }
-
   for word in words {
-    end = ends[word.mark % ends.size]
+    end = ends.get(word.mark % max(ends.size, 1)) else break
     plain.words.push(
       letters[..end].last_items(word.before.size + 1) + letters[end..].first_items(word.after.size)
     )
   }
 
+  lines = List.filled_by(letters.size, at => at).filter(at => letters[at] is :line_break)
+  places = ends + lines + lines.map(at => at + 1)
   for exception in exceptions {
-    end = ends[exception.mark % ends.size]
+    end = places.get(exception.mark % max(places.size, 1)) else break
     plain.exceptions.push(PlainException {
       before: atoms_of(letters[..end].last_items(exception.before.size), exception.before),
       after: atoms_of(letters[plain.skip_space(end)..], exception.after),
@@ -172,7 +183,7 @@ fn Plain.is_mark(self, at: Int) -> Bool { @letters.get(at) is some(:period | :fu
 fn Plain.is_word(self, at: Int) -> Bool { @letters.get(at) is some(:a | :capital_a) }
 
 fn Plain.skip_space(self, at: Int) -> Int {
-  if @letters.get(at) is some(:space | :no_break) { @skip_space(at + 1) } else { at }
+  if @letters.get(at) is some(:space | :no_break | :line_break) { @skip_space(at + 1) } else { at }
 }
 
 fn Plain.item_at(self, at: Int) -> Int? {
@@ -241,20 +252,37 @@ fn Plain.hold(self, start: Int, mark: Int, end: Int) -> Hold? {
     if @item_at(at) is some(index) { return :protected_item("item {index}") }
   }
 
-  if @letters[mark] is :period and not @letters[end..next].has(:space) { return :no_space }
+  if @letters[mark] is :period and @letters[end..next].all(letter => letter is :no_break) {
+    return :no_space
+  }
+
   if @outermost(mark) is some(passage)
       and (passage.close >= end or (passage.pair == aside and passage.open != start)) {
     return :inside_brackets(passage.pair)
   }
 
+  @excepted(start, mark, [mark + 1, end], next)
+}
+
+// `last` is the mark before the line's spaces, or else the letter that is.
+fn Plain.hold_line(self, start: Int, last: Int, end: Int, line_break: Int) -> Hold? {
+  next = @skip_space(end)
+  for at in end..next {
+    if @item_at(at) is some(index) { return :protected_item("item {index}") }
+  }
+
+  if @outermost(line_break) is some(passage) { return :inside_brackets(passage.pair) }
+  @excepted(start, last, [last + 1, end, line_break + 1], next)
+}
+
+fn Plain.excepted(self, start: Int, mark: Int, ends: [Int], next: Int) -> Hold? {
   if @words.first_where(word => @is_in_word(word, mark)) is some(word) {
     return :abbreviation(spelled(word))
   }
 
   for index, exception in @exceptions {
-    fits_before = any from in start..end + 1 {
-      fits(exception.before, @letters[from..end])
-        or (from <= mark + 1 and fits(exception.before, @letters[from..mark + 1]))
+    fits_before = any end in ends {
+      any from in start..end + 1 { fits(exception.before, @letters[from..end]) }
     }
 
     fits_after = any to in next..@letters.size + 1 { fits(exception.after, @letters[next..to]) }
@@ -264,22 +292,25 @@ fn Plain.hold(self, start: Int, mark: Int, end: Int) -> Hold? {
   none
 }
 
-// Returns the position of each mark that's explained, and why it isn't a break.
-fn Plain.verdicts(self) -> List<(Int, Hold?)> {
-  var verdicts = List<(Int, Hold?)>(), start = @skip_space(0), at = 0
+// Returns the position of each mark or line break that's explained, and why it isn't a break.
+fn Plain.verdicts(self, splits_at_line_breaks: Bool) -> List<(Int, Hold?)> {
+  var verdicts = List<(Int, Hold?)>(), start = @skip_space(0), at = start
   while at < @letters.size {
-    if not @is_mark(at) {
-      at += 1
-      continue
-    }
-
-    (mark, end) = @run(at)
+    (last, end) = if @is_mark(at) { @run(at) } else { (at, at + 1) }
     at = @skip_space(end)
     if at == @letters.size { break }
 
-    hold = @hold(start, mark, end)
-    verdicts.push((mark, hold))
-    if hold is none { start = at }
+    var here = List<(Int, Hold?)>()
+    if @is_mark(last) { here.push((last, @hold(start, last, end))) }
+    if splits_at_line_breaks
+        and here.all(((_, hold)) => hold is not none)
+        and @letters[end..at].find(:line_break) is some(distance) {
+      here.push((end + distance, @hold_line(start, last, end, end + distance)))
+    }
+
+    if here.any(((_, hold)) => hold is none) { start = at }
+    here.dedup_by(((_, hold)) => hold)
+    verdicts.append(here)
   }
 
   verdicts
@@ -290,11 +321,14 @@ test "the breaks and their explanations are a plain splitter's, with any rules" 
   items: Excerpts,
   words: Arounds,
   exceptions: Arounds,
+  splits_at_line_breaks: Bool,
 ) {
   line = Line.of(written)
   plain = Plain(line, items, words, exceptions)
   found = Splitter.new(Rules {
     marks,
+    line_break_elements,
+    splits_at_line_breaks,
     brackets: [aside, quotation],
     protected_items: line.protected_items(items),
     abbreviations: plain.words.map(word => spelled(word)),
@@ -306,10 +340,12 @@ test "the breaks and their explanations are a plain splitter's, with any rules" 
   }).split(line.text)
 
   var ended = List<(Int, Cause)>(), held = List<(Int, Char, Hold)>()
-  for (mark, hold) in plain.verdicts() {
+  for (mark, hold) in plain.verdicts(splits_at_line_breaks) {
     (offset, char) = (line.bytes[mark].0, line.letters[mark].char)
     if hold is some(reason) {
       held.push((offset, char, reason))
+    } else if line.letters[mark] is :line_break {
+      ended.push((offset, :line_break("br")))
     } else {
       rule = marks.first_where(each => each.mark == char) else panic("only marks have verdicts")
       ended.push((offset, :mark(rule, plain.outermost(mark)?.pair)))

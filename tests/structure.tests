@@ -1,8 +1,9 @@
-// Tries the rules on blocks and notes on generated paragraphs. The checks use none of the library's
-// own parsers.
+// Tries the rules on blocks, notes and line breaks on generated paragraphs. The checks use none of
+// the library's own parsers.
 
 import /splitter { Split, Splitter }
 import /src/languages { english_rules, japanese_rules }
+import /src/rules { Rules }
 import /src/segments { Segment }
 
 // Each is one character, or markup that's read as one or as nothing.
@@ -36,9 +37,12 @@ type Element = b | i | li | entry | indexterm
 type Step = write(Piece) | sentence | start(Element) | stop | empty(Element)
 type Language = english | japanese
 
+fn rules_for(language: Language) -> Rules {
+  if language is :english { english_rules() } else { japanese_rules() }
+}
+
 fn split(language: Language, paragraph: Str) -> Split {
-  rules = if language is :english { english_rules() } else { japanese_rules() }
-  found = Splitter.new(rules).split(paragraph)
+  found = Splitter.new(rules_for(language)).split(paragraph)
   expect segments.join(found.segments) == paragraph
   expect found.breaks.size == found.segments.size - 1
   found
@@ -113,7 +117,7 @@ test "text gives the same segments and reasons in a note, where its own notes ar
 ) {
   // A block whose name is as long stands in for each note.
   text = written(steps)
-  var rules = if language is :english { english_rules() } else { japanese_rules() }
+  var rules = rules_for(language)
   rules.block_elements.push("indexitem")
   alone = Splitter.new(rules).split(text.replace("indexterm", "indexitem"))
 
@@ -235,4 +239,72 @@ fn is_balanced(text: Str) -> Bool {
 
 test "each segment is balanced, in a block or a note too" (language: Language, steps: List<Step>) {
   expect all_texts(split(language, written(steps))).all(text => is_balanced(text))
+}
+
+// Has a line break after each step that says so.
+fn with_line_breaks(steps: [(Step, Bool)]) -> Text {
+  written(steps.flat_map(((step, is_last)) => {
+    line: List<Step> = if is_last { [step, :write(:line_break)] } else { [step] }
+    line
+  }))
+}
+
+fn without_switch(language: Language) -> Splitter {
+  Splitter.new(Rules { ..rules_for(language), splits_at_line_breaks: false })
+}
+
+// Whether it has only spaces, comments and formatting. An element with nothing in it is a picture.
+fn is_blank(source: Str) -> Bool {
+  if source.contains("<b></b>") or source.contains("<i></i>") { return false }
+
+  var rest = copy source
+  for markup in ["<b>", "</b>", "<i>", "</i>", "<br/>", Piece.comment.spelling, "\u{3000}"] {
+    rest = rest.replace(markup, " ")
+  }
+
+  rest.is_blank()
+}
+
+fn count_blank(found: Split) -> Int {
+  found.segments.sum(part => {
+    (if is_blank(part.source) { 1 } else { 0 }) + part.notes.sum(note => count_blank(note.content))
+  })
+}
+
+test "a line break never adds a blank segment" (language: Language, steps: List<(Step, Bool)>) {
+  paragraph = with_line_breaks(steps)
+  expect count_blank(split(language, paragraph))
+    == count_blank(without_switch(language).split(paragraph))
+}
+
+test "the switch changes nothing in a paragraph with no line break" (
+  language: Language,
+  steps: List<Step>,
+) {
+  paragraph = written(steps.filter(step => step != :write(:line_break)))
+  expect split(language, paragraph) == without_switch(language).split(paragraph)
+}
+
+// What may stand between two lines, inside <u> and </u>.
+table Filler | spelling: Str {
+  space      | " "
+  wrap       | "\n "
+  line_break | "<br/>"
+  comment    | "<!--c-->"
+  note       | "<fn>a</fn>"
+  bold       | "<b> </b>"
+  switch     | " </u><u> "
+}
+
+test "the spaces, formatting and notes at a line break go where they do after a mark" (
+  language: Language,
+  before: List<Filler>,
+  after: List<Filler>,
+) {
+  gap = (before + [Filler.line_break] + after).map(filler => filler.spelling).join("")
+  marked = without_switch(language).split("<u>Stop!{gap}Go</u>").segments
+  found = split(language, "<u>Stops{gap}Go</u>")
+  expect found.segments
+    == marked.map(part => Segment { ..part, source: part.source.replace("Stop!", "Stops") })
+  expect found.breaks.map(each => each.offset) == [8 + gap.cut_text("<br/>").0.size]
 }
