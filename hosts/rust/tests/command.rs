@@ -45,6 +45,20 @@ fn each_explanation_is_under_its_segment() {
 }
 
 #[test]
+fn a_line_break_is_explained_whether_or_not_it_ends_a_segment() {
+    let expected = "\
+1.1\tParts (arm<br/>only)
+\tbyte 10, no break: the line break is inside (…)
+\tbyte 20, break: \"br\" is a line break
+1.2\tCable
+";
+    assert_eq!(
+        run(&["en", "--explain"], b"Parts (arm<br/>only)<BR>Cable\n"),
+        (0, expected.into(), "".into())
+    );
+}
+
+#[test]
 fn each_notes_segments_are_under_their_sentence() {
     let input = b"<p>Stop.<fn/><fn>Wait. See Fig. 3.</fn></p>Go.<indexterm>arm</indexterm>\n<p/>\n";
     let explained = "\

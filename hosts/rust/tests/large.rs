@@ -111,6 +111,29 @@ fn many_blocks_and_notes_take_linear_time() {
 }
 
 #[test]
+fn many_line_breaks_take_linear_time() {
+    for (run, count) in [
+        ("あ<br/>", COUNT),
+        ("あ<br>", COUNT),
+        ("<x/><br/>", COUNT),
+        ("あ(い。)<br/>", COUNT),
+        ("<br/> ", 1),
+        ("Fig.<br/>", 1),
+        ("1.<br/>", 1),
+        ("、<x/><br/>", 1),
+        ("「あ」<br/>", 1),
+    ] {
+        assert_segments(run, run.repeat(COUNT), count);
+    }
+
+    let around = |first: &str, run: &str, last: &str| first.to_owned() + &run.repeat(COUNT) + last;
+    assert_segments("one gap", around("あ", " <br/>", "い"), 2);
+    assert_segments("spaces first", around("あ", " ", "<br/>い"), 2);
+    assert_segments("after a mark", around("Fig.", " <br/>", "3"), 1);
+    assert_segments("quoted", around("「", "あ<br/>", "」"), 1);
+}
+
+#[test]
 fn deep_blocks_and_notes_take_linear_time_and_no_stack() {
     let nested = |open: &str, close: &str| open.repeat(COUNT) + "あ" + &close.repeat(COUNT);
     assert_segments("blocks", nested("<div>あ", "</div>い"), 2 * COUNT);

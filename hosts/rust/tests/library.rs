@@ -111,6 +111,24 @@ fn the_tool_adds_its_own_blocks_and_notes() -> Outcome {
 }
 
 #[test]
+fn the_tool_adds_its_own_line_breaks_or_turns_them_off() -> Outcome {
+    let mut rules = english_rules()?;
+    rules.line_break_elements.push("lb".into());
+
+    let paragraph = "Caution<lb/>See Fig. 3 (left<lb/>side)";
+    let split = Splitter::new(&rules)?.split(paragraph)?;
+    assert_eq!(split.segments[0].text()?, "Caution");
+    assert_eq!(split.breaks[0].cause, Cause::LineBreak("lb".into()));
+
+    let held: Vec<_> = split.held.iter().map(|at| (at.offset, at.mark)).collect();
+    assert_eq!(held, [(19, '.'), (28, '\n')]);
+
+    rules.splits_at_line_breaks = false;
+    assert_eq!(texts(&Splitter::new(&rules)?, paragraph), [paragraph]);
+    Ok(())
+}
+
+#[test]
 fn a_bad_rule_arrives_as_its_own_type() -> Outcome {
     let mut rules = english_rules()?;
     rules.protected_items.push(ProtectedItem {
