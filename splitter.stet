@@ -202,6 +202,9 @@ fn Splitter.divide(self, take text: Reading, markup: Markup) -> Division {
   claim explains_decisions(result, decided, seen, markup) and has_marks_in_segments(result)
   claim explains_every_mark(result, seen.reading, @compiled)
 
+  // No break makes a blank segment.
+  claim result.breaks.is_empty() or have_text(result.spans, seen.reading)
+
   // No break falls inside any match of a protected item.
   claim every item in @compiled.protected_items {
     keeps_matches_whole(result.spans, seen.reading, item)
@@ -221,6 +224,7 @@ fn Splitter.divide(self, take text: Reading, markup: Markup) -> Division {
   proof footnotes_stay_whole(division, decisions, survey, @compiled)
   proof marks_are_explained(division, decisions, survey, markup, @compiled)
   proof marks_are_in_segments(division, decisions, survey, markup, @compiled)
+  proof segments_have_text(division, decisions, survey, @compiled)
   division
 }
 

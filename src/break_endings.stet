@@ -57,8 +57,24 @@ pub spec fn has_ender(candidate: Candidate, text: Reading, compiled: Compiled) -
   }
 }
 
-// Each candidate is at a break mark or a line break, and they're in order. Every break mark before
-// `end` has one, unless it ends the paragraph.
+// The line break is just after the mark's ending, so the two are at the same place.
+pub spec fn is_line_break_after(line: Candidate, mark: Candidate) -> Bool {
+  line.ender is :line_break(_)
+    and mark.ender is :mark(_)
+    and line == Candidate { ..mark, ender: line.ender }
+}
+
+// The Char is a line break that the rules split at, and has more than spaces on both sides.
+pub spec fn is_inner_line_break(text: Reading, at: Size, compiled: Compiled) -> Bool {
+  compiled.splits_at_line_breaks
+    and at < text.chars.size
+    and text.is_line_break(at)
+    and (any earlier in 0..at { not text.is_space(earlier) })
+    and any later in at..text.chars.size { not text.is_space(later) }
+}
+
+// Each candidate is at a break mark or a line break, and they're in order. Every such Char before
+// `end` has one, unless it's at an end of the paragraph.
 pub spec fn are_all_endings(
   candidates: [Candidate],
   text: Reading,
@@ -69,12 +85,20 @@ pub spec fn are_all_endings(
   (every j, each in candidates {
     has_ender(each, text, compiled)
       and decides_for(each, each.mark, text, compiled)
-      and every i in 0..j { candidates[i].next <= each.mark }
+      and every i in 0..j {
+        candidates[i].next <= each.mark or (i == j - 1 and is_line_break_after(each, candidates[i]))
+      }
   })
-    and every at in 0..min(end, text.chars.size) {
+    and (every at in 0..min(end, text.chars.size) {
       if is_mark(text, at, compiled) {
-        is_at_end(text, at, compiled)
-          or any each in candidates { decides_for(each, at, text, compiled) }
+        is_at_end(text, at, compiled) or any each in candidates {
+          each.ender is :mark(_) and decides_for(each, at, text, compiled)
+        }
+      }
+    })
+    and every at in 0..min(end, text.chars.size) {
+      if is_inner_line_break(text, at, compiled) {
+        any each in candidates { each.ender is :line_break(_) and each.end <= at < each.next }
       }
     }
 }

@@ -6,11 +6,63 @@ part of breaks
 // There's a decision for every sentence end, and each is right for the sentence that it's in.
 pub spec fn Survey.are_right(self, decisions: [Decision], compiled: Compiled) -> Bool {
   opaque
-  are_all_endings(decisions.map(each => each.candidate), @reading, @reading.chars.size, compiled)
+  are_in_order(decisions)
     and follow_on(decisions, @reading)
-    and every each in decisions {
-      is_well_placed(each.candidate, @reading) and @is_right(each, compiled)
+    and (every each in decisions {
+      has_ender(each.candidate, @reading, compiled)
+        and decides_for(each.candidate, each.candidate.mark, @reading, compiled)
+        and @is_right(each, compiled)
+    })
+    and @decide_every_mark(decisions, compiled)
+    and @decide_every_line_break(decisions, compiled)
+}
+
+// Two are only at the same place if a mark is held, and the second is the line break after it.
+pub spec fn are_in_order(decisions: [Decision]) -> Bool {
+  every j, each in decisions {
+    every i in 0..j {
+      decisions[i].candidate.next <= each.candidate.mark
+        or (decisions[i].hold is not none
+          and is_line_break_after(each.candidate, decisions[i].candidate))
     }
+  }
+}
+
+// Every break mark has a decision, unless it ends the paragraph.
+pub spec fn Survey.decide_every_mark(self, decisions: [Decision], compiled: Compiled) -> Bool {
+  opaque
+  every at in 0..@reading.chars.size {
+    if is_mark(@reading, at, compiled) {
+      is_at_end(@reading, at, compiled) or any each in decisions {
+        each.candidate.ender is :mark(_) and decides_for(each.candidate, at, @reading, compiled)
+      }
+    }
+  }
+}
+
+// Among the spaces around each inner line break, there's a break, or else a reason that's true of
+// the first line break there, and not just of a mark before it.
+spec fn Survey.decide_every_line_break(self, decisions: [Decision], compiled: Compiled) -> Bool {
+  opaque
+  every at in 0..@reading.chars.size {
+    if is_inner_line_break(@reading, at, compiled) {
+      any each in decisions {
+        each.candidate.end <= at < each.candidate.next and any line: Candidate {
+          line.ender is :line_break(_)
+            and has_ender(line, @reading, compiled)
+            and @settles(each, line, compiled)
+        }
+      }
+    }
+  }
+}
+
+// The decision is the candidate's own. Or else the candidate is a line break, and the mark before
+// it ends the sentence, or is held for a reason that's true of both.
+spec fn Survey.settles(self, decision: Decision, candidate: Candidate, compiled: Compiled) -> Bool {
+  decision.candidate == candidate
+    or (is_line_break_after(candidate, decision.candidate)
+      and (decision.hold is none or @is_right(Decision { ..decision, candidate }, compiled)))
 }
 
 // There's a break if and only if no rule holds it back, and any reason that's given is true.
@@ -114,4 +166,23 @@ spec fn follow_on(decisions: [Decision], text: Reading) -> Bool {
 spec fn next_start(decisions: [Decision], text: Reading) -> Size {
   last = decisions.last() else return text.skip_space(0)
   if last.hold is none { last.candidate.next } else { last.sentence_start }
+}
+
+proof fn line_breaks_are_decided(
+  survey: Survey,
+  candidates: [Candidate],
+  decisions: [Decision],
+  compiled: Compiled,
+) {
+  spec text = survey.reading
+
+  require are_all_endings(candidates, text, text.chars.size, compiled)
+  require every candidate in candidates {
+    any each in decisions { survey.settles(each, candidate, compiled) }
+  }
+
+  claim survey.decide_every_line_break(decisions, compiled)
+
+  unfold are_all_endings(candidates, text, text.chars.size, compiled)
+  unfold survey.decide_every_line_break(decisions, compiled)
 }

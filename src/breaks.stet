@@ -152,9 +152,28 @@ pub fn Survey.decide(self, compiled: Compiled) -> List<Decision> {
   var decisions = List<Decision>(), sentence_start = @reading.skip_space(0)
   candidates = @candidates(compiled)
   for done, candidate in candidates {
-    invariant decisions.map(decision => decision.candidate) == candidates[..done]
+    invariant every each in decisions {
+      candidates[..done].has(each.candidate) and @is_right(each, compiled)
+    }
+
+    invariant every earlier in candidates[..done] {
+      any each in decisions { @settles(each, earlier, compiled) }
+    }
+
+    invariant are_in_order(decisions)
     invariant follow_on(decisions, @reading) and sentence_start == next_start(decisions, @reading)
-    invariant every later in candidates[done..] { sentence_start <= later.mark }
+
+    // Only the last decision can be at the same place as a candidate that's still to come.
+    invariant every j in done..candidates.size {
+      every i, each in decisions {
+        each.candidate.next <= candidates[j].mark
+          or (j == done
+            and i == decisions.size - 1
+            and is_line_break_after(candidates[j], each.candidate))
+      }
+    }
+
+    invariant sentence_start <= (decisions.last()?.candidate.next else @reading.skip_space(0))
 
     if candidate.mark < sentence_start { continue }  // The mark before this line break ended it.
 
@@ -170,6 +189,7 @@ pub fn Survey.decide(self, compiled: Compiled) -> List<Decision> {
     if hold is none { sentence_start = candidate.next }
   }
 
+  proof line_breaks_are_decided(self, candidates, decisions, compiled)
   decisions
 }
 
@@ -180,9 +200,16 @@ fn Survey.candidates(self, compiled: Compiled) -> List<Candidate> {
 
   var candidates = List<Candidate>(), at: Size = 0
   while at < @reading.chars.size {
-    // Every break mark so far has its candidate, unless it ends the paragraph.
+    // Every break mark and line break so far has its candidate, unless it's at an end.
     invariant are_all_endings(candidates, @reading, at, compiled)
     invariant every each in candidates { each.next <= at }
+
+    // No line break is among the spaces just before this position, unless those end the paragraph.
+    invariant if compiled.splits_at_line_breaks
+        and at < @reading.chars.size
+        and @reading.is_space(at) {
+      every earlier in @reading.start_of_spaces(at)..at { not @reading.is_line_break(earlier) }
+    }
 
     if compiled.roles.get(@reading.chars[at]) is some(:mark(rule)) {
       candidate = @candidate_at(at, rule, compiled)
@@ -227,6 +254,7 @@ fn Survey.candidate_at(self, first: Size, first_rule: BreakMark, compiled: Compi
   claim decides_for(result, first, @reading, compiled) and not @prose.is_footnote(result.end)
   claim result.ender is :mark(rule)
     and compiled.roles.get(@reading.chars[result.mark]) == :mark(rule)
+  claim every at in first..result.end { not @reading.is_space(at) }
   claim every at in result.mark + 1..result.next { not is_mark(@reading, at, compiled) }
 
   chars = @reading.chars
@@ -290,7 +318,7 @@ fn Survey.end_of_placeholders(self, start: Size) -> Size {
 
 // Every rule here can only hold a break back, so their order only chooses which reason is given.
 fn Survey.hold(self, candidate: Candidate, sentence_start: Size, compiled: Compiled) -> Hold? {
-  proved require @is_by(compiled) and is_well_placed(candidate, @reading)
+  proved require @is_by(compiled) and has_ender(candidate, @reading, compiled)
   proved require sentence_start <= candidate.mark
   claim @is_right(Decision { candidate, sentence_start, hold: result }, compiled)
 
@@ -384,6 +412,7 @@ fn Survey.is_excepted(
     < candidate.end
     <= candidate.next
     <= @reading.chars.size
+  proved require if candidate.ender is :line_break(at) { candidate.end <= at < candidate.next }
   claim result == @applies(exception, candidate, sentence_start)
 
   // What looks like a footnote mark may be just what the exception looks for, as in

@@ -127,11 +127,22 @@ spec fn explains_decisions(
     and every i, each in division.held { each.explains(held[i], survey) }
 }
 
-// Each break's mark is in the segment that it ends.
+// Each break's mark is in the segment that it ends. A line break may be after it.
 spec fn has_marks_in_segments(division: Division) -> Bool {
   opaque
   division.breaks.size < division.spans.size and every i, each in division.breaks {
-    division.spans[i].start <= each.offset < division.spans[i].end
+    division.spans[i].start <= each.offset
+      and (each.offset < division.spans[i].end or each.cause is :line_break(_))
+  }
+}
+
+// Each of the parts has a Char that isn't a space.
+spec fn have_text(parts: [Span], text: Reading) -> Bool {
+  opaque
+  every part in parts {
+    any at in 0..text.chars.size {
+      not text.is_space(at) and part.start <= text.start_of(at) < part.end
+    }
   }
 }
 

@@ -50,7 +50,10 @@ proof fn matches_stay_whole(
       prove every each in decisions {
         if each.hold is none { each.candidate.next <= start or end <= each.candidate.end }
       } by {
-        at = max(start, each.candidate.mark)
+        at = max(
+          start,
+          if each.candidate.ender is :mark(_) { each.candidate.mark } else { each.candidate.end },
+        )
         prove item.pattern.covers(text.chars, at)
       }
 
@@ -125,7 +128,7 @@ proof fn marks_are_explained(
   claim explains_every_mark(division, text, compiled)
 
   decisions_are_explained(division, decisions, survey, markup)
-  explained_endings_cover_marks(division, decisions.map(each => each.candidate), text, compiled)
+  explained_endings_cover_marks(division, decisions, survey, compiled)
 }
 
 proof fn decisions_are_explained(
@@ -136,8 +139,10 @@ proof fn decisions_are_explained(
 ) {
   require explains_decisions(division, decisions, survey, markup)
   claim every each in decisions {
-    each.candidate.mark < survey.reading.chars.size
-      and division.explains(survey.reading.start_of(each.candidate.mark))
+    if each.candidate.ender is :mark(_) {
+      each.candidate.mark < survey.reading.chars.size
+        and division.explains(survey.reading.start_of(each.candidate.mark))
+    }
   } by {
     unfold explains_decisions(division, decisions, survey, markup)
   }
@@ -145,18 +150,24 @@ proof fn decisions_are_explained(
 
 proof fn explained_endings_cover_marks(
   division: Division,
-  endings: [Candidate],
-  text: Reading,
+  decisions: [Decision],
+  survey: Survey,
   compiled: Compiled,
 ) {
-  require breaks.are_all_endings(endings, text, text.chars.size, compiled)
-  require every each in endings {
-    each.mark < text.chars.size and division.explains(text.start_of(each.mark))
+  spec text = survey.reading
+
+  require survey.decide_every_mark(decisions, compiled)
+  require every each in decisions {
+    if each.candidate.ender is :mark(_) {
+      each.candidate.mark < each.candidate.end
+        and each.candidate.mark < text.chars.size
+        and division.explains(text.start_of(each.candidate.mark))
+    }
   }
 
   claim explains_every_mark(division, text, compiled)
 
-  unfold breaks.are_all_endings(endings, text, text.chars.size, compiled)
+  unfold survey.decide_every_mark(decisions, compiled)
 }
 
 proof fn marks_are_in_segments(
@@ -180,14 +191,55 @@ proof fn marks_are_in_segments(
   unfold follows_decisions(division, decisions, text)
   unfold has_marks_in_segments(division)
   prove every i, each in division.breaks {
-    division.spans[i].start <= each.offset < division.spans[i].end
+    division.spans[i].start <= each.offset
+      and (each.offset < division.spans[i].end or each.cause is :line_break(_))
   } by {
     ending = ended[i].candidate
-    prove each.offset == text.start_of(ending.mark)
+    prove each.offset == text.start_of(ending.explained().0)
     cuts_are_in_order(ending, text, division.spans[i].end)
     if i > 0 {
       cuts_are_in_order(ended[i - 1].candidate, text, division.spans[i].start)
     }
+  }
+}
+
+// Each segment has the last Char of its ending, and the last segment has the text after one.
+proof fn segments_have_text(
+  division: Division,
+  decisions: [Decision],
+  survey: Survey,
+  compiled: Compiled,
+) {
+  spec text = survey.reading
+  spec parts = division.spans
+
+  require survey.are_right(decisions, compiled) and follows_decisions(division, decisions, text)
+  require has_all_text(parts, text.source) and parts[0].start <= spans.latest_start(text)
+
+  claim parts.size == 1 or have_text(parts, text)
+
+  ended = decisions.filter(decision => decision.hold is none)
+  decisions_are_in_order(decisions, survey, compiled)
+  unfold follows_decisions(division, decisions, text)
+  prove every i, each in ended {
+    not text.is_space(each.candidate.mark)
+      and parts[i].start <= text.start_of(each.candidate.mark) < parts[i].end
+  } by {
+    cuts_are_in_order(each.candidate, text, parts[i].end)
+    if i > 0 {
+      cuts_are_in_order(ended[i - 1].candidate, text, parts[i].start)
+    }
+  }
+
+  if ended.last() is some(last) {
+    next = last.candidate.next
+    prove every i, each in ended { parts[i].end <= text.start_of(next) } by {
+      cuts_are_in_order(each.candidate, text, parts[i].end)
+    }
+
+    prove not text.source.is_space(text.first_origins[next])
+    prove parts[ended.size].start <= text.start_of(next) < parts[ended.size].end
+    unfold have_text(parts, text)
   }
 }
 
@@ -202,7 +254,9 @@ proof fn decisions_are_in_order(decisions: [Decision], survey: Survey, compiled:
   }
 
   prove every j in 0..decisions.size {
-    every i in 0..j { decisions[i].candidate.next <= decisions[j].candidate.mark }
+    every i in 0..j {
+      decisions[i].hold is not none or decisions[i].candidate.next <= decisions[j].candidate.mark
+    }
   }
 }
 
