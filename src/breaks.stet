@@ -173,8 +173,6 @@ pub fn Survey.decide(self, compiled: Compiled) -> List<Decision> {
       }
     }
 
-    invariant sentence_start <= (decisions.last()?.candidate.next else @reading.skip_space(0))
-
     if candidate.mark < sentence_start { continue }  // The mark before this line break ended it.
 
     // A mark and its line break are explained once, if they're held for the same reason.

@@ -149,6 +149,8 @@ pub fn Source.read(markup: Markup, elements: Elements, stretch: Stretch) -> Sour
     invariant every i in 0..index { markup.tags[i].end <= at }
     invariant are_in_order(scan.origins)
       and skip_only_tags(scan.origins, markup, elements, stretch.start, at)
+
+    // Ordinary text has been read as it's written.
     invariant are_spelled(scan.chars, scan.origins, paragraph)
     invariant every origin in scan.origins {
       stretch.start <= origin.start

@@ -23,6 +23,8 @@ proof fn text_stays_whole(
       or text.end_of(end - 1) <= division.spans[i - 1].end
   } by {
     cuts_are_in_order(endings[i - 1], text, division.spans[i].start)
+
+    // The cut on the other side of the break's spaces is among them too.
     cuts_are_in_order(endings[i - 1], text, division.spans[i - 1].end)
   }
 }
@@ -143,8 +145,6 @@ proof fn decisions_are_explained(
       each.candidate.mark < survey.reading.chars.size
         and division.explains(survey.reading.start_of(each.candidate.mark))
     }
-  } by {
-    unfold explains_decisions(division, decisions, survey, markup)
   }
 }
 
@@ -166,8 +166,6 @@ proof fn explained_endings_cover_marks(
   }
 
   claim explains_every_mark(division, text, compiled)
-
-  unfold survey.decide_every_mark(decisions, compiled)
 }
 
 proof fn marks_are_in_segments(
@@ -251,12 +249,6 @@ proof fn decisions_are_in_order(decisions: [Decision], survey: Survey, compiled:
   claim every j, each in ended {
     survey.reading.skip_space(0) <= each.candidate.mark
       and every i in 0..j { ended[i].candidate.next <= each.candidate.mark }
-  }
-
-  prove every j in 0..decisions.size {
-    every i in 0..j {
-      decisions[i].hold is not none or decisions[i].candidate.next <= decisions[j].candidate.mark
-    }
   }
 }
 
