@@ -2,9 +2,9 @@
 
 A library that a Rust program calls to split a tagged paragraph of a Japanese or English manual into
 segments for translation. It respects quotations, abbreviations and error codes, closes and reopens
-the formatting that spans sentences, and explains each break. It also splits at lists, tables and
-other blocks, and splits footnotes and index terms apart from their sentences. It keeps no
-documents, and uses no files or network.
+the formatting that spans sentences, and explains each break. It also splits at line breaks, lists,
+tables and other blocks, and splits footnotes and index terms apart from their sentences. It keeps
+no documents, and uses no files or network.
 
 ## Try it
     stet release --lib rust splitter.stet -o dist/rust
@@ -55,15 +55,15 @@ fn main() -> Result<(), Box<dyn std::error::Error>> {
 A segment's `text()` is `reopened + source + closed`, of which the first and last are the added
 tags. The spaces around it are in `space_before` and `space_after`, so that a sentence is the same
 segment wherever it stands. So are blocks' tags. Offsets count UTF-8 bytes. A break's `cause` is a
-mark or a block.
+mark, a block or a line break. A line break that's held back is in `held`, with `'\n'` as its `mark`.
 
 `source` has each of its notes in full, so `join` puts them back, but `text()` has nothing between a
 note's tags. Each of the segment's `notes` has a `content`, which is a `Split` of its own. Its
 offsets count from the start of the whole paragraph.
 
 ## Rules
-src/languages.stet has the built-in ones. A break mark ends a sentence unless another rule holds it
-back, so the order of the rules never changes the segments.
+src/languages.stet has the built-in ones. A break mark or a line break ends a sentence unless
+another rule holds it back, so the order of the rules never changes the segments.
 
 | Field of `Rules` | What it lists |
 |-|-|
@@ -78,8 +78,9 @@ back, so the order of the rules never changes the segments.
 | `note_elements` | Elements that are split apart from the text around them, such as `fn` |
 | `pairs_loosely` | Whether brackets pair across widths, and `”` with `”`, as below |
 | `keeps_footnote_marks` | Whether a footnote mark stays with its sentence, as below |
+| `splits_at_line_breaks` | Whether a line break also ends a sentence, as below |
 
-The last two are on in the built-in rules, and off in `Rules::default()`. Write rules of your own as
+The last three are on in the built-in rules, and off in `Rules::default()`. Write rules of your own as
 `Rules { marks, ..Default::default() }`, which has no blocks or notes.
 
 Elements' names match whatever their ASCII case. A protected element, and anything in it, is never a
@@ -146,6 +147,20 @@ spaces.
 - `か` may also mean "or", so `ヘルプか？|キーを押します。` is cut.
 - The exceptions still apply, so `止めますか?okを押します。` goes on at its lower-case word.
 
+**Line breaks.** One is `br`, or any other element in `line_break_elements`. A new line in the source
+is only a wrap. Several with only spaces among them make one break, which is explained at the first,
+or at the mark if one ends the sentence there. Those at the start or the end of a paragraph, a
+stretch or a note make none. Protected items, brackets, abbreviations and exceptions hold one back
+as they do a mark. An exception's first pattern may end before the spaces there, or with the `\n`.
+- The text can't tell when a writer only meant to shorten a long line, so
+  `Turn off the power before<br/>|opening the cover.` is cut.
+- Nor can it tell when a line really ends at an abbreviation or an exception, so
+  `Made in the U.S.<br/>Parts`, `1.<code>ls</code><br/>Go` and `Stop.<br/>then go` have no break.
+- In Japanese, a sentence goes on after a quotation, as in `「完了」<br/>と出ます。`, so it does in
+  `「自動」<br/>「手動」` too. A heading such as `【注意】` does end, and so does `「開始」` before a `・`,
+  but only if a letter or a digit is just inside the bracket. So `【注意！】<br/>モータ` has no break.
+- `※1` after `。` still begins a note, so it's alone in `切ります。|※1<br/>|次です。`
+
 **Blocks.** These are `p`, `div`, `section`, `title`, `h1` to `h6`, `note`, `ul`, `ol`, `li`, `dl`,
 `dlentry`, `dt`, `dd`, `steps`, `step`, `cmd`, `info`, `table`, `tgroup`, `colspec`, `thead`,
 `tbody`, `tr`, `row`, `td`, `th`, `entry` and `index-sort-as`. Each of their tags, even one with no
@@ -170,7 +185,6 @@ counts as a block, so each level of an index term is a segment.
   break.
 
 **Markup and wraps.** Tags are XML or HTML.
-- `<br/>` is a space and ends no segment, so a heading with no mark stays with the line after it.
 - The content of XLIFF 1.2's `<bpt>`, `<ept>` and `<ph>` is read as text, so
   `Stop.<ept>&lt;/b&gt;</ept> Go.` has no break. You can add them as protected elements.
 - A tag with a quote that has no partner, such as `<a title=it's>`, is text.
@@ -214,13 +228,20 @@ between blocks' tags, and each note's content, as a paragraph of its own.
   only tested. So are which brackets are one another's other width, and when a `”` opens.
 - **No break mark is overlooked.** Each one that has a sentence after it is explained, at itself or
   at a later mark in its run. There's a break there if no rule holds it back, and there's none
-  anywhere else in its stretch. A run has only marks, closing brackets, footnote marks, accents and
+  anywhere else in its stretch, except at a line break. A run has only marks, closing brackets, footnote marks, accents and
   pictures in it. Just where it stops is only tested, so it isn't proved that `?!` stays together,
   or that `。` doesn't take in a mark that starts the next sentence. Nor is a mark that's only a
   later part of another character covered.
+- **No line break is overlooked.** With the switch on, each one that has text on both sides has one
+  break among the spaces around it, or else a rule that holds it back is given there. With it off,
+  none makes a break or is explained. That all else then splits as it did without the switch is only
+  tested, and so is that a held mark and its line break aren't explained twice for one reason.
+- **No break makes a blank segment.** If a stretch has a break in it, each of its segments has a
+  character that isn't a space. A picture counts as one.
 - **Each explanation is true.** Its offset is where its mark starts, and a break's mark is in the
-  segment that it ends. A block's break has that tag's offset and name. The rule that a held mark
-  names does apply there. The wording, and which rule is named if several apply, are only tested.
+  segment that it ends. A block's break has that tag's offset and name, and a line break's has those
+  of the first one there. The rule that a held mark or line break names does apply there. The
+  wording, and which rule is named if several apply, are only tested.
 - **A wrap is read as one space,** with all the ordinary spaces around it, and nothing else is
   merged. Recognizing a new line, and that wrapping therefore changes no break, are only tested.
 
@@ -242,7 +263,7 @@ that indexes are in range are checked on every call. A bug there would reach Rus
 ## What's only tested
 - Patterns are compared with a slow model, on generated patterns and texts.
 - Breaks and explanations are compared with a plain splitter, on generated paragraphs with generated
-  protected items, abbreviations and exceptions.
+  protected items, abbreviations and exceptions, and with line breaks switched on or off.
 - Generated paragraphs check, with the built-in rules and each kind of bracket, that no character,
   tag, protected item, exception or quotation is cut, that all text keeps its formatting, and that
   the rules' order doesn't matter.
@@ -256,6 +277,8 @@ that indexes are in range are checked on every call. A bug there would reach Rus
 - Generated blocks and notes check that text splits in one as it does alone, that a note changes no
   break or explanation and goes with the right sentence, that segments are balanced, and that each
   character is seen once however the tags are paired.
+- Generated line breaks check that none adds a blank segment, that spaces, formatting and notes go
+  where they do after a mark, and that the switch changes nothing in a paragraph without one.
 - Generated names and attributes, in XML and HTML, check that a tag is closed and reopened.
 - Generated sets check that syntax from other regex engines is refused, and not misread.
 - Nothing proves that the built-in rules find the right sentences. They're tried on sentences
