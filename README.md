@@ -192,68 +192,73 @@ counts as a block, so each level of an index term is a segment.
   apart.
 
 ## What's proved
-These hold for any rules and any paragraph, whenever `split` returns. The claims are on `split` and
-its steps in splitter.stet, on `find_stretches` in src/structure.stet, on `Survey.decide` in
-src/breaks.stet, and in src/laws.stet. Those on characters, marks and rules are about each stretch
-between blocks' tags, and each note's content, as a paragraph of its own.
+These hold for any rules and any paragraph, whenever `split` returns. A stretch is the text between
+two blocks' tags. The rules on characters, marks and line breaks are about each stretch, and each
+note's content, as a paragraph of its own. They all rest on reading the markup and the patterns,
+which is only tested, as the end of this section says.
 - **Nothing is lost.** Joining the segments without their added tags gives back the paragraph, byte
-  for byte. Every character that isn't a space is in a segment. A segment's text leaves out just its
-  notes' content, and joining a note's segments gives that back.
+  for byte. Every character that isn't read as a space or a line break is in a segment. A segment's
+  text leaves out just its notes' content, and joining a note's segments gives that back.
 - **Blocks divide a paragraph, and nothing reaches across their tags.** No segment has such a tag in
-  it, outside a protected element or a note. The segments and reasons are just those of the
-  stretches, in order, with a break at the block tag that ends each stretch before another. A stretch
-  is only left out if it has no character but spaces. That text gives the same segments in a block
-  as it does alone is only tested, and so is that no unlisted element is a block or a note.
-- **Each note is given once, in order,** and its content is split just as it would be alone with its
-  own notes as blocks, apart from the offsets. Which of two sentences a note goes with, and that it
-  changes no break around it, are only tested.
+  it, outside a protected element or a note. The paragraph has just its stretches' segments and
+  reasons, in order, with a break at a block's tag between each two stretches. A stretch is only left
+  out if it has no character but spaces. That text gives the same segments in a block as it does
+  alone is only tested.
+- **Each note is given once, in order.** Its content is split as it would be alone, apart from the
+  offsets, and any notes inside it count as blocks. Which of two sentences a note goes with, and that
+  it changes no break around it, are only tested.
 - **If the paragraph's tags are balanced, so are each segment's.** It reopens just the formatting
-  that's open where it starts, and closes just what's left open. This is proved of the tags that were
-  recognized, and only if each has a partner, so a paragraph with HTML's `<br>` or `<img>` is only
-  tested. So are the block tags that a segment has in a protected element, and its text once its
-  notes are emptied.
-- **No segment starts or ends inside a tag, a protected element or one of its notes.** Recognizing a
-  tag, and which closing tag is an element's, are only tested.
+  that's open where it starts, and closes just what's left open. Every opening tag has to have a
+  partner, so a paragraph with HTML's `<br>` or `<img>` is only tested. So is the balance of blocks'
+  tags inside a protected element, and of a segment's text once its notes are emptied.
+- **No segment starts or ends inside a tag, a protected element or one of its notes.**
 - **No segment starts or ends inside a character,** or between it and its accent, however the source
-  is wrapped. Recognizing an entity, and which code points make up one character, are only tested.
+  is wrapped.
 - **No break falls inside any match of a protected item,** whether it's built in or your own.
-- **An exception or an abbreviation always stops the break** at a sentence end where it matches. In
-  a run such as `?!`, it has to match at the last mark. An exception is matched without the footnote
-  marks that were found to stay. The capitalized form of an abbreviation is only tested.
-- **No break falls in a footnote mark that was found to stay, or just before it.** Finding those
-  marks, and all of each one, is only tested.
+- **An exception or an abbreviation always stops the break** at the mark or the line break where it
+  matches. In a run such as `?!`, it has to match at the last mark. An exception whose first pattern
+  ends with `\n` only holds the line break, so a mark just before that still ends the sentence. An
+  exception doesn't see the footnote marks that stay with a sentence. The capitalized form of an
+  abbreviation is only tested.
+- **No break falls in a footnote mark that stays with its sentence, or just before it.** Finding
+  those marks, and all of each one, is only tested.
 - **No break falls between two brackets that are properly nested,** whatever stray ones are around
   them, nor between any others that were paired. A bracket in a protected item doesn't count.
-  Whether a straight quote opens or closes, or is an apostrophe or an inch sign, is a guess that's
-  only tested. So are which brackets are one another's other width, and when a `”` opens.
+  Whether a straight quote, `’` or `”` opens, closes, or is an apostrophe or an inch sign, is a guess
+  that's only tested. So is which brackets pair across widths.
 - **No break mark is overlooked.** Each one that has a sentence after it is explained, at itself or
-  at a later mark in its run. There's a break there if no rule holds it back, and there's none
-  anywhere else in its stretch, except at a line break. A run has only marks, closing brackets, footnote marks, accents and
-  pictures in it. Just where it stops is only tested, so it isn't proved that `?!` stays together,
-  or that `。` doesn't take in a mark that starts the next sentence. Nor is a mark that's only a
-  later part of another character covered.
-- **No line break is overlooked.** With the switch on, each one that has text on both sides has one
-  break among the spaces around it, or else a rule that holds it back is given there. With it off,
-  none makes a break or is explained. That all else then splits as it did without the switch is only
-  tested, and so is that a held mark and its line break aren't explained twice for one reason.
-- **No break makes a blank segment.** If a stretch has a break in it, each of its segments has a
-  character that isn't a space. A picture counts as one.
+  at a later mark in its run, and there's a break there unless a rule holds it back. A stretch has no
+  other breaks, except at line breaks. A run has only marks, closing brackets, footnote marks,
+  accents and pictures in it. Just where it stops is only tested, such as that `?!` stays together.
+  So is a mark that's only a later part of another character, as an accent is.
+- **No line break is overlooked.** With `splits_at_line_breaks` on, each one that has text on both
+  sides gives one break, which it shares with any mark or other line breaks there. Or else a rule
+  that holds it back is named. With the switch off, none makes a break or is explained. That the
+  switch changes nothing else is only tested, and so is that a held mark and its line break aren't
+  explained twice for one reason.
+- **No break makes a segment of only spaces.** If a stretch has a break in it, each of its segments
+  has a character that isn't a space. It may still show nothing, since a picture, an anchor,
+  `<b></b>` and a zero-width space all count.
 - **Each explanation is true.** Its offset is where its mark starts, and a break's mark is in the
-  segment that it ends. A block's break has that tag's offset and name, and a line break's has those
-  of the first one there. The rule that a held mark or line break names does apply there. The
+  segment that it ends. A break at a block has that tag's offset and name. A break at line breaks
+  has those of the first one. The rule that a held mark or line break names does apply there. The
   wording, and which rule is named if several apply, are only tested.
 - **A wrap is read as one space,** with all the ordinary spaces around it, and nothing else is
-  merged. Recognizing a new line, and that wrapping therefore changes no break, are only tested.
+  merged. That wrapping therefore changes no break is only tested.
 
-The proofs stop in three more places.
-- **They start from a parsed pattern.** Parsing it, and which characters `\w`, `\b` or a set stand
-  for, are only tested.
-- **A compiled pattern is proved to have every match, but not to have no others.** So it's only
-  tested that a protected item or an exception never holds a break that it shouldn't. The same goes
-  for an abbreviation's spellings.
-- **Rules are matched against the text as it was read.** Ordinary text is proved to be read as it's
-  written. Which entities and tags are read as what, such as a picture or a line break, is only
-  tested.
+All of those rest on three jobs that are only tested.
+- **Reading the markup.** Ordinary text is proved to be read as it's written. Recognizing a tag, its
+  partner, an entity or a new line isn't proved, and nor is which code points make up one character.
+  Nor is what each tag is read as: that `<br/>` is a line break, that no unlisted element is a block
+  or a note, or that no text is taken for part of a picture or a line break. An element that you list
+  as both protected and a line break is read as a line break, so its text is in no segment.
+- **Parsing a pattern,** and which characters `\w`, `\b` or a set stand for.
+- **Matching no more than a pattern says.** A compiled pattern is proved to have every match, but not
+  to have no others. So it's only tested that a protected item or an exception never holds a break
+  that it shouldn't. The same goes for an abbreviation's spellings.
+
+The claims are on `split` and its steps in splitter.stet, on `find_stretches` in src/structure.stet,
+on `Survey.decide` in src/breaks.stet, and in src/laws.stet.
 
 ## What's checked as it runs
 That each cut is valid UTF-8, that the segments are in order, that each note is in a segment and
