@@ -66,3 +66,86 @@ These follow from limits that README.md or NOTES.md gives, but could hurt a tran
 README.md says that time is in proportion to the paragraph, but `1．<sup>1</sup>` over and over is
 quadratic with the Japanese rules: 3.5 s for 80 KB, and 38 s for 320 KB. No manual would have that,
 so it only matters for untrusted text.
+
+## 2027-01-07, a second review of the same code
+The review above looked mostly at line breaks and markup, and its four bugs aren't repeated here.
+This one looked at ordinary sentences under the built-in rules, and at life inside a Rust program.
+I called the release build from Rust. A `|` shows a break.
+
+**What I tried.** About 170 written paragraphs of quotes, abbreviations, signs and entities. Every
+pair from 50 English and 44 Japanese sentences, which should come back as they went in. 48,000
+generated XML paragraphs in each language, against Python's expat: every segment was well formed,
+and every character was shown once, with its own formatting. Thousands of short threads, splitters
+made on other threads, refused rules and calls stopped by a memory limit: no memory was lost. Stacks
+of 32 KB or less and an edited segment gave errors, and no crash. Runs of 200,000 accents, flags or
+joiners took linear time.
+
+### Bugs, worst first
+1. **A Japanese quotation is cut if it's in single quotes or full-width ones.** Japanese rules:
+   `'異常です。停止します。'と表示されます。`, the same with `＂…＂`, and `文字'?'を入力します。`
+   - Right: one segment each, as with `"…"`. No quotation is cut, and a bracket's width never changes
+     what it pairs with (rule 6). The English rules do pair `'…'`, and README.md names only `＜…＞` as
+     no pair.
+   - Got: `'異常です。|停止します。|'と表示されます。`, likewise with `＂`, and `文字'?|'を入力します。`
+     `’…’`, `〝…〞` and `≪…≫` are cut too. English among the Japanese has no break in
+     `He said 'Stop.' Go now.`
+2. **A quoted opening bracket joins the sentences around it.** English rules:
+   `Enter "(" first. Type the name. Enter ")" last.` Japanese rules:
+   `"["を入力します。名前を入力します。"OK"を押します。` and `電源を切ります。"("を入力します。`
+   - Right: three, three and two segments, as with `“(”` and `「(」`. The quotes are in pairs, no mark
+     is inside a pair, and none of README.md's limits on straight quotes applies.
+   - Got: one segment each. In the first two, the marks are explained as inside `"…"`. `'('` does the
+     same in English.
+3. **The word "in" is taken for inches, and three sentences become one.** English rules:
+   `Plug the cable in. (Use port 2.) Press Start.`
+   - Right: three segments, as `Turn the power on. |(Use port 2.) |Press Start.` is. There's no number
+     before `in.`, and so no abbreviation.
+   - Got: one segment, by "bracket after an abbreviation". So with `Log in.` and `built-in.` After a
+     real abbreviation, `Check bolts, nuts, etc. (See Table 2.) Press Start.` loses both breaks too.
+4. **A sentence is cut after an abbreviation, before something that can't start one.** Japanese
+   rules: `WindowsはMicrosoft Corp. の登録商標です。` and `ボルトｅｔｃ．を使います。` English rules:
+   `The plate is 5 in. × 3 in.`
+   - Right: one segment each. SPEC.md says that abbreviations are respected, and the rules know these
+     three before a lower-case word, as in `5 in. x 3 in.`
+   - Got: `…Corp. |の登録商標です。`, `ボルトｅｔｃ．|を使います。` and `…5 in. |× 3 in.` Likewise
+     `10 kg max. |です。`, `30 min. |/ day` and `5 sec. |– 10 sec.`
+5. **`Min.` or `Max.` is cut from a number whose sign is in full width.** Japanese rules:
+   `温度はＭｉｎ．－１０℃です。` and `温度はＭａｘ．＋４０℃です。`
+   - Right: one segment each, as with `Min. -10℃` and `Ｍｉｎ．１０℃`. NOTES.md says that these end no
+     sentence before a number, in ASCII or full width.
+   - Got: `温度はＭｉｎ．|－１０℃です。` and `温度はＭａｘ．|＋４０℃です。` A true minus sign does it in
+     both languages, as in `min. |−10 °C`. English also gives `max. |Φ5` and `max. |&plusmn;5 mm`,
+     though `φ5` and `±5` are held.
+6. **`No.` or `p.` is cut from a cross reference that has its own text.** English rules:
+   `Use Part No. <xref href="p">CBL-A</xref> here.` and `See p. <xref href="a">A-3</xref> for details.`
+   - Right: one segment each, as with `<xref href="p"/>`. README.md and NOTES.md say that a sentence
+     goes on before a cross reference or a variable, and don't say that it has to be empty.
+   - Got: a break after `No.` and after `p.` So with `No. <varname>NAME</varname>`.
+7. **A lookbehind at the start of an exception's second pattern always matches.** English rules, with
+   `before: ms\.` and `after: (?<![\n])\d` added, to keep the exception off line breaks:
+   `Wait 5 ms.<br/>3 lamps light.`
+   - Right: two segments. README.md says that it matches where the character before isn't in the set,
+     and that `<br/>` is `\n`.
+   - Got: one segment, held by that exception. `(?<![\s])\d` likewise holds `5 ms. 3 lamps`.
+
+### For the owner to decide
+- **Should one misread quote spoil the sentences after it?** The guess about straight quotes is
+  settled, but README.md only says that such a quotation is cut. Its closing quote also opens a new
+  one, so `LED"電源"が点灯します。カバーを開けます。"|開始"を押します。` loses one break, and has the
+  other inside `"開始"`. These are one segment each:
+  - `“開始"を押します。電源を切ります。“停止"を押します。`
+  - `The bolt is &frac12;". Stop it. The nut is &frac34;".`
+- **Should an abbreviation stay with a letter, and count in capitals?** It gives `See Rev. |B`,
+  `See p. |A-3`, `Max. |Speed`, `Use VER. |2` and `詳細はP. |12を参照します。`
+- **Should a reference in parentheses after a mark go with the sentence before it?** It starts the
+  next, which then misses its match: `電源を切ります。|（図1参照）カバーを開けます。`
+- **Should the lists of Japanese words that go on from a mark be changed?** They give
+  `保存しますか？|と出ます。` and `「保存しますか？」|確認画面が出ます。`, but no break in
+  `締めましたか？がたつきを確認します。`
+- **Should program listings and typed text be protected?** `pre`, `codeblock`, `userinput` and
+  `systemoutput` are split as prose.
+- **Should a web address take in Japanese?** It gives `https://a.jp/s?|名前=1`.
+- **Should `</br>` alone be a line break, as it is in a browser?** `Stop.</br>Go.` has no break.
+- **Will the tool list its error codes one by one?** Time grows with their number. A paragraph of 220
+  bytes took 0.05 ms, but 2.5 ms with 1,000 protected items added and 14 ms with 5,000. One pattern
+  with that many choices was about as slow.
