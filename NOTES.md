@@ -1,13 +1,7 @@
 # Notes
 
 ## Open questions
-These were decided here. The owner may want them otherwise.
-
-- **Should a line break end a sentence straight after an abbreviation, or where an exception
-  matches?** Here it doesn't, since an exception always beats a general rule. So `See Fig.<br/>3` is
-  one segment, but so are `Made in the U.S.<br/>Parts` and `「自動」<br/>「手動」`.
-- **Should a line break end a sentence inside brackets?** Here it doesn't, since no quotation or
-  bracketed passage is cut. So `「注意<br/>高温です。」` is one segment.
+None.
 
 ## Rules that must always hold
 A block's tags divide a paragraph into stretches. Rules 3 to 9 are about each stretch, and each
