@@ -289,3 +289,17 @@ test "screen text is never split, and a mark at its end ends no sentence" {
   )
   expect_breaks(japanese_rules(), "<{name}>保存しますか？</{name}>で止めます。|次です。")
 }
+
+test "a Japanese quotation stays whole in single, full-width and double prime quotes" {
+  [open, close] = each("''", "\u{ff02}\u{ff02}", "\u{ff02}\"", "＇＇", "\u{301d}\u{301e}", "’’")
+      .char_list()
+    else panic("it's a pair")
+  expect_breaks(
+    japanese_rules(),
+    "{open}異常です。停止します。{close}と表示されます。|電源を切ります。",
+  )
+}
+
+test "a Japanese sentence can quote a mark in single quotes, or give an angle in minutes" {
+  expect_breaks(japanese_rules(), each("文字'?'を入力します。", "角度は30'です。|次は15'です。"))
+}
