@@ -1,0 +1,76 @@
+// A quotation splits alike whichever way its quotes are typed.
+
+import /splitter { Splitter }
+import /src/languages { english_rules, japanese_rules }
+
+// Returns the position of each break, in Chars, so that widths don't move it.
+fn break_positions(splitter: Splitter, paragraph: Str) -> List<Int> {
+  splitter.split(paragraph).segments[1..].map(each => paragraph[..each.start].char_count())
+}
+
+table Quote    | opens: Str   | closes: Str        | is_english: Bool {
+  double       | "\"\u{ff02}" | "\"\u{ff02}"       | true
+  single       | "'＇"        | "'＇"              | true
+  lone_curly   | "'＇’"       | "'＇’"             | false
+  double_prime | "\u{301d}"   | "\u{301f}\u{301e}" | true
+}
+
+test "a quotation stays whole and in its sentence, in any spelling of its two quotes" {
+  (quote, is_japanese) = (each(Quote.all), each(false, true))
+  if not is_japanese and not quote.is_english { return }
+
+  splitter = Splitter.new(if is_japanese { japanese_rules() } else { english_rules() })
+  for open in quote.opens.chars {
+    for close in quote.closes.chars {
+      english: List<Text> = [
+        "If {open}Hot. Stop.{close} appears, wait.",
+        "He said {open}Stop.{close}",
+        "The {open}?{close} LED is on.",
+        "Use bolts, etc. {open}as is{close} here.",
+      ]
+      japanese: List<Text> = [
+        "{open}異常です。停止します。{close}と出ます。",
+        "画面の{open}？{close}印です。",
+        "「はい。」{open}いいえ。{close}・「中止」から選びます。",
+        "{open}E101{close}<br/>と出ます。",
+      ]
+      sentences = if is_japanese { english + japanese } else { english }
+      expect splitter.split(sentences.join(" ")).segments.map(each => each.text()) == sentences
+    }
+  }
+}
+
+// A quote, or what may stand beside one and so decide how it's read.
+table Glyph  | plain: Str | other: Str {
+  double     | "\""       | "\u{ff02}"
+  single     | "'"        | "＇"
+  prime      | "\u{301d}" | "\u{301d}"
+  end_prime  | "\u{301f}" | "\u{301e}"
+  possessive | "®'s"      | "®＇s"
+  symbol     | "?'"       | "?＇"
+  ending     | "Go.' "    | "Go.＇ "
+  kana       | "あ"       | "あ"
+  particle   | "と"       | "と"
+  word       | "arm"      | "arm"
+  number     | "30"       | "30"
+  space      | " "        | " "
+  period     | ". "       | ". "
+  full_stop  | "。"       | "。"
+  line_break | "<br/>"    | "<br/>"
+  aside      | "（"       | "（"
+  end_aside  | "）"       | "）"
+}
+
+test "no spelling of a quote changes a break, even where it's stray or an apostrophe" (
+  is_japanese: Bool,
+  drawn: List<(Glyph, Bool)>,
+) {
+  splitter = Splitter.new(if is_japanese { japanese_rules() } else { english_rules() })
+  expected = break_positions(splitter, drawn.map(((glyph, _)) => glyph.plain).join(""))
+  mixed =
+    drawn.map(((glyph, is_plain)) => if is_plain { glyph.plain } else { glyph.other }).join("")
+  expect break_positions(splitter, mixed) == expected
+  if is_japanese {
+    expect break_positions(splitter, mixed.replace("＇", "’")) == expected
+  }
+}
