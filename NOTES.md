@@ -16,8 +16,9 @@ note's content, as a paragraph of its own.
 4. **No protected item is cut in two,** however the source is wrapped.
 5. **An exception always beats a general rule,** in whatever order the rules are listed, and
    whatever footnote marks stay with the sentence there.
-6. **No quotation or bracketed passage is cut in two.** Outside a protected item, a bracket's width
-   never changes what it pairs with under the built-in rules.
+6. **No quotation or bracketed passage is cut in two,** in any of the quotes that the rules pair.
+   Outside a protected item, a bracket's or a straight quote's width never changes what it pairs
+   with under the built-in rules.
 7. **Every sentence end is a break unless a rule holds it back,** and is explained either way, with
    the offset of its mark or its line break, and a true reason.
 8. **Wrapping doesn't matter.** Wrapping a line at a single space between two words, with any
@@ -106,6 +107,8 @@ note's content, as a paragraph of its own.
 
 **Brackets**
 - A bracket with no partner encloses nothing, and nor does one in a protected item.
+- In Japanese, a single quote with no partner begins a year before a digit, so `です。'98年` is split
+  before it. After a digit it's a unit, so `30'<br/>トルク` is two segments.
 - An explanation shows two brackets as they're written, as in `（…)`.
 - A web address takes in brackets only in pairs, one deep, and ends before any other bracket.
 - A mark just inside a closing quote can end the sentence around it. One just inside a closing
@@ -117,6 +120,6 @@ note's content, as a paragraph of its own.
 
 **Compiling**
 - Rules are refused if a character has two meanings, a space is a mark or a bracket, or an
-  abbreviation has no break mark in it.
+  abbreviation has no break mark in it. Only `〝` may be in two pairs, with `〟` and with `〞`.
 - They're also refused if an element is more than one of a line break, a block and a note, unless
   it's protected too. A name may be repeated in one list.

@@ -77,10 +77,12 @@ another rule holds it back, so the order of the rules never changes the segments
 | `block_elements` | Elements whose tags divide a paragraph, such as `li` |
 | `note_elements` | Elements that are split apart from the text around them, such as `fn` |
 | `pairs_loosely` | Whether brackets pair across widths, and `”` with `”`, as below |
+| `straightens_single_quotes` | Whether a lone `’` counts as `'`, and either can begin a year, as below |
 | `keeps_footnote_marks` | Whether a footnote mark stays with its sentence, as below |
 | `splits_at_line_breaks` | Whether a line break also ends a sentence, as below |
 
-The last three are on in the built-in rules, and off in `Rules::default()`. Write rules of your own as
+The last four are off in `Rules::default()`. They're on in the built-in rules, except that only
+Japanese straightens single quotes. Write rules of your own as
 `Rules { marks, ..Default::default() }`, which has no blocks or notes.
 
 Elements' names match whatever their ASCII case. A protected element, and anything in it, is never a
@@ -106,15 +108,19 @@ segment has a copy of every open tag, so split untrusted text inside `stet::Limi
 ## The built-in rules and their limits
 The text can't always settle a break, so these rules are simple. A `|` shows where they split.
 
-**Brackets.** A round, square, curly or corner bracket pairs with its partner in either width, as in
-`（別売)`. A `”` with no `“` to close pairs with another `”`, and opens or closes where a straight `"`
-would. A quotation stays whole however long it is.
+**Brackets.** A straight quote, or a round, square, curly or corner bracket, pairs with its partner
+in either width, as in `（別売)`. `〝` pairs with `〟` or `〞`. A `”` with no `“` to close pairs with
+another `”`, and opens or closes where a straight `"` would. In Japanese, a `’` with no `‘` to close
+counts as `'`. A quotation stays whole however long it is.
 - A stray `1)` closes the parenthesis around it, in either width: `（手順1)です。|次です。）`.
-- `"` and `”` open nothing after a letter or a digit, for the sake of `12”モニタ`, so
-  `E101"過負荷です。|停止します。"` is cut. Inside a quotation, `12"` or `users'` closes it.
+- `"`, `'`, `”` and `’` open nothing after a letter or a digit, for the sake of `12”モニタ`, so
+  `E101"過負荷です。|停止します。"` is cut. Inside a quotation, `12"` or `users'` closes it, as in
+  `'角度は30'です。|次です。'`.
+- The apostrophes of two years can pair, as in `'98年です。'|99年です。`
+- A straight quote doesn't close after an opening bracket, so `切ります。'('を押します。` has no break.
 - `”。”` is read as a quoted symbol even where both quotes close, so `“画面の“はい”。”次です。` has no
   break.
-- `＜…＞` is no pair.
+- `＜…＞` and `≪…≫` are no pairs.
 
 **Footnote marks.** One is a `sup` element, or digits that are in square brackets or follow `*` or
 `※`, in either width. Those straight after a break mark stay with its sentence, before or after its

@@ -8,6 +8,7 @@ pub data Bracketed {
   roles: Map<Char, Role>,
   protected_by: List<Size?>,
   is_loose: Bool,
+  straightens: Bool,
 }
 
 pub spec fn Bracketed.pair_at(self, at: Size) -> BracketPair? {
@@ -17,7 +18,7 @@ pub spec fn Bracketed.pair_at(self, at: Size) -> BracketPair? {
 
 // These are the two brackets of one pair, in any widths that the rules allow, and any brackets
 // between them are in pairs too. This leaves out a straight quote that might be closing something
-// instead, as one after a kana might, and for the same reason a ” that opens.
+// instead, as one after a kana might, and for the same reason a ” or a ’ that opens.
 pub spec fn Bracketed.is_pair(self, open: Size, close: Size) -> Bool {
   decreases (close - open, 0)
 
@@ -25,9 +26,9 @@ pub spec fn Bracketed.is_pair(self, open: Size, close: Size) -> Bool {
     and @pair_at(open) is some(pair)
     and @pair_at(close) is some(other)
     and key_of(other, @is_loose) == key_of(pair, @is_loose)
-    and can_open(@chars, open, pair)
-    and not can_close(@chars, open, pair, @roles)
-    and can_close(@chars, close, other, @roles)
+    and can_open(@chars, open, pair, is_straight: false)
+    and not can_close(@chars, open, pair, @roles, is_straight: false)
+    and can_close(@chars, close, other, @roles, is_straight: false)
     and @is_nested(open + 1, close)
 }
 
@@ -56,7 +57,7 @@ spec fn Bracketed.openers_before(self, end: Size) -> List<Opener<Char>> {
   openers = @openers_before(at)
   pair = @pair_among(at, openers) else return openers
   if @closed_by(at, openers) is some(index) { return openers[..index] }
-  if can_open(@chars, at, pair) {
+  if can_open(@chars, at, pair, @is_straight_among(openers)) {
     openers + [Opener { key: key_of(pair, @is_loose), at }]
   } else {
     openers
@@ -66,12 +67,18 @@ spec fn Bracketed.openers_before(self, end: Size) -> List<Opener<Char>> {
 // Which pair a ” is in depends on whether there's a “ for it to close.
 spec fn Bracketed.pair_among(self, at: Size, openers: [Opener<Char>]) -> BracketPair? {
   listed = try @pair_at(at)
-  pair_for(@chars[at], listed, @is_loose and every opener in openers { opener.key != '“' })
+  can_curly_open = @is_loose and every opener in openers { opener.key != '“' }
+  pair_for(@chars[at], listed, can_curly_open, @is_straight_among(openers))
+}
+
+// A ’ counts as ', since there's no ‘ for it to close.
+spec fn Bracketed.is_straight_among(self, openers: [Opener<Char>]) -> Bool {
+  @straightens and every opener in openers { opener.key != '‘' }
 }
 
 spec fn Bracketed.closed_by(self, at: Size, openers: [Opener<Char>]) -> Int? {
   pair = try @pair_among(at, openers)
-  if not can_close(@chars, at, pair, @roles) { return none }
+  if not can_close(@chars, at, pair, @roles, @is_straight_among(openers)) { return none }
   openers.find_last_where(opener => opener.key == key_of(pair, @is_loose))
 }
 

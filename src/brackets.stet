@@ -27,9 +27,10 @@ pub fn find_passages(
   roles: Map<Char, Role>,
   protected_by: [Size?],
   is_loose: Bool,
+  straightens: Bool,
 ) -> List<Passage> {
   require protected_by.size == chars.size
-  spec text = Bracketed { chars, roles, protected_by, is_loose }
+  spec text = Bracketed { chars, roles, protected_by, is_loose, straightens }
   claim are_apart(result) and text.has_passages(result, chars.size)
 
   var passages = List<Passage>(), nesting = Nesting<Char>.new()
@@ -45,9 +46,10 @@ pub fn find_passages(
     :bracket(listed) = roles.get(char) else continue
     if protected_by[at] is not none { continue }
 
-    pair = pair_for(char, listed, is_loose and not nesting.is_open('“'))
+    is_straight = straightens and not nesting.is_open('‘')
+    pair = pair_for(char, listed, is_loose and not nesting.is_open('“'), is_straight)
     key = key_of(pair, is_loose)
-    if can_close(chars, at, pair, roles) and nesting.close(key) is some(open) {
+    if can_close(chars, at, pair, roles, is_straight) and nesting.close(key) is some(open) {
       prove text.opener_of(at) == open and text.openers_before(at + 1) == nesting.openers
       spec before = passages
       while passages.last() is some(inner) and inner.open > open {
@@ -57,8 +59,9 @@ pub fn find_passages(
         _ = passages.pop()
       }
 
-      passages.push(Passage { pair: BracketPair { ..pair, open: chars[open] }, open, close: at })
-    } else if can_open(chars, at, pair) {
+      written = BracketPair { ..pair, open: chars[open], close: char }
+      passages.push(Passage { pair: written, open, close: at })
+    } else if can_open(chars, at, pair, is_straight) {
       nesting.open(key, at)
     }
   }
@@ -66,8 +69,18 @@ pub fn find_passages(
   passages
 }
 
-// A ” that can open is its own partner, so it's read as a straight quote is.
-fn pair_for(char: Char, listed: BracketPair, can_curly_open: Bool) -> BracketPair {
+// A ” that can open is its own partner, so it's read as a straight quote is. Here and below,
+// `is_straight` says that a ’ counts as '.
+fn pair_for(
+  char: Char,
+  listed: BracketPair,
+  can_curly_open: Bool,
+  is_straight: Bool,
+) -> BracketPair {
+  if is_straight and listed.open == '‘' and char == '’' {
+    return BracketPair { ..listed, open: '\'', close: '\'' }
+  }
+
   is_curly = listed.open == '“' and listed.close == '”' and char == '”'
   if is_curly and can_curly_open { BracketPair { ..listed, open: char } } else { listed }
 }
@@ -82,20 +95,28 @@ table narrow(open: Char) -> Char {
   '［'       => '['
   '\u{ff5b}' => '{'
   '「'       => '｢'
+  '\u{ff02}' => '"'
+  '＇'       => '\''
   else       => open
 }
 
 // A straight quote opens if it's at the start of a word.
-fn can_open(chars: [Char], at: Size, pair: BracketPair) -> Bool {
+fn can_open(chars: [Char], at: Size, pair: BracketPair, is_straight: Bool) -> Bool {
   if pair.open != pair.close { return chars[at] == pair.open }
-  if is_word_at(chars, at - 1) or is_apostrophe(chars, at) { return false }
+  if is_word_at(chars, at - 1) or is_apostrophe(chars, at, is_straight) { return false }
   if chars.get(at - 1) is some('¼'..='¾' | '⅐'..='⅞') { return false }  // It's a unit, as in ½".
   chars.get(at + 1) is some(next) and not next.is_space()
 }
 
-fn can_close(chars: [Char], at: Size, pair: BracketPair, roles: Map<Char, Role>) -> Bool {
-  if chars[at] != pair.close or is_apostrophe(chars, at) { return false }
-  if pair.open != pair.close { return true }
+fn can_close(
+  chars: [Char],
+  at: Size,
+  pair: BracketPair,
+  roles: Map<Char, Role>,
+  is_straight: Bool,
+) -> Bool {
+  if is_apostrophe(chars, at, is_straight) { return false }
+  if pair.open != pair.close { return chars[at] == pair.close }
 
   // A straight quote doesn't close after a space or an opening bracket.
   previous = chars.get(at - 1) else return false
@@ -103,8 +124,10 @@ fn can_close(chars: [Char], at: Size, pair: BracketPair, roles: Map<Char, Role>)
   not previous.is_space()
 }
 
-fn is_apostrophe(chars: [Char], at: Size) -> Bool {
-  if chars[at] is not '\'' | '’' { return false }
+pub fn is_single_quote(char: Char) -> Bool { char is '\'' | '＇' | '’' }
+
+fn is_apostrophe(chars: [Char], at: Size, is_straight: Bool) -> Bool {
+  if not is_single_quote(chars[at]) { return false }
   if is_word_at(chars, at - 1) { return is_word_at(chars, at + 1) }
 
   // A possessive can also follow a variable or a symbol, as in &product;'s and Acme®'s.
@@ -112,5 +135,9 @@ fn is_apostrophe(chars: [Char], at: Size) -> Bool {
     and not previous.is_space()
     and chars.get(at + 1) is some('s' | 'S')
     and not is_word_at(chars, at + 2)
-    and chars.get(at + 2) != chars[at]
+    and not (chars.get(at + 2) is some(later) and is_same_quote(chars[at], later, is_straight))
+}
+
+fn is_same_quote(single: Char, other: Char, is_straight: Bool) -> Bool {
+  if is_straight { is_single_quote(other) } else { narrow(other) == narrow(single) }
 }

@@ -116,6 +116,7 @@ pub spec fn Survey.bracketed(self, compiled: Compiled) -> Bracketed {
     roles: compiled.roles,
     protected_by: @protected_by,
     is_loose: compiled.pairs_loosely,
+    straightens: compiled.straightens_single_quotes,
   }
 }
 
@@ -123,8 +124,10 @@ pub fn survey(take text: Reading, compiled: Compiled) -> Survey {
   claim identical(result.reading, old text) and result.is_by(compiled)
 
   protected_by = find_protected(text.chars, compiled.protected_items)
-  passages =
-    brackets.find_passages(text.chars, compiled.roles, protected_by, compiled.pairs_loosely)
+  passages = brackets.find_passages(
+    text.chars, compiled.roles, protected_by, compiled.pairs_loosely,
+    compiled.straightens_single_quotes,
+  )
   prose = footnotes.leave_out(text, compiled)
   Survey { reading: text, protected_by, passages, prose }
 }
@@ -279,7 +282,10 @@ fn Survey.candidate_at(self, first: Size, first_rule: BreakMark, compiled: Compi
 
         (rule, mark) = (later, end)
       }
-      :bracket(pair) => if chars[end] != pair.close or @passage_at(end)?.open == end { break }
+      :bracket(pair) => {
+        if chars[end] != pair.close or @passage_at(end)?.open == end { break }
+        if compiled.straightens_single_quotes and @starts_year(end) { break }
+      }
     }
 
     end = @end_with_footnotes(end)
@@ -287,6 +293,13 @@ fn Survey.candidate_at(self, first: Size, first_rule: BreakMark, compiled: Compi
 
   if rule.needs_space { end = @end_of_placeholders(end) }
   Candidate { ender: :mark(rule), mark, end, next: @reading.skip_space(end) }
+}
+
+// Whether it's a single quote that has no partner, and is before a digit, as in '98.
+fn Survey.starts_year(self, at: Size) -> Bool {
+  brackets.is_single_quote(@reading.chars[at])
+    and @passage_at(at) is none
+    and @reading.chars.get(at + 1) is some('0'..='9' | '０'..='９')
 }
 
 // Unlike a period, it never ends an abbreviation, so no other mark is needed after it.

@@ -8,8 +8,8 @@ export fn english_rules() -> Rules {
   Rules {
     marks: marks(".!?", needs_space: true),
     abbreviations: english_abbreviations,
-    exceptions: shared_exceptions,
-    brackets: english_brackets,
+    exceptions: shared_exceptions("'＇"),
+    brackets: shared_brackets,
     protected_items: shared_protected_items,
     protected_elements,
     line_break_elements: ["br"],
@@ -26,7 +26,7 @@ export fn japanese_rules() -> Rules {
   Rules {
     marks: marks("。｡．！？!?", needs_space: false) + marks(".", needs_space: true),
     abbreviations: english_abbreviations + japanese_abbreviations,
-    exceptions: shared_exceptions + japanese_exceptions,
+    exceptions: shared_exceptions(japanese_single_quotes) + japanese_exceptions,
     brackets: shared_brackets,
     protected_items: shared_protected_items + japanese_protected_items,
     protected_elements,
@@ -34,6 +34,7 @@ export fn japanese_rules() -> Rules {
     block_elements,
     note_elements,
     pairs_loosely: true,
+    straightens_single_quotes: true,
     keeps_footnote_marks: true,
     splits_at_line_breaks: true,
   }
@@ -52,10 +53,12 @@ fn aside(open: Char, close: Char) -> BracketPair { BracketPair { open, close, ki
 // Returns a pattern for any one of these punctuation marks.
 fn set_of(chars: [Char]) -> Text { "[" + chars.map(char => "\\{char}").join("") + "]" }
 
+const any_mark = `[.!?。｡．！？]`
+
 // Returns a pattern for the pair with only marks in it. A straight quote after a word is closing.
 fn quoted_marks(pair: BracketPair) -> Text {
   start = if pair.open == pair.close { `(^|\W)` } else { "" }
-  "{start}\\{pair.open}[.!?。｡．！？]+\\{pair.close}"
+  "{start}\\{pair.open}{any_mark}+\\{pair.close}"
 }
 
 // Returns a pattern for any of the words and its period, in ASCII or in full width.
@@ -84,12 +87,16 @@ const japanese_abbreviations: List<Text> = [
 // English manuals name Japanese screens and buttons, so both languages have all of these.
 const shared_brackets: List<BracketPair> = [
   quotation('"', '"'),
+  quotation('\u{ff02}', '\u{ff02}'),
+  quotation('\'', '\''),
+  quotation('＇', '＇'),
   quotation('“', '”'),
   quotation('‘', '’'),
   quotation('「', '」'),
   quotation('『', '』'),
   quotation('｢', '｣'),
   quotation('\u{301d}', '\u{301f}'),
+  quotation('\u{301d}', '\u{301e}'),
   aside('(', ')'),
   aside('[', ']'),
   aside('{', '}'),
@@ -105,6 +112,10 @@ const shared_brackets: List<BracketPair> = [
 // The other pairs that those make, since they pair loosely.
 const loose_brackets: List<BracketPair> = [
   quotation('”', '”'),
+  quotation('"', '\u{ff02}'),
+  quotation('\u{ff02}', '"'),
+  quotation('\'', '＇'),
+  quotation('＇', '\''),
   quotation('「', '｣'),
   quotation('｢', '」'),
   aside('(', '）'),
@@ -115,7 +126,8 @@ const loose_brackets: List<BracketPair> = [
   aside('\u{ff5b}', '}'),
 ]
 
-const english_brackets: List<BracketPair> = shared_brackets + [quotation('\'', '\'')]
+// What may count as ' in Japanese.
+const japanese_single_quotes = "'＇’"
 
 // From HTML and DITA. A superscript is here so that it's read as one footnote mark. The last three
 // quote a screen, whose marks aren't the sentence's.
@@ -139,56 +151,63 @@ const reference_words =
 // The start of a sentence or a line, with any spaces, anchors, pictures or invisible Chars there.
 const line_start = `(^|\n)[\s` + "{placeholder}\u{200b}\u{feff}]*"
 
-const shared_exceptions: List<Exception> = [
-  Exception {
-    name: "list number",
-    before: line_start + `(\d+([.．]\d+)*|[a-zA-Zａ-ｚＡ-Ｚ]|[ivx]+|[IVX]+)[.．]`,
-    after: "",
-  },
-  // A list can begin after a colon. This leaves out a ratio, such as "100:1." or "100 : 1.".
-  Exception {
-    name: "list number",
-    before: `((^|[^\d\s])\s*[:：]|\d[:：]\s)\s*[1１]\.|[:：]\s*[1１]．`,
-    after: "",
-  },
-  Exception {
-    name: "abbreviation before a number",
-    before: abbreviated(reference_words + `|rev|[Mm]ax|MAX|[Mm]in|MIN|[Dd]ia|[Tt]yp`),
-    after: `[-+±#φ]?\d`,
-  },
-  // Its number is a cross reference, a variable or a piece of code.
-  Exception {
-    name: "abbreviation before a reference",
-    before: abbreviated(reference_words),
-    after: "{placeholder}",
-  },
-  Exception {
-    name: "month before a date",
-    before: `\b(Jan|Feb|Mar|Apr|Jun|Jul|Aug|Sept?|Oct|Nov|Dec)\.`,
-    after: `\d`,
-  },
-  Exception { name: "company name", before: `\bCo\.`, after: `(Ltd|Inc)\b` },
-  // This leaves out a name such as iPendant and a list's "a.", which can start a sentence.
-  Exception {
-    name: "lower-case word follows",
-    before: `[.!?]`,
-    after: `[(\["“‘']?\p{Ll}(\p{Ll}+\b|[^\w.)]|\.\w|$)`,
-  },
-  Exception {
-    name: "bracket after an abbreviation",
-    before: `\b(etc|Inc|Ltd|Corp|max|min|sec|in)\.`,
-    after: `\(`,
-  },
-  Exception { name: "punctuation follows", before: "", after: `[,;:、，]|\.(\s|$)` },
-  // The next word has a digit in it, as in "No. A05B-1234". That also holds an answer's "No.".
-  Exception { name: "part or serial number", before: `\b([Nn]os?|NO)\.`, after: `[-A-Za-z]*[0-9]` },
-  // As in: The "!" LED is on.
-  Exception {
-    name: "quoted symbol",
-    before: (english_brackets + loose_brackets).map(pair => quoted_marks(pair)).join("|"),
-    after: "",
-  },
-]
+// `single_quotes` has what may count as ' in the language.
+fn shared_exceptions(single_quotes: Str) -> List<Exception> {
+  [
+    Exception {
+      name: "list number",
+      before: line_start + `(\d+([.．]\d+)*|[a-zA-Zａ-ｚＡ-Ｚ]|[ivx]+|[IVX]+)[.．]`,
+      after: "",
+    },
+    // A list can begin after a colon. This leaves out a ratio, such as "100:1." or "100 : 1.".
+    Exception {
+      name: "list number",
+      before: `((^|[^\d\s])\s*[:：]|\d[:：]\s)\s*[1１]\.|[:：]\s*[1１]．`,
+      after: "",
+    },
+    Exception {
+      name: "abbreviation before a number",
+      before: abbreviated(reference_words + `|rev|[Mm]ax|MAX|[Mm]in|MIN|[Dd]ia|[Tt]yp`),
+      after: `[-+±#φ]?\d`,
+    },
+    // Its number is a cross reference, a variable or a piece of code.
+    Exception {
+      name: "abbreviation before a reference",
+      before: abbreviated(reference_words),
+      after: "{placeholder}",
+    },
+    Exception {
+      name: "month before a date",
+      before: `\b(Jan|Feb|Mar|Apr|Jun|Jul|Aug|Sept?|Oct|Nov|Dec)\.`,
+      after: `\d`,
+    },
+    Exception { name: "company name", before: `\bCo\.`, after: `(Ltd|Inc)\b` },
+    // This leaves out a name such as iPendant and a list's "a.", which can start a sentence.
+    Exception {
+      name: "lower-case word follows",
+      before: `[.!?]`,
+      after: "[(\\[\"\u{ff02}“‘{single_quotes}]?" + `\p{Ll}(\p{Ll}+\b|[^\w.)]|\.\w|$)`,
+    },
+    Exception {
+      name: "bracket after an abbreviation",
+      before: `\b(etc|Inc|Ltd|Corp|max|min|sec|in)\.`,
+      after: `\(`,
+    },
+    Exception { name: "punctuation follows", before: "", after: `[,;:、，]|\.(\s|$)` },
+    // The next word has a digit in it, as in "No. A05B-1234". That also holds an answer's "No.".
+    Exception {
+      name: "part or serial number",
+      before: `\b([Nn]os?|NO)\.`,
+      after: `[-A-Za-z]*[0-9]`,
+    },
+    // As in: The "!" LED is on.
+    Exception {
+      name: "quoted symbol",
+      before: (shared_brackets + loose_brackets).map(pair => quoted_marks(pair)).join("|"),
+      after: "",
+    },
+  ]
+}
 
 // What these close is often a whole sentence, while the other brackets mostly quote something.
 const parentheses: List<Char> = [')', '）', '}', '\u{ff5d}']
@@ -203,6 +222,14 @@ fn closing(kind: BracketKind) -> Text {
   set_of(pairs.map(pair => pair.close))
 }
 
+// Returns a pattern for a closing quote. After a digit, a single one that nothing opened is a unit,
+// as in 30'.
+fn closing_quote() -> Text {
+  single = "[{japanese_single_quotes}]"
+  inside = "([^{japanese_single_quotes}]|\\w{single}\\w)*"
+  "{closing(:quotation)}(?<!{single})|((?<![\\d])|(‘|(?<![\\w]){single}){inside}){single}"
+}
+
 // A bracket that closes straight after a letter or a digit has no mark inside it, so only a line
 // break could end a sentence there.
 const not_after_letter = `(?<![0-9A-Za-z０-９Ａ-Ｚａ-ｚぁ-ゖァ-ヺー一-鿿])`
@@ -212,10 +239,10 @@ const japanese_exceptions: List<Exception> = [
   // heading such as 【注意】 before a line break.
   Exception {
     name: "sentence goes on after a quotation",
-    before: "{closing(:quotation)}|{not_after_letter}{closing(:aside)}",
+    before: "{closing_quote()}|{not_after_letter}{closing(:aside)}",
     after: `[とがをのにはもでやへか]|って|など|まで|より|だけ|しか[^しも]|なら|ほど|こそ|さえ|`
       + `[くぐ]らい|ばかり|または|および|あるいは|又は|及び|\p{Katakana}|画面|表示|等|`
-      + "[/\u{ff0f}（(]|"
+      + "[/\u{ff0f}（({japanese_single_quotes}]|"
       + set_of(
         (shared_brackets + loose_brackets)
           .filter(pair => pair.kind is :quotation)
@@ -237,6 +264,12 @@ const japanese_exceptions: List<Exception> = [
     name: "sentence goes on after a question or an exclamation",
     before: `[！？!?]`,
     after: sure_sequels,
+  },
+  // As in ’？’, unless the last curly quote before it opens.
+  Exception {
+    name: "quoted symbol",
+    before: "(^|’)[^‘’]*(?<![\\w])(’{any_mark}+['＇’]|['＇]{any_mark}+’)",
+    after: "",
   },
   Exception { name: "symbol starts the sentence", before: `^[！？!?]+`, after: "" },
   Exception { name: "only marks follow", before: "", after: `[.！？!?]+\s*$` },

@@ -303,3 +303,25 @@ test "a Japanese quotation stays whole in single, full-width and double prime qu
 test "a Japanese sentence can quote a mark in single quotes, or give an angle in minutes" {
   expect_breaks(japanese_rules(), each("文字'?'を入力します。", "角度は30'です。|次は15'です。"))
 }
+
+test "a single quote that begins a year or is a unit moves no Japanese break" {
+  example = each("発売しました。|'98年に改良しました。", "誤差±30'<br/>|トルク")
+  expect_breaks(japanese_rules(), example.replace("'", each("'", "＇", "’")))
+}
+
+test "a ’ only counts as ' in Japanese, and where it has no ‘ to close" {
+  expect_breaks(english_rules(), each("If ’Hot. |Stop.’ appears, wait.", "The ’?’ |LED is on."))
+  expect_breaks(japanese_rules(), each("‘あ'い’う。|え'お。", "‘画面の‘はい’。’|次です。"))
+}
+
+test "the guesses about quotes have the limits that README.md gives" {
+  expect_breaks(
+    japanese_rules(),
+    each(
+      "≪停止。|確認≫",
+      "'98年です。'|99年です。",
+      "'角度は30'です。|次です。'",
+      "切ります。'('を押します。",
+    ),
+  )
+}

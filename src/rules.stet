@@ -20,6 +20,13 @@ pub type BracketKind =
 // Nothing is split between a matched pair. The two may be the same character.
 pub data BracketPair { open: Char, close: Char, kind: BracketKind }
 
+// Returns the pair that its opening bracket stands for. The double prime has two closing forms, so
+// it's the one bracket that may be listed in two pairs.
+fn BracketPair.as_opened(self) -> BracketPair {
+  is_variant = @open == '\u{301d}' and @close == '\u{301e}'
+  if is_variant { BracketPair { ..self, close: '\u{301f}' } } else { self }
+}
+
 // A place where a break mark or a line break doesn't end a sentence. Both patterns have to match,
 // and an empty one always does. They don't see the footnote marks that stay with a sentence.
 pub data Exception {
@@ -56,6 +63,8 @@ pub data Rules {
   // Whether one of the `brackets` also pairs with its partner's other width, if that's listed too,
   // and a ” that has no “ to close pairs with another ”.
   pairs_loosely: Bool = false,
+  // Whether a ’ that has no ‘ to close counts as ', and either can begin a year such as '98.
+  straightens_single_quotes: Bool = false,
   // Whether a footnote mark such as [1] stays with the break mark before it. For a <sup> to be one,
   // it has to be a protected element.
   keeps_footnote_marks: Bool = false,
@@ -103,6 +112,7 @@ pub type Compiled {
   pub readonly elements: Elements,
   pub readonly elements_in_note: Elements,
   pub readonly pairs_loosely: Bool,
+  pub readonly straightens_single_quotes: Bool,
   pub readonly keeps_footnote_marks: Bool,
   pub readonly splits_at_line_breaks: Bool,
 }
@@ -122,13 +132,15 @@ spec fn Role.is_for(self, char: Char) -> Bool {
 spec fn are_roles_of(roles: Map<Char, Role>, marks: [BreakMark], brackets: [BracketPair]) -> Bool {
   (every rule in marks { roles.get(rule.mark) == :mark(rule) })
     and (every pair in brackets {
-      roles.get(pair.open) == :bracket(pair) and roles.get(pair.close) == :bracket(pair)
+      roles.get(pair.open) == :bracket(pair.as_opened()) and roles.get(pair.close) == :bracket(pair)
     })
     and every char: Char {
       if roles.get(char) is some(role) {
         not char.is_space() and role.is_for(char) and match role {
           :mark(rule) => marks.has(rule)
-          :bracket(pair) => brackets.has(pair)
+          :bracket(pair) => any listed in brackets {
+            pair == if char == listed.open { listed.as_opened() } else { listed }
+          }
         }
       }
     }
@@ -148,6 +160,7 @@ pub spec fn CompiledException.is_from(self, exception: Exception) -> Bool {
 pub spec fn Compiled.is_from(self, rules: Rules) -> Bool {
   are_roles_of(@roles, rules.marks, rules.brackets)
     and @pairs_loosely == rules.pairs_loosely
+    and @straightens_single_quotes == rules.straightens_single_quotes
     and @keeps_footnote_marks == rules.keeps_footnote_marks
     and @splits_at_line_breaks == rules.splits_at_line_breaks
     and (every word in rules.abbreviations {
@@ -190,6 +203,7 @@ pub fn compile(rules: Rules) -> Compiled fails RuleError {
     elements_in_note: elements.inside_note(),
     elements,
     pairs_loosely: rules.pairs_loosely,
+    straightens_single_quotes: rules.straightens_single_quotes,
     keeps_footnote_marks: rules.keeps_footnote_marks,
     splits_at_line_breaks: rules.splits_at_line_breaks,
   }
@@ -228,7 +242,7 @@ fn compile_roles(rules: Rules) -> Map<Char, Role> fails RuleError {
   for done, pair in rules.brackets {
     invariant are_roles_of(roles, rules.marks, rules.brackets[..done])
 
-    assign(edit roles, pair.open, :bracket(pair))
+    assign(edit roles, pair.open, :bracket(pair.as_opened()))
     assign(edit roles, pair.close, :bracket(pair))
   }
 

@@ -51,6 +51,10 @@ table Bracket    | opening: Str | closing: Str {
   narrow_corner  | "｢"          | "｣"
   double_prime   | "\u{301d}"   | "\u{301f}"
   straight       | ` "A`        | `." `
+  other_prime    | "\u{301d}"   | "\u{301e}"
+  wide_straight  | " \u{ff02}A" | ".\u{ff02} "
+  single         | " 'A"        | ".' "
+  wide_single    | " ＇A"       | ".＇ "
   curly          | "“"          | "”"
   single_curly   | "‘"          | "’ "
   spelled_curly  | "&ldquo;"    | "&rdquo;"

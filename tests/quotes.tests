@@ -26,7 +26,6 @@ test "a quotation stays whole and in its sentence, in any spelling of its two qu
         "If {open}Hot. Stop.{close} appears, wait.",
         "He said {open}Stop.{close}",
         "The {open}?{close} LED is on.",
-        "Use bolts, etc. {open}as is{close} here.",
       ]
       japanese: List<Text> = [
         "{open}異常です。停止します。{close}と出ます。",
@@ -38,6 +37,13 @@ test "a quotation stays whole and in its sentence, in any spelling of its two qu
       expect splitter.split(sentences.join(" ")).segments.map(each => each.text()) == sentences
     }
   }
+}
+
+test "a sentence goes on at a lower-case word after any straight quote" {
+  quote = each("\"\u{ff02}'＇’".char_list())
+  paragraph = "Use bolts, etc. {quote}as is{quote} here."
+  expect break_positions(Splitter.new(japanese_rules()), paragraph).is_empty()
+  expect break_positions(Splitter.new(english_rules()), paragraph).is_empty() == (quote != '’')
 }
 
 // A quote, or what may stand beside one and so decide how it's read.
