@@ -1,7 +1,7 @@
 // Each step of a list is one segment, with its own number.
 
 import /splitter { Split, Splitter }
-import /src/languages { english_rules }
+import /src/languages { english_rules, japanese_rules }
 
 fn texts(found: Split) -> List<Text> { found.segments.map(segment => segment.text()) }
 
@@ -16,4 +16,49 @@ test "a Roman numeral stays with its own step" {
 
 test "a number after a bullet stays with its step" {
   expect texts(Splitter.new(english_rules()).split("• 1. Stop.")) == ["• 1. Stop."]
+}
+
+table Number | spelling: Str {
+  digit      | "2"
+  wide       | "１２"
+  section    | "3.10"
+  letter     | "b"
+  one        | "i"
+  two        | "ii"
+  four       | "iv"
+  nine       | "ix"
+  large      | "xxxviii"
+}
+
+table Style | open: Str | close: Str {
+  period    | ""        | "."
+  closed    | ""        | ")"
+  enclosed  | "("       | ")"
+}
+
+table Bullet | spelling: Str {
+  absent     | ""
+  round      | "• "
+  tight      | "•"
+  middle_dot | "・"
+  anchored   | `<a id="s"/>・<img/> `
+}
+
+table Gap    | spelling: Str {
+  space      | " "
+  line_break | "<br/>"
+  spaced     | " <br/>\n  "
+}
+
+data Step { bullet: Bullet, number: Number, style: Style, gap: Gap }
+
+fn Step.label(self) -> Text {
+  "{@bullet.spelling}{@style.open}{@number.spelling}{@style.close}"
+}
+
+test "each step has its own number, however that's written" (is_japanese: Bool, steps: List<Step>) {
+  splitter = Splitter.new(if is_japanese { japanese_rules() } else { english_rules() })
+  paragraph = steps.map(step => "{step.gap.spelling}{step.label()} Stop it.").join("")
+  expect texts(splitter.split("Go.{paragraph}"))[1..]
+    == steps.map(step => "{step.label()} Stop it.")
 }
