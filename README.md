@@ -142,9 +142,13 @@ spaces.
 - The Japanese rules also have `No.` as an abbreviation, so there it never ends a sentence, and is
   explained as that.
 - A label is its own segment, as in `Figure 1. |Layout` and `図１．|構成`, so that renumbering doesn't
-  spoil its title's match. So is `• 1.`, but `Quantity: 1. Fit it.` is read as a list, and has no
-  break.
+  spoil its title's match. But `Quantity: 1. Fit it.` is read as a list, and has no break.
 - The error codes are a guess at `E-1042.3` and `ERR. 204`. Add your own as protected items.
+
+**Steps.** A list number such as `2.`, `2.1.`, `b.`, `b)` or `(b)` stays with its step, even after the
+bullet `•` or `・`. Any run of `i`, `v` and `x` is a Roman numeral, which counts as `b` does.
+- A page's numeral looks like a step's, so `See p. |iv. Then go.` is cut in the wrong place.
+- Other bullets and numerals don't count, as in `- 1. |Stop.`, `ｉｉ．|配線` and `Ⅱ．|配線`.
 
 **Questions.** In Japanese, `？` or `！` is a symbol before `マーク`, `ボタン`, `アイコン` or `キー`, and
 `!=`, `!READY` and `?A` are operators. A run of marks that starts with a question mark straight after

@@ -148,8 +148,18 @@ const note_elements: List<Text> = ["fn", "indexterm"]
 const reference_words =
   `pp?|[Cc]h|[Cc]hap|Sec|[Vv]ol|[Vv]er|Rev|[Rr]ef|[Ee]q|[Tt]el|[Ee]xt|ERR|Err|ALM|[Nn]os?|NO`
 
-// The start of a sentence or a line, with any spaces, anchors, pictures or invisible Chars there.
-const line_start = `(^|\n)[\s` + "{placeholder}\u{200b}\u{feff}]*"
+// Any spaces, anchors, pictures or invisible Chars.
+const padding = `[\s` + "{placeholder}\u{200b}\u{feff}]*"
+
+const optional_bullet = "([•・]{padding})?"
+
+// The start of a sentence or a line, with all that may stand there before a list number.
+const line_start = `(^|\n)` + padding + optional_bullet
+
+// This leaves out a name such as iPendant, and a list's "b.", "b)" or "ii.", which can start a
+// sentence. So it's a longer word that isn't a Roman numeral, or else it's told by what follows.
+const lower_case_word =
+  `([ivx]+\p{Ll}(?<![ivx])|\p{Ll}(?<![ivx])\p{Ll})\p{Ll}*\b|` + `(\p{Ll}|[ivx]+)([^\w.)]|\.\w|$)`
 
 // `single_quotes` has what may count as ' in the language.
 fn shared_exceptions(single_quotes: Str) -> List<Exception> {
@@ -162,7 +172,8 @@ fn shared_exceptions(single_quotes: Str) -> List<Exception> {
     // A list can begin after a colon. This leaves out a ratio, such as "100:1." or "100 : 1.".
     Exception {
       name: "list number",
-      before: `((^|[^\d\s])\s*[:：]|\d[:：]\s)\s*[1１]\.|[:：]\s*[1１]．`,
+      before: `((^|[^\d\s])\s*[:：]|\d[:：]\s)\s*`
+        + "{optional_bullet}[1１]\\.|[:：]\\s*{optional_bullet}[1１]．",
       after: "",
     },
     Exception {
@@ -182,11 +193,10 @@ fn shared_exceptions(single_quotes: Str) -> List<Exception> {
       after: `\d`,
     },
     Exception { name: "company name", before: `\bCo\.`, after: `(Ltd|Inc)\b` },
-    // This leaves out a name such as iPendant and a list's "a.", which can start a sentence.
     Exception {
       name: "lower-case word follows",
       before: `[.!?]`,
-      after: "[(\\[\"\u{ff02}“‘{single_quotes}]?" + `\p{Ll}(\p{Ll}+\b|[^\w.)]|\.\w|$)`,
+      after: "[(\\[\"\u{ff02}“‘{single_quotes}]?({lower_case_word})",
     },
     Exception {
       name: "bracket after an abbreviation",

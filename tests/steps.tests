@@ -62,3 +62,22 @@ test "each step has its own number, however that's written" (is_japanese: Bool, 
   expect texts(splitter.split("Go.{paragraph}"))[1..]
     == steps.map(step => "{step.label()} Stop it.")
 }
+
+// Each | in the example is where a segment should end.
+fn expect_breaks(example: Str) {
+  found = Splitter.new(each(english_rules(), japanese_rules())).split(example.replace("|", ""))
+  expect found.segments.map(part => part.source + part.space_after).join("|") == example
+}
+
+test "a list can begin with a bullet after a colon, but not in mid-sentence" {
+  expect_breaks(each("Do this: • 1. Stop.", "手順：・１．止めます。", "Use A・1. |Stop."))
+}
+
+test "a word that only looks like a Roman numeral is still in lower case" {
+  word = each("via.", "it)", "six.", "xiv bolts", "vi,", "ii", "xx.cfg", "(vii or more)")
+  expect_breaks("Use nuts, etc. {word}")
+}
+
+test "a Roman numeral that isn't a step's is taken for one, as a letter is" {
+  expect_breaks("See p. |{each("b", "iv")}. Then go.")
+}
