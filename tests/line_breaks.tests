@@ -207,3 +207,15 @@ test "a sentence still goes on after a mark inside those brackets, whatever stay
   sequel = each("モータ", "と", "・")
   expect_breaks(japanese_rules(), "{open}完了{ending}{close}{each("", "<br/>")}{sequel}")
 }
+
+test "an exception that holds a line break holds the mark before it too" {
+  var language = japanese_rules()
+  language.exceptions.push(Exception { name: "remark", before: `\n`, after: "※" })
+  found = split("電源を切る。<br/>※高温注意<br/>次へ", language)
+  expect texts(found) == ["電源を切る。<br/>※高温注意", "次へ"]
+  expect found.held.map(each => (each.offset, each.reason)) == [(15, :exception("remark"))]
+  expect_breaks(language, "電源を切る。|※高温注意")
+
+  language.splits_at_line_breaks = false
+  expect_breaks(language, "電源を切る。<br/>|※高温注意")
+}
