@@ -39,7 +39,8 @@ proof fn written_matches_stay_whole(
 }
 
 // There's never a break where both of an exception's patterns match, whatever footnote marks stay
-// there.
+// there. A mark and the line break after it are one sentence end, so the first pattern may end with
+// that line break, whichever of the two the decision is about.
 pub proof fn exceptions_always_win(
   language: Rules,
   compiled: Compiled,
@@ -53,7 +54,7 @@ pub proof fn exceptions_always_win(
   require decision.sentence_start <= ending.mark and breaks.is_well_placed(ending, seen.reading)
 
   claim every i, exception in language.exceptions {
-    every end in [ending.mark + 1, ending.end] {
+    every end in [ending.mark + 1, ending.end, end_of_line(ending, seen.reading, language)] {
       not (pattern.ends_with_match(
         seen.prose.between(decision.sentence_start, end),
         exception.before,
@@ -71,4 +72,11 @@ pub proof fn exceptions_always_win(
       seen.prose.between(ending.next, size),
     )
   }
+}
+
+// Returns the end of the first line break after the ending, or its own if no line break counts
+// there.
+spec fn end_of_line(ending: Candidate, text: Reading, language: Rules) -> Int {
+  if not language.splits_at_line_breaks { return ending.end }
+  if text.find_line_break(ending.end, ending.next) is some(at) { at + 1 } else { ending.end }
 }

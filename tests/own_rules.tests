@@ -246,7 +246,8 @@ fn Plain.is_in_word(self, word: [Letter], mark: Int) -> Bool {
   }
 }
 
-fn Plain.hold(self, start: Int, mark: Int, end: Int) -> Hold? {
+// `line_break` is the one that shares the mark's sentence end.
+fn Plain.hold(self, start: Int, mark: Int, end: Int, line_break: Int?) -> Hold? {
   next = @skip_space(end)
   for at in mark..next {
     if @item_at(at) is some(index) { return :protected_item("item {index}") }
@@ -261,7 +262,7 @@ fn Plain.hold(self, start: Int, mark: Int, end: Int) -> Hold? {
     return :inside_brackets(passage.pair)
   }
 
-  @excepted(start, mark, [mark + 1, end], next)
+  @excepted(start, mark, [mark + 1, end, line_break.map(at => at + 1) else end], next)
 }
 
 // `last` is the mark before the line's spaces, or else the letter that is.
@@ -300,12 +301,12 @@ fn Plain.verdicts(self, splits_at_line_breaks: Bool) -> List<(Int, Hold?)> {
     at = @skip_space(end)
     if at == @letters.size { break }
 
+    first = @letters[end..at].find(:line_break).map(distance => end + distance)
+    line_break = if splits_at_line_breaks { first } else { none }
     var here = List<(Int, Hold?)>()
-    if @is_mark(last) { here.push((last, @hold(start, last, end))) }
-    if splits_at_line_breaks
-        and here.all(((_, hold)) => hold is not none)
-        and @letters[end..at].find(:line_break) is some(distance) {
-      here.push((end + distance, @hold_line(start, last, end, end + distance)))
+    if @is_mark(last) { here.push((last, @hold(start, last, end, line_break))) }
+    if here.all(((_, hold)) => hold is not none) and line_break is some(line) {
+      here.push((line, @hold_line(start, last, end, line)))
     }
 
     if here.any(((_, hold)) => hold is none) { start = at }
@@ -355,4 +356,19 @@ test "the breaks and their explanations are a plain splitter's, with any rules" 
   expect found.breaks.map(each => (Int(each.offset), each.cause)) == ended
   expect found.held.map(each => (Int(each.offset), each.mark, each.reason)) == held
   expect plain.passages().all(each => line.is_unbroken(found, each.open, each.close + 1))
+}
+
+test "no break falls where an exception holds a line break, however the line ends" (
+  written: List<(Letter, Spelling)>,
+) {
+  splitter = Splitter.new(Rules {
+    marks,
+    brackets: [aside, quotation],
+    exceptions: [Exception { name: "remark", before: `\n`, after: "※" }],
+    line_break_elements,
+    splits_at_line_breaks: true,
+  })
+
+  line = "A" + Line.of(written).text
+  expect splitter.split("{line}<br/>※").breaks == splitter.split(line).breaks
 }
