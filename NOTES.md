@@ -14,8 +14,8 @@ note's content, as a paragraph of its own.
    No tag, protected element or note is cut in two.
 3. **No character is cut in two,** whether it's several bytes, an entity or a letter with an accent.
 4. **No protected item is cut in two,** however the source is wrapped.
-5. **An exception always beats a general rule,** in whatever order the rules are listed, and
-   whatever footnote marks stay with the sentence there.
+5. **An exception always beats a general rule,** at a mark and at a line break alike, in whatever
+   order the rules are listed, and whatever footnote marks stay with the sentence there.
 6. **No quotation or bracketed passage is cut in two,** in any of the quotes that the rules pair.
    Outside a protected item, a bracket's or a straight quote's width never changes what it pairs
    with under the built-in rules.
@@ -67,7 +67,8 @@ note's content, as a paragraph of its own.
 - What holds a mark back holds a line break too: a protected item that has it or a space beside it,
   brackets around it, an abbreviation just before it, or an exception.
 - A mark and the line breaks after it are one sentence end. An abbreviation or an exception that
-  matches at the mark holds both, even past a closing bracket, a footnote mark or a picture.
+  matches at the mark holds both, even past a closing bracket, a footnote mark or a picture. So does
+  an exception that matches at the line break.
 - A mark that's only held by its own parenthesis or protected item leaves the line break free, so
   `Fit it (see above.)<br/>Parts` is two segments.
 - In Japanese, a line that ends with a letter or a digit and a closing bracket goes on only if that

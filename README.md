@@ -162,6 +162,7 @@ is only a wrap. Several with only spaces among them make one break, which is exp
 or at the mark if one ends the sentence there. Those at the start or the end of a paragraph, a
 stretch or a note make none. Protected items, brackets, abbreviations and exceptions hold one back
 as they do a mark. An exception's first pattern may end before the spaces there, or with the `\n`.
+Either way, it also holds the mark that shares that sentence end.
 - The text can't tell when a writer only meant to shorten a long line, so
   `Turn off the power before<br/>|opening the cover.` is cut.
 - Nor can it tell when a line really ends at an abbreviation or an exception, so
@@ -226,10 +227,9 @@ which is only tested, as the end of this section says.
   is wrapped.
 - **No break falls inside any match of a protected item,** whether it's built in or your own.
 - **An exception or an abbreviation always stops the break** at the mark or the line break where it
-  matches. In a run such as `?!`, it has to match at the last mark. An exception whose first pattern
-  ends with `\n` only holds the line break, so a mark just before that still ends the sentence. An
-  exception doesn't see the footnote marks that stay with a sentence. The capitalized form of an
-  abbreviation is only tested.
+  matches. In a run such as `?!`, it has to match at the last mark. An exception that holds a line
+  break also stops the break at the mark just before it. An exception doesn't see the footnote marks
+  that stay with a sentence. The capitalized form of an abbreviation is only tested.
 - **No break falls in a footnote mark that stays with its sentence, or just before it.** Finding
   those marks, and all of each one, is only tested.
 - **No break falls between two brackets that are properly nested,** whatever stray ones are around

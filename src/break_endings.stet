@@ -57,6 +57,24 @@ pub spec fn has_ender(candidate: Candidate, text: Reading, compiled: Compiled) -
   }
 }
 
+// The first line break among the candidate's spaces, if the rules split at those. It's the same
+// sentence end as any mark there.
+pub spec fn shared_line_break(candidate: Candidate, text: Reading, compiled: Compiled) -> Size? {
+  if not compiled.splits_at_line_breaks { return none }
+  first_line_break(text, candidate.end, min(candidate.next, text.chars.size))
+}
+
+spec fn first_line_break(text: Reading, start: Size, end: Size) -> Size? {
+  require end <= text.chars.size
+  claim if result is some(at) { start <= at < end and text.is_line_break(at) }
+  claim every at in start..(result else end) { not text.is_line_break(at) }
+
+  decreases end - start
+
+  if start >= end { return none }
+  if text.is_line_break(start) { start } else { first_line_break(text, start + 1, end) }
+}
+
 // The line break is just after the mark's ending, so the two are at the same place.
 pub spec fn is_line_break_after(line: Candidate, mark: Candidate) -> Bool {
   line.ender is :line_break(_)

@@ -70,6 +70,7 @@ pub spec fn Survey.is_right(self, decision: Decision, compiled: Compiled) -> Boo
   (candidate, sentence_start) = (decision.candidate, decision.sentence_start)
   chars = @reading.chars
   items = compiled.protected_items
+  line = shared_line_break(candidate, @reading, compiled)
   match decision.hold {
     none => (every item in items { not touches(item, chars, candidate) })
       and not needs_more_space(chars, candidate)
@@ -77,7 +78,7 @@ pub spec fn Survey.is_right(self, decision: Decision, compiled: Compiled) -> Boo
       and (every each in compiled.abbreviations {
         not is_in_word(each.chars, chars, candidate.mark)
       })
-      and every each in compiled.exceptions { not @applies(each, candidate, sentence_start) }
+      and every each in compiled.exceptions { not @applies(each, candidate, line, sentence_start) }
     some(:protected_item(name)) => any item in items {
       item.name == name and touches(item, chars, candidate)
     }
@@ -89,7 +90,7 @@ pub spec fn Survey.is_right(self, decision: Decision, compiled: Compiled) -> Boo
       each.word == word and is_in_word(each.chars, chars, candidate.mark)
     }
     some(:exception(name)) => any each in compiled.exceptions {
-      each.name == name and @applies(each, candidate, sentence_start)
+      each.name == name and @applies(each, candidate, line, sentence_start)
     }
   }
 }
@@ -138,6 +139,7 @@ pub spec fn Survey.applies(
   self,
   exception: CompiledException,
   candidate: Candidate,
+  line: Size?,
   sentence_start: Size,
 ) -> Bool {
   chars = @reading.chars
@@ -150,7 +152,7 @@ pub spec fn Survey.applies(
     and ((any end in [candidate.mark + 1, candidate.end] {
       exception.before.matches_at_edge(@prose.between(sentence_start, end))
     })
-      or (candidate.ender is :line_break(at)
+      or (line is some(at)
         and candidate.end <= at < candidate.next
         and exception.before.matches_at_edge(@prose.between(sentence_start, at + 1))))
 }

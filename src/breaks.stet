@@ -216,8 +216,7 @@ fn Survey.candidates(self, compiled: Compiled) -> List<Candidate> {
       candidate = @candidate_at(at, rule, compiled)
       if candidate.next < @reading.chars.size {
         candidates.push(candidate)
-        if compiled.splits_at_line_breaks
-            and @reading.find_line_break(candidate.end, candidate.next) is some(line) {
+        if @line_break_of(candidate, compiled) is some(line) {
           candidates.push(Candidate { ..candidate, ender: :line_break(line) })
         }
       }
@@ -243,6 +242,14 @@ fn Survey.candidates(self, compiled: Compiled) -> List<Candidate> {
   }
 
   candidates
+}
+
+// Returns the position of the line break that's part of this sentence end, if there's one.
+fn Survey.line_break_of(self, candidate: Candidate, compiled: Compiled) -> Size? {
+  claim result == shared_line_break(candidate, @reading, compiled)
+
+  if not compiled.splits_at_line_breaks { return none }
+  @reading.find_line_break(candidate.end, candidate.next)
 }
 
 fn Survey.candidate_at(self, first: Size, first_rule: BreakMark, compiled: Compiled) -> Candidate {
@@ -352,8 +359,11 @@ fn Survey.hold(self, candidate: Candidate, sentence_start: Size, compiled: Compi
     }
   }
 
+  line = @line_break_of(candidate, compiled)
   for exception in compiled.exceptions {
-    if @is_excepted(candidate, sentence_start, exception) { return :exception(exception.name) }
+    if @is_excepted(candidate, line, sentence_start, exception) {
+      return :exception(exception.name)
+    }
   }
 
   none
@@ -415,6 +425,7 @@ fn is_inside_word(chars: [Char], at: Int) -> Bool {
 fn Survey.is_excepted(
   self,
   candidate: Candidate,
+  line: Size?,
   sentence_start: Size,
   exception: CompiledException,
 ) -> Bool {
@@ -423,8 +434,8 @@ fn Survey.is_excepted(
     < candidate.end
     <= candidate.next
     <= @reading.chars.size
-  proved require if candidate.ender is :line_break(at) { candidate.end <= at < candidate.next }
-  claim result == @applies(exception, candidate, sentence_start)
+  proved require if line is some(at) { candidate.end <= at < candidate.next }
+  claim result == @applies(exception, candidate, line, sentence_start)
 
   // What looks like a footnote mark may be just what the exception looks for, as in
   // Ｒｅｆ．<sup>3</sup>.
@@ -436,6 +447,6 @@ fn Survey.is_excepted(
     and (exception.before.matches_edge(@prose.between(sentence_start, candidate.mark + 1))
       or (candidate.end > candidate.mark + 1
         and exception.before.matches_edge(@prose.between(sentence_start, candidate.end)))
-      or (candidate.ender is :line_break(at)
+      or (line is some(at)
         and exception.before.matches_edge(@prose.between(sentence_start, at + 1))))
 }

@@ -49,12 +49,14 @@ pub proof fn exceptions_always_win(
 ) {
   spec ending = decision.candidate
   spec size = seen.reading.chars.size
+  spec line = breaks.shared_line_break(ending, seen.reading, compiled)
+  spec line_end = if line is some(at) { at + 1 } else { ending.end }
 
   require compiled.is_from(language) and seen.is_right(decision, compiled) and decision.hold is none
   require decision.sentence_start <= ending.mark and breaks.is_well_placed(ending, seen.reading)
 
   claim every i, exception in language.exceptions {
-    every end in [ending.mark + 1, ending.end, end_of_line(ending, seen.reading, language)] {
+    every end in [ending.mark + 1, ending.end, line_end] {
       not (pattern.ends_with_match(
         seen.prose.between(decision.sentence_start, end),
         exception.before,
@@ -72,11 +74,4 @@ pub proof fn exceptions_always_win(
       seen.prose.between(ending.next, size),
     )
   }
-}
-
-// Returns the end of the first line break after the ending, or its own if no line break counts
-// there.
-spec fn end_of_line(ending: Candidate, text: Reading, language: Rules) -> Int {
-  if not language.splits_at_line_breaks { return ending.end }
-  if text.find_line_break(ending.end, ending.next) is some(at) { at + 1 } else { ending.end }
 }

@@ -32,8 +32,8 @@ fn BracketPair.as_opened(self) -> BracketPair {
 pub data Exception {
   name: Text,
   // Matches the end of the sentence so far, up to its last mark or to the brackets that follow
-  // that. At a line break, it matches up to the spaces there or up to the `\n`. A `^` in it is the
-  // start of the sentence.
+  // that. At a line break, or a mark before one, it matches up to the spaces there or up to the
+  // `\n`. A `^` in it is the start of the sentence.
   before: Text,
   // Matches the start of what comes next, after any spaces.
   after: Text,
