@@ -81,3 +81,9 @@ test "a word that only looks like a Roman numeral is still in lower case" {
 test "a Roman numeral that isn't a step's is taken for one, as a letter is" {
   expect_breaks("See p. |{each("b", "iv")}. Then go.")
 }
+
+test "min. holds a line break before a value, but not before the next step" {
+  expect_breaks(
+    each("• 1. Wait 5 min.<br/>|2. Open the door.", "The gap is max.<br/>2.5 mm.", "See p.<br/>12.")
+  )
+}
