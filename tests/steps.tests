@@ -87,3 +87,31 @@ test "min. holds a line break before a value, but not before the next step" {
     each("• 1. Wait 5 min.<br/>|2. Open the door.", "The gap is max.<br/>2.5 mm.", "See p.<br/>12.")
   )
 }
+
+const limits: List<Text> = ["min.", "max.", "Min.", "MAX.", "ｍｉｎ．", "Ｍａｘ．"]
+
+test "before any list number, a line ends at min. or max. as it does at another word" (
+  is_japanese: Bool,
+  step: Step,
+  is_wide: Bool,
+) {
+  splitter = Splitter.new(if is_japanese { japanese_rules() } else { english_rules() })
+  label = if is_wide { step.label().replace(".", "．") } else { step.label() }
+  for limit in limits {
+    period = if limit.ends_with(".") { "." } else { "．" }
+    for rest in [" Open it.", "開けます。"] {
+      next = "<br/>{step.gap.spelling}{label}{rest}"
+      expected = texts(splitter.split("Wait 5 hours{period}{next}"))
+      expect texts(splitter.split("Wait 5 {limit}{next}"))[1..] == expected[1..]
+    }
+  }
+}
+
+test "min. and max. hold a line break before any value" {
+  splitter = Splitter.new(each(english_rules(), japanese_rules()))
+  for limit in limits {
+    for value in ["2", "25 mm.", "2.5", "12.55 mm.", "２．５ｍｍ", "1,000 N", "-2.", "±1)"] {
+      expect splitter.split("It is {limit}<br/>{value}").breaks.is_empty()
+    }
+  }
+}
