@@ -68,7 +68,9 @@ note's content, as a paragraph of its own.
   brackets around it, an abbreviation just before it, or an exception.
 - A mark and the line breaks after it are one sentence end. An abbreviation or an exception that
   matches at the mark holds both, even past a closing bracket, a footnote mark or a picture. So does
-  an exception that matches at the line break.
+  an exception that matches at the line break. A same-line exception holds neither.
+- After `min.` or `max.`, a line that starts with a capital in parentheses, such as `(V)`, is read as a
+  unit and not as a step.
 - A mark that's only held by its own parenthesis or protected item leaves the line break free, so
   `Fit it (see above.)<br/>Parts` is two segments.
 - In Japanese, a line that ends with a letter or a digit and a closing bracket goes on only if that

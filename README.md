@@ -70,6 +70,7 @@ another rule holds it back, so the order of the rules never changes the segments
 | `marks` | The characters that end a sentence, and whether each needs a space after it |
 | `abbreviations` | Whole words, such as `Fig.`, whose marks never end one |
 | `exceptions` | A pattern for the end of the sentence so far, and one for what follows the spaces after it. If both match, there's no break |
+| `same_line_exceptions` | Exceptions that don't apply across a line break, unless `splits_at_line_breaks` is off |
 | `brackets` | Pairs between which nothing is split |
 | `protected_items` | Patterns for text that's never split, such as error codes |
 | `protected_elements` | Elements that are never split, such as `code` |
@@ -146,7 +147,11 @@ spaces.
 - The error codes are a guess at `E-1042.3` and `ERR. 204`. Add your own as protected items.
 
 **Steps.** A list number such as `2.`, `2.1.`, `b.`, `b)` or `(b)` stays with its step, even after the
-bullet `•` or `・`. Any run of `i`, `v` and `x` is a Roman numeral, which counts as `b` does.
+bullet `•` or `・`. Any run of `i`, `v` and `x` is a Roman numeral, which counts as `b` does. `min.`
+and `max.` hold a line break before a value such as `2.5`, but not before `2.`, `2．`, `2)` or `(2)`.
+- A value that ends its sentence looks like a list number, so `Use max.<br/>|2.5. Then go.` is cut in
+  the wrong place. On the same line it's the other way around: `1. Wait 5 min. 2. |Start.`
+- Other abbreviations still take the next line's number, as in `See p.<br/>2. |Start.`
 - A page's numeral looks like a step's, so `See p. |iv. Then go.` is cut in the wrong place.
 - Other bullets and numerals don't count, as in `- 1. |Stop.`, `ｉｉ．|配線` and `Ⅱ．|配線`.
 
@@ -228,8 +233,9 @@ which is only tested, as the end of this section says.
 - **No break falls inside any match of a protected item,** whether it's built in or your own.
 - **An exception or an abbreviation always stops the break** at the mark or the line break where it
   matches. In a run such as `?!`, it has to match at the last mark. An exception that holds a line
-  break also stops the break at the mark just before it. An exception doesn't see the footnote marks
-  that stay with a sentence. The capitalized form of an abbreviation is only tested.
+  break also stops the break at the mark just before it, and a same-line exception holds neither.
+  An exception doesn't see the footnote marks that stay with a sentence. The capitalized form of an
+  abbreviation is only tested.
 - **No break falls in a footnote mark that stays with its sentence, or just before it.** Finding
   those marks, and all of each one, is only tested.
 - **No break falls between two brackets that are properly nested,** whatever stray ones are around

@@ -134,7 +134,7 @@ spec fn is_in_word(word: [Char], chars: [Char], at: Size) -> Bool {
 
 // The exception matches the sentence up to its mark, its end or its line break, and also what comes
 // next, without their footnote marks. One that's straight after a mark that needs no space also
-// counts as coming next.
+// counts as coming next. A same-line exception never applies where there's a line break.
 pub spec fn Survey.applies(
   self,
   exception: CompiledException,
@@ -144,6 +144,7 @@ pub spec fn Survey.applies(
 ) -> Bool {
   chars = @reading.chars
   sentence_start <= candidate.mark < candidate.end <= candidate.next <= chars.size
+    and (line is none or not exception.is_same_line)
     and (exception.after.matches_at_edge(@prose.between(candidate.next, chars.size))
       or (candidate.ender is :mark(rule)
         and not rule.needs_space

@@ -437,6 +437,8 @@ fn Survey.is_excepted(
   proved require if line is some(at) { candidate.end <= at < candidate.next }
   claim result == @applies(exception, candidate, line, sentence_start)
 
+  if exception.is_same_line and line is not none { return false }
+
   // What looks like a footnote mark may be just what the exception looks for, as in
   // Ｒｅｆ．<sup>3</sup>.
   may_be_sequel = candidate.ender is :mark(rule)

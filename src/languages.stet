@@ -9,6 +9,7 @@ export fn english_rules() -> Rules {
     marks: marks(".!?", needs_space: true),
     abbreviations: english_abbreviations,
     exceptions: shared_exceptions("'＇"),
+    same_line_exceptions: shared_same_line_exceptions,
     brackets: shared_brackets,
     protected_items: shared_protected_items,
     protected_elements,
@@ -27,6 +28,7 @@ export fn japanese_rules() -> Rules {
     marks: marks("。｡．！？!?", needs_space: false) + marks(".", needs_space: true),
     abbreviations: english_abbreviations + japanese_abbreviations,
     exceptions: shared_exceptions(japanese_single_quotes) + japanese_exceptions,
+    same_line_exceptions: shared_same_line_exceptions,
     brackets: shared_brackets,
     protected_items: shared_protected_items + japanese_protected_items,
     protected_elements,
@@ -148,6 +150,11 @@ const note_elements: List<Text> = ["fn", "indexterm"]
 const reference_words =
   `pp?|[Cc]h|[Cc]hap|Sec|[Vv]ol|[Vv]er|Rev|[Rr]ef|[Ee]q|[Tt]el|[Ee]xt|ERR|Err|ALM|[Nn]os?|NO`
 
+const limit_words = `[Mm]ax|MAX|[Mm]in|MIN`
+
+// What a number may start with.
+const sign = `[-+±#φ]`
+
 // Any spaces, anchors, pictures or invisible Chars.
 const padding = `[\s` + "{placeholder}\u{200b}\u{feff}]*"
 
@@ -178,8 +185,14 @@ fn shared_exceptions(single_quotes: Str) -> List<Exception> {
     },
     Exception {
       name: "abbreviation before a number",
-      before: abbreviated(reference_words + `|rev|[Mm]ax|MAX|[Mm]in|MIN|[Dd]ia|[Tt]yp`),
-      after: `[-+±#φ]?\d`,
+      before: abbreviated(reference_words + `|rev|[Dd]ia|[Tt]yp`),
+      after: sign + `?\d`,
+    },
+    // This leaves out a list number, such as "2." or "2)".
+    Exception {
+      name: "abbreviation before a number",
+      before: abbreviated(limit_words),
+      after: sign + `\d|\d+([.．]\d+)*([^\d.．)）]|$)`,
     },
     // Its number is a cross reference, a variable or a piece of code.
     Exception {
@@ -200,8 +213,14 @@ fn shared_exceptions(single_quotes: Str) -> List<Exception> {
     },
     Exception {
       name: "bracket after an abbreviation",
-      before: `\b(etc|Inc|Ltd|Corp|max|min|sec|in)\.`,
+      before: `\b(etc|Inc|Ltd|Corp|sec|in)\.`,
       after: `\(`,
+    },
+    // This leaves out a list number, such as "(2)" or "(b)". "(mm)" is a lower-case word.
+    Exception {
+      name: "bracket after an abbreviation",
+      before: `\b(max|min)\.`,
+      after: `\(($|[^\d\p{Ll}]|\d[\d.．]*([^\d.．)）]|$)|\p{Ll}+([^\p{Ll})）]|$))`,
     },
     Exception { name: "punctuation follows", before: "", after: `[,;:、，]|\.(\s|$)` },
     // The next word has a digit in it, as in "No. A05B-1234". That also holds an answer's "No.".
@@ -218,6 +237,12 @@ fn shared_exceptions(single_quotes: Str) -> List<Exception> {
     },
   ]
 }
+
+const shared_same_line_exceptions: List<Exception> = [
+  // On the same line, what looks like a list number is a value, as in "Use max. 2."
+  Exception { name: "abbreviation before a number", before: abbreviated(limit_words), after: `\d` },
+  Exception { name: "bracket after an abbreviation", before: `\b(max|min)\.`, after: `\(` },
+]
 
 // What these close is often a whole sentence, while the other brackets mostly quote something.
 const parentheses: List<Char> = [')', '）', '}', '\u{ff5d}']

@@ -40,7 +40,8 @@ proof fn written_matches_stay_whole(
 
 // There's never a break where both of an exception's patterns match, whatever footnote marks stay
 // there. A mark and the line break after it are one sentence end, so the first pattern may end with
-// that line break, whichever of the two the decision is about.
+// that line break, whichever of the two the decision is about. A same-line exception doesn't count
+// there.
 pub proof fn exceptions_always_win(
   language: Rules,
   compiled: Compiled,
@@ -55,12 +56,13 @@ pub proof fn exceptions_always_win(
   require compiled.is_from(language) and seen.is_right(decision, compiled) and decision.hold is none
   require decision.sentence_start <= ending.mark and breaks.is_well_placed(ending, seen.reading)
 
-  claim every i, exception in language.exceptions {
+  claim every i, exception in language.exceptions + language.same_line_exceptions {
     every end in [ending.mark + 1, ending.end, line_end] {
-      not (pattern.ends_with_match(
-        seen.prose.between(decision.sentence_start, end),
-        exception.before,
-      ) and pattern.starts_with_match(seen.prose.between(ending.next, size), exception.after))
+      (i >= language.exceptions.size and line is not none)
+        or not (pattern.ends_with_match(
+          seen.prose.between(decision.sentence_start, end),
+          exception.before,
+        ) and pattern.starts_with_match(seen.prose.between(ending.next, size), exception.after))
     }
   } by {
     pattern.edges_are_matched(

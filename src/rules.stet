@@ -49,6 +49,8 @@ pub data Rules {
   // case also matches with a capital.
   abbreviations: List<Text> = [],
   exceptions: List<Exception> = [],
+  // Exceptions that don't apply at a line break or at the mark before it, if the rules split there.
+  same_line_exceptions: List<Exception> = [],
   brackets: List<BracketPair> = [],
   protected_items: List<ProtectedItem> = [],
   // The names of the elements that are never split, such as "code".
@@ -101,7 +103,7 @@ RuleError is Shown {
 pub type Role = mark(BreakMark) | bracket(BracketPair)
 
 pub data CompiledAbbreviation { word: Text, chars: List<Char> }
-pub data CompiledException { name: Text, before: Pattern, after: Pattern }
+pub data CompiledException { name: Text, before: Pattern, after: Pattern, is_same_line: Bool }
 pub data CompiledItem { name: Text, pattern: Pattern }
 
 pub type Compiled {
@@ -166,8 +168,10 @@ pub spec fn Compiled.is_from(self, rules: Rules) -> Bool {
     and (every word in rules.abbreviations {
       any each in @abbreviations { each.spells(word) }
     })
-    and @exceptions.size == rules.exceptions.size
-    and (every i, each in rules.exceptions { @exceptions[i].is_from(each) })
+    and @exceptions.size == rules.exceptions.size + rules.same_line_exceptions.size
+    and (every i, each in rules.exceptions + rules.same_line_exceptions {
+      @exceptions[i].is_from(each) and @exceptions[i].is_same_line == (i >= rules.exceptions.size)
+    })
     and @protected_items.size == rules.protected_items.size
     and (every i, each in rules.protected_items {
       @protected_items[i].name == each.name
@@ -195,7 +199,8 @@ pub fn compile(rules: Rules) -> Compiled fails RuleError {
   Compiled {
     roles: compile_roles(rules),
     abbreviations: compile_abbreviations(rules),
-    exceptions: rules.exceptions.map(each => compile_exception(each)),
+    exceptions: rules.exceptions.map(each => compile_exception(each, is_same_line: false))
+      + rules.same_line_exceptions.map(each => compile_exception(each, is_same_line: true)),
     protected_items: rules.protected_items.map(each => CompiledItem {
       name: each.name,
       pattern: compile_pattern(each.name, each.pattern, :forward),
@@ -285,13 +290,17 @@ fn compile_abbreviation(word: Str, marks: [BreakMark]) -> List<CompiledAbbreviat
   spellings
 }
 
-fn compile_exception(exception: Exception) -> CompiledException fails RuleError {
-  claim if succeeds { result.is_from(exception) }
+fn compile_exception(exception: Exception, is_same_line: Bool) -> CompiledException
+    fails RuleError {
+  claim if succeeds {
+    result.is_from(exception) and result.is_same_line == is_same_line
+  }
 
   CompiledException {
     name: exception.name,
     before: compile_pattern(exception.name, exception.before, :backward),
     after: compile_pattern(exception.name, exception.after, :forward),
+    is_same_line,
   }
 }
 

@@ -151,11 +151,24 @@ type Plain {
   matches: List<List<(Int, Int)>>,
   words: List<List<Letter>> = [],
   exceptions: List<PlainException> = [],
+  // How many of the exceptions apply across a line break. The rest are same-line ones.
+  crossing: Int,
 }
 
-fn Plain.new(line: Line, items: [Excerpt], words: [Around], exceptions: [Around]) -> Plain {
+fn Plain.new(
+  line: Line,
+  items: [Excerpt],
+  words: [Around],
+  exceptions: [Around],
+  same_line: [Around],
+) -> Plain {
   letters = line.letters
-  var plain = Plain { letters, matches: items.map(item => line.matches(item)) }
+  var plain = Plain {
+    letters,
+    matches: items.map(item => line.matches(item)),
+    crossing: exceptions.size,
+  }
+
   ends = List.filled_by(letters.size, at => at + 1).filter(end => plain.is_mark(end - 1))
   for word in words {
     end = ends.get(word.mark % max(ends.size, 1)) else break
@@ -166,7 +179,7 @@ fn Plain.new(line: Line, items: [Excerpt], words: [Around], exceptions: [Around]
 
   lines = List.filled_by(letters.size, at => at).filter(at => letters[at] is :line_break)
   places = ends + lines + lines.map(at => at + 1)
-  for exception in exceptions {
+  for exception in exceptions + same_line {
     end = places.get(exception.mark % max(places.size, 1)) else break
     plain.exceptions.push(PlainException {
       before: atoms_of(letters[..end].last_items(exception.before.size), exception.before),
@@ -262,7 +275,7 @@ fn Plain.hold(self, start: Int, mark: Int, end: Int, line_break: Int?) -> Hold? 
     return :inside_brackets(passage.pair)
   }
 
-  @excepted(start, mark, [mark + 1, end, line_break.map(at => at + 1) else end], next)
+  @excepted(start, mark, end, line_break)
 }
 
 // `last` is the mark before the line's spaces, or else the letter that is.
@@ -273,15 +286,19 @@ fn Plain.hold_line(self, start: Int, last: Int, end: Int, line_break: Int) -> Ho
   }
 
   if @outermost(line_break) is some(passage) { return :inside_brackets(passage.pair) }
-  @excepted(start, last, [last + 1, end, line_break + 1], next)
+  @excepted(start, last, end, line_break)
 }
 
-fn Plain.excepted(self, start: Int, mark: Int, ends: [Int], next: Int) -> Hold? {
+fn Plain.excepted(self, start: Int, mark: Int, ending: Int, line_break: Int?) -> Hold? {
   if @words.first_where(word => @is_in_word(word, mark)) is some(word) {
     return :abbreviation(spelled(word))
   }
 
+  next = @skip_space(ending)
+  ends = [mark + 1, ending, line_break.map(at => at + 1) else ending]
   for index, exception in @exceptions {
+    if index >= @crossing and line_break is not none { break }
+
     fits_before = any end in ends {
       any from in start..end + 1 { fits(exception.before, @letters[from..end]) }
     }
@@ -322,10 +339,17 @@ test "the breaks and their explanations are a plain splitter's, with any rules" 
   items: Excerpts,
   words: Arounds,
   exceptions: Arounds,
+  same_line: Arounds,
   splits_at_line_breaks: Bool,
 ) {
   line = Line.of(written)
-  plain = Plain(line, items, words, exceptions)
+  plain = Plain(line, items, words, exceptions, same_line)
+  listed = List.filled_by(plain.exceptions.size, i => Exception {
+    name: "exception {i}",
+    before: source_of(plain.exceptions[i].before),
+    after: source_of(plain.exceptions[i].after),
+  })
+
   found = Splitter.new(Rules {
     marks,
     line_break_elements,
@@ -333,11 +357,8 @@ test "the breaks and their explanations are a plain splitter's, with any rules" 
     brackets: [aside, quotation],
     protected_items: line.protected_items(items),
     abbreviations: plain.words.map(word => spelled(word)),
-    exceptions: List.filled_by(plain.exceptions.size, i => Exception {
-      name: "exception {i}",
-      before: source_of(plain.exceptions[i].before),
-      after: source_of(plain.exceptions[i].after),
-    }),
+    exceptions: listed[..min(plain.crossing, listed.size)],
+    same_line_exceptions: listed[min(plain.crossing, listed.size)..],
   }).split(line.text)
 
   var ended = List<(Int, Cause)>(), held = List<(Int, Char, Hold)>()

@@ -115,3 +115,14 @@ test "min. and max. hold a line break before any value" {
     }
   }
 }
+
+test "min. and max. still hold a list number on their own line, and an aside on the next" {
+  expect_breaks(each("Use max. 2. |Go.", "Wait 5 min. (2) Go.", "Wait 5 min. 2. |Go."))
+  expect_breaks("Use 3 in. max.<br/>({each("76 mm", "7.6cm", "mm", "mA", "V", "See 2", "-2")})")
+}
+
+test "with the switch off, min. holds a list number after a line break, as after any space" {
+  var language = english_rules()
+  language.splits_at_line_breaks = false
+  expect Splitter.new(language).split("Use max.<br/>2. Go.").breaks.is_empty()
+}
