@@ -325,3 +325,26 @@ test "the guesses about quotes have the limits that README.md gives" {
     ),
   )
 }
+
+test "a Japanese sentence goes on after an abbreviation, before a particle or a signed number" {
+  expect_breaks(
+    japanese_rules(),
+    each(
+      "WindowsはMicrosoft Corp. の登録商標です。|温度はＭｉｎ．－１０℃です。",
+      "ボルトｅｔｃ．を使います。",
+      "ACME CO., LTD. の製品です。",
+      "Acme Inc.<br/>|はじめに",
+    ),
+  )
+}
+
+test "an English sentence goes on after an abbreviation, before a sign" {
+  expect_breaks(
+    english_rules(),
+    each(
+      "The plate is 5 in. × 3 in. |Keep it at min. \u{2212}10 °C.",
+      "Log in. |/home opens.",
+      "Bolts, etc.<br/>|\u{2013} Nuts",
+    ),
+  )
+}
