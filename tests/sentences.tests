@@ -308,6 +308,67 @@ test "an abbreviation stays with a value that's markup, unless it can end a sent
   }
 }
 
+test "an abbreviation stays with its number, whatever its sign" {
+  splitter = Splitter.new(each(english_rules(), japanese_rules()))
+  for short in Short.all {
+    for word in [short.spelling, in_full_width(short.spelling)] {
+      for gap in ["", " ", "<br/>"] {
+        for sign in "-+±#φ－\u{2212}＋Φ".chars {
+          expect splitter.split("Use {word}{gap}{sign}10 here.").breaks.is_empty()
+        }
+      }
+    }
+  }
+}
+
+// The last three only look like abbreviations.
+table Word | spelling: Str | is_abbreviation: Bool {
+  etc      | "etc."        | true
+  inc      | "inc."        | true
+  ltd      | "ltd."        | true
+  corp     | "corp."       | true
+  maximum  | "max."        | true
+  minutes  | "min."        | true
+  seconds  | "sec."        | true
+  inches   | "in."         | true
+  admin    | "admin."      | false
+  zinc     | "zinc."       | false
+  pin      | "pin."        | false
+}
+
+type Form = plain | capital | wide | wide_capital
+
+// Writes each character in its own form.
+fn Word.in_forms(self, forms: [Form]) -> Text {
+  List
+    .filled_by(@spelling.size, at => {
+      small = @spelling[at..at + 1]
+      cased: Text = if forms[at] is :capital | :wide_capital { small.upper_ascii() } else { small }
+      if forms[at] is :wide | :wide_capital { in_full_width(cased) } else { cased }
+    })
+    .join("")
+}
+
+test "on one line, a sentence goes on after an abbreviation before what can't start one" (
+  is_japanese: Bool,
+  word: Word,
+  forms: [Form; 6],
+) {
+  splitter = Splitter.new(if is_japanese { japanese_rules() } else { english_rules() })
+  written = word.in_forms(forms)
+  has_mark = is_japanese or written.ends_with(".")
+  signs: List<Text> = ["×", "× ", "/ ", "\u{2013} "]
+  particles = "のはがをにとでもへや".char_list().map(char => "{char}")
+  for next in signs + particles + ["/", "\u{2013}", "- ", "か", "次"] {
+    goes_on = word.is_abbreviation and (signs.has(next) or (is_japanese and particles.has(next)))
+    for start in ["Use 5 ", "Use 5", "値は"] {
+      expect splitter.split("{start}{written} {next}A").breaks.is_empty()
+        == (goes_on or not has_mark)
+      expect splitter.split("{start}{written} <br/> {next}A").breaks.size == 1
+    }
+  }
+}
+
 table AddressPart | spelling: Str {
   folder          | "/a"
   query           | "?1=2"
