@@ -103,6 +103,8 @@ note's content, as a paragraph of its own.
 - An abbreviation such as `e.g.` never ends a sentence, even where its author meant it to.
 - One such as `p.`, `max.` or `ERR.` doesn't end a sentence before a number, in ASCII or full width.
   Before a cross reference, a variable or code, `p.`, `No.` and `ERR.` still don't, but `max.` does.
+- A sentence goes on before `×` or a particle even if its abbreviation is straight after a digit, as
+  in `5in. × 3in.`
 - `1.` or `a.` at the start of a sentence or a line stays with it, even after an anchor, a picture or
   one bullet. So does `1.` after a colon, except in a ratio such as `100:1.` A single letter elsewhere
   ends a sentence, as in "Move axis X.", so a person's middle initial does too.

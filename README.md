@@ -151,9 +151,18 @@ bullet `•` or `・`. Any run of `i`, `v` and `x` is a Roman numeral, which cou
 and `max.` hold a line break before a value such as `2.5`, but not before `2.`, `2．`, `2)` or `(2)`.
 - A value that ends its sentence looks like a list number, so `Use max.<br/>|2.5. Then go.` is cut in
   the wrong place. On the same line it's the other way around: `1. Wait 5 min. 2. |Start.`
-- Other abbreviations still take the next line's number, as in `See p.<br/>2. |Start.`
+- Other abbreviations still take the next line's number, as in `See p.<br/>2. Start.`
 - A page's numeral looks like a step's, so `See p. |iv. Then go.` is cut in the wrong place.
 - Other bullets and numerals don't count, as in `- 1. |Stop.`, `ｉｉ．|配線` and `Ⅱ．|配線`.
+
+**Abbreviations that can end a sentence.** After `etc.`, `Inc.`, `Ltd.`, `Corp.`, `max.`, `min.`,
+`sec.` or `in.`, in any width or case, a sentence goes on before `×`, or a `/` or `–` with a space
+after it. In Japanese, it also goes on before any of `のはがをにとでもへや`. Neither applies across a
+line break. A number after one such as `min.` or `p.` may start with any of `-－−+＋±#φΦ`.
+- A new sentence that starts like that is joined on, so `Acme Inc. はじめに` and `Log in. × closes it.`
+  have no break.
+- Other signs, particles and abbreviations are still cut, as in `30 min. |/day`, `5 sec. |- 10 sec.`,
+  `10 kg max. |から` and `Acme Co. |の製品`.
 
 **Questions.** In Japanese, `？` or `！` is a symbol before `マーク`, `ボタン`, `アイコン` or `キー`, and
 `!=`, `!READY` and `?A` are operators. A run of marks that starts with a question mark straight after

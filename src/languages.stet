@@ -28,7 +28,7 @@ export fn japanese_rules() -> Rules {
     marks: marks("。｡．！？!?", needs_space: false) + marks(".", needs_space: true),
     abbreviations: english_abbreviations + japanese_abbreviations,
     exceptions: shared_exceptions(japanese_single_quotes) + japanese_exceptions,
-    same_line_exceptions: shared_same_line_exceptions,
+    same_line_exceptions: shared_same_line_exceptions + japanese_same_line_exceptions,
     brackets: shared_brackets,
     protected_items: shared_protected_items + japanese_protected_items,
     protected_elements,
@@ -67,6 +67,21 @@ fn quoted_marks(pair: BracketPair) -> Text {
 fn abbreviated(words: Str) -> Text {
   wide = words.char_list().map(char => "{in_full_width(char)}").join("")
   "\\b({words}|{wide})[.．]"
+}
+
+// Returns a pattern for any of the lower-case words and its period, with each character in any
+// width or case. The word may be straight after a number, as in "5in.".
+fn abbreviated_in_any_form(words: Str) -> Text {
+  parts = words.char_list().map(char => {
+    capital = char.upper_ascii()
+    if char == '|' {
+      "|"
+    } else {
+      "[{char}{capital}{in_full_width(char)}{in_full_width(capital)}]"
+    }
+  })
+
+  "(\\b|\\d)({parts.join("")})[.．]"
 }
 
 // Only letters are changed, so a pattern keeps its meaning.
@@ -153,7 +168,7 @@ const reference_words =
 const limit_words = `[Mm]ax|MAX|[Mm]in|MIN`
 
 // What a number may start with.
-const sign = `[-+±#φ]`
+const sign = "[-+±#φ－\u{2212}＋Φ]"
 
 // Any spaces, anchors, pictures or invisible Chars.
 const padding = `[\s` + "{placeholder}\u{200b}\u{feff}]*"
@@ -238,10 +253,18 @@ fn shared_exceptions(single_quotes: Str) -> List<Exception> {
   ]
 }
 
+// These often end a sentence, so it only goes on before what can't start one.
+const final_abbreviation = abbreviated_in_any_form("etc|inc|ltd|corp|max|min|sec|in")
+
 const shared_same_line_exceptions: List<Exception> = [
   // On the same line, what looks like a list number is a value, as in "Use max. 2."
   Exception { name: "abbreviation before a number", before: abbreviated(limit_words), after: `\d` },
   Exception { name: "bracket after an abbreviation", before: `\b(max|min)\.`, after: `\(` },
+  Exception {
+    name: "sign after an abbreviation",
+    before: final_abbreviation,
+    after: "×|[/\u{2013}]\\s",
+  },
 ]
 
 // What these close is often a whole sentence, while the other brackets mostly quote something.
@@ -308,6 +331,14 @@ const japanese_exceptions: List<Exception> = [
   },
   Exception { name: "symbol starts the sentence", before: `^[！？!?]+`, after: "" },
   Exception { name: "only marks follow", before: "", after: `[.！？!?]+\s*$` },
+]
+
+const japanese_same_line_exceptions: List<Exception> = [
+  Exception {
+    name: "particle after an abbreviation",
+    before: final_abbreviation,
+    after: "[のはがをにとでもへや]",
+  },
 ]
 
 // An address has brackets only in pairs, so it never takes the partner of one outside it. It can't

@@ -348,3 +348,22 @@ test "an English sentence goes on after an abbreviation, before a sign" {
     ),
   )
 }
+
+test "the guesses about steps and abbreviations have the limits that README.md gives" {
+  expect_breaks(
+    japanese_rules(),
+    each(
+      "- 1. |Stop.",
+      "ｉｉ．|配線",
+      "Ⅱ．|配線",
+      "Use max.<br/>|2.5. Then go.",
+      "See p.<br/>2. Start.",
+      "Acme Inc. はじめに",
+      "Log in. × closes it.",
+      "10 kg max. |から",
+      "30 min. |/day",
+      "5 sec. |- 10 sec.",
+      "Acme Co. |の製品",
+    ),
+  )
+}
