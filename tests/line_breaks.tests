@@ -219,3 +219,14 @@ test "an exception that holds a line break holds the mark before it too" {
   language.splits_at_line_breaks = false
   expect_breaks(language, "電源を切る。<br/>|※高温注意")
 }
+
+test "a heading or a bullet ends at its line break, with a sign or screen text in its brackets" {
+  expect_breaks(
+    japanese_rules(),
+    each(
+      "【ﾒﾓ】<br/>|モータの仕様<br/>|・負荷率[%]<br/>|・[<uicontrol>開始</uicontrol>]<br/>|・温度[℃]",
+      "[完了！]と出ます。",
+      "「完了」<br/>と出ます。",
+    ),
+  )
+}
