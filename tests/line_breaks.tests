@@ -2,7 +2,7 @@
 
 import /splitter { Split, Splitter }
 import /src/languages { english_rules, japanese_rules }
-import /src/rules { Exception, ProtectedItem, Rules }
+import /src/rules { BreakMark, Exception, ProtectedItem, Rules }
 import /src/segments
 
 const own_rules = Rules {
@@ -229,4 +229,53 @@ test "a heading or a bullet ends at its line break, with a sign or screen text i
       "「完了」<br/>と出ます。",
     ),
   )
+}
+
+// What may be just inside a closing bracket, and isn't a break mark.
+table Last    | spelling: Str {
+  narrow_kana | "ﾓ"
+  voiced      | "ﾄﾞ"
+  repeat      | "々"
+  greek       | "Ω"
+  percent     | "%"
+  degrees     | "℃"
+  rare_kanji  | "\u{20bb7}"
+  accented    | "e\u{301}"
+  space       | " "
+  picture     | "<img/>"
+  footnote    | "<sup>1</sup>"
+  screen_text | "<uicontrol>開始！</uicontrol>"
+  aside       | "（重要）"
+  quotation   | "『開始』"
+}
+
+test "a line in brackets ends as it would with a letter inside, unless a mark is there" (
+  last: Last,
+  char: Char,
+) {
+  language = japanese_rules()
+  splitter = Splitter.new(language)
+  has_role = language.marks.any(rule => rule.mark == char)
+    or language.brackets.any(pair => pair.open == char or pair.close == char)
+  for inside in [last.spelling, "{if has_role { '%' } else { char }}"] {
+    for (open, close) in [
+      ('【', '】'),
+      ('[', ']'),
+      ('［', ']'),
+      ('《', '》'),
+      ('「', '」'),
+      ('(', ')'),
+    ] {
+      for next in ["モータ", "はじめに", "・温度", "「停止」", "（注）", "電源"] {
+        expect splitter.split("{open}注{inside}{close}<br/>{next}").breaks.size
+          == splitter.split("{open}注A{close}<br/>{next}").breaks.size
+      }
+    }
+  }
+}
+
+test "a sentence goes on after a caller's own mark in those brackets" {
+  var language = japanese_rules()
+  language.marks.push(BreakMark { mark: '…', needs_space: false })
+  expect_breaks(language, "[処理中…]{each("と", "・")}[完了]が出ます。")
 }
