@@ -73,8 +73,8 @@ note's content, as a paragraph of its own.
   unit and not as a step.
 - A mark that's only held by its own parenthesis or protected item leaves the line break free, so
   `Fit it (see above.)<br/>Parts` is two segments.
-- In Japanese, a line that ends with a letter or a digit and a closing bracket goes on only if that
-  bracket is a quote or a parenthesis, and never before `・`. So `【注意】<br/>モータ` is two segments.
+- In Japanese, a line that ends with a closing bracket and no mark goes on only if that bracket is a
+  quote or a parenthesis, and never before `・`. So `【注意（重要）】<br/>モータ` is two segments.
 - A held line break is explained at its tag, unless the mark before it is held for the same reason.
 - Notes, comments and formatting don't count as text beside a line break, but a picture does. So
   `<fn>a</fn><br/>Go` is one segment, and `<img/><br/>Go` is two.

@@ -183,7 +183,7 @@ Either way, it also holds the mark that shares that sentence end.
   `Made in the U.S.<br/>Parts`, `1.<code>ls</code><br/>Go` and `Stop.<br/>then go` have no break.
 - In Japanese, a sentence goes on after a quotation, as in `「完了」<br/>と出ます。`, so it does in
   `「自動」<br/>「手動」` too. A heading such as `【注意】` does end, and so does `「開始」` before a `・`,
-  but only if a letter or a digit is just inside the bracket. So `【注意！】<br/>モータ` has no break.
+  unless a built-in break mark is just inside its brackets. So `【注意！】<br/>モータ` has no break.
 - `※1` after `。` still begins a note, so it's alone in `切ります。|※1<br/>|次です。`
 
 **Blocks.** These are `p`, `div`, `section`, `title`, `h1` to `h6`, `note`, `ul`, `ol`, `li`, `dl`,

@@ -288,29 +288,33 @@ fn closing_quote() -> Text {
   "{closing(:quotation)}(?<!{single})|((?<![\\d])|(‘|(?<![\\w]){single}){inside}){single}"
 }
 
-// A bracket that closes straight after a letter or a digit has no mark inside it, so only a line
-// break could end a sentence there.
-const not_after_letter = `(?<![0-9A-Za-z０-９Ａ-Ｚａ-ｚぁ-ゖァ-ヺー一-鿿])`
+// A mark, with any accents and closing brackets after it.
+const marked_end =
+  any_mark + `(\p{Grapheme_Extend}|` + set_of(shared_brackets.map(pair => pair.close)) + ")*"
+
+// What a sentence may go on with, after something that it quotes.
+const quotation_sequels =
+  `[とがをのにはもでやへか]|って|など|まで|より|だけ|しか[^しも]|なら|ほど|こそ|さえ|`
+    + `[くぐ]らい|ばかり|または|および|あるいは|又は|及び|\p{Katakana}|画面|表示|等|`
+    + "[/\u{ff0f}（({japanese_single_quotes}]|"
+    + set_of(
+      (shared_brackets + loose_brackets)
+        .filter(pair => pair.kind is :quotation)
+        .map(pair => pair.open)
+    )
 
 const japanese_exceptions: List<Exception> = [
   // Manuals mostly quote messages, as in 「完了しました。」と表示されます。 This leaves out a
   // heading such as 【注意】 before a line break.
   Exception {
     name: "sentence goes on after a quotation",
-    before: "{closing_quote()}|{not_after_letter}{closing(:aside)}",
-    after: `[とがをのにはもでやへか]|って|など|まで|より|だけ|しか[^しも]|なら|ほど|こそ|さえ|`
-      + `[くぐ]らい|ばかり|または|および|あるいは|又は|及び|\p{Katakana}|画面|表示|等|`
-      + "[/\u{ff0f}（({japanese_single_quotes}]|"
-      + set_of(
-        (shared_brackets + loose_brackets)
-          .filter(pair => pair.kind is :quotation)
-          .map(pair => pair.open)
-      ),
+    before: "{closing_quote()}|{marked_end}{closing(:aside)}",
+    after: quotation_sequels,
   },
   // A middle dot joins two messages, but after a line such as 「開始」 it's a bullet.
   Exception {
     name: "sentence goes on after a quotation",
-    before: "{not_after_letter}({closing(:quotation)}|{closing(:aside)})",
+    before: "{marked_end}({closing(:quotation)}|{closing(:aside)})",
     after: "[・･]",
   },
   Exception {
@@ -334,6 +338,12 @@ const japanese_exceptions: List<Exception> = [
 ]
 
 const japanese_same_line_exceptions: List<Exception> = [
+  // With no line break there must be a mark, which may be the caller's, and so not in `marked_end`.
+  Exception {
+    name: "sentence goes on after a quotation",
+    before: "{closing(:quotation)}|{closing(:aside)}",
+    after: "{quotation_sequels}|[・･]",
+  },
   Exception {
     name: "particle after an abbreviation",
     before: final_abbreviation,
