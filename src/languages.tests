@@ -367,3 +367,9 @@ test "the guesses about steps and abbreviations have the limits that README.md g
     ),
   )
 }
+
+test "a comma between two footnote marks hides no break" {
+  example = "Stop.<sup>1</sup>,<sup>2</sup> |Go."
+  expect_breaks(english_rules(), each(example, "Use bolts, etc.<sup>1</sup>, Type B."))
+  expect Splitter.new(english_rules()).split(example.replace("|", "")).breaks[0].offset == 4
+}
