@@ -19,7 +19,9 @@ table Note     | spelling: Str                  | is_sup: Bool {
 
 type Notes = List<Note> where it.size <= 3
 
-fn spelled(notes: [Note]) -> Text { notes.map(note => note.spelling).join("") }
+fn spelled(notes: [Note], has_commas: Bool = false) -> Text {
+  notes.map(note => note.spelling).join(if has_commas { "," } else { "" })
+}
 
 // Each ^ is a place for footnote marks, and each | is a break.
 table Sentence  | example: Str                         | is_japanese: Bool {
@@ -51,12 +53,12 @@ table Sentence  | example: Str                         | is_japanese: Bool {
 }
 
 // Fills the example's places with each list of notes in turn.
-fn Sentence.with_notes(self, notes: [Notes]) -> Text {
+fn Sentence.with_notes(self, notes: [Notes], has_commas: Bool) -> Text {
   var example = ""
   for index, part in @example.split('^').list() {
     if index > 0 and not notes.is_empty() {
       chosen = notes[(index - 1) % notes.size]
-      example.add(spelled(chosen.filter(note => note.is_sup or not @is_japanese)))
+      example.add(spelled(chosen.filter(note => note.is_sup or not @is_japanese), has_commas))
     }
 
     example.add(part)
@@ -76,11 +78,13 @@ fn explanations(found: Split) -> List<Text> {
 test "footnote marks stay whole and with their sentence, and change no break or reason" (
   is_japanese: Bool,
   drawn: List<(Sentence, List<Notes>)>,
+  has_commas: Bool,
 ) {
   splitter = Splitter.new(if is_japanese { japanese_rules() } else { english_rules() })
   sentences = drawn.filter(((sentence, _)) => is_japanese or not sentence.is_japanese)
-  noted = sentences.map(((sentence, notes)) => sentence.with_notes(notes) + "End. |").join("")
-  bare = sentences.map(((sentence, _)) => sentence.with_notes([]) + "End. |").join("")
+  noted =
+    sentences.map(((sentence, notes)) => sentence.with_notes(notes, has_commas) + "End. |").join("")
+  bare = sentences.map(((sentence, _)) => sentence.with_notes([], has_commas) + "End. |").join("")
   found = splitter.split(noted.replace("|", ""))
   expect shown(found) == noted.trim_suffix("|")
   expect explanations(found) == explanations(splitter.split(bare.replace("|", "")))
@@ -145,4 +149,30 @@ test "a break mark of the caller's is never part of a footnote mark" {
   var language = english_rules()
   language.marks.push(BreakMark { mark: '※', needs_space: false })
   expect_breaks(language, "Stop.※|1 Go.")
+}
+
+test "after 。 a comma stays just if the footnote marks on both sides of it would" {
+  splitter = Splitter.new(japanese_rules())
+  for first in Note.all {
+    for second in Note.all {
+      sentence = "切ります。{first.spelling},{second.spelling}"
+      expect (splitter.split("{sentence}次です。").segments[0].source == sentence)
+        == (first.is_sup and second.is_sup)
+      for rest in ["", " ", " ※3"] {
+        expect splitter.split(sentence + rest).segments[0].source == sentence
+      }
+    }
+  }
+}
+
+test "no other comma stays" {
+  notes = each("[1],", ",[1]", "[1],,[2]", "[1], [2]", "[1]，[2]", "[1]、[2]", "[1],2", "[1]),[2]")
+  expect_breaks(english_rules(), "Stop.{notes} Go.")
+  expect_breaks(japanese_rules(), each("切ります。|※1,", "切ります。|※1 ※2,※3"))
+}
+
+test "a comma that's a break mark of the caller's is only that" {
+  var language = english_rules()
+  language.marks.push(BreakMark { mark: ',', needs_space: false })
+  expect_breaks(language, "Stop.[1],|[2] Go.")
 }
