@@ -127,7 +127,7 @@ counts as `'`. A quotation stays whole however long it is.
 `※`, in either width. Those straight after a break mark stay with its sentence, before or after its
 closing brackets, and exceptions look past them. The break is explained at its break mark. After a
 mark that needs no space, such as `。`, only `sup` counts, unless the paragraph has only footnote
-marks and spaces left.
+marks and spaces left. An ASCII comma straight between two that stay does too.
 - A period still needs its space, so `Stop.[1]Go.` has no break.
 - `※1` after `。` is taken to begin a note, even in `切ります。|※1次に開けます。`
 - Any `sup` counts, even in `測ります。<sup>14</sup>|Cを使います。`
@@ -253,9 +253,10 @@ which is only tested, as the end of this section says.
   that's only tested. So is which brackets pair across widths.
 - **No break mark is overlooked.** Each one that has a sentence after it is explained, at itself or
   at a later mark in its run, and there's a break there unless a rule holds it back. A stretch has no
-  other breaks, except at line breaks. A run has only marks, closing brackets, footnote marks,
-  accents and pictures in it. Just where it stops is only tested, such as that `?!` stays together.
-  So is a mark that's only a later part of another character, as an accent is.
+  other breaks, except at line breaks. A run has only marks, closing brackets, accents, pictures,
+  footnote marks and commas between those last two in it. Just where it stops is only tested, such
+  as that `?!` stays together. So is a mark that's only a later part of another character, as an
+  accent is.
 - **No line break is overlooked.** With `splits_at_line_breaks` on, each one that has text on both
   sides gives one break, which it shares with any mark or other line breaks there. Or else a rule
   that holds it back is named. With the switch off, none makes a break or is explained. That the

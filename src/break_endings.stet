@@ -12,10 +12,14 @@ pub spec fn is_well_placed(candidate: Candidate, text: Reading) -> Bool {
 }
 
 // The Char can be part of an ending after its first mark. It's another mark, a closing bracket, an
-// accent, a picture or part of a footnote mark.
+// accent, a picture, part of a footnote mark or a comma between two of those.
 pub spec fn can_trail(text: Reading, at: Size, compiled: Compiled) -> Bool {
   char = text.chars.get(at) else return false
-  if compiled.keeps_footnote_marks and footnotes.is_in_number(text.chars, at) { return true }
+  if compiled.keeps_footnote_marks
+      and (footnotes.is_in_number(text.chars, at) or footnotes.is_joining_comma(text.chars, at)) {
+    return true
+  }
+
   not text.is_boundary(at) or char == placeholder or match compiled.roles.get(char) {
     some(:mark(_)) => true
     some(:bracket(pair)) => char == pair.close

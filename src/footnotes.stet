@@ -1,5 +1,5 @@
 // Finds the footnote marks that stay with the sentence before them. A footnote mark is a <sup>, or
-// digits that are in square brackets or follow * or ※.
+// digits that are in square brackets or follow * or ※. A comma between two that stay does too.
 
 import ./reading { Reading }
 import ./rules { BreakMark, Compiled }
@@ -47,14 +47,25 @@ spec fn are_read_from(chars: [Char], positions: [Size], text: Reading, compiled:
   }
 }
 
-// The Char is in a footnote mark, isn't a break mark, and doesn't follow a space.
+// The Char is in a footnote mark or joins two, isn't a break mark, and doesn't follow a space.
 spec fn can_stay(text: Reading, at: Size, compiled: Compiled) -> Bool {
   0 < at < text.chars.size
     and compiled.keeps_footnote_marks
-    and (text.chars[at] == placeholder or is_in_number(text.chars, at))
+    and (is_in_mark(text.chars, at) or is_joining_comma(text.chars, at))
     and compiled.roles.get(text.chars[at]) is not some(:mark(_))
     and not text.is_space(at - 1)
     and not text.is_space(at)
+}
+
+spec fn is_in_mark(chars: [Char], at: Size) -> Bool {
+  chars.get(at) == placeholder or is_in_number(chars, at)
+}
+
+pub spec fn is_joining_comma(chars: [Char], at: Size) -> Bool {
+  0 < at < chars.size - 1
+    and chars[at] == ','
+    and is_in_mark(chars, at - 1)
+    and is_in_mark(chars, at + 1)
 }
 
 // The Char is in a footnote mark that's text, such as [1] or *1.
@@ -87,13 +98,13 @@ pub fn leave_out(text: Reading, compiled: Compiled) -> Prose {
 
   // The last break mark, while only closing brackets and footnote marks have followed it.
   var rule: BreakMark? = none
-  last_marks = start_of_last_marks(text)
+  last_marks = start_of_last_marks(text, compiled)
   while at < text.chars.size {
     invariant positions.size == at + 1 and are_in_order(positions, chars.size)
     invariant are_read_from(chars, positions, text, compiled)
     invariant if rule is not none { 0 < at <= text.chars.size and not text.is_space(at - 1) }
 
-    if rule is some(mark) and end_of_staying(text, at, mark, last_marks, compiled) is some(end) {
+    if rule is some(mark) and end_with_comma(text, at, mark, last_marks, compiled) is some(end) {
       positions.grow_by(end - at, chars.size)
       at = end
     } else {
@@ -113,6 +124,34 @@ pub fn leave_out(text: Reading, compiled: Compiled) -> Prose {
   Prose { chars, positions }
 }
 
+// If a footnote mark that stays starts here, returns its end, or that of a comma that joins it to
+// another.
+fn end_with_comma(
+  text: Reading,
+  at: Size,
+  rule: BreakMark,
+  last_marks: Size,
+  compiled: Compiled,
+) -> Size? {
+  proved require 0 < at < text.chars.size and not text.is_space(at - 1)
+  claim if result is some(end) {
+    at < end and every inside in at..end { can_stay(text, inside, compiled) }
+  }
+
+  end = try end_of_staying(text, at, rule, last_marks, compiled)
+  is_joined = is_comma_before_mark(text, end, compiled)
+    and end_of_staying(text, end + 1, rule, last_marks, compiled) is not none
+  if is_joined { end + 1 } else { end }
+}
+
+// Whether it's a comma that isn't a break mark, and has a footnote mark straight after it.
+fn is_comma_before_mark(text: Reading, at: Size, compiled: Compiled) -> Bool {
+  at + 1 < text.chars.size
+    and text.chars[at] == ','
+    and compiled.roles.get(',') is not some(:mark(_))
+    and end_of_mark(text, at + 1) is not none
+}
+
 // If a footnote mark starts here, and stays with the break mark before it, returns its end.
 fn end_of_staying(
   text: Reading,
@@ -123,7 +162,9 @@ fn end_of_staying(
 ) -> Size? {
   proved require 0 < at < text.chars.size and not text.is_space(at - 1)
   claim if result is some(end) {
-    at < end and every inside in at..end { can_stay(text, inside, compiled) }
+    at < end and every inside in at..end {
+      can_stay(text, inside, compiled) and is_in_mark(text.chars, inside)
+    }
   }
 
   if not compiled.keeps_footnote_marks { return none }
@@ -140,13 +181,19 @@ fn end_of_staying(
   }
 }
 
-// Returns the first position that has only footnote marks and spaces from there on.
-fn start_of_last_marks(text: Reading) -> Size {
-  var start: Size = 0, at: Size = 0
+// Returns the first position that has only footnote marks and spaces from there on. Commas may join
+// the marks before the first of those spaces, since only those marks can stay.
+fn start_of_last_marks(text: Reading, compiled: Compiled) -> Size {
+  var start: Size = 0, after_space: Size = 0, at: Size = 0
   while at < text.chars.size {
-    end = end_of_mark(text, at)
-    if end is none and not text.is_space(at) { start = at + 1 }
-    at = end else at + 1
+    if end_of_mark(text, at) is some(end) {
+      is_joined = is_comma_before_mark(text, end, compiled)
+      if is_joined { start = max(start, after_space) }
+      at = if is_joined { end + 1 } else { end }
+    } else {
+      if text.is_space(at) { after_space = at + 1 } else { start = at + 1 }
+      at += 1
+    }
   }
 
   start
