@@ -2,7 +2,7 @@
 
 import ./brackets { Bracketed, Passage }
 import ./footnotes { Prose }
-import ./pattern { is_word_at }
+import ./pattern { Search, is_word_at }
 import ./reading { Reading }
 import ./rules {
   BracketPair, BreakMark, Compiled, CompiledAbbreviation, CompiledException, CompiledItem,
@@ -360,8 +360,9 @@ fn Survey.hold(self, candidate: Candidate, sentence_start: Size, compiled: Compi
   }
 
   line = @line_break_of(candidate, compiled)
+  var search = Search.new()
   for exception in compiled.exceptions {
-    if @is_excepted(candidate, line, sentence_start, exception) {
+    if @is_excepted(candidate, line, sentence_start, exception, edit search) {
       return :exception(exception.name)
     }
   }
@@ -428,6 +429,7 @@ fn Survey.is_excepted(
   line: Size?,
   sentence_start: Size,
   exception: CompiledException,
+  edit search: Search,
 ) -> Bool {
   proved require sentence_start
     <= candidate.mark
@@ -444,11 +446,18 @@ fn Survey.is_excepted(
   may_be_sequel = candidate.ender is :mark(rule)
     and not rule.needs_space
     and @prose.is_footnote(candidate.mark + 1)
-  (exception.after.matches_edge(@prose.between(candidate.next, @reading.chars.size))
-      or (may_be_sequel and exception.after.matches_edge(@reading.chars[candidate.mark + 1..])))
-    and (exception.before.matches_edge(@prose.between(sentence_start, candidate.mark + 1))
+  (exception.after.matches_edge(edit search, @prose.between(candidate.next, @reading.chars.size))
+      or (may_be_sequel
+        and exception.after.matches_edge(edit search, @reading.chars[candidate.mark + 1..])))
+    and (exception.before.matches_edge(
+      edit search,
+      @prose.between(sentence_start, candidate.mark + 1),
+    )
       or (candidate.end > candidate.mark + 1
-        and exception.before.matches_edge(@prose.between(sentence_start, candidate.end)))
+        and exception.before.matches_edge(
+          edit search,
+          @prose.between(sentence_start, candidate.end),
+        ))
       or (line is some(at)
-        and exception.before.matches_edge(@prose.between(sentence_start, at + 1))))
+        and exception.before.matches_edge(edit search, @prose.between(sentence_start, at + 1))))
 }

@@ -126,13 +126,14 @@ fn Builder.push(edit self, take step: Step) -> Size {
 }
 
 // Whether the text starts with a match of a forward pattern, or ends with one of a backward
-// pattern.
-pub fn Pattern.matches_edge(self, text: [Char]) -> Bool {
+// pattern. `search` is only its working memory, which a caller keeps to save allocating it again.
+pub fn Pattern.matches_edge(self, edit search: Search, text: [Char]) -> Bool {
   spec edge = @edge(text)
   claim result == @matches_at_edge(text)
 
   is_forward = @direction is :forward
-  var search = Search.new(self), at: Size = if is_forward { 0 } else { text.size }
+  var at: Size = if is_forward { 0 } else { text.size }
+  search.reset(self)
   search.begin(self, at)
   loop {
     invariant at <= text.size and search.is_fresh(self, at)
@@ -158,7 +159,8 @@ pub fn Pattern.cover(self, text: [Char]) -> List<Match> {
   require @direction is :forward
   claim every at in 0..text.size { is_in(result, at) == @covers(text, at) }
 
-  var search = Search.new(self), covered = List<Match>()
+  var search = Search.new(), covered = List<Match>()
+  search.reset(self)
   for at in 0..text.size + 1 {
     invariant at > text.size
       or (search.is_fresh(self, at)
@@ -211,18 +213,24 @@ pub fn Pattern.cover(self, text: [Char]) -> List<Match> {
 data Thread { step: Size, start: Size }
 
 // Threads stay in the order that they began, so where two reach one step, the longer is kept.
-type Search {
+pub type Search {
   // The threads that have just begun or read a Char.
   moving: List<Thread> = [],
   // The threads that are at a `read` step.
   waiting: List<Thread> = [],
   // For each step, the position at which it was last reached.
-  reached_at: List<Int>,
+  reached_at: List<Int> = [],
   branches: List<Size> = [],
 }
 
-fn Search.new(pattern: Pattern) -> Search {
-  Search { reached_at: List.filled(pattern.steps.size, -1) }
+pub fn Search.new() -> Search { Search {} }
+
+fn Search.reset(edit self, pattern: Pattern) {
+  @moving.clear()
+  @waiting.clear()
+  @branches.clear()
+  @reached_at.clear()
+  @reached_at.grow_to(pattern.steps.size, -1)
 }
 
 fn Search.begin(edit self, pattern: Pattern, at: Size) {

@@ -16,8 +16,9 @@ test "matches that overlap are all covered" {
 
 test "a backward pattern matches at the end" {
   pattern = compile(`\bNo\.`, :backward)
-  expect pattern.matches_edge("Part No.".char_list())
-  expect not pattern.matches_edge(each("PiaNo.", "No. 5", "").char_list())
+  var search = Search.new()
+  expect pattern.matches_edge(edit search, "Part No.".char_list())
+  expect not pattern.matches_edge(edit search, each("PiaNo.", "No. 5", "").char_list())
 }
 
 test "a pattern that would make a backtracking search hang is quick" {
@@ -144,8 +145,9 @@ test "a pattern agrees with the model" (model: Model, letters: [Letter; 6]) {
     text = letters[..size]
     chars = text.map(letter => letter.char())
     ends = List.filled_by(size + 1, start => model.ends(text, [start]))
-    expect forward.matches_edge(chars) == not ends[0].is_empty()
-    expect backward.matches_edge(chars) == ends.any(each => each.has(size))
+    var search = Search.new()
+    expect forward.matches_edge(edit search, chars) == not ends[0].is_empty()
+    expect backward.matches_edge(edit search, chars) == ends.any(each => each.has(size))
 
     cover = forward.cover(chars)
     for at in 0..size {
