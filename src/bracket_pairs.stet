@@ -107,6 +107,15 @@ pub proof fn pairs_are_partners(text: Bracketed, open: Size, close: Size) {
   decreases (close - open, 0)
 
   nested_brackets_leave_none_open(text, open + 1, close)
+  outer = text.openers_before(open)
+  if text.pair_at(open) is some(pair) {
+    prove text.pair_among(open, outer) == pair
+    prove text.closed_by(open, outer) is none
+    inner = outer + [Opener { key: key_of(pair, text.is_loose), at: open }]
+    prove text.openers_before(open + 1) == inner
+    prove text.pair_among(close, inner) == text.pair_at(close)
+    prove text.closed_by(close, inner) == outer.size
+  }
 }
 
 proof fn nested_brackets_leave_none_open(text: Bracketed, start: Size, end: Size) {

@@ -49,6 +49,8 @@ pub fn find_passages(
     is_straight = straightens and not nesting.is_open('‘')
     pair = pair_for(char, listed, is_loose and not nesting.is_open('“'), is_straight)
     key = key_of(pair, is_loose)
+    prove text.is_straight_among(nesting.openers) == is_straight
+    prove text.pair_among(at, nesting.openers) == pair
     if can_close(chars, at, pair, roles, is_straight) and nesting.close(key) is some(open) {
       prove text.opener_of(at) == open and text.openers_before(at + 1) == nesting.openers
       spec before = passages
@@ -77,7 +79,7 @@ fn pair_for(
   can_curly_open: Bool,
   is_straight: Bool,
 ) -> BracketPair {
-  if is_straight and listed.open == '‘' and char == '’' {
+  if is_straight and listed.open == '‘' and listed.close == '’' and char == '’' {
     return BracketPair { ..listed, open: '\'', close: '\'' }
   }
 
