@@ -59,6 +59,13 @@ fn long_runs_take_linear_time() {
         "※1 ",
         "[1",
         "no. <x/> ",
+        "'あ",
+        "’？’印",
+        "〝あ。〞と",
+        "• ii.<br/>",
+        "in. × ",
+        "ｅｔｃ．の",
+        "※1,",
     ] {
         assert_segments(run, run.repeat(COUNT), 1);
     }
@@ -78,6 +85,8 @@ fn long_sentence_ends_take_linear_time() {
     assert_segments("last footnotes", ending("あ。", "※1", ""), 1);
     assert_segments("notes", ending("あ。", "※1", "い。"), 2);
     assert_segments("sups", ending("あ。", "<sup>1</sup>」", "い。"), 2);
+    assert_segments("commas", ending("Go.", "[1],", "[2] Go."), 2);
+    assert_segments("numeral", ending("Go. ", "i", ". Go."), 2);
     assert_segments("digits", ending("Go.[", "1", "] Go."), 2);
     assert_segments("question", ending("か", "？", "ボタン"), 2);
 }
@@ -122,6 +131,9 @@ fn many_line_breaks_take_linear_time() {
         ("1.<br/>", 1),
         ("、<x/><br/>", 1),
         ("「あ」<br/>", 1),
+        ("・[%]<br/>", COUNT),
+        ("と'1'<br/>", 1),
+        ("2.5 max.<br/>", 1),
     ] {
         assert_segments(run, run.repeat(COUNT), count);
     }
