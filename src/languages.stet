@@ -203,11 +203,12 @@ fn shared_exceptions(single_quotes: Str) -> List<Exception> {
       before: abbreviated(reference_words + `|rev|[Dd]ia|[Tt]yp`),
       after: sign + `?\d`,
     },
-    // This leaves out a list number, such as "2." or "2)".
+    // This leaves out a list number, such as "2." or "2)". With nothing after it, "2.5." is a
+    // value.
     Exception {
       name: "abbreviation before a number",
       before: abbreviated(limit_words),
-      after: sign + `\d|\d+([.．]\d+)*([^\d.．)）]|$)`,
+      after: sign + `\d|\d+([.．]\d+)*([^\d.．)）]|$)|\d+[.．]\d+[.．]\s*$`,
     },
     // Its number is a cross reference, a variable or a piece of code.
     Exception {

@@ -110,7 +110,9 @@ test "before any list number, a line ends at min. or max. as it does at another 
 test "min. and max. hold a line break before any value" {
   splitter = Splitter.new(each(english_rules(), japanese_rules()))
   for limit in limits {
-    for value in ["2", "25 mm.", "2.5", "12.55 mm.", "２．５ｍｍ", "1,000 N", "-2.", "±1)"] {
+    for value in [
+      "2", "25 mm.", "2.5", "2.5.", "12.55 mm.", "２．５ｍｍ", "1,000 N", "-2.", "±1)",
+    ] {
       expect splitter.split("It is {limit}<br/>{value}").breaks.is_empty()
     }
   }
