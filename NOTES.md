@@ -1,7 +1,13 @@
 # Notes
 
 ## Open questions
-None.
+These were decided here. The owner may want them otherwise.
+
+- **Are `2)`, `(2)` and `2.1.` list numbers after `min.` or `max.` and a line break?** Here they are,
+  as `2.` is. But `2.5.` with nothing after it is a value, and a capital such as `(V)` is a unit.
+- **With the switch for line breaks off, does a sentence go on across one before `×` or a particle?**
+  Here it does, since a line break is then only a space (rule 13). So `Acme Inc.<br/>はじめに` is then
+  one segment.
 
 ## Rules that must always hold
 A block's tags divide a paragraph into stretches. Rules 3 to 9 are about each stretch, and each
@@ -69,8 +75,6 @@ note's content, as a paragraph of its own.
 - A mark and the line breaks after it are one sentence end. An abbreviation or an exception that
   matches at the mark holds both, even past a closing bracket, a footnote mark or a picture. So does
   an exception that matches at the line break. A same-line exception holds neither.
-- After `min.` or `max.`, a line that starts with a capital in parentheses, such as `(V)`, is read as a
-  unit and not as a step.
 - A mark that's only held by its own parenthesis or protected item leaves the line break free, so
   `Fit it (see above.)<br/>Parts` is two segments.
 - In Japanese, a line that ends with a closing bracket and no mark goes on only if that bracket is a
@@ -105,9 +109,9 @@ note's content, as a paragraph of its own.
   Before a cross reference, a variable or code, `p.`, `No.` and `ERR.` still don't, but `max.` does.
 - A sentence goes on before `×` or a particle even if its abbreviation is straight after a digit, as
   in `5in. × 3in.`
-- `1.` or `a.` at the start of a sentence or a line stays with it, even after an anchor, a picture or
-  one bullet. So does `1.` after a colon, except in a ratio such as `100:1.` A single letter elsewhere
-  ends a sentence, as in "Move axis X.", so a person's middle initial does too.
+- `1.` or `a.` at the start of a sentence or a line stays with it, even after an anchor, a picture
+  or one bullet. So does `1.` after a colon, except in a ratio such as `100:1.` A single letter
+  elsewhere ends a sentence, as in "Move axis X.", so a person's middle initial does too.
 - An exception looks past a closing bracket, so `He said "No." J1 is locked.` is one segment.
 
 **Brackets**

@@ -146,9 +146,10 @@ spaces.
   spoil its title's match. But `Quantity: 1. Fit it.` is read as a list, and has no break.
 - The error codes are a guess at `E-1042.3` and `ERR. 204`. Add your own as protected items.
 
-**Steps.** A list number such as `2.`, `2.1.`, `b.`, `b)` or `(b)` stays with its step, even after the
-bullet `•` or `・`. Any run of `i`, `v` and `x` is a Roman numeral, which counts as `b` does. `min.`
-and `max.` hold a line break before a value such as `2.5`, but not before `2.`, `2．`, `2)` or `(2)`.
+**Steps.** A list number such as `2.`, `2.1.`, `b.`, `b)` or `(b)` stays with its step, even after
+the bullet `•` or `・`. Any run of `i`, `v` and `x` is a Roman numeral, which counts as `b` does.
+`min.` and `max.` hold a line break before a value such as `2.5`, but not before `2.`, `2．`, `2)` or
+`(2)`.
 - A value before another sentence looks like a list number, so `Use max.<br/>|2.5. Then go.` is cut
   in the wrong place. On the same line it's the other way around: `1. Wait 5 min. 2. |Start.`
 - Other abbreviations still take the next line's number, as in `See p.<br/>2. Start.`
@@ -250,7 +251,7 @@ which is only tested, as the end of this section says.
 - **No break falls between two brackets that are properly nested,** whatever stray ones are around
   them, nor between any others that were paired. A bracket in a protected item doesn't count.
   Whether a straight quote, `’` or `”` opens, closes, or is an apostrophe or an inch sign, is a guess
-  that's only tested. So is which brackets pair across widths.
+  that's only tested. So is which brackets pair across widths, and that a lone `’` counts as `'`.
 - **No break mark is overlooked.** Each one that has a sentence after it is explained, at itself or
   at a later mark in its run, and there's a break there unless a rule holds it back. A stretch has no
   other breaks, except at line breaks. A run has only marks, closing brackets, accents, pictures,
@@ -294,7 +295,7 @@ that indexes are in range are checked on every call. A bug there would reach Rus
 ## What's only tested
 - Patterns are compared with a slow model, on generated patterns and texts.
 - Breaks and explanations are compared with a plain splitter, on generated paragraphs with generated
-  protected items, abbreviations and exceptions, and with line breaks switched on or off.
+  protected items, abbreviations and both kinds of exception, and with line breaks switched on or off.
 - Generated paragraphs check, with the built-in rules and each kind of bracket, that no character,
   tag, protected item, exception or quotation is cut, that all text keeps its formatting, and that
   the rules' order doesn't matter.
@@ -304,7 +305,12 @@ that indexes are in range are checked on every call. A bug there would reach Rus
 - Generated words check when a sentence goes on after `No.`, and generated runs of marks when a
   question ends.
 - Generated brackets check that their widths change no break, and that a lone `”` pairs as `"` does.
-- Generated footnote marks check that they stay whole, and change no break or explanation.
+- Generated quotes check that their spelling changes no break, even where they're stray.
+- Generated lists check that each step keeps its own number, even after `min.` or `max.`
+- Generated widths and cases check when a sentence goes on after an abbreviation such as `etc.`
+- Generated headings check that any character but a mark ends a line in brackets as a letter does.
+- Generated footnote marks, with commas or without, check that they stay whole, and change no break
+  or explanation.
 - Generated blocks and notes check that text splits in one as it does alone, that a note changes no
   break or explanation and goes with the right sentence, that segments are balanced, and that each
   character is seen once however the tags are paired.
