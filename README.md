@@ -148,8 +148,9 @@ spaces.
 
 **Steps.** A list number such as `2.`, `2.1.`, `b.`, `b)` or `(b)` stays with its step, even after
 the bullet `•` or `・`. Any run of `i`, `v` and `x` is a Roman numeral, which counts as `b` does.
-`min.` and `max.` hold a line break before a value such as `2.5`, but not before `2.`, `2．`, `2)` or
-`(2)`.
+`min.` and `max.` hold a line break before a value such as `2.5` or a unit such as `(V)`, but not
+before a list number such as `2.`, `2．`, `2.1.`, `2)` or `(2)`. With nothing after it, `2.5.` is a
+value.
 - A value before another sentence looks like a list number, so `Use max.<br/>|2.5. Then go.` is cut
   in the wrong place. On the same line it's the other way around: `1. Wait 5 min. 2. |Start.`
 - Other abbreviations still take the next line's number, as in `See p.<br/>2. Start.`
