@@ -1,4 +1,5 @@
 import ./src/rules { BracketPair, BreakMark, Exception, ProtectedItem }
+import ./tests/helpers { explained, split, texts }
 
 const sample_rules = Rules {
   marks: [BreakMark { mark: '.', needs_space: true }, BreakMark { mark: '。', needs_space: false }],
@@ -10,14 +11,8 @@ const sample_rules = Rules {
   line_break_elements: ["br"],
 }
 
-fn texts(paragraph: Str) -> List<Text> {
-  split = Splitter.new(sample_rules).split(paragraph)
-  expect segments.join(split.segments) == paragraph
-  split.segments.map(segment => segment.text())
-}
-
 test "formatting that spans sentences is closed and reopened" {
-  expect texts(`<a href="a. b">One. <b>Two。三。</b></a>`) == [
+  expect texts(split(sample_rules, `<a href="a. b">One. <b>Two。三。</b></a>`)) == [
     `<a href="a. b">One.</a>`,
     `<a href="a. b"><b>Two。</b></a>`,
     `<a href="a. b"><b>三。</b></a>`,
@@ -25,40 +20,42 @@ test "formatting that spans sentences is closed and reopened" {
 }
 
 test "a sentence is the same segment wherever it stands" {
-  expect texts("\u{3000}A.  A.\r\nA.<br/>A. <br>") == ["A.", "A.", "A.", "A."]
-  expect texts("<b>A. A.</b> <b>A.</b>") == ["<b>A.</b>", "<b>A.</b>", "<b>A.</b>"]
+  expect texts(split(sample_rules, "\u{3000}A.  A.\r\nA.<br/>A. <br>")) == ["A.", "A.", "A.", "A."]
+  expect texts(split(sample_rules, "<b>A. A.</b> <b>A.</b>"))
+    == ["<b>A.</b>", "<b>A.</b>", "<b>A.</b>"]
 }
 
 test "a space stays in a segment rather than leave empty formatting in another" {
-  expect texts("<b>A. </b> B.<i> C. </i> ") == ["<b>A. </b>", "B.", "<i> C. </i>"]
+  expect texts(split(sample_rules, "<b>A. </b> B.<i> C. </i> "))
+    == ["<b>A. </b>", "B.", "<i> C. </i>"]
 }
 
 test "a paragraph with no sentence is one segment" {
-  expect texts(each("", " \n")) == [""]
-  expect texts("<!-- A. B -->") == ["<!-- A. B -->"]
+  expect texts(split(sample_rules, each("", " \n"))) == [""]
+  expect texts(split(sample_rules, "<!-- A. B -->")) == ["<!-- A. B -->"]
 }
 
 test "a protected element isn't split" {
-  expect texts("Run <code>a. b。c</code>. Done.") == ["Run <code>a. b。c</code>.", "Done."]
+  expect texts(split(sample_rules, "Run <code>a. b。c</code>. Done."))
+    == ["Run <code>a. b。c</code>.", "Done."]
 }
 
 test "a tag with no partner is neither closed nor reopened" {
-  expect texts("<b>A<u>. B.</i> C.</b>") == ["<b>A<u>.</b>", "<b>B.</i></b>", "<b>C.</b>"]
+  expect texts(split(sample_rules, "<b>A<u>. B.</i> C.</b>"))
+    == ["<b>A<u>.</b>", "<b>B.</i></b>", "<b>C.</b>"]
 }
 
 test "each break and each held mark is explained" {
-  split = Splitter.new(sample_rules).split("Fig. 1.5 E. 2. 「あ。い。」と「う。」え。お")
-  expect split.breaks.map(each => "{each.offset} {each}") == [
-    `13 break: "." is a break mark, and a space follows`,
-    `42 break: "。" at the end of 「…」 is a break mark`,
-    `51 break: "。" is a break mark`,
-  ]
-  expect split.held.map(each => "{each.offset} {each}") == [
-    `3 no break: "." is in the abbreviation "Fig."`,
-    `6 no break: "." has no ordinary space after it`,
-    `10 no break: "." is in the protected item "error code"`,
-    `21 no break: "。" is inside 「…」`,
-    `27 no break: "。" meets the exception "particle"`,
+  found = split(sample_rules, "Fig. 1.5 E. 2. 「あ。い。」と「う。」え。お")
+  expect explained(found) == [
+    (13, `break: "." is a break mark, and a space follows`),
+    (42, `break: "。" at the end of 「…」 is a break mark`),
+    (51, `break: "。" is a break mark`),
+    (3, `no break: "." is in the abbreviation "Fig."`),
+    (6, `no break: "." has no ordinary space after it`),
+    (10, `no break: "." is in the protected item "error code"`),
+    (21, `no break: "。" is inside 「…」`),
+    (27, `no break: "。" meets the exception "particle"`),
   ]
 }
 
@@ -83,8 +80,7 @@ test "a character stays whole, whichever of its parts a caller makes a break mar
   for mark in parts {
     splitter = Splitter.new(Rules { marks: [BreakMark { mark, needs_space: false }] })
     for spelling in spellings {
-      expect splitter.split("x{spelling}y").segments.map(part => part.text())
-        == ["x{spelling}", "y"]
+      expect texts(splitter.split("x{spelling}y")) == ["x{spelling}", "y"]
     }
   }
 }
@@ -107,16 +103,16 @@ test "the spaces around a paragraph are set aside, even if a protected item matc
 }
 
 test "a line break's name is matched whatever its case" {
-  splitter = Splitter.new(Rules { ..sample_rules, line_break_elements: ["Lb"] })
-  expect splitter.split("A.<lB/>B.").segments.map(part => part.text()) == ["A.", "B."]
+  language = Rules { ..sample_rules, line_break_elements: ["Lb"] }
+  expect texts(split(language, "A.<lB/>B.")) == ["A.", "B."]
 }
 
 test "a link whose unquoted address ends in a slash is closed and reopened" {
-  expect texts("<a href=/docs/>One. Two.</a>")
+  expect texts(split(sample_rules, "<a href=/docs/>One. Two.</a>"))
     == ["<a href=/docs/>One.</a>", "<a href=/docs/>Two.</a>"]
 }
 
 test "an element with a full-width underscore in its name is closed and reopened" {
-  expect texts("<注意＿１>一。二。</注意＿１>")
+  expect texts(split(sample_rules, "<注意＿１>一。二。</注意＿１>"))
     == ["<注意＿１>一。</注意＿１>", "<注意＿１>二。</注意＿１>"]
 }

@@ -1,10 +1,5 @@
 import /splitter { Splitter }
-
-// Each | in the example is where a segment should end. It isn't part of the paragraph.
-fn expect_breaks(language: Rules, example: Str) {
-  split = Splitter.new(language).split(example.replace("|", ""))
-  expect split.segments.map(each => each.source + each.space_after).join("|") == example
-}
+import /tests/helpers { expect_breaks, split, texts }
 
 test "English sentences are split" {
   expect_breaks(
@@ -36,10 +31,9 @@ test "English abbreviations and numbers don't end a sentence" {
 }
 
 test "a part number stays with its No." {
-  split = Splitter.new(english_rules()).split("Order Part No. A05B-1234 from us. It ships in May.")
-  expect split.segments.map(each => each.text())
-    == ["Order Part No. A05B-1234 from us.", "It ships in May."]
-  expect split.held.map(each => (each.offset, each.reason))
+  found = split(english_rules(), "Order Part No. A05B-1234 from us. It ships in May.")
+  expect texts(found) == ["Order Part No. A05B-1234 from us.", "It ships in May."]
+  expect found.held.map(each => (each.offset, each.reason))
     == [(13, :exception("part or serial number"))]
 
   expect_breaks(
@@ -219,13 +213,13 @@ test "a quotation may open with a closing curly quote, but an inch sign opens no
 test "a footnote mark stays with its Japanese sentence" {
   example = "<b>切ります。</b><sup>※1</sup>|「完了。」<sup>※2</sup>と出ます。|<code>run</code>を実行します。※3"
   expect_breaks(japanese_rules(), each(example, "切ります。|※1 カバーは別売です。"))
-  expect Splitter.new(japanese_rules()).split(example.replace("|", "")).breaks[0].offset == 15
+  expect split(japanese_rules(), example.replace("|", "")).breaks[0].offset == 15
 }
 
 test "a footnote mark hides no English break" {
   example = `Stop.[1][2] |Wait 5 min.*3 before opening. |"Go.<sup>4</sup>" |Lock it.`
   expect_breaks(english_rules(), example)
-  expect Splitter.new(english_rules()).split(example.replace("|", "")).breaks[0].offset == 4
+  expect split(english_rules(), example.replace("|", "")).breaks[0].offset == 4
 }
 
 test "No. stays with a number that's markup" {
@@ -371,5 +365,5 @@ test "the guesses about steps and abbreviations have the limits that README.md g
 test "a comma between two footnote marks hides no break" {
   example = "Stop.<sup>1</sup>,<sup>2</sup> |Go."
   expect_breaks(english_rules(), each(example, "Use bolts, etc.<sup>1</sup>, Type B."))
-  expect Splitter.new(english_rules()).split(example.replace("|", "")).breaks[0].offset == 4
+  expect split(english_rules(), example.replace("|", "")).breaks[0].offset == 4
 }

@@ -9,10 +9,12 @@ fn cut_at_bars(paragraph: Str) -> List<Segment> {
   cut(Markup.new(paragraph), Elements {}, spans, [])
 }
 
-fn texts(paragraph: Str) -> List<Text> { cut_at_bars(paragraph).map(segment => segment.text()) }
+fn texts_between_bars(paragraph: Str) -> List<Text> {
+  cut_at_bars(paragraph).map(segment => segment.text())
+}
 
 test "formatting is closed from the inside out, and reopened with its attributes" {
-  expect texts(`a<Link to="x">b<i>c|d|e</i>f|g</Link>`) == [
+  expect texts_between_bars(`a<Link to="x">b<i>c|d|e</i>f|g</Link>`) == [
     `a<Link to="x">b<i>c</i></Link>`,
     `<Link to="x"><i>d</i></Link>`,
     `<Link to="x"><i>e</i>f</Link>`,
@@ -21,7 +23,7 @@ test "formatting is closed from the inside out, and reopened with its attributes
 }
 
 test "nothing is added where no formatting spans the cut" {
-  expect texts("<b>あ</b>|<i>い</i>") == ["<b>あ</b>", "<i>い</i>"]
+  expect texts_between_bars("<b>あ</b>|<i>い</i>") == ["<b>あ</b>", "<i>い</i>"]
 }
 
 test "joining leaves out the added tags and keeps the space between segments" {

@@ -1,29 +1,22 @@
 // A block's tags divide a paragraph into stretches, and lie between its segments.
 
-import /splitter { Split, Splitter }
+import /splitter { Splitter }
 import /src/languages { english_rules, japanese_rules }
 import /src/rules { Rules }
-import /src/segments
-
-fn split(paragraph: Str, language: Rules = english_rules()) -> Split {
-  found = Splitter.new(language).split(paragraph)
-  expect segments.join(found.segments) == paragraph
-  found
-}
-
-fn texts(found: Split) -> List<Text> { found.segments.map(segment => segment.text()) }
+import ./helpers { explained, split, texts }
 
 test "a list's items are segments, and a break between them is explained at its first tag" {
   found = split(
-    "<p>Check these:<ul> <li>Cable</li> <li><b>Fuse F1. Replace it.</b></li> </ul>Then go.</p>"
+    english_rules(),
+    "<p>Check these:<ul> <li>Cable</li> <li><b>Fuse F1. Replace it.</b></li> </ul>Then go.</p>",
   )
   expect texts(found)
     == ["Check these:", "Cable", "<b>Fuse F1.</b>", "<b>Replace it.</b>", "Then go."]
-  expect found.breaks.map(each => "{each.offset} {each}") == [
-    `15 break: "ul" is a block`,
-    `29 break: "li" is a block`,
-    `49 break: "." is a break mark, and a space follows`,
-    `66 break: "li" is a block`,
+  expect explained(found) == [
+    (15, `break: "ul" is a block`),
+    (29, `break: "li" is a block`),
+    (49, `break: "." is a break mark, and a space follows`),
+    (66, `break: "li" is a block`),
   ]
   expect found.held == []
 }
@@ -31,26 +24,29 @@ test "a list's items are segments, and a break between them is explained at its 
 test "no exception, protected item or pair of brackets reaches across a block's tag" {
   row = "<row><entry>ERR.</entry><entry>204</entry><entry/><entry>軸（左</entry>"
     + "<entry>2．止めます。外します）</entry></row>"
-  expect texts(split(row, japanese_rules()))
+  expect texts(split(japanese_rules(), row))
     == ["ERR.", "204", "軸（左", "2．止めます。", "外します）"]
-  expect texts(split("Stop.<p/> then go.")) == ["Stop.", "then go."]
+  expect texts(split(english_rules(), "Stop.<p/> then go.")) == ["Stop.", "then go."]
 }
 
 test "formatting around a block is reopened in each segment, and a stray block tag divides too" {
-  found = split(`<i>Parts<UL><li>Arm<li><img src="a.png"><li> </UL></i>`)
+  found = split(english_rules(), `<i>Parts<UL><li>Arm<li><img src="a.png"><li> </UL></i>`)
   expect texts(found) == ["<i>Parts</i>", "<i>Arm</i>", `<i><img src="a.png"></i>`]
   expect found.breaks.map(each => each.cause) == [:block("ul"), :block("li")]
-  expect texts(split("<b><p><i>Go. Stop.</i></p>C</li>D</b>"))
+  expect texts(split(english_rules(), "<b><p><i>Go. Stop.</i></p>C</li>D</b>"))
     == ["<b><i>Go.</i></b>", "<b><i>Stop.</i></b>", "<b>C</b>", "<b>D</b>"]
 }
 
 test "if blocks leave only blank stretches, there's one empty segment" {
-  found = split(each("<p> <!-- none --> </p>", "<p/>", "<b><p><i> </i><br/></p></b>", "</i></p>"))
+  found = split(
+    english_rules(),
+    each("<p> <!-- none --> </p>", "<p/>", "<b><p><i> </i><br/></p></b>", "</i></p>"),
+  )
   expect texts(found) == [""] and found.breaks == []
 }
 
 test "formatting stays in a stretch that has text, even if it only wraps a block" {
-  expect texts(split("Go.<b><p>Stop.</p></b>Wait."))
+  expect texts(split(english_rules(), "Go.<b><p>Stop.</p></b>Wait."))
     == ["Go.<b></b>", "<b>Stop.</b>", "<b></b>Wait."]
 }
 
@@ -67,13 +63,14 @@ test "each built-in block divides a paragraph in both languages" {
 test "an element that isn't listed as a block is formatting" {
   language =
     each(Rules { ..english_rules(), block_elements: [] }, Rules { marks: english_rules().marks })
-  expect texts(split("<li>Stop. Go.</li>", language)) == ["<li>Stop.</li>", "<li>Go.</li>"]
+  expect texts(split(language, "<li>Stop. Go.</li>")) == ["<li>Stop.</li>", "<li>Go.</li>"]
 }
 
 test "a protected element, and anything in it, is never a block" {
-  expect texts(split("Type <code><p>a</p></code> now.")) == ["Type <code><p>a</p></code> now."]
+  expect texts(split(english_rules(), "Type <code><p>a</p></code> now."))
+    == ["Type <code><p>a</p></code> now."]
 
   var language = english_rules()
   language.protected_elements.push("LI")
-  expect texts(split("A<li>B. <p>C</p></li>D<li>E", language)) == ["A<li>B. <p>C</p></li>D<li>E"]
+  expect texts(split(language, "A<li>B. <p>C</p></li>D<li>E")) == ["A<li>B. <p>C</p></li>D<li>E"]
 }

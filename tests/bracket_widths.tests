@@ -3,11 +3,7 @@
 import /splitter { Splitter }
 import /src/languages { english_rules, japanese_rules }
 import /src/rules { Rules }
-
-// Returns the position of each break's mark, in Chars, so that widths don't move it.
-fn break_positions(splitter: Splitter, paragraph: Str) -> List<Int> {
-  splitter.split(paragraph).breaks.map(each => paragraph[..each.offset].char_count())
-}
+import ./helpers { break_positions, split }
 
 table Glyph    | narrow: Str | wide: Str {
   open_round   | "("         | "（"
@@ -57,9 +53,9 @@ test "a mark that's alone in brackets of mixed width is a symbol" {
 }
 
 test "an explanation shows the brackets as they're written" {
-  split = Splitter.new(japanese_rules()).split("（別売です。後述です。)次へ。")
-  expect split.held.map(each => "{each}") == [`no break: "。" is inside （…)`]
-  expect split.breaks.map(each => "{each}") == [`break: "。" at the end of （…) is a break mark`]
+  found = split(japanese_rules(), "（別売です。後述です。)次へ。")
+  expect found.held.map(each => "{each}") == [`no break: "。" is inside （…)`]
+  expect found.breaks.map(each => "{each}") == [`break: "。" at the end of （…) is a break mark`]
 }
 
 test "a stray 1) closes a bracket of either width" {

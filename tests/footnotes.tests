@@ -1,8 +1,9 @@
 // A footnote mark after a break mark goes with that sentence, and changes nothing else.
 
-import /splitter { Split, Splitter }
+import /splitter { Splitter }
 import /src/languages { english_rules, japanese_rules }
 import /src/rules { BreakMark, Rules }
+import ./helpers { expect_breaks, explained, split }
 
 table Note     | spelling: Str                  | is_sup: Bool {
   sup          | "<sup>※1</sup>"                | true
@@ -67,12 +68,9 @@ fn Sentence.with_notes(self, notes: [Notes], has_commas: Bool) -> Text {
   example
 }
 
-fn shown(found: Split) -> Text {
-  found.segments.map(each => each.source + each.space_after).join("|")
-}
-
-fn explanations(found: Split) -> List<Text> {
-  found.breaks.map(each => "{each}") + found.held.map(each => "{each}")
+// Footnote marks move the offsets, so this leaves those out.
+fn reasons(rules: Rules, example: Str) -> List<Text> {
+  explained(split(rules, example.replace("|", ""))).map(((_, why)) => why)
 }
 
 test "footnote marks stay whole and with their sentence, and change no break or reason" (
@@ -80,14 +78,13 @@ test "footnote marks stay whole and with their sentence, and change no break or 
   drawn: List<(Sentence, List<Notes>)>,
   has_commas: Bool,
 ) {
-  splitter = Splitter.new(if is_japanese { japanese_rules() } else { english_rules() })
+  rules = if is_japanese { japanese_rules() } else { english_rules() }
   sentences = drawn.filter(((sentence, _)) => is_japanese or not sentence.is_japanese)
   noted =
     sentences.map(((sentence, notes)) => sentence.with_notes(notes, has_commas) + "End. |").join("")
   bare = sentences.map(((sentence, _)) => sentence.with_notes([], has_commas) + "End. |").join("")
-  found = splitter.split(noted.replace("|", ""))
-  expect shown(found) == noted.trim_suffix("|")
-  expect explanations(found) == explanations(splitter.split(bare.replace("|", "")))
+  expect_breaks(rules, noted.trim_suffix("|"))
+  expect reasons(rules, noted) == reasons(rules, bare)
 }
 
 test "after 。 only a sup stays, unless the paragraph has nothing else left" (notes: Notes) {
@@ -103,11 +100,6 @@ test "after 。 only a sup stays, unless the paragraph has nothing else left" (n
       expect splitter.split(sentence + spelled(notes) + spaces).segments.size == 1
     }
   }
-}
-
-// Each | in the example is where a segment should end.
-fn expect_breaks(language: Rules, example: Str) {
-  expect shown(Splitter.new(language).split(example.replace("|", ""))) == example
 }
 
 test "nothing else is a footnote mark" {

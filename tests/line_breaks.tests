@@ -1,9 +1,9 @@
 // A line break ends a sentence as a mark does, if the rules say so.
 
-import /splitter { Split, Splitter }
+import /splitter { Splitter }
 import /src/languages { english_rules, japanese_rules }
 import /src/rules { BreakMark, Exception, ProtectedItem, Rules }
-import /src/segments
+import ./helpers { expect_breaks, explained, split, texts }
 
 const own_rules = Rules {
   marks: english_rules().marks,
@@ -18,36 +18,17 @@ const own_rules = Rules {
   splits_at_line_breaks: true,
 }
 
-fn split(paragraph: Str, language: Rules = english_rules()) -> Split {
-  found = Splitter.new(language).split(paragraph)
-  expect segments.join(found.segments) == paragraph
-  found
-}
-
-fn texts(found: Split) -> List<Text> { found.segments.map(segment => segment.text()) }
-
-fn explained(found: Split) -> List<Text> {
-  found.breaks.map(each => "{each.offset} {each}") + found.held.map(each => "{each.offset} {each}")
-}
-
-// Each | in the example is where a segment should start.
-fn expect_breaks(language: Rules, example: Str) {
-  found = split(example.replace("|", ""), language)
-  expect found.segments.map(part => part.space_before + part.source + part.space_after).join("|")
-    == example
-}
-
 test "a caller's own rules only split at a line break if they say so" {
   off = Rules { line_break_elements: ["br"] }
-  found = split("Caution<br/>Hot", off)
+  found = split(off, "Caution<br/>Hot")
   expect texts(found) == ["Caution<br/>Hot"] and explained(found) == []
   expect_breaks(Rules { ..off, splits_at_line_breaks: true }, "Caution<br/>|Hot")
 }
 
 test "a line break is explained at its tag, however that's written" {
-  found = split("Caution " + each("<br/>", "<BR>", `<br id="a"></br>`) + " <br/>Hot", own_rules)
+  found = split(own_rules, "Caution " + each("<br/>", "<BR>", `<br id="a"></br>`) + " <br/>Hot")
   expect texts(found) == ["Caution", "Hot"]
-  expect explained(found) == [`8 break: "br" is a line break`]
+  expect explained(found) == [(8, `break: "br" is a line break`)]
 }
 
 test "a new line, and an element with something in it, is no line break" {
@@ -55,14 +36,14 @@ test "a new line, and an element with something in it, is no line break" {
 }
 
 test "what holds a mark back holds a line break, and is explained" {
-  found = split("RX <br/>7 (a<br/>b) 9 a.m<br/>5<br/><br/>mm,<br/>end", own_rules)
+  found = split(own_rules, "RX <br/>7 (a<br/>b) 9 a.m<br/>5<br/><br/>mm,<br/>end")
   expect explained(found) == [
-    `3 no break: the line break is in the protected item "model"`,
-    `12 no break: the line break is inside (…)`,
-    `23 no break: "." has no ordinary space after it`,
-    `25 no break: the line break is after the abbreviation "a.m"`,
-    `31 no break: the line break meets the exception "unit"`,
-    `44 no break: the line break meets the exception "comma"`,
+    (3, `no break: the line break is in the protected item "model"`),
+    (12, `no break: the line break is inside (…)`),
+    (23, `no break: "." has no ordinary space after it`),
+    (25, `no break: the line break is after the abbreviation "a.m"`),
+    (31, `no break: the line break meets the exception "unit"`),
+    (44, `no break: the line break meets the exception "comma"`),
   ]
 }
 
@@ -71,77 +52,79 @@ test "a protected item or a pair of brackets holds no line break that's only bes
 }
 
 test "a mark that ends the sentence there explains the one break" {
-  found = split("Stop." + each("<br/>", " <br/> <br/>", "<img/><br/>") + "Go", own_rules)
-  expect explained(found) == [`4 break: "." is a break mark, and a space follows`]
+  found = split(own_rules, "Stop." + each("<br/>", " <br/> <br/>", "<img/><br/>") + "Go")
+  expect explained(found) == [(4, `break: "." is a break mark, and a space follows`)]
 }
 
 test "a line break ends the sentence after a mark that belongs to an aside or a protected item" {
-  expect explained(split("Fit it (see above.) <br/>Go?<br/>Parts", own_rules)) == [
-    `20 break: "br" is a line break`,
-    `28 break: "br" is a line break`,
-    `17 no break: "." is inside (…)`,
-    `27 no break: "?" is in the protected item "model"`,
+  expect explained(split(own_rules, "Fit it (see above.) <br/>Go?<br/>Parts")) == [
+    (20, `break: "br" is a line break`),
+    (28, `break: "br" is a line break`),
+    (17, `no break: "." is inside (…)`),
+    (27, `no break: "?" is in the protected item "model"`),
   ]
 }
 
 test "a line break after a held mark is only explained if it has another reason" {
-  expect explained(split("(A.<br/>B) c (no 5.)<br/>d (at 9 a.m.)<br/>E", Rules {
+  rules = Rules {
     ..own_rules,
     abbreviations: ["a.m."],
     exceptions: [Exception { name: "digit", before: `\d\.`, after: "d" }],
-  }))
-    == [
-      `2 no break: "." is inside (…)`,
-      `18 no break: "." is inside (…)`,
-      `20 no break: the line break meets the exception "digit"`,
-      `34 no break: "." has no ordinary space after it`,
-      `36 no break: "." is inside (…)`,
-      `38 no break: the line break is after the abbreviation "a.m."`,
-    ]
+  }
+
+  expect explained(split(rules, "(A.<br/>B) c (no 5.)<br/>d (at 9 a.m.)<br/>E")) == [
+    (2, `no break: "." is inside (…)`),
+    (18, `no break: "." is inside (…)`),
+    (20, `no break: the line break meets the exception "digit"`),
+    (34, `no break: "." has no ordinary space after it`),
+    (36, `no break: "." is inside (…)`),
+    (38, `no break: the line break is after the abbreviation "a.m."`),
+  ]
 }
 
 test "a heading with no mark is a segment of its own" {
-  found = split("注意<br/>モータに触れないでください。", japanese_rules())
+  found = split(japanese_rules(), "注意<br/>モータに触れないでください。")
   expect texts(found) == ["注意", "モータに触れないでください。"]
   expect found.breaks.map(each => (each.offset, each.cause)) == [(6, :line_break("br"))]
 }
 
 test "formatting is closed and reopened on each line" {
-  found = split("<b>Check these:<br/>• Cable<BR>• Fuse</b>")
+  found = split(english_rules(), "<b>Check these:<br/>• Cable<BR>• Fuse</b>")
   expect texts(found) == ["<b>Check these:</b>", "<b>• Cable</b>", "<b>• Fuse</b>"]
-  expect explained(found) == [`15 break: "br" is a line break`, `29 break: "br" is a line break`]
+  expect explained(found)
+    == [(15, `break: "br" is a line break`), (29, `break: "br" is a line break`)]
 }
 
 test "a list's numbers stay with their lines" {
-  found = split("Stop the arm.<br/>Parts<br/>1. Cable<br/>2. Fuse")
+  found = split(english_rules(), "Stop the arm.<br/>Parts<br/>1. Cable<br/>2. Fuse")
   expect texts(found) == ["Stop the arm.", "Parts", "1. Cable", "2. Fuse"]
-  expect found.breaks.map(each => "{each.offset} {each}") == [
-    `12 break: "." is a break mark, and a space follows`,
-    `23 break: "br" is a line break`,
-    `36 break: "br" is a line break`,
+  expect explained(found)[..found.breaks.size] == [
+    (12, `break: "." is a break mark, and a space follows`),
+    (23, `break: "br" is a line break`),
+    (36, `break: "br" is a line break`),
   ]
 }
 
 test "several line breaks make one break, and those at an end make none" {
-  found = split("<br/>Caution <br/> <br/>Hot surface<br/>")
+  found = split(english_rules(), "<br/>Caution <br/> <br/>Hot surface<br/>")
   expect found.segments.map(part => [part.space_before, part.text(), part.space_after])
     == [["<br/>", "Caution", " <br/> <br/>"], ["", "Hot surface", "<br/>"]]
-  expect explained(found) == [`13 break: "br" is a line break`]
+  expect explained(found) == [(13, `break: "br" is a line break`)]
 }
 
 test "a table's cell and its note are each split at their own line breaks" {
   paragraph = "<td>過熱<fn>80度以上<br/>10秒間</fn><br/>ファン停止<br/></td><td>清掃</td>"
-  found = split(paragraph, japanese_rules())
+  found = split(japanese_rules(), paragraph)
   expect texts(found) == ["過熱<fn></fn>", "ファン停止", "清掃"]
-  expect explained(found) == [`43 break: "br" is a line break`, `68 break: "td" is a block`]
+  expect explained(found) == [(43, `break: "br" is a line break`), (68, `break: "td" is a block`)]
 
   note = found.segments[0].notes[0].content
   expect texts(note) == ["80度以上", "10秒間"]
-  expect explained(note) == [`25 break: "br" is a line break`]
+  expect explained(note) == [(25, `break: "br" is a line break`)]
 }
 
 test "a line break that only shortens a line ends it too, but a wrap doesn't" {
-  expect texts(split("Turn off the power before<br/>opening the cover."))
+  expect texts(split(english_rules(), "Turn off the power before<br/>opening the cover."))
     == ["Turn off the power before", "opening the cover."]
   expect_breaks(english_rules(), "Turn off the power before\n    opening the cover.")
 }
@@ -149,13 +132,13 @@ test "a line break that only shortens a line ends it too, but a wrap doesn't" {
 test "a caller can list another line break, or turn the switch off" {
   var language = english_rules()
   language.line_break_elements.push("lb")
-  found = split("Caution<lb/>Hot surface", language)
+  found = split(language, "Caution<lb/>Hot surface")
   expect texts(found) == ["Caution", "Hot surface"]
-  expect explained(found) == [`7 break: "lb" is a line break`]
-  expect split("A<LB/><br/>B", language).breaks.map(each => each.cause) == [:line_break("lb")]
+  expect explained(found) == [(7, `break: "lb" is a line break`)]
+  expect split(language, "A<LB/><br/>B").breaks.map(each => each.cause) == [:line_break("lb")]
 
   language.splits_at_line_breaks = false
-  expect texts(split("Caution<lb/>Hot surface", language)) == ["Caution<lb/>Hot surface"]
+  expect texts(split(language, "Caution<lb/>Hot surface")) == ["Caution<lb/>Hot surface"]
 }
 
 test "only a picture counts as text beside a line break, and no other markup" {
@@ -211,7 +194,7 @@ test "a sentence still goes on after a mark inside those brackets, whatever stay
 test "an exception that holds a line break holds the mark before it too" {
   var language = japanese_rules()
   language.exceptions.push(Exception { name: "remark", before: `\n`, after: "※" })
-  found = split("電源を切る。<br/>※高温注意<br/>次へ", language)
+  found = split(language, "電源を切る。<br/>※高温注意<br/>次へ")
   expect texts(found) == ["電源を切る。<br/>※高温注意", "次へ"]
   expect found.held.map(each => (each.offset, each.reason)) == [(15, :exception("remark"))]
   expect_breaks(language, "電源を切る。|※高温注意")

@@ -1,8 +1,8 @@
 // Writes tags with drawn names and attributes, in XML and in HTML. The claim that segments are
 // balanced covers only the tags that are recognized, so this tests that they are.
 
-import /splitter { Splitter }
 import /src/languages { japanese_rules }
+import ./helpers { split, texts }
 
 table Initial  | char: Char {
   small        | 'a'
@@ -77,15 +77,11 @@ fn Element.head(self) -> Text {
   "<" + @name() + @attributes.map(each => each.spelling()).join("")
 }
 
-fn texts(paragraph: Str) -> List<Text> {
-  Splitter.new(japanese_rules()).split(paragraph).segments.map(segment => segment.text())
-}
-
 test "an element is closed and reopened, however its tags are written" (element: Element) {
   (opening, closing) = ("{element.head()}>", "</{element.name()}>")
 
   // HTML's <br> and <img> have no partner, so the claim on balance leaves this paragraph out.
-  expect texts("{opening}一。<br>二<img src=a/>。{closing}")
+  expect texts(split(japanese_rules(), "{opening}一。<br>二<img src=a/>。{closing}"))
     == ["{opening}一。{closing}", "{opening}二<img src=a/>。{closing}"]
 }
 
@@ -93,6 +89,6 @@ test "an empty element never takes the closing tag of one around it" (element: E
   (opening, closing) = ("<{element.name()}>", "</{element.name()}>")
   has_bare_end = element.attributes.last() is some(last) and last.quoting is :bare
   empty = element.head() + (if has_bare_end { gap.spelling } else { "" }) + "/>"
-  expect texts("{opening}一{empty}。二。{closing}")
+  expect texts(split(japanese_rules(), "{opening}一{empty}。二。{closing}"))
     == ["{opening}一{empty}。{closing}", "{opening}二。{closing}"]
 }

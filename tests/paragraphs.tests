@@ -1,11 +1,12 @@
 // Tries the rules in NOTES.md on generated paragraphs. What should hold is noted as each paragraph
 // is written, so the checks use none of the library's own parsers.
 
-import /splitter { Split, Splitter }
+import /splitter { Splitter }
 import /src/languages
 import /src/rules { Rules }
 import /src/segments
 import /src/tags
+import ./helpers { split, texts }
 
 // No cut may fall inside a piece that's whole.
 table Piece       | spelling: Str                | is_whole: Bool {
@@ -113,12 +114,9 @@ fn draft(steps: [Step]) -> Draft {
   written
 }
 
-fn splitter_for(language: Language) -> Splitter {
-  rules = if language is :english { languages.english_rules() } else { languages.japanese_rules() }
-  Splitter.new(rules)
+fn rules_for(language: Language) -> Rules {
+  if language is :english { languages.english_rules() } else { languages.japanese_rules() }
 }
-
-fn split(language: Language, paragraph: Str) -> Split { splitter_for(language).split(paragraph) }
 
 // Returns each Char that isn't in a Format's tag, with the formats that it's in. Returns none if
 // the tags aren't balanced.
@@ -144,7 +142,7 @@ test "each segment is balanced, and all its text keeps its formatting" (
   steps: List<Step>,
 ) {
   paragraph = draft(steps).text
-  parts = split(language, paragraph).segments
+  parts = split(rules_for(language), paragraph).segments
   expect parts.all(each => formatted(each.text()) is not none)
 
   // The space between segments is outside their added tags, so it's left out of the comparison.
@@ -165,7 +163,7 @@ test "no character, tag, protected item, exception or quotation is cut" (
   steps: List<Step>,
 ) {
   written = draft(steps)
-  for part in split(language, written.text).segments {
+  for part in split(rules_for(language), written.text).segments {
     for cut in [part.start, part.start + part.source.size] {
       expect not written.whole.any(((start, end)) => start < cut < end)
     }
@@ -174,12 +172,12 @@ test "no character, tag, protected item, exception or quotation is cut" (
 
 test "each kind of bracket keeps its sentences together, inside any other kind" {
   language = each(Language.all)
-  splitter = splitter_for(language)
+  splitter = Splitter.new(rules_for(language))
   for outer in Bracket.all {
     for inner in Bracket.all {
       passage = "{outer.opening}A. B{inner.opening}C. D{inner.closing}E. F{outer.closing}"
-      texts = splitter.split("Go. See{passage}now. End.").segments.map(part => part.text())
-      expect texts == ["Go.", "See{passage}now.", "End."]
+      expect texts(splitter.split("Go. See{passage}now. End."))
+        == ["Go.", "See{passage}now.", "End."]
     }
   }
 }
@@ -196,7 +194,7 @@ test "the order of the rules doesn't change the segments" (steps: List<Step>) {
   })
 
   paragraph = draft(steps).text
-  expect reversed.split(paragraph).segments == split(:japanese, paragraph).segments
+  expect reversed.split(paragraph).segments == split(rules_for(:japanese), paragraph).segments
 }
 
 // Whether it has only spaces, line breaks, comments and formatting.
@@ -218,7 +216,7 @@ test "each break is explained by a mark in the segment that it ends, or by the l
   steps: List<Step>,
 ) {
   paragraph = draft(steps).text
-  found = split(language, paragraph)
+  found = split(rules_for(language), paragraph)
   expect found.breaks.size == found.segments.size - 1
   for index, reason in found.breaks {
     (part, next) = (found.segments[index], found.segments[index + 1])
@@ -248,7 +246,7 @@ test "sentences come back one by one, wherever formatting starts and stops" (
   }
 
   if is_bold { paragraph.add("</b>") }
-  parts = split(:japanese, paragraph).segments
+  parts = split(rules_for(:japanese), paragraph).segments
   expect parts.size == max(sentences.size, 1)
   for index, (piece, _) in sentences {
     expect parts[index].source.contains("「{piece.spelling}」です。")
@@ -267,7 +265,7 @@ test "a damaged paragraph still loses nothing" (
   }
 
   paragraph = chars.map(char => "{char}").join("")
-  expect segments.join(split(language, paragraph).segments) == paragraph
+  expect segments.join(split(rules_for(language), paragraph).segments) == paragraph
 }
 
 table Scrap              | spelling: Str {
@@ -293,6 +291,6 @@ fn is_paired(text: Str) -> Bool {
 test "an added tag never merges with a scrap of markup beside it" (scraps: List<Scrap>) {
   paragraph = `<b><i t="-->">` + scraps.map(scrap => scrap.spelling).join("") + "</i></b>"
   if is_paired(paragraph) {
-    expect split(:japanese, paragraph).segments.all(part => is_paired(part.text()))
+    expect split(rules_for(:japanese), paragraph).segments.all(part => is_paired(part.text()))
   }
 }

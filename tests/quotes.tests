@@ -2,11 +2,7 @@
 
 import /splitter { Splitter }
 import /src/languages { english_rules, japanese_rules }
-
-// Returns the position of each break, in Chars, so that widths don't move it.
-fn break_positions(splitter: Splitter, paragraph: Str) -> List<Int> {
-  splitter.split(paragraph).segments[1..].map(each => paragraph[..each.start].char_count())
-}
+import ./helpers { segment_starts, texts }
 
 table Quote    | opens: Str   | closes: Str        | is_english: Bool {
   double       | "\"\u{ff02}" | "\"\u{ff02}"       | true
@@ -34,7 +30,7 @@ test "a quotation stays whole and in its sentence, in any spelling of its two qu
         "{open}E101{close}<br/>と出ます。",
       ]
       sentences = if is_japanese { english + japanese } else { english }
-      expect splitter.split(sentences.join(" ")).segments.map(each => each.text()) == sentences
+      expect texts(splitter.split(sentences.join(" "))) == sentences
     }
   }
 }
@@ -42,8 +38,8 @@ test "a quotation stays whole and in its sentence, in any spelling of its two qu
 test "a sentence goes on at a lower-case word after any straight quote" {
   quote = each("\"\u{ff02}'＇’".char_list())
   paragraph = "Use bolts, etc. {quote}as is{quote} here."
-  expect break_positions(Splitter.new(japanese_rules()), paragraph).is_empty()
-  expect break_positions(Splitter.new(english_rules()), paragraph).is_empty() == (quote != '’')
+  expect segment_starts(Splitter.new(japanese_rules()), paragraph).is_empty()
+  expect segment_starts(Splitter.new(english_rules()), paragraph).is_empty() == (quote != '’')
 }
 
 // A quote, or what may stand beside one and so decide how it's read.
@@ -72,11 +68,11 @@ test "no spelling of a quote changes a break, even where it's stray or an apostr
   drawn: List<(Glyph, Bool)>,
 ) {
   splitter = Splitter.new(if is_japanese { japanese_rules() } else { english_rules() })
-  expected = break_positions(splitter, drawn.map(((glyph, _)) => glyph.plain).join(""))
+  expected = segment_starts(splitter, drawn.map(((glyph, _)) => glyph.plain).join(""))
   mixed =
     drawn.map(((glyph, is_plain)) => if is_plain { glyph.plain } else { glyph.other }).join("")
-  expect break_positions(splitter, mixed) == expected
+  expect segment_starts(splitter, mixed) == expected
   if is_japanese {
-    expect break_positions(splitter, mixed.replace("＇", "’")) == expected
+    expect segment_starts(splitter, mixed.replace("＇", "’")) == expected
   }
 }

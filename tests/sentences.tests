@@ -3,13 +3,12 @@
 import /splitter { Splitter }
 import /src/languages { english_rules, japanese_rules }
 import /src/rules { BracketPair, Rules }
-
-fn texts(language: Rules, paragraph: Str) -> List<Text> {
-  Splitter.new(language).split(paragraph).segments.map(segment => segment.text())
-}
+import ./helpers { split, texts }
 
 fn expect_sentences(language: Rules, sentences: [Text], gap: Str) {
-  if not sentences.is_empty() { expect texts(language, sentences.join(gap)) == sentences }
+  if not sentences.is_empty() {
+    expect texts(split(language, sentences.join(gap))) == sentences
+  }
 }
 
 // How a Japanese sentence may begin.
@@ -58,7 +57,7 @@ test "no run of question and exclamation marks is cut, whatever follows it" (
 ) {
   sentence = "動く{first.char}" + rest.map(tone => "{tone.char}").join("")
   for next in ["", "電源", "LED", "ボタン", "=", "を"] {
-    expect texts(japanese_rules(), sentence + next)[0].starts_with(sentence)
+    expect texts(split(japanese_rules(), sentence + next))[0].starts_with(sentence)
   }
 }
 
@@ -98,7 +97,7 @@ test "a run is a symbol or an operator, unless it starts with a question mark af
 
 test "marks at the end of a paragraph aren't a segment of their own" {
   paragraph = "見ます。" + each("。", "！", "!?", "...", ".")
-  expect texts(japanese_rules(), paragraph) == [paragraph]
+  expect texts(split(japanese_rules(), paragraph)) == [paragraph]
 }
 
 fn is_parenthesis(pair: BracketPair) -> Bool { pair.open is '(' | '（' | '{' | '\u{ff5b}' }
@@ -172,8 +171,7 @@ test "a mark that's quoted by itself ends no sentence" {
     for rule in language.marks {
       for start in ["", "The "] {
         paragraph = "{start}{pair.open}{rule.mark}{pair.close} LED is on. Stop."
-        expect splitter.split(paragraph).segments.map(each => each.text())
-          == [paragraph.trim_suffix(" Stop."), "Stop."]
+        expect texts(splitter.split(paragraph)) == [paragraph.trim_suffix(" Stop."), "Stop."]
       }
     }
   }

@@ -1,9 +1,8 @@
 // Each step of a list is one segment, with its own number.
 
-import /splitter { Split, Splitter }
+import /splitter { Splitter }
 import /src/languages { english_rules, japanese_rules }
-
-fn texts(found: Split) -> List<Text> { found.segments.map(segment => segment.text()) }
+import ./helpers { expect_breaks, split, texts }
 
 test "a Roman numeral stays with its own step" {
   splitter = Splitter.new(english_rules())
@@ -15,7 +14,7 @@ test "a Roman numeral stays with its own step" {
 }
 
 test "a number after a bullet stays with its step" {
-  expect texts(Splitter.new(english_rules()).split("• 1. Stop.")) == ["• 1. Stop."]
+  expect texts(split(english_rules(), "• 1. Stop.")) == ["• 1. Stop."]
 }
 
 table Number | spelling: Str {
@@ -63,28 +62,30 @@ test "each step has its own number, however that's written" (is_japanese: Bool, 
     == steps.map(step => "{step.label()} Stop it.")
 }
 
-// Each | in the example is where a segment should end.
-fn expect_breaks(example: Str) {
-  found = Splitter.new(each(english_rules(), japanese_rules())).split(example.replace("|", ""))
-  expect found.segments.map(part => part.source + part.space_after).join("|") == example
-}
-
 test "a list can begin with a bullet after a colon, but not in mid-sentence" {
-  expect_breaks(each("Do this: • 1. Stop.", "手順：・１．止めます。", "Use A・1. |Stop."))
+  expect_breaks(
+    each(english_rules(), japanese_rules()),
+    each("Do this: • 1. Stop.", "手順：・１．止めます。", "Use A・1. |Stop."),
+  )
 }
 
 test "a word that only looks like a Roman numeral is still in lower case" {
   word = each("via.", "it)", "six.", "xiv bolts", "vi,", "ii", "xx.cfg", "(vii or more)")
-  expect_breaks("Use nuts, etc. {word}")
+  expect_breaks(each(english_rules(), japanese_rules()), "Use nuts, etc. {word}")
 }
 
 test "a Roman numeral that isn't a step's is taken for one, as a letter is" {
-  expect_breaks("See p. |{each("b", "iv")}. Then go.")
+  expect_breaks(each(english_rules(), japanese_rules()), "See p. |{each("b", "iv")}. Then go.")
 }
 
 test "min. holds a line break before a value, but not before the next step" {
   expect_breaks(
-    each("• 1. Wait 5 min.<br/>|2. Open the door.", "The gap is max.<br/>2.5 mm.", "See p.<br/>12.")
+    each(english_rules(), japanese_rules()),
+    each(
+      "• 1. Wait 5 min.<br/>|2. Open the door.",
+      "The gap is max.<br/>2.5 mm.",
+      "See p.<br/>12.",
+    ),
   )
 }
 
@@ -119,12 +120,16 @@ test "min. and max. hold a line break before any value" {
 }
 
 test "min. and max. still hold a list number on their own line, and an aside on the next" {
-  expect_breaks(each("Use max. 2. |Go.", "Wait 5 min. (2) Go.", "Wait 5 min. 2. |Go."))
-  expect_breaks("Use 3 in. max.<br/>({each("76 mm", "7.6cm", "mm", "mA", "V", "See 2", "-2")})")
+  rules = each(english_rules(), japanese_rules())
+  expect_breaks(rules, each("Use max. 2. |Go.", "Wait 5 min. (2) Go.", "Wait 5 min. 2. |Go."))
+  expect_breaks(
+    rules,
+    "Use 3 in. max.<br/>({each("76 mm", "7.6cm", "mm", "mA", "V", "See 2", "-2")})",
+  )
 }
 
 test "with the switch off, min. holds a list number after a line break, as after any space" {
   var language = english_rules()
   language.splits_at_line_breaks = false
-  expect Splitter.new(language).split("Use max.<br/>2. Go.").breaks.is_empty()
+  expect split(language, "Use max.<br/>2. Go.").breaks.is_empty()
 }

@@ -5,6 +5,7 @@ import /splitter { Split, Splitter }
 import /src/languages { english_rules, japanese_rules }
 import /src/rules { Rules }
 import /src/segments { Segment }
+import ./helpers { explained, split }
 
 // Each is one character, or markup that's read as one or as nothing.
 table Piece  | spelling: Str                 | is_space: Bool {
@@ -39,13 +40,6 @@ type Language = english | japanese
 
 fn rules_for(language: Language) -> Rules {
   if language is :english { english_rules() } else { japanese_rules() }
-}
-
-fn split(language: Language, paragraph: Str) -> Split {
-  found = Splitter.new(rules_for(language)).split(paragraph)
-  expect segments.join(found.segments) == paragraph
-  expect found.breaks.size == found.segments.size - 1
-  found
 }
 
 // Returns text with balanced tags.
@@ -87,11 +81,6 @@ fn described(found: Split, start: Int, end: Int, around: (Str, Str) = ("", "")) 
   lines + held.map(each => "{each.offset - start} {each}")
 }
 
-fn explained(found: Split) -> List<(Int, Text)> {
-  found.breaks.map(each => (Int(each.offset), "{each}"))
-    + found.held.map(each => (Int(each.offset), "{each}"))
-}
-
 // The letter keeps the text from being blank.
 fn with_letter(first: [Step], last: [Step]) -> Text {
   written(first + [Step.write(:capital)] + last)
@@ -105,9 +94,9 @@ test "text gives the same segments and reasons in a block as it does alone" (
 ) {
   text = with_letter(steps.0, steps.1)
   lead = written(before) + "<u><ul><p>"
-  found = split(language, "{lead}{text}</p></ul></u>{written(after)}")
+  found = split(rules_for(language), "{lead}{text}</p></ul></u>{written(after)}")
   expect described(found, lead.size, lead.size + text.size)
-    == described(split(language, text), 0, text.size, ("<u>", "</u>"))
+    == described(split(rules_for(language), text), 0, text.size, ("<u>", "</u>"))
 }
 
 test "text gives the same segments and reasons in a note, where its own notes are blocks" (
@@ -122,7 +111,8 @@ test "text gives the same segments and reasons in a note, where its own notes ar
   alone = Splitter.new(rules).split(text.replace("indexterm", "indexitem"))
 
   lead = "<u>" + before.map(piece => piece.spelling).join("") + "<fn>"
-  [note] = split(language, "{lead}{text}</fn>E</u>").segments.flat_map(part => part.notes)
+  [note] = split(rules_for(language), "{lead}{text}</fn>E</u>").segments
+      .flat_map(part => part.notes)
     else panic("there's one note")
   expect described(note.content, lead.size, lead.size + text.size + 1)
     == described(alone, 0, text.size + 1).map(line => line.replace("indexitem", "indexterm"))
@@ -152,10 +142,10 @@ test "a note changes no break or reason, and goes with the earlier text unless a
     noted.add(piece.spelling)
   }
 
-  found = split(language, noted)
+  found = split(rules_for(language), noted)
   expect explained(found)
       .map(((offset, why)) => (offsets.get(offset) else panic("a piece starts there"), why))
-    == explained(split(language, plain))
+    == explained(split(rules_for(language), plain))
 
   // After a space, it's with the next thing that isn't one.
   var given = 0
@@ -214,7 +204,7 @@ test "each character is in just one segment, however the tags are paired" (
     })
   }
 
-  seen = all_texts(split(language, paragraph)).join("|")
+  seen = all_texts(split(rules_for(language), paragraph)).join("|")
   for letter in letters { expect seen.count(letter) == 1 }
   for piece in [Piece.full_stop, :period, :entity, :picture, :footnote, :code] {
     expect seen.count(piece.spelling) == paragraph.count(piece.spelling)
@@ -238,7 +228,7 @@ fn is_balanced(text: Str) -> Bool {
 }
 
 test "each segment is balanced, in a block or a note too" (language: Language, steps: List<Step>) {
-  expect all_texts(split(language, written(steps))).all(text => is_balanced(text))
+  expect all_texts(split(rules_for(language), written(steps))).all(text => is_balanced(text))
 }
 
 // Has a line break after each step that says so.
@@ -273,7 +263,7 @@ fn count_blank(found: Split) -> Int {
 
 test "a line break never adds a blank segment" (language: Language, steps: List<(Step, Bool)>) {
   paragraph = with_line_breaks(steps)
-  expect count_blank(split(language, paragraph))
+  expect count_blank(split(rules_for(language), paragraph))
     == count_blank(without_switch(language).split(paragraph))
 }
 
@@ -282,7 +272,7 @@ test "the switch changes nothing in a paragraph with no line break" (
   steps: List<Step>,
 ) {
   paragraph = written(steps.filter(step => step != :write(:line_break)))
-  expect split(language, paragraph) == without_switch(language).split(paragraph)
+  expect split(rules_for(language), paragraph) == without_switch(language).split(paragraph)
 }
 
 // What may stand between two lines, inside <u> and </u>.
@@ -303,7 +293,7 @@ test "the spaces, formatting and notes at a line break go where they do after a 
 ) {
   gap = (before + [Filler.line_break] + after).map(filler => filler.spelling).join("")
   marked = without_switch(language).split("<u>Stop!{gap}Go</u>").segments
-  found = split(language, "<u>Stops{gap}Go</u>")
+  found = split(rules_for(language), "<u>Stops{gap}Go</u>")
   expect found.segments
     == marked.map(part => Segment { ..part, source: part.source.replace("Stop!", "Stops") })
   expect found.breaks.map(each => each.offset) == [8 + gap.cut_text("<br/>").0.size]

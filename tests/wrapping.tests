@@ -1,17 +1,8 @@
 // How the source is wrapped and indented doesn't matter to any rule.
 
-import /splitter { Split, Splitter }
 import /src/languages { english_rules, japanese_rules }
 import /src/rules { Exception, ProtectedItem, Rules }
-import /src/segments
-
-fn split(language: Rules, paragraph: Str) -> Split {
-  found = Splitter.new(language).split(paragraph)
-  expect segments.join(found.segments) == paragraph
-  found
-}
-
-fn texts(found: Split) -> List<Text> { found.segments.map(segment => segment.text()) }
+import ./helpers { explained, split, texts }
 
 fn alarm_rules() -> Rules {
   var language = english_rules()
@@ -132,10 +123,7 @@ fn extended_rules(language: Language) -> Rules {
 
 // Returns the explanations. Wrapping moves a mark's offset, so each has the mark's number instead.
 fn verdicts(language: Language, paragraph: Str) -> List<(Int, Text)> {
-  found = split(extended_rules(language), paragraph)
-  explained = found.breaks.map(each => (each.offset, "{each}"))
-    + found.held.map(each => (each.offset, "{each}"))
-  explained.map(((offset, why)) => {
+  explained(split(extended_rules(language), paragraph)).map(((offset, why)) => {
     before = paragraph[..offset]
     (before.count(".") + before.count("。"), why)
   })
