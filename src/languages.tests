@@ -1,5 +1,5 @@
 import /splitter { Splitter }
-import /tests/helpers { expect_breaks, split, texts }
+import /tests/helpers { Language, expect_breaks, split, texts }
 
 test "English sentences are split" {
   expect_breaks(
@@ -37,7 +37,7 @@ test "a part number stays with its No." {
     == [(13, :exception("part or serial number"))]
 
   expect_breaks(
-    each(english_rules(), japanese_rules()),
+    each(Language.all).rules(),
     each("Check serial no. R12345. |Use cable Nos. CN-A1 and CN-A2.", "No. J1 is locked."),
   )
 }
@@ -62,10 +62,10 @@ table Glyph  | spelling: Str | is_in_word: Bool {
 const number_labels: List<Text> = ["No.", "no.", "NO.", "Nos.", "nos."]
 
 test "a sentence goes on after No. just if the next word has a digit" (
-  is_japanese: Bool,
+  language: Language,
   glyphs: List<Glyph>,
 ) {
-  splitter = Splitter.new(if is_japanese { japanese_rules() } else { english_rules() })
+  splitter = Splitter.new(language.rules())
   rest = glyphs.map(glyph => glyph.spelling).join("")
   word = glyphs[..glyphs.find_where(glyph => not glyph.is_in_word) else glyphs.size]
   has_digit = word.any(glyph => glyph is :zero | :nine)
@@ -73,7 +73,7 @@ test "a sentence goes on after No. just if the next word has a digit" (
     for space in [" ", "  ", "\n\t", "<b> </b>"] {
       // After a capital, no other exception applies.
       reasons = splitter.split("Use {label}{space}A{rest}").held.map(each => each.reason)
-      if is_japanese and label == "No." {
+      if language is :japanese and label == "No." {
         expect reasons == [:abbreviation("No.")]
       } else if has_digit and number_labels.has(label) {
         expect reasons == [:exception("part or serial number")]
@@ -275,10 +275,10 @@ test "the simple rules have the limits that README.md gives" {
 }
 
 test "screen text is never split, and a mark at its end ends no sentence" {
-  language = each(english_rules(), japanese_rules())
+  language = each(Language.all)
   name = each("uicontrol", "wintitle", "msgph")
   expect_breaks(
-    language,
+    language.rules(),
     "Press <{name}>Save? Yes. No.</{name}> Twice. |<{name}>OK</{name}> shows.",
   )
   expect_breaks(japanese_rules(), "<{name}>保存しますか？</{name}>で止めます。|次です。")

@@ -3,7 +3,7 @@
 import /splitter { Splitter }
 import /src/languages { english_rules, japanese_rules }
 import /src/rules { Rules }
-import ./helpers { explained, split, texts }
+import ./helpers { Language, explained, split, texts }
 
 test "a list's items are segments, and a break between them is explained at its first tag" {
   found = split(
@@ -54,23 +54,23 @@ test "each built-in block divides a paragraph in both languages" {
   names =
     "p div section title h1 h2 h3 h4 h5 h6 note ul ol li dl dlentry dt dd steps step cmd info "
       + "table tgroup colspec thead tbody tr row td th entry index-sort-as"
-  splitter = Splitter.new(each(english_rules(), japanese_rules()))
+  splitter = Splitter.new(each(Language.all).rules())
   for name in names.words() {
     expect texts(splitter.split("a<{name}>b</{name}>c<{name}/>d")) == ["a", "b", "c", "d"]
   }
 }
 
 test "an element that isn't listed as a block is formatting" {
-  language =
+  rules =
     each(Rules { ..english_rules(), block_elements: [] }, Rules { marks: english_rules().marks })
-  expect texts(split(language, "<li>Stop. Go.</li>")) == ["<li>Stop.</li>", "<li>Go.</li>"]
+  expect texts(split(rules, "<li>Stop. Go.</li>")) == ["<li>Stop.</li>", "<li>Go.</li>"]
 }
 
 test "a protected element, and anything in it, is never a block" {
   expect texts(split(english_rules(), "Type <code><p>a</p></code> now."))
     == ["Type <code><p>a</p></code> now."]
 
-  var language = english_rules()
-  language.protected_elements.push("LI")
-  expect texts(split(language, "A<li>B. <p>C</p></li>D<li>E")) == ["A<li>B. <p>C</p></li>D<li>E"]
+  var rules = english_rules()
+  rules.protected_elements.push("LI")
+  expect texts(split(rules, "A<li>B. <p>C</p></li>D<li>E")) == ["A<li>B. <p>C</p></li>D<li>E"]
 }

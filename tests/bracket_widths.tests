@@ -1,9 +1,9 @@
 // Japanese authors type a bracket in whichever width or shape their keyboard gives them.
 
 import /splitter { Splitter }
-import /src/languages { english_rules, japanese_rules }
+import /src/languages { japanese_rules }
 import /src/rules { Rules }
-import ./helpers { break_positions, split }
+import ./helpers { Language, break_positions, split }
 
 table Glyph    | narrow: Str | wide: Str {
   open_round   | "("         | "（"
@@ -17,10 +17,10 @@ table Glyph    | narrow: Str | wide: Str {
 }
 
 test "a bracket's width changes no break, even among stray and crossed ones" (
-  is_japanese: Bool,
+  language: Language,
   drawn: List<(Glyph, Bool)>,
 ) {
-  splitter = Splitter.new(if is_japanese { japanese_rules() } else { english_rules() })
+  splitter = Splitter.new(language.rules())
   narrow = drawn.map(((glyph, _)) => glyph.narrow)
   mixed = drawn.map(((glyph, is_wide)) => if is_wide { glyph.wide } else { glyph.narrow })
   for gap in ["Stop. Go", " Stop."] {
@@ -29,7 +29,7 @@ test "a bracket's width changes no break, even among stray and crossed ones" (
 }
 
 test "brackets pair just if they have one shape, whatever their widths" {
-  splitter = Splitter.new(each(english_rules(), japanese_rules()))
+  splitter = Splitter.new(each(Language.all).rules())
   for first in Glyph.all {
     for second in Glyph.all {
       is_pair =
@@ -44,7 +44,7 @@ test "brackets pair just if they have one shape, whatever their widths" {
 }
 
 test "a mark that's alone in brackets of mixed width is a symbol" {
-  splitter = Splitter.new(each(english_rules(), japanese_rules()))
+  splitter = Splitter.new(each(Language.all).rules())
   for shape in Glyph.all.chunks(2) {
     for quoted in ["{shape[0].narrow}?{shape[1].wide}", "{shape[0].wide}?{shape[1].narrow}"] {
       expect splitter.split("{quoted} LED is on.").breaks.is_empty()
@@ -89,10 +89,10 @@ table Neighbor | spelling: Str {
 }
 
 test "a ” with no “ to close splits just as a straight quote does" (
-  is_japanese: Bool,
+  language: Language,
   drawn: List<Neighbor>,
 ) {
-  splitter = Splitter.new(if is_japanese { japanese_rules() } else { english_rules() })
+  splitter = Splitter.new(language.rules())
   straight = drawn.map(each => each.spelling).join("")
   expect break_positions(splitter, straight.replace("\"", "”"))
     == break_positions(splitter, straight)

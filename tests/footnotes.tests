@@ -3,7 +3,7 @@
 import /splitter { Splitter }
 import /src/languages { english_rules, japanese_rules }
 import /src/rules { BreakMark, Rules }
-import ./helpers { expect_breaks, explained, split }
+import ./helpers { Language, expect_breaks, explained, split }
 
 table Note     | spelling: Str                  | is_sup: Bool {
   sup          | "<sup>※1</sup>"                | true
@@ -25,32 +25,32 @@ fn spelled(notes: [Note], has_commas: Bool = false) -> Text {
 }
 
 // Each ^ is a place for footnote marks, and each | is a break.
-table Sentence  | example: Str                         | is_japanese: Bool {
-  plain         | "Stop.^ |"                           | false
-  quoted        | `"Go.^"^ |`                          | false
-  nested        | `("Go.^"^)^ |`                       | false
-  no_space      | "Go.^Arm it.^ |"                     | false
-  no_break      | "Go.^&nbsp;Arm it. |"                | false
-  picture       | "Go.^<img/> |"                       | false
-  run           | "Wait.^.^.^ |"                       | false
-  ellipsis      | "Wait .^ .^ .^ then go. |"           | false
-  abbreviation  | "See Fig.^ A.^ |"                    | false
-  lower_case    | "Wait 5 min.^ before opening.^ |"    | false
-  part_number   | "Use no.^ A05B. |"                   | false
-  list_number   | "1.^ Stop. |"                        | false
-  in_quotation  | `If "Stop.^ Go.^"^ appears, wait. |` | false
-  in_aside      | "Use it (see A.^)^ Now. |"           | false
-  quoted_symbol | `The ".^"^ Key is on. |`             | false
-  full_stop     | "切ります。^|"                       | true
-  question      | "動く？^！^|"                        | true
-  corner        | "「止まれ。^」^|次です。|"           | true
-  particle      | "『「完了。^」^』^と出ます。^|"      | true
-  parenthesis   | "線（別売。^）^を使います。|"        | true
-  sequel        | "動かない？^と思います。|"           | true
-  symbol        | "画面の「？^」^印です。|"            | true
-  symbols       | "見ます。^|？^？^は任意です。|"      | true
-  code          | "切ります。^|<code>a</code>です。^|" | true
-  icon          | "切ります。^|<img/>を押します。|"    | true
+table Sentence  | example: Str                         | language: Language {
+  plain         | "Stop.^ |"                           | :english
+  quoted        | `"Go.^"^ |`                          | :english
+  nested        | `("Go.^"^)^ |`                       | :english
+  no_space      | "Go.^Arm it.^ |"                     | :english
+  no_break      | "Go.^&nbsp;Arm it. |"                | :english
+  picture       | "Go.^<img/> |"                       | :english
+  run           | "Wait.^.^.^ |"                       | :english
+  ellipsis      | "Wait .^ .^ .^ then go. |"           | :english
+  abbreviation  | "See Fig.^ A.^ |"                    | :english
+  lower_case    | "Wait 5 min.^ before opening.^ |"    | :english
+  part_number   | "Use no.^ A05B. |"                   | :english
+  list_number   | "1.^ Stop. |"                        | :english
+  in_quotation  | `If "Stop.^ Go.^"^ appears, wait. |` | :english
+  in_aside      | "Use it (see A.^)^ Now. |"           | :english
+  quoted_symbol | `The ".^"^ Key is on. |`             | :english
+  full_stop     | "切ります。^|"                       | :japanese
+  question      | "動く？^！^|"                        | :japanese
+  corner        | "「止まれ。^」^|次です。|"           | :japanese
+  particle      | "『「完了。^」^』^と出ます。^|"      | :japanese
+  parenthesis   | "線（別売。^）^を使います。|"        | :japanese
+  sequel        | "動かない？^と思います。|"           | :japanese
+  symbol        | "画面の「？^」^印です。|"            | :japanese
+  symbols       | "見ます。^|？^？^は任意です。|"      | :japanese
+  code          | "切ります。^|<code>a</code>です。^|" | :japanese
+  icon          | "切ります。^|<img/>を押します。|"    | :japanese
 }
 
 // Fills the example's places with each list of notes in turn.
@@ -59,7 +59,7 @@ fn Sentence.with_notes(self, notes: [Notes], has_commas: Bool) -> Text {
   for index, part in @example.split('^').list() {
     if index > 0 and not notes.is_empty() {
       chosen = notes[(index - 1) % notes.size]
-      example.add(spelled(chosen.filter(note => note.is_sup or not @is_japanese), has_commas))
+      example.add(spelled(chosen.filter(note => note.is_sup or @language is :english), has_commas))
     }
 
     example.add(part)
@@ -74,12 +74,13 @@ fn reasons(rules: Rules, example: Str) -> List<Text> {
 }
 
 test "footnote marks stay whole and with their sentence, and change no break or reason" (
-  is_japanese: Bool,
+  language: Language,
   drawn: List<(Sentence, List<Notes>)>,
   has_commas: Bool,
 ) {
-  rules = if is_japanese { japanese_rules() } else { english_rules() }
-  sentences = drawn.filter(((sentence, _)) => is_japanese or not sentence.is_japanese)
+  rules = language.rules()
+  sentences =
+    drawn.filter(((sentence, _)) => language is :japanese or sentence.language is :english)
   noted =
     sentences.map(((sentence, notes)) => sentence.with_notes(notes, has_commas) + "End. |").join("")
   bare = sentences.map(((sentence, _)) => sentence.with_notes([], has_commas) + "End. |").join("")
@@ -138,9 +139,9 @@ test "a caller's own rules have no footnote marks" {
 }
 
 test "a break mark of the caller's is never part of a footnote mark" {
-  var language = english_rules()
-  language.marks.push(BreakMark { mark: '※', needs_space: false })
-  expect_breaks(language, "Stop.※|1 Go.")
+  var rules = english_rules()
+  rules.marks.push(BreakMark { mark: '※', needs_space: false })
+  expect_breaks(rules, "Stop.※|1 Go.")
 }
 
 test "after 。 a comma stays just if the footnote marks on both sides of it would" {
@@ -164,7 +165,7 @@ test "no other comma stays" {
 }
 
 test "a comma that's a break mark of the caller's is only that" {
-  var language = english_rules()
-  language.marks.push(BreakMark { mark: ',', needs_space: false })
-  expect_breaks(language, "Stop.[1],|[2] Go.")
+  var rules = english_rules()
+  rules.marks.push(BreakMark { mark: ',', needs_space: false })
+  expect_breaks(rules, "Stop.[1],|[2] Go.")
 }

@@ -1,8 +1,19 @@
 // The helpers that the test files share.
 
 import /splitter { Split, Splitter }
+import /src/languages { english_rules, japanese_rules }
 import /src/rules { Rules }
 import /src/segments
+
+pub type Language = english | japanese
+
+// Returns the language's built-in rules.
+pub fn Language.rules(self) -> Rules {
+  match self {
+    :english => english_rules()
+    :japanese => japanese_rules()
+  }
+}
 
 // Splits a paragraph, and checks what holds of every answer. This compiles the rules each time, so
 // a test with a long loop makes its own Splitter.

@@ -3,7 +3,7 @@
 import /splitter { Splitter }
 import /src/languages { english_rules, japanese_rules }
 import /src/rules { BreakMark, Exception, ProtectedItem, Rules }
-import ./helpers { expect_breaks, explained, split, texts }
+import ./helpers { Language, expect_breaks, explained, split, texts }
 
 const own_rules = Rules {
   marks: english_rules().marks,
@@ -130,15 +130,15 @@ test "a line break that only shortens a line ends it too, but a wrap doesn't" {
 }
 
 test "a caller can list another line break, or turn the switch off" {
-  var language = english_rules()
-  language.line_break_elements.push("lb")
-  found = split(language, "Caution<lb/>Hot surface")
+  var rules = english_rules()
+  rules.line_break_elements.push("lb")
+  found = split(rules, "Caution<lb/>Hot surface")
   expect texts(found) == ["Caution", "Hot surface"]
   expect explained(found) == [(7, `break: "lb" is a line break`)]
-  expect split(language, "A<LB/><br/>B").breaks.map(each => each.cause) == [:line_break("lb")]
+  expect split(rules, "A<LB/><br/>B").breaks.map(each => each.cause) == [:line_break("lb")]
 
-  language.splits_at_line_breaks = false
-  expect texts(split(language, "Caution<lb/>Hot surface")) == ["Caution<lb/>Hot surface"]
+  rules.splits_at_line_breaks = false
+  expect texts(split(rules, "Caution<lb/>Hot surface")) == ["Caution<lb/>Hot surface"]
 }
 
 test "only a picture counts as text beside a line break, and no other markup" {
@@ -158,7 +158,7 @@ test "only a picture counts as text beside a line break, and no other markup" {
 
 test "a line break cuts no built-in protected item, quotation or exception" {
   expect_breaks(
-    each(english_rules(), japanese_rules()),
+    each(Language.all).rules(),
     each(
       "If ERR.<br/>204 appears<br/>|Stop",
       "「注意<br/>高温です。」<br/>|Stop",
@@ -192,15 +192,15 @@ test "a sentence still goes on after a mark inside those brackets, whatever stay
 }
 
 test "an exception that holds a line break holds the mark before it too" {
-  var language = japanese_rules()
-  language.exceptions.push(Exception { name: "remark", before: `\n`, after: "※" })
-  found = split(language, "電源を切る。<br/>※高温注意<br/>次へ")
+  var rules = japanese_rules()
+  rules.exceptions.push(Exception { name: "remark", before: `\n`, after: "※" })
+  found = split(rules, "電源を切る。<br/>※高温注意<br/>次へ")
   expect texts(found) == ["電源を切る。<br/>※高温注意", "次へ"]
   expect found.held.map(each => (each.offset, each.reason)) == [(15, :exception("remark"))]
-  expect_breaks(language, "電源を切る。|※高温注意")
+  expect_breaks(rules, "電源を切る。|※高温注意")
 
-  language.splits_at_line_breaks = false
-  expect_breaks(language, "電源を切る。<br/>|※高温注意")
+  rules.splits_at_line_breaks = false
+  expect_breaks(rules, "電源を切る。<br/>|※高温注意")
 }
 
 test "a heading or a bullet ends at its line break, with a sign or screen text in its brackets" {
@@ -236,10 +236,10 @@ test "a line in brackets ends as it would with a letter inside, unless a mark is
   last: Last,
   char: Char,
 ) {
-  language = japanese_rules()
-  splitter = Splitter.new(language)
-  has_role = language.marks.any(rule => rule.mark == char)
-    or language.brackets.any(pair => pair.open == char or pair.close == char)
+  rules = japanese_rules()
+  splitter = Splitter.new(rules)
+  has_role = rules.marks.any(rule => rule.mark == char)
+    or rules.brackets.any(pair => pair.open == char or pair.close == char)
   for inside in [last.spelling, "{if has_role { '%' } else { char }}"] {
     for (open, close) in [
       ('【', '】'),
@@ -258,7 +258,7 @@ test "a line in brackets ends as it would with a letter inside, unless a mark is
 }
 
 test "a sentence goes on after a caller's own mark in those brackets" {
-  var language = japanese_rules()
-  language.marks.push(BreakMark { mark: '…', needs_space: false })
-  expect_breaks(language, "[処理中…]{each("と", "・")}[完了]が出ます。")
+  var rules = japanese_rules()
+  rules.marks.push(BreakMark { mark: '…', needs_space: false })
+  expect_breaks(rules, "[処理中…]{each("と", "・")}[完了]が出ます。")
 }

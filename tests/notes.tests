@@ -60,9 +60,9 @@ test "a protected element, and anything in it, is never a note" {
   found = split(japanese_rules(), parts.join(""))
   expect texts(found) == parts and note_texts(found) == [[], [], []]
 
-  var language = english_rules()
-  language.protected_elements.push("fn")
-  protected = split(language, "Stop.<fn>Go. Now.</fn> Wait.")
+  var rules = english_rules()
+  rules.protected_elements.push("fn")
+  protected = split(rules, "Stop.<fn>Go. Now.</fn> Wait.")
   expect texts(protected) == ["Stop.<fn>Go. Now.</fn>", "Wait."]
     and note_texts(protected) == [[], []]
 }
@@ -139,7 +139,7 @@ test "a note's tag with no partner is no note" {
 }
 
 test "a name that's a note and a block is refused" {
-  var language = english_rules()
-  language.block_elements.push("FN")
-  expect Splitter.new(language) fails :element_conflict("fn")
+  var rules = english_rules()
+  rules.block_elements.push("FN")
+  expect Splitter.new(rules) fails :element_conflict("fn")
 }

@@ -2,11 +2,11 @@
 // is written, so the checks use none of the library's own parsers.
 
 import /splitter { Splitter }
-import /src/languages
+import /src/languages { japanese_rules }
 import /src/rules { Rules }
 import /src/segments
 import /src/tags
-import ./helpers { split, texts }
+import ./helpers { Language, split, texts }
 
 // No cut may fall inside a piece that's whole.
 table Piece       | spelling: Str                | is_whole: Bool {
@@ -72,7 +72,6 @@ table Bracket    | opening: Str | closing: Str {
 }
 
 type Step = write(Piece) | sentence | start(Format) | stop | quote(Bracket) | unquote
-type Language = english | japanese
 
 // A paragraph with balanced tags, and the byte ranges that can't be cut.
 type Draft { text: Text = "", whole: List<(Int, Int)> = [] }
@@ -114,10 +113,6 @@ fn draft(steps: [Step]) -> Draft {
   written
 }
 
-fn rules_for(language: Language) -> Rules {
-  if language is :english { languages.english_rules() } else { languages.japanese_rules() }
-}
-
 // Returns each Char that isn't in a Format's tag, with the formats that it's in. Returns none if
 // the tags aren't balanced.
 fn formatted(text: Str) -> List<(Char, List<Format>)>? {
@@ -142,7 +137,7 @@ test "each segment is balanced, and all its text keeps its formatting" (
   steps: List<Step>,
 ) {
   paragraph = draft(steps).text
-  parts = split(rules_for(language), paragraph).segments
+  parts = split(language.rules(), paragraph).segments
   expect parts.all(each => formatted(each.text()) is not none)
 
   // The space between segments is outside their added tags, so it's left out of the comparison.
@@ -163,7 +158,7 @@ test "no character, tag, protected item, exception or quotation is cut" (
   steps: List<Step>,
 ) {
   written = draft(steps)
-  for part in split(rules_for(language), written.text).segments {
+  for part in split(language.rules(), written.text).segments {
     for cut in [part.start, part.start + part.source.size] {
       expect not written.whole.any(((start, end)) => start < cut < end)
     }
@@ -172,7 +167,7 @@ test "no character, tag, protected item, exception or quotation is cut" (
 
 test "each kind of bracket keeps its sentences together, inside any other kind" {
   language = each(Language.all)
-  splitter = Splitter.new(rules_for(language))
+  splitter = Splitter.new(language.rules())
   for outer in Bracket.all {
     for inner in Bracket.all {
       passage = "{outer.opening}A. B{inner.opening}C. D{inner.closing}E. F{outer.closing}"
@@ -183,7 +178,7 @@ test "each kind of bracket keeps its sentences together, inside any other kind" 
 }
 
 test "the order of the rules doesn't change the segments" (steps: List<Step>) {
-  usual = languages.japanese_rules()
+  usual = japanese_rules()
   reversed = Splitter.new(Rules {
     ..usual,
     marks: usual.marks.reversed(),
@@ -194,7 +189,7 @@ test "the order of the rules doesn't change the segments" (steps: List<Step>) {
   })
 
   paragraph = draft(steps).text
-  expect reversed.split(paragraph).segments == split(rules_for(:japanese), paragraph).segments
+  expect reversed.split(paragraph).segments == split(japanese_rules(), paragraph).segments
 }
 
 // Whether it has only spaces, line breaks, comments and formatting.
@@ -216,7 +211,7 @@ test "each break is explained by a mark in the segment that it ends, or by the l
   steps: List<Step>,
 ) {
   paragraph = draft(steps).text
-  found = split(rules_for(language), paragraph)
+  found = split(language.rules(), paragraph)
   expect found.breaks.size == found.segments.size - 1
   for index, reason in found.breaks {
     (part, next) = (found.segments[index], found.segments[index + 1])
@@ -246,7 +241,7 @@ test "sentences come back one by one, wherever formatting starts and stops" (
   }
 
   if is_bold { paragraph.add("</b>") }
-  parts = split(rules_for(:japanese), paragraph).segments
+  parts = split(japanese_rules(), paragraph).segments
   expect parts.size == max(sentences.size, 1)
   for index, (piece, _) in sentences {
     expect parts[index].source.contains("「{piece.spelling}」です。")
@@ -265,7 +260,7 @@ test "a damaged paragraph still loses nothing" (
   }
 
   paragraph = chars.map(char => "{char}").join("")
-  expect segments.join(split(rules_for(language), paragraph).segments) == paragraph
+  expect segments.join(split(language.rules(), paragraph).segments) == paragraph
 }
 
 table Scrap              | spelling: Str {
@@ -291,6 +286,6 @@ fn is_paired(text: Str) -> Bool {
 test "an added tag never merges with a scrap of markup beside it" (scraps: List<Scrap>) {
   paragraph = `<b><i t="-->">` + scraps.map(scrap => scrap.spelling).join("") + "</i></b>"
   if is_paired(paragraph) {
-    expect split(rules_for(:japanese), paragraph).segments.all(part => is_paired(part.text()))
+    expect split(japanese_rules(), paragraph).segments.all(part => is_paired(part.text()))
   }
 }

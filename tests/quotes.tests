@@ -2,20 +2,19 @@
 
 import /splitter { Splitter }
 import /src/languages { english_rules, japanese_rules }
-import ./helpers { segment_starts, texts }
+import ./helpers { Language, segment_starts, texts }
 
-table Quote    | opens: Str   | closes: Str        | is_english: Bool {
-  double       | "\"\u{ff02}" | "\"\u{ff02}"       | true
-  single       | "'＇"        | "'＇"              | true
-  lone_curly   | "'＇’"       | "'＇’"             | false
-  double_prime | "\u{301d}"   | "\u{301f}\u{301e}" | true
+table Quote    | opens: Str   | closes: Str        | languages: List<Language> {
+  double       | "\"\u{ff02}" | "\"\u{ff02}"       | [:english, :japanese]
+  single       | "'＇"        | "'＇"              | [:english, :japanese]
+  lone_curly   | "'＇’"       | "'＇’"             | [:japanese]
+  double_prime | "\u{301d}"   | "\u{301f}\u{301e}" | [:english, :japanese]
 }
 
 test "a quotation stays whole and in its sentence, in any spelling of its two quotes" {
-  (quote, is_japanese) = (each(Quote.all), each(false, true))
-  if not is_japanese and not quote.is_english { return }
-
-  splitter = Splitter.new(if is_japanese { japanese_rules() } else { english_rules() })
+  quote = each(Quote.all)
+  language = each(quote.languages)
+  splitter = Splitter.new(language.rules())
   for open in quote.opens.chars {
     for close in quote.closes.chars {
       english: List<Text> = [
@@ -29,7 +28,7 @@ test "a quotation stays whole and in its sentence, in any spelling of its two qu
         "「はい。」{open}いいえ。{close}・「中止」から選びます。",
         "{open}E101{close}<br/>と出ます。",
       ]
-      sentences = if is_japanese { english + japanese } else { english }
+      sentences = if language is :japanese { english + japanese } else { english }
       expect texts(splitter.split(sentences.join(" "))) == sentences
     }
   }
@@ -64,15 +63,15 @@ table Glyph  | plain: Str | other: Str {
 }
 
 test "no spelling of a quote changes a break, even where it's stray or an apostrophe" (
-  is_japanese: Bool,
+  language: Language,
   drawn: List<(Glyph, Bool)>,
 ) {
-  splitter = Splitter.new(if is_japanese { japanese_rules() } else { english_rules() })
+  splitter = Splitter.new(language.rules())
   expected = segment_starts(splitter, drawn.map(((glyph, _)) => glyph.plain).join(""))
   mixed =
     drawn.map(((glyph, is_plain)) => if is_plain { glyph.plain } else { glyph.other }).join("")
   expect segment_starts(splitter, mixed) == expected
-  if is_japanese {
+  if language is :japanese {
     expect segment_starts(splitter, mixed.replace("＇", "’")) == expected
   }
 }

@@ -3,12 +3,10 @@
 import /splitter { Splitter }
 import /src/languages { english_rules, japanese_rules }
 import /src/rules { BracketPair, Rules }
-import ./helpers { split, texts }
+import ./helpers { Language, split, texts }
 
-fn expect_sentences(language: Rules, sentences: [Text], gap: Str) {
-  if not sentences.is_empty() {
-    expect texts(split(language, sentences.join(gap))) == sentences
-  }
+fn expect_sentences(rules: Rules, sentences: [Text], gap: Str) {
+  if not sentences.is_empty() { expect texts(split(rules, sentences.join(gap))) == sentences }
 }
 
 // How a Japanese sentence may begin.
@@ -140,11 +138,11 @@ const sequels: List<Text> = [
 ]
 
 test "a Japanese sentence goes on after every kind of quotation and bracket" {
-  language = japanese_rules()
-  splitter = Splitter.new(language)
-  quotations = language.brackets.filter(pair => pair.kind is :quotation)
+  rules = japanese_rules()
+  splitter = Splitter.new(rules)
+  quotations = rules.brackets.filter(pair => pair.kind is :quotation)
   others = quotations.map(pair => "{pair.open}中止{pair.close}を")
-  for pair in language.brackets {
+  for pair in rules.brackets {
     quoted = "{pair.open}完了。{pair.close}"
 
     // What's in parentheses is often a whole sentence, so fewer words go on from it.
@@ -165,10 +163,10 @@ test "a Japanese sentence goes on after every kind of quotation and bracket" {
 }
 
 test "a mark that's quoted by itself ends no sentence" {
-  language = each(english_rules(), japanese_rules())
-  splitter = Splitter.new(language)
-  for pair in language.brackets {
-    for rule in language.marks {
+  rules = each(Language.all).rules()
+  splitter = Splitter.new(rules)
+  for pair in rules.brackets {
+    for rule in rules.marks {
       for start in ["", "The "] {
         paragraph = "{start}{pair.open}{rule.mark}{pair.close} LED is on. Stop."
         expect texts(splitter.split(paragraph)) == [paragraph.trim_suffix(" Stop."), "Stop."]
@@ -248,8 +246,8 @@ fn Instruction.spelling(self) -> Text {
 }
 
 test "a step keeps its number, and ends at the number that ends it" (steps: List<Instruction>) {
-  for language in [english_rules(), japanese_rules()] {
-    expect_sentences(language, steps.map(step => step.spelling()), " ")
+  for language in Language.all {
+    expect_sentences(language.rules(), steps.map(step => step.spelling()), " ")
   }
 }
 
@@ -297,7 +295,7 @@ test "an abbreviation stays with its number, in either width and with any spaces
 }
 
 test "an abbreviation stays with a value that's markup, unless it can end a sentence" {
-  splitter = Splitter.new(each(english_rules(), japanese_rules()))
+  splitter = Splitter.new(each(Language.all).rules())
   for short in Short.all {
     for value in [`<xref href="a"/>`, "<xref></xref>", "&version;", "<code>12</code>", "<img>"] {
       breaks = splitter.split("See {short.spelling} {value} for more.").breaks
@@ -307,7 +305,7 @@ test "an abbreviation stays with a value that's markup, unless it can end a sent
 }
 
 test "an abbreviation stays with its number, whatever its sign" {
-  splitter = Splitter.new(each(english_rules(), japanese_rules()))
+  splitter = Splitter.new(each(Language.all).rules())
   for short in Short.all {
     for word in [short.spelling, in_full_width(short.spelling)] {
       for gap in ["", " ", "<br/>"] {
@@ -348,17 +346,18 @@ fn Word.in_forms(self, forms: [Form]) -> Text {
 }
 
 test "on one line, a sentence goes on after an abbreviation before what can't start one" (
-  is_japanese: Bool,
+  language: Language,
   word: Word,
   forms: [Form; 6],
 ) {
-  splitter = Splitter.new(if is_japanese { japanese_rules() } else { english_rules() })
+  splitter = Splitter.new(language.rules())
   written = word.in_forms(forms)
-  has_mark = is_japanese or written.ends_with(".")
+  has_mark = language is :japanese or written.ends_with(".")
   signs: List<Text> = ["×", "× ", "/ ", "\u{2013} "]
   particles = "のはがをにとでもへや".char_list().map(char => "{char}")
   for next in signs + particles + ["/", "\u{2013}", "- ", "か", "次"] {
-    goes_on = word.is_abbreviation and (signs.has(next) or (is_japanese and particles.has(next)))
+    goes_on =
+      word.is_abbreviation and (signs.has(next) or (language is :japanese and particles.has(next)))
     for start in ["Use 5 ", "Use 5", "値は"] {
       expect splitter.split("{start}{written} {next}A").breaks.is_empty()
         == (goes_on or not has_mark)

@@ -1,8 +1,8 @@
 // Each step of a list is one segment, with its own number.
 
 import /splitter { Splitter }
-import /src/languages { english_rules, japanese_rules }
-import ./helpers { expect_breaks, split, texts }
+import /src/languages { english_rules }
+import ./helpers { Language, expect_breaks, split, texts }
 
 test "a Roman numeral stays with its own step" {
   splitter = Splitter.new(english_rules())
@@ -55,8 +55,11 @@ fn Step.label(self) -> Text {
   "{@bullet.spelling}{@style.open}{@number.spelling}{@style.close}"
 }
 
-test "each step has its own number, however that's written" (is_japanese: Bool, steps: List<Step>) {
-  splitter = Splitter.new(if is_japanese { japanese_rules() } else { english_rules() })
+test "each step has its own number, however that's written" (
+  language: Language,
+  steps: List<Step>,
+) {
+  splitter = Splitter.new(language.rules())
   paragraph = steps.map(step => "{step.gap.spelling}{step.label()} Stop it.").join("")
   expect texts(splitter.split("Go.{paragraph}"))[1..]
     == steps.map(step => "{step.label()} Stop it.")
@@ -64,23 +67,23 @@ test "each step has its own number, however that's written" (is_japanese: Bool, 
 
 test "a list can begin with a bullet after a colon, but not in mid-sentence" {
   expect_breaks(
-    each(english_rules(), japanese_rules()),
+    each(Language.all).rules(),
     each("Do this: • 1. Stop.", "手順：・１．止めます。", "Use A・1. |Stop."),
   )
 }
 
 test "a word that only looks like a Roman numeral is still in lower case" {
   word = each("via.", "it)", "six.", "xiv bolts", "vi,", "ii", "xx.cfg", "(vii or more)")
-  expect_breaks(each(english_rules(), japanese_rules()), "Use nuts, etc. {word}")
+  expect_breaks(each(Language.all).rules(), "Use nuts, etc. {word}")
 }
 
 test "a Roman numeral that isn't a step's is taken for one, as a letter is" {
-  expect_breaks(each(english_rules(), japanese_rules()), "See p. |{each("b", "iv")}. Then go.")
+  expect_breaks(each(Language.all).rules(), "See p. |{each("b", "iv")}. Then go.")
 }
 
 test "min. holds a line break before a value, but not before the next step" {
   expect_breaks(
-    each(english_rules(), japanese_rules()),
+    each(Language.all).rules(),
     each(
       "• 1. Wait 5 min.<br/>|2. Open the door.",
       "The gap is max.<br/>2.5 mm.",
@@ -92,11 +95,11 @@ test "min. holds a line break before a value, but not before the next step" {
 const limits: List<Text> = ["min.", "max.", "Min.", "MAX.", "ｍｉｎ．", "Ｍａｘ．"]
 
 test "before any list number, a line ends at min. or max. as it does at another word" (
-  is_japanese: Bool,
+  language: Language,
   step: Step,
   is_wide: Bool,
 ) {
-  splitter = Splitter.new(if is_japanese { japanese_rules() } else { english_rules() })
+  splitter = Splitter.new(language.rules())
   label = if is_wide { step.label().replace(".", "．") } else { step.label() }
   for limit in limits {
     period = if limit.ends_with(".") { "." } else { "．" }
@@ -109,7 +112,7 @@ test "before any list number, a line ends at min. or max. as it does at another 
 }
 
 test "min. and max. hold a line break before any value" {
-  splitter = Splitter.new(each(english_rules(), japanese_rules()))
+  splitter = Splitter.new(each(Language.all).rules())
   for limit in limits {
     for value in [
       "2", "25 mm.", "2.5", "2.5.", "12.55 mm.", "２．５ｍｍ", "1,000 N", "-2.", "±1)",
@@ -120,7 +123,7 @@ test "min. and max. hold a line break before any value" {
 }
 
 test "min. and max. still hold a list number on their own line, and an aside on the next" {
-  rules = each(english_rules(), japanese_rules())
+  rules = each(Language.all).rules()
   expect_breaks(rules, each("Use max. 2. |Go.", "Wait 5 min. (2) Go.", "Wait 5 min. 2. |Go."))
   expect_breaks(
     rules,
@@ -129,7 +132,7 @@ test "min. and max. still hold a list number on their own line, and an aside on 
 }
 
 test "with the switch off, min. holds a list number after a line break, as after any space" {
-  var language = english_rules()
-  language.splits_at_line_breaks = false
-  expect split(language, "Use max.<br/>2. Go.").breaks.is_empty()
+  var rules = english_rules()
+  rules.splits_at_line_breaks = false
+  expect split(rules, "Use max.<br/>2. Go.").breaks.is_empty()
 }

@@ -2,10 +2,9 @@
 // the library's own parsers.
 
 import /splitter { Split, Splitter }
-import /src/languages { english_rules, japanese_rules }
 import /src/rules { Rules }
 import /src/segments { Segment }
-import ./helpers { explained, split }
+import ./helpers { Language, explained, split }
 
 // Each is one character, or markup that's read as one or as nothing.
 table Piece  | spelling: Str                 | is_space: Bool {
@@ -36,11 +35,6 @@ table Piece  | spelling: Str                 | is_space: Bool {
 type Element = b | i | li | entry | indexterm
 
 type Step = write(Piece) | sentence | start(Element) | stop | empty(Element)
-type Language = english | japanese
-
-fn rules_for(language: Language) -> Rules {
-  if language is :english { english_rules() } else { japanese_rules() }
-}
 
 // Returns text with balanced tags.
 fn written(steps: [Step]) -> Text {
@@ -94,9 +88,9 @@ test "text gives the same segments and reasons in a block as it does alone" (
 ) {
   text = with_letter(steps.0, steps.1)
   lead = written(before) + "<u><ul><p>"
-  found = split(rules_for(language), "{lead}{text}</p></ul></u>{written(after)}")
+  found = split(language.rules(), "{lead}{text}</p></ul></u>{written(after)}")
   expect described(found, lead.size, lead.size + text.size)
-    == described(split(rules_for(language), text), 0, text.size, ("<u>", "</u>"))
+    == described(split(language.rules(), text), 0, text.size, ("<u>", "</u>"))
 }
 
 test "text gives the same segments and reasons in a note, where its own notes are blocks" (
@@ -106,13 +100,12 @@ test "text gives the same segments and reasons in a note, where its own notes ar
 ) {
   // A block whose name is as long stands in for each note.
   text = written(steps)
-  var rules = rules_for(language)
+  var rules = language.rules()
   rules.block_elements.push("indexitem")
   alone = Splitter.new(rules).split(text.replace("indexterm", "indexitem"))
 
   lead = "<u>" + before.map(piece => piece.spelling).join("") + "<fn>"
-  [note] = split(rules_for(language), "{lead}{text}</fn>E</u>").segments
-      .flat_map(part => part.notes)
+  [note] = split(language.rules(), "{lead}{text}</fn>E</u>").segments.flat_map(part => part.notes)
     else panic("there's one note")
   expect described(note.content, lead.size, lead.size + text.size + 1)
     == described(alone, 0, text.size + 1).map(line => line.replace("indexitem", "indexterm"))
@@ -142,10 +135,10 @@ test "a note changes no break or reason, and goes with the earlier text unless a
     noted.add(piece.spelling)
   }
 
-  found = split(rules_for(language), noted)
+  found = split(language.rules(), noted)
   expect explained(found)
       .map(((offset, why)) => (offsets.get(offset) else panic("a piece starts there"), why))
-    == explained(split(rules_for(language), plain))
+    == explained(split(language.rules(), plain))
 
   // After a space, it's with the next thing that isn't one.
   var given = 0
@@ -204,7 +197,7 @@ test "each character is in just one segment, however the tags are paired" (
     })
   }
 
-  seen = all_texts(split(rules_for(language), paragraph)).join("|")
+  seen = all_texts(split(language.rules(), paragraph)).join("|")
   for letter in letters { expect seen.count(letter) == 1 }
   for piece in [Piece.full_stop, :period, :entity, :picture, :footnote, :code] {
     expect seen.count(piece.spelling) == paragraph.count(piece.spelling)
@@ -228,7 +221,7 @@ fn is_balanced(text: Str) -> Bool {
 }
 
 test "each segment is balanced, in a block or a note too" (language: Language, steps: List<Step>) {
-  expect all_texts(split(rules_for(language), written(steps))).all(text => is_balanced(text))
+  expect all_texts(split(language.rules(), written(steps))).all(text => is_balanced(text))
 }
 
 // Has a line break after each step that says so.
@@ -240,7 +233,7 @@ fn with_line_breaks(steps: [(Step, Bool)]) -> Text {
 }
 
 fn without_switch(language: Language) -> Splitter {
-  Splitter.new(Rules { ..rules_for(language), splits_at_line_breaks: false })
+  Splitter.new(Rules { ..language.rules(), splits_at_line_breaks: false })
 }
 
 // Whether it has only spaces, comments and formatting. An element with nothing in it is a picture.
@@ -263,7 +256,7 @@ fn count_blank(found: Split) -> Int {
 
 test "a line break never adds a blank segment" (language: Language, steps: List<(Step, Bool)>) {
   paragraph = with_line_breaks(steps)
-  expect count_blank(split(rules_for(language), paragraph))
+  expect count_blank(split(language.rules(), paragraph))
     == count_blank(without_switch(language).split(paragraph))
 }
 
@@ -272,7 +265,7 @@ test "the switch changes nothing in a paragraph with no line break" (
   steps: List<Step>,
 ) {
   paragraph = written(steps.filter(step => step != :write(:line_break)))
-  expect split(rules_for(language), paragraph) == without_switch(language).split(paragraph)
+  expect split(language.rules(), paragraph) == without_switch(language).split(paragraph)
 }
 
 // What may stand between two lines, inside <u> and </u>.
@@ -293,7 +286,7 @@ test "the spaces, formatting and notes at a line break go where they do after a 
 ) {
   gap = (before + [Filler.line_break] + after).map(filler => filler.spelling).join("")
   marked = without_switch(language).split("<u>Stop!{gap}Go</u>").segments
-  found = split(rules_for(language), "<u>Stops{gap}Go</u>")
+  found = split(language.rules(), "<u>Stops{gap}Go</u>")
   expect found.segments
     == marked.map(part => Segment { ..part, source: part.source.replace("Stop!", "Stops") })
   expect found.breaks.map(each => each.offset) == [8 + gap.cut_text("<br/>").0.size]

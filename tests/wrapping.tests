@@ -2,12 +2,12 @@
 
 import /src/languages { english_rules, japanese_rules }
 import /src/rules { Exception, ProtectedItem, Rules }
-import ./helpers { explained, split, texts }
+import ./helpers { Language, explained, split, texts }
 
 fn alarm_rules() -> Rules {
-  var language = english_rules()
-  language.protected_items.push(ProtectedItem { name: "alarm", pattern: `\bAL\. \d+` })
-  language
+  var rules = english_rules()
+  rules.protected_items.push(ProtectedItem { name: "alarm", pattern: `\bAL\. \d+` })
+  rules
 }
 
 test "a wrapped error code stays whole" {
@@ -31,10 +31,10 @@ test "a wrap may have formatting in it" {
 }
 
 test "a wrapped abbreviation doesn't end a sentence" {
-  var language = english_rules()
-  language.abbreviations.push("et al.")
+  var rules = english_rules()
+  rules.abbreviations.push("et al.")
   paragraph = "Ask Sato et\n    al. Tokyo has the data."
-  expect texts(split(language, paragraph)) == [paragraph]
+  expect texts(split(rules, paragraph)) == [paragraph]
 }
 
 test "a line break's tag, a no-break space and spaces on one line aren't a wrap" {
@@ -110,11 +110,9 @@ table Phrase    | spelling: Str {
   own_exception | "5 ms. RMS value"
 }
 
-type Language = english | japanese
-
 // The built-in rules, and one of each kind that a caller can add.
 fn extended_rules(language: Language) -> Rules {
-  var extended = if language is :english { english_rules() } else { japanese_rules() }
+  var extended = language.rules()
   extended.protected_items.push(ProtectedItem { name: "alarm", pattern: `\bAL\. \d+` })
   extended.abbreviations.push("et al.")
   extended.exceptions.push(Exception { name: "unit", before: `\d ms\.`, after: "RMS value" })
@@ -164,7 +162,7 @@ test "no protected item or abbreviation is cut, however it's wrapped" (
   item = (["X."] + words.map(word => word.spelling) + ["Z"]).join(" ")
   marks = japanese_rules().marks
   protected_items = [ProtectedItem { name: "item", pattern: item.replace(".", `\.`) }]
-  for language in [Rules { marks, protected_items }, Rules { marks, abbreviations: [item] }] {
-    expect split(language, wrapped(item, wraps)).segments.size == 1
+  for rules in [Rules { marks, protected_items }, Rules { marks, abbreviations: [item] }] {
+    expect split(rules, wrapped(item, wraps)).segments.size == 1
   }
 }
