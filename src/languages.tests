@@ -1,5 +1,10 @@
+// Tries the built-in rules on written examples. tests/limits.tests has those that they split
+// poorly.
+
 import /splitter { Splitter }
 import /tests/helpers { Language, expect_breaks, split, texts }
+
+// Sentences and their break marks
 
 test "English sentences are split" {
   expect_breaks(
@@ -16,6 +21,48 @@ test "English sentences are split" {
   )
 }
 
+test "Japanese sentences are split" {
+  expect_breaks(
+    japanese_rules(),
+    each(
+      "電源を切ります。|ランプは消えましたか？\u{3000}|危険！|触れないでください!?|はい｡|mm単位です。",
+      "電源を切る．|カバーを開ける．|LEDを見る．",
+      "電源を切ります。|（ランプが消えます。）|次にカバーを開けます。",
+      "「止まれ。」|作業者は叫んだ。|動きませんか？|ところで、電源は入っていますか。",
+      "英語で表示されます。|Stop the arm. |See Fig. 2. |以上です。",
+      "詳細はhttps://example.jp/?q=1をご覧ください。|<img/> を押します。",
+    ),
+  )
+}
+
+test "a Japanese sentence ends at its 。 even if the next one starts with a mark" {
+  expect_breaks(
+    japanese_rules(),
+    each(
+      "設定します。|./run.shを実行します。",
+      "確認します。|！が点灯したら停止します。",
+      "入力します。|？は任意の1文字です。",
+    ),
+  )
+}
+
+test "a run of question and exclamation marks isn't cut in two" {
+  expect_breaks(japanese_rules(), each("動きますか!?LEDを見ます。", "危険！！ボタンを離します。"))
+}
+
+test "a Japanese question ends before its answer" {
+  expect_breaks(
+    japanese_rules(),
+    "止めますか?|OKを押します。|動きますか？|ボタンを押します。|ヘルプは？キーで開きます。",
+  )
+}
+
+test "a question after か still meets the exceptions" {
+  expect_breaks(japanese_rules(), each("動くか？と思います。", "「止めますか?OK」を押します。"))
+}
+
+// Abbreviations, numbers and codes
+
 test "English abbreviations and numbers don't end a sentence" {
   expect_breaks(
     english_rules(),
@@ -30,6 +77,58 @@ test "English abbreviations and numbers don't end a sentence" {
   )
 }
 
+test "Japanese numbers and codes don't end a sentence" {
+  expect_breaks(
+    japanese_rules(),
+    each(
+      "１．電源を切ります。|２．３．５秒待ちます。|3. 起動します。",
+      "エラーＥ－１０４２．３とＥＲＲ．２０４を確認します。|エラーNo. を控えます。",
+      "ＲＯＢＯＴ．ＣＦＧとmain．cを開きます。|a != bなら止まります。",
+      "Ｑ．動きません。|Ａ．!READYが真か確認します。",
+    ),
+  )
+}
+
+test "a ratio isn't a list number, and a number after an anchor is" {
+  expect_breaks(
+    english_rules(),
+    each("The gear ratio is 100:1. |Tighten the bolts.", `<a id="s1"></a>1. Turn off the power.`),
+  )
+}
+
+test "an abbreviation stays with a number that's a reference or is in full width" {
+  expect_breaks(
+    english_rules(),
+    `See p. <xref href="a"/> for details. |Use Ver. &version; or later.`,
+  )
+  expect_breaks(japanese_rules(), "詳細はｐ．１２を参照します。|ＥＲＲ．\u{3000}２０４が出ます。")
+}
+
+test "an English sentence goes on after an abbreviation, before a sign" {
+  expect_breaks(
+    english_rules(),
+    each(
+      "The plate is 5 in. × 3 in. |Keep it at min. \u{2212}10 °C.",
+      "Log in. |/home opens.",
+      "Bolts, etc.<br/>|\u{2013} Nuts",
+    ),
+  )
+}
+
+test "a Japanese sentence goes on after an abbreviation, before a particle or a signed number" {
+  expect_breaks(
+    japanese_rules(),
+    each(
+      "WindowsはMicrosoft Corp. の登録商標です。|温度はＭｉｎ．－１０℃です。",
+      "ボルトｅｔｃ．を使います。",
+      "ACME CO., LTD. の製品です。",
+      "Acme Inc.<br/>|はじめに",
+    ),
+  )
+}
+
+// The word "No."
+
 test "a part number stays with its No." {
   found = split(english_rules(), "Order Part No. A05B-1234 from us. It ships in May.")
   expect texts(found) == ["Order Part No. A05B-1234 from us.", "It ships in May."]
@@ -39,6 +138,14 @@ test "a part number stays with its No." {
   expect_breaks(
     each(Language.all).rules(),
     each("Check serial no. R12345. |Use cable Nos. CN-A1 and CN-A2.", "No. J1 is locked."),
+  )
+}
+
+test "No. stays with a number that's markup" {
+  expect_breaks(
+    english_rules(),
+    `Use Part No. <codeph>A05B-1234</codeph> or serial no. <ph keyref="sn"/> here. |`
+      + "Is it on? |No. |Check it.",
   )
 }
 
@@ -85,6 +192,8 @@ test "a sentence goes on after No. just if the next word has a digit" (
   }
 }
 
+// Quotations and brackets
+
 test "an English quotation stays in its sentence" {
   expect_breaks(
     english_rules(),
@@ -92,20 +201,6 @@ test "an English quotation stays in its sentence" {
       `If "Overload. Stop the arm." appears, wait. |“Continue?” is shown next.`,
       "Use the cable (is it in? Check.) USB port 2 needs. |Press 'Stop. Now' twice.",
       "It shows &quot;Error. Retry.&quot; |Press OK.",
-    ),
-  )
-}
-
-test "Japanese sentences are split" {
-  expect_breaks(
-    japanese_rules(),
-    each(
-      "電源を切ります。|ランプは消えましたか？\u{3000}|危険！|触れないでください!?|はい｡|mm単位です。",
-      "電源を切る．|カバーを開ける．|LEDを見る．",
-      "電源を切ります。|（ランプが消えます。）|次にカバーを開けます。",
-      "「止まれ。」|作業者は叫んだ。|動きませんか？|ところで、電源は入っていますか。",
-      "英語で表示されます。|Stop the arm. |See Fig. 2. |以上です。",
-      "詳細はhttps://example.jp/?q=1をご覧ください。|<img/> を押します。",
     ),
   )
 }
@@ -122,33 +217,6 @@ test "a Japanese quotation stays in its sentence" {
   )
 }
 
-test "Japanese numbers and codes don't end a sentence" {
-  expect_breaks(
-    japanese_rules(),
-    each(
-      "１．電源を切ります。|２．３．５秒待ちます。|3. 起動します。",
-      "エラーＥ－１０４２．３とＥＲＲ．２０４を確認します。|エラーNo. を控えます。",
-      "ＲＯＢＯＴ．ＣＦＧとmain．cを開きます。|a != bなら止まります。",
-      "Ｑ．動きません。|Ａ．!READYが真か確認します。",
-    ),
-  )
-}
-
-test "a Japanese sentence ends at its 。 even if the next one starts with a mark" {
-  expect_breaks(
-    japanese_rules(),
-    each(
-      "設定します。|./run.shを実行します。",
-      "確認します。|！が点灯したら停止します。",
-      "入力します。|？は任意の1文字です。",
-    ),
-  )
-}
-
-test "a run of question and exclamation marks isn't cut in two" {
-  expect_breaks(japanese_rules(), each("動きますか!?LEDを見ます。", "危険！！ボタンを離します。"))
-}
-
 test "a Japanese sentence goes on after any particle, bracket or quoted symbol" {
   expect_breaks(
     japanese_rules(),
@@ -160,35 +228,14 @@ test "a Japanese sentence goes on after any particle, bracket or quoted symbol" 
   )
 }
 
-test "an apostrophe after a variable or an inch sign after a fraction isn't a quote" {
+test "a Japanese quotation stays whole in single, full-width and double prime quotes" {
+  [open, close] = each("''", "\u{ff02}\u{ff02}", "\u{ff02}\"", "＇＇", "\u{301d}\u{301e}", "’’")
+      .char_list()
+    else panic("it's a pair")
   expect_breaks(
-    english_rules(),
-    each(
-      "<code>a</code>'s value is 1. |Stop it. |<code>b</code>'s value is 2.",
-      "‘&product;’s arm is hot. Stop it.’ is shown.",
-      `The bolt is ½". |Stop it. |The nut is ¾".`,
-    ),
+    japanese_rules(),
+    "{open}異常です。停止します。{close}と表示されます。|電源を切ります。",
   )
-}
-
-test "a ratio isn't a list number, and a number after an anchor is" {
-  expect_breaks(
-    english_rules(),
-    each("The gear ratio is 100:1. |Tighten the bolts.", `<a id="s1"></a>1. Turn off the power.`),
-  )
-}
-
-test "an abbreviation stays with a number that's a reference or is in full width" {
-  expect_breaks(
-    english_rules(),
-    `See p. <xref href="a"/> for details. |Use Ver. &version; or later.`,
-  )
-  expect_breaks(japanese_rules(), "詳細はｐ．１２を参照します。|ＥＲＲ．\u{3000}２０４が出ます。")
-}
-
-test "a web address doesn't disturb the brackets around it" {
-  expect_breaks(english_rules(), "Go (see https://x.org/Arm_(robot). It helps) now. |Stop.")
-  expect_breaks(japanese_rules(), "詳細(https://a.jp/)PDF版を見ます。|次に手順1)を行います。")
 }
 
 test "a bracket pairs with its partner in the other width" {
@@ -210,87 +257,21 @@ test "a quotation may open with a closing curly quote, but an inch sign opens no
   expect_breaks(english_rules(), "If ”Done. Stop.” appears, wait. |Use a 12” arm. |Or an 8” one.")
 }
 
-test "a footnote mark stays with its Japanese sentence" {
-  example = "<b>切ります。</b><sup>※1</sup>|「完了。」<sup>※2</sup>と出ます。|<code>run</code>を実行します。※3"
-  expect_breaks(japanese_rules(), each(example, "切ります。|※1 カバーは別売です。"))
-  expect split(japanese_rules(), example.replace("|", "")).breaks[0].offset == 15
+test "a web address doesn't disturb the brackets around it" {
+  expect_breaks(english_rules(), "Go (see https://x.org/Arm_(robot). It helps) now. |Stop.")
+  expect_breaks(japanese_rules(), "詳細(https://a.jp/)PDF版を見ます。|次に手順1)を行います。")
 }
 
-test "a footnote mark hides no English break" {
-  example = `Stop.[1][2] |Wait 5 min.*3 before opening. |"Go.<sup>4</sup>" |Lock it.`
-  expect_breaks(english_rules(), example)
-  expect split(english_rules(), example.replace("|", "")).breaks[0].offset == 4
-}
+// Single quotes, apostrophes and signs for units
 
-test "No. stays with a number that's markup" {
-  expect_breaks(
-    english_rules(),
-    `Use Part No. <codeph>A05B-1234</codeph> or serial no. <ph keyref="sn"/> here. |`
-      + "Is it on? |No. |Check it.",
-  )
-}
-
-test "a Japanese question ends before its answer" {
-  expect_breaks(
-    japanese_rules(),
-    "止めますか?|OKを押します。|動きますか？|ボタンを押します。|ヘルプは？キーで開きます。",
-  )
-}
-
-test "a question after か still meets the exceptions" {
-  expect_breaks(japanese_rules(), each("動くか？と思います。", "「止めますか?OK」を押します。"))
-}
-
-test "the simple rules have the limits that README.md gives" {
-  expect_breaks(
-    japanese_rules(),
-    each(
-      "（手順1)です。|次です。）",
-      `E101"過負荷です。|停止します。"が出ます。`,
-      "E101”過負荷です。|停止します。”が出ます。",
-      "“画面の“はい”。”次です。",
-      "＜停止。|確認＞",
-      "測ります。<sup>14</sup>|Cを使います。",
-      "切ります。|※1次に開けます。",
-      "止める?OKを押します。",
-      "ヘルプか？|キーを押します。",
-      "止めますか?okを押します。",
-      "時間は3．\n|5秒です。",
-      "図１．|構成",
-    ),
-  )
+test "an apostrophe after a variable or an inch sign after a fraction isn't a quote" {
   expect_breaks(
     english_rules(),
     each(
-      "Stop.[1,2] Go.",
-      "Stop.[1]Go.",
-      "See https://a.jp.[1] Go.",
-      "Is it on? |No. <code>ls</code> shows it.",
-      "Use No.<ph/> |USB cables.",
-      "Stop.<ept>&lt;/b&gt;</ept> Go.",
-      "Figure 1. |Layout",
-      "Quantity: 1. Fit it.",
+      "<code>a</code>'s value is 1. |Stop it. |<code>b</code>'s value is 2.",
+      "‘&product;’s arm is hot. Stop it.’ is shown.",
+      `The bolt is ½". |Stop it. |The nut is ¾".`,
     ),
-  )
-}
-
-test "screen text is never split, and a mark at its end ends no sentence" {
-  language = each(Language.all)
-  name = each("uicontrol", "wintitle", "msgph")
-  expect_breaks(
-    language.rules(),
-    "Press <{name}>Save? Yes. No.</{name}> Twice. |<{name}>OK</{name}> shows.",
-  )
-  expect_breaks(japanese_rules(), "<{name}>保存しますか？</{name}>で止めます。|次です。")
-}
-
-test "a Japanese quotation stays whole in single, full-width and double prime quotes" {
-  [open, close] = each("''", "\u{ff02}\u{ff02}", "\u{ff02}\"", "＇＇", "\u{301d}\u{301e}", "’’")
-      .char_list()
-    else panic("it's a pair")
-  expect_breaks(
-    japanese_rules(),
-    "{open}異常です。停止します。{close}と表示されます。|電源を切ります。",
   )
 }
 
@@ -308,62 +289,34 @@ test "a ’ only counts as ' in Japanese, and where it has no ‘ to close" {
   expect_breaks(japanese_rules(), each("‘あ'い’う。|え'お。", "‘画面の‘はい’。’|次です。"))
 }
 
-test "the guesses about quotes have the limits that README.md gives" {
-  expect_breaks(
-    japanese_rules(),
-    each(
-      "≪停止。|確認≫",
-      "'98年です。'|99年です。",
-      "'角度は30'です。|次です。'",
-      "切ります。'('を押します。",
-    ),
-  )
+// Footnote marks
+
+test "a footnote mark hides no English break" {
+  example = `Stop.[1][2] |Wait 5 min.*3 before opening. |"Go.<sup>4</sup>" |Lock it.`
+  expect_breaks(english_rules(), example)
+  expect split(english_rules(), example.replace("|", "")).breaks[0].offset == 4
 }
 
-test "a Japanese sentence goes on after an abbreviation, before a particle or a signed number" {
-  expect_breaks(
-    japanese_rules(),
-    each(
-      "WindowsはMicrosoft Corp. の登録商標です。|温度はＭｉｎ．－１０℃です。",
-      "ボルトｅｔｃ．を使います。",
-      "ACME CO., LTD. の製品です。",
-      "Acme Inc.<br/>|はじめに",
-    ),
-  )
-}
-
-test "an English sentence goes on after an abbreviation, before a sign" {
-  expect_breaks(
-    english_rules(),
-    each(
-      "The plate is 5 in. × 3 in. |Keep it at min. \u{2212}10 °C.",
-      "Log in. |/home opens.",
-      "Bolts, etc.<br/>|\u{2013} Nuts",
-    ),
-  )
-}
-
-test "the guesses about steps and abbreviations have the limits that README.md gives" {
-  expect_breaks(
-    japanese_rules(),
-    each(
-      "- 1. |Stop.",
-      "ｉｉ．|配線",
-      "Ⅱ．|配線",
-      "Use max.<br/>|2.5. Then go.",
-      "See p.<br/>2. Start.",
-      "Acme Inc. はじめに",
-      "Log in. × closes it.",
-      "10 kg max. |から",
-      "30 min. |/day",
-      "5 sec. |- 10 sec.",
-      "Acme Co. |の製品",
-    ),
-  )
+test "a footnote mark stays with its Japanese sentence" {
+  example = "<b>切ります。</b><sup>※1</sup>|「完了。」<sup>※2</sup>と出ます。|<code>run</code>を実行します。※3"
+  expect_breaks(japanese_rules(), each(example, "切ります。|※1 カバーは別売です。"))
+  expect split(japanese_rules(), example.replace("|", "")).breaks[0].offset == 15
 }
 
 test "a comma between two footnote marks hides no break" {
   example = "Stop.<sup>1</sup>,<sup>2</sup> |Go."
   expect_breaks(english_rules(), each(example, "Use bolts, etc.<sup>1</sup>, Type B."))
   expect split(english_rules(), example.replace("|", "")).breaks[0].offset == 4
+}
+
+// Screen text
+
+test "screen text is never split, and a mark at its end ends no sentence" {
+  language = each(Language.all)
+  name = each("uicontrol", "wintitle", "msgph")
+  expect_breaks(
+    language.rules(),
+    "Press <{name}>Save? Yes. No.</{name}> Twice. |<{name}>OK</{name}> shows.",
+  )
+  expect_breaks(japanese_rules(), "<{name}>保存しますか？</{name}>で止めます。|次です。")
 }

@@ -1,0 +1,76 @@
+// The poor splits that README.md gives as limits, with a test for each of its headings.
+
+import /src/languages { english_rules, japanese_rules }
+import ./helpers { Language, expect_breaks }
+
+test "the limits of brackets and quotes" {
+  expect_breaks(
+    japanese_rules(),
+    each(
+      "（手順1)です。|次です。）",
+      `E101"過負荷です。|停止します。"が出ます。`,
+      "E101”過負荷です。|停止します。”が出ます。",
+      "'角度は30'です。|次です。'",
+      "'98年です。'|99年です。",
+      "切ります。'('を押します。",
+      "“画面の“はい”。”次です。",
+      "＜停止。|確認＞",
+      "≪停止。|確認≫",
+    ),
+  )
+}
+
+test "the limits of footnote marks" {
+  expect_breaks(english_rules(), each("Stop.[1]Go.", "Stop.[1,2] Go.", "See https://a.jp.[1] Go."))
+  expect_breaks(
+    japanese_rules(),
+    each("切ります。|※1次に開けます。", "測ります。<sup>14</sup>|Cを使います。"),
+  )
+}
+
+test "the limits of numbers" {
+  expect_breaks(
+    english_rules(),
+    each(
+      "Is it on? |No. <code>ls</code> shows it.",
+      "Use No.<ph/> |USB cables.",
+      "Figure 1. |Layout",
+      "Quantity: 1. Fit it.",
+    ),
+  )
+  expect_breaks(japanese_rules(), "図１．|構成")
+}
+
+test "the limits of steps" {
+  expect_breaks(
+    each(Language.all).rules(),
+    each("Use max.<br/>|2.5. Then go.", "See p.<br/>2. Start.", "- 1. |Stop."),
+  )
+  expect_breaks(japanese_rules(), each("ｉｉ．|配線", "Ⅱ．|配線"))
+}
+
+test "the limits of abbreviations that can end a sentence" {
+  expect_breaks(
+    japanese_rules(),
+    each(
+      "Acme Inc. はじめに",
+      "Log in. × closes it.",
+      "30 min. |/day",
+      "5 sec. |- 10 sec.",
+      "10 kg max. |から",
+      "Acme Co. |の製品",
+    ),
+  )
+}
+
+test "the limits of questions" {
+  expect_breaks(
+    japanese_rules(),
+    each("止める?OKを押します。", "ヘルプか？|キーを押します。", "止めますか?okを押します。"),
+  )
+}
+
+test "the limits of markup and wraps" {
+  expect_breaks(english_rules(), "Stop.<ept>&lt;/b&gt;</ept> Go.")
+  expect_breaks(japanese_rules(), "時間は3．\n|5秒です。")
+}
