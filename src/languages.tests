@@ -127,6 +127,16 @@ test "a Japanese sentence goes on after an abbreviation, before a particle or a 
   )
 }
 
+test "after min. or max., the first exception that applies is named" {
+  found = split(english_rules(), "Set max. (mm) here. Use max. (2) now. Wait min. 2. Go.")
+  expect found.breaks.map(each => each.offset) == [18, 36, 49]
+  expect found.held.map(each => (each.offset, each.reason)) == [
+    (7, :exception("lower-case word follows")),
+    (27, :exception("bracket after an abbreviation")),
+    (46, :exception("abbreviation before a number")),
+  ]
+}
+
 // The word "No."
 
 test "a part number stays with its No." {

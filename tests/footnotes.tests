@@ -3,7 +3,7 @@
 import /splitter { Splitter }
 import /src/languages { english_rules, japanese_rules }
 import /src/rules { BreakMark, Rules }
-import ./helpers { Language, expect_breaks, explained, split }
+import ./helpers { Language, expect_breaks, explained, split, texts }
 
 table Note     | spelling: Str                  | is_sup: Bool {
   sup          | "<sup>※1</sup>"                | true
@@ -168,4 +168,17 @@ test "a comma that's a break mark of the caller's is only that" {
   var rules = english_rules()
   rules.marks.push(BreakMark { mark: ',', needs_space: false })
   expect_breaks(rules, "Stop.[1],|[2] Go.")
+}
+
+test "a note doesn't part a comma from its footnote marks" {
+  found = split(english_rules(), "Stop.[1]<fn>Old.</fn>,[2] Go.")
+  expect texts(found) == ["Stop.[1]<fn></fn>,[2]", "Go."]
+  expect found.segments[0].notes.map(note => texts(note.content)) == [["Old."]]
+  expect found.breaks.map(each => each.offset) == [4]
+}
+
+test "a comma before a footnote mark that doesn't stay is ordinary punctuation" {
+  found = split(japanese_rules(), "切ります。<sup>1</sup>,※2次です。")
+  expect found.segments.size == 1
+  expect explained(found) == [(12, `no break: "。" meets the exception "punctuation follows"`)]
 }

@@ -1,7 +1,16 @@
 // The poor splits that README.md gives as limits, with a test for each of its headings.
 
 import /src/languages { english_rules, japanese_rules }
-import ./helpers { Language, expect_breaks }
+import /src/rules { Exception }
+import ./helpers { Language, expect_breaks, explained, split }
+
+test "the limit of a lookbehind at the start of an exception's second pattern" {
+  var rules = english_rules()
+  rules.exceptions.push(Exception { name: "unit", before: `ms\.`, after: `(?<![\n])\d` })
+  found = split(rules, "Wait 5 ms.<br/>3 lamps light.")
+  expect found.segments.size == 1
+  expect explained(found) == [(9, `no break: "." meets the exception "unit"`)]
+}
 
 test "the limits of brackets and quotes" {
   expect_breaks(
@@ -10,14 +19,18 @@ test "the limits of brackets and quotes" {
       "（手順1)です。|次です。）",
       `E101"過負荷です。|停止します。"が出ます。`,
       "E101”過負荷です。|停止します。”が出ます。",
+      `LED"電源"が点灯します。カバーを開けます。"|開始"を押します。`,
       "'角度は30'です。|次です。'",
       "'98年です。'|99年です。",
       "切ります。'('を押します。",
+      `空白は" "です。次は"X"です。`,
       "“画面の“はい”。”次です。",
       "＜停止。|確認＞",
       "≪停止。|確認≫",
+      "切ります。|（図3参照）次に開けます。",
     ),
   )
+  expect_breaks(english_rules(), `Enter "(" first. Type the name. Enter ")" last.`)
 }
 
 test "the limits of footnote marks" {
@@ -34,6 +47,8 @@ test "the limits of numbers" {
     each(
       "Is it on? |No. <code>ls</code> shows it.",
       "Use No.<ph/> |USB cables.",
+      `See p. |<xref href="a">A-3</xref> for details.`,
+      `Use Part No. |<xref href="p">CBL-A</xref> here.`,
       "Figure 1. |Layout",
       "Quantity: 1. Fit it.",
     ),
@@ -59,6 +74,13 @@ test "the limits of abbreviations that can end a sentence" {
       "5 sec. |- 10 sec.",
       "10 kg max. |から",
       "Acme Co. |の製品",
+    ),
+  )
+  expect_breaks(
+    english_rules(),
+    each(
+      "Plug the cable in. (Use port 2.) Press Start.",
+      "Check bolts, nuts, etc. (See Table 2.) Press Start.",
     ),
   )
 }

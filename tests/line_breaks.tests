@@ -141,6 +141,14 @@ test "a caller can list another line break, or turn the switch off" {
   expect texts(split(rules, "Caution<lb/>Hot surface")) == ["Caution<lb/>Hot surface"]
 }
 
+test "with the switch off, a sentence goes on across a line break before a particle" {
+  found =
+    split(Rules { ..japanese_rules(), splits_at_line_breaks: false }, "Acme Inc.<br/>はじめに")
+  expect found.segments.size == 1
+  expect explained(found)
+    == [(8, `no break: "." meets the exception "particle after an abbreviation"`)]
+}
+
 test "only a picture counts as text beside a line break, and no other markup" {
   expect_breaks(
     english_rules(),

@@ -2,7 +2,8 @@
 
 import /splitter { Splitter }
 import /src/languages { english_rules, japanese_rules }
-import ./helpers { Language, segment_starts, texts }
+import /src/rules { BracketPair, BreakMark, Rules }
+import ./helpers { Language, expect_breaks, explained, segment_starts, split, texts }
 
 table Quote    | opens: Str   | closes: Str        | languages: List<Language> {
   double       | "\"\u{ff02}" | "\"\u{ff02}"       | [:english, :japanese]
@@ -74,4 +75,33 @@ test "no spelling of a quote changes a break, even where it's stray or an apostr
   if language is :japanese {
     expect segment_starts(splitter, mixed.replace("＇", "’")) == expected
   }
+}
+
+test "the switch for single quotes decides whether ’ pairs with ’, in either language" {
+  english = Rules { ..english_rules(), straightens_single_quotes: true }
+  found = split(english, "If ’Hot. Stop.’ appears, wait.")
+  expect found.segments.size == 1 and explained(found)[0] == (9, `no break: "." is inside ’…’`)
+
+  japanese = Rules { ..japanese_rules(), straightens_single_quotes: false }
+  expect_breaks(japanese, "’異常です。|停止します。’と出ます。")
+}
+
+test "a double prime only pairs with the closing forms that are listed, and with no other bracket" {
+  pair = BracketPair { open: '\u{301d}', close: '\u{301e}', kind: :quotation }
+  own = Rules { marks: [BreakMark { mark: '。', needs_space: false }], brackets: [pair] }
+  found = split(own, "\u{301d}あ。い\u{301e}う")
+  expect found.segments.size == 1
+  expect explained(found) == [(6, "no break: \"。\" is inside \u{301d}…\u{301e}")]
+  expect_breaks(own, "\u{301d}あ。|い\u{301f}う")
+
+  var rules = japanese_rules()
+  rules.brackets.push(BracketPair { ..pair, close: '≫' })
+  refusal = {
+    _ = Splitter.new(rules)
+    "none"
+  } catch e {
+    "{e}"
+  }
+
+  expect refusal == "\u{301d} is given two different meanings"
 }

@@ -84,6 +84,29 @@ fn the_tool_adds_its_own_rules() -> Outcome {
 }
 
 #[test]
+fn the_tool_adds_a_same_line_exception() -> Outcome {
+    let mut rules = english_rules()?;
+    rules.same_line_exceptions.push(Exception {
+        name: "unit".into(),
+        before: r"\bms\.".into(),
+        after: "RMS".into(),
+    });
+    let splitter = Splitter::new(&rules)?;
+
+    for space in [" ", "\n    "] {
+        let split = splitter.split(&format!("Wait 2 ms.{space}RMS is shown."))?;
+        assert_eq!((split.segments.len(), split.held.len()), (1, 1));
+        assert_eq!(split.held[0].offset, 9);
+        assert_eq!(split.held[0].reason, Hold::Exception("unit".into()));
+    }
+
+    let split = splitter.split("Wait 2 ms.<br/>RMS is shown.")?;
+    assert_eq!((split.segments.len(), split.held.len()), (2, 0));
+    assert_eq!(split.breaks[0].offset, 9);
+    Ok(())
+}
+
+#[test]
 fn the_tool_adds_its_own_blocks_and_notes() -> Outcome {
     let mut rules = english_rules()?;
     rules.block_elements.push("Caption".into());
