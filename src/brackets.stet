@@ -5,7 +5,7 @@ import ./nesting { Nesting, Opener }
 import ./pattern { is_word_at }
 import ./rules { BracketPair, Role }
 
-part bracket_pairs
+part bracket_partners
 
 // `open` and `close` are the positions of the two brackets, and `pair` has them as they're written.
 pub data Passage { pair: BracketPair, open: Size, close: Size }

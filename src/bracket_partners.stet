@@ -1,4 +1,4 @@
-// Says which brackets are partners. Only claims use this.
+// Says where each bracket's partner is in a text. Only claims use this.
 
 part of brackets
 
