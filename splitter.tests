@@ -1,4 +1,5 @@
-import ./src/rules { BracketPair, BreakMark, Exception, ProtectedItem }
+import ./src/bracket_pairs { BracketPair }
+import ./src/rules { BreakMark, Exception, ProtectedItem }
 import ./tests/helpers { explained, split, texts }
 
 const sample_rules = Rules {

@@ -7,13 +7,17 @@ pub data Bracketed {
   chars: List<Char>,
   roles: Map<Char, Role>,
   protected_by: List<Size?>,
-  is_loose: Bool,
-  straightens: Bool,
+  pairing: Pairing,
 }
 
 pub spec fn Bracketed.pair_at(self, at: Size) -> BracketPair? {
   :bracket(pair) = @roles.get(try @chars.get(at)) else return none
   if @protected_by.get(at) is some(none) { pair } else { none }
+}
+
+// The bracket here, with a ” or a ’ read only as the closing quote that it's listed as.
+spec fn Bracketed.listed_at(self, at: Size) -> Bracket? {
+  Bracket.read(@chars, at, try @pair_at(at), Pairing { mixes_widths: @pairing.mixes_widths })
 }
 
 // These are the two brackets of one pair, in any widths that the rules allow, and any brackets
@@ -23,12 +27,12 @@ pub spec fn Bracketed.is_pair(self, open: Size, close: Size) -> Bool {
   decreases (close - open, 0)
 
   open < close
-    and @pair_at(open) is some(pair)
-    and @pair_at(close) is some(other)
-    and key_of(other, @is_loose) == key_of(pair, @is_loose)
-    and can_open(@chars, open, pair, is_straight: false)
-    and not can_close(@chars, open, pair, @roles, is_straight: false)
-    and can_close(@chars, close, other, @roles, is_straight: false)
+    and @listed_at(open) is some(first)
+    and @listed_at(close) is some(last)
+    and first.key == last.key
+    and first.can_open(@chars)
+    and not first.can_close(@chars, @roles)
+    and last.can_close(@chars, @roles)
     and @is_nested(open + 1, close)
 }
 
@@ -55,31 +59,30 @@ spec fn Bracketed.openers_before(self, end: Size) -> List<Opener<Char>> {
 
   at = end - 1
   openers = @openers_before(at)
-  pair = @pair_among(at, openers) else return openers
+  bracket = @bracket_among(at, openers) else return openers
   if @closed_by(at, openers) is some(index) { return openers[..index] }
-  if can_open(@chars, at, pair, @is_straight_among(openers)) {
-    openers + [Opener { key: key_of(pair, @is_loose), at }]
-  } else {
-    openers
+  if bracket.can_open(@chars) { openers + [Opener { key: bracket.key, at }] } else { openers }
+}
+
+spec fn Bracketed.bracket_among(self, at: Size, openers: [Opener<Char>]) -> Bracket? {
+  Bracket.read(@chars, at, try @pair_at(at), @pairing_among(openers))
+}
+
+// How a ” or a ’ is read depends on whether there's a “ or a ‘ for it to close.
+spec fn Bracketed.pairing_among(self, openers: [Opener<Char>]) -> Pairing {
+  has_double = any opener in openers { opener.key == '“' }
+  has_single = any opener in openers { opener.key == '‘' }
+  Pairing {
+    mixes_widths: @pairing.mixes_widths,
+    opens_with_right_quote: @pairing.opens_with_right_quote and not has_double,
+    straightens_single_quotes: @pairing.straightens_single_quotes and not has_single,
   }
 }
 
-// Which pair a ” is in depends on whether there's a “ for it to close.
-spec fn Bracketed.pair_among(self, at: Size, openers: [Opener<Char>]) -> BracketPair? {
-  listed = try @pair_at(at)
-  can_curly_open = @is_loose and every opener in openers { opener.key != '“' }
-  pair_for(@chars[at], listed, can_curly_open, @is_straight_among(openers))
-}
-
-// A ’ counts as ', since there's no ‘ for it to close.
-spec fn Bracketed.is_straight_among(self, openers: [Opener<Char>]) -> Bool {
-  @straightens and every opener in openers { opener.key != '‘' }
-}
-
 spec fn Bracketed.closed_by(self, at: Size, openers: [Opener<Char>]) -> Int? {
-  pair = try @pair_among(at, openers)
-  if not can_close(@chars, at, pair, @roles, @is_straight_among(openers)) { return none }
-  openers.find_last_where(opener => opener.key == key_of(pair, @is_loose))
+  bracket = try @bracket_among(at, openers)
+  if not bracket.can_close(@chars, @roles) { return none }
+  openers.find_last_where(opener => opener.key == bracket.key)
 }
 
 // Each passage runs from a bracket to its partner, and each two partners before `end` are in one.
@@ -108,12 +111,12 @@ pub proof fn pairs_are_partners(text: Bracketed, open: Size, close: Size) {
 
   nested_brackets_leave_none_open(text, open + 1, close)
   outer = text.openers_before(open)
-  if text.pair_at(open) is some(pair) {
-    prove text.pair_among(open, outer) == pair
+  if text.listed_at(open) is some(first) {
+    prove text.bracket_among(open, outer)?.pair == first.pair
     prove text.closed_by(open, outer) is none
-    inner = outer + [Opener { key: key_of(pair, text.is_loose), at: open }]
+    inner = outer + [Opener { key: first.key, at: open }]
     prove text.openers_before(open + 1) == inner
-    prove text.pair_among(close, inner) == text.pair_at(close)
+    prove text.bracket_among(close, inner)?.pair == text.pair_at(close)
     prove text.closed_by(close, inner) == outer.size
   }
 }

@@ -6,7 +6,7 @@ fn passages(text: Str) -> List<Text> {
   chars = text.char_list()
   protected_by =
     List<Size?>.filled_by(chars.size, at => if chars.get(at - 1) == ':' { 0 } else { none })
-  find_passages(chars, roles, protected_by, is_loose: false, straightens: false)
+  find_passages(chars, roles, protected_by, Pairing {})
     .map(found => chars[found.open..found.close + 1].map(char => "{char}").join(""))
 }
 

@@ -1,12 +1,11 @@
 // Decides which of a paragraph's break marks and line breaks end a sentence.
 
+import ./bracket_pairs { BracketPair, is_single_quote }
 import ./brackets { Bracketed, Passage }
 import ./footnotes { Prose }
 import ./pattern { Search, is_word_at }
 import ./reading { Reading }
-import ./rules {
-  BracketPair, BreakMark, Compiled, CompiledAbbreviation, CompiledException, CompiledItem,
-}
+import ./rules { BreakMark, Compiled, CompiledAbbreviation, CompiledException, CompiledItem }
 import ./source { line_break, placeholder }
 
 part break_endings, break_reasons
@@ -115,8 +114,7 @@ pub spec fn Survey.bracketed(self, compiled: Compiled) -> Bracketed {
     chars: @reading.chars,
     roles: compiled.roles,
     protected_by: @protected_by,
-    is_loose: compiled.pairs_loosely,
-    straightens: compiled.straightens_single_quotes,
+    pairing: compiled.pairing,
   }
 }
 
@@ -124,10 +122,7 @@ pub fn survey(take text: Reading, compiled: Compiled) -> Survey {
   claim identical(result.reading, old text) and result.is_by(compiled)
 
   protected_by = find_protected(text.chars, compiled.protected_items)
-  passages = brackets.find_passages(
-    text.chars, compiled.roles, protected_by, compiled.pairs_loosely,
-    compiled.straightens_single_quotes,
-  )
+  passages = brackets.find_passages(text.chars, compiled.roles, protected_by, compiled.pairing)
   prose = footnotes.leave_out(text, compiled)
   Survey { reading: text, protected_by, passages, prose }
 }
@@ -291,7 +286,7 @@ fn Survey.candidate_at(self, first: Size, first_rule: BreakMark, compiled: Compi
       }
       :bracket(pair) => {
         if chars[end] != pair.close or @passage_at(end)?.open == end { break }
-        if compiled.straightens_single_quotes and @starts_year(end) { break }
+        if compiled.pairing.straightens_single_quotes and @starts_year(end) { break }
       }
     }
 
@@ -304,7 +299,7 @@ fn Survey.candidate_at(self, first: Size, first_rule: BreakMark, compiled: Compi
 
 // Whether it's a single quote that has no partner, and is before a digit, as in '98.
 fn Survey.starts_year(self, at: Size) -> Bool {
-  brackets.is_single_quote(@reading.chars[at])
+  is_single_quote(@reading.chars[at])
     and @passage_at(at) is none
     and @reading.chars.get(at + 1) is some('0'..='9' | '０'..='９')
 }

@@ -1,8 +1,9 @@
 // Tells a translator why a paragraph was split where it was, and why not elsewhere.
 
+import ./bracket_pairs { BracketPair }
 import ./breaks { Candidate, Decision, Hold, Survey }
 import ./reading { Reading }
-import ./rules { BracketPair, BreakMark }
+import ./rules { BreakMark }
 import ./source { line_break }
 import ./tags { Markup, Tag }
 

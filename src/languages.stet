@@ -1,6 +1,9 @@
 // The built-in rules for technical manuals. A caller can change them before they're compiled.
 
-import ./rules { BracketKind, BracketPair, BreakMark, Exception, ProtectedItem, Rules }
+import ./bracket_pairs {
+  BracketKind, BracketPair, built_in_pairs, loose_pairs, single_quotes, straight_single_quotes,
+}
+import ./rules { BreakMark, Exception, ProtectedItem, Rules }
 import ./source { placeholder }
 
 // Returns the built-in rules for English.
@@ -8,9 +11,9 @@ export fn english_rules() -> Rules {
   Rules {
     marks: marks(".!?", needs_space: true),
     abbreviations: english_abbreviations,
-    exceptions: shared_exceptions("'＇"),
+    exceptions: shared_exceptions(straight_single_quotes),
     same_line_exceptions: shared_same_line_exceptions,
-    brackets: shared_brackets,
+    brackets: built_in_pairs,
     protected_items: shared_protected_items,
     protected_elements,
     line_break_elements: ["br"],
@@ -27,9 +30,9 @@ export fn japanese_rules() -> Rules {
   Rules {
     marks: marks("。｡．！？!?", needs_space: false) + marks(".", needs_space: true),
     abbreviations: english_abbreviations + japanese_abbreviations,
-    exceptions: shared_exceptions(japanese_single_quotes) + japanese_exceptions,
+    exceptions: shared_exceptions(single_quotes) + japanese_exceptions,
     same_line_exceptions: shared_same_line_exceptions + japanese_same_line_exceptions,
-    brackets: shared_brackets,
+    brackets: built_in_pairs,
     protected_items: shared_protected_items + japanese_protected_items,
     protected_elements,
     line_break_elements: ["br"],
@@ -45,12 +48,6 @@ export fn japanese_rules() -> Rules {
 fn marks(chars: Str, needs_space: Bool) -> List<BreakMark> {
   chars.char_list().map(mark => BreakMark { mark, needs_space })
 }
-
-fn quotation(open: Char, close: Char) -> BracketPair {
-  BracketPair { open, close, kind: :quotation }
-}
-
-fn aside(open: Char, close: Char) -> BracketPair { BracketPair { open, close, kind: :aside } }
 
 // Returns a pattern for any one of these punctuation marks.
 fn set_of(chars: [Char]) -> Text { "[" + chars.map(char => "\\{char}").join("") + "]" }
@@ -101,51 +98,6 @@ const japanese_abbreviations: List<Text> = [
   "No.", "No．", "Ｎｏ．", "Ver.", "Ver．", "Ｖｅｒ．", "Fig．", "Ｆｉｇ．",
 ]
 
-// English manuals name Japanese screens and buttons, so both languages have all of these.
-const shared_brackets: List<BracketPair> = [
-  quotation('"', '"'),
-  quotation('\u{ff02}', '\u{ff02}'),
-  quotation('\'', '\''),
-  quotation('＇', '＇'),
-  quotation('“', '”'),
-  quotation('‘', '’'),
-  quotation('「', '」'),
-  quotation('『', '』'),
-  quotation('｢', '｣'),
-  quotation('\u{301d}', '\u{301f}'),
-  quotation('\u{301d}', '\u{301e}'),
-  aside('(', ')'),
-  aside('[', ']'),
-  aside('{', '}'),
-  aside('（', '）'),
-  aside('［', '］'),
-  aside('\u{ff5b}', '\u{ff5d}'),
-  aside('【', '】'),
-  aside('〔', '〕'),
-  aside('〈', '〉'),
-  aside('《', '》'),
-]
-
-// The other pairs that those make, since they pair loosely.
-const loose_brackets: List<BracketPair> = [
-  quotation('”', '”'),
-  quotation('"', '\u{ff02}'),
-  quotation('\u{ff02}', '"'),
-  quotation('\'', '＇'),
-  quotation('＇', '\''),
-  quotation('「', '｣'),
-  quotation('｢', '」'),
-  aside('(', '）'),
-  aside('（', ')'),
-  aside('[', '］'),
-  aside('［', ']'),
-  aside('{', '\u{ff5d}'),
-  aside('\u{ff5b}', '}'),
-]
-
-// What may count as ' in Japanese.
-const japanese_single_quotes = "'＇’"
-
 // From HTML and DITA. A superscript is here so that it's read as one footnote mark. The last three
 // quote a screen, whose marks aren't the sentence's.
 const protected_elements: List<Text> = [
@@ -183,8 +135,8 @@ const line_start = `(^|\n)` + padding + optional_bullet
 const lower_case_word =
   `([ivx]+\p{Ll}(?<![ivx])|\p{Ll}(?<![ivx])\p{Ll})\p{Ll}*\b|` + `(\p{Ll}|[ivx]+)([^\w.)]|\.\w|$)`
 
-// `single_quotes` has what may count as ' in the language.
-fn shared_exceptions(single_quotes: Str) -> List<Exception> {
+// `quotes` has what may count as ' in the language.
+fn shared_exceptions(quotes: Str) -> List<Exception> {
   [
     Exception {
       name: "list number",
@@ -225,7 +177,7 @@ fn shared_exceptions(single_quotes: Str) -> List<Exception> {
     Exception {
       name: "lower-case word follows",
       before: `[.!?]`,
-      after: "[(\\[\"\u{ff02}“‘{single_quotes}]?({lower_case_word})",
+      after: "[(\\[\"\u{ff02}“‘{quotes}]?({lower_case_word})",
     },
     Exception {
       name: "bracket after an abbreviation",
@@ -248,7 +200,7 @@ fn shared_exceptions(single_quotes: Str) -> List<Exception> {
     // As in: The "!" LED is on.
     Exception {
       name: "quoted symbol",
-      before: (shared_brackets + loose_brackets).map(pair => quoted_marks(pair)).join("|"),
+      before: (built_in_pairs + loose_pairs).map(pair => quoted_marks(pair)).join("|"),
       after: "",
     },
   ]
@@ -277,31 +229,29 @@ const sure_sequels =
 
 // Returns a pattern for a closing bracket of this kind, other than a parenthesis.
 fn closing(kind: BracketKind) -> Text {
-  pairs = shared_brackets.filter(pair => pair.kind == kind and not parentheses.has(pair.close))
+  pairs = built_in_pairs.filter(pair => pair.kind == kind and not parentheses.has(pair.close))
   set_of(pairs.map(pair => pair.close))
 }
 
 // Returns a pattern for a closing quote. After a digit, a single one that nothing opened is a unit,
 // as in 30'.
 fn closing_quote() -> Text {
-  single = "[{japanese_single_quotes}]"
-  inside = "([^{japanese_single_quotes}]|\\w{single}\\w)*"
+  single = "[{single_quotes}]"
+  inside = "([^{single_quotes}]|\\w{single}\\w)*"
   "{closing(:quotation)}(?<!{single})|((?<![\\d])|(‘|(?<![\\w]){single}){inside}){single}"
 }
 
 // A mark, with any accents and closing brackets after it.
 const marked_end =
-  any_mark + `(\p{Grapheme_Extend}|` + set_of(shared_brackets.map(pair => pair.close)) + ")*"
+  any_mark + `(\p{Grapheme_Extend}|` + set_of(built_in_pairs.map(pair => pair.close)) + ")*"
 
 // What a sentence may go on with, after something that it quotes.
 const quotation_sequels =
   `[とがをのにはもでやへか]|って|など|まで|より|だけ|しか[^しも]|なら|ほど|こそ|さえ|`
     + `[くぐ]らい|ばかり|または|および|あるいは|又は|及び|\p{Katakana}|画面|表示|等|`
-    + "[/\u{ff0f}（({japanese_single_quotes}]|"
+    + "[/\u{ff0f}（({single_quotes}]|"
     + set_of(
-      (shared_brackets + loose_brackets)
-        .filter(pair => pair.kind is :quotation)
-        .map(pair => pair.open)
+      (built_in_pairs + loose_pairs).filter(pair => pair.kind is :quotation).map(pair => pair.open)
     )
 
 const japanese_exceptions: List<Exception> = [

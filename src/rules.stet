@@ -1,6 +1,7 @@
 // A language's break rules, as the caller writes them and as they're compiled.
 
 import unicode
+import ./bracket_pairs { BracketPair, Pairing }
 import ./pattern { Direction, Pattern }
 import ./structure { Elements }
 
@@ -9,22 +10,6 @@ pub data BreakMark {
   mark: Char,
   // Whether it only does so before a space, as the English period does.
   needs_space: Bool,
-}
-
-pub type BracketKind =
-  // A mark just inside its end can end the sentence around it, as in: He said "Stop." It did.
-  | quotation
-  // A mark just inside its end only ends a sentence that began with the bracket.
-  | aside
-
-// Nothing is split between a matched pair. The two may be the same character.
-pub data BracketPair { open: Char, close: Char, kind: BracketKind }
-
-// Returns the pair that its opening bracket stands for. The double prime has two closing forms, so
-// it's the one bracket that may be listed in two pairs.
-fn BracketPair.as_opened(self) -> BracketPair {
-  is_variant = @open == '\u{301d}' and @close == '\u{301e}'
-  if is_variant { BracketPair { ..self, close: '\u{301f}' } } else { self }
 }
 
 // A place where a break mark or a line break doesn't end a sentence. Both patterns have to match,
@@ -113,8 +98,7 @@ pub type Compiled {
   pub readonly protected_items: List<CompiledItem>,
   pub readonly elements: Elements,
   pub readonly elements_in_note: Elements,
-  pub readonly pairs_loosely: Bool,
-  pub readonly straightens_single_quotes: Bool,
+  pub readonly pairing: Pairing,
   pub readonly keeps_footnote_marks: Bool,
   pub readonly splits_at_line_breaks: Bool,
 }
@@ -161,8 +145,9 @@ pub spec fn CompiledException.is_from(self, exception: Exception) -> Bool {
 // No rule is left out, and each pattern keeps its name.
 pub spec fn Compiled.is_from(self, rules: Rules) -> Bool {
   are_roles_of(@roles, rules.marks, rules.brackets)
-    and @pairs_loosely == rules.pairs_loosely
-    and @straightens_single_quotes == rules.straightens_single_quotes
+    and @pairing.mixes_widths == rules.pairs_loosely
+    and @pairing.opens_with_right_quote == rules.pairs_loosely
+    and @pairing.straightens_single_quotes == rules.straightens_single_quotes
     and @keeps_footnote_marks == rules.keeps_footnote_marks
     and @splits_at_line_breaks == rules.splits_at_line_breaks
     and (every word in rules.abbreviations {
@@ -207,8 +192,11 @@ pub fn compile(rules: Rules) -> Compiled fails RuleError {
     }),
     elements_in_note: elements.inside_note(),
     elements,
-    pairs_loosely: rules.pairs_loosely,
-    straightens_single_quotes: rules.straightens_single_quotes,
+    pairing: Pairing {
+      mixes_widths: rules.pairs_loosely,
+      opens_with_right_quote: rules.pairs_loosely,
+      straightens_single_quotes: rules.straightens_single_quotes,
+    },
     keeps_footnote_marks: rules.keeps_footnote_marks,
     splits_at_line_breaks: rules.splits_at_line_breaks,
   }

@@ -2,9 +2,10 @@
 // of its paragraph, so that it usually matches. The checks use none of the library's own parsers.
 
 import /splitter { Split, Splitter }
+import /src/bracket_pairs { BracketPair }
 import /src/breaks { Hold }
 import /src/explanations { Cause }
-import /src/rules { BracketPair, BreakMark, Exception, ProtectedItem, Rules }
+import /src/rules { BreakMark, Exception, ProtectedItem, Rules }
 
 table Letter  | char: Char {
   a           | 'a'

@@ -1,8 +1,9 @@
 // A quotation splits alike whichever way its quotes are typed.
 
 import /splitter { Splitter }
+import /src/bracket_pairs { BracketPair }
 import /src/languages { english_rules, japanese_rules }
-import /src/rules { BracketPair, BreakMark, Rules }
+import /src/rules { BreakMark, Rules }
 import ./helpers { Language, expect_breaks, explained, segment_starts, split, texts }
 
 table Quote    | opens: Str   | closes: Str        | languages: List<Language> {

@@ -1,8 +1,9 @@
 // Joins sentences into a paragraph, and expects the built-in rules to give the same ones back.
 
 import /splitter { Splitter }
+import /src/bracket_pairs { BracketPair }
 import /src/languages { english_rules, japanese_rules }
-import /src/rules { BracketPair, Rules }
+import /src/rules { Rules }
 import ./helpers { Language, split, texts }
 
 fn expect_sentences(rules: Rules, sentences: [Text], gap: Str) {
