@@ -1,4 +1,4 @@
-// A paragraph as its reader sees it, which is what the break rules are matched against. It has the
+// A stretch as its reader sees it, which is what the break rules are matched against. It has the
 // source's Chars, except that a wrap, which is a run of ordinary spaces and tabs with a new line in
 // it, is one space.
 

@@ -96,7 +96,7 @@ pub spec fn is_inner_line_break(text: Reading, at: Size, compiled: Compiled) -> 
 }
 
 // Each candidate is at a break mark or a line break, and they're in order. Every such Char before
-// `end` has one, unless it's at an end of the paragraph.
+// `end` has one, unless it's at an end of the stretch.
 pub spec fn are_all_endings(
   candidates: [Candidate],
   text: Reading,

@@ -28,7 +28,7 @@ pub spec fn are_in_order(decisions: [Decision]) -> Bool {
   }
 }
 
-// Every break mark has a decision, unless it ends the paragraph.
+// Every break mark has a decision, unless it ends the stretch.
 pub spec fn Survey.decide_every_mark(self, decisions: [Decision], compiled: Compiled) -> Bool {
   opaque
   every at in 0..@reading.chars.size {
