@@ -230,10 +230,8 @@ fn Splitter.divide(self, take text: Reading, markup: Markup) -> Division {
 
 fn carry_out(decisions: [Decision], survey: Survey, markup: Markup) -> Division {
   proved require every decision in decisions {
-    (at, char) = decision.candidate.explained()
     breaks.is_well_placed(decision.candidate, survey.reading)
-      and survey.reading.chars.get(at) == char
-      and char != ' '
+      and explanations.can_explain(decision.candidate, survey.reading)
   }
 
   spec written = survey.reading.source
@@ -254,13 +252,12 @@ fn carry_out(decisions: [Decision], survey: Survey, markup: Markup) -> Division 
 }
 
 fn held_marks(decisions: [Decision], survey: Survey) -> List<HeldMark> {
-  spec kept = decisions.filter(decision => decision.hold is not none)
-  claim result.size == kept.size
-  claim every i, each in result {
-    kept[i].hold == each.reason
-      and each.mark == kept[i].candidate.explained().1
-      and each.offset == survey.reading.start_of(kept[i].candidate.explained().0)
+  proved require every decision in decisions {
+    explanations.can_explain(decision.candidate, survey.reading)
   }
+
+  spec kept = decisions.filter(decision => decision.hold is not none)
+  claim result.size == kept.size and every i, each in result { each.explains(kept[i], survey) }
 
   var held = List<HeldMark>()
   for decision in decisions {

@@ -7,7 +7,7 @@ import ./footnotes { Prose }
 import ./pattern { Search, is_word_at }
 import ./reading { Reading }
 import ./rules { BreakMark, Compiled, CompiledAbbreviation, CompiledException, CompiledItem }
-import ./source { line_break, placeholder }
+import ./source { placeholder }
 
 part breaks/survey, breaks/candidates, breaks/holds
 part breaks/candidate_claims, breaks/decision_claims
@@ -41,14 +41,14 @@ pub fn Survey.decide(self, compiled: Compiled) -> List<Decision> {
     // Only the last decision can be at the same place as a candidate that's still to come.
     invariant every j in done..candidates.size {
       every i, each in decisions {
-        each.candidate.next <= candidates[j].mark
+        each.candidate.next <= candidates[j].last
           or (j == done
             and i == decisions.size - 1
             and is_line_break_after(candidates[j], each.candidate))
       }
     }
 
-    if candidate.mark < sentence_start { continue }  // The mark before this line break ended it.
+    if candidate.last < sentence_start { continue }  // The mark before this line break ended it.
 
     // A mark and its line break are explained once, if they're held for the same reason.
     hold = @hold(candidate, sentence_start, compiled)

@@ -38,28 +38,42 @@ spec fn is_offset_of(offset: Size, mark: Char, at: Size, text: Reading) -> Bool 
     and text.source.origins[text.first_origins[at]].start == offset
 }
 
-pub spec fn Break.explains(self, decision: Decision, survey: Survey, markup: Markup) -> Bool {
-  mark = decision.candidate.mark
-  match decision.candidate.ender {
-    :mark(rule) => is_offset_of(@offset, rule.mark, mark, survey.reading)
-      and @cause == :mark(rule, survey.passages.first_where(passage => passage.has(mark))?.pair)
-    :line_break(at) => is_offset_of(@offset, line_break, at, survey.reading)
+pub spec fn Break.explains(self, ending: Candidate, survey: Survey, markup: Markup) -> Bool {
+  if ending.mark is some(rule) {
+    is_offset_of(@offset, rule.mark, ending.last, survey.reading)
+      and @cause == :mark(rule, survey.passages.first_where(each => each.has(ending.last))?.pair)
+  } else {
+    ending.line_break is some(at)
+      and is_offset_of(@offset, line_break, at, survey.reading)
       and any tag in markup.tags { tag.start == @offset and @cause == :line_break(tag.name) }
   }
 }
 
 pub spec fn HeldMark.explains(self, decision: Decision, survey: Survey) -> Bool {
-  decision.hold == @reason and match decision.candidate.ender {
-    :mark(_) => is_offset_of(@offset, @mark, decision.candidate.mark, survey.reading)
-    :line_break(at) => is_offset_of(@offset, @mark, at, survey.reading)
+  candidate = decision.candidate
+  position: Size? = if candidate.mark is none { candidate.line_break } else { candidate.last }
+  decision.hold == @reason
+    and position is some(at)
+    and is_offset_of(@offset, @mark, at, survey.reading)
+}
+
+// The text has the candidate's own mark or line break where it's explained.
+pub spec fn can_explain(candidate: Candidate, text: Reading) -> Bool {
+  if candidate.mark is some(rule) {
+    text.chars.get(candidate.last) == rule.mark and rule.mark != ' '
+  } else {
+    candidate.line_break is some(at) and text.chars.get(at) == line_break
   }
 }
 
 pub fn Break.at(candidate: Candidate, survey: Survey, markup: Markup) -> Break {
+  proved require can_explain(candidate, survey.reading)
+  claim result.explains(candidate, survey, markup)
+
   offset = survey.reading.start_of(candidate.explained().0)
-  cause: Cause = match candidate.ender {
-    :mark(rule) => :mark(rule, survey.passage_at(candidate.mark)?.pair)
-    :line_break(_) => :line_break(markup.tag_at(offset).name)
+  cause: Cause = match candidate.mark {
+    some(rule) => :mark(rule, survey.passage_at(candidate.last)?.pair)
+    none => :line_break(markup.tag_at(offset).name)
   }
 
   Break { offset, cause }

@@ -54,10 +54,10 @@ pub proof fn exceptions_always_win(
   spec line_end = if line is some(at) { at + 1 } else { ending.end }
 
   require compiled.is_from(language) and seen.is_right(decision, compiled) and decision.hold is none
-  require decision.sentence_start <= ending.mark and breaks.is_well_placed(ending, seen.reading)
+  require decision.sentence_start <= ending.last and breaks.is_well_placed(ending, seen.reading)
 
   claim every i, exception in language.exceptions + language.same_line_exceptions {
-    every end in [ending.mark + 1, ending.end, line_end] {
+    every end in [ending.last + 1, ending.end, line_end] {
       (i >= language.exceptions.size and line is not none)
         or not (pattern.ends_with_match(
           seen.prose.between(decision.sentence_start, end),

@@ -123,7 +123,7 @@ spec fn explains_decisions(
   held = decisions.filter(decision => decision.hold is not none)
   division.breaks.size == ended.size
     and division.held.size == held.size
-    and (every i, each in division.breaks { each.explains(ended[i], survey, markup) })
+    and (every i, each in division.breaks { each.explains(ended[i].candidate, survey, markup) })
     and every i, each in division.held { each.explains(held[i], survey) }
 }
 

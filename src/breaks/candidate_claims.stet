@@ -5,7 +5,7 @@ part of breaks
 // The candidate ends between two characters, and has only spaces up to the text
 // that follows it.
 pub spec fn is_well_placed(candidate: Candidate, text: Reading) -> Bool {
-  candidate.mark < candidate.end <= candidate.next < text.chars.size
+  candidate.last < candidate.end <= candidate.next < text.chars.size
     and text.is_boundary(candidate.end)
     and not text.is_space(candidate.next)
     and every at in candidate.end..candidate.next { text.is_space(at) }
@@ -38,7 +38,7 @@ pub spec fn is_mark(text: Reading, at: Size, compiled: Compiled) -> Bool {
 // The candidate decides for the Char at this position, which is its mark or is in the run before
 // it.
 pub spec fn decides_for(candidate: Candidate, at: Size, text: Reading, compiled: Compiled) -> Bool {
-  at <= candidate.mark and every later in at + 1..candidate.end { can_trail(text, later, compiled) }
+  at <= candidate.last and every later in at + 1..candidate.end { can_trail(text, later, compiled) }
 }
 
 // No sentence comes after the Char, since all that's left is the rest of its ending, and spaces.
@@ -49,16 +49,17 @@ pub spec fn is_at_end(text: Reading, at: Size, compiled: Compiled) -> Bool {
   }
 }
 
-// The candidate is at a break mark. Or else it's at the first line break among its spaces, and the
-// rules split at those.
-pub spec fn has_ender(candidate: Candidate, text: Reading, compiled: Compiled) -> Bool {
-  is_well_placed(candidate, text) and not text.is_space(candidate.mark) and match candidate.ender {
-    :mark(rule) => compiled.roles.get(text.chars[candidate.mark]) == :mark(rule)
-    :line_break(at) => compiled.splits_at_line_breaks
-      and candidate.end <= at < candidate.next
-      and text.is_line_break(at)
-      and every earlier in candidate.end..at { not text.is_line_break(earlier) }
-  }
+// The candidate is well placed at a break mark, or else at a line break. Either way, it has the
+// first line break among its spaces, if the rules split at those.
+pub spec fn is_ending(candidate: Candidate, text: Reading, compiled: Compiled) -> Bool {
+  is_well_placed(candidate, text)
+    and not text.is_space(candidate.last)
+    and candidate.line_break == shared_line_break(candidate, text, compiled)
+    and if candidate.mark is some(rule) {
+      compiled.roles.get(text.chars[candidate.last]) == :mark(rule)
+    } else {
+      candidate.line_break is not none
+    }
 }
 
 // The first line break among the candidate's spaces, if the rules split at those. It's the same
@@ -80,10 +81,10 @@ spec fn first_line_break(text: Reading, start: Size, end: Size) -> Size? {
 }
 
 // The line break is just after the mark's ending, so the two are at the same place.
-pub spec fn is_line_break_after(line: Candidate, mark: Candidate) -> Bool {
-  line.ender is :line_break(_)
-    and mark.ender is :mark(_)
-    and line == Candidate { ..mark, ender: line.ender }
+pub spec fn is_line_break_after(line: Candidate, marked: Candidate) -> Bool {
+  marked.mark is not none
+    and marked.line_break is not none
+    and line == Candidate { ..marked, mark: none }
 }
 
 // The Char is a line break that the rules split at, and has more than spaces on both sides.
@@ -105,22 +106,22 @@ pub spec fn are_all_endings(
 ) -> Bool {
   opaque
   (every j, each in candidates {
-    has_ender(each, text, compiled)
-      and decides_for(each, each.mark, text, compiled)
+    is_ending(each, text, compiled)
+      and decides_for(each, each.last, text, compiled)
       and every i in 0..j {
-        candidates[i].next <= each.mark or (i == j - 1 and is_line_break_after(each, candidates[i]))
+        candidates[i].next <= each.last or (i == j - 1 and is_line_break_after(each, candidates[i]))
       }
   })
     and (every at in 0..min(end, text.chars.size) {
       if is_mark(text, at, compiled) {
         is_at_end(text, at, compiled) or any each in candidates {
-          each.ender is :mark(_) and decides_for(each, at, text, compiled)
+          each.mark is not none and decides_for(each, at, text, compiled)
         }
       }
     })
     and every at in 0..min(end, text.chars.size) {
       if is_inner_line_break(text, at, compiled) {
-        any each in candidates { each.ender is :line_break(_) and each.end <= at < each.next }
+        any each in candidates { each.mark is none and each.end <= at < each.next }
       }
     }
 }

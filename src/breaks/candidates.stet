@@ -2,30 +2,27 @@
 
 part of breaks
 
-// What might end a sentence.
-pub type Ender =
-  // The last mark of a run such as ?! decides for all of it.
-  | mark(BreakMark)
-  // The position of the first line break among the spaces.
-  | line_break(Size)
-
-// A place where a sentence might end.
+// A place where a sentence might end, at a break mark or a line break. A mark with a line break
+// after it has a candidate for each, since a rule may hold only the mark back.
 pub data Candidate {
-  ender: Ender,
-  // The position of the run's last mark. If a line has none, its last Char stands in.
-  mark: Size,
+  // The break mark that would end the sentence, or none if the line break would. In a run such as
+  // ?!, the last mark decides for all of it.
+  mark: BreakMark?,
+  // The position of the run's last mark, or of the line's last Char if it ends with no mark.
+  last: Size,
   // The end of the marks, and of the closing brackets and footnote marks after them.
   end: Size,
-  // Where the text goes on, after any spaces.
+  // The position of the first line break among the spaces from there on, if the rules split at
+  // those.
+  line_break: Size?,
+  // Where the text goes on, after those spaces.
   next: Size,
 }
 
 // Returns the position and the Char of what ends it, which is where it's explained.
 pub fn Candidate.explained(self) -> (Size, Char) {
-  match @ender {
-    :mark(rule) => (@mark, rule.mark)
-    :line_break(at) => (at, line_break)
-  }
+  if @mark is some(rule) { return (@last, rule.mark) }
+  (@line_break else panic("a candidate with no mark has a line break"), source.line_break)
 }
 
 fn Survey.candidates(self, compiled: Compiled) -> List<Candidate> {
@@ -50,8 +47,8 @@ fn Survey.candidates(self, compiled: Compiled) -> List<Candidate> {
       candidate = @candidate_at(at, rule, compiled)
       if candidate.next < @reading.chars.size {
         candidates.push(candidate)
-        if @line_break_of(candidate, compiled) is some(line) {
-          candidates.push(Candidate { ..candidate, ender: :line_break(line) })
+        if candidate.line_break is not none {
+          candidates.push(Candidate { ..candidate, mark: none })
         }
       }
 
@@ -66,7 +63,7 @@ fn Survey.candidates(self, compiled: Compiled) -> List<Candidate> {
     } else if compiled.splits_at_line_breaks and @reading.is_line_break(at) {
       (end, next) = (@reading.start_of_spaces(at), @reading.skip_space(at))
       if end > 0 and next < @reading.chars.size {
-        candidates.push(Candidate { ender: :line_break(at), mark: end - 1, end, next })
+        candidates.push(Candidate { mark: none, last: end - 1, end, line_break: at, next })
       }
 
       at = next
@@ -78,36 +75,28 @@ fn Survey.candidates(self, compiled: Compiled) -> List<Candidate> {
   candidates
 }
 
-// Returns the position of the line break that's part of this sentence end, if there's one.
-fn Survey.line_break_of(self, candidate: Candidate, compiled: Compiled) -> Size? {
-  claim result == shared_line_break(candidate, @reading, compiled)
-
-  if not compiled.splits_at_line_breaks { return none }
-  @reading.find_line_break(candidate.end, candidate.next)
-}
-
 fn Survey.candidate_at(self, first: Size, first_rule: BreakMark, compiled: Compiled) -> Candidate {
   proved require @prose.is_of(@reading, compiled)
   proved require @reading.chars.get(first) is some(char)
     and compiled.roles.get(char) == :mark(first_rule)
   claim if result.next < @reading.chars.size { is_well_placed(result, @reading) }
-  claim result.mark < result.end <= result.next <= @reading.chars.size
+  claim result.last < result.end <= result.next <= @reading.chars.size
   claim every at in result.end..result.next { @reading.is_space(at) }
   claim decides_for(result, first, @reading, compiled) and not @prose.is_footnote(result.end)
-  claim result.ender is :mark(rule)
-    and compiled.roles.get(@reading.chars[result.mark]) == :mark(rule)
+  claim result.mark is some(rule) and compiled.roles.get(@reading.chars[result.last]) == :mark(rule)
   claim every at in first..result.end { not @reading.is_space(at) }
-  claim every at in result.mark + 1..result.next { not is_mark(@reading, at, compiled) }
+  claim every at in result.last + 1..result.next { not is_mark(@reading, at, compiled) }
+  claim result.line_break == shared_line_break(result, @reading, compiled)
 
   chars = @reading.chars
-  var rule = first_rule, mark = first, end = @end_with_footnotes(first)
-  while end < chars.size and @protected_by[mark] is none and @protected_by[end] is none {
-    invariant first <= mark < end <= chars.size and @reading.is_boundary(end)
+  var rule = first_rule, last = first, end = @end_with_footnotes(first)
+  while end < chars.size and @protected_by[last] is none and @protected_by[end] is none {
+    invariant first <= last < end <= chars.size and @reading.is_boundary(end)
 
-    // `mark` is the run's last mark so far, and the run has only what can trail its first.
-    invariant compiled.roles.get(chars[mark]) == :mark(rule)
+    // `last` is the run's last mark so far, and the run has only what can trail its first.
+    invariant compiled.roles.get(chars[last]) == :mark(rule)
     invariant every at in first + 1..end { can_trail(@reading, at, compiled) }
-    invariant every at in mark + 1..end { not is_mark(@reading, at, compiled) }
+    invariant every at in last + 1..end { not is_mark(@reading, at, compiled) }
 
     match compiled.roles.get(chars[end]) else break {
       :mark(later) => {
@@ -121,7 +110,7 @@ fn Survey.candidate_at(self, first: Size, first_rule: BreakMark, compiled: Compi
           break
         }
 
-        (rule, mark) = (later, end)
+        (rule, last) = (later, end)
       }
       :bracket(pair) => {
         if chars[end] != pair.close or @passage_at(end)?.open == end { break }
@@ -133,7 +122,9 @@ fn Survey.candidate_at(self, first: Size, first_rule: BreakMark, compiled: Compi
   }
 
   if rule.needs_space { end = @end_of_placeholders(end) }
-  Candidate { ender: :mark(rule), mark, end, next: @reading.skip_space(end) }
+  next = @reading.skip_space(end)
+  found = if compiled.splits_at_line_breaks { @reading.find_line_break(end, next) } else { none }
+  Candidate { mark: rule, last, end, line_break: found, next }
 }
 
 // Whether it's a single quote that has no partner, and is before a digit, as in '98.

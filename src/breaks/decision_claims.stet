@@ -9,8 +9,8 @@ pub spec fn Survey.are_right(self, decisions: [Decision], compiled: Compiled) ->
   are_in_order(decisions)
     and follow_on(decisions, @reading)
     and (every each in decisions {
-      has_ender(each.candidate, @reading, compiled)
-        and decides_for(each.candidate, each.candidate.mark, @reading, compiled)
+      is_ending(each.candidate, @reading, compiled)
+        and decides_for(each.candidate, each.candidate.last, @reading, compiled)
         and @is_right(each, compiled)
     })
     and @decide_every_mark(decisions, compiled)
@@ -21,7 +21,7 @@ pub spec fn Survey.are_right(self, decisions: [Decision], compiled: Compiled) ->
 pub spec fn are_in_order(decisions: [Decision]) -> Bool {
   every j, each in decisions {
     every i in 0..j {
-      decisions[i].candidate.next <= each.candidate.mark
+      decisions[i].candidate.next <= each.candidate.last
         or (decisions[i].hold is not none
           and is_line_break_after(each.candidate, decisions[i].candidate))
     }
@@ -34,7 +34,7 @@ pub spec fn Survey.decide_every_mark(self, decisions: [Decision], compiled: Comp
   every at in 0..@reading.chars.size {
     if is_mark(@reading, at, compiled) {
       is_at_end(@reading, at, compiled) or any each in decisions {
-        each.candidate.ender is :mark(_) and decides_for(each.candidate, at, @reading, compiled)
+        each.candidate.mark is not none and decides_for(each.candidate, at, @reading, compiled)
       }
     }
   }
@@ -48,8 +48,8 @@ spec fn Survey.decide_every_line_break(self, decisions: [Decision], compiled: Co
     if is_inner_line_break(@reading, at, compiled) {
       any each in decisions {
         each.candidate.end <= at < each.candidate.next and any line: Candidate {
-          line.ender is :line_break(_)
-            and has_ender(line, @reading, compiled)
+          line.mark is none
+            and is_ending(line, @reading, compiled)
             and @settles(each, line, compiled)
         }
       }
@@ -76,7 +76,7 @@ pub spec fn Survey.is_right(self, decision: Decision, compiled: Compiled) -> Boo
       and not needs_more_space(chars, candidate)
       and (every passage in @passages { not holds_inside(passage, candidate, sentence_start) })
       and (every each in compiled.abbreviations {
-        not is_in_word(each.chars, chars, candidate.mark)
+        not is_in_word(each.chars, chars, candidate.last)
       })
       and every each in compiled.exceptions { not @applies(each, candidate, line, sentence_start) }
     some(:protected_item(name)) => any item in items {
@@ -87,7 +87,7 @@ pub spec fn Survey.is_right(self, decision: Decision, compiled: Compiled) -> Boo
       passage.pair == pair and holds_inside(passage, candidate, sentence_start)
     }
     some(:abbreviation(word)) => any each in compiled.abbreviations {
-      each.word == word and is_in_word(each.chars, chars, candidate.mark)
+      each.word == word and is_in_word(each.chars, chars, candidate.last)
     }
     some(:exception(name)) => any each in compiled.exceptions {
       each.name == name and @applies(each, candidate, line, sentence_start)
@@ -98,25 +98,23 @@ pub spec fn Survey.is_right(self, decision: Decision, compiled: Compiled) -> Boo
 // One of the spaces up to the next sentence is in a match of the item. For a mark, so may anything
 // from there on be.
 spec fn touches(item: CompiledItem, chars: [Char], candidate: Candidate) -> Bool {
-  any at in candidate.mark..candidate.next {
-    item.pattern.covers(chars, at) and (at >= candidate.end or candidate.ender is :mark(_))
+  any at in candidate.last..candidate.next {
+    item.pattern.covers(chars, at) and (at >= candidate.end or candidate.mark is not none)
   }
 }
 
 // The mark needs a space, and has none, or only no-break spaces.
 spec fn needs_more_space(chars: [Char], candidate: Candidate) -> Bool {
-  candidate.ender is :mark(rule)
-    and rule.needs_space
-    and every at in candidate.end..candidate.next {
-      chars.get(at) is some('\u{a0}' | '\u{2007}' | '\u{202f}')
-    }
+  candidate.mark is some(rule) and rule.needs_space and every at in candidate.end..candidate.next {
+    chars.get(at) is some('\u{a0}' | '\u{2007}' | '\u{202f}')
+  }
 }
 
 // A break would cut the passage, or the mark is in an aside that began in mid-sentence.
 spec fn holds_inside(passage: Passage, candidate: Candidate, sentence_start: Size) -> Bool {
   passage.open < candidate.end <= passage.close
-    or (candidate.ender is :mark(_)
-      and passage.has(candidate.mark)
+    or (candidate.mark is not none
+      and passage.has(candidate.last)
       and passage.pair.kind is :aside
       and passage.open > sentence_start)
 }
@@ -143,14 +141,14 @@ pub spec fn Survey.applies(
   sentence_start: Size,
 ) -> Bool {
   chars = @reading.chars
-  sentence_start <= candidate.mark < candidate.end <= candidate.next <= chars.size
+  sentence_start <= candidate.last < candidate.end <= candidate.next <= chars.size
     and (line is none or not exception.is_same_line)
     and (exception.after.matches_at_edge(@prose.between(candidate.next, chars.size))
-      or (candidate.ender is :mark(rule)
+      or (candidate.mark is some(rule)
         and not rule.needs_space
-        and @prose.is_footnote(candidate.mark + 1)
-        and exception.after.matches_at_edge(chars[candidate.mark + 1..])))
-    and ((any end in [candidate.mark + 1, candidate.end] {
+        and @prose.is_footnote(candidate.last + 1)
+        and exception.after.matches_at_edge(chars[candidate.last + 1..])))
+    and ((any end in [candidate.last + 1, candidate.end] {
       exception.before.matches_at_edge(@prose.between(sentence_start, end))
     })
       or (line is some(at)
@@ -161,7 +159,7 @@ pub spec fn Survey.applies(
 // The first sentence starts after any spaces, and each other one after the break before it.
 spec fn follow_on(decisions: [Decision], text: Reading) -> Bool {
   every i, decision in decisions {
-    decision.sentence_start <= decision.candidate.mark
+    decision.sentence_start <= decision.candidate.last
       and decision.sentence_start == next_start(decisions[..i], text)
   }
 }

@@ -12,12 +12,12 @@ pub type Hold =
 
 // Every rule here can only hold a break back, so their order only chooses which reason is given.
 fn Survey.hold(self, candidate: Candidate, sentence_start: Size, compiled: Compiled) -> Hold? {
-  proved require @is_by(compiled) and has_ender(candidate, @reading, compiled)
-  proved require sentence_start <= candidate.mark
+  proved require @is_by(compiled) and is_ending(candidate, @reading, compiled)
+  proved require sentence_start <= candidate.last
   claim @is_right(Decision { candidate, sentence_start, hold: result }, compiled)
 
   chars = @reading.chars
-  first = if candidate.ender is :mark(_) { candidate.mark } else { candidate.end }
+  first = if candidate.mark is not none { candidate.last } else { candidate.end }
   for at in first..candidate.next {
     if @protected_by[at] is some(index) {
       return :protected_item(compiled.protected_items[index].name)
@@ -30,15 +30,14 @@ fn Survey.hold(self, candidate: Candidate, sentence_start: Size, compiled: Compi
   }
 
   for abbreviation in compiled.abbreviations {
-    if is_abbreviated(chars, candidate.mark, abbreviation) {
+    if is_abbreviated(chars, candidate.last, abbreviation) {
       return :abbreviation(abbreviation.word)
     }
   }
 
-  line = @line_break_of(candidate, compiled)
   var search = Search.new()
   for exception in compiled.exceptions {
-    if @is_excepted(candidate, line, sentence_start, exception, edit search) {
+    if @is_excepted(candidate, sentence_start, exception, edit search) {
       return :exception(exception.name)
     }
   }
@@ -48,22 +47,22 @@ fn Survey.hold(self, candidate: Candidate, sentence_start: Size, compiled: Compi
 
 // A no-break space is how an author says that a period doesn't end the sentence.
 fn lacks_space(chars: [Char], candidate: Candidate) -> Bool {
-  candidate.ender is :mark(rule)
+  candidate.mark is some(rule)
     and rule.needs_space
     and chars[candidate.end..candidate.next].all(char => char is '\u{a0}' | '\u{2007}' | '\u{202f}')
 }
 
 // Returns the passage that keeps the candidate from ending its sentence, if there's one.
 fn Survey.enclosing(self, candidate: Candidate, sentence_start: Size) -> Passage? {
-  proved require candidate.mark < candidate.end
+  proved require candidate.last < candidate.end
   claim if result is some(found) {
     @passages.has(found) and holds_inside(found, candidate, sentence_start)
   } else {
     every passage in @passages { not holds_inside(passage, candidate, sentence_start) }
   }
 
-  if candidate.ender is :mark(_)
-      and @passage_at(candidate.mark) is some(passage)
+  if candidate.mark is not none
+      and @passage_at(candidate.last) is some(passage)
       and encloses(passage, candidate, sentence_start) {
     return passage
   }
@@ -102,38 +101,36 @@ fn is_inside_word(chars: [Char], at: Int) -> Bool {
 fn Survey.is_excepted(
   self,
   candidate: Candidate,
-  line: Size?,
   sentence_start: Size,
   exception: CompiledException,
   edit search: Search,
 ) -> Bool {
   proved require sentence_start
-    <= candidate.mark
+    <= candidate.last
     < candidate.end
     <= candidate.next
     <= @reading.chars.size
-  proved require if line is some(at) { candidate.end <= at < candidate.next }
-  claim result == @applies(exception, candidate, line, sentence_start)
+  proved require if candidate.line_break is some(at) { candidate.end <= at < candidate.next }
+  claim result == @applies(exception, candidate, candidate.line_break, sentence_start)
 
-  if exception.is_same_line and line is not none { return false }
+  if exception.is_same_line and candidate.line_break is not none { return false }
 
   // What looks like a footnote mark may be just what the exception looks for, as in
   // Ｒｅｆ．<sup>3</sup>.
-  may_be_sequel = candidate.ender is :mark(rule)
-    and not rule.needs_space
-    and @prose.is_footnote(candidate.mark + 1)
+  may_be_sequel =
+    candidate.mark is some(rule) and not rule.needs_space and @prose.is_footnote(candidate.last + 1)
   (exception.after.matches_edge(edit search, @prose.between(candidate.next, @reading.chars.size))
       or (may_be_sequel
-        and exception.after.matches_edge(edit search, @reading.chars[candidate.mark + 1..])))
+        and exception.after.matches_edge(edit search, @reading.chars[candidate.last + 1..])))
     and (exception.before.matches_edge(
       edit search,
-      @prose.between(sentence_start, candidate.mark + 1),
+      @prose.between(sentence_start, candidate.last + 1),
     )
-      or (candidate.end > candidate.mark + 1
+      or (candidate.end > candidate.last + 1
         and exception.before.matches_edge(
           edit search,
           @prose.between(sentence_start, candidate.end),
         ))
-      or (line is some(at)
+      or (candidate.line_break is some(at)
         and exception.before.matches_edge(edit search, @prose.between(sentence_start, at + 1))))
 }

@@ -54,7 +54,7 @@ proof fn matches_stay_whole(
       } by {
         at = max(
           start,
-          if each.candidate.ender is :mark(_) { each.candidate.mark } else { each.candidate.end },
+          if each.candidate.mark is not none { each.candidate.last } else { each.candidate.end },
         )
         prove item.pattern.covers(text.chars, at)
       }
@@ -141,9 +141,9 @@ proof fn decisions_are_explained(
 ) {
   require explains_decisions(division, decisions, survey, markup)
   claim every each in decisions {
-    if each.candidate.ender is :mark(_) {
-      each.candidate.mark < survey.reading.chars.size
-        and division.explains(survey.reading.start_of(each.candidate.mark))
+    if each.candidate.mark is not none {
+      each.candidate.last < survey.reading.chars.size
+        and division.explains(survey.reading.start_of(each.candidate.last))
     }
   }
 }
@@ -158,10 +158,10 @@ proof fn explained_endings_cover_marks(
 
   require survey.decide_every_mark(decisions, compiled)
   require every each in decisions {
-    if each.candidate.ender is :mark(_) {
-      each.candidate.mark < each.candidate.end
-        and each.candidate.mark < text.chars.size
-        and division.explains(text.start_of(each.candidate.mark))
+    if each.candidate.mark is not none {
+      each.candidate.last < each.candidate.end
+        and each.candidate.last < text.chars.size
+        and division.explains(text.start_of(each.candidate.last))
     }
   }
 
@@ -220,8 +220,8 @@ proof fn segments_have_text(
   decisions_are_in_order(decisions, survey, compiled)
   unfold follows_decisions(division, decisions, text)
   prove every i, each in ended {
-    not text.is_space(each.candidate.mark)
-      and parts[i].start <= text.start_of(each.candidate.mark) < parts[i].end
+    not text.is_space(each.candidate.last)
+      and parts[i].start <= text.start_of(each.candidate.last) < parts[i].end
   } by {
     cuts_are_in_order(each.candidate, text, parts[i].end)
     if i > 0 {
@@ -247,8 +247,8 @@ proof fn decisions_are_in_order(decisions: [Decision], survey: Survey, compiled:
   require survey.are_right(decisions, compiled)
 
   claim every j, each in ended {
-    survey.reading.skip_space(0) <= each.candidate.mark
-      and every i in 0..j { ended[i].candidate.next <= each.candidate.mark }
+    survey.reading.skip_space(0) <= each.candidate.last
+      and every i in 0..j { ended[i].candidate.next <= each.candidate.last }
   }
 }
 
