@@ -4,9 +4,9 @@
 import ./bracket_pairs { BracketPair, is_single_quote }
 import ./brackets { Bracketed, Passage }
 import ./footnotes { Prose }
-import ./pattern { Search, is_word_at }
+import ./pattern { Pattern, Search, is_word_at }
 import ./reading { Reading }
-import ./rules { BreakMark, Compiled, CompiledAbbreviation, CompiledException, CompiledItem }
+import ./rules { BreakMark, Compiled, CompiledAbbreviation, CompiledException, CompiledItem, Role }
 import ./source { placeholder }
 
 part breaks/survey, breaks/candidates, breaks/holds

@@ -25,6 +25,7 @@ pub fn Candidate.explained(self) -> (Size, Char) {
   (@line_break else panic("a candidate with no mark has a line break"), source.line_break)
 }
 
+// Returns the candidates that have text on both sides, in order.
 fn Survey.candidates(self, compiled: Compiled) -> List<Candidate> {
   proved require @prose.is_of(@reading, compiled)
   claim are_all_endings(result, @reading, @reading.chars.size, compiled)
@@ -75,6 +76,7 @@ fn Survey.candidates(self, compiled: Compiled) -> List<Candidate> {
   candidates
 }
 
+// Returns the candidate for the run of marks that starts here.
 fn Survey.candidate_at(self, first: Size, first_rule: BreakMark, compiled: Compiled) -> Candidate {
   proved require @prose.is_of(@reading, compiled)
   proved require @reading.chars.get(first) is some(char)
@@ -88,54 +90,76 @@ fn Survey.candidate_at(self, first: Size, first_rule: BreakMark, compiled: Compi
   claim every at in result.last + 1..result.next { not is_mark(@reading, at, compiled) }
   claim result.line_break == shared_line_break(result, @reading, compiled)
 
-  chars = @reading.chars
-  var rule = first_rule, last = first, end = @end_with_footnotes(first)
-  while end < chars.size and @protected_by[last] is none and @protected_by[end] is none {
-    invariant first <= last < end <= chars.size and @reading.is_boundary(end)
+  var run = Run { first, last: first, rule: first_rule, end: @end_with_footnotes(first) }
+  while @next_in_run(run, compiled) is some(role) {
+    invariant first == run.first <= run.last < run.end <= @reading.chars.size
+    invariant @reading.is_boundary(run.end) and not @prose.is_footnote(run.end)
 
-    // `last` is the run's last mark so far, and the run has only what can trail its first.
-    invariant compiled.roles.get(chars[last]) == :mark(rule)
-    invariant every at in first + 1..end { can_trail(@reading, at, compiled) }
-    invariant every at in last + 1..end { not is_mark(@reading, at, compiled) }
+    // The run has only what can trail its first mark, and no mark after its last.
+    invariant compiled.roles.get(@reading.chars[run.last]) == :mark(run.rule)
+    invariant every at in first + 1..run.end { can_trail(@reading, at, compiled) }
+    invariant every at in run.last + 1..run.end { not is_mark(@reading, at, compiled) }
 
-    match compiled.roles.get(chars[end]) else break {
-      :mark(later) => {
-        // It starts a word like .NET.
-        if later.needs_space and is_word_at(chars, end + 1) { break }
-
-        // It starts the next sentence, as in 押します。？は任意の文字です。
-        if @prose.between(first, end).size == 1
-            and is_full_stop(rule.mark)
-            and not is_full_stop(later.mark) {
-          break
-        }
-
-        (rule, last) = (later, end)
-      }
-      :bracket(pair) => {
-        if chars[end] != pair.close or @passage_at(end)?.open == end { break }
-        if compiled.pairing.straightens_single_quotes and @starts_year(end) { break }
-      }
-    }
-
-    end = @end_with_footnotes(end)
+    if role is :mark(rule) { (run.last, run.rule) = (run.end, rule) }
+    run.end = @end_with_footnotes(run.end)
   }
 
-  if rule.needs_space { end = @end_of_placeholders(end) }
+  end = if run.rule.needs_space { @end_of_placeholders(run.end) } else { run.end }
   next = @reading.skip_space(end)
-  found = if compiled.splits_at_line_breaks { @reading.find_line_break(end, next) } else { none }
-  Candidate { mark: rule, last, end, line_break: found, next }
+  line_break = if compiled.splits_at_line_breaks {
+    @reading.find_line_break(end, next)
+  } else {
+    none
+  }
+
+  Candidate { mark: run.rule, last: run.last, end, line_break, next }
 }
 
-// Whether it's a single quote that has no partner, and is before a digit, as in '98.
-fn Survey.starts_year(self, at: Size) -> Bool {
-  is_single_quote(@reading.chars[at])
-    and @passage_at(at) is none
-    and @reading.chars.get(at + 1) is some('0'..='9' | '０'..='９')
+// Break marks in a row, with the closing brackets and footnote marks among and after them. `first`
+// and `last` are the positions of its marks at either end, and `rule` is the last one's.
+data Run { first: Size, last: Size, rule: BreakMark, end: Size }
+
+// If the run goes on to the Char after it, returns that Char's role.
+fn Survey.next_in_run(self, run: Run, compiled: Compiled) -> Role? {
+  char = try @reading.chars.get(run.end)
+  if @protected_by[run.last] is not none or @protected_by[run.end] is not none { return none }
+
+  role = try compiled.roles.get(char)
+  goes_on = match role {
+    :mark(rule) => not @starts_word(run.end, rule) and not @starts_sentence(run, rule)
+    :bracket(pair) => @is_closing(run.end, pair) and not @starts_year(run.end, compiled)
+  }
+
+  if goes_on { role } else { none }
+}
+
+// Whether the mark here starts a word such as .NET.
+fn Survey.starts_word(self, at: Size, rule: BreakMark) -> Bool {
+  rule.needs_space and is_word_at(@reading.chars, at + 1)
+}
+
+// Whether the mark after the run starts the next sentence, as in 押します。？は任意の文字です。
+fn Survey.starts_sentence(self, run: Run, next: BreakMark) -> Bool {
+  @prose.between(run.first, run.end).size == 1
+    and is_full_stop(run.rule.mark)
+    and not is_full_stop(next.mark)
 }
 
 // Unlike a period, it never ends an abbreviation, so no other mark is needed after it.
 fn is_full_stop(char: Char) -> Bool { char is '。' | '｡' }
+
+// Whether the bracket here is a closing one. A straight quote is, unless it opens a passage.
+fn Survey.is_closing(self, at: Size, pair: BracketPair) -> Bool {
+  @reading.chars[at] == pair.close and @passage_at(at)?.open != at
+}
+
+// Whether it's a single quote that has no partner, and is before a digit, as in '98.
+fn Survey.starts_year(self, at: Size, compiled: Compiled) -> Bool {
+  compiled.pairing.straightens_single_quotes
+    and is_single_quote(@reading.chars[at])
+    and @passage_at(at) is none
+    and @reading.chars.get(at + 1) is some('0'..='9' | '０'..='９')
+}
 
 // Returns the end of the character at this position, and of the footnote marks that stay after it.
 fn Survey.end_with_footnotes(self, from: Size) -> Size {

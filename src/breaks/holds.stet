@@ -98,6 +98,7 @@ fn is_inside_word(chars: [Char], at: Int) -> Bool {
   is_word_at(chars, at - 1) and is_word_at(chars, at)
 }
 
+// Whether the exception applies at the candidate.
 fn Survey.is_excepted(
   self,
   candidate: Candidate,
@@ -115,22 +116,39 @@ fn Survey.is_excepted(
 
   if exception.is_same_line and candidate.line_break is not none { return false }
 
+  @is_followed_by(candidate, exception.after, edit search)
+    and @ends_with(candidate, sentence_start, exception.before, edit search)
+}
+
+// Whether what comes after the candidate starts with a match.
+fn Survey.is_followed_by(self, candidate: Candidate, after: Pattern, edit search: Search) -> Bool {
+  rest = @prose.between(candidate.next, @reading.chars.size)
+  if after.matches_edge(edit search, rest) { return true }
+
   // What looks like a footnote mark may be just what the exception looks for, as in
   // Ｒｅｆ．<sup>3</sup>.
-  may_be_sequel =
-    candidate.mark is some(rule) and not rule.needs_space and @prose.is_footnote(candidate.last + 1)
-  (exception.after.matches_edge(edit search, @prose.between(candidate.next, @reading.chars.size))
-      or (may_be_sequel
-        and exception.after.matches_edge(edit search, @reading.chars[candidate.last + 1..])))
-    and (exception.before.matches_edge(
-      edit search,
-      @prose.between(sentence_start, candidate.last + 1),
-    )
-      or (candidate.end > candidate.last + 1
-        and exception.before.matches_edge(
-          edit search,
-          @prose.between(sentence_start, candidate.end),
-        ))
-      or (candidate.line_break is some(at)
-        and exception.before.matches_edge(edit search, @prose.between(sentence_start, at + 1))))
+  candidate.mark is some(rule)
+    and not rule.needs_space
+    and @prose.is_footnote(candidate.last + 1)
+    and after.matches_edge(edit search, @reading.chars[candidate.last + 1..])
+}
+
+// Whether the sentence ends with a match at its mark, after its brackets or with its line break.
+fn Survey.ends_with(
+  self,
+  candidate: Candidate,
+  sentence_start: Size,
+  before: Pattern,
+  edit search: Search,
+) -> Bool {
+  up_to_mark = @prose.between(sentence_start, candidate.last + 1)
+  if before.matches_edge(edit search, up_to_mark) { return true }
+
+  if candidate.end > candidate.last + 1 {
+    with_brackets = @prose.between(sentence_start, candidate.end)
+    if before.matches_edge(edit search, with_brackets) { return true }
+  }
+
+  at = candidate.line_break else return false
+  before.matches_edge(edit search, @prose.between(sentence_start, at + 1))
 }
