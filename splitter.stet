@@ -214,14 +214,14 @@ fn Splitter.divide(self, take text: Reading, markup: Markup) -> Division {
   claim keeps_passages_whole(result.spans, seen.reading, seen.bracketed(@compiled))
 
   // No break falls in a footnote mark that stays, or between it and its sentence.
-  claim keeps_footnotes_whole(result.spans, seen)
+  claim keeps_footnote_marks_whole(result.spans, seen)
 
   survey = breaks.survey(text, @compiled)
   decisions = survey.decide(@compiled)
   division = carry_out(decisions, survey, markup)
   proof matches_stay_whole(division, decisions, survey, @compiled)
   proof passages_stay_whole(division, decisions, survey, @compiled)
-  proof footnotes_stay_whole(division, decisions, survey, @compiled)
+  proof footnote_marks_stay_whole(division, decisions, survey, @compiled)
   proof marks_are_explained(division, decisions, survey, markup, @compiled)
   proof marks_are_in_segments(division, decisions, survey, markup, @compiled)
   proof segments_have_text(division, decisions, survey, @compiled)

@@ -22,7 +22,7 @@ pub fn Survey.decide(self, compiled: Compiled) -> List<Decision> {
 
   // There's a break if and only if no rule holds it back. So an exception always wins.
   claim @are_right(result, compiled)
-  claim every each in result { not @prose.is_footnote(each.candidate.end) }
+  claim every each in result { not @prose.is_footnote_mark(each.candidate.end) }
 
   var decisions = List<Decision>(), sentence_start = @reading.skip_space(0)
   candidates = @candidates(compiled)

@@ -1,12 +1,13 @@
 // Finds the footnote marks that stay with the sentence before them. A footnote mark is a <sup>, or
-// digits that are in square brackets or follow * or ※. A comma between two that stay does too.
+// digits that are in square brackets or follow * or ※. They come in rows, such as [1][2],[3], which
+// have nothing or one comma between each two.
 
 import ./reading { Reading }
 import ./rules { BreakMark, Compiled }
 import ./source { placeholder }
 
-// A Reading without the footnote marks that stay. Exceptions are matched against this, so that such
-// a mark never hides one.
+// A Reading without the footnote marks that stay. Exceptions are matched against this, so that a
+// footnote mark never hides one.
 pub type Prose {
   pub readonly chars: List<Char>,
   // For each position in the Reading, including its end, how many of `chars` come before it.
@@ -20,8 +21,8 @@ spec fn are_in_order(positions: [Size], last: Size) -> Bool {
   }
 }
 
-// Whether the Reading's Char at this position was left out.
-pub fn Prose.is_footnote(self, at: Size) -> Bool {
+// Whether the Reading's Char at this position was left out. That includes a row's commas.
+pub fn Prose.is_footnote_mark(self, at: Size) -> Bool {
   at + 1 < @positions.size and @positions[at + 1] == @positions[at]
 }
 
@@ -51,21 +52,21 @@ spec fn are_read_from(chars: [Char], positions: [Size], text: Reading, compiled:
 spec fn can_stay(text: Reading, at: Size, compiled: Compiled) -> Bool {
   0 < at < text.chars.size
     and compiled.keeps_footnote_marks
-    and (is_in_mark(text.chars, at) or is_joining_comma(text.chars, at))
+    and (is_in_footnote_mark(text.chars, at) or is_joining_comma(text.chars, at))
     and compiled.roles.get(text.chars[at]) is not some(:mark(_))
     and not text.is_space(at - 1)
     and not text.is_space(at)
 }
 
-spec fn is_in_mark(chars: [Char], at: Size) -> Bool {
+spec fn is_in_footnote_mark(chars: [Char], at: Size) -> Bool {
   chars.get(at) == placeholder or is_in_number(chars, at)
 }
 
 pub spec fn is_joining_comma(chars: [Char], at: Size) -> Bool {
   0 < at < chars.size - 1
     and chars[at] == ','
-    and is_in_mark(chars, at - 1)
-    and is_in_mark(chars, at + 1)
+    and is_in_footnote_mark(chars, at - 1)
+    and is_in_footnote_mark(chars, at + 1)
 }
 
 // The Char is in a footnote mark that's text, such as [1] or *1.
@@ -89,6 +90,7 @@ spec fn are_digits(chars: [Char], start: Size, end: Size) -> Bool {
   every at in start..end { chars.get(at) is some('0'..='9' | '０'..='９') }
 }
 
+// Returns the text without the rows of footnote marks that stay after a break mark.
 pub fn leave_out(text: Reading, compiled: Compiled) -> Prose {
   claim result.is_of(text, compiled)
 
@@ -97,22 +99,24 @@ pub fn leave_out(text: Reading, compiled: Compiled) -> Prose {
   positions.reserve(text.chars.size)
 
   // The last break mark, while only closing brackets and footnote marks have followed it.
-  var rule: BreakMark? = none
-  last_marks = start_of_last_marks(text, compiled)
+  var break_mark: BreakMark? = none
+  tail = start_of_tail(text, compiled)
   while at < text.chars.size {
     invariant positions.size == at + 1 and are_in_order(positions, chars.size)
     invariant are_read_from(chars, positions, text, compiled)
-    invariant if rule is not none { 0 < at <= text.chars.size and not text.is_space(at - 1) }
+    invariant if break_mark is not none { 0 < at <= text.chars.size and not text.is_space(at - 1) }
 
-    if rule is some(mark) and end_with_comma(text, at, mark, last_marks, compiled) is some(end) {
+    if break_mark is some(rule)
+        and end_of_kept_row(text, at, kinds_kept(rule, is_in_tail: at >= tail), compiled)
+          is some(end) {
       positions.grow_by(end - at, chars.size)
       at = end
     } else {
       char = text.chars[at]
       match compiled.roles.get(char) {
-        some(:mark(mark)) => rule = mark
+        some(:mark(rule)) => break_mark = rule
         some(:bracket(pair)) if char == pair.close => {}
-        else => if text.is_boundary(at) { rule = none }
+        else => if text.is_boundary(at) { break_mark = none }
       }
 
       chars.push(char)
@@ -124,91 +128,93 @@ pub fn leave_out(text: Reading, compiled: Compiled) -> Prose {
   Prose { chars, positions }
 }
 
-// If a footnote mark that stays starts here, returns its end, or that of a comma that joins it to
-// another.
-fn end_with_comma(
-  text: Reading,
-  at: Size,
-  rule: BreakMark,
-  last_marks: Size,
-  compiled: Compiled,
-) -> Size? {
-  proved require 0 < at < text.chars.size and not text.is_space(at - 1)
+// Which footnote marks stay after a break mark.
+type Kinds = any_kind | only_superscripts
+
+// After a break mark such as 。, ※1 often begins the note itself, unless no other text is left.
+fn kinds_kept(rule: BreakMark, is_in_tail: Bool) -> Kinds {
+  if rule.needs_space or is_in_tail { :any_kind } else { :only_superscripts }
+}
+
+// If a row starts here, returns the end of as many of its footnote marks as stay.
+fn end_of_kept_row(text: Reading, start: Size, kinds: Kinds, compiled: Compiled) -> Size? {
+  proved require 0 < start <= text.chars.size and not text.is_space(start - 1)
   claim if result is some(end) {
-    at < end and every inside in at..end { can_stay(text, inside, compiled) }
+    start < end and every at in start..end { can_stay(text, at, compiled) }
   }
 
-  end = try end_of_staying(text, at, rule, last_marks, compiled)
-  is_joined = is_comma_before_mark(text, end, compiled)
-    and end_of_staying(text, end + 1, rule, last_marks, compiled) is not none
-  if is_joined { end + 1 } else { end }
+  var end = try end_if_kept(text, start, kinds, compiled)
+  while end_if_kept(text, skip_comma(text, end, compiled), kinds, compiled) is some(later) {
+    invariant start < end <= text.chars.size and is_in_footnote_mark(text.chars, end - 1)
+    invariant every at in start..end { can_stay(text, at, compiled) }
+
+    end = later
+  }
+
+  end
 }
 
-// Whether it's a comma that isn't a break mark, and has a footnote mark straight after it.
-fn is_comma_before_mark(text: Reading, at: Size, compiled: Compiled) -> Bool {
-  at + 1 < text.chars.size
-    and text.chars[at] == ','
-    and compiled.roles.get(',') is not some(:mark(_))
-    and end_of_mark(text, at + 1) is not none
-}
-
-// If a footnote mark starts here, and stays with the break mark before it, returns its end.
-fn end_of_staying(
-  text: Reading,
-  at: Size,
-  rule: BreakMark,
-  last_marks: Size,
-  compiled: Compiled,
-) -> Size? {
-  proved require 0 < at < text.chars.size and not text.is_space(at - 1)
+// If a footnote mark that may stay starts here, returns its end.
+fn end_if_kept(text: Reading, start: Size, kinds: Kinds, compiled: Compiled) -> Size? {
+  proved require 0 < start <= text.chars.size and not text.is_space(start - 1)
   claim if result is some(end) {
-    at < end and every inside in at..end {
-      can_stay(text, inside, compiled) and is_in_mark(text.chars, inside)
+    start < end and every at in start..end {
+      can_stay(text, at, compiled) and is_in_footnote_mark(text.chars, at)
     }
   }
 
   if not compiled.keeps_footnote_marks { return none }
 
-  // After a mark such as 。, ※1 often begins the note itself.
-  if not rule.needs_space and not text.is_superscript(at) and at < last_marks { return none }
-
-  // A caller may have made ※ a break mark, and then it's that and nothing else.
-  end = try end_of_mark(text, at)
-  if text.chars[at..end].any(char => compiled.roles.get(char) is some(:mark(_))) {
-    none
-  } else {
-    end
-  }
+  end = try end_of_footnote_mark(text, start)
+  if kinds is :only_superscripts and not text.is_superscript(start) { return none }
+  if text.chars[start..end].any(char => is_break_mark(char, compiled)) { none } else { end }
 }
 
-// Returns the first position that has only footnote marks and spaces from there on. Commas may join
-// the marks before the first of those spaces, since only those marks can stay.
-fn start_of_last_marks(text: Reading, compiled: Compiled) -> Size {
-  var start: Size = 0, after_space: Size = 0, at: Size = 0
+// Returns where the stretch's tail starts. That has only footnote marks and spaces, and only its
+// first row may have commas, since a later row can't stay.
+fn start_of_tail(text: Reading, compiled: Compiled) -> Size {
+  var tail: Size = 0, at: Size = 0
   while at < text.chars.size {
-    if end_of_mark(text, at) is some(end) {
-      is_joined = is_comma_before_mark(text, end, compiled)
-      if is_joined { start = max(start, after_space) }
-      at = if is_joined { end + 1 } else { end }
+    if end_of_row(text, at, compiled) is some(end) {
+      if text.chars[at..end].has(',') { tail = at }
+      at = end
     } else {
-      if text.is_space(at) { after_space = at + 1 } else { start = at + 1 }
+      if not text.is_space(at) { tail = at + 1 }
       at += 1
     }
   }
 
-  start
+  tail
+}
+
+// If a row starts here, returns its end.
+fn end_of_row(text: Reading, start: Size, compiled: Compiled) -> Size? {
+  var end = try end_of_footnote_mark(text, start)
+  while end_of_footnote_mark(text, skip_comma(text, end, compiled)) is some(later) { end = later }
+  end
+}
+
+// Returns where a row's next footnote mark would start, after the one that ends here.
+fn skip_comma(text: Reading, end: Size, compiled: Compiled) -> Size {
+  if text.chars.get(end) == ',' and not is_break_mark(',', compiled) { end + 1 } else { end }
+}
+
+// A caller may have made ※ or the comma a break mark, and then it's that and nothing else.
+fn is_break_mark(char: Char, compiled: Compiled) -> Bool {
+  compiled.roles.get(char) is some(:mark(_))
 }
 
 // If a footnote mark starts here, returns its end.
-fn end_of_mark(text: Reading, start: Size) -> Size? {
+fn end_of_footnote_mark(text: Reading, start: Size) -> Size? {
   claim if result is some(end) {
     (end == start + 1 and text.chars[start] == placeholder) or is_number(text.chars, start, end)
   }
 
+  first = try text.chars.get(start)
   if text.is_superscript(start) { return start + 1 }
 
-  is_bracketed = text.chars[start] is '[' | '［'
-  if not is_bracketed and text.chars[start] is not '*' | '＊' | '※' { return none }
+  is_bracketed = first is '[' | '［'
+  if not is_bracketed and first is not '*' | '＊' | '※' { return none }
 
   var end = start + 1
   while text.chars.get(end) is some('0'..='9' | '０'..='９') { end += 1 }

@@ -103,10 +103,10 @@ spec fn keeps_passages_whole(parts: [Span], text: Reading, marked: Bracketed) ->
 }
 
 // No break falls between any Char of a footnote mark that stays and the Char before it.
-spec fn keeps_footnotes_whole(parts: [Span], survey: Survey) -> Bool {
+spec fn keeps_footnote_marks_whole(parts: [Span], survey: Survey) -> Bool {
   opaque
   every at in 1..survey.reading.chars.size {
-    if survey.prose.is_footnote(at) { is_unbroken(parts, survey.reading, at - 1, at + 1) }
+    if survey.prose.is_footnote_mark(at) { is_unbroken(parts, survey.reading, at - 1, at + 1) }
   }
 }
 

@@ -29,7 +29,7 @@ pub fn Candidate.explained(self) -> (Size, Char) {
 fn Survey.candidates(self, compiled: Compiled) -> List<Candidate> {
   proved require @prose.is_of(@reading, compiled)
   claim are_all_endings(result, @reading, @reading.chars.size, compiled)
-  claim every each in result { not @prose.is_footnote(each.end) }
+  claim every each in result { not @prose.is_footnote_mark(each.end) }
 
   var candidates = List<Candidate>(), at: Size = 0
   while at < @reading.chars.size {
@@ -84,16 +84,16 @@ fn Survey.candidate_at(self, first: Size, first_rule: BreakMark, compiled: Compi
   claim if result.next < @reading.chars.size { is_well_placed(result, @reading) }
   claim result.last < result.end <= result.next <= @reading.chars.size
   claim every at in result.end..result.next { @reading.is_space(at) }
-  claim decides_for(result, first, @reading, compiled) and not @prose.is_footnote(result.end)
+  claim decides_for(result, first, @reading, compiled) and not @prose.is_footnote_mark(result.end)
   claim result.mark is some(rule) and compiled.roles.get(@reading.chars[result.last]) == :mark(rule)
   claim every at in first..result.end { not @reading.is_space(at) }
   claim every at in result.last + 1..result.next { not is_mark(@reading, at, compiled) }
   claim result.line_break == shared_line_break(result, @reading, compiled)
 
-  var run = Run { first, last: first, rule: first_rule, end: @end_with_footnotes(first) }
+  var run = Run { first, last: first, rule: first_rule, end: @end_with_footnote_marks(first) }
   while @next_in_run(run, compiled) is some(role) {
     invariant first == run.first <= run.last < run.end <= @reading.chars.size
-    invariant @reading.is_boundary(run.end) and not @prose.is_footnote(run.end)
+    invariant @reading.is_boundary(run.end) and not @prose.is_footnote_mark(run.end)
 
     // The run has only what can trail its first mark, and no mark after its last.
     invariant compiled.roles.get(@reading.chars[run.last]) == :mark(run.rule)
@@ -101,7 +101,7 @@ fn Survey.candidate_at(self, first: Size, first_rule: BreakMark, compiled: Compi
     invariant every at in run.last + 1..run.end { not is_mark(@reading, at, compiled) }
 
     if role is :mark(rule) { (run.last, run.rule) = (run.end, rule) }
-    run.end = @end_with_footnotes(run.end)
+    run.end = @end_with_footnote_marks(run.end)
   }
 
   end = if run.rule.needs_space { @end_of_placeholders(run.end) } else { run.end }
@@ -162,12 +162,12 @@ fn Survey.starts_year(self, at: Size, compiled: Compiled) -> Bool {
 }
 
 // Returns the end of the character at this position, and of the footnote marks that stay after it.
-fn Survey.end_with_footnotes(self, from: Size) -> Size {
-  claim result > from and @reading.is_boundary(result) and not @prose.is_footnote(result)
-  claim every at in from + 1..result { @prose.is_footnote(at) or not @reading.is_boundary(at) }
+fn Survey.end_with_footnote_marks(self, from: Size) -> Size {
+  claim result > from and @reading.is_boundary(result) and not @prose.is_footnote_mark(result)
+  claim every at in from + 1..result { @prose.is_footnote_mark(at) or not @reading.is_boundary(at) }
 
   var end = @reading.next_boundary(from)
-  while @prose.is_footnote(end) { end = @reading.next_boundary(end) }
+  while @prose.is_footnote_mark(end) { end = @reading.next_boundary(end) }
   end
 }
 

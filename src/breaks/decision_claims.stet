@@ -146,7 +146,7 @@ pub spec fn Survey.applies(
     and (exception.after.matches_at_edge(@prose.between(candidate.next, chars.size))
       or (candidate.mark is some(rule)
         and not rule.needs_space
-        and @prose.is_footnote(candidate.last + 1)
+        and @prose.is_footnote_mark(candidate.last + 1)
         and exception.after.matches_at_edge(chars[candidate.last + 1..])))
     and ((any end in [candidate.last + 1, candidate.end] {
       exception.before.matches_at_edge(@prose.between(sentence_start, end))

@@ -129,7 +129,7 @@ fn Survey.is_followed_by(self, candidate: Candidate, after: Pattern, edit search
   // Ｒｅｆ．<sup>3</sup>.
   candidate.mark is some(rule)
     and not rule.needs_space
-    and @prose.is_footnote(candidate.last + 1)
+    and @prose.is_footnote_mark(candidate.last + 1)
     and after.matches_edge(edit search, @reading.chars[candidate.last + 1..])
 }
 

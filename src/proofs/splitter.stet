@@ -94,7 +94,7 @@ proof fn passages_stay_whole(
   }
 }
 
-proof fn footnotes_stay_whole(
+proof fn footnote_marks_stay_whole(
   division: Division,
   decisions: [Decision],
   survey: Survey,
@@ -104,12 +104,12 @@ proof fn footnotes_stay_whole(
 
   require follows_decisions(division, decisions, text) and survey.is_by(compiled)
   require survey.are_right(decisions, compiled)
-  require every each in decisions { not survey.prose.is_footnote(each.candidate.end) }
+  require every each in decisions { not survey.prose.is_footnote_mark(each.candidate.end) }
 
-  claim keeps_footnotes_whole(division.spans, survey)
+  claim keeps_footnote_marks_whole(division.spans, survey)
 
   prove every at in 1..text.chars.size {
-    if survey.prose.is_footnote(at) { is_unbroken(division.spans, text, at - 1, at + 1) }
+    if survey.prose.is_footnote_mark(at) { is_unbroken(division.spans, text, at - 1, at + 1) }
   } by {
     text_stays_whole(division, decisions, text, at - 1, at + 1)
   }
