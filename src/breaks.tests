@@ -53,7 +53,7 @@ test "a run of marks and closing brackets is one ending" {
   expect decided(`A。"B"。.NET`) == `A。|"B"。|.[no space]NET`
 }
 
-test "a mark keeps its accent or its footnote" {
+test "a break mark keeps its accent, and a picture before the space that it needs" {
   expect decided("A。\u{fe0f}B.<fn/> C。<img/> D") == "A。\u{fe0f}|B.<fn/>| C。|<img/> D"
 }
 

@@ -5,23 +5,23 @@ import /src/languages { english_rules, japanese_rules }
 import /src/rules { BreakMark, Rules }
 import ./helpers { Language, expect_breaks, explained, split, texts }
 
-table Note     | spelling: Str                  | is_sup: Bool {
-  sup          | "<sup>※1</sup>"                | true
-  linked_sup   | `<a href="n"><SUP>2</SUP></a>` | true
-  busy_sup     | "<sup>a. b。(</sup>"           | true
-  square       | "[1]"                          | false
-  wide_square  | "［１２］"                     | false
-  mixed_square | "[１0］"                       | false
-  star         | "*34"                          | false
-  wide_star    | "＊５"                         | false
-  reference    | "※6"                           | false
-  formatted    | "<i>&#42;</i><b>7</b>8"        | false
+table FootnoteMark | spelling: Str                  | is_sup: Bool {
+  sup              | "<sup>※1</sup>"                | true
+  linked_sup       | `<a href="n"><SUP>2</SUP></a>` | true
+  busy_sup         | "<sup>a. b。(</sup>"           | true
+  square           | "[1]"                          | false
+  wide_square      | "［１２］"                     | false
+  mixed_square     | "[１0］"                       | false
+  star             | "*34"                          | false
+  wide_star        | "＊５"                         | false
+  reference        | "※6"                           | false
+  formatted        | "<i>&#42;</i><b>7</b>8"        | false
 }
 
-type Notes = List<Note> where it.size <= 3
+type Row = List<FootnoteMark> where it.size <= 3
 
-fn spelled(notes: [Note], has_commas: Bool = false) -> Text {
-  notes.map(note => note.spelling).join(if has_commas { "," } else { "" })
+fn spelled(row: [FootnoteMark], has_commas: Bool = false) -> Text {
+  row.map(each => each.spelling).join(if has_commas { "," } else { "" })
 }
 
 // Each ^ is a place for footnote marks, and each | is a break.
@@ -53,13 +53,13 @@ table Sentence  | example: Str                         | language: Language {
   icon          | "切ります。^|<img/>を押します。|"    | :japanese
 }
 
-// Fills the example's places with each list of notes in turn.
-fn Sentence.with_notes(self, notes: [Notes], has_commas: Bool) -> Text {
+// Fills the example's places with each row of footnote marks in turn.
+fn Sentence.with_footnote_marks(self, rows: [Row], has_commas: Bool) -> Text {
   var example = ""
   for index, part in @example.split('^').list() {
-    if index > 0 and not notes.is_empty() {
-      chosen = notes[(index - 1) % notes.size]
-      example.add(spelled(chosen.filter(note => note.is_sup or @language is :english), has_commas))
+    if index > 0 and not rows.is_empty() {
+      row = rows[(index - 1) % rows.size]
+      example.add(spelled(row.filter(each => each.is_sup or @language is :english), has_commas))
     }
 
     example.add(part)
@@ -75,30 +75,33 @@ fn reasons(rules: Rules, example: Str) -> List<Text> {
 
 test "footnote marks stay whole and with their sentence, and change no break or reason" (
   language: Language,
-  drawn: List<(Sentence, List<Notes>)>,
+  drawn: List<(Sentence, List<Row>)>,
   has_commas: Bool,
 ) {
   rules = language.rules()
   sentences =
     drawn.filter(((sentence, _)) => language is :japanese or sentence.language is :english)
-  noted =
-    sentences.map(((sentence, notes)) => sentence.with_notes(notes, has_commas) + "End. |").join("")
-  bare = sentences.map(((sentence, _)) => sentence.with_notes([], has_commas) + "End. |").join("")
-  expect_breaks(rules, noted.trim_suffix("|"))
-  expect reasons(rules, noted) == reasons(rules, bare)
+  marked = sentences
+    .map(((sentence, rows)) => sentence.with_footnote_marks(rows, has_commas) + "End. |")
+    .join("")
+  bare = sentences
+    .map(((sentence, _)) => sentence.with_footnote_marks([], has_commas) + "End. |")
+    .join("")
+  expect_breaks(rules, marked.trim_suffix("|"))
+  expect reasons(rules, marked) == reasons(rules, bare)
 }
 
-test "after 。 only a sup stays, unless the paragraph has nothing else left" (notes: Notes) {
+test "after 。 only a sup stays, unless the stretch has nothing else left" (row: Row) {
   splitter = Splitter.new(japanese_rules())
-  sups = notes.find_where(note => not note.is_sup) else notes.size
+  sups = row.find_where(each => not each.is_sup) else row.size
   for sentence in ["切ります。", "「切りますか？」"] {
     for rest in ["次です。", " 次です。"] {
-      found = splitter.split(sentence + spelled(notes) + rest)
-      expect found.segments[0].source == sentence + spelled(notes[..sups])
+      found = splitter.split(sentence + spelled(row) + rest)
+      expect found.segments[0].source == sentence + spelled(row[..sups])
     }
 
     for spaces in ["", " ", "\u{3000}<br/>\n"] {
-      expect splitter.split(sentence + spelled(notes) + spaces).segments.size == 1
+      expect splitter.split(sentence + spelled(row) + spaces).segments.size == 1
     }
   }
 }
@@ -146,8 +149,8 @@ test "a break mark of the caller's is never part of a footnote mark" {
 
 test "after 。 a comma stays just if the footnote marks on both sides of it would" {
   splitter = Splitter.new(japanese_rules())
-  for first in Note.all {
-    for second in Note.all {
+  for first in FootnoteMark.all {
+    for second in FootnoteMark.all {
       sentence = "切ります。{first.spelling},{second.spelling}"
       expect (splitter.split("{sentence}次です。").segments[0].source == sentence)
         == (first.is_sup and second.is_sup)
@@ -159,8 +162,8 @@ test "after 。 a comma stays just if the footnote marks on both sides of it wou
 }
 
 test "no other comma stays" {
-  notes = each("[1],", ",[1]", "[1],,[2]", "[1], [2]", "[1]，[2]", "[1]、[2]", "[1],2", "[1]),[2]")
-  expect_breaks(english_rules(), "Stop.{notes} Go.")
+  row = each("[1],", ",[1]", "[1],,[2]", "[1], [2]", "[1]，[2]", "[1]、[2]", "[1],2", "[1]),[2]")
+  expect_breaks(english_rules(), "Stop.{row} Go.")
   expect_breaks(japanese_rules(), each("切ります。|※1,", "切ります。|※1 ※2,※3"))
 }
 

@@ -234,7 +234,7 @@ table Last    | spelling: Str {
   accented    | "e\u{301}"
   space       | " "
   picture     | "<img/>"
-  footnote    | "<sup>1</sup>"
+  sup         | "<sup>1</sup>"
   screen_text | "<uicontrol>開始！</uicontrol>"
   aside       | "（重要）"
   quotation   | "『開始』"

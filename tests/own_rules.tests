@@ -245,8 +245,8 @@ fn Plain.run(self, first: Int) -> (Int, Int) {
 
   last =
     end + (@letters[end..].find_where(letter => letter is not :picture) else @letters.size - end)
-  has_footnote = @letters[mark] is :period and (last == @letters.size or @skip_space(last) > last)
-  (mark, if has_footnote { last } else { end })
+  keeps_pictures = @letters[mark] is :period and (last == @letters.size or @skip_space(last) > last)
+  (mark, if keeps_pictures { last } else { end })
 }
 
 fn Plain.is_in_word(self, word: [Letter], mark: Int) -> Bool {

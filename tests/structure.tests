@@ -22,7 +22,7 @@ table Piece  | spelling: Str                 | is_space: Bool {
   star       | "*"                           | false
   accent     | "\u{3099}"                    | false
   picture    | "<img/>"                      | false
-  footnote   | "<sup>1</sup>"                | false
+  sup        | "<sup>1</sup>"                | false
   code       | "<code><p><fn/></p>。</code>" | false
   space      | " "                           | true
   wrap       | "\n"                          | true
@@ -199,7 +199,7 @@ test "each character is in just one segment, however the tags are paired" (
 
   seen = all_texts(split(language.rules(), paragraph)).join("|")
   for letter in letters { expect seen.count(letter) == 1 }
-  for piece in [Piece.full_stop, :period, :entity, :picture, :footnote, :code] {
+  for piece in [Piece.full_stop, :period, :entity, :picture, :sup, :code] {
     expect seen.count(piece.spelling) == paragraph.count(piece.spelling)
   }
 

@@ -101,7 +101,7 @@ table Phrase    | spelling: Str {
   ellipsis      | "Wait . . ."
   quotation     | `"Go. Now." Then`
   aside         | "(Go. Now.)"
-  footnote      | "Go.<sup>1</sup>"
+  footnote_mark | "Go.<sup>1</sup>"
   line_break    | "Go. <br/> 2."
   no_break      | "Go.&nbsp; Arm"
   error_code    | "ERR. 204"

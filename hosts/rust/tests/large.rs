@@ -82,8 +82,8 @@ fn long_runs_take_linear_time() {
 #[test]
 fn long_sentence_ends_take_linear_time() {
     let ending = |mark: &str, run: &str, rest: &str| mark.to_owned() + &run.repeat(COUNT) + rest;
-    assert_segments("last footnotes", ending("あ。", "※1", ""), 1);
-    assert_segments("notes", ending("あ。", "※1", "い。"), 2);
+    assert_segments("last footnote marks", ending("あ。", "※1", ""), 1);
+    assert_segments("footnote marks", ending("あ。", "※1", "い。"), 2);
     assert_segments("sups", ending("あ。", "<sup>1</sup>」", "い。"), 2);
     assert_segments("commas", ending("Go.", "[1],", "[2] Go."), 2);
     assert_segments("numeral", ending("Go. ", "i", ". Go."), 2);
