@@ -1,4 +1,4 @@
-// The poor splits that README.md gives as limits, with a test for each of its headings.
+// The poor splits that README.md gives as limits, in the order of its headings.
 
 import /src/languages { english_rules, japanese_rules }
 import /src/rules { Exception }
@@ -45,6 +45,7 @@ test "the limits of numbers" {
   expect_breaks(
     english_rules(),
     each(
+      "No. J1 is locked.",
       "Is it on? |No. <code>ls</code> shows it.",
       "Use No.<ph/> |USB cables.",
       `See p. |<xref href="a">A-3</xref> for details.`,
@@ -59,7 +60,13 @@ test "the limits of numbers" {
 test "the limits of steps" {
   expect_breaks(
     each(Language.all).rules(),
-    each("Use max.<br/>|2.5. Then go.", "See p.<br/>2. Start.", "- 1. |Stop."),
+    each(
+      "Use max.<br/>|2.5. Then go.",
+      "1. Wait 5 min. 2. |Start.",
+      "See p.<br/>2. Start.",
+      "See p. |iv. Then go.",
+      "- 1. |Stop.",
+    ),
   )
   expect_breaks(japanese_rules(), each("ｉｉ．|配線", "Ⅱ．|配線"))
 }
@@ -90,6 +97,27 @@ test "the limits of questions" {
     japanese_rules(),
     each("止める?OKを押します。", "ヘルプか？|キーを押します。", "止めますか?okを押します。"),
   )
+}
+
+test "the limits of line breaks" {
+  expect_breaks(
+    english_rules(),
+    each(
+      "Turn off the power before<br/>|opening the cover.",
+      "Made in the U.S.<br/>Parts",
+      "1.<code>ls</code><br/>Go",
+      "Stop.<br/>then go",
+    ),
+  )
+  expect_breaks(
+    japanese_rules(),
+    each("「自動」<br/>「手動」", "【注意！】<br/>モータ", "切ります。|※1<br/>|次です。"),
+  )
+}
+
+test "the limits of blocks, notes and screen text" {
+  expect_breaks(english_rules(), each("Go.<b><p>|Stop.</p></b>", "See p.<fn>3</fn> |Go."))
+  expect_breaks(japanese_rules(), "<msgph>異常です。</msgph>次に止めます。")
 }
 
 test "the limits of markup and wraps" {
