@@ -135,7 +135,7 @@ It isn't proved that `split` always returns.
 - **Where a run of marks stops,** such as that `?!` stays together, and finding all of each footnote
   mark. So is a break mark that's only a later part of another character, as an accent is.
 - **What changes no break.** Text splits alike in a block and alone, with a note in it and without,
-  and however it's wrapped. The switch for line breaks changes nothing but those.
+  and however it's wrapped. `splits_at_line_breaks` changes nothing but line breaks.
 - **Which of two sentences a note goes with.**
 - **The wording of an explanation,** which rule it names if several apply, and that a held mark and
   its line break aren't explained twice for one reason.

@@ -95,9 +95,11 @@ fn Survey.candidate_at(self, first: Size, first_rule: BreakMark, compiled: Compi
     invariant first == run.first <= run.last < run.end <= @reading.chars.size
     invariant @reading.is_boundary(run.end) and not @prose.is_footnote_mark(run.end)
 
-    // The run has only what can trail its first mark, and no mark after its last.
+    // The run has only what can trail its first mark.
     invariant compiled.roles.get(@reading.chars[run.last]) == :mark(run.rule)
     invariant every at in first + 1..run.end { can_trail(@reading, at, compiled) }
+
+    // Its last mark really is the last, which is why that one decides for all of it.
     invariant every at in run.last + 1..run.end { not is_mark(@reading, at, compiled) }
 
     if role is :mark(rule) { (run.last, run.rule) = (run.end, rule) }

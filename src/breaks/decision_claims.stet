@@ -183,6 +183,4 @@ proof fn line_breaks_are_decided(
   }
 
   claim survey.decide_every_line_break(decisions, compiled)
-
-  unfold are_all_endings(candidates, text, text.chars.size, compiled)
 }

@@ -22,6 +22,7 @@ proof fn text_stays_whole(
     division.spans[i].start <= text.start_of(start)
       or text.end_of(end - 1) <= division.spans[i - 1].end
   } by {
+    // The segment after the break starts among its spaces.
     cuts_are_in_order(endings[i - 1], text, division.spans[i].start)
 
     // The cut on the other side of the break's spaces is among them too.
